@@ -1,0 +1,4 @@
+# ferry
+
+Moves files through terminal connections that swallow control characters, clear the top bit or cut
+long lines.

@@ -1,0 +1,53 @@
+// The few bytes that the protocol relies on, whatever else a line does.
+
+// Begins and ends each packet.
+pub const mark: u8 = ':'
+
+// These frame the packets, so a file's own are always quoted.
+pub fn is_framing(byte: u8) -> Bool { byte is ':' | '\r' | '\n' }
+
+// Headers, checks and negotiations are written in these, so every line has to carry them.
+pub fn is_digit(byte: u8) -> Bool { byte is '0'..='9' | 'A'..='F' }
+
+fn digit_for(value: u8) -> u8 {
+  require value < 16
+
+  if value < 10 { '0' + value } else { 'A' + (value - 10) }
+}
+
+fn value_of(digit: u8) -> u8? {
+  match digit {
+    '0'..='9' => digit - '0'
+    'A'..='F' => digit - 'A' + 10
+    else => none
+  }
+}
+
+// Writes each byte as two digits.
+pub fn to_digits(bytes: [u8]) -> List<u8> {
+  claim result.size == 2 * bytes.size
+  claim every byte in result { is_digit(byte) }
+
+  var digits = List<u8>()
+  for byte in bytes {
+    digits.push(digit_for(byte / 16))
+    digits.push(digit_for(byte % 16))
+  }
+
+  digits
+}
+
+pub fn from_digits(digits: [u8]) -> List<u8>? {
+  if digits.size % 2 != 0 { return none }
+  var bytes = List<u8>()
+  for pair in digits.chunks(2) {
+    bytes.push((try value_of(pair[0])) * 16 + (try value_of(pair[1])))
+  }
+
+  bytes
+}
+
+expect to_digits([0x00, 0x9f, 0xa0]) == "009FA0"
+expect from_digits("9f") is none and from_digits("9") is none
+
+test "digits read back" (bytes: List<u8>) { expect from_digits(to_digits(bytes)) == bytes }

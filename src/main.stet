@@ -1,0 +1,37 @@
+// ferry: moves files through terminal connections that swallow, change or cut what they carry.
+import cli
+import net
+import system
+import tasks
+import server/listener
+import ./session
+
+data Serve {
+  listen: net.Address,  // where callers connect
+}
+
+type Command =
+  | serve(Serve)  // serve callers
+
+Command is cli.Cli
+
+fn serve(options: Serve) {
+  system.private_file_modes()
+  address = options.listen
+  has_listened = listener.serve(
+    address.host,
+    address.port,
+    session.options,
+    port => Console.line("listening on {address.line_with_port(port)}"),
+    connection => session.run(edit connection),
+    (_, _) => {},
+  )
+  if not has_listened { tasks.quit(1) }
+}
+
+// The exit code is 2 for a bad option, and 1 for any other failure.
+fn main() {
+  match cli.read<Command>("ferry") {
+    :serve(options) => serve(options)
+  }
+}

@@ -1,0 +1,89 @@
+// Numbered, checked packets, and how to find them among whatever else a terminal sends.
+//
+//     :  kind (1 digit)  number (2 digits)  body  CRC-32 (8 digits)  :  CR LF
+import crc
+import ./alphabet { from_digits, is_digit, is_framing, mark, to_digits }
+
+// Lengths count a line's bytes from mark to mark, without its ending.
+pub const min_length = 32
+pub const max_length = 1024
+
+pub type Length = Int where min_length <= it <= max_length
+
+pub const header_size = 3
+const check_size = 8
+
+// The part of a packet's length that isn't its body.
+pub const overhead = 2 + header_size + check_size
+
+// Each end has kinds of its own, so that it can ignore a terminal's echo. A folded packet is broken
+// into lines of `min_length`, which lets it cross a line that hasn't been measured.
+pub table Kind | digit: u8 | is_folded: Bool {
+  request      | '1'       | true
+  probe_down   | '2'       | false
+  data_down    | '3'       | false
+  reply        | 'A'       | true
+  probe_up     | 'B'       | false
+  data_up      | 'C'       | false
+  nak          | 'D'       | true
+}
+
+fn kind_of(digit: u8) -> Kind? { Kind.all.first_where(kind => kind.digit == digit) }
+
+pub data Packet { kind: Kind, number: u8, body: List<u8> }
+
+// Returns the bytes to send.
+pub fn Packet.encode(self) -> List<u8> {
+  // Apart from its body, a packet has only bytes that every line has to carry.
+  claim every byte in result { is_digit(byte) or is_framing(byte) or @body.has(byte) }
+
+  checked = [@kind.digit] + to_digits([@number]) + @body
+  whole = [mark] + checked + to_digits(crc.crc32(0, checked).be_bytes()) + [mark]
+  var lines = List<u8>()
+  for at, byte in whole {
+    if @kind.is_folded and at > 0 and at % min_length == 0 { lines.extend("\r\n") }
+    lines.push(byte)
+  }
+
+  lines + "\r\n".bytes
+}
+
+// A packet as it arrived. If it isn't intact, even its kind and its number are only a guess.
+pub data Arrival { packet: Packet, is_intact: Bool }
+
+// Returns none for text that doesn't begin as a packet does, such as a gateway's banner.
+fn parse(frame: [u8]) -> Arrival? {
+  kind = try kind_of(try frame.first())
+  number = (try from_digits(try frame.slice(1, header_size)))[0]
+  end = frame.size - check_size
+  is_intact =
+    end >= header_size and from_digits(frame[end..])?.be32(0) == crc.crc32(0, frame[..end])
+  body = frame[header_size..if is_intact { end } else { frame.size }]
+  Arrival { packet: Packet { kind, number, body }, is_intact }
+}
+
+// Holds what has arrived since the last mark.
+pub type Reader { frame: List<u8> = [] }
+  claim @frame.size <= max_length
+
+pub fn Reader.new() -> Reader { Reader {} }
+
+// Returns the packets that end within `bytes`.
+pub fn Reader.feed(edit self, bytes: [u8]) -> List<Arrival> {
+  var arrivals = List<Arrival>()
+  for byte in bytes {
+    if not is_framing(byte) {
+      // A packet that's too long loses its tail here, and so fails its check.
+      if @frame.size < max_length - 2 { @frame.push(byte) }
+    } else if byte == mark or not is_folded(@frame) {
+      if parse(@frame) is some(arrival) { arrivals.push(arrival) }
+      @frame.clear()
+    }
+  }
+
+  arrivals
+}
+
+fn is_folded(frame: [u8]) -> Bool {
+  frame.first() is some(digit) and kind_of(digit) is some(kind) and kind.is_folded
+}

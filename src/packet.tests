@@ -1,0 +1,51 @@
+fn read_all(bytes: [u8]) -> List<Arrival> {
+  var reader = Reader()
+  reader.feed(bytes)
+}
+
+fn intact(packet: Packet) -> Arrival { Arrival { packet, is_intact: true } }
+
+const sample = Packet { kind: :data_down, number: 7, body: copy "hello".bytes }
+
+expect sample.encode() == ":307hello2F4E482B:\r\n"
+
+test "a packet reads back, however the line splits it" (kind: Kind, number: u8, bytes: List<u8>) {
+  packet = Packet { kind, number, body: bytes.filter(byte => not is_framing(byte)) }
+  var reader = Reader(), arrivals = List<Arrival>()
+  for piece in packet.encode().chunks(each(1, 5, 2000)) { arrivals.append(reader.feed(piece)) }
+
+  if packet.body.size + overhead <= max_length {
+    expect arrivals == [intact(packet)]
+  } else {
+    expect arrivals.map(arrival => arrival.is_intact) == [false]
+  }
+}
+
+test "a folded packet has only short lines, and doesn't need their endings" {
+  packet = Packet { kind: :request, number: 0, body: List.filled(each(0..100), u8('5')) }
+  lines = packet.encode()
+  expect lines.replace("\r", "").split('\n').all(line => line.size <= min_length)
+  expect read_all(lines.replace("\r\n", each("", "\n", "\r", "\r\r\n"))) == [intact(packet)]
+}
+
+test "banners and prompts are passed over" {
+  noisy = concat(["Connected to port 3\r\nlogin: ", sample.encode(), "> "])
+  expect read_all(noisy) == [intact(sample)]
+}
+
+test "a changed or swallowed byte is caught" {
+  var line = sample.encode()
+  at = each(1..line.size - 3)
+  if each(true, false) { line[at] ^= u8(1) << each(0..8) } else { _ = line.remove(at) }
+  expect not read_all(line).any(arrival => arrival.is_intact)
+}
+
+test "a cut line is known to be damaged as soon as it ends" {
+  expect read_all(":307hel\r\n")
+    == [Arrival { packet: Packet { ..sample, body: copy "hel".bytes }, is_intact: false }]
+}
+
+test "an endless line doesn't hide the next packet" {
+  arrivals = read_all(concat([":300", "x".repeat(5000), sample.encode()]))
+  expect arrivals.map(arrival => arrival.is_intact) == [false, true]
+}
