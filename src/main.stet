@@ -6,8 +6,11 @@ import tasks
 import server/listener
 import ./session
 
+type Timeout = Duration where it > 0s
+
 data Serve {
-  listen: net.Address,  // where callers connect
+  listen: net.Address,     // where callers connect
+  timeout: Timeout = 10s,  // how long to wait for each answer
 }
 
 type Command =
@@ -23,8 +26,8 @@ fn serve(options: Serve) {
     address.port,
     session.options,
     port => Console.line("listening on {address.line_with_port(port)}"),
-    connection => session.run(edit connection),
-    (_, _) => {},
+    connection => session.run(edit connection, options.timeout),
+    session.send_goodbye,
   )
   if not has_listened { tasks.quit(1) }
 }

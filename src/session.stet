@@ -1,12 +1,37 @@
 // The server's side of one call.
-import server/listener
+import net
+import server/listener { Connection }
+import ./link { Link }
+import ./message { Refusal, Request }
 import ./packet { Packet }
 
 pub const options: listener.Options = listener.Options { shutdown_timeout: 4s }
 
-pub fn run(edit connection: listener.Connection) {
+pub fn run(edit connection: Connection, timeout: Duration) {
   // The caller speaks first, since it may have to find its way through a gateway's menus.
   connection.mark_idle()
   connection.fill_buffer()
-  connection.send(Packet { kind: :request, number: 0, body: [] }.encode())
+
+  var link = Link(timeout)
+  converse(edit link, edit connection) catch Refusal(refusal) {
+    Log.line("ended a call: {refusal.message}")
+    connection.send(goodbye(refusal))
+  }
+}
+
+fn converse(edit link: Link, edit connection: Connection) {
+  :hello(version) = link.ask(edit connection, :hello) else fail Refusal.confused
+  if version != message.version { fail Refusal.confused }
+  :done = link.ask(edit connection, :next) else fail Refusal.confused
+}
+
+fn goodbye(refusal: Refusal) -> List<u8> {
+  Packet { kind: :request, number: 0, body: Request.hang_up(refusal).encode() }.encode()
+}
+
+pub fn send_goodbye(socket: net.Conn, reason: listener.EndReason) {
+  match reason {
+    :full => _ = Net.write(socket, goodbye(:busy))
+    :draining | :idle | :too_long | :stopped(_) | :closed | :aborted => {}
+  }
 }

@@ -1,0 +1,51 @@
+// A console gateway for the tests, which stands between a Caller and the simulated server.
+import random
+import server/scenarios { write_bytes }
+import ./caller { Caller }
+
+// What the gateway does to the bytes that go one way.
+pub data Channel {
+  swallowed: List<u8> = [],
+  clears_top_bit: Bool = false,
+  line_limit: Int? = none,
+  noise: Int? = none,  // It changes one byte in this many.
+  column: Int = 0,
+  rng: random.Rng = random.new(1),
+  offered: List<u8> = [],  // all that it has been given
+}
+
+pub fn Channel.carry(edit self, bytes: [u8]) -> List<u8> {
+  @offered.extend(bytes)
+  var output = List<u8>()
+  for sent in bytes {
+    var byte = if @clears_top_bit { sent & 0x7f } else { sent }
+    if @noise is some(odds) and @rng.below(odds) == 0 { byte ^= u8(1 + @rng.below(255)) }
+    @column = if byte is '\r' | '\n' { 0 } else { @column + 1 }
+    is_cut = @line_limit is some(limit) and @column > limit
+    if not is_cut and not @swallowed.has(byte) { output.push(byte) }
+  }
+
+  output
+}
+
+pub data Call {
+  caller: Caller = Caller(),
+  down: Channel = Channel {},  // to the caller
+  up: Channel = Channel {},    // to the server
+  echoes: Bool = false,
+  connection: Text = "caller",
+  to_server: List<u8> = copy caller.knock.bytes,
+}
+
+// Sends what the caller has to say, and gives it whatever comes back.
+pub fn Call.step(edit self) {
+  said = replace(edit @to_server, [])
+  response = write_bytes(@connection, @up.carry(said), 30s)
+  if @echoes { @to_server = response.bytes() + @caller.feed(said) }
+  @to_server.append(@caller.feed(@down.carry(response.bytes())))
+  expect @caller.is_done or not response.is_closed()
+}
+
+pub fn Call.finish(edit self) {
+  while not @caller.is_done { @step() }
+}

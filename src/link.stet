@@ -1,0 +1,77 @@
+// The server's end of the line. It sends one packet at a time, and sends it again until the caller
+// answers. So the caller needs no timer, and only has to make its answers safe to repeat.
+import tasks
+import server/listener { Connection }
+import ./message { Refusal, Reply, Request }
+import ./packet { Arrival, Kind, Packet }
+
+const max_request_tries = 30
+const max_silences = 6  // After this many timeouts in a row, the caller is taken to be gone.
+const never_woken = tasks.Notify.new()
+
+pub type Link {
+  pub readonly timeout: Duration,
+  reader: packet.Reader = packet.Reader(),
+  number: u8 = 0,  // of the last packet sent
+  silences: Size = 0,
+}
+
+pub fn Link.new(timeout: Duration) -> Link { Link { timeout } }
+
+pub fn Link.ask(edit self, edit connection: Connection, request: Request) -> Reply {
+  answer = @exchange(edit connection, :request, request.encode(), max_request_tries)
+    else fail Refusal.unreliable
+  reply_in(answer)
+}
+
+fn reply_in(answer: Packet) -> Reply {
+  if answer.kind is not :reply { fail Refusal.confused }
+  message.decode_reply(answer.body) else fail Refusal.confused
+}
+
+// Returns the caller's answer, or none if every try failed. Each try has a new number, so that news
+// of an earlier failure can't set off another try, but a late answer to any of them will do.
+fn Link.exchange(
+  edit self,
+  edit connection: Connection,
+  kind: Kind,
+  body: [u8],
+  tries: u8,
+) -> Packet? {
+  for earlier_tries in 0..tries {
+    @number +%= 1
+    connection.send(Packet { kind, number: @number, body: copy body }.encode())
+    deadline = Clock.monotonic() + @timeout
+    var has_failed = false
+    while not has_failed and @receive(edit connection, deadline) is some(arrivals) {
+      for Arrival { packet: arrived, is_intact } in arrivals {
+        age = @number -% arrived.number
+        if age > earlier_tries { continue }
+        match arrived.kind {
+          :reply | :data_up if is_intact => {
+            @silences = 0
+            return arrived
+          }
+          :reply | :data_up | :nak => if age == 0 { has_failed = true }
+          :probe_up => {}
+          :request | :probe_down | :data_down => {}  // an echo
+        }
+      }
+    }
+
+    @silences = if has_failed { 0 } else { @silences + 1 }
+    if @silences >= max_silences { fail Refusal.unreliable }
+  }
+
+  none
+}
+
+// Returns none once the deadline has passed, even if the caller is still sending.
+fn Link.receive(edit self, edit connection: Connection, deadline: MonotonicTime) -> List<Arrival>? {
+  left = deadline - Clock.monotonic()
+  if left <= 0s or connection.wait_for_input_or(never_woken, left, () => false) is not :input {
+    return none
+  }
+
+  @reader.feed(connection.read_some(4 * packet.max_length))
+}

@@ -1,0 +1,11 @@
+test "a request reads back" (request: Request) {
+  expect decode_request(request.encode()) == request
+}
+
+test "a reply reads back" (reply: Reply) { expect decode_reply(reply.encode()) == reply }
+
+test "whatever is accepted has only that one spelling" (opcode: u8, rest: List<u8>) {
+  body = to_digits([opcode % 16] + rest)
+  if decode_request(body) is some(request) { expect request.encode() == body }
+  if decode_reply(body) is some(reply) { expect reply.encode() == body }
+}
