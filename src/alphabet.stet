@@ -3,6 +3,8 @@
 // Begins and ends each packet.
 pub const mark: u8 = ':'
 
+pub const all_bytes: List<u8> = List.filled_by(256, value => u8(value))
+
 // These frame the packets, so a file's own are always quoted.
 pub fn is_framing(byte: u8) -> Bool { byte is ':' | '\r' | '\n' }
 

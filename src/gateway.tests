@@ -1,6 +1,7 @@
 // A console gateway for the tests, which stands between a Caller and the simulated server.
 import random
-import server/scenarios { write_bytes }
+import server/scenarios { wait, write_bytes }
+import ./alphabet
 import ./caller { Caller }
 
 // What the gateway does to the bytes that go one way.
@@ -28,11 +29,21 @@ pub fn Channel.carry(edit self, bytes: [u8]) -> List<u8> {
   output
 }
 
+pub fn bytes_from(first: u8, last: u8) -> List<u8> {
+  alphabet.all_bytes.filter(byte => first <= byte <= last)
+}
+
+// Every control character but the line endings.
+pub fn controls() -> List<u8> {
+  bytes_from(0, 0x1f).filter(byte => byte is not '\r' | '\n') + [0x7f]
+}
+
 pub data Call {
   caller: Caller = Caller(),
   down: Channel = Channel {},  // to the caller
   up: Channel = Channel {},    // to the server
   echoes: Bool = false,
+  time_per_byte: Duration = 0s,
   connection: Text = "caller",
   to_server: List<u8> = copy caller.knock.bytes,
 }
@@ -40,7 +51,9 @@ pub data Call {
 // Sends what the caller has to say, and gives it whatever comes back.
 pub fn Call.step(edit self) {
   said = replace(edit @to_server, [])
+  wait(@time_per_byte * said.size)
   response = write_bytes(@connection, @up.carry(said), 30s)
+  wait(@time_per_byte * response.bytes().size)
   if @echoes { @to_server = response.bytes() + @caller.feed(said) }
   @to_server.append(@caller.feed(@down.carry(response.bytes())))
   expect @caller.is_done or not response.is_closed()

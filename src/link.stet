@@ -2,7 +2,7 @@
 // answers. So the caller needs no timer, and only has to make its answers safe to repeat.
 import tasks
 import server/listener { Connection }
-import ./message { Refusal, Reply, Request }
+import ./message { Patterns, Refusal, Reply, Request }
 import ./packet { Arrival, Kind, Packet }
 
 const max_request_tries = 30
@@ -11,9 +11,11 @@ const never_woken = tasks.Notify.new()
 
 pub type Link {
   pub readonly timeout: Duration,
+  pub readonly failures: Size = 0,  // tries that were damaged or timed out
   reader: packet.Reader = packet.Reader(),
   number: u8 = 0,  // of the last packet sent
   silences: Size = 0,
+  heard: List<u8> = [],  // the patterns that arrived during the last exchange
 }
 
 pub fn Link.new(timeout: Duration) -> Link { Link { timeout } }
@@ -22,6 +24,24 @@ pub fn Link.ask(edit self, edit connection: Connection, request: Request) -> Rep
   answer = @exchange(edit connection, :request, request.encode(), max_request_tries)
     else fail Refusal.unreliable
   reply_in(answer)
+}
+
+// Sends the patterns, and returns the bytes of those that reached the caller.
+pub fn Link.probe_down(edit self, edit connection: Connection, patterns: Patterns) -> List<u8> {
+  @number +%= 1
+  connection.send(patterns.packets(:probe_down, @number).flat_map(probe => probe.encode()))
+  :heard(bytes) = @ask(edit connection, :tally(@number)) else fail Refusal.confused
+  bytes
+}
+
+// Has the caller send the patterns, and returns the bytes of those that arrived.
+pub fn Link.probe_up(edit self, edit connection: Connection, patterns: Patterns) -> List<u8> {
+  @tell(edit connection, :send_patterns(patterns))
+  @heard
+}
+
+pub fn Link.tell(edit self, edit connection: Connection, request: Request) {
+  if @ask(edit connection, request) is not :ok { fail Refusal.confused }
 }
 
 fn reply_in(answer: Packet) -> Reply {
@@ -38,6 +58,7 @@ fn Link.exchange(
   body: [u8],
   tries: u8,
 ) -> Packet? {
+  @heard.clear()
   for earlier_tries in 0..tries {
     @number +%= 1
     connection.send(Packet { kind, number: @number, body: copy body }.encode())
@@ -53,12 +74,15 @@ fn Link.exchange(
             return arrived
           }
           :reply | :data_up | :nak => if age == 0 { has_failed = true }
-          :probe_up => {}
+          :probe_up => if is_intact and arrived.body.first() is some(byte) {
+            @heard.push_unique(byte)
+          }
           :request | :probe_down | :data_down => {}  // an echo
         }
       }
     }
 
+    @failures += 1
     @silences = if has_failed { 0 } else { @silences + 1 }
     if @silences >= max_silences { fail Refusal.unreliable }
   }

@@ -1,6 +1,8 @@
 // These tests run the real main on a simulated network and clock.
 import server/scenarios { checkpoint, send_sigterm, wait, write_bytes }
-import ./gateway { Call, Channel }
+import ./caller { Caller }
+import ./gateway { Call, Channel, controls }
+import ./lane { Unsafe }
 import ./packet { Packet }
 
 with scenarios
@@ -58,5 +60,70 @@ test "an answer that makes no sense ends the call" {
     call.to_server =
       Packet { kind: :reply, number: 1, body: copy each("FF", "02", "x").bytes }.encode()
     expect call.step() fails :confused
+  })
+}
+
+// ## Probing
+
+fn findings_of(take call: Call) -> (Text, Text) {
+  call.finish()
+  (down, up) = call.caller.findings else panic("the server reports its findings")
+  ("{down}", "{up}")
+}
+
+test "a clean line has no unsafe bytes" {
+  with_server(() => {
+    clean = "packets of up to 1024 bytes, unsafe bytes: none"
+    expect findings_of(Call {}) == (clean, clean)
+  })
+}
+
+test "each direction is probed by itself" {
+  with_server(() => {
+    (down, up) = findings_of(Call {
+      down: Channel { swallowed: controls(), line_limit: 80 },
+      up: Channel { clears_top_bit: true, swallowed: ['~'], line_limit: 255 },
+    })
+
+    expect down == "packets of up to 80 bytes, unsafe bytes: 00-09 0b-0c 0e-1f 7f"
+    expect up == "packets of up to 255 bytes, unsafe bytes: 7e 80-ff"
+  })
+}
+
+test "the exact length at which lines are cut is found" {
+  limit = each(32, 33, 64, 513, 1023, 1024)
+  with_server(() => {
+    (down, up) =
+      findings_of(Call { down: Channel { line_limit: limit }, up: Channel { line_limit: limit } })
+    expect down.starts_with("packets of up to {limit} bytes") and up == down
+  })
+}
+
+test "noise isn't mistaken for an unsafe byte" {
+  with_server(() => {
+    (down, up) = findings_of(Call { down: Channel { noise: 500 }, up: Channel { noise: 500 } })
+    expect down.ends_with("unsafe bytes: none") and up.ends_with("unsafe bytes: none")
+  })
+}
+
+test "a slow line gets packets that cross it well within the timeout" {
+  with_server(() => {
+    (down, up) = findings_of(Call { time_per_byte: 8ms })
+    expect down.starts_with("packets of up to 512 bytes") and up == down
+  })
+}
+
+test "a byte that the caller avoids isn't even probed" {
+  with_server(() => {
+    var call = Call { caller: Caller(Unsafe.of([0x1d]) else panic("it's a control character")) }
+    call.finish()
+    expect not call.down.offered.has(0x1d) and not call.up.offered.has(0x1d)
+  })
+}
+
+test "a line that can't carry the protocol's own digits is given up on" {
+  with_server(() => {
+    var call = Call { up: Channel { swallowed: ['A'] } }
+    expect call.finish() fails :unreliable
   })
 }

@@ -1,8 +1,11 @@
 // What the server asks and what the caller answers. PROTOCOL.md has the layouts.
 import cursor { Cursor }
-import ./alphabet { from_digits, to_digits }
+import ./alphabet { all_bytes, from_digits, to_digits }
+import ./lane { Lane, Unsafe }
+import ./packet { BodySize, Kind, Length, Packet }
 
 pub const version: u8 = 1
+pub const max_patterns = 16
 
 // Why the server turned down a file, or ended the call.
 pub table Refusal | code: u8 | message: Str {
@@ -11,12 +14,26 @@ pub table Refusal | code: u8 | message: Str {
   confused        | 3        | "the other end broke the protocol"
 }
 
+// Test patterns: a run of each of these bytes.
+pub data Patterns { run_length: BodySize, bytes: List<u8> } where bytes.size <= max_patterns
+
+pub fn Patterns.packets(self, kind: Kind, number: u8) -> List<Packet> {
+  @bytes.map(byte => Packet { kind, number, body: List.filled(@run_length, byte) })
+}
+
 pub type Request =
   | hello
   | next
+  | tally(round: u8)  // Which of the patterns with this number arrived?
+  | send_patterns(Patterns)
+  | findings(down: Lane, up: Lane)
   | hang_up(Refusal)  // This is the only one that isn't answered.
 
-pub type Reply = hello(version: u8) | done
+pub type Reply =
+  | hello(version: u8, avoided: Unsafe)  // The caller knows that these bytes mustn't even be tried.
+  | done
+  | ok
+  | heard(List<u8>)
 
 // The packet was intact, so its sender doesn't speak this protocol.
 pub data Malformed {}
@@ -26,6 +43,9 @@ pub fn Request.encode(self) -> List<u8> {
     :hello => concat([[1]])
     :next => concat([[2]])
     :hang_up(refusal) => concat([[3, refusal.code]])
+    :tally(round) => concat([[4, round]])
+    :send_patterns(patterns) => concat([[5], u16(patterns.run_length).be_bytes(), patterns.bytes])
+    :findings(down, up) => concat([[6], lane_bytes(down), lane_bytes(up)])
   })
 }
 
@@ -34,21 +54,28 @@ fn read_request(edit input: Cursor) -> Request {
     1 => :hello
     2 => :next
     3 => :hang_up(read_refusal(edit input))
+    4 => :tally(input.u8())
+    5 => :send_patterns(read_patterns(edit input))
+    6 => :findings(read_lane(edit input), read_lane(edit input))
     else => fail Malformed {}
   }
 }
 
 pub fn Reply.encode(self) -> List<u8> {
   to_digits(match self {
-    :hello(spoken) => concat([[1, spoken]])
+    :hello(spoken, avoided) => concat([[1, spoken], unsafe_bytes(avoided)])
     :done => concat([[2]])
+    :ok => concat([[3]])
+    :heard(bytes) => concat([[4], bytes])
   })
 }
 
 fn read_reply(edit input: Cursor) -> Reply {
   match input.u8() {
-    1 => :hello(input.u8())
+    1 => :hello(input.u8(), read_unsafe(edit input))
     2 => :done
+    3 => :ok
+    4 => :heard(input.bytes(input.remaining()))
     else => fail Malformed {}
   }
 }
@@ -70,4 +97,34 @@ fn decode<T: Owned>(
 fn read_refusal(edit input: Cursor) -> Refusal {
   code = input.u8()
   Refusal.all.first_where(refusal => refusal.code == code) else fail Malformed {}
+}
+
+fn read_patterns(edit input: Cursor) -> Patterns {
+  run_length = BodySize.of(input.be16()) else fail Malformed {}
+  if input.remaining() > max_patterns { fail Malformed {} }
+  Patterns { run_length, bytes: input.bytes(input.remaining()) }
+}
+
+// One bit for each byte value, lowest first.
+fn unsafe_bytes(unsafe: Unsafe) -> [u8; 32] {
+  var bits = [u8(0); 32]
+  for byte in all_bytes {
+    if unsafe.has(byte) { bits[byte / 8] |= u8(1) << (byte % 8) }
+  }
+
+  bits
+}
+
+fn read_unsafe(edit input: Cursor) -> Unsafe {
+  bits = input.bytes(32)
+  Unsafe.of(all_bytes.filter(byte => ((bits[byte / 8] >> (byte % 8)) & 1) == 1))
+    else fail Malformed {}
+}
+
+fn lane_bytes(lane: Lane) -> List<u8> {
+  concat([unsafe_bytes(lane.unsafe), u16(lane.length).be_bytes()])
+}
+
+fn read_lane(edit input: Cursor) -> Lane {
+  Lane { unsafe: read_unsafe(edit input), length: Length.of(input.be16()) else fail Malformed {} }
 }

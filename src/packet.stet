@@ -16,6 +16,8 @@ const check_size = 8
 // The part of a packet's length that isn't its body.
 pub const overhead = 2 + header_size + check_size
 
+pub type BodySize = Int where 1 <= it <= max_length - overhead
+
 // Each end has kinds of its own, so that it can ignore a terminal's echo. A folded packet is broken
 // into lines of `min_length`, which lets it cross a line that hasn't been measured.
 pub table Kind | digit: u8 | is_folded: Bool {
@@ -52,12 +54,13 @@ pub fn Packet.encode(self) -> List<u8> {
 pub data Arrival { packet: Packet, is_intact: Bool }
 
 // Returns none for text that doesn't begin as a packet does, such as a gateway's banner.
-fn parse(frame: [u8]) -> Arrival? {
+fn parse(frame: [u8], ends_in_mark: Bool) -> Arrival? {
   kind = try kind_of(try frame.first())
   number = (try from_digits(try frame.slice(1, header_size)))[0]
   end = frame.size - check_size
-  is_intact =
-    end >= header_size and from_digits(frame[end..])?.be32(0) == crc.crc32(0, frame[..end])
+  is_intact = ends_in_mark
+    and end >= header_size
+    and from_digits(frame[end..])?.be32(0) == crc.crc32(0, frame[..end])
   body = frame[header_size..if is_intact { end } else { frame.size }]
   Arrival { packet: Packet { kind, number, body }, is_intact }
 }
@@ -76,7 +79,7 @@ pub fn Reader.feed(edit self, bytes: [u8]) -> List<Arrival> {
       // A packet that's too long loses its tail here, and so fails its check.
       if @frame.size < max_length - 2 { @frame.push(byte) }
     } else if byte == mark or not is_folded(@frame) {
-      if parse(@frame) is some(arrival) { arrivals.push(arrival) }
+      if parse(@frame, byte == mark) is some(arrival) { arrivals.push(arrival) }
       @frame.clear()
     }
   }

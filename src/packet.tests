@@ -49,3 +49,8 @@ test "an endless line doesn't hide the next packet" {
   arrivals = read_all(concat([":300", "x".repeat(5000), sample.encode()]))
   expect arrivals.map(arrival => arrival.is_intact) == [false, true]
 }
+
+test "a line that lost only its closing mark was still cut" {
+  line = sample.encode()
+  expect read_all(line[..line.size - 3] + "\r\n".bytes).map(arrival => arrival.is_intact) == [false]
+}

@@ -4,6 +4,7 @@ import server/listener { Connection }
 import ./link { Link }
 import ./message { Refusal, Request }
 import ./packet { Packet }
+import ./probe
 
 pub const options: listener.Options = listener.Options { shutdown_timeout: 4s }
 
@@ -20,8 +21,11 @@ pub fn run(edit connection: Connection, timeout: Duration) {
 }
 
 fn converse(edit link: Link, edit connection: Connection) {
-  :hello(version) = link.ask(edit connection, :hello) else fail Refusal.confused
+  :hello(version, avoided) = link.ask(edit connection, :hello) else fail Refusal.confused
   if version != message.version { fail Refusal.confused }
+  down = probe.survey(edit link, edit connection, :down, avoided)
+  up = probe.survey(edit link, edit connection, :up, avoided)
+  link.tell(edit connection, :findings(down, up))
   :done = link.ask(edit connection, :next) else fail Refusal.confused
 }
 

@@ -1,0 +1,65 @@
+// What is known about one direction of a line.
+import ./alphabet
+import ./packet { Length }
+
+pub table Direction | title: Str {
+  down              | "to the caller"
+  up                | "to the server"
+}
+
+// The protocol can't do without the other bytes, so it's no use finding fault with them.
+pub fn can_be_unsafe(byte: u8) -> Bool {
+  not alphabet.is_digit(byte) and not alphabet.is_framing(byte)
+}
+
+// The bytes that were found unsafe.
+pub type Unsafe { bytes: Set<u8> = Set() }
+  claim every byte in @bytes { can_be_unsafe(byte) }
+
+pub fn Unsafe.new() -> Unsafe { Unsafe {} }
+
+// Returns none if any of the bytes is one that the protocol needs.
+pub fn Unsafe.of(bytes: [u8]) -> Unsafe? {
+  var unsafe = Unsafe()
+  for byte in bytes {
+    if not can_be_unsafe(byte) { return none }
+    unsafe.add(byte)
+  }
+
+  unsafe
+}
+
+pub fn Unsafe.has(self, byte: u8) -> Bool { @bytes.has(byte) }
+
+pub fn Unsafe.size(self) -> Size { @bytes.size }
+
+pub fn Unsafe.add(edit self, byte: u8) {
+  require can_be_unsafe(byte)
+
+  claim every other: u8 { @has(other) == (other == byte or (old self).has(other)) }
+
+  @bytes.add(byte)
+}
+
+pub Unsafe is Shown {
+  // Lists the bytes in hex, as in "00-1f 7f".
+  fn text(self) -> Text {
+    var ranges = List<Text>()
+    for run in alphabet.all_bytes.chunks_by(byte => @has(byte)) {
+      if not @has(run[0]) { continue }
+      (first, last) = (run[0].hex(2), run[run.size - 1].hex(2))
+      ranges.push(if run.size == 1 { first } else { "{first}-{last}" })
+    }
+
+    if ranges.is_empty() { "none" } else { ranges.join(" ") }
+  }
+}
+
+pub data Lane { unsafe: Unsafe, length: Length }
+
+pub Lane is Shown {
+  fn text(self) -> Text { "packets of up to {@length} bytes, unsafe bytes: {@unsafe}" }
+}
+
+expect "{Unsafe.of([0x7f, 2, 0, 1, 0xff]) else panic("none is needed")}" == "00-02 7f ff"
+expect Unsafe.of([0, each('7', 'F', ':', '\n')]) is none

@@ -1,0 +1,91 @@
+// Learns what passes in one direction by sending test patterns. Each pattern is a run of one byte
+// in a packet of its own, so a byte that erases its neighbors is the one that gets the blame.
+import server/listener { Connection }
+import ./alphabet
+import ./lane { Direction, Lane, Unsafe, can_be_unsafe }
+import ./link { Link }
+import ./message { Patterns }
+import ./packet { Length, max_length, min_length }
+
+// Noise can spoil any pattern, so one only counts as failed if it fails this many times.
+const tries = 3
+
+// Some bytes only do harm in a run, such as a modem's "+++".
+const run_length = 3
+
+pub fn survey(
+  edit link: Link,
+  edit connection: Connection,
+  direction: Direction,
+  take avoided: Unsafe,
+) -> Lane {
+  var unsafe = avoided
+  find_unsafe(edit link, edit connection, direction, edit unsafe)
+  Lane { unsafe, length: find_length(edit link, edit connection, direction) }
+}
+
+// Tries each byte that isn't already known to be unsafe.
+fn find_unsafe(
+  edit link: Link,
+  edit connection: Connection,
+  direction: Direction,
+  edit unsafe: Unsafe,
+) {
+  for batch in alphabet.all_bytes.chunks(message.max_patterns) {
+    // From high to low, so that XON follows XOFF, and restarts a gateway that XOFF has paused.
+    bytes = batch.reversed().filter(byte => can_be_unsafe(byte) and not unsafe.has(byte))
+    for byte in failing(edit link, edit connection, direction, Patterns { run_length, bytes }) {
+      unsafe.add(byte)
+    }
+  }
+}
+
+// Doubles the length until a packet doesn't pass, and then closes in on the limit.
+fn find_length(edit link: Link, edit connection: Connection, direction: Direction) -> Length {
+  var passed = min_length, failed = max_length + 1
+  while passed + 1 < failed {
+    length = if failed > max_length { min(2 * passed, max_length) } else { (passed + failed) / 2 }
+    (began, earlier_failures) = (Clock.monotonic(), link.failures)
+    if not passes(edit link, edit connection, direction, length) {
+      failed = length
+      continue
+    }
+
+    passed = length
+
+    // On a slow line, a packet of twice this length would come too close to the timeout.
+    if link.failures == earlier_failures and Clock.monotonic() - began > link.timeout / 4 { break }
+  }
+
+  passed
+}
+
+fn passes(
+  edit link: Link,
+  edit connection: Connection,
+  direction: Direction,
+  length: Length,
+) -> Bool {
+  patterns = Patterns { run_length: length - packet.overhead, bytes: ['0'] }
+  failing(edit link, edit connection, direction, patterns).is_empty()
+}
+
+// Returns the bytes whose patterns never got through.
+fn failing(
+  edit link: Link,
+  edit connection: Connection,
+  direction: Direction,
+  take patterns: Patterns,
+) -> List<u8> {
+  for _ in 0..tries {
+    if patterns.bytes.is_empty() { break }
+    heard = match direction {
+      :down => link.probe_down(edit connection, patterns)
+      :up => link.probe_up(edit connection, patterns)
+    }
+
+    patterns.bytes.retain(byte => not heard.has(byte))
+  }
+
+  patterns.bytes
+}
