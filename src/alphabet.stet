@@ -5,6 +5,28 @@ pub const mark: u8 = ':'
 
 pub const all_bytes: List<u8> = List.filled_by(256, value => u8(value))
 
+// Returns the byte values that pass the test, in ascending order.
+pub fn bytes_where(test: pure fn(u8) -> Bool) -> List<u8> {
+  claim every byte: u8 { result.has(byte) == test(byte) }
+  claim is_ascending(result) and result.size <= 256
+
+  var bytes = List<u8>()
+  for value in 0..256 {
+    invariant every byte: u8 { bytes.has(byte) == (byte < value and test(byte)) }
+    invariant is_ascending(bytes) and bytes.size <= value
+
+    if test(u8(value)) { bytes.push(u8(value)) }
+  }
+
+  bytes
+}
+
+pub spec fn is_ascending(bytes: [u8]) -> Bool {
+  every j in 0..bytes.size {
+    every i in 0..j { bytes[i] < bytes[j] }
+  }
+}
+
 // These frame the packets, so a file's own are always quoted.
 pub fn is_framing(byte: u8) -> Bool { byte is ':' | '\r' | '\n' }
 

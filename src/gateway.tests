@@ -30,7 +30,7 @@ pub fn Channel.carry(edit self, bytes: [u8]) -> List<u8> {
 }
 
 pub fn bytes_from(first: u8, last: u8) -> List<u8> {
-  alphabet.all_bytes.filter(byte => first <= byte <= last)
+  alphabet.bytes_where(byte => first <= byte <= last)
 }
 
 // Every control character but the line endings.

@@ -1,6 +1,6 @@
 // What the server asks and what the caller answers. PROTOCOL.md has the layouts.
 import cursor { Cursor }
-import ./alphabet { all_bytes, from_digits, to_digits }
+import ./alphabet { all_bytes, bytes_where, from_digits, to_digits }
 import ./lane { Lane, Unsafe }
 import ./packet { BodySize, Kind, Length, Packet }
 
@@ -117,8 +117,7 @@ fn unsafe_bytes(unsafe: Unsafe) -> [u8; 32] {
 
 fn read_unsafe(edit input: Cursor) -> Unsafe {
   bits = input.bytes(32)
-  Unsafe.of(all_bytes.filter(byte => ((bits[byte / 8] >> (byte % 8)) & 1) == 1))
-    else fail Malformed {}
+  Unsafe.of(bytes_where(byte => ((bits[byte / 8] >> (byte % 8)) & 1) == 1)) else fail Malformed {}
 }
 
 fn lane_bytes(lane: Lane) -> List<u8> {
