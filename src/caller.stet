@@ -1,13 +1,25 @@
 // The caller's side of the protocol. It only answers, and the server makes every decision. Any
 // request may come twice, since its answer may have been lost.
+import ./inbox { Inbox }
 import ./lane { Lane, Unsafe }
-import ./message { Refusal, Reply, Request }
+import ./message { Name, Refusal, Reply, Request }
 import ./packet { Arrival, Packet }
+import ./plan { Plan, Report }
 
 // Wakes the server, which is silent until it hears something.
 pub const knock = ":\r\n"
 
+pub type Job = get(Name)
+
+pub type Outcome = received(file: List<u8>, Report, Plan) | refused(Refusal)
+
+// The job that the server has been told about.
+type Underway { job: Job, plan: Plan? = none, inbox: Inbox? = none }
+
 pub type Caller {
+  waiting: List<Job>,
+  underway: Underway? = none,
+  outcomes: List<Outcome> = [],
   avoided: Unsafe,
   reader: packet.Reader = packet.Reader(),
   tally: Tally = Tally {},
@@ -22,7 +34,12 @@ fn Tally.turn_to(edit self, round: u8) {
   if round != @round { self = Tally { round } }
 }
 
-pub fn Caller.new(take avoided: Unsafe = Unsafe()) -> Caller { Caller { avoided } }
+pub fn Caller.new(take jobs: List<Job> = [], take avoided: Unsafe = Unsafe()) -> Caller {
+  Caller { waiting: jobs, avoided }
+}
+
+// Returns how the jobs went that have ended since the last call, in the order that they were given.
+pub fn Caller.take_outcomes(edit self) -> List<Outcome> { replace(edit @outcomes, []) }
 
 // Takes what has arrived from the server, and returns what to send back. It fails if the call is
 // over before its time.
@@ -51,7 +68,10 @@ fn Caller.answer(edit self, arrival: Arrival) -> List<Packet> {
 
       []
     }
-    :data_down => []
+    :data_down => {
+      edit underway = @underway else fail Refusal.confused
+      [Packet { kind: :reply, number, body: underway.store(body).encode() }]
+    }
     :reply | :probe_up | :data_up | :nak => []  // an echo
   }
 }
@@ -75,12 +95,60 @@ fn Caller.answer_request(edit self, request: Request, number: u8) -> List<Packet
       @findings = (down, up)
       :ok
     }
-    :next => {
-      @is_done = true
-      :done
+    :next => @next_job()
+    :offer(summary) => {
+      edit underway = @underway else fail Refusal.confused
+      if underway.inbox is none { underway.inbox = Inbox(summary) }
+      :ok
+    }
+    :plan(plan) => {
+      edit underway = @underway else fail Refusal.confused
+      underway.plan = plan
+      :ok
+    }
+    :finished(report) => {
+      if @underway.take() is some(underway) { @outcomes.push(underway.into_outcome(report)) }
+      :ok
+    }
+    :refused(refusal) => {
+      if @underway.take() is not none { @outcomes.push(:refused(refusal)) }
+      :ok
     }
     :hang_up(refusal) => fail refusal
   }
 
   patterns + [Packet { kind: :reply, number, body: reply.encode() }]
+}
+
+fn Caller.next_job(edit self) -> Reply {
+  if @underway is none and not @waiting.is_empty() {
+    @underway = Underway { job: @waiting.remove(0) }
+  }
+
+  underway = @underway else {
+    @is_done = true
+    return :done
+  }
+
+  match underway.job {
+    :get(name) => :get(name)
+  }
+}
+
+fn Underway.store(edit self, body: [u8]) -> Reply {
+  chunk = @plan?.unpack(body) else fail Refusal.confused
+  edit inbox = @inbox else fail Refusal.confused
+  if not inbox.add(chunk.offset, chunk.bytes) { fail Refusal.confused }
+  :stored(inbox.bytes.size)
+}
+
+fn Underway.into_outcome(take self, report: Report) -> Outcome {
+  Underway { job, plan: agreed, inbox } = take self
+  plan = agreed else fail Refusal.confused
+  match job {
+    :get(_) => {
+      file = (inbox else fail Refusal.confused).into_file() else return :refused(:corrupt)
+      :received(file, report, plan)
+    }
+  }
 }

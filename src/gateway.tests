@@ -38,6 +38,13 @@ pub fn controls() -> List<u8> {
   bytes_from(0, 0x1f).filter(byte => byte is not '\r' | '\n') + [0x7f]
 }
 
+pub fn random_bytes(size: Size, seed: u64 = 1) -> List<u8> {
+  var rng = random.new(seed), bytes = List<u8>()
+  for _ in 0..size { bytes.push(u8(rng.below(256))) }
+
+  bytes
+}
+
 pub data Call {
   caller: Caller = Caller(),
   down: Channel = Channel {},  // to the caller

@@ -2,10 +2,12 @@
 // answers. So the caller needs no timer, and only has to make its answers safe to repeat.
 import tasks
 import server/listener { Connection }
+import ./inbox { FileSize }
 import ./message { Patterns, Refusal, Reply, Request }
 import ./packet { Arrival, Kind, Packet }
 
 const max_request_tries = 30
+const max_data_tries = 3
 const max_silences = 6  // After this many timeouts in a row, the caller is taken to be gone.
 const never_woken = tasks.Notify.new()
 
@@ -42,6 +44,13 @@ pub fn Link.probe_up(edit self, edit connection: Connection, patterns: Patterns)
 
 pub fn Link.tell(edit self, edit connection: Connection, request: Request) {
   if @ask(edit connection, request) is not :ok { fail Refusal.confused }
+}
+
+// Returns how much of the file the caller then has, or none if the packet won't go through.
+pub fn Link.send_data(edit self, edit connection: Connection, body: [u8]) -> FileSize? {
+  answer = try @exchange(edit connection, :data_down, body, max_data_tries)
+  :stored(size) = reply_in(answer) else fail Refusal.confused
+  size
 }
 
 fn reply_in(answer: Packet) -> Reply {

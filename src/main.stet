@@ -1,15 +1,18 @@
 // ferry: moves files through terminal connections that swallow, change or cut what they carry.
 import cli
+import io
 import net
 import system
 import tasks
 import server/listener
+import ./folder { Folder }
 import ./session
 
 type Timeout = Duration where it > 0s
 
 data Serve {
   listen: net.Address,     // where callers connect
+  root: cli.File,          // the folder of files to serve
   timeout: Timeout = 10s,  // how long to wait for each answer
 }
 
@@ -20,13 +23,15 @@ Command is cli.Cli
 
 fn serve(options: Serve) {
   system.private_file_modes()
+  folder = Folder { root: options.root.path() }
+  io.make_folders(folder.root)
   address = options.listen
   has_listened = listener.serve(
     address.host,
     address.port,
     session.options,
     port => Console.line("listening on {address.line_with_port(port)}"),
-    connection => session.run(edit connection, options.timeout),
+    connection => session.run(edit connection, folder, options.timeout),
     session.send_goodbye,
   )
   if not has_listened { tasks.quit(1) }

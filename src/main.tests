@@ -1,14 +1,21 @@
 // These tests run the real main on a simulated network and clock.
-import server/scenarios { checkpoint, send_sigterm, wait, write_bytes }
-import ./caller { Caller }
-import ./gateway { Call, Channel, controls }
+import server/scenarios { checkpoint, send_sigterm, wait, write_bytes, write_file }
+import ./alphabet { all_bytes }
+import ./caller { Caller, Job, Outcome }
+import ./gateway { Call, Channel, controls, random_bytes }
 import ./lane { Unsafe }
 import ./packet { Packet }
+import ./plan { Report }
+import ./message
 
 with scenarios
 
 fn with_server(scenario: fn()) {
-  scenarios.run(main, settings: ["serve", "--listen", "127.0.0.1:8090"], scenario)
+  scenarios.run(
+    main,
+    settings: ["serve", "--listen", "127.0.0.1:8090", "--root", "files"],
+    scenario,
+  )
 }
 
 test "the server is silent until the caller speaks" {
@@ -115,7 +122,7 @@ test "a slow line gets packets that cross it well within the timeout" {
 
 test "a byte that the caller avoids isn't even probed" {
   with_server(() => {
-    var call = Call { caller: Caller(Unsafe.of([0x1d]) else panic("it's a control character")) }
+    var call = Call { caller: Caller([], Unsafe.of([0x1d]) else panic("it's a control character")) }
     call.finish()
     expect not call.down.offered.has(0x1d) and not call.up.offered.has(0x1d)
   })
@@ -125,5 +132,66 @@ test "a line that can't carry the protocol's own digits is given up on" {
   with_server(() => {
     var call = Call { up: Channel { swallowed: ['A'] } }
     expect call.finish() fails :unreliable
+  })
+}
+
+// ## Moving files
+
+fn outcomes_of(edit call: Call) -> List<Outcome> {
+  call.finish()
+  call.caller.take_outcomes()
+}
+
+fn expect_received(edit call: Call, file: [u8]) -> Report {
+  [:received(arrived, report, _)] = outcomes_of(edit call)[..] else panic("it was refused")
+  expect arrived == file
+  report
+}
+
+fn awkward() -> Channel {
+  Channel { swallowed: controls(), clears_top_bit: true, line_limit: 72 }
+}
+
+fn digits_only() -> Channel {
+  Channel { swallowed: all_bytes.filter(lane.can_be_unsafe), line_limit: 32 }
+}
+
+test "every byte value reaches the caller" {
+  file = all_bytes + all_bytes.reversed()
+  down = each(Channel {}, awkward(), digits_only(), Channel { swallowed: ['\r', '\n'] })
+  with_server(() => {
+    write_file("files/image", file)
+    var call = Call { caller: Caller([:get("image")]), down, up: awkward() }
+    _ = expect_received(edit call, file)
+  })
+}
+
+test "the report says what the quoting cost" {
+  // A 7-bit line has to quote 128 values, the 3 that frame packets, and its 2 escapes. Those are
+  // free for a file that doesn't use them.
+  (file, extra) = each((copy all_bytes, 133), (copy "plain text".bytes, 0), (List<u8>(), 0))
+  with_server(() => {
+    write_file("files/a", file)
+    var call = Call { caller: Caller([:get("a")]), down: Channel { clears_top_bit: true } }
+    expect expect_received(edit call, file)
+      == Report { size: file.size, extra, packets: min(file.size, 1) }
+  })
+}
+
+test "a refusal doesn't stop the next file" {
+  with_server(() => {
+    write_file("files/a", "apple")
+    var call = Call { caller: Caller([:get("b"), :get("a")]) }
+    expect outcomes_of(edit call)[..] is [:refused(:missing), :received(_, _, _)]
+  })
+}
+
+test "nothing outside the folder can be fetched" {
+  name: message.Name = each("../secret", "/secret", "..", ".hidden", "sub/inner", "a\0b", "a\nb")
+  with_server(() => {
+    for path in ["secret", "files/.hidden", "files/sub/inner"] { write_file(path, "x") }
+
+    var call = Call { caller: Caller([:get(name), :get("sub")]) }
+    expect outcomes_of(edit call) == [:refused(:bad_name), :refused(:missing)]
   })
 }

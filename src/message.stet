@@ -1,8 +1,11 @@
 // What the server asks and what the caller answers. PROTOCOL.md has the layouts.
 import cursor { Cursor }
 import ./alphabet { all_bytes, bytes_where, from_digits, to_digits }
+import ./inbox { FileSize, Summary }
 import ./lane { Lane, Unsafe }
 import ./packet { BodySize, Kind, Length, Packet }
+import ./plan { Plan, Report }
+import ./quoting { Quoting }
 
 pub const version: u8 = 1
 pub const max_patterns = 16
@@ -12,7 +15,14 @@ pub table Refusal | code: u8 | message: Str {
   busy            | 1        | "the server is busy"
   unreliable      | 2        | "the line loses too many packets"
   confused        | 3        | "the other end broke the protocol"
+  bad_name        | 4        | "that name isn't allowed"
+  missing         | 5        | "there's no such file"
+  too_large       | 6        | "the file is over 64 MiB"
+  disk_failed     | 7        | "the server's disk failed"
+  corrupt         | 8        | "the file doesn't match its check"
 }
+
+pub type Name = Text where 1 <= it.size <= 255
 
 // Test patterns: a run of each of these bytes.
 pub data Patterns { run_length: BodySize, bytes: List<u8> } where bytes.size <= max_patterns
@@ -27,6 +37,10 @@ pub type Request =
   | tally(round: u8)  // Which of the patterns with this number arrived?
   | send_patterns(Patterns)
   | findings(down: Lane, up: Lane)
+  | offer(Summary)  // Here comes the file that you asked for.
+  | plan(Plan)
+  | finished(Report)
+  | refused(Refusal)
   | hang_up(Refusal)  // This is the only one that isn't answered.
 
 pub type Reply =
@@ -34,6 +48,8 @@ pub type Reply =
   | done
   | ok
   | heard(List<u8>)
+  | get(Name)
+  | stored(FileSize)  // The caller has this much of the file.
 
 // The packet was intact, so its sender doesn't speak this protocol.
 pub data Malformed {}
@@ -46,6 +62,10 @@ pub fn Request.encode(self) -> List<u8> {
     :tally(round) => concat([[4, round]])
     :send_patterns(patterns) => concat([[5], u16(patterns.run_length).be_bytes(), patterns.bytes])
     :findings(down, up) => concat([[6], lane_bytes(down), lane_bytes(up)])
+    :offer(summary) => concat([[7], summary_bytes(summary)])
+    :plan(plan) => concat([[8], lane_bytes(plan.lane()), plan.quoting.escapes])
+    :finished(report) => concat([[9], report_bytes(report)])
+    :refused(refusal) => concat([[10, refusal.code]])
   })
 }
 
@@ -57,6 +77,10 @@ fn read_request(edit input: Cursor) -> Request {
     4 => :tally(input.u8())
     5 => :send_patterns(read_patterns(edit input))
     6 => :findings(read_lane(edit input), read_lane(edit input))
+    7 => :offer(read_summary(edit input))
+    8 => :plan(read_plan(edit input))
+    9 => :finished(read_report(edit input))
+    10 => :refused(read_refusal(edit input))
     else => fail Malformed {}
   }
 }
@@ -67,6 +91,8 @@ pub fn Reply.encode(self) -> List<u8> {
     :done => concat([[2]])
     :ok => concat([[3]])
     :heard(bytes) => concat([[4], bytes])
+    :get(name) => concat([[5], name.bytes])
+    :stored(size) => concat([[6], u32(size).be_bytes()])
   })
 }
 
@@ -76,6 +102,8 @@ fn read_reply(edit input: Cursor) -> Reply {
     2 => :done
     3 => :ok
     4 => :heard(input.bytes(input.remaining()))
+    5 => :get(read_name(edit input))
+    6 => :stored(read_file_size(edit input))
     else => fail Malformed {}
   }
 }
@@ -127,3 +155,49 @@ fn lane_bytes(lane: Lane) -> List<u8> {
 fn read_lane(edit input: Cursor) -> Lane {
   Lane { unsafe: read_unsafe(edit input), length: Length.of(input.be16()) else fail Malformed {} }
 }
+
+fn read_plan(edit input: Cursor) -> Plan {
+  lane = read_lane(edit input)
+  escapes = input.bytes(input.remaining())
+  quoting = Quoting.of(lane.unsafe, escapes) else fail Malformed {}
+  if quoting.escapes != escapes { fail Malformed {} }  // They have to be in ascending order.
+  Plan { quoting, length: lane.length }
+}
+
+fn read_name(edit input: Cursor) -> Name {
+  text = input.bytes(input.remaining()).utf8() else fail Malformed {}
+  Name.of(text) else fail Malformed {}
+}
+
+fn read_file_size(edit input: Cursor) -> FileSize {
+  FileSize.of(input.be32()) else fail Malformed {}
+}
+
+fn summary_bytes(summary: Summary) -> List<u8> {
+  concat([u32(summary.size).be_bytes(), summary.check.be_bytes()])
+}
+
+fn read_summary(edit input: Cursor) -> Summary {
+  Summary { size: read_file_size(edit input), check: input.be32() }
+}
+
+fn report_bytes(report: Report) -> List<u8> {
+  var bytes = List<u8>()
+  for count in [report.size, report.extra, report.packets, report.resent, report.renegotiations] {
+    bytes.put_be64(u64(count))
+  }
+
+  bytes
+}
+
+fn read_report(edit input: Cursor) -> Report {
+  Report {
+    size: read_count(edit input),
+    extra: read_count(edit input),
+    packets: read_count(edit input),
+    resent: read_count(edit input),
+    renegotiations: read_count(edit input),
+  }
+}
+
+fn read_count(edit input: Cursor) -> Size { Size.of(input.be64()) else fail Malformed {} }

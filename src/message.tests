@@ -1,3 +1,5 @@
+import ./cheapest
+
 test "a request reads back" (request: Request) {
   expect decode_request(request.encode()) == request
 }
@@ -8,4 +10,11 @@ test "whatever is accepted has only that one spelling" (opcode: u8, rest: List<u
   body = to_digits([opcode % 16] + rest)
   if decode_request(body) is some(request) { expect request.encode() == body }
   if decode_reply(body) is some(reply) { expect reply.encode() == body }
+}
+
+// A quoting is too particular to be generated.
+test "a plan reads back" (lane: Lane, file: List<u8>) {
+  quoting = cheapest.choose(lane.unsafe, cheapest.count(file))
+  request = Request.plan(Plan { quoting, length: lane.length })
+  expect decode_request(request.encode()) == request
 }

@@ -1,32 +1,66 @@
 // The server's side of one call.
 import net
+import tasks
 import server/listener { Connection }
+import ./folder { Folder }
+import ./inbox
+import ./lane { Lane }
 import ./link { Link }
-import ./message { Refusal, Request }
+import ./message { Name, Refusal, Request }
 import ./packet { Packet }
 import ./probe
+import ./transfer
 
-pub const options: listener.Options = listener.Options { shutdown_timeout: 4s }
+// A call holds one whole file in memory.
+const memory_per_call = inbox.max_file_size + (1 << 20)
 
-pub fn run(edit connection: Connection, timeout: Duration) {
+pub const options: listener.Options = listener.Options {
+  shutdown_timeout: 4s,
+  files_per_connection: 3,
+  memory_per_connection: memory_per_call,
+  limits: tasks.Limits { cpu: :per_slice(10s), memory: 2 * memory_per_call },
+}
+
+pub fn run(edit connection: Connection, folder: Folder, timeout: Duration) {
   // The caller speaks first, since it may have to find its way through a gateway's menus.
   connection.mark_idle()
   connection.fill_buffer()
 
   var link = Link(timeout)
-  converse(edit link, edit connection) catch Refusal(refusal) {
+  converse(edit link, edit connection, folder) catch Refusal(refusal) {
     Log.line("ended a call: {refusal.message}")
     connection.send(goodbye(refusal))
   }
 }
 
-fn converse(edit link: Link, edit connection: Connection) {
+fn converse(edit link: Link, edit connection: Connection, folder: Folder) {
   :hello(version, avoided) = link.ask(edit connection, :hello) else fail Refusal.confused
   if version != message.version { fail Refusal.confused }
   down = probe.survey(edit link, edit connection, :down, avoided)
   up = probe.survey(edit link, edit connection, :up, avoided)
   link.tell(edit connection, :findings(down, up))
-  :done = link.ask(edit connection, :next) else fail Refusal.confused
+  loop {
+    verdict = match link.ask(edit connection, :next) {
+      :get(name) => download(edit link, edit connection, down, folder, name)
+      :done => return
+      else => fail Refusal.confused
+    }
+
+    link.tell(edit connection, verdict)
+  }
+}
+
+fn download(
+  edit link: Link,
+  edit connection: Connection,
+  lane: Lane,
+  folder: Folder,
+  name: Name,
+) -> Request {
+  file = folder.read(name) catch refusal { return :refused(refusal) }
+  report = transfer.send(edit link, edit connection, lane, file)
+  Log.line("sent {name}: {report}")
+  :finished(report)
 }
 
 fn goodbye(refusal: Refusal) -> List<u8> {
