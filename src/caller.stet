@@ -1,20 +1,26 @@
 // The caller's side of the protocol. It only answers, and the server makes every decision. Any
 // request may come twice, since its answer may have been lost.
-import ./inbox { Inbox }
+import ./cheapest { Counts }
+import ./inbox { FileSize, Inbox }
 import ./lane { Lane, Unsafe }
-import ./message { Name, Refusal, Reply, Request }
+import ./message { Name, Page, Refusal, Reply, Request }
 import ./packet { Arrival, Packet }
-import ./plan { Plan, Report }
+import ./plan { Plan, Report, Room }
 
 // Wakes the server, which is silent until it hears something.
 pub const knock = ":\r\n"
 
-pub type Job = get(Name)
+pub type Job = get(Name) | put(Name, file: List<u8>)
 
-pub type Outcome = received(file: List<u8>, Report, Plan) | refused(Refusal)
+pub type Outcome = received(file: List<u8>, Report, Plan) | sent(Report, Plan) | refused(Refusal)
 
 // The job that the server has been told about.
-type Underway { job: Job, plan: Plan? = none, inbox: Inbox? = none }
+type Underway {
+  job: Job,
+  plan: Plan? = none,
+  inbox: Inbox? = none,
+  counted: (FileSize, Counts)? = none,  // from that offset on, kept for the pages that follow
+}
 
 pub type Caller {
   waiting: List<Job>,
@@ -106,6 +112,14 @@ fn Caller.answer_request(edit self, request: Request, number: u8) -> List<Packet
       underway.plan = plan
       :ok
     }
+    :count(offset, page) => {
+      edit underway = @underway else fail Refusal.confused
+      underway.count(offset, page)
+    }
+    :read(offset, room) => {
+      underway = @underway else fail Refusal.confused
+      return [Packet { kind: :data_up, number, body: underway.read(offset, room) }]
+    }
     :finished(report) => {
       if @underway.take() is some(underway) { @outcomes.push(underway.into_outcome(report)) }
       :ok
@@ -132,6 +146,7 @@ fn Caller.next_job(edit self) -> Reply {
 
   match underway.job {
     :get(name) => :get(name)
+    :put(name, file) => :put(inbox.summarize(file), name)
   }
 }
 
@@ -142,10 +157,35 @@ fn Underway.store(edit self, body: [u8]) -> Reply {
   :stored(inbox.bytes.size)
 }
 
+fn Underway.count(edit self, offset: FileSize, page: Page) -> Reply {
+  :put(_, file) = @job else fail Refusal.confused
+  rest = file.slice(offset, file.size) else fail Refusal.confused
+  counts = if @counted is some((from, known)) and from == offset {
+    known
+  } else {
+    cheapest.count(rest)
+  }
+
+  @counted = (offset, counts)
+
+  var wanted = [u32(0); message.page_size]
+  for at in 0..message.page_size { wanted[at] = counts[page * message.page_size + at] }
+
+  :counts(wanted)
+}
+
+fn Underway.read(self, offset: FileSize, room: Room) -> List<u8> {
+  :put(_, file) = @job else fail Refusal.confused
+  plan = @plan else fail Refusal.confused
+  if offset > file.size { fail Refusal.confused }
+  plan.pack(file, offset, room).0
+}
+
 fn Underway.into_outcome(take self, report: Report) -> Outcome {
-  Underway { job, plan: agreed, inbox } = take self
+  Underway { job, plan: agreed, inbox, .. } = take self
   plan = agreed else fail Refusal.confused
   match job {
+    :put(_, _) => :sent(report, plan)
     :get(_) => {
       file = (inbox else fail Refusal.confused).into_file() else return :refused(:corrupt)
       :received(file, report, plan)

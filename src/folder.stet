@@ -1,9 +1,13 @@
 // The server's files. Callers can only name those that are directly in its folder.
 import io
-import ./inbox { max_file_size }
+import ./inbox { FileSize, max_file_size }
 import ./message { Name, Refusal }
 
-pub data Folder { root: Path }
+// Even an empty file takes up room on the disk.
+const least_file_cost = 4096
+
+// Uploads may fill the folder up to `quota` bytes.
+pub data Folder { root: Path, quota: Size }
 
 // A name that begins with a dot may be "..", or an upload that's still being written.
 fn Folder.path_of(self, name: Name) -> Path fails Refusal {
@@ -26,9 +30,36 @@ pub fn Folder.read(self, name: Name) -> List<u8> fails Refusal {
   }
 }
 
+// Fails if such a file couldn't be saved now, which spares the caller sending it.
+pub fn Folder.check_can_save(self, name: Name, size: FileSize) fails Refusal {
+  path = @path_of(name)
+  {
+    if io.exists(path) { fail Refusal.exists }
+    used = io.list(@root).sum(entry => max(entry.stat.size, least_file_cost))
+    if max(size, least_file_cost) > @quota - used { fail Refusal.no_room }
+  } catch io.Error(e) {
+    fail refusal_for(e)
+  }
+}
+
+// Once this returns, the whole file is on the disk. It never replaces another.
+pub fn Folder.save(self, name: Name, file: [u8]) fails Refusal {
+  claim if succeeds { io.save_new returned _ }
+
+  {
+    _lock = io.lock("{@root}/")  // so that two uploads can't both take the last of the quota
+    @check_can_save(name, file.size)
+    io.save_new(@path_of(name), file)
+  } catch io.Error(e) {
+    fail refusal_for(e)
+  }
+}
+
 fn refusal_for(e: io.Error) -> Refusal {
   match e.reason {
     :missing => :missing
+    :exists => :exists
+    :full => :no_room
     :invalid => :bad_name
     :too_large => :too_large
     else => {

@@ -52,6 +52,7 @@ pub data Call {
   echoes: Bool = false,
   time_per_byte: Duration = 0s,
   connection: Text = "caller",
+  data_packets: Size = 0,  // sent by either end, including those sent again
   to_server: List<u8> = copy caller.knock.bytes,
 }
 
@@ -63,9 +64,15 @@ pub fn Call.step(edit self) {
   wait(@time_per_byte * response.bytes().size)
   if @echoes { @to_server = response.bytes() + @caller.feed(said) }
   @to_server.append(@caller.feed(@down.carry(response.bytes())))
+  if response.bytes().starts_with(":3") or @to_server.starts_with(":C") { @data_packets += 1 }
   expect @caller.is_done or not response.is_closed()
 }
 
 pub fn Call.finish(edit self) {
   while not @caller.is_done { @step() }
+}
+
+// Stops when the server's data packet has reached the caller, or the caller's is about to be sent.
+pub fn Call.run_until_data(edit self, packets: Size) {
+  while @data_packets < packets { @step() }
 }

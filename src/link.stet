@@ -5,6 +5,7 @@ import server/listener { Connection }
 import ./inbox { FileSize }
 import ./message { Patterns, Refusal, Reply, Request }
 import ./packet { Arrival, Kind, Packet }
+import ./plan { Room }
 
 const max_request_tries = 30
 const max_data_tries = 3
@@ -51,6 +52,19 @@ pub fn Link.send_data(edit self, edit connection: Connection, body: [u8]) -> Fil
   answer = try @exchange(edit connection, :data_down, body, max_data_tries)
   :stored(size) = reply_in(answer) else fail Refusal.confused
   size
+}
+
+// Returns the body of the caller's data packet, or none if it won't come through.
+pub fn Link.fetch_data(
+  edit self,
+  edit connection: Connection,
+  offset: FileSize,
+  room: Room,
+) -> List<u8>? {
+  answer =
+    try @exchange(edit connection, :request, Request.read(offset, room).encode(), max_data_tries)
+  if answer.kind is not :data_up { fail Refusal.confused }
+  answer.body
 }
 
 fn reply_in(answer: Packet) -> Reply {

@@ -8,12 +8,14 @@ import server/listener
 import ./folder { Folder }
 import ./session
 
+type Mebibytes = Int where 0 <= it <= 1 << 30
 type Timeout = Duration where it > 0s
 
 data Serve {
-  listen: net.Address,     // where callers connect
-  root: cli.File,          // the folder of files to serve
-  timeout: Timeout = 10s,  // how long to wait for each answer
+  listen: net.Address,      // where callers connect
+  root: cli.File,           // the folder of files to serve
+  quota: Mebibytes = 1024,  // how many MiB uploads may fill the folder to
+  timeout: Timeout = 10s,   // how long to wait for each answer
 }
 
 type Command =
@@ -23,7 +25,7 @@ Command is cli.Cli
 
 fn serve(options: Serve) {
   system.private_file_modes()
-  folder = Folder { root: options.root.path() }
+  folder = Folder { root: options.root.path(), quota: options.quota << 20 }
   io.make_folders(folder.root)
   address = options.listen
   has_listened = listener.serve(

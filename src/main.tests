@@ -1,5 +1,9 @@
 // These tests run the real main on a simulated network and clock.
-import server/scenarios { checkpoint, send_sigterm, wait, write_bytes, write_file }
+import tasks
+import server/scenarios {
+  checkpoint, close, power_loss, read_file_bytes, set_disk_fault, send_sigterm, wait, write_bytes,
+  write_file,
+}
 import ./alphabet { all_bytes }
 import ./caller { Caller, Job, Outcome }
 import ./gateway { Call, Channel, controls, random_bytes }
@@ -13,7 +17,7 @@ with scenarios
 fn with_server(scenario: fn()) {
   scenarios.run(
     main,
-    settings: ["serve", "--listen", "127.0.0.1:8090", "--root", "files"],
+    settings: ["serve", "--listen", "127.0.0.1:8090", "--root", "files", "--quota", "1"],
     scenario,
   )
 }
@@ -193,5 +197,128 @@ test "nothing outside the folder can be fetched" {
 
     var call = Call { caller: Caller([:get(name), :get("sub")]) }
     expect outcomes_of(edit call) == [:refused(:bad_name), :refused(:missing)]
+  })
+}
+
+fn expect_sent(edit call: Call, name: Str, file: [u8]) -> Report {
+  [:sent(report, _)] = outcomes_of(edit call)[..] else panic("it was refused")
+  expect read_file_bytes("files/{name}") == copy file
+  report
+}
+
+test "every byte value reaches the server" {
+  file = all_bytes + all_bytes.reversed()
+  up = each(Channel {}, awkward(), digits_only(), Channel { swallowed: ['\r', '\n'] })
+  with_server(() => {
+    var call = Call { caller: Caller([:put("image", file)]), down: awkward(), up }
+    _ = expect_sent(edit call, "image", file)
+  })
+}
+
+test "an upload's escapes are chosen for its own bytes" {
+  file = all_bytes.filter(byte => byte is not 'q' | 'z')
+  with_server(() => {
+    var call = Call { caller: Caller([:put("a", file)]), up: Channel { clears_top_bit: true } }
+    [:sent(report, plan)] = outcomes_of(edit call)[..] else panic("it was refused")
+    expect plan.quoting.escapes == "qz" and report.extra == 131
+  })
+}
+
+test "any file comes back as it went, through any gateway" (
+  file: List<u8>,
+  down: List<u8>,
+  up: List<u8>,
+  length: packet.Length,
+  clears_top_bit: Bool,
+) {
+  with_server(() => {
+    var call = Call {
+      caller: Caller([:put("a", file), :get("a")]),
+      down: Channel { swallowed: down.filter(lane.can_be_unsafe), line_limit: length },
+      up: Channel { swallowed: up.filter(lane.can_be_unsafe), clears_top_bit },
+    }
+
+    expect outcomes_of(edit call)[..] is [:sent(_, _), :received(back, _, _)] and back == file
+  })
+}
+
+test "an upload can't replace a file, leave the folder or pass the quota" {
+  with_server(() => {
+    write_file("files/a", List.filled((1 << 20) - 5000, u8(0)))
+    var call = Call {
+      caller: Caller([
+        :put("a", [1]),
+        :put("../b", [1]),
+        :put("b", random_bytes(5001)),
+        :put("b", []),
+        :put("c", []),
+      ]),
+    }
+
+    expect outcomes_of(edit call)[..] is [
+      :refused(:exists),
+      :refused(:bad_name),
+      :refused(:no_room),
+      :sent(_, _),
+      :refused(:no_room),
+    ]
+    expect read_file_bytes("files/a")?.size == (1 << 20) - 5000 and read_file_bytes("b") is none
+  })
+}
+
+test "an upload that's dropped leaves nothing behind" {
+  with_server(() => {
+    var call = Call { caller: Caller([:put("a", random_bytes(5000))]) }
+    call.run_until_data(3)
+    close("caller")
+    wait(1m)
+    expect read_file_bytes("files/a") is none
+  })
+}
+
+test "a full disk is reported" {
+  with_server(() => {
+    set_disk_fault(:full)
+    var call = Call { caller: Caller([:put("a", [1, 2, 3])]) }
+    expect outcomes_of(edit call) == [:refused(:no_room)]
+    expect read_file_bytes("files/a") is none
+  })
+}
+
+// Each call is brought to where its last packet is about to be sent.
+fn calls_about_to_finish(names: [message.Name]) -> List<Call> {
+  tasks.map_index(names.size, i => {
+    var call = Call { caller: Caller([:put(names[i], [u8(i)])]), connection: "caller-{i}" }
+    call.run_until_data(1)
+    call
+  })
+}
+
+test "of callers that race for one name or for the last of the quota, just one wins" {
+  (second, refusal) = each(("a", message.Refusal.exists), ("b", message.Refusal.no_room))
+  names: List<message.Name> = ["a", second]
+  with_server(() => {
+    write_file("files/large", List.filled((1 << 20) - 5000, u8(0)))
+    var calls = calls_about_to_finish(names)
+    simulate(only: [], () => tasks.each(edit calls, (_, call) => call.step()))
+
+    outcomes = outcomes_of(edit calls[0]) + outcomes_of(edit calls[1])
+    winner = outcomes.find_where(outcome => outcome is :sent(_, _)) else panic("nobody won")
+    expect outcomes[1 - winner] == :refused(refusal)
+    expect read_file_bytes("files/{names[winner]}") == [u8(winner)]
+  })
+}
+
+test "whatever fails, an upload is whole or absent, and it's there if the caller was told so" {
+  with_server(() => {
+    var call = Call { caller: Caller([:put("a", [1, 2, 3])]) }
+    call.run_until_data(1)
+    verdict = simulate(() => write_bytes("caller", call.to_server, 5s).bytes())
+    _ = call.caller.feed(verdict)
+    power_loss()
+
+    saved = read_file_bytes("files/a")
+    was_told = call.caller.take_outcomes().any(outcome => outcome is :sent(_, _))
+    expect saved == [1, 2, 3] or (saved is none and not was_told)
   })
 }

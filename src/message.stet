@@ -4,11 +4,17 @@ import ./alphabet { all_bytes, bytes_where, from_digits, to_digits }
 import ./inbox { FileSize, Summary }
 import ./lane { Lane, Unsafe }
 import ./packet { BodySize, Kind, Length, Packet }
-import ./plan { Plan, Report }
+import ./plan { Plan, Report, Room }
 import ./quoting { Quoting }
 
 pub const version: u8 = 1
 pub const max_patterns = 16
+
+// The counts of a file's 256 byte values are sent in pages.
+pub const page_size = 16
+pub const page_count = 16
+
+pub type Page = Int where 0 <= it < page_count
 
 // Why the server turned down a file, or ended the call.
 pub table Refusal | code: u8 | message: Str {
@@ -20,6 +26,8 @@ pub table Refusal | code: u8 | message: Str {
   too_large       | 6        | "the file is over 64 MiB"
   disk_failed     | 7        | "the server's disk failed"
   corrupt         | 8        | "the file doesn't match its check"
+  exists          | 9        | "the server already has a file of that name"
+  no_room         | 10       | "the server has no room for it"
 }
 
 pub type Name = Text where 1 <= it.size <= 255
@@ -39,6 +47,8 @@ pub type Request =
   | findings(down: Lane, up: Lane)
   | offer(Summary)  // Here comes the file that you asked for.
   | plan(Plan)
+  | count(offset: FileSize, Page)  // How often does each value occur from there on?
+  | read(offset: FileSize, Room)   // This acknowledges all that comes before the offset.
   | finished(Report)
   | refused(Refusal)
   | hang_up(Refusal)  // This is the only one that isn't answered.
@@ -49,6 +59,8 @@ pub type Reply =
   | ok
   | heard(List<u8>)
   | get(Name)
+  | put(Summary, Name)
+  | counts([u32; page_size])
   | stored(FileSize)  // The caller has this much of the file.
 
 // The packet was intact, so its sender doesn't speak this protocol.
@@ -66,6 +78,8 @@ pub fn Request.encode(self) -> List<u8> {
     :plan(plan) => concat([[8], lane_bytes(plan.lane()), plan.quoting.escapes])
     :finished(report) => concat([[9], report_bytes(report)])
     :refused(refusal) => concat([[10, refusal.code]])
+    :count(offset, page) => concat([[11], u32(offset).be_bytes(), [u8(page)]])
+    :read(offset, room) => concat([[12], u32(offset).be_bytes(), u16(room).be_bytes()])
   })
 }
 
@@ -81,6 +95,8 @@ fn read_request(edit input: Cursor) -> Request {
     8 => :plan(read_plan(edit input))
     9 => :finished(read_report(edit input))
     10 => :refused(read_refusal(edit input))
+    11 => :count(read_file_size(edit input), Page.of(input.u8()) else fail Malformed {})
+    12 => :read(read_file_size(edit input), Room.of(input.be16()) else fail Malformed {})
     else => fail Malformed {}
   }
 }
@@ -93,6 +109,8 @@ pub fn Reply.encode(self) -> List<u8> {
     :heard(bytes) => concat([[4], bytes])
     :get(name) => concat([[5], name.bytes])
     :stored(size) => concat([[6], u32(size).be_bytes()])
+    :put(summary, name) => concat([[7], summary_bytes(summary), name.bytes])
+    :counts(counts) => concat([[8], counts.flat_map(count => copy count.be_bytes()[..])])
   })
 }
 
@@ -104,6 +122,8 @@ fn read_reply(edit input: Cursor) -> Reply {
     4 => :heard(input.bytes(input.remaining()))
     5 => :get(read_name(edit input))
     6 => :stored(read_file_size(edit input))
+    7 => :put(read_summary(edit input), read_name(edit input))
+    8 => :counts(read_counts(edit input))
     else => fail Malformed {}
   }
 }
@@ -181,6 +201,13 @@ fn read_summary(edit input: Cursor) -> Summary {
   Summary { size: read_file_size(edit input), check: input.be32() }
 }
 
+fn read_counts(edit input: Cursor) -> [u32; page_size] {
+  var counts = [u32(0); page_size]
+  for edit count in counts { count = input.be32() }
+
+  counts
+}
+
 fn report_bytes(report: Report) -> List<u8> {
   var bytes = List<u8>()
   for count in [report.size, report.extra, report.packets, report.resent, report.renegotiations] {
@@ -192,12 +219,12 @@ fn report_bytes(report: Report) -> List<u8> {
 
 fn read_report(edit input: Cursor) -> Report {
   Report {
-    size: read_count(edit input),
-    extra: read_count(edit input),
-    packets: read_count(edit input),
-    resent: read_count(edit input),
-    renegotiations: read_count(edit input),
+    size: read_total(edit input),
+    extra: read_total(edit input),
+    packets: read_total(edit input),
+    resent: read_total(edit input),
+    renegotiations: read_total(edit input),
   }
 }
 
-fn read_count(edit input: Cursor) -> Size { Size.of(input.be64()) else fail Malformed {} }
+fn read_total(edit input: Cursor) -> Size { Size.of(input.be64()) else fail Malformed {} }

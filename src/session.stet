@@ -3,7 +3,7 @@ import net
 import tasks
 import server/listener { Connection }
 import ./folder { Folder }
-import ./inbox
+import ./inbox { Inbox, Summary }
 import ./lane { Lane }
 import ./link { Link }
 import ./message { Name, Refusal, Request }
@@ -42,6 +42,7 @@ fn converse(edit link: Link, edit connection: Connection, folder: Folder) {
   loop {
     verdict = match link.ask(edit connection, :next) {
       :get(name) => download(edit link, edit connection, down, folder, name)
+      :put(summary, name) => upload(edit link, edit connection, up, folder, name, summary)
       :done => return
       else => fail Refusal.confused
     }
@@ -58,8 +59,30 @@ fn download(
   name: Name,
 ) -> Request {
   file = folder.read(name) catch refusal { return :refused(refusal) }
-  report = transfer.send(edit link, edit connection, lane, file)
+  link.tell(edit connection, :offer(inbox.summarize(file)))
+  report = transfer.run(edit link, edit connection, lane, :outgoing(file)).report
   Log.line("sent {name}: {report}")
+  :finished(report)
+}
+
+fn upload(
+  edit link: Link,
+  edit connection: Connection,
+  lane: Lane,
+  folder: Folder,
+  name: Name,
+  summary: Summary,
+) -> Request {
+  // The caller is only told that its file has arrived once that's on the disk.
+  claim if succeeds and result is :finished(_) { Folder.save returned _ }
+
+  folder.check_can_save(name, summary.size) catch refusal { return :refused(refusal) }
+  var finished = transfer.run(edit link, edit connection, lane, :incoming(Inbox(summary)))
+  report = finished.report
+  :incoming(arrived) = take finished.cargo else panic("a transfer keeps its direction")
+  file = arrived.into_file() else return :refused(:corrupt)
+  folder.save(name, file) catch refusal { return :refused(refusal) }
+  Log.line("received {name}: {report}")
   :finished(report)
 }
 
