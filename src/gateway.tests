@@ -3,13 +3,16 @@ import random
 import server/scenarios { wait, write_bytes }
 import ./alphabet
 import ./caller { Caller }
+import ./lane { Direction }
 
 // What the gateway does to the bytes that go one way.
 pub data Channel {
   swallowed: List<u8> = [],
   clears_top_bit: Bool = false,
   line_limit: Int? = none,
-  noise: Int? = none,  // It changes one byte in this many.
+  noise: Int? = none,                // It changes one byte in this many.
+  swallowed_pair: (u8, u8)? = none,  // It swallows the second if that follows the first.
+  previous: u8 = 0,
   column: Int = 0,
   rng: random.Rng = random.new(1),
   offered: List<u8> = [],  // all that it has been given
@@ -23,7 +26,8 @@ pub fn Channel.carry(edit self, bytes: [u8]) -> List<u8> {
     if @noise is some(odds) and @rng.below(odds) == 0 { byte ^= u8(1 + @rng.below(255)) }
     @column = if byte is '\r' | '\n' { 0 } else { @column + 1 }
     is_cut = @line_limit is some(limit) and @column > limit
-    if not is_cut and not @swallowed.has(byte) { output.push(byte) }
+    is_in_pair = @swallowed_pair == (replace(edit @previous, byte), byte)
+    if not is_cut and not is_in_pair and not @swallowed.has(byte) { output.push(byte) }
   }
 
   output
@@ -75,4 +79,8 @@ pub fn Call.finish(edit self) {
 // Stops when the server's data packet has reached the caller, or the caller's is about to be sent.
 pub fn Call.run_until_data(edit self, packets: Size) {
   while @data_packets < packets { @step() }
+}
+
+pub fn Call.channel(edit self, direction: Direction) -> edit Channel {
+  if direction is :down { @down } else { @up }
 }

@@ -33,6 +33,13 @@ pub fn Unsafe.has(self, byte: u8) -> Bool { @bytes.has(byte) }
 
 pub fn Unsafe.size(self) -> Size { @bytes.size }
 
+// Whatever was found unsafe in `earlier` is still unsafe.
+pub spec fn Unsafe.includes(self, earlier: Unsafe) -> Bool {
+  every byte: u8 {
+    if earlier.has(byte) { @has(byte) }
+  }
+}
+
 pub fn Unsafe.add(edit self, byte: u8) {
   require can_be_unsafe(byte)
 

@@ -7,9 +7,9 @@ import server/scenarios {
 import ./alphabet { all_bytes }
 import ./caller { Caller, Job, Outcome }
 import ./gateway { Call, Channel, controls, random_bytes }
-import ./lane { Unsafe }
+import ./lane { Direction, Unsafe }
 import ./packet { Packet }
-import ./plan { Report }
+import ./plan { Plan, Report }
 import ./message
 
 with scenarios
@@ -321,4 +321,177 @@ test "whatever fails, an upload is whole or absent, and it's there if the caller
     was_told = call.caller.take_outcomes().any(outcome => outcome is :sent(_, _))
     expect saved == [1, 2, 3] or (saved is none and not was_told)
   })
+}
+
+// ## Lines that change
+
+// Has `scenario` start on a call that moves the file, and checks that all of it then arrives.
+fn move_file(
+  direction: Direction,
+  file: [u8],
+  scenario: fn(edit Call),
+  check: fn(Call, Report, Plan),
+) {
+  with_server(() => {
+    if direction is :down { write_file("files/a", file) }
+    var call = Call {
+      caller: Caller([if direction is :down { :get("a") } else { :put("a", file) }]),
+    }
+
+    scenario(edit call)
+    match outcomes_of(edit call)[..] {
+      [:received(arrived, report, plan)] => {
+        expect arrived == file
+        check(call, report, plan)
+      }
+      [:sent(report, plan)] => {
+        expect read_file_bytes("files/a") == copy file
+        check(call, report, plan)
+      }
+      else => panic("it was refused")
+    }
+  })
+}
+
+// What was sent from the last plan on, or for an upload, from the last page of counts before it.
+fn sent_since_renegotiating(call: Call, direction: Direction) -> List<Packet> {
+  var reader = packet.Reader()
+  sent = reader.feed(if direction is :down { call.down.offered } else { call.up.offered })
+    .map(arrival => arrival.packet)
+  at = sent.find_last_where(one => one.kind is :request | :reply and one.body.starts_with("08"))
+  sent[(at else panic("there's always a plan"))..]
+}
+
+test "a byte that stops passing is quoted from then on, and no data is moved twice" {
+  (direction, file) = (each(Direction.all), random_bytes(20_000))
+  move_file(
+    direction,
+    file,
+    call => {
+      call.run_until_data(10)
+      call.channel(direction).swallowed = [0x13]
+    },
+    (call, report, plan) => {
+      expect "{plan.quoting.unsafe}" == "13" and report.renegotiations == 1
+      later = sent_since_renegotiating(call, direction)
+      expect not later.any(one => one.body.has(0x13))
+      expect later.count(one => one.kind is :data_down | :data_up) <= 12
+      expect call.data_packets == report.packets + report.resent and report.resent == 3
+    },
+  )
+}
+
+test "one renegotiation copes with a line that becomes 7-bit and short" {
+  direction = each(Direction.all)
+  move_file(
+    direction,
+    random_bytes(5000),
+    call => {
+      call.run_until_data(2)
+      call.channel(direction).clears_top_bit = true
+      call.channel(direction).line_limit = 100
+    },
+    (_, report, plan) => {
+      expect "{plan.lane()}" == "packets of up to 100 bytes, unsafe bytes: 80-ff"
+      expect report.renegotiations == 1
+    },
+  )
+}
+
+test "an escape that stops passing is replaced" {
+  direction = each(Direction.all)
+  file = random_bytes(5000).filter(byte => byte is not 'q' | 'z') + "z".bytes
+  move_file(
+    direction,
+    file,
+    call => {
+      call.run_until_data(2)
+      call.channel(direction).swallowed = ['q']
+    },
+    (_, _, plan) => expect plan.quoting.escapes == "z",
+  )
+}
+
+test "data whose acknowledgment was lost survives a change of plan" {
+  move_file(
+    :down,
+    random_bytes(5000),
+    call => {
+      call.run_until_data(2)
+      call.to_server.clear()
+      call.down.line_limit = 100
+      call.down.swallowed = controls()
+    },
+    (_, report, _) => expect report.renegotiations == 1,
+  )
+}
+
+test "noise is ridden out without blaming a byte" {
+  direction = each(Direction.all)
+  move_file(
+    direction,
+    each(random_bytes(20_000), List.filled(20_000, u8(0))),
+    call => {
+      call.run_until_data(1)
+      call.down.noise = 500
+      call.up.noise = 500
+    },
+    (_, report, plan) => expect report.resent > 10 and plan.quoting.unsafe.size() == 0,
+  )
+}
+
+test "a sequence that no pattern shows is split up by shorter packets" {
+  direction = each(Direction.all)
+  move_file(
+    direction,
+    concat([random_bytes(700), "~.", random_bytes(700)]),
+    call => { call.channel(direction).swallowed_pair = ('~', '.') },
+    (_, report, _) => expect report.resent > 0 and report.renegotiations == 0,
+  )
+}
+
+test "what one file found unsafe is never sent again, even if the line recovers" {
+  file = random_bytes(3000)
+  with_server(() => {
+    write_file("files/a", file)
+    var call = Call { caller: Caller([:get("a"), :get("a")]) }
+    call.run_until_data(1)
+    call.down.swallowed = [0x13]
+    while call.caller.take_outcomes().is_empty() { call.step() }
+
+    // The second file is probed for too, since another byte fails.
+    call.down = Channel { swallowed: [0x11] }
+    expect expect_received(edit call, file).renegotiations == 1
+    expect not call.down.offered.has(0x13)
+  })
+}
+
+// A change to the line, which comes after this many more exchanges.
+data Upset { after: u8, direction: Direction, change: Change }
+
+type Change = swallow(u8) | clear_top_bit | cut(packet.Length) | lose_answer | recover
+
+test "a file survives any run of changes to the line" (direction: Direction, upsets: [Upset; 4]) {
+  move_file(
+    direction,
+    random_bytes(6000),
+    call => {
+      call.run_until_data(1)
+      for upset in upsets {
+        for _ in 0..upset.after % 64 {
+          if not call.caller.is_done { call.step() }
+        }
+
+        edit channel = call.channel(upset.direction)
+        match upset.change {
+          :swallow(byte) => if lane.can_be_unsafe(byte) { channel.swallowed.push(byte) }
+          :clear_top_bit => channel.clears_top_bit = true
+          :cut(length) => channel.line_limit = length
+          :recover => channel = Channel {}
+          :lose_answer => call.to_server.clear()
+        }
+      }
+    },
+    (_, report, _) => expect report.size == 6000,
+  )
 }

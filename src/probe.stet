@@ -24,6 +24,25 @@ pub fn survey(
   Lane { unsafe, length: find_length(edit link, edit connection, direction) }
 }
 
+// Looks again at a line that has begun to fail. The line never earns back trust that it has lost.
+pub fn review(
+  edit link: Link,
+  edit connection: Connection,
+  direction: Direction,
+  take lane: Lane,
+) -> Lane {
+  claim if succeeds {
+    result.unsafe.includes((old lane).unsafe) and result.length <= (old lane).length
+  }
+
+  find_unsafe(edit link, edit connection, direction, edit lane.unsafe)
+  if not passes(edit link, edit connection, direction, lane.length) {
+    lane.length = min(lane.length, find_length(edit link, edit connection, direction))
+  }
+
+  lane
+}
+
 // Tries each byte that isn't already known to be unsafe.
 fn find_unsafe(
   edit link: Link,
@@ -31,6 +50,8 @@ fn find_unsafe(
   direction: Direction,
   edit unsafe: Unsafe,
 ) {
+  claim unsafe.includes(old unsafe)
+
   for batch in alphabet.all_bytes.chunks(message.max_patterns) {
     // From high to low, so that XON follows XOFF, and restarts a gateway that XOFF has paused.
     bytes = batch.reversed().filter(byte => can_be_unsafe(byte) and not unsafe.has(byte))

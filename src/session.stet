@@ -36,13 +36,13 @@ pub fn run(edit connection: Connection, folder: Folder, timeout: Duration) {
 fn converse(edit link: Link, edit connection: Connection, folder: Folder) {
   :hello(version, avoided) = link.ask(edit connection, :hello) else fail Refusal.confused
   if version != message.version { fail Refusal.confused }
-  down = probe.survey(edit link, edit connection, :down, avoided)
-  up = probe.survey(edit link, edit connection, :up, avoided)
+  var down = probe.survey(edit link, edit connection, :down, avoided)
+  var up = probe.survey(edit link, edit connection, :up, avoided)
   link.tell(edit connection, :findings(down, up))
   loop {
     verdict = match link.ask(edit connection, :next) {
-      :get(name) => download(edit link, edit connection, down, folder, name)
-      :put(summary, name) => upload(edit link, edit connection, up, folder, name, summary)
+      :get(name) => download(edit link, edit connection, edit down, folder, name)
+      :put(summary, name) => upload(edit link, edit connection, edit up, folder, name, summary)
       :done => return
       else => fail Refusal.confused
     }
@@ -54,13 +54,13 @@ fn converse(edit link: Link, edit connection: Connection, folder: Folder) {
 fn download(
   edit link: Link,
   edit connection: Connection,
-  lane: Lane,
+  edit lane: Lane,
   folder: Folder,
   name: Name,
 ) -> Request {
   file = folder.read(name) catch refusal { return :refused(refusal) }
   link.tell(edit connection, :offer(inbox.summarize(file)))
-  report = transfer.run(edit link, edit connection, lane, :outgoing(file)).report
+  report = transfer.run(edit link, edit connection, edit lane, :outgoing(file)).report
   Log.line("sent {name}: {report}")
   :finished(report)
 }
@@ -68,7 +68,7 @@ fn download(
 fn upload(
   edit link: Link,
   edit connection: Connection,
-  lane: Lane,
+  edit lane: Lane,
   folder: Folder,
   name: Name,
   summary: Summary,
@@ -77,7 +77,7 @@ fn upload(
   claim if succeeds and result is :finished(_) { Folder.save returned _ }
 
   folder.check_can_save(name, summary.size) catch refusal { return :refused(refusal) }
-  var finished = transfer.run(edit link, edit connection, lane, :incoming(Inbox(summary)))
+  var finished = transfer.run(edit link, edit connection, edit lane, :incoming(Inbox(summary)))
   report = finished.report
   :incoming(arrived) = take finished.cargo else panic("a transfer keeps its direction")
   file = arrived.into_file() else return :refused(:corrupt)

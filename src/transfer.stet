@@ -2,10 +2,12 @@
 import server/listener { Connection }
 import ./cheapest { Counts }
 import ./inbox { FileSize, Inbox }
-import ./lane { Lane }
+import ./lane { Direction, Lane }
 import ./link { Link }
 import ./message { Refusal }
+import ./pace { Pace }
 import ./plan { Chunk, Plan, Report }
+import ./probe
 
 pub type Cargo = outgoing(file: List<u8>) | incoming(Inbox)
 
@@ -16,31 +18,41 @@ fn Cargo.size(self) -> Size {
   }
 }
 
+fn Cargo.direction(self) -> Direction {
+  if self is :outgoing(_) { :down } else { :up }
+}
+
 // The report's size is how much of the file has been acknowledged so far.
 pub type Transfer {
   pub cargo: Cargo,
-  pub readonly plan: Plan,
+  plan: Plan,
+  pace: Pace,
   pub readonly report: Report = Report {},
 }
 
-// Returns once the last byte has been acknowledged.
+// Returns once the last byte has been acknowledged. What it learns about the line goes in `lane`,
+// for the files that follow.
 pub fn run(
   edit link: Link,
   edit connection: Connection,
-  lane: Lane,
+  edit lane: Lane,
   take cargo: Cargo,
 ) -> Transfer {
+  claim lane.unsafe.includes((old lane).unsafe)
+
   plan = negotiate(edit link, edit connection, lane, cargo, 0)
-  var transfer = Transfer { cargo, plan }
+  var transfer = Transfer { cargo, pace: Pace(plan.room()), plan }
   while transfer.report.size < transfer.cargo.size() {
+    invariant transfer.plan.quoting.unsafe.includes(lane.unsafe)
+
     transfer.advance(edit link, edit connection)
   }
 
+  lane = transfer.plan.lane()
   transfer
 }
 
-// Chooses the plan that's cheapest for the file from `offset` on, and waits until the caller has
-// it.
+// Chooses the cheapest plan for the file from `offset` on, and waits until the caller has it.
 fn negotiate(
   edit link: Link,
   edit connection: Connection,
@@ -48,6 +60,8 @@ fn negotiate(
   cargo: Cargo,
   offset: FileSize,
 ) -> Plan {
+  claim if succeeds { result.quoting.unsafe.includes(lane.unsafe) }
+
   counts = match cargo {
     :outgoing(file) => cheapest.count(file[offset..])
     :incoming(_) => ask_for_counts(edit link, edit connection, offset)
@@ -71,19 +85,49 @@ fn ask_for_counts(edit link: Link, edit connection: Connection, offset: FileSize
 }
 
 fn Transfer.advance(edit self, edit link: Link, edit connection: Connection) {
+  claim @plan.quoting.unsafe.includes((old @plan).quoting.unsafe)
+  claim @report.size >= (old @report).size
+
   earlier_failures = link.failures
   moved = @move_chunk(edit link, edit connection)
-  @report.resent += link.failures - earlier_failures
-  chunk = moved else fail Refusal.unreliable
+  resent = link.failures - earlier_failures
+  @report.resent += resent
+  chunk = moved else return @recover(edit link, edit connection)
   @report.size += chunk.bytes.size
   @report.extra += chunk.extra
   @report.packets += 1
+  @pace.note_packet(was_resent: resent > 0)
+}
+
+fn Transfer.recover(edit self, edit link: Link, edit connection: Connection) {
+  match @pace.note_stall() {
+    :carry_on => {}
+    :give_up => fail Refusal.unreliable
+    :probe => {
+      found = probe.review(edit link, edit connection, @cargo.direction(), @plan.lane())
+      if found != @plan.lane() { @renegotiate(edit link, edit connection, found) }
+    }
+  }
+}
+
+// No data moves until the caller has the new plan, so the two ends never read a packet differently.
+fn Transfer.renegotiate(edit self, edit link: Link, edit connection: Connection, lane: Lane) {
+  proved require lane.unsafe.includes(@plan.quoting.unsafe)
+
+  // Even if it fails, the data and the place in it stay as they were.
+  claim identical(@cargo, old @cargo) and @report.size == (old @report).size
+  claim @plan.quoting.unsafe.includes((old @plan).quoting.unsafe)
+  claim if succeeds { @plan.quoting.unsafe.includes(lane.unsafe) }
+
+  @plan = negotiate(edit link, edit connection, lane, @cargo, @report.size)
+  @pace = Pace(@plan.room())
+  @report.renegotiations += 1
 }
 
 // Returns none if the packet won't go through.
 fn Transfer.move_chunk(edit self, edit link: Link, edit connection: Connection) -> Chunk? {
   offset = @report.size
-  room = @plan.room()
+  room = @pace.room
   match edit @cargo {
     :outgoing(file) => {
       (body, chunk) = @plan.pack(file, offset, room)
