@@ -3,9 +3,10 @@
 import ./cheapest { Counts }
 import ./inbox { FileSize, Inbox }
 import ./lane { Lane, Unsafe }
-import ./message { Name, Page, Refusal, Reply, Request }
+import ./message { Name, Page, Receipt, Refusal, Reply, Request }
 import ./packet { Arrival, Packet }
 import ./plan { Plan, Report, Room }
+import ./suspects
 
 // Wakes the server, which is silent until it hears something.
 pub const knock = ":\r\n"
@@ -28,6 +29,7 @@ pub type Caller {
   outcomes: List<Outcome> = [],
   avoided: Unsafe,
   reader: packet.Reader = packet.Reader(),
+  damaged: List<u8> = [],  // the body of the last packet that was asked for again
   tally: Tally = Tally {},
   pub readonly findings: (Lane, Lane)? = none,  // to the caller, and to the server
   pub readonly is_done: Bool = false,
@@ -61,8 +63,12 @@ pub fn Caller.feed(edit self, bytes: [u8]) -> List<u8> fails Refusal {
 fn Caller.answer(edit self, arrival: Arrival) -> List<Packet> {
   Packet { kind, number, body } = arrival.packet
   match kind {
-    :request | :data_down if not arrival.is_intact => [Packet { kind: :nak, number, body: [] }]
+    :request | :data_down if not arrival.is_intact => {
+      @damaged = body
+      [Packet { kind: :nak, number, body: [] }]
+    }
     :request => {
+      @damaged.clear()
       request = message.decode_request(body) else fail Refusal.confused
       @answer_request(request, number)
     }
@@ -76,7 +82,10 @@ fn Caller.answer(edit self, arrival: Arrival) -> List<Packet> {
     }
     :data_down => {
       edit underway = @underway else fail Refusal.confused
-      [Packet { kind: :reply, number, body: underway.store(body).encode() }]
+      size = underway.store(body)
+      damaged_at = suspects.first_difference(body, @damaged).map(at => u16(at))
+      @damaged.clear()
+      [Packet { kind: :reply, number, body: Reply.stored(Receipt { size, damaged_at }).encode() }]
     }
     :reply | :probe_up | :data_up | :nak => []  // an echo
   }
@@ -150,11 +159,11 @@ fn Caller.next_job(edit self) -> Reply {
   }
 }
 
-fn Underway.store(edit self, body: [u8]) -> Reply {
+fn Underway.store(edit self, body: [u8]) -> FileSize {
   chunk = @plan?.unpack(body) else fail Refusal.confused
   edit inbox = @inbox else fail Refusal.confused
   if not inbox.add(chunk.offset, chunk.bytes) { fail Refusal.confused }
-  :stored(inbox.bytes.size)
+  inbox.bytes.size
 }
 
 fn Underway.count(edit self, offset: FileSize, page: Page) -> Reply {

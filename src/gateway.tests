@@ -12,6 +12,7 @@ pub data Channel {
   line_limit: Int? = none,
   noise: Int? = none,                // It changes one byte in this many.
   swallowed_pair: (u8, u8)? = none,  // It swallows the second if that follows the first.
+  flaky: u8? = none,                 // It swallows one in twenty of these.
   previous: u8 = 0,
   column: Int = 0,
   rng: random.Rng = random.new(1),
@@ -24,6 +25,7 @@ pub fn Channel.carry(edit self, bytes: [u8]) -> List<u8> {
   for sent in bytes {
     var byte = if @clears_top_bit { sent & 0x7f } else { sent }
     if @noise is some(odds) and @rng.below(odds) == 0 { byte ^= u8(1 + @rng.below(255)) }
+    if @flaky == byte and @rng.below(20) == 0 { continue }
     @column = if byte is '\r' | '\n' { 0 } else { @column + 1 }
     is_cut = @line_limit is some(limit) and @column > limit
     is_in_pair = @swallowed_pair == (replace(edit @previous, byte), byte)

@@ -3,7 +3,7 @@
 import tasks
 import server/listener { Connection }
 import ./inbox { FileSize }
-import ./message { Patterns, Refusal, Reply, Request }
+import ./message { Patterns, Receipt, Refusal, Reply, Request }
 import ./packet { Arrival, Kind, Packet }
 import ./plan { Room }
 
@@ -14,7 +14,8 @@ const never_woken = tasks.Notify.new()
 
 pub type Link {
   pub readonly timeout: Duration,
-  pub readonly failures: Size = 0,  // tries that were damaged or timed out
+  pub readonly failures: Size = 0,      // tries that were damaged or timed out
+  pub readonly damaged: List<u8> = [],  // the last exchange's latest damaged data, if it had any
   reader: packet.Reader = packet.Reader(),
   number: u8 = 0,  // of the last packet sent
   silences: Size = 0,
@@ -47,11 +48,11 @@ pub fn Link.tell(edit self, edit connection: Connection, request: Request) {
   if @ask(edit connection, request) is not :ok { fail Refusal.confused }
 }
 
-// Returns how much of the file the caller then has, or none if the packet won't go through.
-pub fn Link.send_data(edit self, edit connection: Connection, body: [u8]) -> FileSize? {
+// Returns none if the packet won't go through.
+pub fn Link.send_data(edit self, edit connection: Connection, body: [u8]) -> Receipt? {
   answer = try @exchange(edit connection, :data_down, body, max_data_tries)
-  :stored(size) = reply_in(answer) else fail Refusal.confused
-  size
+  :stored(receipt) = reply_in(answer) else fail Refusal.confused
+  receipt
 }
 
 // Returns the body of the caller's data packet, or none if it won't come through.
@@ -82,6 +83,7 @@ fn Link.exchange(
   tries: u8,
 ) -> Packet? {
   @heard.clear()
+  @damaged.clear()
   for earlier_tries in 0..tries {
     @number +%= 1
     connection.send(Packet { kind, number: @number, body: copy body }.encode())
@@ -96,7 +98,10 @@ fn Link.exchange(
             @silences = 0
             return arrived
           }
-          :reply | :data_up | :nak => if age == 0 { has_failed = true }
+          :reply | :data_up | :nak => {
+            if arrived.kind is :data_up { @damaged = copy arrived.body }
+            if age == 0 { has_failed = true }
+          }
           :probe_up => if is_intact and arrived.body.first() is some(byte) {
             @heard.push_unique(byte)
           }

@@ -381,6 +381,20 @@ test "a byte that stops passing is quoted from then on, and no data is moved twi
   )
 }
 
+test "failures that cluster on a byte get it quoted, though it passes its test patterns" {
+  direction = each(Direction.all)
+  move_file(
+    direction,
+    random_bytes(60_000),
+    call => { call.channel(direction).flaky = 0xa7 },
+    (call, report, plan) => {
+      expect call.caller.findings is some((down, up)) and down.unsafe.size() + up.unsafe.size() == 0
+      expect "{plan.quoting.unsafe}" == "a7" and report.renegotiations == 1 and report.resent <= 8
+      expect not sent_since_renegotiating(call, direction).any(one => one.body.has(0xa7))
+    },
+  )
+}
+
 test "one renegotiation copes with a line that becomes 7-bit and short" {
   direction = each(Direction.all)
   move_file(

@@ -53,6 +53,9 @@ pub type Request =
   | refused(Refusal)
   | hang_up(Refusal)  // This is the only one that isn't answered.
 
+// How much of the file the caller has, and where an earlier copy of this packet was damaged.
+pub data Receipt { size: FileSize, damaged_at: u16? }
+
 pub type Reply =
   | hello(version: u8, avoided: Unsafe)  // The caller knows that these bytes mustn't even be tried.
   | done
@@ -61,7 +64,7 @@ pub type Reply =
   | get(Name)
   | put(Summary, Name)
   | counts([u32; page_size])
-  | stored(FileSize)  // The caller has this much of the file.
+  | stored(Receipt)
 
 // The packet was intact, so its sender doesn't speak this protocol.
 pub data Malformed {}
@@ -108,7 +111,7 @@ pub fn Reply.encode(self) -> List<u8> {
     :ok => concat([[3]])
     :heard(bytes) => concat([[4], bytes])
     :get(name) => concat([[5], name.bytes])
-    :stored(size) => concat([[6], u32(size).be_bytes()])
+    :stored(receipt) => concat([[6], receipt_bytes(receipt)])
     :put(summary, name) => concat([[7], summary_bytes(summary), name.bytes])
     :counts(counts) => concat([[8], counts.flat_map(count => copy count.be_bytes()[..])])
   })
@@ -121,7 +124,7 @@ fn read_reply(edit input: Cursor) -> Reply {
     3 => :ok
     4 => :heard(input.bytes(input.remaining()))
     5 => :get(read_name(edit input))
-    6 => :stored(read_file_size(edit input))
+    6 => :stored(read_receipt(edit input))
     7 => :put(read_summary(edit input), read_name(edit input))
     8 => :counts(read_counts(edit input))
     else => fail Malformed {}
@@ -199,6 +202,18 @@ fn summary_bytes(summary: Summary) -> List<u8> {
 
 fn read_summary(edit input: Cursor) -> Summary {
   Summary { size: read_file_size(edit input), check: input.be32() }
+}
+
+fn receipt_bytes(receipt: Receipt) -> List<u8> {
+  var bytes = List<u8>()
+  bytes.put_be32(u32(receipt.size))
+  if receipt.damaged_at is some(at) { bytes.put_be16(at) }
+  bytes
+}
+
+fn read_receipt(edit input: Cursor) -> Receipt {
+  size = read_file_size(edit input)
+  Receipt { size, damaged_at: if input.is_at_end() { none } else { input.be16() } }
 }
 
 fn read_counts(edit input: Cursor) -> [u32; page_size] {

@@ -8,6 +8,7 @@ import ./message { Refusal }
 import ./pace { Pace }
 import ./plan { Chunk, Plan, Report }
 import ./probe
+import ./suspects { Suspects }
 
 pub type Cargo = outgoing(file: List<u8>) | incoming(Inbox)
 
@@ -27,6 +28,7 @@ pub type Transfer {
   pub cargo: Cargo,
   plan: Plan,
   pace: Pace,
+  suspects: Suspects = Suspects(),
   pub readonly report: Report = Report {},
 }
 
@@ -92,11 +94,17 @@ fn Transfer.advance(edit self, edit link: Link, edit connection: Connection) {
   moved = @move_chunk(edit link, edit connection)
   resent = link.failures - earlier_failures
   @report.resent += resent
-  chunk = moved else return @recover(edit link, edit connection)
+  Moved { chunk, body, damaged_at } = moved else return @recover(edit link, edit connection)
   @report.size += chunk.bytes.size
   @report.extra += chunk.extra
   @report.packets += 1
   @pace.note_packet(was_resent: resent > 0)
+
+  if damaged_at is some(at) and @suspects.strike(body, at) is some(byte) {
+    var lane = @plan.lane()
+    lane.unsafe.add(byte)
+    @renegotiate(edit link, edit connection, lane)
+  }
 }
 
 fn Transfer.recover(edit self, edit link: Link, edit connection: Connection) {
@@ -124,23 +132,27 @@ fn Transfer.renegotiate(edit self, edit link: Link, edit connection: Connection,
   @report.renegotiations += 1
 }
 
+// A data packet that got through, and the place in its body where an earlier try was damaged.
+type Moved { chunk: Chunk, body: List<u8>, damaged_at: Size? }
+
 // Returns none if the packet won't go through.
-fn Transfer.move_chunk(edit self, edit link: Link, edit connection: Connection) -> Chunk? {
+fn Transfer.move_chunk(edit self, edit link: Link, edit connection: Connection) -> Moved? {
   offset = @report.size
   room = @pace.room
   match edit @cargo {
     :outgoing(file) => {
       (body, chunk) = @plan.pack(file, offset, room)
-      stored = try link.send_data(edit connection, body)
-      if stored < offset + chunk.bytes.size { fail Refusal.confused }
-      chunk
+      receipt = try link.send_data(edit connection, body)
+      if receipt.size < offset + chunk.bytes.size { fail Refusal.confused }
+      if receipt.damaged_at is some(at) and at >= body.size { fail Refusal.confused }
+      Moved { chunk, body, damaged_at: receipt.damaged_at.map(at => Int(at)) }
     }
     :incoming(inbox) => {
       body = try link.fetch_data(edit connection, offset, room)
       chunk = @plan.unpack(body) else fail Refusal.confused
       is_next = chunk.offset == offset and not chunk.bytes.is_empty()
       if not is_next or not inbox.add(offset, chunk.bytes) { fail Refusal.confused }
-      chunk
+      Moved { chunk, damaged_at: suspects.first_difference(body, link.damaged), body }
     }
   }
 }
