@@ -13,6 +13,12 @@ pub const knock = ":\r\n"
 
 pub type Job = get(Name) | put(Name, file: List<u8>)
 
+pub fn Job.name(self) -> Name {
+  match self {
+    :get(name) | :put(name, _) => name
+  }
+}
+
 pub type Outcome = received(file: List<u8>, Report, Plan) | sent(Report, Plan) | refused(Refusal)
 
 // The job that the server has been told about.

@@ -62,6 +62,25 @@ pub Unsafe is Shown {
   }
 }
 
+pub Unsafe is FromText {
+  misfit = "must be bytes in hex, such as 00-08,1d, and not CR, LF, 0-9, A-F or a colon"
+
+  fn read(text: Str) -> Unsafe? {
+    if text == "none" { return Unsafe() }
+    var bytes = List<u8>()
+    for range in text.replace(",", " ").words() {
+      (first, last) = range.cut('-')
+      (low, high) = (try read_byte(first), try read_byte(last else first))
+      if low > high { return none }
+      bytes.append(alphabet.bytes_where(byte => low <= byte <= high))
+    }
+
+    Unsafe.of(bytes)
+  }
+}
+
+fn read_byte(hex: Str) -> u8? { u8.of(try hex.parse_digits(16)) }
+
 pub data Lane { unsafe: Unsafe, length: Length }
 
 pub Lane is Shown {
@@ -70,3 +89,9 @@ pub Lane is Shown {
 
 expect "{Unsafe.of([0x7f, 2, 0, 1, 0xff]) else panic("none is needed")}" == "00-02 7f ff"
 expect Unsafe.of([0, each('7', 'F', ':', '\n')]) is none
+expect Unsafe.read("1d,11-13") == Unsafe.of([0x11, 0x12, 0x13, 0x1d])
+expect Unsafe.read(each("100", "13-11", "0-", "00-1f", "x")) is none
+
+test "a list of unsafe bytes reads back" (unsafe: Unsafe) {
+  expect Unsafe.read("{unsafe}") == unsafe
+}

@@ -2,10 +2,13 @@
 import cli
 import io
 import net
+import settings
 import system
-import tasks
 import server/listener
+import ./client { Dial }
 import ./folder { Folder }
+import ./lane { Unsafe }
+import ./message { Name }
 import ./session
 
 type Mebibytes = Int where 0 <= it <= 1 << 30
@@ -14,21 +17,36 @@ type Timeout = Duration where it > 0s
 data Serve {
   listen: net.Address,      // where callers connect
   root: cli.File,           // the folder of files to serve
-  quota: Mebibytes = 1024,  // how many MiB uploads may fill the folder to
+  quota: Mebibytes = 1024,  // uploads are refused past this many MiB in the folder
   timeout: Timeout = 10s,   // how long to wait for each answer
 }
 
+data Connect {
+  server: settings.Peer,   // the server, or a gateway that leads to it
+  avoid: Unsafe?,          // bytes never to send, even as a test, such as 1d,11-13
+  timeout: Timeout = 90s,  // how long to wait for the server before giving up
+}
+
+data Get {
+  into: cli.File,  // the folder to save them in
+}
+
+type Files = List<cli.File> where it.size > 0
+type Names = List<Name> where it.size > 0
+
 type Command =
-  | serve(Serve)  // serve callers
+  | serve(Serve)                     // serve callers
+  | put(files: Files, Connect)       // send files to a server
+  | get(names: Names, Connect, Get)  // fetch files from a server
 
 Command is cli.Cli
 
-fn serve(options: Serve) {
+fn serve(options: Serve) -> Bool {
   system.private_file_modes()
   folder = Folder { root: options.root.path(), quota: options.quota << 20 }
   io.make_folders(folder.root)
   address = options.listen
-  has_listened = listener.serve(
+  listener.serve(
     address.host,
     address.port,
     session.options,
@@ -36,12 +54,19 @@ fn serve(options: Serve) {
     connection => session.run(edit connection, folder, options.timeout),
     session.send_goodbye,
   )
-  if not has_listened { tasks.quit(1) }
+}
+
+fn dial(connect: Connect) -> Dial {
+  Dial { server: connect.server, avoided: connect.avoid else Unsafe(), patience: connect.timeout }
 }
 
 // The exit code is 2 for a bad option, and 1 for any other failure.
-fn main() {
-  match cli.read<Command>("ferry") {
+fn main() -> u8 {
+  has_succeeded = match cli.read<Command>("ferry") {
     :serve(options) => serve(options)
+    :put(files, connect) => client.put(dial(connect), files.map(file => file.path()))
+    :get(names, connect, get) => client.get(dial(connect), names, get.into.path())
   }
+
+  if has_succeeded { 0 } else { 1 }
 }

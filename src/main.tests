@@ -1,8 +1,8 @@
 // These tests run the real main on a simulated network and clock.
 import tasks
 import server/scenarios {
-  checkpoint, close, power_loss, read_file_bytes, set_disk_fault, send_sigterm, wait, write_bytes,
-  write_file,
+  checkpoint, close, power_loss, read_file_bytes, run_command, listen_at, set_disk_fault,
+  send_sigterm, wait, write_bytes, write_file,
 }
 import ./alphabet { all_bytes }
 import ./caller { Caller, Job, Outcome }
@@ -508,4 +508,38 @@ test "a file survives any run of changes to the line" (direction: Direction, ups
     },
     (_, report, _) => expect report.size == 6000,
   )
+}
+
+// ## The caller's commands
+
+test "put and get move files, and say what the line and the quoting were like" {
+  with_server(() => {
+    write_file("work/image", all_bytes)
+    put = run_command("put work/image --server 127.0.0.1:8090 --avoid 00,1d")
+    expect put.exit_code == 0 and put.stdout == """
+      to the caller: packets of up to 1024 bytes, unsafe bytes: 00 1d
+      to the server: packets of up to 1024 bytes, unsafe bytes: 00 1d
+      sent image: 256 bytes in 1 packet, quoting added 6 (2.3%), 0 resent, 0 renegotiations
+        escapes: 01; packets of up to 1024 bytes, unsafe bytes: 00 1d
+
+      """
+
+    get = run_command("get lost image --server 127.0.0.1:8090 --into back")
+    expect get.exit_code == 1 and get.stderr.contains("there's no such file")
+    expect read_file_bytes("back/image") == copy all_bytes and read_file_bytes("back/lost") is none
+  })
+}
+
+test "a caller keeps knocking, and then gives up" {
+  with_server(() => {
+    listen_at("gateway", 9000)
+    get = run_command("get a --server 127.0.0.1:9000 --into back --timeout 12s")
+    expect get.exit_code == 1 and get.stderr.contains("the server doesn't answer")
+    expect write_bytes("gateway", "", 1s).bytes().starts_with(caller.knock.repeat(3))
+  })
+}
+
+test "a bad command line is refused" {
+  arguments = each("get --into back", "put", "put a --avoid 41", "put a --timeout 0s")
+  with_server(() => expect run_command("{arguments} --server 127.0.0.1:8090").exit_code == 2)
 }

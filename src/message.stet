@@ -17,7 +17,7 @@ pub const page_count = 16
 pub type Page = Int where 0 <= it < page_count
 
 // Why the server turned down a file, or ended the call.
-pub table Refusal | code: u8 | message: Str {
+pub table Refusal | code: u8 | message: Literal {
   busy            | 1        | "the server is busy"
   unreliable      | 2        | "the line loses too many packets"
   confused        | 3        | "the other end broke the protocol"
@@ -28,6 +28,10 @@ pub table Refusal | code: u8 | message: Str {
   corrupt         | 8        | "the file doesn't match its check"
   exists          | 9        | "the server already has a file of that name"
   no_room         | 10       | "the server has no room for it"
+}
+
+pub Refusal is Shown {
+  fn text(self) -> LogLine { "{@message}" }
 }
 
 pub type Name = Text where 1 <= it.size <= 255

@@ -28,7 +28,7 @@ pub fn run(edit connection: Connection, folder: Folder, timeout: Duration) {
 
   var link = Link(timeout)
   converse(edit link, edit connection, folder) catch Refusal(refusal) {
-    Log.line("ended a call: {refusal.message}")
+    Log.line("ended a call: {refusal}")
     connection.send(goodbye(refusal))
   }
 }
