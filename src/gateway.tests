@@ -10,9 +10,10 @@ pub data Channel {
   swallowed: List<u8> = [],
   clears_top_bit: Bool = false,
   line_limit: Int? = none,
-  noise: Int? = none,                // It changes one byte in this many.
+  noise: Int? = none,  // It changes one byte in this many.
   swallowed_pair: (u8, u8)? = none,  // It swallows the second if that follows the first.
-  flaky: u8? = none,                 // It swallows one in twenty of these.
+  flaky: u8? = none,  // It swallows one in twenty of these.
+  interrupt: u8? = none,  // This one throws away all that was sent along with it, up to there.
   previous: u8 = 0,
   column: Int = 0,
   rng: random.Rng = random.new(1),
@@ -26,6 +27,11 @@ pub fn Channel.carry(edit self, bytes: [u8]) -> List<u8> {
     var byte = if @clears_top_bit { sent & 0x7f } else { sent }
     if @noise is some(odds) and @rng.below(odds) == 0 { byte ^= u8(1 + @rng.below(255)) }
     if @flaky == byte and @rng.below(20) == 0 { continue }
+    if @interrupt == byte {
+      output.clear()
+      continue
+    }
+
     @column = if byte is '\r' | '\n' { 0 } else { @column + 1 }
     is_cut = @line_limit is some(limit) and @column > limit
     is_in_pair = @swallowed_pair == (replace(edit @previous, byte), byte)

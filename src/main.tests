@@ -101,6 +101,14 @@ test "each direction is probed by itself" {
   })
 }
 
+test "an interrupt character doesn't get the patterns that it flushes blamed" {
+  with_server(() => {
+    (down, up) =
+      findings_of(Call { down: Channel { interrupt: 0x1a }, up: Channel { interrupt: 0x03 } })
+    expect down.ends_with("unsafe bytes: 1a") and up.ends_with("unsafe bytes: 03")
+  })
+}
+
 test "the exact length at which lines are cut is found" {
   limit = each(32, 33, 64, 513, 1023, 1024)
   with_server(() => {

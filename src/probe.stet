@@ -13,6 +13,8 @@ const tries = 3
 // Some bytes only do harm in a run, such as a modem's "+++".
 const run_length = 3
 
+const xoff = 0x13
+
 pub fn survey(
   edit link: Link,
   edit connection: Connection,
@@ -56,9 +58,21 @@ fn find_unsafe(
     // From high to low, so that XON follows XOFF, and restarts a gateway that XOFF has paused.
     bytes = batch.reversed().filter(byte => can_be_unsafe(byte) and not unsafe.has(byte))
     for byte in failing(edit link, edit connection, direction, Patterns { run_length, bytes }) {
+      if deserves_a_try_alone(byte) {
+        heard = send(edit link, edit connection, direction, Patterns { run_length, bytes: [byte] })
+        if heard.has(byte) { continue }
+      }
+
       unsafe.add(byte)
     }
   }
+}
+
+// Ctrl-C and its kind flush a terminal's queue, and with it the other patterns in their batch. XOFF
+// can't go alone, since it would leave the line paused.
+fn deserves_a_try_alone(byte: u8) -> Bool {
+  seven_bits = byte & 0x7f
+  seven_bits < 0x20 and seven_bits != xoff
 }
 
 // Doubles the length until a packet doesn't pass, and then closes in on the limit.
@@ -100,13 +114,22 @@ fn failing(
 ) -> List<u8> {
   for _ in 0..tries {
     if patterns.bytes.is_empty() { break }
-    heard = match direction {
-      :down => link.probe_down(edit connection, patterns)
-      :up => link.probe_up(edit connection, patterns)
-    }
-
+    heard = send(edit link, edit connection, direction, patterns)
     patterns.bytes.retain(byte => not heard.has(byte))
   }
 
   patterns.bytes
+}
+
+// Returns the bytes whose patterns got through.
+fn send(
+  edit link: Link,
+  edit connection: Connection,
+  direction: Direction,
+  patterns: Patterns,
+) -> List<u8> {
+  match direction {
+    :down => link.probe_down(edit connection, patterns)
+    :up => link.probe_up(edit connection, patterns)
+  }
 }
