@@ -1,0 +1,91 @@
+#!/usr/bin/env python3
+"""Runs the built program over real sockets: through gateways, at its largest, and with a crowd."""
+import os
+import random
+import re
+import subprocess
+import sys
+from concurrent.futures import ThreadPoolExecutor
+from pathlib import Path
+
+PROGRAM, PORT = os.environ["PROGRAM"], int(os.environ["PORT"])
+GATEWAY = Path(__file__).resolve().parent.parent / "demo" / "gateway.py"
+MAX_FILE_SIZE = 64 << 20
+
+
+def ferry(*arguments, port=PORT, exit_code=0):
+    command = [PROGRAM, *arguments, "--server", f"127.0.0.1:{port}"]
+    ended = subprocess.run(command, capture_output=True, text=True, timeout=120)
+    assert ended.returncode == exit_code, ended
+    return ended.stdout + ended.stderr
+
+
+def ferry_through(flags, *arguments):
+    command = [sys.executable, GATEWAY, str(PORT + 1), str(PORT), *flags.split()]
+    with subprocess.Popen(command, stdout=subprocess.PIPE) as gateway:
+        try:
+            assert gateway.stdout.readline() == b"ready\n"
+            return ferry(*arguments, port=PORT + 1)
+        finally:
+            gateway.kill()
+
+
+def round_trip(name, size, call=ferry):
+    contents = random.Random(name).randbytes(size)
+    Path(name).write_bytes(contents)
+    reports = call("put", name), call("get", name, "--into", "back")
+    assert Path("files", name).read_bytes() == contents == Path("back", name).read_bytes()
+    return reports
+
+
+def check_awkward_gateway():
+    flags = "--seven-bit --no-controls --cut 80 --later 7e"
+    for report in round_trip("awkward", 100_000, lambda *words: ferry_through(flags, *words)):
+        assert "3 resent, 1 renegotiation\n" in report, report
+        assert report.endswith("up to 80 bytes, unsafe bytes: 00-09 0b-0c 0e-1f 7e-ff\n"), report
+
+
+def check_real_terminal():
+    if sys.platform != "linux":
+        return  # Other systems have other special characters.
+    sent, _ = round_trip("cooked", 100_000, lambda *words: ferry_through("--tty", *words))
+    # These are the terminal's own editing, signal and flow control characters.
+    assert re.search("to the server: .* unsafe bytes: 03-04 11 13 15-17 1a 1c 7f\n", sent), sent
+
+
+def check_largest_file():
+    round_trip("largest", MAX_FILE_SIZE)
+    for path in "largest", "files/largest":
+        with open(path, "ab") as file:
+            file.write(b"!")
+    assert "too large" in ferry("put", "largest", exit_code=1)
+    assert "over 64 MiB" in ferry("get", "largest", "--into", "back", exit_code=1)
+
+
+def check_crowd():
+    with ThreadPoolExecutor(10) as pool:
+        list(pool.map(lambda number: round_trip(f"crowd-{number}", 50_000), range(50)))
+
+
+def check_links_and_pipes():
+    Path("secret").write_text("x")
+    os.symlink("../secret", "files/link")
+    os.mkfifo("files/pipe")
+    for name in "link", "pipe":
+        ferry("get", name, "--into", "back", exit_code=1)
+        assert not Path("back", name).exists()
+
+
+command = [PROGRAM, "serve", "--listen", f"127.0.0.1:{PORT}", "--root", "files"]
+with subprocess.Popen(command, stdout=subprocess.PIPE) as server:
+    try:
+        assert server.stdout.readline().startswith(b"listening")
+        check_awkward_gateway()
+        check_real_terminal()
+        check_largest_file()
+        check_crowd()
+        check_links_and_pipes()
+        server.terminate()
+        assert server.wait(10) == 0
+    finally:
+        server.kill()
