@@ -98,6 +98,11 @@ fn Caller.answer(edit self, arrival: Arrival) -> List<Packet> {
 }
 
 fn Caller.answer_request(edit self, request: Request, number: u8) -> List<Packet> {
+  // Until a file has ended, no request touches what has arrived of it, not even a new plan.
+  claim if (old @underway)?.inbox is some(arrived) and request is not :finished(_) | :refused(_) {
+    @underway?.inbox is some(kept) and kept.bytes == arrived.bytes
+  }
+
   // Numbers come round again, so a tally mustn't outlive its probing.
   if request is not :tally(_) { @tally.heard.clear() }
 

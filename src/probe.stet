@@ -53,8 +53,13 @@ fn find_unsafe(
   edit unsafe: Unsafe,
 ) {
   claim unsafe.includes(old unsafe)
+  claim before send(_, _, _, patterns) {
+    every byte in patterns.bytes { not (old unsafe).has(byte) }
+  }
 
   for batch in alphabet.all_bytes.chunks(message.max_patterns) {
+    invariant unsafe.includes(old unsafe)
+
     // From high to low, so that XON follows XOFF, and restarts a gateway that XOFF has paused.
     bytes = batch.reversed().filter(byte => can_be_unsafe(byte) and not unsafe.has(byte))
     for byte in failing(edit link, edit connection, direction, Patterns { run_length, bytes }) {
@@ -112,7 +117,13 @@ fn failing(
   direction: Direction,
   take patterns: Patterns,
 ) -> List<u8> {
+  claim if succeeds {
+    every byte in result { (old patterns).bytes.has(byte) }
+  }
+
   for _ in 0..tries {
+    invariant every byte in patterns.bytes { (old patterns).bytes.has(byte) }
+
     if patterns.bytes.is_empty() { break }
     heard = send(edit link, edit connection, direction, patterns)
     patterns.bytes.retain(byte => not heard.has(byte))

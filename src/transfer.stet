@@ -137,6 +137,10 @@ type Moved { chunk: Chunk, body: List<u8>, damaged_at: Size? }
 
 // Returns none if the packet won't go through.
 fn Transfer.move_chunk(edit self, edit link: Link, edit connection: Connection) -> Moved? {
+  claim before Link.send_data(_, _, body) {
+    every byte in body { not (old @plan).quoting.unsafe.has(byte) }
+  }
+
   offset = @report.size
   room = @pace.room
   match edit @cargo {
