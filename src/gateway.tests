@@ -14,6 +14,7 @@ pub data Channel {
   swallowed_pair: (u8, u8)? = none,  // It swallows the second if that follows the first.
   flaky: u8? = none,  // It swallows one in twenty of these.
   interrupt: u8? = none,  // This one throws away all that was sent along with it, up to there.
+  loses_data: Bool = false,  // It drops each data packet on its way to the server.
   previous: u8 = 0,
   column: Int = 0,
   rng: random.Rng = random.new(1),
@@ -22,6 +23,7 @@ pub data Channel {
 
 pub fn Channel.carry(edit self, bytes: [u8]) -> List<u8> {
   @offered.extend(bytes)
+  if @loses_data and bytes.starts_with(":C") { return [] }
   var output = List<u8>()
   for sent in bytes {
     var byte = if @clears_top_bit { sent & 0x7f } else { sent }

@@ -551,3 +551,64 @@ test "a bad command line is refused" {
   arguments = each("get --into back", "put", "put a --avoid 41", "put a --timeout 0s")
   with_server(() => expect run_command("{arguments} --server 127.0.0.1:8090").exit_code == 2)
 }
+
+// ## Callers that misbehave
+
+// Replaces what the caller is about to say, and keeps its number.
+fn say_instead(edit call: Call, kind: packet.Kind, body: [u8]) {
+  var reader = packet.Reader()
+  number = reader.feed(call.to_server).last()?.packet.number else panic("it has an answer ready")
+  call.to_server = Packet { kind, number, body }.encode()
+}
+
+test "an upload that doesn't match its check isn't saved" {
+  with_server(() => {
+    var call = Call { caller: Caller([:put("a", copy "apple".bytes)]) }
+    call.run_until_data(1)
+    say_instead(edit call, :data_up, "00000000apply")
+    expect outcomes_of(edit call) == [:refused(:corrupt)] and read_file_bytes("files/a") is none
+  })
+}
+
+test "data that's empty, out of place, too long or half a pair ends the call" {
+  body = each("00000000", "00000001pple", "00000000apples", "00000000appl\0", "0000")
+  with_server(() => {
+    var call = Call { caller: Caller([:put("a", copy "apple".bytes)]) }
+    call.run_until_data(1)
+    say_instead(edit call, :data_up, body)
+    expect call.finish() fails :confused
+  })
+}
+
+test "a receipt for too little, or for damage outside the packet, ends the call" {
+  receipt =
+    each(message.Receipt { size: 4, damaged_at: none }, message.Receipt { size: 5, damaged_at: 13 })
+  with_server(() => {
+    write_file("files/a", "apple")
+    var call = Call { caller: Caller([:get("a")]) }
+    call.run_until_data(1)
+    say_instead(edit call, :reply, message.Reply.stored(receipt).encode())
+    expect call.finish() fails :confused
+  })
+}
+
+test "a line that carries requests but no data is given up on" {
+  with_server(() => {
+    var call = Call {
+      caller: Caller([:put("a", random_bytes(5000))]),
+      up: Channel { loses_data: true },
+    }
+
+    expect call.finish() fails :unreliable
+  })
+}
+
+test "a shutdown in the middle of an upload saves none of it" {
+  with_server(() => {
+    var call = Call { caller: Caller([:put("a", random_bytes(5000))]) }
+    call.run_until_data(3)
+    since = checkpoint()
+    send_sigterm()
+    expect since.exit_codes() == [0] and read_file_bytes("files/a") is none
+  })
+}

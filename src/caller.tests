@@ -1,0 +1,58 @@
+import ./cheapest
+
+fn a_plan(unsafe: Unsafe = Unsafe()) -> Plan {
+  Plan { quoting: cheapest.choose(unsafe, cheapest.count("")), length: 80 }
+}
+
+fn Caller.hear(edit self, request: Request) -> List<u8> {
+  @feed(Packet { kind: :request, number: 0, body: request.encode() }.encode())
+}
+
+fn Caller.hear_data(edit self, plan: Plan, file: [u8], offset: FileSize, room: Room) {
+  _ = @feed(Packet { kind: :data_down, number: 0, body: plan.pack(file, offset, room).0 }.encode())
+}
+
+fn fetching(file: [u8]) -> Caller {
+  var caller = Caller([:get("a"), :get("b")])
+  for request in [Request.next, :offer(inbox.summarize(file)), :plan(a_plan())] {
+    _ = caller.hear(request)
+  }
+
+  caller
+}
+
+test "a verdict that comes twice only ends one job" {
+  var caller = fetching("")
+  verdict = each(Request.finished(Report {}), Request.refused(:missing))
+  expect caller.hear(verdict) == caller.hear(verdict)
+  expect caller.take_outcomes().size == 1 and caller.waiting.size == 1
+}
+
+test "data is read by the latest plan, and may overlap what came under the one before" {
+  file = "one:two:three".bytes
+  later = a_plan(Unsafe.of("\0eot") else panic("those can be unsafe"))
+  var caller = fetching(file)
+  caller.hear_data(a_plan(), file, 0, 9)
+  _ = caller.hear(:plan(later))
+  caller.hear_data(later, file, 0, 2)
+  caller.hear_data(later, file, 1, 50)
+  _ = caller.hear(:finished(Report {}))
+  expect caller.take_outcomes() == [:received(copy file, Report {}, later)]
+}
+
+test "a file that's short or wrong isn't taken, whatever the server says" {
+  var caller = fetching("apple")
+  caller.hear_data(a_plan(), each("app", "apply"), 0, 50)
+  _ = caller.hear(:finished(Report {}))
+  expect caller.take_outcomes() == [:refused(:corrupt)]
+}
+
+test "no server can make a caller panic" (requests: List<Request>, body: List<u8>, is_put: Bool) {
+  var caller = Caller([if is_put { :put("a", [1, 2, 3]) } else { :get("a") }])
+  for request in [Request.next, :plan(a_plan())] + requests {
+    _ = caller.hear(request) catch _ {}
+    _ = caller.feed(
+      Packet { kind: :data_down, number: 0, body: "00000000".bytes + body }.encode()
+    ) catch _ {}
+  }
+}
