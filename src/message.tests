@@ -18,3 +18,10 @@ test "a plan reads back" (lane: Lane, file: List<u8>) {
   request = Request.plan(Plan { quoting, length: lane.length })
   expect decode_request(request.encode()) == request
 }
+
+// Other callers are written from PROTOCOL.md, so the layouts mustn't drift.
+expect Request.read(0x1234, 59).encode() == "0C00001234003B"
+expect Reply.put(Summary { size: 5, check: 0xdeadbeef }, "a").encode() == "0700000005DEADBEEF61"
+
+expect Reply.hello(1, Unsafe.of([0, 9]) else panic("controls")).encode()
+  == "01010102{"00".repeat(30)}"

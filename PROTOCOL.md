@@ -1,0 +1,66 @@
+# The protocol, version 1
+
+The caller sends anything, such as `:` CR LF, until it hears from the server. From then on the server
+asks and the caller answers. Only the server keeps time and sends things again, so the caller has to
+give the same answer to a request that comes twice.
+
+## Packets
+
+    :  kind  number  body  check  :  CR LF
+
+A *digit* is `0`-`9` or `A`-`F`. The kind is 1 digit and the number 2. The check is the CRC-32 of the
+kind, number and body as they're sent, in 8 digits. So `:307hello2F4E482B:` has kind 3 and number 7. A packet's
+length runs from colon to colon, and is at most 1,024. Whatever is between packets is ignored.
+
+| From the server | From the caller | Body |
+|-|-|-|
+| `1` request | `A` reply | A message, with two digits for each byte |
+| `2` pattern | `B` pattern | A run of one byte, unquoted |
+| `3` data | `C` data | The offset in the file in 8 digits, and then quoted bytes |
+| | `D` nak | Empty. A request or data packet with this number arrived damaged |
+
+Kinds `1`, `A` and `D` are folded with CR LF after every 32 bytes, and their reader drops CR and LF.
+In any other packet, a line ending before the closing colon means that it was cut.
+
+The server numbers each packet that it sends, even a repeat, modulo 256. All the patterns of a round
+share a number, and an answer has the number of what it answers.
+
+## Messages
+
+The first byte says which message it is. Numbers are big-endian, with their sizes in brackets. A *set*
+is 32 bytes, with one bit for each byte value, lowest first. A *lane* is a set of unsafe bytes and a
+packet length (2). A *summary* is a file's size (4) and CRC-32 (4). A name is UTF-8.
+
+| Request | Holds | Answer |
+|-|-|-|
+| 1 hello | | 1 hello: version (1), and the set of bytes never to send |
+| 4 tally | a round's number (1) | 4 heard: the bytes whose patterns arrived in that round |
+| 5 send patterns | run length (2), up to 16 bytes | A pattern for each byte, and then 3 ok |
+| 6 findings | the lane to the caller, the lane to the server | 3 ok |
+| 2 next | | 5 get: name. Or 7 put: summary, name. Or 2 done |
+| 7 offer | summary | 3 ok |
+| 11 count | offset (4), page (1) | 8 counts: how often each of the 16 values from 16 × page occurs from the offset on (4 each) |
+| 8 plan | lane, the escapes in ascending order | 3 ok |
+| a data packet | | 6 stored: how much of the file it has (4), and perhaps where in the body an earlier copy was damaged (2) |
+| 12 read | offset (4), the most quoted bytes to send (2) | A data packet |
+| 9 finished | size, bytes added by quoting, packets, resent, renegotiations (8 each) | 3 ok |
+| 10 refused | reason (1) | 3 ok |
+| 3 hang up | reason (1) | None |
+
+The reasons are 1 busy, 2 unreliable line, 3 broken protocol, 4 bad name, 5 missing, 6 too large,
+7 disk failed, 8 wrong check, 9 exists and 10 no room.
+
+A call is `hello`, probing and `findings`, and then `next` until the caller is done. A download is
+`offer`, `plan` and data. An upload is 16 `count`s, `plan` and `read`s. Each ends with `finished` or
+`refused`. Probing and a new plan may come between any two data packets, and the data then goes on
+from the first byte that the server hasn't seen acknowledged.
+
+## Quoting
+
+The *safe* bytes are those that aren't unsafe, CR, LF or a colon. The *quoted* values are all the
+others, and the escapes. Put the safe bytes, the quoted values and the escapes each in ascending order,
+and say that there are s safe bytes. Quoted value i, counting from 0, is sent as escape i / s followed
+by safe byte i % s. Any other byte is sent as itself. A packet only holds whole pairs.
+
+One escape does for a line that swallows control characters, and two for a 7-bit line. If only the
+digits pass, all 16 are escapes, and the file is in effect sent in hex.
