@@ -19,3 +19,21 @@
 5. I never pay for more quoting than my line and my file need.
 6. A file arrives whole or not at all, and I'm only told that it's saved once it is.
 7. A caller can't replace a file, or reach one outside the server's folder.
+
+## Other rules that a user would notice
+- A byte is found unsafe if its test pattern fails three times, or four for a control character other
+  than XOFF, or if it's where resent packets were damaged far more often than noise would explain.
+- That holds for one direction and the rest of the call. The byte isn't tried again, and nor is a
+  longer packet. A new call starts afresh.
+- A data packet that fails three times sets off probing. If that finds nothing, packets are halved,
+  and probing gets rarer. They double again after 16 clean ones.
+- On a slow line, packets are kept short enough to cross in about half of `--timeout`.
+- The server hangs up after six timeouts in a row, 30 tries of one request, or 15 tries of a packet
+  that holds next to nothing. A dropped upload is discarded, and isn't resumed.
+- The reported cost is the bytes that quoting added to the packets that got through. It leaves out
+  headers, probing and packets that were sent again.
+- A name is 1 to 255 bytes of UTF-8, has no slash, backslash or control character, and doesn't begin
+  with a dot. `put` uses the last part of the file's path.
+- Each file counts as at least 4 KiB toward the quota.
+- `get` replaces a local file of the same name, but only once the new one has arrived whole.
+- A refused file doesn't stop the rest. The exit code is then 1, and it's 2 for a bad option.

@@ -1,4 +1,70 @@
 # ferry
 
-Moves files through terminal connections that swallow control characters, clear the top bit or cut
-long lines.
+Moves binary files through console gateways that swallow control characters, clear the top bit or cut
+long lines, in the style of Kermit. The server probes each direction with test patterns, picks the
+escapes that cost each file least and a packet length that fits, and sends numbered, checked packets.
+If the line changes or failures cluster on a byte, it renegotiates and carries on from where it was.
+At the end it reports what the quoting cost.
+
+## Running it
+
+Build it with `stet build`, which writes tmp/main. The same program is the server and the caller.
+
+    tmp/main serve --listen 127.0.0.1:7000 --root tmp/files &
+
+    head -c 100000 /dev/urandom > tmp/image.bin
+    tmp/main put tmp/image.bin --server 127.0.0.1:7000
+
+demo/gateway.py is an awkward gateway to try it through. This one also starts to swallow `~` midway:
+
+    demo/gateway.py 7001 7000 --seven-bit --no-controls --cut 80 --later 7e &
+    sleep 1
+    tmp/main get image.bin --into tmp/back --server 127.0.0.1:7001
+
+It prints something like this:
+
+    to the caller: packets of up to 80 bytes, unsafe bytes: 00-09 0b-0c 0e-1f 7f-ff
+    to the server: packets of up to 80 bytes, unsafe bytes: 00-09 0b-0c 0e-1f 7f-ff
+    received image.bin: 100,000 bytes in 2,809 packets, quoting added 64,637 (64.6%), 3 resent, 1 renegotiation
+      escapes: 30 59; packets of up to 80 bytes, unsafe bytes: 00-09 0b-0c 0e-1f 7e-ff
+
+- A line has to carry `0`-`9`, `A`-`F` and `:`, in lines of 32 bytes. The rest is probed.
+- Probing sends nearly every byte. If one would hang up your gateway, as Ctrl-] may, pass `--avoid 1d`.
+- There's no sign-in, so listen only where you trust the callers. Uploads never replace a file.
+- A file may be up to 64 MiB, and uploads may fill the folder to 1 GiB (`--quota`).
+
+`--help` lists each command's options, and PROTOCOL.md says what goes over the wire.
+
+## What's proved
+
+- **Round trip, and no split escapes.** Unquoting one data packet by itself gives back exactly the
+  piece of the file that went into it, for any bytes and any quoting. The packet fits the agreed
+  length, and carries at least one byte if any is left.
+- **Unsafe bytes.** A data packet has no byte that its plan holds unsafe, and the server's probing
+  never tries a byte that was known to be unsafe when it began. A byte that's unsafe stays so through
+  each renegotiation, and is still so when the file ends.
+- **Acknowledged data.** Renegotiating leaves the server's data and its place in the file as they
+  were, and no request changes what the caller has received until the file ends. Pieces of a file add
+  up to the start of that file, however they overlap.
+- **Cost.** No safe byte is rarer than one that was chosen as an escape, by the counts given.
+- **Saving.** The server only gives an upload the verdict "finished" after saving it has succeeded.
+
+Each packet's CRC-32, and each whole file's size and CRC-32, are checked at run time. That catches
+accidents, and not forgery.
+
+## What's only tested
+
+The rest is tested against simulated gateways, and by test/run.py against real sockets and a real
+terminal. That includes:
+- that probing finds the right bytes and length, and that clustered failures are noticed
+- that a file's bytes are counted rightly, and that it gets as few escapes as will do
+- that both ends use the same plan, and that the next file starts from what the last one learned
+- the packets' framing, the messages, sending again, and the numbers in the report
+- that an upload is whole or absent after a crash, and that names stay inside the folder
+
+## Where things are
+
+In src/, `session` runs one call, using `probe` and `transfer` over a `link`. `pace` and `suspects`
+decide what to do about failures, and `folder` keeps the files. `caller` is the other end, and `client`
+connects it to a socket. Both ends share `quoting`, `cheapest`, `plan`, `inbox`, `lane`, `message`,
+`packet` and `alphabet`.
