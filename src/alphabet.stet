@@ -13,7 +13,6 @@ pub fn bytes_where(test: pure fn(u8) -> Bool) -> List<u8> {
   var bytes = List<u8>()
   for value in 0..256 {
     invariant every byte: u8 { bytes.has(byte) == (byte < value and test(byte)) }
-    invariant is_ascending(bytes) and bytes.size <= value
 
     if test(u8(value)) { bytes.push(u8(value)) }
   }

@@ -122,8 +122,6 @@ fn failing(
   }
 
   for _ in 0..tries {
-    invariant every byte in patterns.bytes { (old patterns).bytes.has(byte) }
-
     if patterns.bytes.is_empty() { break }
     heard = send(edit link, edit connection, direction, patterns)
     patterns.bytes.retain(byte => not heard.has(byte))

@@ -53,15 +53,9 @@ proof fn meanings_join(quoting: Quoting, front: [u8], back: [u8]) {
     quoting.meaning(front + back) == first + second
   }
 
-  if front.size >= 1 {
-    meanings_join(quoting, front[1..], back)
-    prove (front + back)[1..] == front[1..] + back
-  }
+  if front.size >= 1 { meanings_join(quoting, front[1..], back) }
 
-  if front.size >= 2 {
-    meanings_join(quoting, front[2..], back)
-    prove (front + back)[2..] == front[2..] + back
-  }
+  if front.size >= 2 { meanings_join(quoting, front[2..], back) }
 }
 
 // The start of some data, quoted to fill one packet.

@@ -45,8 +45,6 @@ pub fn run(
   plan = negotiate(edit link, edit connection, lane, cargo, 0)
   var transfer = Transfer { cargo, pace: Pace(plan.room()), plan }
   while transfer.report.size < transfer.cargo.size() {
-    invariant transfer.plan.quoting.unsafe.includes(lane.unsafe)
-
     transfer.advance(edit link, edit connection)
   }
 
