@@ -46,7 +46,7 @@ It prints something like this:
 - **Acknowledged data.** Renegotiating leaves the server's data and its place in the file as they
   were, and no request changes what the caller has received until the file ends. Pieces of a file add
   up to the start of that file, however they overlap.
-- **Cost.** No safe byte is rarer than one that was chosen as an escape, by the counts given.
+- **Cost.** No safe byte that was passed over is rarer than an escape, by the counts given.
 - **Saving.** The server only gives an upload the verdict "finished" after saving it has succeeded.
 
 Each packet's CRC-32, and each whole file's size and CRC-32, are checked at run time. That catches
