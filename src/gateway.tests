@@ -10,6 +10,8 @@ pub data Channel {
   swallowed: List<u8> = [],
   clears_top_bit: Bool = false,
   line_limit: Int? = none,
+  cr_becomes: List<u8> = ['\r'],
+  lf_becomes: List<u8> = ['\n'],
   noise: Int? = none,  // It changes one byte in this many.
   swallowed_pair: (u8, u8)? = none,  // It swallows the second if that follows the first.
   flaky: u8? = none,  // It swallows one in twenty of these.
@@ -37,7 +39,12 @@ pub fn Channel.carry(edit self, bytes: [u8]) -> List<u8> {
     @column = if byte is '\r' | '\n' { 0 } else { @column + 1 }
     is_cut = @line_limit is some(limit) and @column > limit
     is_in_pair = @swallowed_pair == (replace(edit @previous, byte), byte)
-    if not is_cut and not is_in_pair and not @swallowed.has(byte) { output.push(byte) }
+    if is_cut or is_in_pair or @swallowed.has(byte) { continue }
+    match byte {
+      '\r' => output.extend(@cr_becomes)
+      '\n' => output.extend(@lf_becomes)
+      else => output.push(byte)
+    }
   }
 
   output

@@ -518,6 +518,37 @@ test "a file survives any run of changes to the line" (direction: Direction, ups
   )
 }
 
+// ## Line endings
+
+fn all_ten_times() -> List<u8> { List.filled_by(2560, at => u8(at % 256)) }
+
+test "a gateway that turns CR into CR NUL is as good as a clean line" {
+  (telnet, clean) = (Channel { cr_becomes: ['\r', 0] }, Channel {})
+  (down, up) = each((telnet, telnet), (telnet, clean), (clean, telnet))
+  file = all_ten_times()
+  with_server(() => {
+    var call = Call { caller: Caller([:put("a", file), :get("a")]), down, up }
+    [:sent(sent, _), :received(back, received, _)] =
+      outcomes_of(edit call)[..] else panic("it was refused")
+    expect back == file and received == sent
+    expect "{sent}".ends_with("quoting added 40 (1.6%), 0 resent, 0 renegotiations")
+    lane = "packets of up to 1024 bytes, unsafe bytes: none"
+    expect findings_of(call) == (lane, lane)
+  })
+}
+
+test "a 7-bit terminal may pad each LF with NULs" {
+  padded = Channel { clears_top_bit: true, lf_becomes: ['\n', 0, 0] }
+  with_server(() => {
+    write_file("files/a", all_ten_times())
+    var call = Call { caller: Caller([:get("a")]), down: padded, up: padded }
+    report = expect_received(edit call, all_ten_times())
+    expect "{report}".ends_with("quoting added 1,330 (52.0%), 0 resent, 0 renegotiations")
+    (down, up) = findings_of(call)
+    expect down.ends_with("unsafe bytes: 80-ff") and up == down
+  })
+}
+
 // ## The caller's commands
 
 test "put and get move files, and say what the line and the quoting were like" {
