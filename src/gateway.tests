@@ -50,6 +50,20 @@ pub fn Channel.carry(edit self, bytes: [u8]) -> List<u8> {
   output
 }
 
+// All that a row of gateways can make of a CR or an LF by dropping, swapping and padding them. If
+// one pads an ending and the next drops it, only the NULs are left.
+pub type Ending = List<EndingPart> where it.size <= 4
+
+pub table EndingPart | byte: u8 {
+  cr                 | '\r'
+  lf                 | '\n'
+  nul                | 0
+}
+
+pub fn translating(cr: Ending, lf: Ending) -> Channel {
+  Channel { cr_becomes: cr.map(part => part.byte), lf_becomes: lf.map(part => part.byte) }
+}
+
 pub fn bytes_from(first: u8, last: u8) -> List<u8> {
   alphabet.bytes_where(byte => first <= byte <= last)
 }

@@ -6,7 +6,7 @@ import server/scenarios {
 }
 import ./alphabet { all_bytes }
 import ./caller { Caller, Job, Outcome }
-import ./gateway { Call, Channel, controls, random_bytes }
+import ./gateway { Call, Channel, Ending, controls, random_bytes, translating }
 import ./lane { Direction, Unsafe }
 import ./packet { Packet }
 import ./plan { Plan, Report }
@@ -546,6 +546,27 @@ test "a 7-bit terminal may pad each LF with NULs" {
     expect "{report}".ends_with("quoting added 1,330 (52.0%), 0 resent, 0 renegotiations")
     (down, up) = findings_of(call)
     expect down.ends_with("unsafe bytes: 80-ff") and up == down
+  })
+}
+
+test "whatever becomes of line endings, a call goes just as it does on a clean line" (
+  down: (Ending, Ending),
+  up: (Ending, Ending),
+  more: List<u8>,
+) {
+  file = concat(["\r\0\n\0\0", more, all_bytes])
+  with_server(() => {
+    var clean = Call { caller: Caller([:put("a", file), :get("a")]) }
+    var call = Call {
+      caller: Caller([:put("b", file), :get("b")]),
+      down: translating(down.0, down.1),
+      up: translating(up.0, up.1),
+      connection: "translated",
+    }
+
+    outcomes = outcomes_of(edit call)
+    expect outcomes[..] is [:sent(_, _), :received(back, _, _)] and back == file
+    expect outcomes == outcomes_of(edit clean) and call.caller.findings == clean.caller.findings
   })
 }
 

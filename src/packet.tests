@@ -28,6 +28,16 @@ test "a folded packet has only short lines, and doesn't need their endings" {
   expect read_all(lines.replace("\r\n", each("", "\n", "\r", "\r\r\n"))) == [intact(packet)]
 }
 
+test "NULs after line endings change nothing, even around a packet that has lost a byte" {
+  var lines = concat([
+    "\r\n",
+    Packet { kind: each(Kind.all), number: 0, body: List.filled(60, u8('5')) }.encode(),
+  ])
+  _ = lines.remove(each(0..lines.size))
+  padded = lines.replace("\r", "\r\0").replace("\n", "\n\0\0")
+  expect read_all(padded) == read_all(lines)
+}
+
 test "banners and prompts are passed over" {
   noisy = concat(["Connected to port 3\r\nlogin: ", sample.encode(), "> "])
   expect read_all(noisy) == [intact(sample)]
