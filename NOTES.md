@@ -18,6 +18,8 @@ None.
 10. The caller is this same program's `put` or `get`. The protocol isn't Kermit's on the wire.
 11. There's no sign-in, so anyone who can reach the port may fetch any file and add new ones. For
     that reason an upload never replaces a file.
+12. Whatever a gateway does to line endings by dropping them, swapping CR and LF, or adding NULs
+    after them, my file arrives exactly as it was. Such NULs don't make 00 unsafe.
 
 ## Other rules that a user would notice
 - A byte is found unsafe if its test pattern fails three times, or four for a control character other

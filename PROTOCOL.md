@@ -19,8 +19,9 @@ length runs from colon to colon, and is at most 1,024. Whatever is between packe
 | `3` data | `C` data | The offset in the file in 8 digits, and then quoted bytes |
 | | `D` nak | Empty. A request or data packet with this number arrived damaged |
 
-Kinds `1`, `A` and `D` are folded with CR LF after every 32 bytes, and their reader drops CR and LF.
-In any other packet, a line ending before the closing colon means that it was cut.
+Kinds `1`, `A` and `D` are folded with CR LF after every 32 bytes, and their reader drops CR, LF and
+NUL, which a gateway may add to a line ending. In any other packet, a NUL is data, and a line ending
+before the closing colon means that it was cut.
 
 The server numbers each packet that it sends, even a repeat, modulo 256. All the patterns of a round
 share a number, and an answer has the number of what it answers.

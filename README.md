@@ -29,6 +29,7 @@ It prints something like this:
       escapes: 30 59; packets of up to 80 bytes, unsafe bytes: 00-09 0b-0c 0e-1f 7e-ff
 
 - A line has to carry `0`-`9`, `A`-`F` and `:`, in lines of 32 bytes. The rest is probed.
+- A gateway may drop CR and LF, swap them, or add NULs after them.
 - Probing sends nearly every byte. If one would hang up your gateway, as Ctrl-] may, pass `--avoid 1d`.
 - There's no sign-in, so listen only where you trust the callers. Uploads never replace a file.
 - A file may be up to 64 MiB, and uploads may fill the folder to 1 GiB (`--quota`).
@@ -59,7 +60,7 @@ terminal. That includes:
 - that probing finds the right bytes and length, and that clustered failures are noticed
 - that a file's bytes are counted rightly, and that it gets as few escapes as will do
 - that both ends use the same plan, and that the next file starts from what the last one learned
-- the packets' framing, the messages, sending again, and the numbers in the report
+- the packets' framing and line endings, the messages, sending again, and the numbers in the report
 - that an upload is whole or absent after a crash, and that names stay inside the folder
 
 ## Where things are

@@ -75,6 +75,10 @@ pub fn Reader.new() -> Reader { Reader {} }
 pub fn Reader.feed(edit self, bytes: [u8]) -> List<Arrival> {
   var arrivals = List<Arrival>()
   for byte in bytes {
+    // A gateway may pad a line ending with NULs, and the next may drop the ending and leave them.
+    // No packet begins with a NUL, and a folded one holds only digits, so these are never ours.
+    if byte == 0 and (@frame.is_empty() or is_folded(@frame)) { continue }
+
     if not is_framing(byte) {
       // A packet that's too long loses its tail here, and so fails its check.
       if @frame.size < max_length - 2 { @frame.push(byte) }

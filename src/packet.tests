@@ -10,7 +10,8 @@ const sample = Packet { kind: :data_down, number: 7, body: copy "hello".bytes }
 expect sample.encode() == ":307hello2F4E482B:\r\n"
 
 test "a packet reads back, however the line splits it" (kind: Kind, number: u8, bytes: List<u8>) {
-  packet = Packet { kind, number, body: bytes.filter(byte => not is_framing(byte)) }
+  body = bytes.filter(byte => not is_framing(byte) and not (kind.is_folded and byte == 0))
+  packet = Packet { kind, number, body }
   var reader = Reader(), arrivals = List<Arrival>()
   for piece in packet.encode().chunks(each(1, 5, 2000)) { arrivals.append(reader.feed(piece)) }
 
