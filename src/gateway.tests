@@ -9,6 +9,7 @@ import ./lane { Direction }
 pub data Channel {
   swallowed: List<u8> = [],
   clears_top_bit: Bool = false,
+  hangs_up_on: List<u8> = [],  // The test fails if it sees one, after any clearing of the top bit.
   line_limit: Int? = none,
   cr_becomes: List<u8> = ['\r'],
   lf_becomes: List<u8> = ['\n'],
@@ -29,6 +30,7 @@ pub fn Channel.carry(edit self, bytes: [u8]) -> List<u8> {
   var output = List<u8>()
   for sent in bytes {
     var byte = if @clears_top_bit { sent & 0x7f } else { sent }
+    expect not @hangs_up_on.has(byte)
     if @noise is some(odds) and @rng.below(odds) == 0 { byte ^= u8(1 + @rng.below(255)) }
     if @flaky == byte and @rng.below(20) == 0 { continue }
     if @interrupt == byte {

@@ -570,6 +570,28 @@ test "whatever becomes of line endings, a call goes just as it does on a clean l
   })
 }
 
+// ## Bytes to avoid
+
+fn unsafe_of(bytes: [u8]) -> Unsafe { Unsafe.of(bytes) else panic("they can all be unsafe") }
+
+test "avoiding Ctrl-] is enough whether or not the gateway clears the top bit" {
+  (clears_top_bit, unsafe, cost) =
+    each((true, "1d 80-ff", "1,340 (52.3%)"), (false, "1d", "50 (2.0%)"))
+  channel = Channel { clears_top_bit, hangs_up_on: [0x1d] }
+  with_server(() => {
+    var call = Call {
+      caller: Caller([:put("a", all_ten_times())], unsafe_of([0x1d])),
+      down: channel,
+      up: channel,
+    }
+
+    report = expect_sent(edit call, "a", all_ten_times())
+    expect "{report}".contains("quoting added {cost}")
+    (down, up) = findings_of(call)
+    expect down.ends_with("unsafe bytes: {unsafe}") and up == down
+  })
+}
+
 // ## The caller's commands
 
 test "put and get move files, and say what the line and the quoting were like" {
