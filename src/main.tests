@@ -339,11 +339,12 @@ fn move_file(
   file: [u8],
   scenario: fn(edit Call),
   check: fn(Call, Report, Plan),
+  avoided: Unsafe = Unsafe(),
 ) {
   with_server(() => {
     if direction is :down { write_file("files/a", file) }
     var call = Call {
-      caller: Caller([if direction is :down { :get("a") } else { :put("a", file) }]),
+      caller: Caller([if direction is :down { :get("a") } else { :put("a", file) }], avoided),
     }
 
     scenario(edit call)
@@ -590,6 +591,54 @@ test "avoiding Ctrl-] is enough whether or not the gateway clears the top bit" {
     (down, up) = findings_of(call)
     expect down.ends_with("unsafe bytes: {unsafe}") and up == down
   })
+}
+
+// What a line should be found to need, if it does nothing else.
+fn avoided_or_high(avoided: [u8], clears_top_bit: Bool) -> Unsafe {
+  unsafe_of(all_bytes.filter(byte => avoided.has(byte) or (clears_top_bit and byte >= 0x80)))
+}
+
+test "a gateway never sees an avoided byte, and avoiding it costs no other" (
+  bytes: List<u8>,
+  clears_down: Bool,
+  clears_up: Bool,
+) {
+  avoided = bytes.filter(lane.can_be_unsafe)
+  with_server(() => {
+    var call = Call {
+      caller: Caller([:put("a", all_bytes), :get("a")], unsafe_of(avoided)),
+      down: Channel { clears_top_bit: clears_down, hangs_up_on: avoided },
+      up: Channel { clears_top_bit: clears_up, hangs_up_on: avoided },
+    }
+
+    [:sent(_, up), :received(back, _, down)] =
+      outcomes_of(edit call)[..] else panic("it was refused")
+    expect back == all_bytes
+    expect down.quoting.unsafe == avoided_or_high(avoided, clears_down)
+    expect up.quoting.unsafe == avoided_or_high(avoided, clears_up)
+  })
+}
+
+test "nor does it see one when a line that has changed is probed again" (
+  bytes: List<u8>,
+  direction: Direction,
+  clears_top_bit: Bool,
+) {
+  avoided = bytes.filter(lane.can_be_unsafe)
+
+  // A digit can't be avoided, so the packets that run into the change are harmless.
+  move_file(
+    direction,
+    List.filled(3000, u8('0') | 0x80),
+    call => {
+      call.channel(direction).hangs_up_on = copy avoided
+      call.run_until_data(1)
+      call.channel(direction).clears_top_bit = clears_top_bit
+      call.channel(direction).line_limit = 100
+    },
+    (_, _, plan) => expect plan.quoting.unsafe == avoided_or_high(avoided, clears_top_bit),
+    unsafe_of(avoided),
+  )
 }
 
 // ## The caller's commands
