@@ -1,7 +1,10 @@
 # Notes
 
 ## Open questions about the spec
-None.
+- **What if a gateway only starts to clear the top bit in mid-call?** Rule 13 is for the whole call,
+  but a line that keeps the top bit is to carry an avoided byte's twin at no cost. So a data packet
+  that holds the twin may be the one that runs into the change, and nothing can warn of that. Once a
+  packet has failed and set off probing, the twin is kept off the line. Avoiding both bytes is safe.
 
 ## Rules that must always hold
 1. Every byte value survives the round trip, including the escape characters themselves.
@@ -20,12 +23,16 @@ None.
     that reason an upload never replaces a file.
 12. Whatever a gateway does to line endings by dropping them, swapping CR and LF, or adding NULs
     after them, my file arrives exactly as it was. Such NULs don't make 00 unsafe.
+13. A byte that I avoid never reaches my gateway, even when the gateway clears the top bit. On a line
+    that keeps the top bit, the byte's twin with that bit set stays usable.
 
 ## Other rules that a user would notice
 - A byte is found unsafe if its test pattern fails three times, or four for a control character other
   than XOFF, or if it's where resent packets were damaged far more often than noise would explain.
 - That holds for one direction and the rest of the call. The byte isn't tried again, and nor is a
   longer packet. A new call starts afresh.
+- The twin of a byte that's avoided or already unsafe is only tried once some other byte has got
+  through with its top bit set, in that direction and that probing. If none does, it's unsafe too.
 - A data packet that fails three times sets off probing. If that finds nothing, packets are halved,
   and probing gets rarer. They double again after 16 clean ones.
 - On a slow line, packets are kept short enough to cross in about half of `--timeout`.

@@ -31,6 +31,8 @@ It prints something like this:
 - A line has to carry `0`-`9`, `A`-`F` and `:`, in lines of 32 bytes. The rest is probed.
 - A gateway may drop CR and LF, swap them, or add NULs after them.
 - Probing sends nearly every byte. If one would hang up your gateway, as Ctrl-] may, pass `--avoid 1d`.
+  Its twin 9d, which a 7-bit gateway would turn into 1d, is then only sent where the top bit is seen
+  to be kept. If your gateway may *start* to clear that bit in mid-call, avoid both.
 - There's no sign-in, so listen only where you trust the callers. Uploads never replace a file.
 - A file may be up to 64 MiB, and uploads may fill the folder to 1 GiB (`--quota`).
 
@@ -42,8 +44,9 @@ It prints something like this:
   piece of the file that went into it, for any bytes and any quoting. The packet fits the agreed
   length, and carries at least one byte if any is left.
 - **Unsafe bytes.** A data packet has no byte that its plan holds unsafe, and the server's probing
-  never tries a byte that was known to be unsafe when it began. A byte that's unsafe stays so through
-  each renegotiation, and is still so when the file ends.
+  never tries a byte that was known to be unsafe when it began. Nor does it try such a byte's twin
+  with the top bit set, unless its test of the top bit has passed. A byte that's unsafe stays so
+  through each renegotiation, and is still so when the file ends.
 - **Acknowledged data.** Renegotiating leaves the server's data and its place in the file as they
   were, and no request changes what the caller has received until the file ends. Pieces of a file add
   up to the start of that file, however they overlap.
@@ -58,6 +61,8 @@ accidents, and not forgery.
 The rest is tested against simulated gateways, and by test/run.py against real sockets and a real
 terminal. That includes:
 - that probing finds the right bytes and length, and that clustered failures are noticed
+- that the test of the top bit only passes on a line that keeps it, and that probing starts from the
+  bytes to avoid
 - that a file's bytes are counted rightly, and that it gets as few escapes as will do
 - that both ends use the same plan, and that the next file starts from what the last one learned
 - the packets' framing and line endings, the messages, sending again, and the numbers in the report

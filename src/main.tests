@@ -641,6 +641,14 @@ test "nor does it see one when a line that has changed is probed again" (
   )
 }
 
+test "a twin isn't risked when no other byte is left to show that the top bit is kept" {
+  avoided = [u8(0x1d)] + gateway.bytes_from(0x80, 0xff).filter(byte => byte != 0x9d)
+  with_server(() => {
+    (down, up) = findings_of(Call { caller: Caller([], unsafe_of(avoided)) })
+    expect down.ends_with("unsafe bytes: 1d 80-ff") and up == down
+  })
+}
+
 // ## The caller's commands
 
 test "put and get move files, and say what the line and the quoting were like" {

@@ -14,6 +14,7 @@ const tries = 3
 const run_length = 3
 
 const xoff = 0x13
+const top_bit = 0x80
 
 pub fn survey(
   edit link: Link,
@@ -57,11 +58,28 @@ fn find_unsafe(
     every byte in patterns.bytes { not (old unsafe).has(byte) }
   }
 
+  // Nor can a line make one by clearing the top bit, unless it has just been seen to keep that bit.
+  claim before send(_, _, _, patterns) {
+    keeps_top_bit returned true or every byte in patterns.bytes { not (old unsafe).has(byte % 128) }
+  }
+
+  twins = alphabet.bytes_where(byte => is_twin(unsafe, byte) and not unsafe.has(byte))
+  if not twins.is_empty() and not keeps_top_bit(edit link, edit connection, direction, unsafe) {
+    for at, twin in twins {
+      invariant unsafe.includes(old unsafe)
+      invariant every earlier in twins[..at] { unsafe.has(earlier) }
+
+      unsafe.add(twin)
+    }
+  }
+
   for batch in alphabet.all_bytes.chunks(message.max_patterns) {
     invariant unsafe.includes(old unsafe)
+    invariant keeps_top_bit returned true or every byte: u8 {
+      if is_twin(old unsafe, byte) { unsafe.has(byte) }
+    }
 
-    // From high to low, so that XON follows XOFF, and restarts a gateway that XOFF has paused.
-    bytes = batch.reversed().filter(byte => can_be_unsafe(byte) and not unsafe.has(byte))
+    bytes = left_to_try(batch, unsafe)
     for byte in failing(edit link, edit connection, direction, Patterns { run_length, bytes }) {
       if deserves_a_try_alone(byte) {
         heard = send(edit link, edit connection, direction, Patterns { run_length, bytes: [byte] })
@@ -71,6 +89,31 @@ fn find_unsafe(
       unsafe.add(byte)
     }
   }
+}
+
+// From high to low, so that XON follows XOFF, and restarts a gateway that XOFF has paused.
+fn left_to_try(batch: [u8], unsafe: Unsafe) -> List<u8> {
+  batch.reversed().filter(byte => can_be_unsafe(byte) and not unsafe.has(byte))
+}
+
+// A line that clears the top bit turns a twin into an unsafe byte.
+fn is_twin(unsafe: Unsafe, byte: u8) -> Bool { byte >= top_bit and unsafe.has(byte - top_bit) }
+
+// Returns true as soon as a byte gets through with its top bit set. It tries no twin.
+fn keeps_top_bit(
+  edit link: Link,
+  edit connection: Connection,
+  direction: Direction,
+  unsafe: Unsafe,
+) -> Bool {
+  for batch in alphabet.all_bytes.chunks(message.max_patterns) {
+    bytes = left_to_try(batch, unsafe).filter(byte => byte >= top_bit and not is_twin(unsafe, byte))
+    if bytes.is_empty() { continue }
+    heard = send(edit link, edit connection, direction, Patterns { run_length, bytes })
+    if bytes.any(byte => heard.has(byte)) { return true }
+  }
+
+  false
 }
 
 // Ctrl-C and its kind flush a terminal's queue, and with it the other patterns in their batch. XOFF
