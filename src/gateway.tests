@@ -13,13 +13,16 @@ pub data Channel {
   line_limit: Int? = none,
   cr_becomes: List<u8> = ['\r'],
   lf_becomes: List<u8> = ['\n'],
-  noise: Int? = none,  // It changes one byte in this many.
+  noise: Int? = none,                // It changes one byte in this many.
   swallowed_pair: (u8, u8)? = none,  // It swallows the second if that follows the first.
-  flaky: u8? = none,  // It swallows one in twenty of these.
-  interrupt: u8? = none,  // This one throws away all that was sent along with it, up to there.
+  flaky: u8? = none,                 // It swallows one in twenty of these.
+  swallows_every: Int? = none,       // It swallows the last of each so many bytes that it counts.
+  counts_only: u8? = none,
+  interrupt: u8? = none,     // This one throws away all that was sent along with it, up to there.
   loses_data: Bool = false,  // It drops each data packet on its way to the server.
   previous: u8 = 0,
   column: Int = 0,
+  counted: Int = 0,
   rng: random.Rng = random.new(1),
   offered: List<u8> = [],  // all that it has been given
 }
@@ -33,6 +36,11 @@ pub fn Channel.carry(edit self, bytes: [u8]) -> List<u8> {
     expect not @hangs_up_on.has(byte)
     if @noise is some(odds) and @rng.below(odds) == 0 { byte ^= u8(1 + @rng.below(255)) }
     if @flaky == byte and @rng.below(20) == 0 { continue }
+    if @swallows_every is some(period) and (@counts_only is none or @counts_only == byte) {
+      @counted += 1
+      if @counted % period == 0 { continue }
+    }
+
     if @interrupt == byte {
       output.clear()
       continue

@@ -649,6 +649,34 @@ test "a twin isn't risked when no other byte is left to show that the top bit is
   })
 }
 
+// ## Bytes that fill a file
+
+fn firmware(padding: u8) -> List<u8> { all_ten_times() + List.filled(100_000, padding) }
+
+test "padding that keeps failing gets quoted" {
+  (direction, padding, period) = each((Direction.down, u8(0xff), 50), (Direction.up, u8(0), 300))
+  move_file(
+    direction,
+    firmware(padding),
+    call => {
+      call.channel(direction) = Channel { swallows_every: period, counts_only: padding }
+    },
+    (_, report, plan) => {
+      expect plan.quoting.unsafe == unsafe_of([padding])
+      expect report.packets < 500 and report.resent < 200
+    },
+  )
+}
+
+test "padding isn't blamed for losses that take no notice of a byte's value" {
+  move_file(
+    :down,
+    firmware(0xff),
+    call => { call.down.swallows_every = 700 },
+    (_, report, plan) => expect plan.quoting.unsafe.size() == 0 and report.extra == 40,
+  )
+}
+
 // ## The caller's commands
 
 test "put and get move files, and say what the line and the quoting were like" {
