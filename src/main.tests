@@ -1,4 +1,5 @@
 // These tests run the real main on a simulated network and clock.
+import random
 import tasks
 import server/scenarios {
   checkpoint, close, power_loss, read_file_bytes, run_command, listen_at, set_disk_fault,
@@ -674,6 +675,54 @@ test "padding isn't blamed for losses that take no notice of a byte's value" {
     firmware(0xff),
     call => { call.down.swallows_every = 700 },
     (_, report, plan) => expect plan.quoting.unsafe.size() == 0 and report.extra == 40,
+  )
+}
+
+type Suspect = u8 where lane.can_be_unsafe(it)
+type Percent = Int where 2 <= it <= 100
+type FaultPeriod = Int where 2 <= it <= 100
+type NoisePeriod = Int where 300 <= it <= 3000
+
+// The byte makes up about this share of the file, and is scattered through it or all at its end.
+data Mix { byte: Suspect, percent: Percent, is_scattered: Bool }
+
+fn Mix.file(self, size: Size) -> List<u8> {
+  var rng = random.new(2), file = random_bytes(size)
+  for at in size - size * @percent / 100..size { file[at] = @byte }
+
+  if @is_scattered { rng.shuffle(edit file) }
+  file
+}
+
+test "a byte that keeps failing while the others pass is quoted, however common it is" (
+  direction: Direction,
+  mix: Mix,
+  period: FaultPeriod,
+) {
+  // The file has enough of the byte for it to fail 40 times.
+  move_file(
+    direction,
+    mix.file(40 * period * 100 / mix.percent),
+    call => {
+      call.channel(direction) = Channel { swallows_every: period, counts_only: mix.byte }
+    },
+    (_, _, plan) => expect plan.quoting.unsafe == unsafe_of([mix.byte]),
+  )
+}
+
+test "losses that fall on all values alike get no byte quoted, however common it is" (
+  direction: Direction,
+  mix: Mix,
+  period: NoisePeriod,
+) {
+  move_file(
+    direction,
+    mix.file(20 * period),
+    call => {
+      call.run_until_data(1)
+      call.channel(direction).swallows_every = period
+    },
+    (_, _, plan) => expect plan.quoting.unsafe.size() == 0,
   )
 }
 
