@@ -25,10 +25,13 @@
     after them, my file arrives exactly as it was. Such NULs don't make 00 unsafe.
 13. A byte that I avoid never reaches my gateway, even when the gateway clears the top bit. On a line
     that keeps the top bit, the byte's twin with that bit set stays usable.
+14. A byte that keeps failing while the others pass gets quoted, however common it is in my file.
+    Noise that strikes all values alike gets no byte blamed.
 
 ## Other rules that a user would notice
 - A byte is found unsafe if its test pattern fails three times, or four for a control character other
   than XOFF, or if it's where resent packets were damaged far more often than noise would explain.
+  A common byte is also found unsafe by the trial that README.md describes.
 - That holds for one direction and the rest of the call. The byte isn't tried again, and nor is a
   longer packet. A new call starts afresh.
 - The twin of a byte that's avoided or already unsafe is only tried once some other byte has got

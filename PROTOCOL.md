@@ -54,7 +54,8 @@ The reasons are 1 busy, 2 unreliable line, 3 broken protocol, 4 bad name, 5 miss
 A call is `hello`, probing and `findings`, and then `next` until the caller is done. A download is
 `offer`, `plan` and data. An upload is 16 `count`s, `plan` and `read`s. Each ends with `finished` or
 `refused`. Probing and a new plan may come between any two data packets, and the data then goes on
-from the first byte that the server hasn't seen acknowledged.
+from the first byte that the server hasn't seen acknowledged. A caller forgets which patterns it
+has heard when it gets data, or any request but `tally`.
 
 ## Quoting
 

@@ -38,6 +38,18 @@ It prints something like this:
 
 `--help` lists each command's options, and PROTOCOL.md says what goes over the wire.
 
+## A failing byte, or noise?
+
+In packets that are mostly ff, noise strikes ff too. So once 8 tries of a file's packets have failed in
+which one byte was an eighth or more, that byte is put on trial, and again whenever that count doubles.
+The server tries runs of it and equal runs of `0`, in random order. **The byte is quoted if 24 of its
+runs fail before 3 of the others do.** The trial is dropped once 16 of its runs pass in a row, plus one
+for every 4 of those failed tries.
+
+That rule has limits. A byte goes unblamed while noise fails more than about an eighth as many runs as
+the byte does. One that spoils fewer than about one packet in 16 is only caught in a long file. Pass
+`--avoid` for those. And noise alone gets a byte quoted in about five trials of a million.
+
 ## What's proved
 
 - **Round trip, and no split escapes.** Unquoting one data packet by itself gives back exactly the
@@ -61,6 +73,7 @@ accidents, and not forgery.
 The rest is tested against simulated gateways, and by test/run.py against real sockets and a real
 terminal. That includes:
 - that probing finds the right bytes and length, and that clustered failures are noticed
+- that a trial tells a failing byte from noise, and sends no unsafe byte
 - that the test of the top bit only passes on a line that keeps it, and that probing starts from the
   bytes to avoid
 - that a file's bytes are counted rightly, and that it gets as few escapes as will do

@@ -87,6 +87,7 @@ fn Caller.answer(edit self, arrival: Arrival) -> List<Packet> {
       []
     }
     :data_down => {
+      @tally.heard.clear()  // Data also ends the probing, as any other request does.
       edit underway = @underway else fail Refusal.confused
       size = underway.store(body)
       damaged_at = suspects.first_difference(body, @damaged).map(at => u16(at))

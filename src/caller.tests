@@ -47,6 +47,14 @@ test "a file that's short or wrong isn't taken, whatever the server says" {
   expect caller.take_outcomes() == [:refused(:corrupt)]
 }
 
+test "a pattern from before some data isn't reported when its number comes round again" {
+  var caller = fetching("apple")
+  _ = caller.feed(Packet { kind: :probe_down, number: 7, body: [0xff] }.encode())
+  caller.hear_data(a_plan(), "apple", 0, 50)
+  expect caller.hear(:tally(7))
+    == Packet { kind: :reply, number: 0, body: Reply.heard([]).encode() }.encode()
+}
+
 test "no server can make a caller panic" (requests: List<Request>, body: List<u8>, is_put: Bool) {
   var caller = Caller([if is_put { :put("a", [1, 2, 3]) } else { :get("a") }])
   for request in [Request.next, :plan(a_plan())] + requests {

@@ -18,7 +18,8 @@ pub data Channel {
   flaky: u8? = none,                 // It swallows one in twenty of these.
   swallows_every: Int? = none,       // It swallows the last of each so many bytes that it counts.
   counts_only: u8? = none,
-  interrupt: u8? = none,     // This one throws away all that was sent along with it, up to there.
+  counts_each_line: Bool = false,  // It starts its count again at each line ending.
+  interrupt: u8? = none,  // This one throws away all that was sent along with it, up to there.
   loses_data: Bool = false,  // It drops each data packet on its way to the server.
   previous: u8 = 0,
   column: Int = 0,
@@ -36,6 +37,7 @@ pub fn Channel.carry(edit self, bytes: [u8]) -> List<u8> {
     expect not @hangs_up_on.has(byte)
     if @noise is some(odds) and @rng.below(odds) == 0 { byte ^= u8(1 + @rng.below(255)) }
     if @flaky == byte and @rng.below(20) == 0 { continue }
+    if @counts_each_line and byte == '\n' { @counted = 0 }
     if @swallows_every is some(period) and (@counts_only is none or @counts_only == byte) {
       @counted += 1
       if @counted % period == 0 { continue }

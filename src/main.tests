@@ -678,6 +678,39 @@ test "padding isn't blamed for losses that take no notice of a byte's value" {
   )
 }
 
+test "a file of one byte gets it quoted if it fails seldom, amid noise, or only in long runs" {
+  direction = each(Direction.all)
+  channel = each(
+    Channel { swallows_every: 10_000, counts_only: 0xff },
+    Channel { swallows_every: 50, counts_only: 0xff, noise: 5000 },
+    Channel { swallows_every: 50, counts_only: 0xff, counts_each_line: true },
+  )
+
+  move_file(
+    direction,
+    List.filled(100_000, u8(0xff)),
+    call => { call.channel(direction) = copy channel },
+    (_, report, plan) => expect plan.quoting.unsafe == unsafe_of([0xff]) and report.resent < 200,
+  )
+}
+
+test "trials add little to a transfer that only suffers from noise, in either direction" {
+  (direction, noisy) = (each(Direction.all), each(Direction.all))
+  move_file(
+    direction,
+    List.filled(1_000_000, u8(0xff)),
+    call => {
+      call.run_until_data(1)
+      call.channel(noisy).noise = if noisy == direction { 10_000 } else { 300 }
+    },
+    (call, report, plan) => {
+      expect plan.quoting.unsafe.size() == 0 and report.resent > 50
+      sent = if direction is :down { call.down.offered.size } else { call.up.offered.size }
+      expect sent < (report.packets + report.resent) * packet.max_length * 5 / 4
+    },
+  )
+}
+
 type Suspect = u8 where lane.can_be_unsafe(it)
 type Percent = Int where 2 <= it <= 100
 type FaultPeriod = Int where 2 <= it <= 100

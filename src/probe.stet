@@ -1,17 +1,24 @@
 // Learns what passes in one direction by sending test patterns. Each pattern is a run of one byte
 // in a packet of its own, so a byte that erases its neighbors is the one that gets the blame.
+import random
 import server/listener { Connection }
 import ./alphabet
 import ./lane { Direction, Lane, Unsafe, can_be_unsafe }
 import ./link { Link }
 import ./message { Patterns }
-import ./packet { Length, max_length, min_length }
+import ./packet { BodySize, Length, max_length, min_length }
+import ./suspects { Trial }
 
 // Noise can spoil any pattern, so one only counts as failed if it fails this many times.
 const tries = 3
 
 // Some bytes only do harm in a run, such as a modem's "+++".
 const run_length = 3
+
+// A trial ends at whichever of these comes first. Noise alone convicts in five of a million.
+const failures_to_convict = 24       // of the suspect's runs
+const failures_to_acquit = 3         // of the digit's
+const min_clean_runs_to_acquit = 16  // of the suspect's, in a row
 
 const xoff = 0x13
 const top_bit = 0x80
@@ -44,6 +51,38 @@ pub fn review(
   }
 
   lane
+}
+
+// Tells a failing byte from noise, by sending runs of it and runs of a digit. They go in random
+// order, so that no noise, however regular, can keep to one of the two.
+pub fn convicts(
+  edit link: Link,
+  edit connection: Connection,
+  direction: Direction,
+  trial: Trial,
+  length: BodySize,
+) -> Bool {
+  // The more that a byte has cost, the longer it's worth waiting for it to fail again.
+  clean_runs_to_acquit = min_clean_runs_to_acquit + trial.failures / 4
+
+  var rng = random.new(u64(trial.failures))
+  var suspect_failures = 0, digit_failures = 0, clean_runs = 0
+  while digit_failures < failures_to_acquit and clean_runs < clean_runs_to_acquit {
+    byte: u8 = if rng.below(2) == 0 { trial.byte } else { '0' }
+    patterns = Patterns { run_length: length, bytes: [byte] }
+    has_passed = send(edit link, edit connection, direction, patterns).has(byte)
+    if byte != trial.byte {
+      if not has_passed { digit_failures += 1 }
+    } else if has_passed {
+      clean_runs += 1
+    } else {
+      suspect_failures += 1
+      clean_runs = 0
+      if suspect_failures == failures_to_convict { return true }
+    }
+  }
+
+  false
 }
 
 // Tries each byte that isn't already known to be unsafe.

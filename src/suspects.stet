@@ -3,6 +3,11 @@
 //
 // When a packet gets through on a later try, its receiver compares it with the damaged copy. The
 // byte at the first difference gets a strike.
+//
+// Strikes say little about a byte that fills the packets, since noise would strike it just as
+// often. So such a byte is charged with its packets' failures, and enough of those put it on trial.
+import ./alphabet
+import ./cheapest
 import ./lane { can_be_unsafe }
 
 const strikes_kept = 16
@@ -10,6 +15,11 @@ const strikes_kept = 16
 // Noise strikes common bytes most often. So a byte is only blamed if the odds against noise giving
 // it all of its strikes are this long.
 const odds_to_blame = 1e9
+
+// A byte is common if it's at least one in this many of a packet's. Strikes will do for the rest.
+const common_odds = 8
+
+const failures_for_first_trial = 8
 
 // Returns none if one is just the start of the other, since no byte is to blame for a cut line.
 pub fn first_difference(sent: [u8], damaged: [u8]) -> Size? {
@@ -23,7 +33,16 @@ pub fn first_difference(sent: [u8], damaged: [u8]) -> Size? {
 // One in `odds` of the packet's bytes had this value.
 type Strike { byte: u8, odds: F64 }
 
-pub type Suspects { strikes: List<Strike> = [] }
+// The failed tries of the packets in which a byte was common.
+type Charges { failures: Size = 0, due_at: Size = failures_for_first_trial }
+
+pub data Trial { byte: u8, failures: Size }
+
+pub type Suspects {
+  strikes: List<Strike> = [],
+  charges: Map<u8, Charges> = Map(),
+  uncharged: Size = 0,  // the failed tries since a packet last got through
+}
 
 pub fn Suspects.new() -> Suspects { Suspects {} }
 
@@ -43,4 +62,29 @@ pub fn Suspects.strike(edit self, body: [u8], at: Size) -> u8? {
   }
 
   if odds >= odds_to_blame and can_be_unsafe(byte) { byte } else { none }
+}
+
+pub fn Suspects.note_failures(edit self, failures: Size) { @uncharged += failures }
+
+// Charges the failures that came before a packet to its common bytes, and returns the trials that
+// are now due. Trials cost packets, so a byte's next is only due once its failures have doubled.
+pub fn Suspects.charge(edit self, body: [u8]) -> List<Trial> {
+  claim every trial in result { can_be_unsafe(trial.byte) }
+
+  failures = replace(edit @uncharged, 0)
+  if failures == 0 { return [] }
+
+  counts = cheapest.count(body)
+  var trials = List<Trial>()
+  for byte in alphabet.all_bytes {
+    if Int(counts[byte]) * common_odds < body.size or not can_be_unsafe(byte) { continue }
+    edit charges = @charges.get_or_insert(byte, Charges {})
+    charges.failures += failures
+    if charges.failures >= charges.due_at {
+      charges.due_at = 2 * charges.failures
+      trials.push(Trial { byte, failures: charges.failures })
+    }
+  }
+
+  trials
 }

@@ -92,17 +92,42 @@ fn Transfer.advance(edit self, edit link: Link, edit connection: Connection) {
   moved = @move_chunk(edit link, edit connection)
   resent = link.failures - earlier_failures
   @report.resent += resent
+  @suspects.note_failures(resent)
   Moved { chunk, body, damaged_at } = moved else return @recover(edit link, edit connection)
   @report.size += chunk.bytes.size
   @report.extra += chunk.extra
   @report.packets += 1
   @pace.note_packet(was_resent: resent > 0)
 
-  if damaged_at is some(at) and @suspects.strike(body, at) is some(byte) {
+  blamed = @blame(edit link, edit connection, body, damaged_at)
+  if not blamed.is_empty() {
     var lane = @plan.lane()
-    lane.unsafe.add(byte)
+    for byte in blamed { lane.unsafe.add(byte) }
+
     @renegotiate(edit link, edit connection, lane)
   }
+}
+
+// Returns the bytes that failures now cluster on, in a packet that has just got through.
+fn Transfer.blame(
+  edit self,
+  edit link: Link,
+  edit connection: Connection,
+  body: [u8],
+  damaged_at: Size?,
+) -> List<u8> {
+  if damaged_at is some(at) and @suspects.strike(body, at) is some(byte) { return [byte] }
+
+  // The packets may just have been halved, so the runs are as long as those that failed.
+  length = min(2 * @pace.room, @plan.room())
+  var blamed = List<u8>()
+  for trial in @suspects.charge(body) {
+    if probe.convicts(edit link, edit connection, @cargo.direction(), trial, length) {
+      blamed.push(trial.byte)
+    }
+  }
+
+  blamed
 }
 
 fn Transfer.recover(edit self, edit link: Link, edit connection: Connection) {
