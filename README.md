@@ -40,11 +40,11 @@ It prints something like this:
 
 ## A failing byte, or noise?
 
-In packets that are mostly ff, noise strikes ff too. So once 8 tries of a file's packets have failed in
-which one byte was an eighth or more, that byte is put on trial, and again whenever that count doubles.
-The server tries runs of it and equal runs of `0`, in random order. **The byte is quoted if 24 of its
-runs fail before 3 of the others do.** The trial is dropped once 16 of its runs pass in a row, plus one
-for every 4 of those failed tries.
+In packets that are mostly ff, noise strikes ff too. So a byte that's an eighth or more of a packet is
+charged with that packet's failed tries. At 8 charges in one file it's put on trial, and again each time
+that they double. The server tries runs of it and equal runs of `0`, in random order. **The byte is
+quoted if 24 of its runs fail before 3 of the others do.** The trial is dropped once 16 of its runs pass
+in a row, plus one for every 4 charges.
 
 That rule has limits. A byte goes unblamed while noise fails more than about an eighth as many runs as
 the byte does. One that spoils fewer than about one packet in 16 is only caught in a long file. Pass

@@ -690,7 +690,12 @@ test "a file of one byte gets it quoted if it fails seldom, amid noise, or only 
     direction,
     List.filled(100_000, u8(0xff)),
     call => { call.channel(direction) = copy channel },
-    (_, report, plan) => expect plan.quoting.unsafe == unsafe_of([0xff]) and report.resent < 200,
+    (call, report, plan) => {
+      expect plan.quoting.unsafe == unsafe_of([0xff]) and report.resent < 200
+
+      // The noise goes on to put its escape on trial, and that mustn't bring it back.
+      expect not sent_since_renegotiating(call, direction).any(one => one.body.has(0xff))
+    },
   )
 }
 
