@@ -594,9 +594,12 @@ test "avoiding Ctrl-] is enough whether or not the gateway clears the top bit" {
   })
 }
 
-// What a line should be found to need, if it does nothing else.
+// What a line should be found to need, if it does nothing else. If each high byte is avoided or a
+// twin, there's no harmless way to learn that the top bit is kept.
 fn avoided_or_high(avoided: [u8], clears_top_bit: Bool) -> Unsafe {
-  unsafe_of(all_bytes.filter(byte => avoided.has(byte) or (clears_top_bit and byte >= 0x80)))
+  may_clear =
+    clears_top_bit or all_bytes[..0x80].all(low => avoided.has(low) or avoided.has(low + 0x80))
+  unsafe_of(all_bytes.filter(byte => avoided.has(byte) or (may_clear and byte >= 0x80)))
 }
 
 test "a gateway never sees an avoided byte, and avoiding it costs no other" (
