@@ -3,8 +3,9 @@
 ## Open questions about the spec
 - **What if a gateway only starts to clear the top bit in mid-call?** Rule 13 is for the whole call,
   but a line that keeps the top bit is to carry an avoided byte's twin at no cost. So a data packet
-  that holds the twin may be the one that runs into the change, and nothing can warn of that. Once a
-  packet has failed and set off probing, the twin is kept off the line. Avoiding both bytes is safe.
+  that holds the twin, as a file's byte or as half of a pair, may be the one that runs into the
+  change, and nothing can warn of that. Once a packet has failed and set off probing, the twin is
+  kept off the line. Avoiding both bytes is safe.
 
 ## Rules that must always hold
 1. Every byte value survives the round trip, including the escape characters themselves.

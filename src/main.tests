@@ -630,10 +630,13 @@ test "nor does it see one when a line that has changed is probed again" (
 ) {
   avoided = bytes.filter(lane.can_be_unsafe)
 
-  // A digit can't be avoided, so the packets that run into the change are harmless.
+  // Nothing can warn of the change, so the data that runs into it has no twin, even in a pair.
+  harmless = all_bytes.last_where(
+    byte => lane.can_be_unsafe(byte) and not avoided.has(byte) and not avoided.has(byte % 0x80)
+  ) else '0'
   move_file(
     direction,
-    List.filled(3000, u8('0') | 0x80),
+    List.filled(3000, harmless),
     call => {
       call.channel(direction).hangs_up_on = copy avoided
       call.run_until_data(1)
