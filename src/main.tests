@@ -126,6 +126,50 @@ test "noise isn't mistaken for an unsafe byte" {
   })
 }
 
+// Any noisier, and the longer requests seldom get through.
+type NoiseOdds = Int where 150 <= it <= 1000
+
+// An interrupt makes the patterns that it flushes depend on their tries alone.
+table Flaw | unsafe: Str {
+  flawless | "none"
+  awkward  | "00-09 0b-0c 0e-1f 7f-ff"
+  flushes  | "03"
+}
+
+fn Flaw.channel(self, noise: Int, seed: u64) -> Channel {
+  flawed = match self {
+    :flawless => Channel {}
+    :awkward => awkward()
+    :flushes => Channel { interrupt: 0x03 }
+  }
+
+  Channel { ..flawed, noise, rng: random.new(seed) }
+}
+
+fn expect_exact_findings(flaw: Flaw, noise: Int, seed: u64) {
+  with_server(() => {
+    (down, up) =
+      findings_of(Call { down: flaw.channel(noise, seed), up: flaw.channel(noise, ~seed) })
+    expect down.ends_with("bytes: {flaw.unsafe}") and up.ends_with("bytes: {flaw.unsafe}")
+  })
+}
+
+test "noise that fails a harmless pattern three times doesn't get its byte blamed" {
+  expect_exact_findings(each(Flaw.all), 150, u64(each(0..8)))
+}
+
+test "probing finds the same bytes whatever the noise" (flaw: Flaw, noise: NoiseOdds, seed: u64) {
+  expect_exact_findings(flaw, noise, seed)
+}
+
+test "a quiet line doesn't pay for ruling out noise" {
+  with_server(() => {
+    var call = Call { down: awkward() }
+    call.finish()
+    expect call.down.offered.count(byte => byte == 0xff) == 3 * 3
+  })
+}
+
 test "a slow line gets packets that cross it well within the timeout" {
   with_server(() => {
     (down, up) = findings_of(Call { time_per_byte: 8ms })
@@ -461,6 +505,19 @@ test "noise is ridden out without blaming a byte" {
       call.up.noise = 500
     },
     (_, report, plan) => expect report.resent > 10 and plan.quoting.unsafe.size() == 0,
+  )
+}
+
+test "nor is a byte blamed when noise sets off probing again and again" {
+  (direction, seed) = (each(Direction.all), u64(each(0..3)))
+  move_file(
+    direction,
+    random_bytes(10_000),
+    call => {
+      call.run_until_data(1)
+      call.channel(direction) = Channel { noise: 100, rng: random.new(seed) }
+    },
+    (_, report, plan) => expect report.resent > 50 and plan.quoting.unsafe.size() == 0,
   )
 }
 

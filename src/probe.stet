@@ -6,10 +6,11 @@ import ./alphabet
 import ./lane { Direction, Lane, Unsafe, can_be_unsafe }
 import ./link { Link }
 import ./message { Patterns }
+import ./noise { Noise }
 import ./packet { BodySize, Length, max_length, min_length }
 import ./suspects { Trial }
 
-// Noise can spoil any pattern, so one only counts as failed if it fails this many times.
+// Noise can spoil any pattern, so one only counts as failed if it fails at least this many times.
 const tries = 3
 
 // Some bytes only do harm in a run, such as a modem's "+++".
@@ -112,27 +113,83 @@ fn find_unsafe(
     }
   }
 
-  for batch in alphabet.all_bytes.chunks(message.max_patterns) {
-    invariant unsafe.includes(old unsafe)
-    invariant keeps_top_bit returned true or every byte: u8 {
-      if is_twin(old unsafe, byte) { unsafe.has(byte) }
-    }
+  left = alphabet.bytes_where(byte => can_be_unsafe(byte) and not unsafe.has(byte))
+  for byte in always_failing(edit link, edit connection, direction, left) { unsafe.add(byte) }
+}
 
-    bytes = left_to_try(batch, unsafe)
-    for byte in failing(edit link, edit connection, direction, Patterns { run_length, bytes }) {
-      if deserves_a_try_alone(byte) {
-        heard = send(edit link, edit connection, direction, Patterns { run_length, bytes: [byte] })
-        if heard.has(byte) { continue }
-      }
-
-      unsafe.add(byte)
-    }
+// Returns those of the bytes that fail more often than noise would explain.
+fn always_failing(
+  edit link: Link,
+  edit connection: Connection,
+  direction: Direction,
+  bytes: [u8],
+) -> List<u8> {
+  var suspects = failing_in_batches(edit link, edit connection, direction, bytes)
+  failed_at_first = suspects.size
+  for _ in 1..tries {
+    suspects = failing_in_batches(edit link, edit connection, direction, suspects)
   }
+
+  suspects = failing_alone(edit link, edit connection, direction, suspects)
+
+  // More tries would slow down every call on a 7-bit line, so they wait for a sign of noise.
+  if suspects.size == failed_at_first and link.failures == 0 { return suspects }
+
+  digits = alphabet.bytes_where(alphabet.is_digit)
+  var noise = Noise()
+  while not suspects.is_empty() and noise.is_an_excuse() {
+    noise.note_round(
+      digits.size,
+      failing_in_batches(edit link, edit connection, direction, digits).size,
+    )
+    suspects = failing_in_batches(edit link, edit connection, direction, suspects)
+    suspects = failing_alone(edit link, edit connection, direction, suspects)
+  }
+
+  suspects
+}
+
+// Tries each of the bytes once, and returns those that failed.
+fn failing_in_batches(
+  edit link: Link,
+  edit connection: Connection,
+  direction: Direction,
+  bytes: [u8],
+) -> List<u8> {
+  var failed = List<u8>()
+  for batch in alphabet.all_bytes.chunks(message.max_patterns) {
+    patterns = patterns_for(batch, bytes)
+    if patterns.bytes.is_empty() { continue }
+    heard = send(edit link, edit connection, direction, patterns)
+    failed.append(patterns.bytes.filter(byte => not heard.has(byte)))
+  }
+
+  failed
 }
 
 // From high to low, so that XON follows XOFF, and restarts a gateway that XOFF has paused.
-fn left_to_try(batch: [u8], unsafe: Unsafe) -> List<u8> {
-  batch.reversed().filter(byte => can_be_unsafe(byte) and not unsafe.has(byte))
+fn patterns_for(batch: [u8], wanted: [u8]) -> Patterns {
+  Patterns { run_length, bytes: batch.reversed().filter(byte => wanted.has(byte)) }
+}
+
+// Returns the bytes, less those that deserve a try alone and pass it.
+fn failing_alone(
+  edit link: Link,
+  edit connection: Connection,
+  direction: Direction,
+  bytes: [u8],
+) -> List<u8> {
+  var failed = List<u8>()
+  for byte in bytes {
+    if deserves_a_try_alone(byte) {
+      heard = send(edit link, edit connection, direction, Patterns { run_length, bytes: [byte] })
+      if heard.has(byte) { continue }
+    }
+
+    failed.push(byte)
+  }
+
+  failed
 }
 
 // A line that clears the top bit turns a twin into an unsafe byte.
@@ -145,11 +202,14 @@ fn keeps_top_bit(
   direction: Direction,
   unsafe: Unsafe,
 ) -> Bool {
+  harmless = alphabet.bytes_where(
+    byte => byte >= top_bit and not unsafe.has(byte) and not is_twin(unsafe, byte)
+  )
   for batch in alphabet.all_bytes.chunks(message.max_patterns) {
-    bytes = left_to_try(batch, unsafe).filter(byte => byte >= top_bit and not is_twin(unsafe, byte))
-    if bytes.is_empty() { continue }
-    heard = send(edit link, edit connection, direction, Patterns { run_length, bytes })
-    if bytes.any(byte => heard.has(byte)) { return true }
+    patterns = patterns_for(batch, harmless)
+    if patterns.bytes.is_empty() { continue }
+    heard = send(edit link, edit connection, direction, patterns)
+    if patterns.bytes.any(byte => heard.has(byte)) { return true }
   }
 
   false
@@ -189,27 +249,11 @@ fn passes(
   length: Length,
 ) -> Bool {
   patterns = Patterns { run_length: length - packet.overhead, bytes: ['0'] }
-  failing(edit link, edit connection, direction, patterns).is_empty()
-}
-
-// Returns the bytes whose patterns never got through.
-fn failing(
-  edit link: Link,
-  edit connection: Connection,
-  direction: Direction,
-  take patterns: Patterns,
-) -> List<u8> {
-  claim if succeeds {
-    every byte in result { (old patterns).bytes.has(byte) }
-  }
-
   for _ in 0..tries {
-    if patterns.bytes.is_empty() { break }
-    heard = send(edit link, edit connection, direction, patterns)
-    patterns.bytes.retain(byte => not heard.has(byte))
+    if send(edit link, edit connection, direction, patterns).has('0') { return true }
   }
 
-  patterns.bytes
+  false
 }
 
 // Returns the bytes whose patterns got through.
