@@ -713,6 +713,20 @@ test "a twin isn't risked when no other byte is left to show that the top bit is
   })
 }
 
+test "noise doesn't cost a twin its try when just one other byte can show that the top bit is kept" {
+  avoided = unsafe_of([u8(0x1d)] + gateway.bytes_from(0x81, 0xff).filter(byte => byte != 0x9d))
+  seed = u64(each(0..10))
+  with_server(() => {
+    (down, up) = findings_of(Call {
+      caller: Caller([], avoided),
+      down: Flaw.flawless.channel(150, seed),
+      up: Flaw.flawless.channel(150, ~seed),
+    })
+
+    expect down.ends_with("unsafe bytes: 1d 81-9c 9e-ff") and up.ends_with("bytes: 1d 81-9c 9e-ff")
+  })
+}
+
 // ## Bytes that fill a file
 
 fn firmware(padding: u8) -> List<u8> { all_ten_times() + List.filled(100_000, padding) }

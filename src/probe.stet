@@ -21,6 +21,9 @@ const failures_to_convict = 24       // of the suspect's runs
 const failures_to_acquit = 3         // of the digit's
 const min_clean_runs_to_acquit = 16  // of the suspect's, in a row
 
+// If only a few bytes can test the top bit, they're repeated, or noise could fail them all.
+const min_top_bit_patterns = 16
+
 const xoff = 0x13
 const top_bit = 0x80
 
@@ -205,11 +208,14 @@ fn keeps_top_bit(
   harmless = alphabet.bytes_where(
     byte => byte >= top_bit and not unsafe.has(byte) and not is_twin(unsafe, byte)
   )
-  for batch in alphabet.all_bytes.chunks(message.max_patterns) {
-    patterns = patterns_for(batch, harmless)
-    if patterns.bytes.is_empty() { continue }
-    heard = send(edit link, edit connection, direction, patterns)
-    if patterns.bytes.any(byte => heard.has(byte)) { return true }
+  if harmless.is_empty() { return false }
+  for _ in 0..min_top_bit_patterns.ceil_div(harmless.size) {
+    for batch in alphabet.all_bytes.chunks(message.max_patterns) {
+      patterns = patterns_for(batch, harmless)
+      if patterns.bytes.is_empty() { continue }
+      heard = send(edit link, edit connection, direction, patterns)
+      if patterns.bytes.any(byte => heard.has(byte)) { return true }
+    }
   }
 
   false
