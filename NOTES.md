@@ -33,8 +33,7 @@
 - A byte is found unsafe if its test pattern fails three times, or four for a control character other
   than XOFF. If anything in the call has had to be sent again, or a pattern passed after failing, it
   has to fail 3 to 30 more rounds, by how many patterns of digits are lost beside it.
-- A byte is also found unsafe if it's where resent packets were damaged far more often than noise
-  would explain, or by the trial that README.md describes.
+- A byte is also found unsafe by the strikes or the trial that README.md describes.
 - That holds for one direction and the rest of the call. The byte isn't tried again, and nor is a
   longer packet. A new call starts afresh.
 - The twin of a byte that's avoided or already unsafe is only tried once some other byte has got

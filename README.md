@@ -40,6 +40,10 @@ It prints something like this:
 
 ## A failing byte, or noise?
 
+When a packet has to be sent again, the byte where it was damaged gets a strike. About four strikes get
+a byte quoted, if they're among the file's first and no more than four fell elsewhere. Otherwise it
+needs 12 more than three times its share, which noise gives it less than once in a billion strikes.
+
 In packets that are mostly ff, noise strikes ff too. So a byte that's an eighth or more of a packet is
 charged with that packet's failed tries. At 8 charges in one file it's put on trial, and again each time
 that they double. The server tries runs of it and equal runs of `0`, in random order. **The byte is

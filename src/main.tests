@@ -449,6 +449,18 @@ test "failures that cluster on a byte get it quoted, though it passes its test p
   )
 }
 
+test "such a byte is also found amid noise that causes most of the failures" {
+  direction = each(Direction.all)
+  move_file(
+    direction,
+    random_bytes(200_000),
+    call => {
+      call.channel(direction) = Channel { flaky: 0xa7, noise: 2000 }
+    },
+    (_, report, plan) => expect "{plan.quoting.unsafe}" == "a7" and report.resent > 100,
+  )
+}
+
 test "one renegotiation copes with a line that becomes 7-bit and short" {
   direction = each(Direction.all)
   move_file(

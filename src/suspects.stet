@@ -10,11 +10,18 @@ import ./alphabet
 import ./cheapest
 import ./lane { can_be_unsafe }
 
-const strikes_kept = 16
-
-// Noise strikes common bytes most often. So a byte is only blamed if the odds against noise giving
-// it all of its strikes are this long.
+// Noise strikes common bytes most often. So a byte is only blamed for a few strikes if the odds
+// against noise giving it all of them are this long. Noise would beat any odds in the end, so these
+// have to be among the file's first strikes, and nearly all of them.
 const odds_to_blame = 1e9
+const max_first_strikes = 16
+const max_first_strikes_elsewhere = 4
+
+// Otherwise it has to get well over its share. Each strike gives its byte a point, and takes from
+// every byte of the packet this many times its share of one. Noise gives a byte enough points less
+// than once in a billion strikes.
+const fair_shares = 3.0
+const points_to_blame = 12.0
 
 // A byte is common if it's at least one in this many of a packet's. Strikes will do for the rest.
 const common_odds = 8
@@ -39,7 +46,8 @@ type Charges { failures: Size = 0, due_at: Size = failures_for_first_trial }
 pub data Trial { byte: u8, failures: Size }
 
 pub type Suspects {
-  strikes: List<Strike> = [],
+  first_strikes: List<Strike> = [],
+  points: [F64; 256] = [0.0; 256],
   charges: Map<u8, Charges> = Map(),
   uncharged: Size = 0,  // the failed tries since a packet last got through
 }
@@ -53,15 +61,27 @@ pub fn Suspects.strike(edit self, body: [u8], at: Size) -> u8? {
   claim if result is some(blamed) { blamed == body[at] and can_be_unsafe(blamed) }
 
   byte = body[at]
-  if @strikes.size == strikes_kept { _ = @strikes.remove(0) }
-  @strikes.push(Strike { byte, odds: F64(body.size) / F64(body.count(other => other == byte)) })
-
-  var odds = 1.0
-  for strike in @strikes {
-    if strike.byte == byte { odds *= strike.odds }
+  counts = cheapest.count(body)
+  if @first_strikes.size < max_first_strikes {
+    @first_strikes.push(Strike { byte, odds: F64(body.size) / F64(counts[byte]) })
   }
 
-  if odds >= odds_to_blame and can_be_unsafe(byte) { byte } else { none }
+  @points[byte] += 1.0
+  for value, count in counts {
+    @points[value] = max(@points[value] - fair_shares * F64(count) / F64(body.size), 0.0)
+  }
+
+  is_to_blame = cluster_on(@first_strikes, byte) or @points[byte] >= points_to_blame
+  if is_to_blame and can_be_unsafe(byte) { byte } else { none }
+}
+
+fn cluster_on(strikes: [Strike], byte: u8) -> Bool {
+  var odds = 1.0, elsewhere = 0
+  for strike in strikes {
+    if strike.byte == byte { odds *= strike.odds } else { elsewhere += 1 }
+  }
+
+  odds >= odds_to_blame and elsewhere <= max_first_strikes_elsewhere
 }
 
 pub fn Suspects.note_failures(edit self, failures: Size) { @uncharged += failures }
