@@ -46,10 +46,18 @@ fn value_of(digit: u8) -> u8? {
   }
 }
 
+// Each byte is two of the digits, the high one first.
+pub spec fn spells(digits: [u8], bytes: [u8]) -> Bool {
+  digits.size == 2 * bytes.size and every at, byte in bytes {
+    value_of(digits[2 * at]) == byte / 16 and value_of(digits[2 * at + 1]) == byte % 16
+  }
+}
+
 // Writes each byte as two digits.
 pub fn to_digits(bytes: [u8]) -> List<u8> {
   claim result.size == 2 * bytes.size
   claim every byte in result { is_digit(byte) }
+  claim spells(result, bytes)
 
   var digits = List<u8>()
   for byte in bytes {
@@ -61,6 +69,10 @@ pub fn to_digits(bytes: [u8]) -> List<u8> {
 }
 
 pub fn from_digits(digits: [u8]) -> List<u8>? {
+  claim every written: [u8] {
+    if spells(digits, written) { result == written }
+  }
+
   if digits.size % 2 != 0 { return none }
   var bytes = List<u8>()
   for pair in digits.chunks(2) {

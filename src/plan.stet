@@ -34,6 +34,9 @@ pub fn Plan.pack(self, file: [u8], offset: FileSize, room: Room) -> (List<u8>, C
   claim @quoting.meaning(body[offset_size..]) == chunk.bytes
   claim file[offset..].starts_with(chunk.bytes) and (chunk.bytes.size > 0 or offset == file.size)
 
+  // The other end accepts it, and reads the same bytes at the same place.
+  claim @unpack(body) == chunk and chunk.offset == offset
+
   piece = @quoting.fill(file[offset..], min(room, @room()))
   bytes = file[offset..offset + piece.taken]
   (
@@ -44,6 +47,7 @@ pub fn Plan.pack(self, file: [u8], offset: FileSize, room: Room) -> (List<u8>, C
 
 pub fn Plan.unpack(self, body: [u8]) -> Chunk? {
   claim if result is some(chunk) { @quoting.meaning(body[offset_size..]) == chunk.bytes }
+  claim never panics
 
   offset = try FileSize.of(try (try from_digits(try body.slice(0, offset_size))).be32(0))
   bytes = try @quoting.unquote(body[offset_size..])
