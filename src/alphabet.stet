@@ -9,10 +9,12 @@ pub const all_bytes: List<u8> = List.filled_by(256, value => u8(value))
 pub fn bytes_where(test: pure fn(u8) -> Bool) -> List<u8> {
   claim every byte: u8 { result.has(byte) == test(byte) }
   claim is_ascending(result) and result.size <= 256
+  claim result.size == range_list(0, 256).count(value => test(u8.wrap(value)))
 
   var bytes = List<u8>()
   for value in 0..256 {
     invariant every byte: u8 { bytes.has(byte) == (byte < value and test(byte)) }
+    invariant bytes.size == range_list(0, value).count(earlier => test(u8.wrap(earlier)))
 
     if test(u8(value)) { bytes.push(u8(value)) }
   }

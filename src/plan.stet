@@ -33,6 +33,7 @@ pub fn Plan.pack(self, file: [u8], offset: FileSize, room: Room) -> (List<u8>, C
   claim offset_size <= body.size and body.size + packet.overhead <= @length
   claim @quoting.meaning(body[offset_size..]) == chunk.bytes
   claim file[offset..].starts_with(chunk.bytes) and (chunk.bytes.size > 0 or offset == file.size)
+  claim chunk.extra == @quoting.cost(chunk.bytes)
 
   // The other end accepts it, and reads the same bytes at the same place.
   claim @unpack(body) == chunk and chunk.offset == offset

@@ -19,21 +19,41 @@ pub type Quoting {
   claim is_ascending(@safe) and is_ascending(@escapes)
   claim 0 < @safe.size <= 256 and @escapes.size <= 256
   claim @quoted.size <= @escapes.size * @safe.size
+  claim @safe.size == safe_count(@unsafe) and @quoted.size == 256 - @safe.size + @escapes.size
 
 pub fn is_safe(unsafe: Unsafe, byte: u8) -> Bool { not unsafe.has(byte) and not is_framing(byte) }
+
+pub spec fn safe_count(unsafe: Unsafe) -> Int {
+  range_list(0, 256).count(value => is_safe(unsafe, u8.wrap(value)))
+}
+
+// A safe byte that isn't an escape spells one value, and an escape spells one for each safe byte.
+pub spec fn can_spell_all(safe: Int, escapes: Int) -> Bool {
+  (safe - escapes) + escapes * safe >= 256
+}
 
 // Returns none if an escape isn't safe, or if there are too few to spell every value.
 pub fn Quoting.of(take unsafe: Unsafe, chosen: [u8]) -> Quoting? {
   claim if result is some(quoting) {
-    every byte: u8 {
-      quoting.unsafe.has(byte) == unsafe.has(byte) and quoting.escapes.has(byte) == chosen.has(byte)
-    }
+    identical(quoting.unsafe, unsafe)
+      and every byte: u8 { quoting.escapes.has(byte) == chosen.has(byte) }
+  }
+
+  claim if chosen.all_distinct(byte => byte) and every byte in chosen { is_safe(unsafe, byte) } {
+    (result is not none) == can_spell_all(safe_count(unsafe), chosen.size)
+      and (result is none or result?.escapes.size == chosen.size)
   }
 
   if not chosen.all(byte => is_safe(unsafe, byte)) { return none }
   safe = bytes_where(byte => is_safe(unsafe, byte))
   escapes = bytes_where(byte => chosen.has(byte))
   quoted = bytes_where(byte => not is_safe(unsafe, byte) or chosen.has(byte))
+  prove quoted.size == 256 - safe.size + escapes.size
+  prove if chosen.all_distinct(byte => byte) { escapes.size == chosen.size } by {
+    pigeonhole(chosen, byte => byte, escapes)
+    pigeonhole(escapes, byte => byte, chosen)
+  }
+
   if quoted.size > escapes.size * safe.size { return none }
   Quoting { unsafe, escapes, safe, quoted }
 }
@@ -58,6 +78,11 @@ proof fn meanings_join(quoting: Quoting, front: [u8], back: [u8]) {
   if front.size >= 2 { meanings_join(quoting, front[2..], back) }
 }
 
+// How many bytes quoting adds to some data.
+pub spec fn Quoting.cost(self, data: [u8]) -> Int {
+  data.count(byte => not is_safe(@unsafe, byte) or @escapes.has(byte))
+}
+
 // The start of some data, quoted to fill one packet.
 pub data Piece { wire: List<u8>, taken: Size }
 
@@ -74,9 +99,13 @@ pub fn Quoting.fill(self, data: [u8], room: Size) -> Piece {
   claim result.taken == data.size or result.wire.size + 2 > room
   claim if room >= 2 and data.size > 0 { result.taken > 0 }
 
+  // Only the bytes that can't stand for themselves take two.
+  claim result.wire.size == result.taken + @cost(data[..result.taken])
+
   var wire = List<u8>()
   for taken, byte in data {
     invariant @meaning(wire) == data[..taken]
+    invariant wire.size == taken + @cost(data[..taken])
 
     spec before = wire
     if @quoted.find(byte) is some(pair) {
