@@ -28,6 +28,9 @@ type Underway {
   inbox: Inbox? = none,
   counted: (FileSize, Counts)? = none,  // from that offset on, kept for the pages that follow
 }
+  claim if @counted is some((from, counts)) {
+    @job is :put(_, file) and from <= file.size and cheapest.are_counts_of(counts, file[from..])
+  }
 
 pub type Caller {
   waiting: List<Job>,
@@ -179,6 +182,10 @@ fn Underway.store(edit self, body: [u8]) -> FileSize {
 }
 
 fn Underway.count(edit self, offset: FileSize, page: Page) -> Reply {
+  claim if (old @job) is :put(_, file) and offset <= file.size {
+    succeeds and result is :counts(counts) and message.is_page_of(counts, page, file[offset..])
+  }
+
   :put(_, file) = @job else fail Refusal.confused
   rest = file.slice(offset, file.size) else fail Refusal.confused
   counts = if @counted is some((from, known)) and from == offset {

@@ -16,6 +16,15 @@ pub const page_count = 16
 
 pub type Page = Int where 0 <= it < page_count
 
+// The counts are that page of the true ones for these bytes.
+pub spec fn is_page_of(counts: [u32; page_size], page: Page, bytes: [u8]) -> Bool {
+  every value: u8 {
+    if value / page_size == page {
+      counts[value % page_size] == bytes.count(byte => byte == value)
+    }
+  }
+}
+
 // Why the server turned down a file, or ended the call.
 pub table Refusal | code: u8 | message: Literal {
   busy            | 1        | "the server is busy"

@@ -1,6 +1,6 @@
 // The server's side of moving one file, in either direction.
 import server/listener { Connection }
-import ./cheapest { Counts }
+import ./cheapest { Counts, are_counts_of, is_cheapest }
 import ./inbox { FileSize, Inbox }
 import ./lane { Direction, Lane }
 import ./link { Link }
@@ -42,6 +42,11 @@ pub fn run(
 ) -> Transfer {
   claim lane.unsafe.includes((old lane).unsafe)
 
+  // The first plan is for the whole file, on the line as it's known.
+  claim before negotiate(_, _, known, moved, offset) {
+    negotiate called or (identical(known, old lane) and identical(moved, old cargo) and offset == 0)
+  }
+
   plan = negotiate(edit link, edit connection, lane, cargo, 0)
   var transfer = Transfer { cargo, pace: Pace(plan.room()), plan }
   while transfer.report.size < transfer.cargo.size() {
@@ -60,7 +65,18 @@ fn negotiate(
   cargo: Cargo,
   offset: FileSize,
 ) -> Plan {
-  claim if succeeds { result.quoting.unsafe.includes(lane.unsafe) }
+  // It quotes what the lane needs and no more, and it's the plan that the caller was told.
+  claim if succeeds { identical(result.lane(), lane) }
+  claim if succeeds {
+    last Link.tell(_, _, request) returned _ and request is :plan(told) and identical(told, result)
+  }
+
+  claim if succeeds and cargo is :outgoing(file) { is_cheapest(result.quoting, file[offset..]) }
+  claim every file: [u8] {
+    if succeeds and cargo is :incoming(_) and offset <= file.size and counts_were_true(file) {
+      is_cheapest(result.quoting, file[offset..])
+    }
+  }
 
   counts = match cargo {
     :outgoing(file) => cheapest.count(file[offset..])
@@ -68,14 +84,46 @@ fn negotiate(
   }
 
   plan = Plan { quoting: cheapest.choose(lane.unsafe, counts), length: lane.length }
+  prove every file: [u8] {
+    if are_counts_of(counts, file) { is_cheapest(plan.quoting, file) }
+  } by {
+    cheapest.choice_is_cheapest(lane.unsafe, counts, file)
+  }
+
   link.tell(edit connection, :plan(plan))
   plan
 }
 
+// Each page of counts that the caller has given was right for this file.
+spec fn counts_were_true(file: [u8]) -> Bool {
+  every Link.ask(_, _, request) returned reply {
+    if request is :count(offset, page) and reply is :counts(counts) {
+      offset <= file.size and message.is_page_of(counts, page, file[offset..])
+    }
+  }
+}
+
 // All of them in one packet would seldom get through a noisy line.
 fn ask_for_counts(edit link: Link, edit connection: Connection, offset: FileSize) -> Counts {
+  claim before Link.ask(_, _, request) { request is :count(from, _) and from == offset }
+  claim every file: [u8] {
+    if succeeds and offset <= file.size and counts_were_true(file) {
+      are_counts_of(result, file[offset..])
+    }
+  }
+
   var counts = [u32(0); 256]
   for page in 0..message.page_count {
+    invariant every file: [u8] {
+      if offset <= file.size and counts_were_true(file) {
+        every value: u8 {
+          if value / message.page_size < page {
+            counts[value] == file[offset..].count(byte => byte == value)
+          }
+        }
+      }
+    }
+
     :counts(some_counts) =
       link.ask(edit connection, :count(offset, page)) else fail Refusal.confused
     for at, count in some_counts { counts[page * message.page_size + at] = count }
@@ -148,7 +196,12 @@ fn Transfer.renegotiate(edit self, edit link: Link, edit connection: Connection,
   // Even if it fails, the data and the place in it stay as they were.
   claim identical(@cargo, old @cargo) and @report.size == (old @report).size
   claim @plan.quoting.unsafe.includes((old @plan).quoting.unsafe)
-  claim if succeeds { @plan.quoting.unsafe.includes(lane.unsafe) }
+  claim if succeeds { identical(@plan.lane(), lane) }
+  claim before negotiate(_, _, _, cargo, offset) {
+    identical(cargo, old @cargo) and offset == (old @report).size
+  }
+
+  claim if succeeds { last negotiate returned plan and identical(@plan, plan) }
 
   @plan = negotiate(edit link, edit connection, lane, @cargo, @report.size)
   @pace = Pace(@plan.room())
