@@ -40,6 +40,10 @@ pub spec fn Unsafe.includes(self, earlier: Unsafe) -> Bool {
   }
 }
 
+pub spec fn Unsafe.is_absent_from(self, bytes: [u8]) -> Bool {
+  every byte in bytes { not @has(byte) }
+}
+
 pub fn Unsafe.add(edit self, byte: u8) {
   require can_be_unsafe(byte)
 

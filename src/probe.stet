@@ -27,12 +27,41 @@ const min_top_bit_patterns = 16
 const xoff = 0x13
 const top_bit = 0x80
 
+// Some pattern has been seen to get through with its top bit set.
+spec fn has_kept_top_bit() -> Bool {
+  any send(_, _, _, patterns) returned heard {
+    any byte in patterns.bytes { byte >= 128 and heard.has(byte) }
+  }
+}
+
+// None of the bytes is unsafe, and the line can't make an unsafe one of them by clearing the top
+// bit.
+spec fn can_be_risked(bytes: [u8], unsafe: Unsafe) -> Bool {
+  every byte in bytes {
+    not unsafe.has(byte) and (not unsafe.has(byte % 128) or has_kept_top_bit())
+  }
+}
+
+// What was unsafe still is, and so is each of its twins unless the line keeps the top bit.
+spec fn covers(found: Unsafe, known: Unsafe) -> Bool {
+  found.includes(known)
+    and (has_kept_top_bit() or every byte: u8 {
+      if known.has(byte % 128) { found.has(byte) }
+    })
+}
+
 pub fn survey(
   edit link: Link,
   edit connection: Connection,
   direction: Direction,
   take avoided: Unsafe,
 ) -> Lane {
+  claim before send(_, _, way, patterns) {
+    way == direction and can_be_risked(patterns.bytes, old avoided)
+  }
+
+  claim if succeeds { covers(result.unsafe, old avoided) }
+
   var unsafe = avoided
   find_unsafe(edit link, edit connection, direction, edit unsafe)
   Lane { unsafe, length: find_length(edit link, edit connection, direction) }
@@ -45,8 +74,12 @@ pub fn review(
   direction: Direction,
   take lane: Lane,
 ) -> Lane {
+  claim before send(_, _, way, patterns) {
+    way == direction and can_be_risked(patterns.bytes, (old lane).unsafe)
+  }
+
   claim if succeeds {
-    result.unsafe.includes((old lane).unsafe) and result.length <= (old lane).length
+    covers(result.unsafe, (old lane).unsafe) and result.length <= (old lane).length
   }
 
   find_unsafe(edit link, edit connection, direction, edit lane.unsafe)
@@ -66,6 +99,10 @@ pub fn convicts(
   trial: Trial,
   length: BodySize,
 ) -> Bool {
+  claim before send(_, _, way, patterns) {
+    way == direction and every byte in patterns.bytes { byte == trial.byte or byte == '0' }
+  }
+
   // The more that a byte has cost, the longer it's worth waiting for it to fail again.
   clean_runs_to_acquit = min_clean_runs_to_acquit + trial.failures / 4
 
@@ -97,14 +134,11 @@ fn find_unsafe(
   edit unsafe: Unsafe,
 ) {
   claim unsafe.includes(old unsafe)
-  claim before send(_, _, _, patterns) {
-    every byte in patterns.bytes { not (old unsafe).has(byte) }
+  claim before send(_, _, way, patterns) {
+    way == direction and can_be_risked(patterns.bytes, old unsafe)
   }
 
-  // Nor can a line make one by clearing the top bit, unless it has just been seen to keep that bit.
-  claim before send(_, _, _, patterns) {
-    keeps_top_bit returned true or every byte in patterns.bytes { not (old unsafe).has(byte % 128) }
-  }
+  claim if succeeds { covers(unsafe, old unsafe) }
 
   twins = alphabet.bytes_where(byte => is_twin(unsafe, byte) and not unsafe.has(byte))
   if not twins.is_empty() and not keeps_top_bit(edit link, edit connection, direction, unsafe) {
@@ -127,6 +161,14 @@ fn always_failing(
   direction: Direction,
   bytes: [u8],
 ) -> List<u8> {
+  claim before send(_, _, way, patterns) {
+    way == direction and every byte in patterns.bytes { bytes.has(byte) or alphabet.is_digit(byte) }
+  }
+
+  claim if succeeds {
+    every byte in result { bytes.has(byte) }
+  }
+
   var suspects = failing_in_batches(edit link, edit connection, direction, bytes)
   failed_at_first = suspects.size
   for _ in 1..tries {
@@ -159,6 +201,14 @@ fn failing_in_batches(
   direction: Direction,
   bytes: [u8],
 ) -> List<u8> {
+  claim before send(_, _, way, patterns) {
+    way == direction and every byte in patterns.bytes { bytes.has(byte) }
+  }
+
+  claim if succeeds {
+    every byte in result { bytes.has(byte) }
+  }
+
   var failed = List<u8>()
   for batch in alphabet.all_bytes.chunks(message.max_patterns) {
     patterns = patterns_for(batch, bytes)
@@ -182,6 +232,14 @@ fn failing_alone(
   direction: Direction,
   bytes: [u8],
 ) -> List<u8> {
+  claim before send(_, _, way, patterns) {
+    way == direction and every byte in patterns.bytes { bytes.has(byte) }
+  }
+
+  claim if succeeds {
+    every byte in result { bytes.has(byte) }
+  }
+
   var failed = List<u8>()
   for byte in bytes {
     if deserves_a_try_alone(byte) {
@@ -205,6 +263,13 @@ fn keeps_top_bit(
   direction: Direction,
   unsafe: Unsafe,
 ) -> Bool {
+  claim before send(_, _, way, patterns) {
+    way == direction
+      and every byte in patterns.bytes { not unsafe.has(byte) and not unsafe.has(byte % 128) }
+  }
+
+  claim if succeeds and result { has_kept_top_bit() }
+
   harmless = alphabet.bytes_where(
     byte => byte >= top_bit and not unsafe.has(byte) and not is_twin(unsafe, byte)
   )
@@ -269,6 +334,12 @@ fn send(
   direction: Direction,
   patterns: Patterns,
 ) -> List<u8> {
+  claim before Link.probe_down(_, _, sent) { direction is :down and sent == patterns }
+  claim before Link.probe_up(_, _, sent) { direction is :up and sent == patterns }
+  claim if succeeds {
+    Link.probe_down returned result or Link.probe_up returned result
+  }
+
   match direction {
     :down => link.probe_down(edit connection, patterns)
     :up => link.probe_up(edit connection, patterns)
