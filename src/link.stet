@@ -3,6 +3,7 @@
 import tasks
 import server/listener { Connection }
 import ./inbox { FileSize }
+import ./lane { can_be_unsafe }
 import ./message { Patterns, Receipt, Refusal, Reply, Request }
 import ./packet { Arrival, Kind, Packet }
 import ./plan { Room }
@@ -24,7 +25,14 @@ pub type Link {
 
 pub fn Link.new(timeout: Duration) -> Link { Link { timeout } }
 
+// Apart from the payload's, it has only bytes that every line has to carry.
+spec fn adds_nothing_to(payload: [u8], wire: [u8]) -> Bool {
+  every byte in wire { payload.has(byte) or not can_be_unsafe(byte) }
+}
+
 pub fn Link.ask(edit self, edit connection: Connection, request: Request) -> Reply {
+  claim before Connection.send(_, wire) { adds_nothing_to([], wire) }
+
   answer = @exchange(edit connection, :request, request.encode(), max_request_tries)
     else fail Refusal.unreliable
   reply_in(answer)
@@ -32,6 +40,8 @@ pub fn Link.ask(edit self, edit connection: Connection, request: Request) -> Rep
 
 // Sends the patterns, and returns the bytes of those that reached the caller.
 pub fn Link.probe_down(edit self, edit connection: Connection, patterns: Patterns) -> List<u8> {
+  claim before Connection.send(_, wire) { adds_nothing_to(patterns.bytes, wire) }
+
   @number +%= 1
   connection.send(patterns.packets(:probe_down, @number).flat_map(probe => probe.encode()))
   :heard(bytes) = @ask(edit connection, :tally(@number)) else fail Refusal.confused
@@ -40,6 +50,8 @@ pub fn Link.probe_down(edit self, edit connection: Connection, patterns: Pattern
 
 // Has the caller send the patterns, and returns the bytes of those that arrived.
 pub fn Link.probe_up(edit self, edit connection: Connection, patterns: Patterns) -> List<u8> {
+  claim before Link.ask(_, _, request) { request == :send_patterns(patterns) }
+
   @tell(edit connection, :send_patterns(patterns))
   @heard
 }
@@ -50,6 +62,8 @@ pub fn Link.tell(edit self, edit connection: Connection, request: Request) {
 
 // Returns none if the packet won't go through.
 pub fn Link.send_data(edit self, edit connection: Connection, body: [u8]) -> Receipt? {
+  claim before Connection.send(_, wire) { adds_nothing_to(body, wire) }
+
   answer = try @exchange(edit connection, :data_down, body, max_data_tries)
   :stored(receipt) = reply_in(answer) else fail Refusal.confused
   receipt
@@ -62,6 +76,8 @@ pub fn Link.fetch_data(
   offset: FileSize,
   room: Room,
 ) -> List<u8>? {
+  claim before Connection.send(_, wire) { adds_nothing_to([], wire) }
+
   answer =
     try @exchange(edit connection, :request, Request.read(offset, room).encode(), max_data_tries)
   if answer.kind is not :data_up { fail Refusal.confused }
@@ -82,6 +98,8 @@ fn Link.exchange(
   body: [u8],
   tries: u8,
 ) -> Packet? {
+  claim before Connection.send(_, wire) { adds_nothing_to(body, wire) }
+
   @heard.clear()
   @damaged.clear()
   for earlier_tries in 0..tries {
