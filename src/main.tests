@@ -927,6 +927,26 @@ test "a receipt for too little, or for damage outside the packet, ends the call"
   })
 }
 
+test "an unsafe byte isn't put on trial, even if a caller fills its data with it" {
+  file = List.filled(5000, u8(0x1d))
+  with_server(() => {
+    var call = Call { caller: Caller([:put("a", file)], unsafe_of([0x1d])) }
+    call.run_until_data(1)
+    call.down.offered.clear()
+    for offset in 0..20 {
+      say_instead(edit call, :nak, [])
+      call.step()
+      body = alphabet.to_digits(u32(100 * offset).be_bytes()) + file[..100]
+      say_instead(edit call, :data_up, body)
+      call.step()
+    }
+
+    var reader = packet.Reader()
+    asked = reader.feed(call.down.offered).map(one => message.decode_request(one.packet.body))
+    expect asked.size == 40 and asked.all(request => request is some(:read(_, _)))
+  })
+}
+
 test "a line that carries requests but no data is given up on" {
   with_server(() => {
     var call = Call {

@@ -90,13 +90,16 @@ pub fn Suspects.note_failures(edit self, failures: Size) { @uncharged += failure
 // are now due. Trials cost packets, so a byte's next is only due once its failures have doubled.
 pub fn Suspects.charge(edit self, body: [u8]) -> List<Trial> {
   claim every trial in result { can_be_unsafe(trial.byte) }
+  claim result.all_distinct(trial => trial.byte)
 
   failures = replace(edit @uncharged, 0)
   if failures == 0 { return [] }
 
   counts = cheapest.count(body)
   var trials = List<Trial>()
-  for byte in alphabet.all_bytes {
+  for at, byte in alphabet.all_bytes {
+    invariant trials.all_distinct(trial => trial.byte) and every trial in trials { trial.byte < at }
+
     if Int(counts[byte]) * common_odds < body.size or not can_be_unsafe(byte) { continue }
     edit charges = @charges.get_or_insert(byte, Charges {})
     charges.failures += failures

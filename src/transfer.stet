@@ -164,12 +164,28 @@ fn Transfer.blame(
   body: [u8],
   damaged_at: Size?,
 ) -> List<u8> {
+  claim before probe.send(_, _, way, patterns) {
+    way == (old @cargo).direction() and (old @plan).quoting.unsafe.is_absent_from(patterns.bytes)
+  }
+
+  claim before probe.convicts(_, _, _, trial, _) {
+    every probe.convicts(_, _, _, earlier, _) returned _ { earlier.byte != trial.byte }
+  }
+
+  claim if succeeds {
+    every probe.convicts(_, _, _, trial, _) returned is_guilty {
+      not is_guilty or result.has(trial.byte)
+    }
+  }
+
   if damaged_at is some(at) and @suspects.strike(body, at) is some(byte) { return [byte] }
 
   // The packets may just have been halved, so the runs are as long as those that failed.
   length = min(2 * @pace.room, @plan.room())
   var blamed = List<u8>()
   for trial in @suspects.charge(body) {
+    // Only a caller that ignores the plan sends such a byte.
+    if @plan.quoting.unsafe.has(trial.byte) { continue }
     if probe.convicts(edit link, edit connection, @cargo.direction(), trial, length) {
       blamed.push(trial.byte)
     }
