@@ -4,7 +4,7 @@ import tasks
 import server/listener { Connection }
 import ./folder { Folder }
 import ./inbox { Inbox, Summary }
-import ./lane { Lane }
+import ./lane { Direction, Lane, Unsafe }
 import ./link { Link }
 import ./message { Name, Refusal, Request }
 import ./packet { Packet }
@@ -33,13 +33,51 @@ pub fn run(edit connection: Connection, folder: Folder, timeout: Duration) {
   }
 }
 
+// The caller has asked to avoid the byte, or a survey or an earlier file has found it unsafe.
+spec fn is_known_unsafe(direction: Direction, byte: u8) -> Bool {
+  (any greet returned avoided { avoided.has(byte) })
+    or (any probe.survey(_, _, way, _) returned lane { way == direction and lane.unsafe.has(byte) })
+    or (any transfer.run(_, _, _, cargo) returned ended {
+      cargo.direction() == direction and ended.plan.quoting.unsafe.has(byte)
+    })
+}
+
+spec fn has_all_known(unsafe: Unsafe, direction: Direction) -> Bool {
+  every byte: u8 {
+    if is_known_unsafe(direction, byte) { unsafe.has(byte) }
+  }
+}
+
 fn converse(edit link: Link, edit connection: Connection, folder: Folder) {
-  :hello(version, avoided) = link.ask(edit connection, :hello) else fail Refusal.confused
-  if version != message.version { fail Refusal.confused }
+  // Each survey and each file starts from all that's known to be unsafe in its direction.
+  claim before probe.survey(_, _, direction, unsafe) {
+    greet returned _ and has_all_known(unsafe, direction)
+  }
+
+  claim before transfer.run(_, _, lane, cargo) {
+    probe.survey(direction: cargo.direction()) returned _
+      and has_all_known(lane.unsafe, cargo.direction())
+  }
+
+  // Nothing else sends a byte that could be unsafe, or asks for one.
+  claim never uses Link.send_data except [transfer.run]
+  claim never uses probe.send except [probe.survey, transfer.run]
+  claim never uses Link.probe_down except [probe.send]
+  claim never uses Link.probe_up except [probe.send]
+  claim never uses Connection.send except [
+    Link.ask,
+    Link.fetch_data,
+    Link.probe_down,
+    Link.send_data,
+  ]
+
+  avoided = greet(edit link, edit connection)
   var down = probe.survey(edit link, edit connection, :down, avoided)
   var up = probe.survey(edit link, edit connection, :up, avoided)
   link.tell(edit connection, :findings(down, up))
   loop {
+    invariant has_all_known(down.unsafe, :down) and has_all_known(up.unsafe, :up)
+
     verdict = match link.ask(edit connection, :next) {
       :get(name) => download(edit link, edit connection, edit down, folder, name)
       :put(summary, name) => upload(edit link, edit connection, edit up, folder, name, summary)
@@ -49,6 +87,17 @@ fn converse(edit link: Link, edit connection: Connection, folder: Folder) {
 
     link.tell(edit connection, verdict)
   }
+}
+
+// Returns the bytes that the caller says to avoid.
+fn greet(edit link: Link, edit connection: Connection) -> Unsafe {
+  claim if succeeds {
+    last Link.ask returned reply and reply is :hello(_, avoided) and identical(result, avoided)
+  }
+
+  :hello(version, avoided) = link.ask(edit connection, :hello) else fail Refusal.confused
+  if version != message.version { fail Refusal.confused }
+  avoided
 }
 
 fn download(

@@ -2,7 +2,7 @@
 import server/listener { Connection }
 import ./cheapest { Counts, are_counts_of, is_cheapest }
 import ./inbox { FileSize, Inbox }
-import ./lane { Direction, Lane }
+import ./lane { Direction, Lane, Unsafe }
 import ./link { Link }
 import ./message { Refusal }
 import ./pace { Pace }
@@ -19,17 +19,35 @@ fn Cargo.size(self) -> Size {
   }
 }
 
-fn Cargo.direction(self) -> Direction {
+pub fn Cargo.direction(self) -> Direction {
   if self is :outgoing(_) { :down } else { :up }
 }
 
 // The report's size is how much of the file has been acknowledged so far.
 pub type Transfer {
   pub cargo: Cargo,
-  plan: Plan,
+  pub readonly plan: Plan,
   pace: Pace,
   suspects: Suspects = Suspects(),
   pub readonly report: Report = Report {},
+}
+
+// Probing or clustered failures have told against the byte.
+spec fn was_found_unsafe(byte: u8) -> Bool {
+  (any probe.review returned lane { lane.unsafe.has(byte) })
+    or (any Transfer.blame returned blamed { blamed.has(byte) })
+}
+
+// None of the bytes was unsafe at first, or has been found so since.
+spec fn are_still_safe(bytes: [u8], at_first: Unsafe) -> Bool {
+  every byte in bytes { not at_first.has(byte) and not was_found_unsafe(byte) }
+}
+
+// It has all that was unsafe at first, and all that has been found so since.
+spec fn forgets_nothing(unsafe: Unsafe, at_first: Unsafe) -> Bool {
+  every byte: u8 {
+    if at_first.has(byte) or was_found_unsafe(byte) { unsafe.has(byte) }
+  }
 }
 
 // Returns once the last byte has been acknowledged. What it learns about the line goes in `lane`,
@@ -42,6 +60,24 @@ pub fn run(
 ) -> Transfer {
   claim lane.unsafe.includes((old lane).unsafe)
 
+  // Once a byte is unsafe, it's in no data, pattern or trial, and each later probing, plan and file
+  // starts from it.
+  spec direction = (old cargo).direction()
+  spec at_first = (old lane).unsafe
+  claim before Link.send_data(_, _, body) { direction is :down and are_still_safe(body, at_first) }
+  claim before probe.send(_, _, way, patterns) {
+    way == direction and are_still_safe(patterns.bytes, at_first)
+  }
+
+  claim before probe.review(_, _, way, known) {
+    way == direction and forgets_nothing(known.unsafe, at_first)
+  }
+
+  claim before negotiate(_, _, known, _, _) { forgets_nothing(known.unsafe, at_first) }
+  claim if succeeds {
+    forgets_nothing(lane.unsafe, at_first) and identical(lane, result.plan.lane())
+  }
+
   // The first plan is for the whole file, on the line as it's known.
   claim before negotiate(_, _, known, moved, offset) {
     negotiate called or (identical(known, old lane) and identical(moved, old cargo) and offset == 0)
@@ -50,6 +86,9 @@ pub fn run(
   plan = negotiate(edit link, edit connection, lane, cargo, 0)
   var transfer = Transfer { cargo, pace: Pace(plan.room()), plan }
   while transfer.report.size < transfer.cargo.size() {
+    invariant transfer.cargo.direction() == direction
+    invariant forgets_nothing(transfer.plan.quoting.unsafe, at_first)
+
     transfer.advance(edit link, edit connection)
   }
 
@@ -135,6 +174,20 @@ fn ask_for_counts(edit link: Link, edit connection: Connection, offset: FileSize
 fn Transfer.advance(edit self, edit link: Link, edit connection: Connection) {
   claim @plan.quoting.unsafe.includes((old @plan).quoting.unsafe)
   claim @report.size >= (old @report).size
+  claim @cargo.direction() == (old @cargo).direction()
+  spec direction = (old @cargo).direction()
+  spec at_first = (old @plan).quoting.unsafe
+  claim before Link.send_data(_, _, body) { direction is :down and are_still_safe(body, at_first) }
+  claim before probe.send(_, _, way, patterns) {
+    way == direction and are_still_safe(patterns.bytes, at_first)
+  }
+
+  claim before probe.review(_, _, way, known) {
+    way == direction and forgets_nothing(known.unsafe, at_first)
+  }
+
+  claim before negotiate(_, _, known, _, _) { forgets_nothing(known.unsafe, at_first) }
+  claim if succeeds { forgets_nothing(@plan.quoting.unsafe, at_first) }
 
   earlier_failures = link.failures
   moved = @move_chunk(edit link, edit connection)
@@ -150,7 +203,12 @@ fn Transfer.advance(edit self, edit link: Link, edit connection: Connection) {
   blamed = @blame(edit link, edit connection, body, damaged_at)
   if not blamed.is_empty() {
     var lane = @plan.lane()
-    for byte in blamed { lane.unsafe.add(byte) }
+    for at, byte in blamed {
+      invariant lane.unsafe.includes(at_first)
+      invariant every earlier in blamed[..at] { lane.unsafe.has(earlier) }
+
+      lane.unsafe.add(byte)
+    }
 
     @renegotiate(edit link, edit connection, lane)
   }
@@ -178,6 +236,10 @@ fn Transfer.blame(
     }
   }
 
+  claim if succeeds and last Suspects.strike returned struck and struck is some(byte) {
+    result.has(byte)
+  }
+
   if damaged_at is some(at) and @suspects.strike(body, at) is some(byte) { return [byte] }
 
   // The packets may just have been halved, so the runs are as long as those that failed.
@@ -195,6 +257,10 @@ fn Transfer.blame(
 }
 
 fn Transfer.recover(edit self, edit link: Link, edit connection: Connection) {
+  claim if succeeds {
+    forgets_nothing(@plan.quoting.unsafe, (old @plan).quoting.unsafe)
+  }
+
   match @pace.note_stall() {
     :carry_on => {}
     :give_up => fail Refusal.unreliable
@@ -229,9 +295,8 @@ type Moved { chunk: Chunk, body: List<u8>, damaged_at: Size? }
 
 // Returns none if the packet won't go through.
 fn Transfer.move_chunk(edit self, edit link: Link, edit connection: Connection) -> Moved? {
-  claim before Link.send_data(_, _, body) {
-    every byte in body { not (old @plan).quoting.unsafe.has(byte) }
-  }
+  claim before Link.send_data(_, _, body) { (old @plan).quoting.unsafe.is_absent_from(body) }
+  claim identical(@plan, old @plan) and @cargo.direction() == (old @cargo).direction()
 
   offset = @report.size
   room = @pace.room
