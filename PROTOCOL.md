@@ -57,6 +57,9 @@ A call is `hello`, probing and `findings`, and then `next` until the caller is d
 from the first byte that the server hasn't seen acknowledged. A caller forgets which patterns it
 has heard when it gets data, or any request but `tally`.
 
+A byte that's unsafe to the server, by `hello`, `findings` or an upload's `plan`, stays so for the call.
+A caller hangs up if it's asked for a pattern of one, or for data under a plan that leaves one out.
+
 ## Quoting
 
 The *safe* bytes are those that aren't unsafe, CR, LF or a colon. The *quoted* values are all the

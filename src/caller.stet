@@ -37,12 +37,17 @@ pub type Caller {
   underway: Underway? = none,
   outcomes: List<Outcome> = [],
   avoided: Unsafe,
+  pub readonly unsafe: Unsafe,  // on the way to the server, with those that are avoided
   reader: packet.Reader = packet.Reader(),
   damaged: List<u8> = [],  // the body of the last packet that was asked for again
   tally: Tally = Tally {},
   pub readonly findings: (Lane, Lane)? = none,  // to the caller, and to the server
   pub readonly is_done: Bool = false,
 }
+  claim @unsafe.includes(@avoided)
+  claim every method {
+    @unsafe.includes(old @unsafe) and identical(@avoided, old @avoided)
+  }
 
 // The patterns that arrived in the latest round of probing.
 type Tally { round: u8 = 0, heard: List<u8> = [] }
@@ -52,7 +57,9 @@ fn Tally.turn_to(edit self, round: u8) {
 }
 
 pub fn Caller.new(take jobs: List<Job> = [], take avoided: Unsafe = Unsafe()) -> Caller {
-  Caller { waiting: jobs, avoided }
+  claim identical(result.avoided, old avoided) and identical(result.unsafe, old avoided)
+
+  Caller { waiting: jobs, unsafe: avoided, avoided }
 }
 
 // Returns how the jobs went that have ended since the last call, in the order that they were given.
@@ -61,6 +68,8 @@ pub fn Caller.take_outcomes(edit self) -> List<Outcome> { replace(edit @outcomes
 // Takes what has arrived from the server, and returns what to send back. It fails if the call is
 // over before its time.
 pub fn Caller.feed(edit self, bytes: [u8]) -> List<u8> fails Refusal {
+  claim if succeeds { (old @unsafe).is_absent_from(result) }
+
   var output = List<u8>()
   for arrival in @reader.feed(bytes) {
     for answer in @answer(arrival) { output.append(answer.encode()) }
@@ -70,6 +79,10 @@ pub fn Caller.feed(edit self, bytes: [u8]) -> List<u8> fails Refusal {
 }
 
 fn Caller.answer(edit self, arrival: Arrival) -> List<Packet> {
+  claim if succeeds {
+    every answer in result { @unsafe.is_absent_from(answer.body) }
+  }
+
   Packet { kind, number, body } = arrival.packet
   match kind {
     :request | :data_down if not arrival.is_intact => {
@@ -107,6 +120,21 @@ fn Caller.answer_request(edit self, request: Request, number: u8) -> List<Packet
     @underway?.inbox is some(kept) and kept.bytes == arrived.bytes
   }
 
+  // It tells the server which bytes it avoids.
+  claim if succeeds and request is :hello {
+    result is [answer] and answer.body == Reply.hello(message.version, @avoided).encode()
+  }
+
+  // It remembers what it's told is unsafe for it to send, and no answer has such a byte.
+  claim if succeeds and request is :findings(_, up) { @unsafe.includes(up.unsafe) }
+  claim if succeeds and request is :plan(plan) and @underway?.job is some(:put(_, _)) {
+    @unsafe.includes(plan.quoting.unsafe)
+  }
+
+  claim if succeeds {
+    every answer in result { @unsafe.is_absent_from(answer.body) }
+  }
+
   // Numbers come round again, so a tally mustn't outlive its probing.
   if request is not :tally(_) { @tally.heard.clear() }
 
@@ -118,10 +146,12 @@ fn Caller.answer_request(edit self, request: Request, number: u8) -> List<Packet
       :heard(@tally.heard)
     }
     :send_patterns(wanted) => {
+      if wanted.bytes.any(byte => @unsafe.has(byte)) { fail Refusal.confused }
       patterns = wanted.packets(:probe_up, number)
       :ok
     }
     :findings(down, up) => {
+      @unsafe.add_all(up.unsafe)
       @findings = (down, up)
       :ok
     }
@@ -133,6 +163,7 @@ fn Caller.answer_request(edit self, request: Request, number: u8) -> List<Packet
     }
     :plan(plan) => {
       edit underway = @underway else fail Refusal.confused
+      if underway.job is :put(_, _) { @unsafe.add_all(plan.quoting.unsafe) }
       underway.plan = plan
       :ok
     }
@@ -142,7 +173,7 @@ fn Caller.answer_request(edit self, request: Request, number: u8) -> List<Packet
     }
     :read(offset, room) => {
       underway = @underway else fail Refusal.confused
-      return [Packet { kind: :data_up, number, body: underway.read(offset, room) }]
+      return [Packet { kind: :data_up, number, body: underway.read(offset, room, @unsafe) }]
     }
     :finished(report) => {
       if @underway.take() is some(underway) { @outcomes.push(underway.into_outcome(report)) }
@@ -202,10 +233,12 @@ fn Underway.count(edit self, offset: FileSize, page: Page) -> Reply {
   :counts(wanted)
 }
 
-fn Underway.read(self, offset: FileSize, room: Room) -> List<u8> {
+fn Underway.read(self, offset: FileSize, room: Room, unsafe: Unsafe) -> List<u8> {
+  claim if succeeds { unsafe.is_absent_from(result) }
+
   :put(_, file) = @job else fail Refusal.confused
   plan = @plan else fail Refusal.confused
-  if offset > file.size { fail Refusal.confused }
+  if offset > file.size or not plan.quoting.unsafe.has_all(unsafe) { fail Refusal.confused }
   plan.pack(file, offset, room).0
 }
 

@@ -1,4 +1,5 @@
 import ./cheapest
+import ./message { Patterns }
 
 fn a_plan(unsafe: Unsafe = Unsafe()) -> Plan {
   Plan { quoting: cheapest.choose(unsafe, cheapest.count("")), length: 80 }
@@ -55,12 +56,56 @@ test "a pattern from before some data isn't reported when its number comes round
     == Packet { kind: :reply, number: 0, body: Reply.heard([]).encode() }.encode()
 }
 
-test "no server can make a caller panic" (requests: List<Request>, body: List<u8>, is_put: Bool) {
+test "no server can make a caller panic" (
+  requests: List<Request>,
+  body: List<u8>,
+  is_put: Bool,
+  unsafe: Unsafe,
+) {
   var caller = Caller([if is_put { :put("a", [1, 2, 3]) } else { :get("a") }])
-  for request in [Request.next, :plan(a_plan())] + requests {
+  for request in [Request.next, :plan(a_plan(unsafe))] + requests {
     _ = caller.hear(request) catch _ {}
     _ = caller.feed(
       Packet { kind: :data_down, number: 0, body: "00000000".bytes + body }.encode()
     ) catch _ {}
   }
+}
+
+fn unsafe_of(bytes: [u8]) -> Unsafe { Unsafe.of(bytes) else panic("those can be unsafe") }
+
+// It avoids 1d, was told after probing that 11 is unsafe, and by its last file's plan that 13 is.
+fn well_warned() -> Caller {
+  var caller = Caller([:put("a", []), :put("b", [0x11, 0x13, 0x1d])], unsafe_of([0x1d]))
+  for request in [
+    Request.findings(
+      Lane { unsafe: Unsafe(), length: 80 },
+      Lane { unsafe: unsafe_of([0x11]), length: 80 },
+    ),
+    :next,
+    :plan(a_plan(unsafe_of([0x13]))),
+    :finished(Report {}),
+    :next,
+  ] {
+    _ = caller.hear(request)
+  }
+
+  caller
+}
+
+test "a caller won't send an unsafe byte, even if the server forgets it" {
+  (byte, others) =
+    each((u8(0x11), "\u{13}\u{1d}"), (u8(0x13), "\u{11}\u{1d}"), (u8(0x1d), "\u{11}\u{13}"))
+  var caller = well_warned()
+  expect caller.hear(:send_patterns(Patterns { run_length: 3, bytes: ['a', byte] })) fails :confused
+  _ = caller.hear(:plan(a_plan(unsafe_of(others))))
+  expect caller.hear(:read(0, 50)) fails :confused
+}
+
+test "what's unsafe on the way to a caller doesn't stop it from sending that byte" {
+  var caller = fetching("")
+  down = Lane { unsafe: unsafe_of([0x11]), length: 80 }
+  _ = caller.hear(:findings(down, Lane { unsafe: Unsafe(), length: 80 }))
+  _ = caller.hear(:plan(a_plan(unsafe_of([0x11, 0x13]))))
+  sent = caller.hear(:send_patterns(Patterns { run_length: 3, bytes: [0x11, 0x13] }))
+  expect sent.has(0x11) and sent.has(0x13)
 }

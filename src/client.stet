@@ -45,6 +45,8 @@ pub fn get(dial: Dial, names: [Name], folder: Path) -> Bool {
 }
 
 fn run(dial: Dial, take jobs: List<Job>, save: fn(Name, [u8]) fails io.Error) -> Bool {
+  claim before net.Conn.add(_, bytes) { dial.avoided.is_absent_from(bytes) }
+
   names = jobs.map(job => job.name())
   socket = net.connect(dial.server.host, dial.server.port)
   var party = Caller(jobs, dial.avoided), ended = 0, moved = 0
@@ -70,8 +72,12 @@ fn run(dial: Dial, take jobs: List<Job>, save: fn(Name, [u8]) fails io.Error) ->
 
 // Waits until the server sends something that needs an answer, and answers it.
 fn answer_next(socket: net.Conn, edit party: Caller, patience: Duration) {
+  claim before net.Conn.add(_, bytes) { (old party).unsafe.is_absent_from(bytes) }
+
   deadline = Clock.monotonic() + patience
   while Clock.monotonic() < deadline {
+    invariant party.unsafe.includes((old party).unsafe)
+
     var input = List<u8>()
     wait = min(knock_interval, deadline - Clock.monotonic())
     match tasks.limit_waits(wait, () => Net.read(socket, edit input, 4 * packet.max_length)) {

@@ -52,6 +52,18 @@ pub fn Unsafe.add(edit self, byte: u8) {
   @bytes.add(byte)
 }
 
+pub fn Unsafe.add_all(edit self, more: Unsafe) {
+  claim every byte: u8 { @has(byte) == (more.has(byte) or (old self).has(byte)) }
+
+  @bytes.add_all(more.bytes)
+}
+
+pub fn Unsafe.has_all(self, other: Unsafe) -> Bool {
+  claim result == @includes(other)
+
+  @bytes.has_all(other.bytes)
+}
+
 pub Unsafe is Shown {
   // Lists the bytes in hex, as in "00-1f 7f".
   fn text(self) -> Text {
