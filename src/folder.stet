@@ -11,6 +11,10 @@ pub data Folder { root: Path, quota: Size }
 
 // A name that begins with a dot may be "..", or an upload that's still being written.
 fn Folder.path_of(self, name: Name) -> Path fails Refusal {
+  claim if succeeds {
+    @root.inside(name) == result and not name.has('/') and not name.starts_with(".")
+  }
+
   is_plain = not name.starts_with(".")
     and not name.has('/')
     and not name.has('\\')
@@ -20,6 +24,8 @@ fn Folder.path_of(self, name: Name) -> Path fails Refusal {
 }
 
 pub fn Folder.read(self, name: Name) -> List<u8> fails Refusal {
+  claim before io.read(path, _) { last Folder.path_of returned checked and path == checked }
+
   path = @path_of(name)
   {
     // Reading a pipe or a device might never end.
@@ -45,6 +51,12 @@ pub fn Folder.check_can_save(self, name: Name, size: FileSize) fails Refusal {
 // Once this returns, the whole file is on the disk. It never replaces another.
 pub fn Folder.save(self, name: Name, file: [u8]) fails Refusal {
   claim if succeeds { io.save_new returned _ }
+  claim before io.save_new(path, contents, _) {
+    contents == file
+      and last Folder.path_of(_, asked) returned checked
+      and asked == name
+      and path == checked
+  }
 
   {
     _lock = io.lock("{@root}/")  // so that two uploads can't both take the last of the quota

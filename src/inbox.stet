@@ -50,7 +50,7 @@ pub fn Inbox.add(edit self, offset: FileSize, piece: [u8]) -> Bool {
 // Returns none unless all of the file is here, and matches its sender's check.
 pub fn Inbox.into_file(take self) -> List<u8>? {
   claim if result is some(file) {
-    file == (old self).bytes and file.size == (old self).expected.size
+    file == (old self).bytes and summarize(file) == (old self).expected
   }
 
   if summarize(@bytes) == @expected { take @bytes } else { none }

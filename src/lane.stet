@@ -20,6 +20,11 @@ pub fn Unsafe.new() -> Unsafe { Unsafe {} }
 
 // Returns none if any of the bytes is one that the protocol needs.
 pub fn Unsafe.of(bytes: [u8]) -> Unsafe? {
+  claim (result is not none) == bytes.all(can_be_unsafe)
+  claim if result is some(unsafe) {
+    every byte: u8 { unsafe.has(byte) == bytes.has(byte) }
+  }
+
   var unsafe = Unsafe()
   for byte in bytes {
     if not can_be_unsafe(byte) { return none }

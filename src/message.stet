@@ -2,7 +2,7 @@
 import cursor { Cursor }
 import ./alphabet { all_bytes, bytes_where, from_digits, to_digits }
 import ./inbox { FileSize, Summary }
-import ./lane { Lane, Unsafe }
+import ./lane { Lane, Unsafe, can_be_unsafe }
 import ./packet { BodySize, Kind, Length, Packet }
 import ./plan { Plan, Report, Room }
 import ./quoting { Quoting }
@@ -131,6 +131,16 @@ pub fn Reply.encode(self) -> List<u8> {
 }
 
 fn read_reply(edit input: Cursor) -> Reply {
+  spec rest = (old input).rest
+  claim if rest.size == 34
+      and rest[0] == 1
+      and every byte: u8 { can_be_unsafe(byte) or not has_bit(rest[2..34], byte) } {
+    succeeds
+      and input.is_at_end()
+      and result is :hello(_, avoided)
+      and every byte: u8 { avoided.has(byte) == has_bit(rest[2..34], byte) }
+  }
+
   match input.u8() {
     1 => :hello(input.u8(), read_unsafe(edit input))
     2 => :done
@@ -171,17 +181,46 @@ fn read_patterns(edit input: Cursor) -> Patterns {
 
 // One bit for each byte value, lowest first.
 fn unsafe_bytes(unsafe: Unsafe) -> [u8; 32] {
+  claim every byte: u8 { has_bit(result, byte) == unsafe.has(byte) }
+
   var bits = [u8(0); 32]
-  for byte in all_bytes {
+  for at, byte in all_bytes {
+    invariant every value: u8 { has_bit(bits, value) == (value < at and unsafe.has(value)) }
+
     if unsafe.has(byte) { bits[byte / 8] |= u8(1) << (byte % 8) }
   }
 
   bits
 }
 
+fn has_bit(bits: [u8], byte: u8) -> Bool {
+  bits.get(byte / 8) is some(eight) and ((eight >> (byte % 8)) & 1) == 1
+}
+
 fn read_unsafe(edit input: Cursor) -> Unsafe {
+  spec rest = (old input).rest
+  claim if rest.size >= 32
+      and every byte: u8 { can_be_unsafe(byte) or not has_bit(rest[..32], byte) } {
+    succeeds
+      and input.rest == rest[32..]
+      and every byte: u8 { result.has(byte) == has_bit(rest[..32], byte) }
+  }
+
   bits = input.bytes(32)
-  Unsafe.of(bytes_where(byte => ((bits[byte / 8] >> (byte % 8)) & 1) == 1)) else fail Malformed {}
+  Unsafe.of(bytes_where(byte => has_bit(bits, byte))) else fail Malformed {}
+}
+
+// The server is told exactly the bytes that the caller avoids.
+pub proof fn avoided_bytes_read_back(avoided: Unsafe) {
+  claim decode_reply(Reply.hello(version, avoided).encode()) is some(:hello(_, heard))
+    and every byte: u8 { heard.has(byte) == avoided.has(byte) }
+
+  bytes = [1, version] + unsafe_bytes(avoided)
+  prove alphabet.spells(Reply.hello(version, avoided).encode(), bytes)
+  prove from_digits(Reply.hello(version, avoided).encode()) == bytes
+  prove every byte: u8 { has_bit(bytes[2..34], byte) == avoided.has(byte) }
+  prove every byte: u8 { can_be_unsafe(byte) or not has_bit(bytes[2..34], byte) }
+  prove bytes.size == 34 and bytes[0] == 1
 }
 
 fn lane_bytes(lane: Lane) -> List<u8> {

@@ -1,4 +1,5 @@
 // The server's side of one call.
+import io
 import net
 import tasks
 import server/listener { Connection }
@@ -22,6 +23,11 @@ pub const options: listener.Options = listener.Options {
 }
 
 pub fn run(edit connection: Connection, folder: Folder, timeout: Duration) {
+  // The one way that a call changes a file is one that never replaces any.
+  claim never uses files except [files.read, io.lock, io.save_new]
+  claim never uses io.read except [Folder.read]
+  claim never uses io.save_new except [Folder.save]
+
   // The caller speaks first, since it may have to find its way through a gateway's menus.
   connection.mark_idle()
   connection.fill_buffer()
@@ -124,6 +130,11 @@ fn upload(
 ) -> Request {
   // The caller is only told that its file has arrived once that's on the disk.
   claim if succeeds and result is :finished(_) { Folder.save returned _ }
+
+  // Only a whole file is saved, and only under the name that it was sent with.
+  claim before Folder.save(_, saved_as, file) {
+    saved_as == name and inbox.summarize(file) == summary
+  }
 
   folder.check_can_save(name, summary.size) catch refusal { return :refused(refusal) }
   var finished = transfer.run(edit link, edit connection, edit lane, :incoming(Inbox(summary)))

@@ -23,6 +23,16 @@ pub fn Cargo.direction(self) -> Direction {
   if self is :outgoing(_) { :down } else { :up }
 }
 
+// It's the same file, and all that had arrived of it is still there.
+pub spec fn Cargo.continues(self, earlier: Cargo) -> Bool {
+  match self {
+    :outgoing(file) => earlier is :outgoing(same) and file == same
+    :incoming(inbox) => earlier is :incoming(had)
+      and inbox.expected == had.expected
+      and inbox.bytes.starts_with(had.bytes)
+  }
+}
+
 // The report's size is how much of the file has been acknowledged so far.
 pub type Transfer {
   pub cargo: Cargo,
@@ -59,6 +69,7 @@ pub fn run(
   take cargo: Cargo,
 ) -> Transfer {
   claim lane.unsafe.includes((old lane).unsafe)
+  claim if succeeds { result.cargo.continues(old cargo) }
 
   // Once a byte is unsafe, it's in no data, pattern or trial, and each later probing, plan and file
   // starts from it.
@@ -86,7 +97,7 @@ pub fn run(
   plan = negotiate(edit link, edit connection, lane, cargo, 0)
   var transfer = Transfer { cargo, pace: Pace(plan.room()), plan }
   while transfer.report.size < transfer.cargo.size() {
-    invariant transfer.cargo.direction() == direction
+    invariant transfer.cargo.continues(old cargo)
     invariant forgets_nothing(transfer.plan.quoting.unsafe, at_first)
 
     transfer.advance(edit link, edit connection)
@@ -174,7 +185,7 @@ fn ask_for_counts(edit link: Link, edit connection: Connection, offset: FileSize
 fn Transfer.advance(edit self, edit link: Link, edit connection: Connection) {
   claim @plan.quoting.unsafe.includes((old @plan).quoting.unsafe)
   claim @report.size >= (old @report).size
-  claim @cargo.direction() == (old @cargo).direction()
+  claim @cargo.continues(old @cargo)
   spec direction = (old @cargo).direction()
   spec at_first = (old @plan).quoting.unsafe
   claim before Link.send_data(_, _, body) { direction is :down and are_still_safe(body, at_first) }
@@ -296,7 +307,7 @@ type Moved { chunk: Chunk, body: List<u8>, damaged_at: Size? }
 // Returns none if the packet won't go through.
 fn Transfer.move_chunk(edit self, edit link: Link, edit connection: Connection) -> Moved? {
   claim before Link.send_data(_, _, body) { (old @plan).quoting.unsafe.is_absent_from(body) }
-  claim identical(@plan, old @plan) and @cargo.direction() == (old @cargo).direction()
+  claim identical(@plan, old @plan) and @cargo.continues(old @cargo)
 
   offset = @report.size
   room = @pace.room
