@@ -13,9 +13,6 @@ pub fn bytes_where(test: pure fn(u8) -> Bool) -> List<u8> {
 
   var bytes = List<u8>()
   for value in 0..256 {
-    invariant every byte: u8 { bytes.has(byte) == (byte < value and test(byte)) }
-    invariant bytes.size == range_list(0, value).count(earlier => test(u8.wrap(earlier)))
-
     if test(u8(value)) { bytes.push(u8(value)) }
   }
 

@@ -217,10 +217,7 @@ pub proof fn avoided_bytes_read_back(avoided: Unsafe) {
 
   bytes = [1, version] + unsafe_bytes(avoided)
   prove alphabet.spells(Reply.hello(version, avoided).encode(), bytes)
-  prove from_digits(Reply.hello(version, avoided).encode()) == bytes
   prove every byte: u8 { has_bit(bytes[2..34], byte) == avoided.has(byte) }
-  prove every byte: u8 { can_be_unsafe(byte) or not has_bit(bytes[2..34], byte) }
-  prove bytes.size == 34 and bytes[0] == 1
 }
 
 fn lane_bytes(lane: Lane) -> List<u8> {

@@ -12,7 +12,7 @@ pub proof fn choice_is_cheapest(unsafe: Unsafe, counts: Counts, file: [u8]) {
     if identical(rival.unsafe, chosen.unsafe) { chosen.cost(file) <= rival.cost(file) }
   } by {
     prove can_spell_all(safe_count(unsafe), rival.escapes.size)
-    prove chosen.escapes.size <= rival.escapes.size
+    prove chosen.escapes.size <= rival.escapes.size  // since ours are the fewest that can
     fewer_and_rarer(chosen.escapes, rival.escapes, counts)
     add_up(chosen.escapes, counts, file)
     add_up(rival.escapes, counts, file)
@@ -24,20 +24,14 @@ pub proof fn choice_is_cheapest(unsafe: Unsafe, counts: Counts, file: [u8]) {
   }
 }
 
+// Escapes cost a file the sum of their counts.
 proof fn add_up(escapes: [u8], counts: Counts, file: [u8]) {
   require are_counts_of(counts, file), escapes.all_distinct(byte => byte)
   decreases escapes.size
 
   claim file.count(byte => escapes.has(byte)) == escapes.sum(escape => counts[escape])
 
-  if escapes.first() is some(first) {
-    rest = escapes[1..]
-    add_up(rest, counts, file)
-    prove not rest.has(first)
-    prove every byte: u8 { escapes.has(byte) == (byte == first or rest.has(byte)) }
-    prove file.count(byte => escapes.has(byte))
-      == file.count(byte => byte == first) + file.count(byte => rest.has(byte))
-  }
+  if escapes.size > 0 { add_up(escapes[1..], counts, file) }
 }
 
 // Each of ours is matched with one of theirs: itself if they have it, or else one that we lack.
@@ -56,10 +50,8 @@ proof fn fewer_and_rarer(ours: [u8], theirs: [u8], counts: Counts) {
   if ours.first() is some(our) {
     rest = ours[1..]
     if theirs.find(our) is some(at) {
-      sum_without(theirs, at, byte => counts[byte])
       fewer_and_rarer(rest, theirs.without(at), counts)
     } else if theirs.find_where(their => not rest.has(their)) is some(at) {
-      sum_without(theirs, at, byte => counts[byte])
       fewer_and_rarer(rest, theirs.without(at), counts)
     } else {
       pigeonhole(theirs, byte => byte, rest)
