@@ -40,9 +40,14 @@ It prints something like this:
 
 ## A failing byte, or noise?
 
+Noise can spoil a test pattern three times. So once a line has shown any noise, a byte has to keep
+failing until the losses among patterns of digits can't explain it. By calculation, noise then gets a
+byte blamed in a few probings of 100,000 at worst.
+
 When a packet has to be sent again, the byte where it was damaged gets a strike. About four strikes get
 a byte quoted, if they're among the file's first and no more than four fell elsewhere. Otherwise it
 needs 12 more than three times its share, which noise gives it less than once in a billion strikes.
+Losses that keep in step with a repeating file look like a failing byte, and may get one quoted.
 
 In packets that are mostly ff, noise strikes ff too. So a byte that's an eighth or more of a packet is
 charged with that packet's failed tries. At 8 charges in one file it's put on trial, and again each time
@@ -56,38 +61,49 @@ the byte does. One that spoils fewer than about one packet in 16 is only caught 
 
 ## What's proved
 
-- **Round trip, and no split escapes.** Unquoting one data packet by itself gives back exactly the
-  piece of the file that went into it, for any bytes and any quoting. The packet fits the agreed
-  length, and carries at least one byte if any is left.
-- **Unsafe bytes.** A data packet has no byte that its plan holds unsafe, and the server's probing
-  never tries a byte that was known to be unsafe when it began. Nor does it try such a byte's twin
-  with the top bit set, unless its test of the top bit has passed. A byte that's unsafe stays so
-  through each renegotiation, and is still so when the file ends.
+- **Round trip, and no split escapes.** Under the same plan, the body of a data packet is always
+  accepted by itself, and gives back exactly the piece of the file that went into it, at the same
+  offset. That holds for any bytes and any quoting. The packet fits the agreed length, and carries at
+  least one byte if any is left.
+- **Unsafe bytes, from the server.** Once a byte is avoided, or probing, strikes or a trial has found it
+  unsafe in one direction, it's in none of the server's later data or patterns that way, and no later
+  pattern that it asks for. Every later plan quotes it, from one file to the next. All else that the
+  server sends is digits, colons and line endings.
+- **Unsafe bytes, from the caller.** `put` and `get` never send an avoided byte, nor one that they've
+  been told is unsafe to the server. That's checked on every request, and they hang up if it asks for one.
+- **Twins.** The server reads back from a caller's hello just the bytes that it avoids, and probing
+  starts from those. It only tries the twin of one, or of any unsafe byte, after some byte has been
+  reported to get through with its top bit set, in that direction and that probing. If none has, the
+  twins are unsafe too. A trial may send a twin that the plan allows.
 - **Acknowledged data.** Renegotiating leaves the server's data and its place in the file as they
-  were, and no request changes what the caller has received until the file ends. Pieces of a file add
-  up to the start of that file, however they overlap.
-- **Cost.** No safe byte that was passed over is rarer than an escape, by the counts given.
-- **Saving.** The server only gives an upload the verdict "finished" after saving it has succeeded.
+  were, and no step of an upload loses or changes what has arrived. No request changes what the caller
+  has received until the file ends. Pieces of a file add up to the start of that file, however they overlap.
+- **Cost.** Each plan has as few escapes as can spell every value, and no other escapes would make the
+  rest of the file shorter, given the bytes that are held unsafe. For an upload, that's if the caller's
+  counts reach the server as it gave them. Both ends count rightly.
+- **Saving.** An upload is only saved if it has the size and CRC-32 that it was announced with, and only
+  gets the verdict "finished" after saving it has succeeded. A call only writes by `io.save_new`, which
+  never replaces a file. The files that it reads and saves are directly in the server's folder, by a
+  name with no slash and no leading dot. Refusing links is left to the standard library.
 
 Each packet's CRC-32, and each whole file's size and CRC-32, are checked at run time. That catches
 accidents, and not forgery.
 
 ## What's only tested
 
-The rest is tested against simulated gateways, and by test/run.py against real sockets and a real
-terminal. That includes:
+The proofs stop at the bodies of packets, and at what the other end reports. The rest is tested against
+simulated gateways, and by test/run.py against real sockets and a real terminal. That includes:
+- that a transfer finishes, and that a fair request isn't refused
 - that probing finds the right bytes and length, and that clustered failures are noticed
-- that a trial tells a failing byte from noise, and sends no unsafe byte
-- that the test of the top bit only passes on a line that keeps it, and that probing starts from the
-  bytes to avoid
-- that a file's bytes are counted rightly, and that it gets as few escapes as will do
-- that both ends use the same plan, and that the next file starts from what the last one learned
-- the packets' framing and line endings, the messages, sending again, and the numbers in the report
-- that an upload is whole or absent after a crash, and that names stay inside the folder
+- that probing, strikes and trials tell a failing byte from noise
+- that a pattern is only reported to get through if it arrived intact
+- that the other messages read back, and so that both ends have the same plan, findings and counts
+- the packets' framing and line endings, sending again, and the totals in the report
+- that an upload is whole or absent after a crash, and that links don't lead out of the folder
 
 ## Where things are
 
-In src/, `session` runs one call, using `probe` and `transfer` over a `link`. `pace` and `suspects`
-decide what to do about failures, and `folder` keeps the files. `caller` is the other end, and `client`
-connects it to a socket. Both ends share `quoting`, `cheapest`, `plan`, `inbox`, `lane`, `message`,
-`packet` and `alphabet`.
+In src/, `session` runs one call, using `probe` and `transfer` over a `link`. `noise`, `pace` and
+`suspects` decide what to do about failures, and `folder` keeps the files. `caller` is the other end, and
+`client` connects it to a socket. Both ends share `quoting`, `cheapest`, `plan`, `inbox`, `lane`,
+`message`, `packet` and `alphabet`.

@@ -154,7 +154,7 @@ fn find_unsafe(
   for byte in always_failing(edit link, edit connection, direction, left) { unsafe.add(byte) }
 }
 
-// Returns those of the bytes that fail more often than noise would explain.
+// Returns those of the bytes that fail every try, in enough tries to rule out noise.
 fn always_failing(
   edit link: Link,
   edit connection: Connection,

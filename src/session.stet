@@ -5,7 +5,7 @@ import tasks
 import server/listener { Connection }
 import ./folder { Folder }
 import ./inbox { Inbox, Summary }
-import ./lane { Direction, Lane, Unsafe }
+import ./lane { Direction, Lane, Unsafe, can_be_unsafe }
 import ./link { Link }
 import ./message { Name, Refusal, Request }
 import ./packet { Packet }
@@ -147,6 +147,8 @@ fn upload(
 }
 
 fn goodbye(refusal: Refusal) -> List<u8> {
+  claim every byte in result { not can_be_unsafe(byte) }
+
   Packet { kind: :request, number: 0, body: Request.hang_up(refusal).encode() }.encode()
 }
 
