@@ -533,6 +533,23 @@ test "nor is a byte blamed when noise sets off probing again and again" {
   )
 }
 
+// Seed 21 once got a byte blamed.
+test "a long call with 1 byte in 500 replaced ends with no byte unsafe" {
+  (direction, seed) = (each(Direction.all), u64(each(20..24)))
+  move_file(
+    direction,
+    random_bytes(150_000, seed),
+    call => {
+      call.down = Flaw.flawless.channel(500, 2 * seed)
+      call.up = Flaw.flawless.channel(500, 2 * seed + 1)
+    },
+    (call, _, plan) => {
+      expect call.caller.findings is some((down, up)) and down.unsafe.size() + up.unsafe.size() == 0
+      expect plan.quoting.unsafe.size() == 0
+    },
+  )
+}
+
 test "a sequence that no pattern shows is split up by shorter packets" {
   direction = each(Direction.all)
   move_file(
