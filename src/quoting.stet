@@ -19,7 +19,10 @@ pub type Quoting {
   claim is_ascending(@safe) and is_ascending(@escapes)
   claim 0 < @safe.size <= 256 and @escapes.size <= 256
   claim @quoted.size <= @escapes.size * @safe.size
-  claim @safe.size == safe_count(@unsafe) and @quoted.size == 256 - @safe.size + @escapes.size
+  claim @quoted.size == 256 - @safe.size + @escapes.size
+  // This comes last since it's slow to run, and tests try these claims on each value that they
+  // draw.
+  claim @safe.size == safe_count(@unsafe)
 
 pub fn is_safe(unsafe: Unsafe, byte: u8) -> Bool { not unsafe.has(byte) and not is_framing(byte) }
 
