@@ -21,6 +21,8 @@ pub data Channel {
   counts_each_line: Bool = false,  // It starts its count again at each line ending.
   interrupt: u8? = none,  // This one throws away all that was sent along with it, up to there.
   loses_data: Bool = false,  // It drops each data packet on its way to the server.
+  obeys_xoff: Bool = false,  // From XOFF until XON, nothing goes the other way. It swallows both.
+  has_paused: Bool = false,
   previous: u8 = 0,
   column: Int = 0,
   counted: Int = 0,
@@ -41,6 +43,11 @@ pub fn Channel.carry(edit self, bytes: [u8]) -> List<u8> {
     if @swallows_every is some(period) and (@counts_only is none or @counts_only == byte) {
       @counted += 1
       if @counted % period == 0 { continue }
+    }
+
+    if @obeys_xoff and byte is 0x11 | 0x13 {
+      @has_paused = byte == 0x13
+      continue
     }
 
     if @interrupt == byte {
@@ -105,12 +112,16 @@ pub data Call {
 
 // Sends what the caller has to say, and gives it whatever comes back.
 pub fn Call.step(edit self) {
+  if @down.has_paused { @to_server.clear() }
   said = replace(edit @to_server, [])
   wait(@time_per_byte * said.size)
   response = write_bytes(@connection, @up.carry(said), 30s)
   wait(@time_per_byte * response.bytes().size)
   if @echoes { @to_server = response.bytes() + @caller.feed(said) }
-  @to_server.append(@caller.feed(@down.carry(response.bytes())))
+  if not @up.has_paused {
+    @to_server.append(@caller.feed(@down.carry(response.bytes())))
+  }
+
   if response.bytes().starts_with(":3") or @to_server.starts_with(":C") { @data_packets += 1 }
   expect @caller.is_done or not response.is_closed()
 }

@@ -756,6 +756,16 @@ test "noise doesn't cost a twin its try when just one other byte can show that t
   })
 }
 
+// ## Flow control
+
+test "avoiding XON doesn't leave a gateway paused by XOFF" {
+  with_server(() => {
+    (_, up) =
+      findings_of(Call { caller: Caller([], unsafe_of([0x11])), up: Channel { obeys_xoff: true } })
+    expect up.ends_with("unsafe bytes: 11 13")
+  })
+}
+
 // ## Bytes that fill a file
 
 fn firmware(padding: u8) -> List<u8> { all_ten_times() + List.filled(100_000, padding) }
