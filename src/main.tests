@@ -766,6 +766,25 @@ test "avoiding XON doesn't leave a gateway paused by XOFF" {
   })
 }
 
+test "a file gets through flow control, whichever of XON, XOFF and their twins are avoided" {
+  (direction, clears_top_bit) = (each(Direction.all), each(false, true))
+  var avoided: List<u8> = [0x1d]  // so that the top bit is tested too
+  for byte in [u8(0x11), 0x13, 0x91, 0x93] {
+    if each(false, true) { avoided.push(byte) }
+  }
+
+  move_file(
+    direction,
+    all_bytes,
+    call => {
+      call.channel(direction) = Channel { obeys_xoff: true, clears_top_bit, hangs_up_on: avoided }
+    },
+    (_, _, plan) => expect plan.quoting.unsafe
+      == avoided_or_high(avoided + [0x11, 0x13], clears_top_bit),
+    unsafe_of(avoided),
+  )
+}
+
 // ## Bytes that fill a file
 
 fn firmware(padding: u8) -> List<u8> { all_ten_times() + List.filled(100_000, padding) }
