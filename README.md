@@ -33,6 +33,7 @@ It prints something like this:
 - Probing sends nearly every byte. If one would hang up your gateway, as Ctrl-] may, pass `--avoid 1d`.
   Its twin 9d, which a 7-bit gateway would turn into 1d, is then only sent where the top bit is seen
   to be kept. If your gateway may *start* to clear that bit in mid-call, avoid both.
+- Avoiding XON (11) avoids XOFF (13) too, since nothing could then restart a gateway that it paused.
 - There's no sign-in, so listen only where you trust the callers. Uploads never replace a file.
 - A file may be up to 64 MiB, and uploads may fill the folder to 1 GiB (`--quota`).
 

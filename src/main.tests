@@ -688,7 +688,12 @@ fn avoided_or_high(avoided: [u8], clears_top_bit: Bool) -> Unsafe {
   unsafe_of(all_bytes.filter(byte => avoided.has(byte) or (may_clear and byte >= 0x80)))
 }
 
-test "a gateway never sees an avoided byte, and avoiding it costs no other" (
+// XOFF can't be tried without XON.
+fn with_xoff(avoided: [u8]) -> List<u8> {
+  if avoided.has(0x11) { avoided + [0x13] } else { avoided }
+}
+
+test "a gateway never sees an avoided byte, and avoiding it costs no other but XOFF" (
   bytes: List<u8>,
   clears_down: Bool,
   clears_up: Bool,
@@ -704,8 +709,8 @@ test "a gateway never sees an avoided byte, and avoiding it costs no other" (
     [:sent(_, up), :received(back, _, down)] =
       outcomes_of(edit call)[..] else panic("it was refused")
     expect back == all_bytes
-    expect down.quoting.unsafe == avoided_or_high(avoided, clears_down)
-    expect up.quoting.unsafe == avoided_or_high(avoided, clears_up)
+    expect down.quoting.unsafe == avoided_or_high(with_xoff(avoided), clears_down)
+    expect up.quoting.unsafe == avoided_or_high(with_xoff(avoided), clears_up)
   })
 }
 
@@ -718,7 +723,9 @@ test "nor does it see one when a line that has changed is probed again" (
 
   // Nothing can warn of the change, so the data that runs into it has no twin, even in a pair.
   harmless = all_bytes.last_where(
-    byte => lane.can_be_unsafe(byte) and not avoided.has(byte) and not avoided.has(byte % 0x80)
+    byte => lane.can_be_unsafe(byte)
+      and not avoided.has(byte)
+      and not with_xoff(avoided).has(byte % 0x80)
   ) else '0'
   move_file(
     direction,
@@ -729,7 +736,8 @@ test "nor does it see one when a line that has changed is probed again" (
       call.channel(direction).clears_top_bit = clears_top_bit
       call.channel(direction).line_limit = 100
     },
-    (_, _, plan) => expect plan.quoting.unsafe == avoided_or_high(avoided, clears_top_bit),
+    (_, _, plan) => expect plan.quoting.unsafe
+      == avoided_or_high(with_xoff(avoided), clears_top_bit),
     unsafe_of(avoided),
   )
 }
@@ -783,6 +791,14 @@ test "a file gets through flow control, whichever of XON, XOFF and their twins a
       == avoided_or_high(avoided + [0x11, 0x13], clears_top_bit),
     unsafe_of(avoided),
   )
+}
+
+test "on a line with no flow control, avoiding XON costs XOFF, and avoiding its twin costs nothing" {
+  (avoided, unsafe) = each((u8(0x11), "11 13"), (u8(0x91), "91"))
+  with_server(() => {
+    (down, up) = findings_of(Call { caller: Caller([], unsafe_of([avoided])) })
+    expect down.ends_with("unsafe bytes: {unsafe}") and up == down
+  })
 }
 
 // ## Bytes that fill a file

@@ -24,6 +24,7 @@ const min_clean_runs_to_acquit = 16  // of the suspect's, in a row
 // If only a few bytes can test the top bit, they're repeated, or noise could fail them all.
 const min_top_bit_patterns = 16
 
+const xon = 0x11
 const xoff = 0x13
 const top_bit = 0x80
 
@@ -50,6 +51,11 @@ spec fn covers(found: Unsafe, known: Unsafe) -> Bool {
     })
 }
 
+// They're of the wanted bytes, apart from an XON that isn't unsafe.
+spec fn keeps_to(patterns: Patterns, wanted: [u8], unsafe: Unsafe) -> Bool {
+  every byte in patterns.bytes { wanted.has(byte) or (byte == xon and not unsafe.has(xon)) }
+}
+
 pub fn survey(
   edit link: Link,
   edit connection: Connection,
@@ -62,7 +68,10 @@ pub fn survey(
 
   claim if succeeds { covers(result.unsafe, old avoided) }
 
+  // XOFF may pause the line, so it can't be tried without XON.
   var unsafe = avoided
+  if unsafe.has(xon) { unsafe.add(xoff) }
+
   find_unsafe(edit link, edit connection, direction, edit unsafe)
   Lane { unsafe, length: find_length(edit link, edit connection, direction) }
 }
@@ -151,7 +160,9 @@ fn find_unsafe(
   }
 
   left = alphabet.bytes_where(byte => can_be_unsafe(byte) and not unsafe.has(byte))
-  for byte in always_failing(edit link, edit connection, direction, left) { unsafe.add(byte) }
+  for byte in always_failing(edit link, edit connection, direction, left, unsafe) {
+    unsafe.add(byte)
+  }
 }
 
 // Returns those of the bytes that fail every try, in enough tries to rule out noise.
@@ -160,22 +171,25 @@ fn always_failing(
   edit connection: Connection,
   direction: Direction,
   bytes: [u8],
+  unsafe: Unsafe,
 ) -> List<u8> {
   claim before send(_, _, way, patterns) {
-    way == direction and every byte in patterns.bytes { bytes.has(byte) or alphabet.is_digit(byte) }
+    way == direction and every byte in patterns.bytes {
+      bytes.has(byte) or (byte < top_bit and not unsafe.has(byte))
+    }
   }
 
   claim if succeeds {
     every byte in result { bytes.has(byte) }
   }
 
-  var suspects = failing_in_batches(edit link, edit connection, direction, bytes)
+  var suspects = failing_in_batches(edit link, edit connection, direction, bytes, unsafe)
   failed_at_first = suspects.size
   for _ in 1..tries {
-    suspects = failing_in_batches(edit link, edit connection, direction, suspects)
+    suspects = failing_in_batches(edit link, edit connection, direction, suspects, unsafe)
   }
 
-  suspects = failing_alone(edit link, edit connection, direction, suspects)
+  suspects = failing_alone(edit link, edit connection, direction, suspects, unsafe)
 
   // More tries would slow down every call on a 7-bit line, so they wait for a sign of noise.
   if suspects.size == failed_at_first and link.failures == 0 { return suspects }
@@ -185,10 +199,10 @@ fn always_failing(
   while not suspects.is_empty() and noise.is_an_excuse() {
     noise.note_round(
       digits.size,
-      failing_in_batches(edit link, edit connection, direction, digits).size,
+      failing_in_batches(edit link, edit connection, direction, digits, unsafe).size,
     )
-    suspects = failing_in_batches(edit link, edit connection, direction, suspects)
-    suspects = failing_alone(edit link, edit connection, direction, suspects)
+    suspects = failing_in_batches(edit link, edit connection, direction, suspects, unsafe)
+    suspects = failing_alone(edit link, edit connection, direction, suspects, unsafe)
   }
 
   suspects
@@ -200,10 +214,9 @@ fn failing_in_batches(
   edit connection: Connection,
   direction: Direction,
   bytes: [u8],
+  unsafe: Unsafe,
 ) -> List<u8> {
-  claim before send(_, _, way, patterns) {
-    way == direction and every byte in patterns.bytes { bytes.has(byte) }
-  }
+  claim before send(_, _, way, patterns) { way == direction and keeps_to(patterns, bytes, unsafe) }
 
   claim if succeeds {
     every byte in result { bytes.has(byte) }
@@ -211,18 +224,28 @@ fn failing_in_batches(
 
   var failed = List<u8>()
   for batch in alphabet.all_bytes.chunks(message.max_patterns) {
-    patterns = patterns_for(batch, bytes)
+    patterns = patterns_for(batch, bytes, unsafe)
     if patterns.bytes.is_empty() { continue }
     heard = send(edit link, edit connection, direction, patterns)
-    failed.append(patterns.bytes.filter(byte => not heard.has(byte)))
+    failed.append(batch.filter(byte => bytes.has(byte) and not heard.has(byte)))
   }
 
   failed
 }
 
 // From high to low, so that XON follows XOFF, and restarts a gateway that XOFF has paused.
-fn patterns_for(batch: [u8], wanted: [u8]) -> Patterns {
-  Patterns { run_length, bytes: batch.reversed().filter(byte => wanted.has(byte)) }
+// XON goes along for that even if it isn't wanted.
+fn patterns_for(batch: [u8], wanted: [u8], unsafe: Unsafe) -> Patterns {
+  claim keeps_to(result, wanted, unsafe)
+
+  var bytes = batch.reversed().filter(byte => wanted.has(byte))
+  if lacks_xon(bytes) and not unsafe.has(xon) { bytes.push(xon) }
+  Patterns { run_length, bytes }
+}
+
+// Where the top bit is cleared, the twins of XOFF and XON act as they do.
+fn lacks_xon(bytes: [u8]) -> Bool {
+  [u8(0), top_bit].any(top => bytes.has(top | xoff) and not bytes.has(top | xon))
 }
 
 // Returns the bytes, less those that deserve a try alone and pass it.
@@ -231,10 +254,9 @@ fn failing_alone(
   edit connection: Connection,
   direction: Direction,
   bytes: [u8],
+  unsafe: Unsafe,
 ) -> List<u8> {
-  claim before send(_, _, way, patterns) {
-    way == direction and every byte in patterns.bytes { bytes.has(byte) }
-  }
+  claim before send(_, _, way, patterns) { way == direction and keeps_to(patterns, bytes, unsafe) }
 
   claim if succeeds {
     every byte in result { bytes.has(byte) }
@@ -276,10 +298,10 @@ fn keeps_top_bit(
   if harmless.is_empty() { return false }
   for _ in 0..min_top_bit_patterns.ceil_div(harmless.size) {
     for batch in alphabet.all_bytes.chunks(message.max_patterns) {
-      patterns = patterns_for(batch, harmless)
+      patterns = patterns_for(batch, harmless, unsafe)
       if patterns.bytes.is_empty() { continue }
       heard = send(edit link, edit connection, direction, patterns)
-      if patterns.bytes.any(byte => heard.has(byte)) { return true }
+      if patterns.bytes.any(byte => byte >= top_bit and heard.has(byte)) { return true }
     }
   }
 
