@@ -110,6 +110,13 @@ test "an interrupt character doesn't get the patterns that it flushes blamed" {
   })
 }
 
+test "nor does one that isn't a control character" {
+  with_server(() => {
+    (_, up) = findings_of(Call { up: Channel { interrupt: '@' } })
+    expect up == "packets of up to 1024 bytes, unsafe bytes: 40"
+  })
+}
+
 test "the exact length at which lines are cut is found" {
   limit = each(32, 33, 64, 513, 1023, 1024)
   with_server(() => {
