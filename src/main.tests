@@ -117,6 +117,16 @@ test "nor does one that isn't a control character" {
   })
 }
 
+// The lowest byte of a batch is sent last, so between them these flush every other pattern.
+test "whichever patterns an interrupt character flushes, it alone is blamed" {
+  batch = all_bytes[each(0..16) * message.max_patterns..]
+  interrupt = batch.first_where(lane.can_be_unsafe) else panic("every batch has one")
+  with_server(() => {
+    (down, up) = findings_of(Call { down: Channel { interrupt }, up: Channel { interrupt } })
+    expect down == "packets of up to 1024 bytes, unsafe bytes: {interrupt.hex(2)}" and up == down
+  })
+}
+
 test "the exact length at which lines are cut is found" {
   limit = each(32, 33, 64, 513, 1023, 1024)
   with_server(() => {
