@@ -30,9 +30,10 @@
     Noise that strikes all values alike gets no byte blamed.
 
 ## Other rules that a user would notice
-- A byte is found unsafe if its test pattern fails three times, or four for a control character other
-  than XOFF. If anything in the call has had to be sent again, or a pattern passed after failing, it
-  has to fail 3 to 30 more rounds, by how many patterns of digits are lost beside it.
+- A byte is found unsafe if its test pattern fails three times among others, and once alone. If no
+  high byte passes, those aren't tried alone. If anything in the call has had to be sent again, or a
+  pattern passed after failing, it has to fail 3 to 30 more rounds, by how many patterns of digits are
+  lost beside it.
 - A byte is also found unsafe by the strikes or the trial that README.md describes.
 - That holds for one direction and the rest of the call. The byte isn't tried again, and nor is a
   longer packet. A new call starts afresh.

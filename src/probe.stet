@@ -248,7 +248,8 @@ fn lacks_xon(bytes: [u8]) -> Bool {
   [u8(0), top_bit].any(top => bytes.has(top | xoff) and not bytes.has(top | xon))
 }
 
-// Returns the bytes, less those that deserve a try alone and pass it.
+// Returns the bytes, less those that pass a try alone. Ctrl-C and its kind flush a terminal's
+// queue, and with it the other patterns in their batch.
 fn failing_alone(
   edit link: Link,
   edit connection: Connection,
@@ -262,10 +263,13 @@ fn failing_alone(
     every byte in result { bytes.has(byte) }
   }
 
+  // If no high byte passes, that's the line's doing, and trying each would only slow the call.
+  is_seven_bit = alphabet.all_bytes[top_bit..].all(byte => bytes.has(byte) or unsafe.has(byte))
+
   var failed = List<u8>()
   for byte in bytes {
-    if deserves_a_try_alone(byte) {
-      heard = send(edit link, edit connection, direction, Patterns { run_length, bytes: [byte] })
+    if byte < top_bit or not is_seven_bit {
+      heard = send(edit link, edit connection, direction, patterns_for([byte], bytes, unsafe))
       if heard.has(byte) { continue }
     }
 
@@ -306,13 +310,6 @@ fn keeps_top_bit(
   }
 
   false
-}
-
-// Ctrl-C and its kind flush a terminal's queue, and with it the other patterns in their batch. XOFF
-// can't go alone, since it would leave the line paused.
-fn deserves_a_try_alone(byte: u8) -> Bool {
-  seven_bits = byte & 0x7f
-  seven_bits < 0x20 and seven_bits != xoff
 }
 
 // Doubles the length until a packet doesn't pass, and then closes in on the limit.
