@@ -952,6 +952,14 @@ test "put and get move files, and say what the line and the quoting were like" {
   })
 }
 
+test "each --avoid counts" {
+  with_server(() => {
+    write_file("a", all_bytes)
+    put = run_command("put a --server 127.0.0.1:8090 --avoid 1d --avoid 00,1e")
+    expect put.exit_code == 0 and put.stdout.count("unsafe bytes: 00 1d-1e\n") == 3
+  })
+}
+
 test "a caller keeps knocking, and then gives up" {
   with_server(() => {
     listen_at("gateway", 9000)
