@@ -23,7 +23,7 @@ data Serve {
 
 data Connect {
   server: settings.Peer,   // the server, or a gateway that leads to it
-  avoid: Unsafe?,          // bytes never to send, even as a test, such as 1d,11-13
+  avoid: List<Unsafe>,     // bytes never to send, even as a test, such as 1d,11-13
   timeout: Timeout = 90s,  // how long to wait for the server before giving up
 }
 
@@ -57,7 +57,13 @@ fn serve(options: Serve) -> Bool {
 }
 
 fn dial(connect: Connect) -> Dial {
-  Dial { server: connect.server, avoided: connect.avoid else Unsafe(), patience: connect.timeout }
+  // A byte is avoided if any --avoid names it, and only then.
+  claim every byte: u8 {
+    result.avoided.has(byte) == connect.avoid.any(given => given.has(byte))
+  }
+
+  avoided = connect.avoid.last() else Unsafe()
+  Dial { server: connect.server, avoided, patience: connect.timeout }
 }
 
 // The exit code is 2 for a bad option, and 1 for any other failure.
