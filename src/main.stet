@@ -62,7 +62,9 @@ fn dial(connect: Connect) -> Dial {
     result.avoided.has(byte) == connect.avoid.any(given => given.has(byte))
   }
 
-  avoided = connect.avoid.last() else Unsafe()
+  var avoided = Unsafe()
+  for given in connect.avoid { avoided.add_all(given) }
+
   Dial { server: connect.server, avoided, patience: connect.timeout }
 }
 
