@@ -577,6 +577,16 @@ test "a sequence that no pattern shows is split up by shorter packets" {
   )
 }
 
+test "it's split up even when it's all that the shortest packet holds" {
+  direction = each(Direction.all)
+  move_file(
+    direction,
+    "~.",
+    call => { call.channel(direction).swallowed_pair = ('~', '.') },
+    (_, report, _) => expect report.packets == 2,
+  )
+}
+
 test "what one file found unsafe is never sent again, even if the line recovers" {
   file = random_bytes(3000)
   with_server(() => {
