@@ -587,6 +587,22 @@ test "it's split up even when it's all that the shortest packet holds" {
   )
 }
 
+test "a file arrives whichever two of its bytes can't go side by side, and wherever they are" (
+  direction: Direction,
+  pair: (Suspect, Suspect),
+  gaps: [u8; 3],
+) {
+  file = gaps[..].flat_map(gap => List.filled(gap, u8('0')) + [pair.0, pair.1])
+  move_file(
+    direction,
+    file,
+    call => {
+      call.channel(direction).swallowed_pair = (u8(pair.0), u8(pair.1))
+    },
+    (_, report, _) => expect report.size == file.size,
+  )
+}
+
 test "what one file found unsafe is never sent again, even if the line recovers" {
   file = random_bytes(3000)
   with_server(() => {

@@ -35,6 +35,10 @@ pub fn Plan.pack(self, file: [u8], offset: FileSize, room: Room) -> (List<u8>, C
   claim file[offset..].starts_with(chunk.bytes) and (chunk.bytes.size > 0 or offset == file.size)
   claim chunk.extra == @quoting.cost(chunk.bytes)
 
+  // It keeps to the room, and the least room parts any two bytes that a line dislikes side by side.
+  claim body.size - offset_size <= room
+  claim if room == min_room { chunk.bytes.size <= 1 }
+
   // The other end accepts it, and reads the same bytes at the same place.
   claim @unpack(body) == chunk and chunk.offset == offset
 
