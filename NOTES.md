@@ -43,7 +43,7 @@
   and probing gets rarer. They double again after 16 clean ones.
 - On a slow line, packets are kept short enough to cross in about half of `--timeout`.
 - The server hangs up after six timeouts in a row, 30 tries of one request, or 15 tries of a packet
-  that holds next to nothing. A dropped upload is discarded, and isn't resumed.
+  that holds one byte of the file. A dropped upload is discarded, and isn't resumed.
 - The reported cost is the bytes that quoting added to the packets that got through. It leaves out
   headers, probing and packets that were sent again.
 - A name is 1 to 255 bytes of UTF-8, has no slash, backslash or control character, and doesn't begin

@@ -65,7 +65,8 @@ A caller hangs up if it's asked for a pattern of one, or for data under a plan t
 The *safe* bytes are those that aren't unsafe, CR, LF or a colon. The *quoted* values are all the
 others, and the escapes. Put the safe bytes, the quoted values and the escapes each in ascending order,
 and say that there are s safe bytes. Quoted value i, counting from 0, is sent as escape i / s followed
-by safe byte i % s. Any other byte is sent as itself. A packet only holds whole pairs.
+by safe byte i % s. Any other byte is sent as itself. A packet only holds whole pairs. One with room
+for just 2 bytes holds a single value, so as to part any two that a line dislikes side by side.
 
 One escape does for a line that swallows control characters, and two for a 7-bit line. If only the
 digits pass, all 16 are escapes, and the file is in effect sent in hex.

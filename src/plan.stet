@@ -42,7 +42,8 @@ pub fn Plan.pack(self, file: [u8], offset: FileSize, room: Room) -> (List<u8>, C
   // The other end accepts it, and reads the same bytes at the same place.
   claim @unpack(body) == chunk and chunk.offset == offset
 
-  piece = @quoting.fill(file[offset..], min(room, @room()))
+  end = if room == min_room { min(offset + 1, file.size) } else { file.size }
+  piece = @quoting.fill(file[offset..end], min(room, @room()))
   bytes = file[offset..offset + piece.taken]
   (
     to_digits(u32(offset).be_bytes()) + piece.wire,
