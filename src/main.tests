@@ -3,7 +3,7 @@ import random
 import tasks
 import server/scenarios {
   checkpoint, close, power_loss, read_file_bytes, run_command, listen_at, set_disk_fault,
-  send_sigterm, wait, write_bytes, write_file,
+  send_sigterm, start_command, wait, write_bytes, write_file,
 }
 import ./alphabet { all_bytes }
 import ./caller { Caller, Job, Outcome }
@@ -993,6 +993,28 @@ test "a caller keeps knocking, and then gives up" {
     expect get.exit_code == 1 and get.stderr.contains("the server doesn't answer")
     expect write_bytes("gateway", "", 1s).bytes().starts_with(caller.knock.repeat(3))
   })
+}
+
+// The gateway has no server behind it, and says this every second or so.
+fn expect_knocking_through(chatter: [u8]) {
+  with_server(() => {
+    listen_at("gateway", 9000)
+    since = checkpoint()
+    get = start_command("get a --server 127.0.0.1:9000 --into back --timeout 12s")
+    var said = List<u8>()
+    while get.exit_code() is none {
+      expect checkpoint().at - since.at < 13_000
+      said.extend(write_bytes("gateway", chatter, 100ms).bytes())
+      wait(800ms)
+    }
+
+    expect get.exit_code() == 1 and get.stderr().contains("the server doesn't answer")
+    expect said.split('\n').filter(line => line == ":\r").size == 3
+  })
+}
+
+test "a gateway's message isn't taken for the server, though it begins as a packet does" {
+  expect_knocking_through("192.0.2.5: port busy\r\n")
 }
 
 test "a bad command line is refused" {
