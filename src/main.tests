@@ -1017,6 +1017,14 @@ test "a gateway's message isn't taken for the server, though it begins as a pack
   expect_knocking_through("192.0.2.5: port busy\r\n")
 }
 
+test "whatever a gateway says, a caller knocks and gives up as it does in silence" (
+  chatter: List<u8>,
+  looks_like: packet.Kind?,
+) {
+  beginning = if looks_like is some(kind) { "{Char(kind.digit)}00" } else { "" }
+  expect_knocking_through(concat([beginning, chatter.first_items(200), ":\r\n"]))
+}
+
 test "a bad command line is refused" {
   arguments = each("get --into back", "put", "put a --avoid 41", "put a --timeout 0s")
   with_server(() => expect run_command("{arguments} --server 127.0.0.1:8090").exit_code == 2)
