@@ -41,6 +41,7 @@ pub type Caller {
   reader: packet.Reader = packet.Reader(),
   damaged: List<u8> = [],  // the body of the last packet that was asked for again
   tally: Tally = Tally {},
+  pub readonly packets_heard: Size = 0,         // those that came from the server intact
   pub readonly findings: (Lane, Lane)? = none,  // to the caller, and to the server
   pub readonly is_done: Bool = false,
 }
@@ -72,6 +73,10 @@ pub fn Caller.feed(edit self, bytes: [u8]) -> List<u8> fails Refusal {
 
   var output = List<u8>()
   for arrival in @reader.feed(bytes) {
+    if arrival.is_intact and arrival.packet.kind is :request | :probe_down | :data_down {
+      @packets_heard += 1
+    }
+
     for answer in @answer(arrival) { output.append(answer.encode()) }
   }
 

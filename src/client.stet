@@ -70,27 +70,39 @@ fn run(dial: Dial, take jobs: List<Job>, save: fn(Name, [u8]) fails io.Error) ->
   moved == names.size
 }
 
-// Waits until the server sends something that needs an answer, and answers it.
+// Answers what arrives, until the server has been heard. A damaged packet doesn't count for that,
+// since a gateway's own messages can look like one.
 fn answer_next(socket: net.Conn, edit party: Caller, patience: Duration) {
   claim before net.Conn.add(_, bytes) { (old party).unsafe.is_absent_from(bytes) }
 
   deadline = Clock.monotonic() + patience
-  while Clock.monotonic() < deadline {
+  heard_before = party.packets_heard
+  var knock_at = Clock.monotonic() + knock_interval
+  loop {
     invariant party.unsafe.includes((old party).unsafe)
 
+    now = Clock.monotonic()
+    if now >= deadline { fail CallError.silent }
+    if now >= knock_at {
+      socket.add(caller.knock.bytes)
+      knock_at = now + knock_interval
+    }
+
     var input = List<u8>()
-    wait = min(knock_interval, deadline - Clock.monotonic())
+    wait = min(knock_at, deadline) - now
     match tasks.limit_waits(wait, () => Net.read(socket, edit input, 4 * packet.max_length)) {
       :ok(_) => {
         output = party.feed(input)
-        if not output.is_empty() { return socket.add(output) }
+        if not output.is_empty() { socket.add(output) }
+        if party.packets_heard > heard_before { return }
+
+        // In mid-call this may be the start of a slow packet, which a knock's echo would spoil.
+        if heard_before > 0 { knock_at = Clock.monotonic() + knock_interval }
       }
-      :timed_out => socket.add(caller.knock.bytes)
+      :timed_out => {}
       :closed | :canceled | :malformed => fail CallError.closed
     }
   }
-
-  fail CallError.silent
 }
 
 // Returns true if the file was moved.
