@@ -466,6 +466,33 @@ test "failures that cluster on a byte get it quoted, though it passes its test p
   )
 }
 
+// Moves the pieces in one call, each as a file, and returns the last plan and the tries that
+// failed.
+fn move_pieces(direction: Direction, channel: Channel, pieces: [List<u8>]) -> (Plan, Int) {
+  var jobs = List<Job>()
+  for at, piece in pieces {
+    if direction is :down { write_file("files/{at}", piece) }
+    jobs.push(if direction is :down { :get("{at}") } else { :put("{at}", piece) })
+  }
+
+  var call = Call { caller: Caller(jobs) }
+  call.channel(direction) = channel
+  ends = outcomes_of(edit call).map(outcome => match outcome {
+    :received(_, report, plan) | :sent(report, plan) => (plan, report.resent)
+    :refused(_) => panic("it was refused")
+  })
+
+  (ends[pieces.size - 1].0, ends.sum(end => end.1))
+}
+
+test "such a byte is found though no one file has enough of its failures" {
+  pieces = List.filled_by(60, seed => random_bytes(1000, u64(seed)))
+  with_server(() => {
+    (plan, _) = move_pieces(each(Direction.all), Channel { flaky: 0xa7 }, pieces)
+    expect "{plan.quoting.unsafe}" == "a7"
+  })
+}
+
 test "such a byte is also found amid noise that causes most of the failures" {
   direction = each(Direction.all)
   move_file(
