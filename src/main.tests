@@ -468,7 +468,7 @@ test "failures that cluster on a byte get it quoted, though it passes its test p
 
 // Moves the pieces in one call, each as a file, and returns the last plan and the tries that
 // failed.
-fn move_pieces(direction: Direction, channel: Channel, pieces: [List<u8>]) -> (Plan, Int) {
+fn move_pieces(direction: Direction, channel: Channel, pieces: [List<u8>]) -> Plan {
   var jobs = List<Job>()
   for at, piece in pieces {
     if direction is :down { write_file("files/{at}", piece) }
@@ -477,18 +477,16 @@ fn move_pieces(direction: Direction, channel: Channel, pieces: [List<u8>]) -> (P
 
   var call = Call { caller: Caller(jobs) }
   call.channel(direction) = channel
-  ends = outcomes_of(edit call).map(outcome => match outcome {
-    :received(_, report, plan) | :sent(report, plan) => (plan, report.resent)
+  match outcomes_of(edit call)[pieces.size - 1] {
+    :received(_, _, plan) | :sent(_, plan) => plan
     :refused(_) => panic("it was refused")
-  })
-
-  (ends[pieces.size - 1].0, ends.sum(end => end.1))
+  }
 }
 
 test "such a byte is found though no one file has enough of its failures" {
   pieces = List.filled_by(60, seed => random_bytes(1000, u64(seed)))
   with_server(() => {
-    (plan, _) = move_pieces(each(Direction.all), Channel { flaky: 0xa7 }, pieces)
+    plan = move_pieces(each(Direction.all), Channel { flaky: 0xa7 }, pieces)
     expect "{plan.quoting.unsafe}" == "a7"
   })
 }
@@ -967,6 +965,22 @@ test "a byte that keeps failing while the others pass is quoted, however common 
     },
     (_, _, plan) => expect plan.quoting.unsafe == unsafe_of([mix.byte]),
   )
+}
+
+type FileCount = Int where 10 <= it <= 60
+
+test "it's also quoted however many files the same bytes are divided among" (
+  direction: Direction,
+  mix: Mix,
+  period: FaultPeriod,
+  files: FileCount,
+) {
+  whole = mix.file(40 * period * 100 / mix.percent)
+  pieces = whole.chunks(whole.size.ceil_div(files)).map(piece => copy piece)
+  with_server(() => {
+    plan = move_pieces(direction, Channel { swallows_every: period, counts_only: mix.byte }, pieces)
+    expect "{plan.quoting.unsafe}" == "{unsafe_of([mix.byte])}"
+  })
 }
 
 test "losses that fall on all values alike get no byte quoted, however common it is" (
