@@ -34,7 +34,8 @@
   high byte passes, those aren't tried alone. If anything in the call has had to be sent again, or a
   pattern passed after failing, it has to fail 3 to 30 more rounds, by how many patterns of digits are
   lost beside it.
-- A byte is also found unsafe by the strikes or the trial that README.md describes.
+- A byte is also found unsafe by the strikes or the trial that README.md describes. Strikes and
+  charges add up from one file of a call to the next.
 - That holds for one direction and the rest of the call. The byte isn't tried again, and nor is a
   longer packet. A new call starts afresh.
 - The twin of a byte that's avoided or already unsafe is only tried once some other byte has got

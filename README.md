@@ -46,18 +46,18 @@ failing until the losses among patterns of digits can't explain it. By calculati
 byte blamed in a few probings of 100,000 at worst.
 
 When a packet has to be sent again, the byte where it was damaged gets a strike. About four strikes get
-a byte quoted, if they're among the file's first and no more than four fell elsewhere. Otherwise it
+a byte quoted, if they're among the call's first and no more than four fell elsewhere. Otherwise it
 needs 12 more than three times its share, which noise gives it less than once in a billion strikes.
 Losses that keep in step with a repeating file look like a failing byte, and may get one quoted.
 
 In packets that are mostly ff, noise strikes ff too. So a byte that's an eighth or more of a packet is
-charged with that packet's failed tries. At 8 charges in one file it's put on trial, and again each time
+charged with that packet's failed tries. At 8 charges in one call it's put on trial, and again each time
 that they double. The server tries runs of it and equal runs of `0`, in random order. **The byte is
 quoted if 24 of its runs fail before 3 of the others do.** The trial is dropped once 16 of its runs pass
 in a row, plus one for every 4 charges.
 
 That rule has limits. A byte goes unblamed while noise fails more than about an eighth as many runs as
-the byte does. One that spoils fewer than about one packet in 16 is only caught in a long file. Pass
+the byte does. One that spoils fewer than about one packet in 16 is only caught in a long call. Pass
 `--avoid` for those. And noise alone gets a byte quoted in about five trials of a million.
 
 ## What's proved

@@ -10,6 +10,7 @@ import ./link { Link }
 import ./message { Name, Refusal, Request }
 import ./packet { Packet }
 import ./probe
+import ./suspects { Suspects }
 import ./transfer
 
 // A call holds one whole file in memory.
@@ -43,7 +44,7 @@ pub fn run(edit connection: Connection, folder: Folder, timeout: Duration) {
 spec fn is_known_unsafe(direction: Direction, byte: u8) -> Bool {
   (any greet returned avoided { avoided.has(byte) })
     or (any probe.survey(_, _, way, _) returned lane { way == direction and lane.unsafe.has(byte) })
-    or (any transfer.run(_, _, _, cargo) returned ended {
+    or (any transfer.run(_, _, _, cargo, _) returned ended {
       cargo.direction() == direction and ended.plan.quoting.unsafe.has(byte)
     })
 }
@@ -60,7 +61,7 @@ fn converse(edit link: Link, edit connection: Connection, folder: Folder) {
     greet returned _ and has_all_known(unsafe, direction)
   }
 
-  claim before transfer.run(_, _, lane, cargo) {
+  claim before transfer.run(_, _, lane, cargo, _) {
     probe.survey(direction: cargo.direction()) returned _
       and has_all_known(lane.unsafe, cargo.direction())
   }
@@ -81,12 +82,15 @@ fn converse(edit link: Link, edit connection: Connection, folder: Folder) {
   var down = probe.survey(edit link, edit connection, :down, avoided)
   var up = probe.survey(edit link, edit connection, :up, avoided)
   link.tell(edit connection, :findings(down, up))
+  var down_suspects = Suspects(), up_suspects = Suspects()
   loop {
     invariant has_all_known(down.unsafe, :down) and has_all_known(up.unsafe, :up)
 
     verdict = match link.ask(edit connection, :next) {
-      :get(name) => download(edit link, edit connection, edit down, folder, name)
-      :put(summary, name) => upload(edit link, edit connection, edit up, folder, name, summary)
+      :get(name) =>
+        download(edit link, edit connection, edit down, edit down_suspects, folder, name)
+      :put(summary, name) =>
+        upload(edit link, edit connection, edit up, edit up_suspects, folder, name, summary)
       :done => return
       else => fail Refusal.confused
     }
@@ -110,12 +114,14 @@ fn download(
   edit link: Link,
   edit connection: Connection,
   edit lane: Lane,
+  edit evidence: Suspects,
   folder: Folder,
   name: Name,
 ) -> Request {
   file = folder.read(name) catch refusal { return :refused(refusal) }
   link.tell(edit connection, :offer(inbox.summarize(file)))
-  report = transfer.run(edit link, edit connection, edit lane, :outgoing(file)).report
+  report =
+    transfer.run(edit link, edit connection, edit lane, :outgoing(file), edit evidence).report
   Log.line("sent {name}: {report}")
   :finished(report)
 }
@@ -124,6 +130,7 @@ fn upload(
   edit link: Link,
   edit connection: Connection,
   edit lane: Lane,
+  edit evidence: Suspects,
   folder: Folder,
   name: Name,
   summary: Summary,
@@ -137,7 +144,8 @@ fn upload(
   }
 
   folder.check_can_save(name, summary.size) catch refusal { return :refused(refusal) }
-  var finished = transfer.run(edit link, edit connection, edit lane, :incoming(Inbox(summary)))
+  var finished =
+    transfer.run(edit link, edit connection, edit lane, :incoming(Inbox(summary)), edit evidence)
   report = finished.report
   :incoming(arrived) = take finished.cargo else panic("a transfer keeps its direction")
   file = arrived.into_file() else return :refused(:corrupt)

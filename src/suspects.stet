@@ -12,7 +12,7 @@ import ./lane { can_be_unsafe }
 
 // Noise strikes common bytes most often. So a byte is only blamed for a few strikes if the odds
 // against noise giving it all of them are this long. Noise would beat any odds in the end, so these
-// have to be among the file's first strikes, and nearly all of them.
+// have to be among the call's first strikes, and nearly all of them.
 const odds_to_blame = 1e9
 const max_first_strikes = 16
 const max_first_strikes_elsewhere = 4

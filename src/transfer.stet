@@ -38,7 +38,7 @@ pub type Transfer {
   pub cargo: Cargo,
   pub readonly plan: Plan,
   pace: Pace,
-  suspects: Suspects = Suspects(),
+  suspects: Suspects,
   pub readonly report: Report = Report {},
 }
 
@@ -60,13 +60,14 @@ spec fn forgets_nothing(unsafe: Unsafe, at_first: Unsafe) -> Bool {
   }
 }
 
-// Returns once the last byte has been acknowledged. What it learns about the line goes in `lane`,
-// for the files that follow.
+// Returns once the last byte has been acknowledged. What it learns about the line goes in `lane`
+// and `evidence`, for the files that follow.
 pub fn run(
   edit link: Link,
   edit connection: Connection,
   edit lane: Lane,
   take cargo: Cargo,
+  edit evidence: Suspects,
 ) -> Transfer {
   claim lane.unsafe.includes((old lane).unsafe)
   claim if succeeds { result.cargo.continues(old cargo) }
@@ -95,7 +96,7 @@ pub fn run(
   }
 
   plan = negotiate(edit link, edit connection, lane, cargo, 0)
-  var transfer = Transfer { cargo, pace: Pace(plan.room()), plan }
+  var transfer = Transfer { cargo, pace: Pace(plan.room()), plan, suspects: evidence }
   while transfer.report.size < transfer.cargo.size() {
     invariant transfer.cargo.continues(old cargo)
     invariant forgets_nothing(transfer.plan.quoting.unsafe, at_first)
@@ -104,6 +105,7 @@ pub fn run(
   }
 
   lane = transfer.plan.lane()
+  evidence = copy transfer.suspects
   transfer
 }
 
