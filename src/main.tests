@@ -2,8 +2,8 @@
 import random
 import tasks
 import server/scenarios {
-  checkpoint, close, power_loss, read_file_bytes, run_command, listen_at, set_disk_fault,
-  send_sigterm, start_command, wait, write_bytes, write_file,
+  checkpoint, close, kill, start, power_loss, read_file_bytes, run_command, listen_at,
+  set_disk_fault, send_sigterm, start_command, wait, write_bytes, write_file,
 }
 import ./alphabet { all_bytes }
 import ./caller { Caller, Job, Outcome }
@@ -390,6 +390,16 @@ test "whatever fails, an upload is whole or absent, and it's there if the caller
     saved = read_file_bytes("files/a")
     was_told = call.caller.take_outcomes().any(outcome => outcome is :sent(_, _))
     expect saved == [1, 2, 3] or (saved is none and not was_told)
+  })
+}
+
+test "what a crash left of an upload doesn't use up the quota" {
+  with_server(() => {
+    kill()
+    write_file("files/.a.00541119134fd259.saving~", List.filled(1 << 20, u8(0)))
+    start([])
+    var call = Call { caller: Caller([:put("a", [1, 2, 3])]) }
+    _ = expect_sent(edit call, "a", [1, 2, 3])
   })
 }
 
