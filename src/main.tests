@@ -403,6 +403,21 @@ test "what a crash left of an upload doesn't use up the quota" {
   })
 }
 
+test "whatever fails, an upload that just fitted still fits after a restart" {
+  with_server(() => {
+    write_file("files/large", List.filled((1 << 20) - 5000, u8(0)))
+    var call = Call { caller: Caller([:put("a", [1, 2, 3])]) }
+    call.run_until_data(1)
+    _ = simulate(() => write_bytes("caller", call.to_server, 5s).bytes())
+    kill()
+    start([])
+
+    var again = Call { caller: Caller([:put("a", [1, 2, 3])]), connection: "again" }
+    expect outcomes_of(edit again)[..] is [:sent(_, _) | :refused(:exists)]
+    expect read_file_bytes("files/a") == [1, 2, 3]
+  })
+}
+
 // ## Lines that change
 
 // Has `scenario` start on a call that moves the file, and checks that all of it then arrives.
