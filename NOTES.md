@@ -49,6 +49,7 @@
   headers, probing and packets that were sent again.
 - A name is 1 to 255 bytes of UTF-8, has no slash, backslash or control character, and doesn't begin
   with a dot. `put` uses the last part of the file's path.
-- Each file counts as at least 4 KiB toward the quota.
+- Each file counts as at least 4 KiB toward the quota. When the server starts, it removes the hidden
+  drafts of any saves that a crash cut short.
 - `get` replaces a local file of the same name, but only once the new one has arrived whole.
 - A refused file doesn't stop the rest. The exit code is then 1, and it's 2 for a bad option.

@@ -1,4 +1,5 @@
 // The server's files. Callers can only name those that are directly in its folder.
+import file_trees
 import io
 import ./inbox { FileSize, max_file_size }
 import ./message { Name, Refusal }
@@ -64,6 +65,22 @@ pub fn Folder.save(self, name: Name, file: [u8]) fails Refusal {
     io.save_new(@path_of(name), file)
   } catch io.Error(e) {
     fail refusal_for(e)
+  }
+}
+
+// Removes what crashes have left of uploads, which would count toward the quota for good.
+pub fn Folder.remove_drafts(self) {
+  // No caller can name such a file, so it's not one that was saved or could be fetched.
+  claim before io.remove(path, _) {
+    any name: Str { name.starts_with(".") and @root.inside(name) == path }
+  }
+
+  _lock = io.lock("{@root}/")  // Another server may be saving here.
+  for name in io.list_names(@root) {
+    if name.starts_with(".") and file_trees.is_unfinished(name) {
+      path = @root.inside(name) else panic("a listed name is inside its folder")
+      if io.stat_no_follow(path)?.kind == :file { io.remove(path) }
+    }
   }
 }
 

@@ -45,6 +45,7 @@ fn serve(options: Serve) -> Bool {
   system.private_file_modes()
   folder = Folder { root: options.root.path(), quota: options.quota << 20 }
   io.make_folders(folder.root)
+  folder.remove_drafts() catch e { Log.line("couldn't remove unfinished uploads: {e}") }
   address = options.listen
   listener.serve(
     address.host,

@@ -403,6 +403,17 @@ test "what a crash left of an upload doesn't use up the quota" {
   })
 }
 
+test "a restart removes nothing else" {
+  path = each("files/.notes", "files/a.00541119134fd259.saving~", "files/.partial-tree-of-a/b")
+  with_server(() => {
+    kill()
+    write_file(path, "x")
+    start([])
+    _ = findings_of(Call {})
+    expect read_file_bytes(path) == copy "x".bytes
+  })
+}
+
 test "whatever fails, an upload that just fitted still fits after a restart" {
   with_server(() => {
     write_file("files/large", List.filled((1 << 20) - 5000, u8(0)))
