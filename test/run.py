@@ -10,7 +10,7 @@ from pathlib import Path
 
 PROGRAM, PORT = os.environ["PROGRAM"], int(os.environ["PORT"])
 GATEWAY = Path(__file__).resolve().parent.parent / "demo" / "gateway.py"
-MAX_FILE_SIZE = 64 << 20
+MAX_FILE_SIZE, QUOTA = 64 << 20, 1 << 30
 
 
 def ferry(*arguments, port=PORT, exit_code=0):
@@ -76,6 +76,17 @@ def check_links_and_pipes():
         assert not Path("back", name).exists()
 
 
+def check_fullest_folder():
+    """The largest file takes the last of the quota, beside as many long names as fit."""
+    used = sum(max(entry.lstat().st_size, 4096) for entry in Path("files").iterdir())
+    for number in range((QUOTA - used - MAX_FILE_SIZE) // 4096):
+        if number % 1000 == 0:
+            (empty := Path(f"empty-{number}")).touch()
+        os.link(empty, f"files/{number:0255}")  # Links are quicker to make than files.
+    round_trip("last", MAX_FILE_SIZE)
+    assert "no room" in ferry("put", "empty-0", exit_code=1)
+
+
 command = [PROGRAM, "serve", "--listen", f"127.0.0.1:{PORT}", "--root", "files"]
 with subprocess.Popen(command, stdout=subprocess.PIPE) as server:
     try:
@@ -85,6 +96,7 @@ with subprocess.Popen(command, stdout=subprocess.PIPE) as server:
         check_largest_file()
         check_crowd()
         check_links_and_pipes()
+        check_fullest_folder()
         server.terminate()
         assert server.wait(10) == 0
     finally:
