@@ -1,14 +1,21 @@
 // The server's files. Callers can only name those that are directly in its folder.
 import file_trees
 import io
+import tasks
 import ./inbox { FileSize, max_file_size }
 import ./message { Name, Refusal }
 
 // Even an empty file takes up room on the disk.
 const least_file_cost = 4096
 
+// The longest name, with room to spare for its place in a list.
+const memory_per_name = 512
+
 // Uploads may fill the folder up to `quota` bytes.
 pub data Folder { root: Path, quota: Size }
+
+// The most memory that it takes to list the folder, however uploads have filled it.
+pub fn Folder.listing_memory(self) -> Size { @quota / least_file_cost * memory_per_name }
 
 // A name that begins with a dot may be "..", or an upload that's still being written.
 fn Folder.path_of(self, name: Name) -> Path fails Refusal {
@@ -42,11 +49,27 @@ pub fn Folder.check_can_save(self, name: Name, size: FileSize) fails Refusal {
   path = @path_of(name)
   {
     if io.exists(path) { fail Refusal.exists }
-    used = io.list(@root).sum(entry => max(entry.stat.size, least_file_cost))
-    if max(size, least_file_cost) > @quota - used { fail Refusal.no_room }
+    if max(size, least_file_cost) > @quota - @room_used() { fail Refusal.no_room }
   } catch io.Error(e) {
     fail refusal_for(e)
   }
+}
+
+// The folder may have a great many files, so this lets other calls go on as it counts.
+fn Folder.room_used(self) -> Int {
+  var used = 0
+  for names in io.list_names(@root).chunks(256) {
+    for name in names {
+      // It may have gone since it was listed.
+      if io.stat_no_follow("{@root}/{name}") is some(stat) {
+        used += max(stat.size, least_file_cost)
+      }
+    }
+
+    if not tasks.yield_now() { fail io.error(@root, :canceled) }
+  }
+
+  used
 }
 
 // Once this returns, the whole file is on the disk. It never replaces another.

@@ -50,7 +50,7 @@ fn serve(options: Serve) -> Bool {
   listener.serve(
     address.host,
     address.port,
-    session.options,
+    session.options(folder),
     port => Console.line("listening on {address.line_with_port(port)}"),
     connection => session.run(edit connection, folder, options.timeout),
     session.send_goodbye,

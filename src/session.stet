@@ -16,11 +16,16 @@ import ./transfer
 // A call holds one whole file in memory.
 const memory_per_call = inbox.max_file_size + (1 << 20)
 
-pub const options: listener.Options = listener.Options {
-  shutdown_timeout: 4s,
-  files_per_connection: 3,
-  memory_per_connection: memory_per_call,
-  limits: tasks.Limits { cpu: :per_slice(10s), memory: 2 * memory_per_call },
+pub fn options(folder: Folder) -> listener.Options {
+  listener.Options {
+    shutdown_timeout: 4s,
+    files_per_connection: 3,
+    memory_per_connection: memory_per_call,
+    limits: tasks.Limits {
+      cpu: :per_slice(10s),
+      memory: 2 * memory_per_call + folder.listing_memory(),
+    },
+  }
 }
 
 pub fn run(edit connection: Connection, folder: Folder, timeout: Duration) {
