@@ -65,13 +65,14 @@ the byte does. One that spoils fewer than about one packet in 16 is only caught 
 - **Round trip, and no split escapes.** Under the same plan, the body of a data packet is always
   accepted by itself, and gives back exactly the piece of the file that went into it, at the same
   offset. That holds for any bytes and any quoting. The packet fits the agreed length, and carries at
-  least one byte if any is left.
+  least one byte if any is left. The shortest packets carry just one.
 - **Unsafe bytes, from the server.** Once a byte is avoided, or probing, strikes or a trial has found it
   unsafe in one direction, it's in none of the server's later data or patterns that way, and no later
   pattern that it asks for. Every later plan quotes it, from one file to the next. All else that the
   server sends is digits, colons and line endings.
-- **Unsafe bytes, from the caller.** `put` and `get` never send an avoided byte, nor one that they've
-  been told is unsafe to the server. That's checked on every request, and they hang up if it asks for one.
+- **Unsafe bytes, from the caller.** `put` and `get` never send a byte that any `--avoid` names, nor one
+  that they've been told is unsafe to the server. That's checked on every request, and they hang up if it
+  asks for one.
 - **Twins.** The server reads back from a caller's hello just the bytes that it avoids, and probing
   starts from those. It only tries the twin of one, or of any unsafe byte, after some byte has been
   reported to get through with its top bit set, in that direction and that probing. If none has, the
@@ -85,7 +86,9 @@ the byte does. One that spoils fewer than about one packet in 16 is only caught 
 - **Saving.** An upload is only saved if it has the size and CRC-32 that it was announced with, and only
   gets the verdict "finished" after saving it has succeeded. A call only writes by `io.save_new`, which
   never replaces a file. The files that it reads and saves are directly in the server's folder, by a
-  name with no slash and no leading dot. Refusing links is left to the standard library.
+  name with no slash and no leading dot. Refusing links is left to the standard library. Clearing away
+  drafts at the start only removes hidden files. A download only counts as received if it has the size
+  and CRC-32 that it was offered with.
 
 Each packet's CRC-32, and each whole file's size and CRC-32, are checked at run time. That catches
 accidents, and not forgery.
@@ -97,10 +100,12 @@ simulated gateways, and by test/run.py against real sockets and a real terminal.
 - that a transfer finishes, and that a fair request isn't refused
 - that probing finds the right bytes and length, and that clustered failures are noticed
 - that probing, strikes and trials tell a failing byte from noise
+- that probing doesn't leave a gateway paused, and that a caller gives up when no server answers
 - that a pattern is only reported to get through if it arrived intact
 - that the other messages read back, and so that both ends have the same plan, findings and counts
 - the packets' framing and line endings, sending again, and the totals in the report
-- that an upload is whole or absent after a crash, and that links don't lead out of the folder
+- that an upload is whole or absent after a crash, that only drafts are cleared away then, and that
+  links don't lead out of the folder
 
 ## Where things are
 

@@ -1,7 +1,7 @@
 // The caller's side of the protocol. It only answers, and the server makes every decision. Any
 // request may come twice, since its answer may have been lost.
 import ./cheapest { Counts }
-import ./inbox { FileSize, Inbox }
+import ./inbox { FileSize, Inbox, summarize }
 import ./lane { Lane, Unsafe }
 import ./message { Name, Page, Receipt, Refusal, Reply, Request }
 import ./packet { Arrival, Packet }
@@ -206,7 +206,7 @@ fn Caller.next_job(edit self) -> Reply {
 
   match underway.job {
     :get(name) => :get(name)
-    :put(name, file) => :put(inbox.summarize(file), name)
+    :put(name, file) => :put(summarize(file), name)
   }
 }
 
@@ -248,6 +248,11 @@ fn Underway.read(self, offset: FileSize, room: Room, unsafe: Unsafe) -> List<u8>
 }
 
 fn Underway.into_outcome(take self, report: Report) -> Outcome {
+  // Whatever the server says, a download only counts if it's all that was offered.
+  claim if succeeds and result is :received(file, _, _) {
+    (old self).inbox is some(arrived) and summarize(file) == arrived.expected
+  }
+
   Underway { job, plan: agreed, inbox, .. } = take self
   plan = agreed else fail Refusal.confused
   match job {

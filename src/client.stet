@@ -28,6 +28,8 @@ CallError is Shown {
 
 // Returns true if every file was saved by the server.
 pub fn put(dial: Dial, paths: [Path]) -> Bool {
+  claim before run(given, _, _) { identical(given, dial) }
+
   var jobs = List<Job>()
   for path in paths {
     name =
@@ -40,12 +42,15 @@ pub fn put(dial: Dial, paths: [Path]) -> Bool {
 
 // Returns true if every file was saved in the folder.
 pub fn get(dial: Dial, names: [Name], folder: Path) -> Bool {
+  claim before run(given, _, _) { identical(given, dial) }
+
   io.make_folders(folder)
   run(dial, names.map(name => Job.get(name)), (name, file) => io.save("{folder}/{name}", file))
 }
 
 fn run(dial: Dial, take jobs: List<Job>, save: fn(Name, [u8]) fails io.Error) -> Bool {
   claim before net.Conn.add(_, bytes) { dial.avoided.is_absent_from(bytes) }
+  claim never uses Net.write except [net.Conn.add]
 
   names = jobs.map(job => job.name())
   socket = net.connect(dial.server.host, dial.server.port)

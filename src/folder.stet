@@ -32,7 +32,9 @@ fn Folder.path_of(self, name: Name) -> Path fails Refusal {
 }
 
 pub fn Folder.read(self, name: Name) -> List<u8> fails Refusal {
-  claim before io.read(path, _) { last Folder.path_of returned checked and path == checked }
+  claim before io.read(path, _) {
+    last Folder.path_of(_, asked) returned checked and asked == name and path == checked
+  }
 
   path = @path_of(name)
   {

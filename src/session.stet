@@ -29,8 +29,16 @@ pub fn options(folder: Folder) -> listener.Options {
 }
 
 pub fn run(edit connection: Connection, folder: Folder, timeout: Duration) {
-  // The one way that a call changes a file is one that never replaces any.
-  claim never uses files except [files.read, io.lock, io.save_new]
+  // A call has one way to read a file, and one to change the folder, which never replaces a file.
+  claim never uses files except [
+    io.exists,
+    io.list_names,
+    io.lock,
+    io.read,
+    io.save_new,
+    io.stat,
+    io.stat_no_follow,
+  ]
   claim never uses io.read except [Folder.read]
   claim never uses io.save_new except [Folder.save]
 
