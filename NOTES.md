@@ -5,7 +5,22 @@
   but a line that keeps the top bit is to carry an avoided byte's twin at no cost. So a data packet
   that holds the twin, as a file's byte or as half of a pair, may be the one that runs into the
   change, and nothing can warn of that. Once a packet has failed and set off probing, the twin is
-  kept off the line. Avoiding both bytes is safe.
+  kept off the line. Avoiding both bytes is safe. The alternative is always to quote the twin, which
+  costs 0.4% of a random file.
+- **Must a plan spell values that its file doesn't have?** Today it does, so rule 5 only holds among
+  such plans. A file with every value but CR, LF and `:` pays 0.4% on a clean line, and hex text pays
+  100% on a line that only passes digits, where neither needs any quoting. The alternative is a new
+  version of the protocol, whose plan lists the values to spell.
+- **Does rule 14 cover a byte that only sometimes harms what's around it?** One that now and then
+  erases its neighbor, is doubled, or cuts or kills its line gets no strike. Unless it's common or
+  fails its patterns, it stays unquoted, and the file arrives with packets sent again. The alternative
+  is to put every byte on trial as failures mount, which costs a noisy line thousands of packets.
+- **Does rule 14 cover losses in step with a repeating file?** Dropping every 2,052nd byte of a file
+  that repeats every 17 gets a harmless byte quoted. The alternative is to confirm strikes by a trial,
+  which would let off a byte that really fails on a line that's also noisy.
+- **What if a gateway dislikes the very two bytes of an escape sequence?** Rule 3 keeps them together,
+  and each passes its own pattern, so the call ends with "the line loses too many packets". Avoiding
+  either byte gets round it. The alternative is to blame the escape, though it may only be noise.
 
 ## Rules that must always hold
 1. Every byte value survives the round trip, including the escape characters themselves.
@@ -52,4 +67,8 @@
 - Each file counts as at least 4 KiB toward the quota. When the server starts, it removes the hidden
   drafts of any saves that a crash cut short.
 - `get` replaces a local file of the same name, but only once the new one has arrived whole.
-- A refused file doesn't stop the rest. The exit code is then 1, and it's 2 for a bad option.
+- A file that the server refuses doesn't stop the rest. The exit code is then 1, and it's 2 for a bad
+  option. But `put` sends nothing if any of its files is unreadable or too large, and `get` stops at
+  one that it can't save.
+- `--avoid` may be given more than once, and they add up.
+- A caller gives up once its `--timeout` has passed with no intact packet from the server.

@@ -34,8 +34,10 @@ It prints something like this:
   Its twin 9d, which a 7-bit gateway would turn into 1d, is then only sent where the top bit is seen
   to be kept. If your gateway may *start* to clear that bit in mid-call, avoid both.
 - Avoiding XON (11) avoids XOFF (13) too, since nothing could then restart a gateway that it paused.
+- The default timeouts do down to about 600 baud. For a slower line, raise `--timeout` at both ends.
 - There's no sign-in, so listen only where you trust the callers. Uploads never replace a file.
-- A file may be up to 64 MiB, and uploads may fill the folder to 1 GiB (`--quota`).
+- A file may be up to 64 MiB, and uploads may fill the folder to 1 GiB (`--quota`). Each upload counts
+  the folder's files, which takes seconds once there are 200,000.
 
 `--help` lists each command's options, and PROTOCOL.md says what goes over the wire.
 
@@ -57,7 +59,8 @@ quoted if 24 of its runs fail before 3 of the others do.** The trial is dropped 
 in a row, plus one for every 4 charges.
 
 That rule has limits. A byte goes unblamed while noise fails more than about an eighth as many runs as
-the byte does. One that spoils fewer than about one packet in 16 is only caught in a long call. Pass
+the byte does. One that spoils fewer than about one packet in 16 is only caught in a long call. A rare
+byte that passes its patterns is missed if it harms its neighbor or its line, and not itself. Pass
 `--avoid` for those. And noise alone gets a byte quoted in about five trials of a million.
 
 ## What's proved
