@@ -34,7 +34,7 @@ It prints something like this:
   Its twin 9d, which a 7-bit gateway would turn into 1d, is then only sent where the top bit is seen
   to be kept. If your gateway may *start* to clear that bit in mid-call, avoid both.
 - Avoiding XON (11) avoids XOFF (13) too, since nothing could then restart a gateway that it paused.
-- The default timeouts do down to about 600 baud. For a slower line, raise `--timeout` at both ends.
+- The default timeouts are enough down to about 600 baud. For a slower line, raise `--timeout` at both ends.
 - There's no sign-in, so listen only where you trust the callers. Uploads never replace a file.
 - A file may be up to 64 MiB, and uploads may fill the folder to 1 GiB (`--quota`). Each upload counts
   the folder's files, which takes seconds once there are 200,000.
@@ -106,7 +106,7 @@ simulated gateways, and by test/run.py against real sockets and a real terminal.
 - that probing doesn't leave a gateway paused, and that a caller gives up when no server answers
 - that a pattern is only reported to get through if it arrived intact
 - that the other messages read back, and so that both ends have the same plan, findings and counts
-- the packets' framing and line endings, sending again, and the totals in the report
+- reading the options, the packets' framing and line endings, sending again, and the totals in the report
 - that an upload is whole or absent after a crash, that only drafts are cleared away then, and that
   links don't lead out of the folder
 
