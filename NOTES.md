@@ -1,23 +1,6 @@
 # Notes
 
 ## Open questions about the spec
-- **What if a gateway only starts to clear the top bit in mid-call?** Rule 13 is for the whole call,
-  but a line that keeps the top bit is to carry an avoided byte's twin at no cost. So a data packet
-  that holds the twin, as a file's byte or as half of a pair, may be the one that runs into the
-  change, and nothing can warn of that. Once a packet has failed and set off probing, the twin is
-  kept off the line. Avoiding both bytes is safe. The alternative is always to quote the twin, which
-  costs 0.4% of a random file.
-- **Must a plan spell values that its file doesn't have?** Today it does, so rule 5 only holds among
-  such plans. A file with every value but CR, LF and `:` pays 0.4% on a clean line, and hex text pays
-  100% on a line that only passes digits, where neither needs any quoting. The alternative is a new
-  version of the protocol, whose plan lists the values to spell.
-- **Does rule 14 cover a byte that only sometimes harms what's around it?** One that now and then
-  erases its neighbor, is doubled, or cuts or kills its line gets no strike. Unless it's common or
-  fails its patterns, it stays unquoted, and the file arrives with packets sent again. The alternative
-  is to put every byte on trial as failures mount, which costs a noisy line thousands of packets.
-- **Does rule 14 cover losses in step with a repeating file?** Dropping every 2,052nd byte of a file
-  that repeats every 17 gets a harmless byte quoted. The alternative is to confirm strikes by a trial,
-  which would let off a byte that really fails on a line that's also noisy.
 - **What if a gateway dislikes the very two bytes of an escape sequence?** Rule 3 keeps them together,
   and each passes its own pattern, so the call ends with "the line loses too many packets". Avoiding
   either byte gets round it. The alternative is to blame the escape, though it may only be noise.
@@ -27,7 +10,8 @@
 2. A byte that was found unsafe never appears unquoted afterward.
 3. An escape sequence is never split between packets.
 4. Renegotiating never loses data that was acknowledged.
-5. I never pay for more quoting than my line and my file need.
+5. I never pay for more quoting than my line and my file need. That holds among plans that can spell
+   all 256 values, given the bytes that are held unsafe.
 6. A file arrives whole or not at all, and I'm only told that it's saved once it is.
 7. A caller can't replace a file, or reach one outside the server's folder.
 8. Every line has to carry `0`-`9`, `A`-`F` and `:`. CR and LF end its lines, and may be dropped or
@@ -40,9 +24,12 @@
 12. Whatever a gateway does to line endings by dropping them, swapping CR and LF, or adding NULs
     after them, my file arrives exactly as it was. Such NULs don't make 00 unsafe.
 13. A byte that I avoid never reaches my gateway, even when the gateway clears the top bit. On a line
-    that keeps the top bit, the byte's twin with that bit set stays usable.
+    that keeps the top bit, the byte's twin with that bit set stays usable. This doesn't cover a
+    gateway that only starts to clear the top bit in mid-call. For that, I avoid both bytes.
 14. A byte that keeps failing while the others pass gets quoted, however common it is in my file.
-    Noise that strikes all values alike gets no byte blamed.
+    Noise that strikes all values alike gets no byte blamed. This needn't catch a rare byte that only
+    sometimes harms its neighbor or its line. Losses that keep in step with a repeating file don't
+    count as noise.
 
 ## Other rules that a user would notice
 - A byte is found unsafe if its test pattern fails three times among others, and once alone. If no

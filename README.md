@@ -35,7 +35,8 @@ It prints something like this:
   to be kept. If your gateway may *start* to clear that bit in mid-call, avoid both.
 - Avoiding XON (11) avoids XOFF (13) too, since nothing could then restart a gateway that it paused.
 - The default timeouts are enough down to about 600 baud. For a slower line, raise `--timeout` at both ends.
-- There's no sign-in, so listen only where you trust the callers. Uploads never replace a file.
+- There's no sign-in, so listen only where you trust the callers. One address may take every connection,
+  since all the callers behind a gateway share one. Uploads never replace a file.
 - A file may be up to 64 MiB, and uploads may fill the folder to 1 GiB (`--quota`). Each upload counts
   the folder's files, which takes seconds once there are 200,000.
 
