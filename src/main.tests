@@ -905,6 +905,62 @@ test "on a line with no flow control, avoiding XON costs XOFF, and avoiding its 
   })
 }
 
+// ## Escape sequences that a gateway dislikes
+
+fn narrow() -> Channel { Channel { swallowed: controls(), clears_top_bit: true } }
+
+fn all_without(bytes: [u8]) -> List<u8> { all_ten_times().filter(byte => not bytes.has(byte)) }
+
+test "a file with no ~ gets past a gateway that swallows the dot of ~." {
+  move_file(
+    each(Direction.all),
+    all_without("~"),
+    call => {
+      call.down = Channel { ..narrow(), swallowed_pair: ('~', '.') }
+      call.up = copy call.down
+    },
+    (_, report, plan) => {
+      expect "{plan.quoting.unsafe}" == "00-09 0b-0c 0e-1f 7e-ff" and report.renegotiations == 1
+    },
+  )
+}
+
+test "if the escape is a digit, the second byte is blamed" {
+  move_file(
+    :up,
+    all_without("A"),
+    call => { call.up.swallowed_pair = ('A', 0x01) },
+    (_, _, plan) => expect "{plan.quoting.unsafe}" == "01",
+  )
+}
+
+test "a gateway that dislikes no pair keeps its cheapest escapes" {
+  move_file(
+    :down,
+    all_without("~"),
+    call => {
+      call.down = narrow()
+      call.up = narrow()
+    },
+    (_, report, plan) => {
+      expect "{report}".ends_with("quoting added 1,630 (63.9%), 0 resent, 0 renegotiations")
+      expect plan.quoting.escapes == " ~"
+    },
+  )
+}
+
+test "so does one that loses every 700th byte" {
+  move_file(
+    :down,
+    List.filled(10, all_without("~")).join([]),
+    call => { call.down = Channel { ..narrow(), swallows_every: 700 } },
+    (_, report, plan) => {
+      expect "{report}".contains("quoting added 16,300 (63.9%)")
+      expect "{plan.quoting.unsafe}" == "00-09 0b-0c 0e-1f 7f-ff"
+    },
+  )
+}
+
 // ## Bytes that fill a file
 
 fn firmware(padding: u8) -> List<u8> { all_ten_times() + List.filled(100_000, padding) }
