@@ -15,6 +15,7 @@ pub data Channel {
   lf_becomes: List<u8> = ['\n'],
   noise: Int? = none,                // It changes one byte in this many.
   swallowed_pair: (u8, u8)? = none,  // It swallows the second if that follows the first.
+  lost_pair: (u8, u8)? = none,       // It drops all that's sent along with these two, side by side.
   flaky: u8? = none,                 // It swallows one in twenty of these.
   swallows_every: Int? = none,       // It swallows the last of each so many bytes that it counts.
   counts_only: u8? = none,
@@ -33,6 +34,7 @@ pub data Channel {
 pub fn Channel.carry(edit self, bytes: [u8]) -> List<u8> {
   @offered.extend(bytes)
   if @loses_data and bytes.starts_with(":C") { return [] }
+  if @lost_pair is some((first, second)) and bytes.contains([first, second]) { return [] }
   var output = List<u8>()
   for sent in bytes {
     var byte = if @clears_top_bit { sent & 0x7f } else { sent }

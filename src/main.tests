@@ -7,6 +7,7 @@ import server/scenarios {
 }
 import ./alphabet { all_bytes }
 import ./caller { Caller, Job, Outcome }
+import ./cheapest
 import ./gateway { Call, Channel, Ending, controls, random_bytes, translating }
 import ./lane { Direction, Unsafe }
 import ./packet { Packet }
@@ -957,6 +958,45 @@ test "so does one that loses every 700th byte" {
     (_, report, plan) => {
       expect "{report}".contains("quoting added 16,300 (63.9%)")
       expect "{plan.quoting.unsafe}" == "00-09 0b-0c 0e-1f 7f-ff"
+    },
+  )
+}
+
+// A line that swallows these bytes, and a file that has every value but one, which so becomes an
+// escape if it's safe. `which` picks one of the escape sequences that the file is then sent in.
+data Dislike { swallowed: List<Suspect>, is_narrow: Bool, absent: u8, which: u8, is_silent: Bool }
+
+test "no escape sequence stops a file unless it's two digits, whether it's damaged or lost" (
+  direction: Direction,
+  dislike: Dislike,
+) {
+  var swallowed = dislike.swallowed.map(byte => u8(byte))
+  if dislike.is_narrow {
+    swallowed.append(controls() + gateway.bytes_from(0x80, 0xff))
+  }
+
+  file = all_bytes.filter(byte => byte != dislike.absent)
+  quoting = cheapest.choose(unsafe_of(swallowed), cheapest.count(file))
+  pairs = file.map(byte => quoting.fill([byte], 2).wire).filter(wire => wire.size == 2)
+  pair = pairs[dislike.which % pairs.size]
+  blamed = pair.first_where(byte => not alphabet.is_digit(byte)) else return
+  move_file(
+    direction,
+    file,
+    call => {
+      call.channel(direction).swallowed = copy swallowed
+      while call.caller.findings is none { call.step() }
+
+      edit channel = call.channel(direction)
+      if dislike.is_silent {
+        channel.lost_pair = (pair[0], pair[1])
+      } else {
+        channel.swallowed_pair = (pair[0], pair[1])
+      }
+    },
+    (call, report, plan) => {
+      expect plan.quoting.unsafe == unsafe_of(swallowed + [blamed]) and report.renegotiations == 1
+      expect not sent_since_renegotiating(call, direction).any(one => one.body.has(blamed))
     },
   )
 }
