@@ -1,9 +1,10 @@
 # Notes
 
 ## Open questions about the spec
-- **What if a gateway dislikes the very two bytes of an escape sequence?** Rule 3 keeps them together,
-  and each passes its own pattern, so the call ends with "the line loses too many packets". Avoiding
-  either byte gets round it. The alternative is to blame the escape, though it may only be noise.
+- **What if a gateway dislikes a digit and the byte after it, and they aren't an escape sequence?** A
+  packet's offset may end in that digit and its data begin with that byte, and then the call ends.
+  Avoiding the byte gets round it. The alternative is to blame any byte that keeps failing in a packet
+  by itself, which goes beyond rule 15.
 
 ## Rules that must always hold
 1. Every byte value survives the round trip, including the escape characters themselves.
@@ -30,14 +31,16 @@
     Noise that strikes all values alike gets no byte blamed. This needn't catch a rare byte that only
     sometimes harms its neighbor or its line. Losses that keep in step with a repeating file don't
     count as noise.
+15. My file isn't stopped by one escape sequence that my gateway dislikes, unless both of its bytes
+    are digits. Noise, or a line that has died, gets no byte blamed for that.
 
 ## Other rules that a user would notice
 - A byte is found unsafe if its test pattern fails three times among others, and once alone. If no
   high byte passes, those aren't tried alone. If anything in the call has had to be sent again, or a
   pattern passed after failing, it has to fail 3 to 30 more rounds, by how many patterns of digits are
   lost beside it.
-- A byte is also found unsafe by the strikes or the trial that README.md describes. Strikes and
-  charges add up from one file of a call to the next.
+- A byte is also found unsafe by the strikes, the trial or the standoff that README.md describes.
+  Strikes and charges add up from one file of a call to the next.
 - That holds for one direction and the rest of the call. The byte isn't tried again, and nor is a
   longer packet. A new call starts afresh.
 - The twin of a byte that's avoided or already unsafe is only tried once some other byte has got
@@ -46,7 +49,10 @@
   and probing gets rarer. They double again after 16 clean ones.
 - On a slow line, packets are kept short enough to cross in about half of `--timeout`.
 - The server hangs up after six timeouts in a row, 30 tries of one request, or 15 tries of a packet
-  that holds one byte of the file. A dropped upload is discarded, and isn't resumed.
+  that holds one byte of the file, unless that begins a standoff. A dropped upload is discarded, and
+  isn't resumed.
+- If a data packet's three tries end in a timeout, the server checks that the caller is there before
+  it tries again. So a gateway that swallows whole data packets isn't taken for a caller that's gone.
 - The reported cost is the bytes that quoting added to the packets that got through. It leaves out
   headers, probing and packets that were sent again.
 - A name is 1 to 255 bytes of UTF-8, has no slash, backslash or control character, and doesn't begin

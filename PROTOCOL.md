@@ -57,6 +57,11 @@ A call is `hello`, probing and `findings`, and then `next` until the caller is d
 from the first byte that the server hasn't seen acknowledged. A caller forgets which patterns it
 has heard when it gets data, or any request but `tally`.
 
+When a data packet keeps failing, the server may test the line with data packets that hold only an
+offset. In an upload it gets those by a `read` at the file's end, which acknowledges nothing, and learns
+which byte is stuck by `count`s from its offset and the next. After timeouts, it may send a `tally` just
+to see that the caller is there.
+
 A byte that's unsafe to the server, by `hello`, `findings` or an upload's `plan`, stays so for the call.
 A caller hangs up if it's asked for a pattern of one, or for data under a plan that leaves one out.
 

@@ -64,16 +64,38 @@ the byte does. One that spoils fewer than about one packet in 16 is only caught 
 byte that passes its patterns is missed if it harms its neighbor or its line, and not itself. Pass
 `--avoid` for those. And noise alone gets a byte quoted in about five trials of a million.
 
+## An escape sequence that a gateway dislikes
+
+A gateway may pass two bytes apart but not side by side, as with `~.`. Shorter packets part two bytes of
+a file, but never an escape sequence. **If a sequence keeps failing in a packet by itself, while digits
+still get through, its escape becomes unsafe** in that direction for the rest of the call. If the escape
+is a digit (`0`-`9` or `A`-`F`), its second byte does. The transfer renegotiates, and goes on from where
+it was.
+
+Once such a packet has failed 15 times, a *standoff* begins. The server goes on trying it, in random
+order among data packets that are all digits. The byte is blamed if 20 of those get through before the
+sequence does. If 10 of them fail first, the call ends with no byte blamed, as it does on a line that
+has died. By calculation, noise alone gets a byte blamed in about one standoff of a million at worst.
+
+That rule has limits:
+- If both bytes are digits, the call ends with "the line loses too many packets". So it may if noise
+  also spoils most of the shortest packets.
+- It only covers escape sequences. If a gateway dislikes some other digit followed by a byte, a packet's
+  offset and its first byte may make that pair, and end the call. Pass `--avoid` for the byte.
+- The blamed byte is quoted everywhere, though only one pair was at fault.
+- Finding it takes about 100 tries in each call, and each costs a `--timeout` if the gateway swallows
+  the whole packet. Pass `--avoid` for it next time.
+
 ## What's proved
 
 - **Round trip, and no split escapes.** Under the same plan, the body of a data packet is always
   accepted by itself, and gives back exactly the piece of the file that went into it, at the same
   offset. That holds for any bytes and any quoting. The packet fits the agreed length, and carries at
   least one byte if any is left. The shortest packets carry just one.
-- **Unsafe bytes, from the server.** Once a byte is avoided, or probing, strikes or a trial has found it
-  unsafe in one direction, it's in none of the server's later data or patterns that way, and no later
-  pattern that it asks for. Every later plan quotes it, from one file to the next. All else that the
-  server sends is digits, colons and line endings.
+- **Unsafe bytes, from the server.** Once a byte is avoided, or probing, strikes, a trial or a standoff
+  has found it unsafe in one direction, it's in none of the server's later data or patterns that way,
+  and no later pattern that it asks for. Every later plan quotes it, from one file to the next. All else
+  that the server sends is digits, colons and line endings.
 - **Unsafe bytes, from the caller.** `put` and `get` never send a byte that any `--avoid` names, nor one
   that they've been told is unsafe to the server. That's checked on every request, and they hang up if it
   asks for one.
@@ -103,7 +125,7 @@ The proofs stop at the bodies of packets, and at what the other end reports. The
 simulated gateways, and by test/run.py against real sockets and a real terminal. That includes:
 - that a transfer finishes, and that a fair request isn't refused
 - that probing finds the right bytes and length, and that clustered failures are noticed
-- that probing, strikes and trials tell a failing byte from noise
+- that probing, strikes, trials and standoffs tell a failing byte from noise, and blame the right one
 - that probing doesn't leave a gateway paused, and that a caller gives up when no server answers
 - that a pattern is only reported to get through if it arrived intact
 - that the other messages read back, and so that both ends have the same plan, findings and counts
@@ -113,7 +135,7 @@ simulated gateways, and by test/run.py against real sockets and a real terminal.
 
 ## Where things are
 
-In src/, `session` runs one call, using `probe` and `transfer` over a `link`. `noise`, `pace` and
-`suspects` decide what to do about failures, and `folder` keeps the files. `caller` is the other end, and
-`client` connects it to a socket. Both ends share `quoting`, `cheapest`, `plan`, `inbox`, `lane`,
-`message`, `packet` and `alphabet`.
+In src/, `session` runs one call, using `probe` and `transfer` over a `link`. `noise`, `pace`,
+`suspects` and `standoff` decide what to do about failures, and `folder` keeps the files. `caller` is the
+other end, and `client` connects it to a socket. Both ends share `quoting`, `cheapest`, `plan`, `inbox`,
+`lane`, `message`, `packet` and `alphabet`.

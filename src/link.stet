@@ -60,6 +60,12 @@ pub fn Link.tell(edit self, edit connection: Connection, request: Request) {
   if @ask(edit connection, request) is not :ok { fail Refusal.confused }
 }
 
+// A gateway may swallow a whole packet that it dislikes. So after timeouts, this asks something
+// harmless, lest more tries of that packet make the caller seem to be gone.
+pub fn Link.break_silence(edit self, edit connection: Connection) {
+  if @silences > 0 { _ = @ask(edit connection, :tally(@number)) }
+}
+
 // Returns none if the packet won't go through.
 pub fn Link.send_data(edit self, edit connection: Connection, body: [u8]) -> Receipt? {
   claim before Connection.send(_, wire) { adds_nothing_to(body, wire) }

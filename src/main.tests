@@ -1001,6 +1001,139 @@ test "no escape sequence stops a file unless it's two digits, whether it's damag
   )
 }
 
+test "nor does one that an offset's last digit makes with the byte after it" {
+  direction = each(Direction.all)
+  move_file(
+    direction,
+    all_without("0"),
+    call => { call.channel(direction).swallowed_pair = ('0', 0x00) },
+    (_, _, plan) => expect "{plan.quoting.unsafe}" == "00",
+  )
+}
+
+test "the escape is blamed amid noise too, and only in its own direction" {
+  (direction, seed) = (each(Direction.all), u64(each(0..4)))
+  file = all_without("~")  // It repeats, so a plan for shorter packets would keep the escape.
+  with_server(() => {
+    var call = Call {
+      caller: Caller([:put("a", file), :get("a"), :put("b", file), :get("b")]),
+      down: Flaw.flawless.channel(200, seed),
+      up: Flaw.flawless.channel(200, ~seed),
+    }
+
+    call.channel(direction).swallowed_pair = ('~', 0x01)
+    found = outcomes_of(edit call).map(outcome => match outcome {
+      :sent(_, plan) | :received(_, _, plan) => "{plan.quoting.unsafe}"
+      :refused(_) => panic("it was refused")
+    })
+
+    expect found.join(" ") == if direction is :up { "7e none 7e none" } else { "none 7e none 7e" }
+  })
+}
+
+// Every byte of it is sent as 00 01.
+fn line_feeds() -> List<u8> { List.filled(100, u8('\n')) }
+
+// Halving the packets takes 9 stalls, and the shortest gets 5, each of 3 tries.
+const tries_before_standoff = 3 * (9 + 5)
+
+test "an escape isn't blamed if its sequence gets through in the end" {
+  direction = each(Direction.all)
+  move_file(
+    direction,
+    line_feeds(),
+    call => {
+      call.channel(direction).swallowed_pair = (0x00, 0x01)
+      call.run_until_data(tries_before_standoff + 20)
+      call.channel(direction).swallowed_pair = none
+    },
+    (_, report, plan) => {
+      expect report.resent > tries_before_standoff and plan.quoting.unsafe.size() == 0
+    },
+  )
+}
+
+// The different sets of unsafe bytes in the plans that the server has tried to send.
+fn planned_unsafe(call: Call) -> List<Unsafe> {
+  var reader = packet.Reader(), sets = List<Unsafe>()
+  for arrival in reader.feed(call.down.offered) {
+    if arrival.packet.kind is :request
+        and message.decode_request(arrival.packet.body) is some(:plan(plan)) {
+      sets.push_unique(plan.quoting.unsafe)
+    }
+  }
+
+  sets
+}
+
+// Has `scenario` start on a call that moves the file, and checks that it's then given up on, with
+// no attempt at a plan that has another byte unsafe.
+fn expect_no_blame(direction: Direction, file: [u8], scenario: fn(edit Call)) {
+  with_server(() => {
+    write_file("files/a", file)
+    var call = Call {
+      caller: Caller([if direction is :down { :get("a") } else { :put("b", file) }]),
+    }
+
+    scenario(edit call)
+    expect call.finish() fails :unreliable
+    expect planned_unsafe(call).size == 1
+  })
+}
+
+test "a sequence of two digits ends the call" {
+  direction = each(Direction.all)
+  expect_no_blame(direction, [0xe7], call => {
+    call.channel(direction) = digits_only()
+    while call.caller.findings is none { call.step() }
+
+    call.channel(direction).swallowed_pair = ('E', '7')
+  })
+}
+
+test "no escape is blamed on a line that has stopped carrying data" {
+  expect_no_blame(:up, line_feeds(), call => { call.up.loses_data = true })
+}
+
+test "nor on one that dies before or during a standoff" {
+  (direction, tries) = (each(Direction.all), tries_before_standoff + each(-20, -1, 0, 1, 20))
+  expect_no_blame(direction, line_feeds(), call => {
+    call.channel(direction).swallowed_pair = (0x00, 0x01)
+    call.run_until_data(tries)
+    call.up.swallowed = copy all_bytes
+  })
+}
+
+type CycleLength = Int where 2 <= it <= 12
+
+// The noise spoils every data packet until a standoff is due, and then all but one in each cycle.
+test "nor for noise that spoils most data packets, however regular it is" (
+  direction: Direction,
+  cycle: CycleLength,
+  seed: u64,
+  is_regular: Bool,
+) {
+  with_server(() => {
+    write_file("files/a", "\n")
+    var call = Call {
+      caller: Caller([if direction is :down { :get("a") } else { :put("b", ['\n']) }]),
+    }
+
+    var rng = random.new(seed), phase = rng.below(cycle)
+    while not call.caller.is_done {
+      earlier = call.data_packets
+      call.step() catch :unreliable { break }
+      if call.data_packets == earlier { continue }
+      phase = if is_regular { (phase + 1) % cycle } else { rng.below(cycle) }
+      if call.data_packets <= tries_before_standoff or phase > 0 {
+        say_instead(edit call, :nak, [])
+      }
+    }
+
+    expect call.data_packets > tries_before_standoff and planned_unsafe(call) == [Unsafe()]
+  })
+}
+
 // ## Bytes that fill a file
 
 fn firmware(padding: u8) -> List<u8> { all_ten_times() + List.filled(100_000, padding) }

@@ -61,7 +61,7 @@ pub type Request =
   | offer(Summary)  // Here comes the file that you asked for.
   | plan(Plan)
   | count(offset: FileSize, Page)  // How often does each value occur from there on?
-  | read(offset: FileSize, Room)   // This acknowledges all that comes before the offset.
+  | read(offset: FileSize, Room)   // Send the data packet that starts there.
   | finished(Report)
   | refused(Refusal)
   | hang_up(Refusal)  // This is the only one that isn't answered.

@@ -26,32 +26,32 @@ pub fn Pace.note_packet(edit self, was_resent: Bool) {
   }
 }
 
-pub type Remedy = probe | carry_on | give_up
+pub type Remedy = probe | carry_on | last_resort
 
 // Probing costs as much as several packets, so each time that it finds nothing, twice as many
 // stalls go by before the next. If it does find something, start a new Pace.
 pub fn Pace.note_stall(edit self) -> Remedy {
   // A transfer is never given up while shorter packets are left to try.
-  claim if result is :give_up { old @room == min_room }
+  claim if result is :last_resort { old @room == min_room }
 
   @stalls += 1
   @clean_packets = 0
   if @room == min_room {
     @stalls_at_min_room += 1
-    return if @stalls_at_min_room < max_stalls_at_min_room { :probe } else { :give_up }
+    return if @stalls_at_min_room < max_stalls_at_min_room { :probe } else { :last_resort }
   }
 
   @room = max(@room / 2, min_room)
   if (@stalls & (@stalls - 1)) == 0 { :probe } else { :carry_on }
 }
 
-test "stalls shorten the packets, probe ever less often, and end in giving up" {
+test "stalls shorten the packets, probe ever less often, and end in the last resort" {
   var pace = Pace(1000), remedies = List<Remedy>()
   for _ in 0..7 { remedies.push(pace.note_stall()) }
 
   expect remedies == [:probe, :probe, :carry_on, :probe, :carry_on, :carry_on, :carry_on]
   expect pace.room == 7
-  while pace.note_stall() is not :give_up {}
+  while pace.note_stall() is not :last_resort {}
 
   expect pace.room == min_room
 }

@@ -23,6 +23,8 @@ pub fn Plan.room(self) -> Room { @length - overhead }
 // A piece of a file, and how many bytes its quoting added.
 pub data Chunk { offset: FileSize, bytes: List<u8>, extra: Size }
 
+pub fn offset_digits(offset: FileSize) -> List<u8> { to_digits(u32(offset).be_bytes()) }
+
 // Returns the body of the data packet that starts at `offset`, and what that carries.
 pub fn Plan.pack(self, file: [u8], offset: FileSize, room: Room) -> (List<u8>, Chunk) {
   require offset <= file.size
@@ -46,7 +48,7 @@ pub fn Plan.pack(self, file: [u8], offset: FileSize, room: Room) -> (List<u8>, C
   piece = @quoting.fill(file[offset..end], min(room, @room()))
   bytes = file[offset..offset + piece.taken]
   (
-    to_digits(u32(offset).be_bytes()) + piece.wire,
+    offset_digits(offset) + piece.wire,
     Chunk { offset, bytes, extra: piece.wire.size - piece.taken },
   )
 }
@@ -58,6 +60,14 @@ pub fn Plan.unpack(self, body: [u8]) -> Chunk? {
   offset = try FileSize.of(try (try from_digits(try body.slice(0, offset_size))).be32(0))
   bytes = try @quoting.unquote(body[offset_size..])
   Chunk { offset, extra: body.size - offset_size - bytes.size, bytes }
+}
+
+// Returns the escape sequence that a gateway sees in a packet of just this byte, if it sees one. An
+// offset that ends in an escape may make one with a byte that isn't quoted.
+pub fn Plan.sequence_at(self, offset: FileSize, byte: u8) -> List<u8>? {
+  body = offset_digits(offset) + @quoting.fill([byte], min_room).wire
+  pair = body.last_items(2)
+  if @quoting.unquote(pair)?.size == 1 { copy pair } else { none }
 }
 
 // What it took to move a file.

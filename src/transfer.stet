@@ -1,13 +1,15 @@
 // The server's side of moving one file, in either direction.
 import server/listener { Connection }
+import ./alphabet
 import ./cheapest { Counts, are_counts_of, is_cheapest }
 import ./inbox { FileSize, Inbox }
 import ./lane { Direction, Lane, Unsafe }
 import ./link { Link }
 import ./message { Refusal }
 import ./pace { Pace }
-import ./plan { Chunk, Plan, Report }
+import ./plan { Chunk, Plan, Report, min_room, offset_digits }
 import ./probe
+import ./standoff { Standoff }
 import ./suspects { Suspects }
 
 pub type Cargo = outgoing(file: List<u8>) | incoming(Inbox)
@@ -39,13 +41,15 @@ pub type Transfer {
   pub readonly plan: Plan,
   pace: Pace,
   suspects: Suspects,
+  standoff: Standoff? = none,  // over the packet that's next, if it won't go through
   pub readonly report: Report = Report {},
 }
 
-// Probing or clustered failures have told against the byte.
+// Probing, clustered failures or a standoff have told against the byte.
 spec fn was_found_unsafe(byte: u8) -> Bool {
   (any probe.review returned lane { lane.unsafe.has(byte) })
     or (any Transfer.blame returned blamed { blamed.has(byte) })
+    or (any Transfer.blame_sequence returned blamed { blamed == byte })
 }
 
 // None of the bytes was unsafe at first, or has been found so since.
@@ -212,6 +216,7 @@ fn Transfer.advance(edit self, edit link: Link, edit connection: Connection) {
   @report.extra += chunk.extra
   @report.packets += 1
   @pace.note_packet(was_resent: resent > 0)
+  @standoff = none
 
   blamed = @blame(edit link, edit connection, body, damaged_at)
   if not blamed.is_empty() {
@@ -276,11 +281,60 @@ fn Transfer.recover(edit self, edit link: Link, edit connection: Connection) {
 
   match @pace.note_stall() {
     :carry_on => {}
-    :give_up => fail Refusal.unreliable
+    :last_resort => if @blame_sequence(edit link, edit connection) is some(byte) {
+      var lane = @plan.lane()
+      lane.unsafe.add(byte)
+      @renegotiate(edit link, edit connection, lane)
+    }
     :probe => {
       found = probe.review(edit link, edit connection, @cargo.direction(), @plan.lane())
       if found != @plan.lane() { @renegotiate(edit link, edit connection, found) }
     }
+  }
+
+  link.break_silence(edit connection)
+}
+
+// For a packet that keeps failing, and can't be made shorter. Returns the byte that's to blame, or
+// none if the packet is to be tried again first. Fails if no escape sequence is at fault.
+fn Transfer.blame_sequence(edit self, edit link: Link, edit connection: Connection) -> u8? {
+  var standoff = @standoff.take() else @begin_standoff(edit link, edit connection)
+  loop {
+    match standoff.next_move() {
+      :try_digits => standoff.note_digits(@digits_pass(edit link, edit connection))
+      :try_sequence => {
+        @standoff = standoff
+        return none
+      }
+      :convict => return standoff.suspect
+      :give_up => fail Refusal.unreliable
+    }
+  }
+}
+
+fn Transfer.begin_standoff(self, edit link: Link, edit connection: Connection) -> Standoff {
+  byte = @next_byte(edit link, edit connection)
+  sequence = @plan.sequence_at(@report.size, byte) else fail Refusal.unreliable
+  Standoff.over(sequence) else fail Refusal.unreliable
+}
+
+// Returns the first byte that hasn't been acknowledged. The caller's counts show which that is in
+// an upload, though it can't get through.
+fn Transfer.next_byte(self, edit link: Link, edit connection: Connection) -> u8 {
+  offset = @report.size
+  if @cargo is :outgoing(file) { return file[offset] }
+  with_it = ask_for_counts(edit link, edit connection, offset)
+  without_it = ask_for_counts(edit link, edit connection, offset + 1)
+  alphabet.all_bytes.first_where(byte => with_it[byte] > without_it[byte])
+    else fail Refusal.confused
+}
+
+// Tries a data packet that holds none of the file, and so is all digits. A caller only sends one of
+// those from the file's end.
+fn Transfer.digits_pass(self, edit link: Link, edit connection: Connection) -> Bool {
+  match @cargo.direction() {
+    :down => link.send_data(edit connection, offset_digits(@report.size)) is not none
+    :up => link.fetch_data(edit connection, @cargo.size(), min_room) is not none
   }
 }
 
