@@ -47,7 +47,7 @@ pub fn Channel.carry(edit self, bytes: [u8]) -> List<u8> {
       if @counted % period == 0 { continue }
     }
 
-    if @obeys_xoff and byte is 0x11 | 0x13 {
+    if @obeys_xoff and byte is 0x11 | 0x13 and not @swallowed.has(byte) {
       @has_paused = byte == 0x13
       continue
     }

@@ -715,6 +715,8 @@ test "a file survives any run of changes to the line" (direction: Direction, ups
 
 fn all_ten_times() -> List<u8> { List.filled_by(2560, at => u8(at % 256)) }
 
+fn all_without(bytes: [u8]) -> List<u8> { all_ten_times().filter(byte => not bytes.has(byte)) }
+
 test "a gateway that turns CR into CR NUL is as good as a clean line" {
   (telnet, clean) = (Channel { cr_becomes: ['\r', 0] }, Channel {})
   (down, up) = each((telnet, telnet), (telnet, clean), (clean, telnet))
@@ -906,11 +908,38 @@ test "on a line with no flow control, avoiding XON costs XOFF, and avoiding its 
   })
 }
 
+test "a line that swallows XON has XOFF quoted too, in that direction" {
+  move_file(
+    :down,
+    all_ten_times(),
+    call => { call.down.swallowed = [0x11] },
+    (call, report, _) => {
+      (down, up) = findings_of(call)
+      expect down.ends_with("unsafe bytes: 11 13") and up.ends_with("unsafe bytes: none")
+      expect "{report}".ends_with("quoting added 60 (2.3%), 0 resent, 0 renegotiations")
+    },
+  )
+}
+
+test "such a line isn't left paused when it begins to obey XOFF" {
+  move_file(
+    :down,
+    List.filled(40, all_without([0x00, 0x13])).join([]),
+    call => {
+      call.down.swallowed = [0x11]
+      while call.down.offered.size < 40_000 { call.step() }
+
+      call.down = Channel { swallowed: [0x11, '~'], obeys_xoff: true }
+    },
+    (_, report, plan) => {
+      expect "{plan.quoting.unsafe}" == "11 13 7e" and report.renegotiations == 1
+    },
+  )
+}
+
 // ## Escape sequences that a gateway dislikes
 
 fn narrow() -> Channel { Channel { swallowed: controls(), clears_top_bit: true } }
-
-fn all_without(bytes: [u8]) -> List<u8> { all_ten_times().filter(byte => not bytes.has(byte)) }
 
 test "a file with no ~ gets past a gateway that swallows the dot of ~." {
   move_file(
