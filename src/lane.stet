@@ -7,6 +7,10 @@ pub table Direction | title: Str {
   up                | "to the server"
 }
 
+// XOFF may pause a gateway until it gets XON.
+pub const xon: u8 = 0x11
+pub const xoff: u8 = 0x13
+
 // The protocol can't do without the other bytes, so it's no use finding fault with them.
 pub fn can_be_unsafe(byte: u8) -> Bool {
   not alphabet.is_digit(byte) and not alphabet.is_framing(byte)
@@ -48,6 +52,9 @@ pub spec fn Unsafe.includes(self, earlier: Unsafe) -> Bool {
 pub spec fn Unsafe.is_absent_from(self, bytes: [u8]) -> Bool {
   every byte in bytes { not @has(byte) }
 }
+
+// XOFF isn't allowed where XON couldn't follow it.
+pub spec fn Unsafe.rules_out_a_hang(self) -> Bool { not @has(xon) or @has(xoff) }
 
 pub fn Unsafe.add(edit self, byte: u8) {
   require can_be_unsafe(byte)

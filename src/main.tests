@@ -937,6 +937,35 @@ test "such a line isn't left paused when it begins to obey XOFF" {
   )
 }
 
+type Finder = survey | review | strikes | trial | standoff
+
+test "however XON is found unsafe, XOFF is too, and isn't sent after the last XON" {
+  (direction, finder) = (each(Direction.all), each(Finder.all))
+  (file, channel) = match finder {
+    :survey | :review => (all_ten_times(), Channel { swallowed: [0x11] })
+    :strikes => (random_bytes(60_000), Channel { flaky: 0x11 })
+    :trial => (
+      List.filled_by(20_000, at => if at % 2 == 0 { u8(0x11) } else { 0x13 }),
+      Channel { swallows_every: 50, counts_only: 0x11 },
+    )
+    :standoff => (all_without([0x11]), Channel { swallowed_pair: (0x11, 0x01) })
+  }
+
+  move_file(
+    direction,
+    file,
+    call => {
+      if finder is :review { call.run_until_data(1) }
+      call.channel(direction) = copy channel
+    },
+    (call, _, plan) => {
+      sent = if direction is :down { call.down.offered } else { call.up.offered }
+      expect sent.last_where(byte => byte is 0x11 | 0x13) == 0x11
+      expect "{plan.quoting.unsafe}" == "11 13"
+    },
+  )
+}
+
 // ## Escape sequences that a gateway dislikes
 
 fn narrow() -> Channel { Channel { swallowed: controls(), clears_top_bit: true } }

@@ -3,7 +3,7 @@
 import random
 import server/listener { Connection }
 import ./alphabet
-import ./lane { Direction, Lane, Unsafe, can_be_unsafe }
+import ./lane { Direction, Lane, Unsafe, can_be_unsafe, xoff, xon }
 import ./link { Link }
 import ./message { Patterns }
 import ./noise { Noise }
@@ -24,8 +24,6 @@ const min_clean_runs_to_acquit = 16  // of the suspect's, in a row
 // If only a few bytes can test the top bit, they're repeated, or noise could fail them all.
 const min_top_bit_patterns = 16
 
-const xon = 0x11
-const xoff = 0x13
 const top_bit = 0x80
 
 // Some pattern has been seen to get through with its top bit set.
@@ -66,7 +64,11 @@ pub fn survey(
     way == direction and can_be_risked(patterns.bytes, old avoided)
   }
 
-  claim if succeeds { covers(result.unsafe, old avoided) }
+  claim if succeeds {
+    covers(result.unsafe, old avoided) and result.unsafe.rules_out_a_hang()
+  }
+
+  claim before send(_, _, _, patterns) { not ((old avoided).has(xon) and patterns.bytes.has(xoff)) }
 
   // XOFF may pause the line, so it can't be tried without XON.
   var unsafe = avoided

@@ -98,6 +98,7 @@ fn converse(edit link: Link, edit connection: Connection, folder: Folder) {
   var down_suspects = Suspects(), up_suspects = Suspects()
   loop {
     invariant has_all_known(down.unsafe, :down) and has_all_known(up.unsafe, :up)
+    invariant down.unsafe.rules_out_a_hang() and up.unsafe.rules_out_a_hang()
 
     verdict = match link.ask(edit connection, :next) {
       :get(name) =>
@@ -131,6 +132,8 @@ fn download(
   folder: Folder,
   name: Name,
 ) -> Request {
+  proved require lane.unsafe.rules_out_a_hang()
+
   file = folder.read(name) catch refusal { return :refused(refusal) }
   link.tell(edit connection, :offer(inbox.summarize(file)))
   report =
@@ -148,6 +151,8 @@ fn upload(
   name: Name,
   summary: Summary,
 ) -> Request {
+  proved require lane.unsafe.rules_out_a_hang()
+
   // The caller is only told that its file has arrived once that's on the disk.
   claim if succeeds and result is :finished(_) { Folder.save returned _ }
 

@@ -3,7 +3,7 @@ import server/listener { Connection }
 import ./alphabet
 import ./cheapest { Counts, are_counts_of, is_cheapest }
 import ./inbox { FileSize, Inbox }
-import ./lane { Direction, Lane, Unsafe }
+import ./lane { Direction, Lane, Unsafe, xoff, xon }
 import ./link { Link }
 import ./message { Refusal }
 import ./pace { Pace }
@@ -46,10 +46,15 @@ pub type Transfer {
 }
 
 // Probing, clustered failures or a standoff have told against the byte.
-spec fn was_found_unsafe(byte: u8) -> Bool {
+spec fn was_blamed(byte: u8) -> Bool {
   (any probe.review returned lane { lane.unsafe.has(byte) })
     or (any Transfer.blame returned blamed { blamed.has(byte) })
     or (any Transfer.blame_sequence returned blamed { blamed == byte })
+}
+
+// Whatever tells against XON tells against XOFF.
+spec fn was_found_unsafe(byte: u8) -> Bool {
+  was_blamed(byte) or (byte == xoff and was_blamed(xon))
 }
 
 // None of the bytes was unsafe at first, or has been found so since.
@@ -73,6 +78,9 @@ pub fn run(
   take cargo: Cargo,
   edit evidence: Suspects,
 ) -> Transfer {
+  proved require lane.unsafe.rules_out_a_hang()
+
+  claim lane.unsafe.rules_out_a_hang()
   claim lane.unsafe.includes((old lane).unsafe)
   claim if succeeds { result.cargo.continues(old cargo) }
 
@@ -103,6 +111,7 @@ pub fn run(
   var transfer = Transfer { cargo, pace: Pace(plan.room()), plan, suspects: evidence }
   while transfer.report.size < transfer.cargo.size() {
     invariant transfer.cargo.continues(old cargo)
+    invariant transfer.plan.quoting.unsafe.rules_out_a_hang()
     invariant forgets_nothing(transfer.plan.quoting.unsafe, at_first)
 
     transfer.advance(edit link, edit connection)
@@ -189,6 +198,9 @@ fn ask_for_counts(edit link: Link, edit connection: Connection, offset: FileSize
 }
 
 fn Transfer.advance(edit self, edit link: Link, edit connection: Connection) {
+  proved require @plan.quoting.unsafe.rules_out_a_hang()
+
+  claim @plan.quoting.unsafe.rules_out_a_hang()
   claim @plan.quoting.unsafe.includes((old @plan).quoting.unsafe)
   claim @report.size >= (old @report).size
   claim @cargo.continues(old @cargo)
@@ -246,6 +258,13 @@ fn Transfer.blame(
 
   claim before probe.convicts(_, _, _, trial, _) {
     every probe.convicts(_, _, _, earlier, _) returned _ { earlier.byte != trial.byte }
+  }
+
+  // Once a trial has convicted XON, XOFF doesn't get one.
+  claim before probe.convicts(_, _, _, trial, _) {
+    every probe.convicts(_, _, _, earlier, _) returned is_guilty {
+      not (is_guilty and earlier.byte == xon and trial.byte == xoff)
+    }
   }
 
   claim if succeeds {
