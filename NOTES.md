@@ -33,6 +33,8 @@
     count as noise.
 15. My file isn't stopped by one escape sequence that my gateway dislikes, unless both of its bytes
     are digits. Noise, or a line that has died, gets no byte blamed for that.
+16. Once XON is unsafe in a direction, however that came about, XOFF is unsafe too, and is never sent
+    that way.
 
 ## Other rules that a user would notice
 - A byte is found unsafe if its test pattern fails three times among others, and once alone. If no

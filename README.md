@@ -33,7 +33,9 @@ It prints something like this:
 - Probing sends nearly every byte. If one would hang up your gateway, as Ctrl-] may, pass `--avoid 1d`.
   Its twin 9d, which a 7-bit gateway would turn into 1d, is then only sent where the top bit is seen
   to be kept. If your gateway may *start* to clear that bit in mid-call, avoid both.
-- Avoiding XON (11) avoids XOFF (13) too, since nothing could then restart a gateway that it paused.
+- Once XON (11) is avoided or found unsafe in a direction, XOFF (13) is unsafe that way too, since nothing
+  could then restart a gateway that it paused. Until then both are sent, so pass `--avoid 11` if your
+  gateway already obeys XOFF when it begins to ignore XON.
 - The default timeouts are enough down to about 600 baud. For a slower line, raise `--timeout` at both ends.
 - There's no sign-in, so listen only where you trust the callers. One address may take every connection,
   since all the callers behind a gateway share one. Uploads never replace a file.
@@ -96,6 +98,7 @@ That rule has limits:
   has found it unsafe in one direction, it's in none of the server's later data or patterns that way,
   and no later pattern that it asks for. Every later plan quotes it, from one file to the next. All else
   that the server sends is digits, colons and line endings.
+- **XOFF.** Once XON is unsafe in a direction, in any of those ways, all of that holds for XOFF too.
 - **Unsafe bytes, from the caller.** `put` and `get` never send a byte that any `--avoid` names, nor one
   that they've been told is unsafe to the server. That's checked on every request, and they hang up if it
   asks for one.

@@ -32,7 +32,7 @@ pub fn Unsafe.of(bytes: [u8]) -> Unsafe? {
   var unsafe = Unsafe()
   for byte in bytes {
     if not can_be_unsafe(byte) { return none }
-    unsafe.add(byte)
+    unsafe.bytes.add(byte)
   }
 
   unsafe
@@ -56,12 +56,16 @@ pub spec fn Unsafe.is_absent_from(self, bytes: [u8]) -> Bool {
 // XOFF isn't allowed where XON couldn't follow it.
 pub spec fn Unsafe.rules_out_a_hang(self) -> Bool { not @has(xon) or @has(xoff) }
 
+// XON takes XOFF with it.
 pub fn Unsafe.add(edit self, byte: u8) {
   require can_be_unsafe(byte)
 
-  claim every other: u8 { @has(other) == (other == byte or (old self).has(other)) }
+  claim every other: u8 {
+    @has(other) == (other == byte or (other == xoff and byte == xon) or (old self).has(other))
+  }
 
   @bytes.add(byte)
+  if byte == xon { @bytes.add(xoff) }
 }
 
 pub fn Unsafe.add_all(edit self, more: Unsafe) {

@@ -795,7 +795,7 @@ fn avoided_or_high(avoided: [u8], clears_top_bit: Bool) -> Unsafe {
   unsafe_of(all_bytes.filter(byte => avoided.has(byte) or (may_clear and byte >= 0x80)))
 }
 
-// XOFF can't be tried without XON.
+// XOFF is unsafe wherever XON is.
 fn with_xoff(avoided: [u8]) -> List<u8> {
   if avoided.has(0x11) { avoided + [0x13] } else { avoided }
 }
@@ -939,7 +939,7 @@ test "such a line isn't left paused when it begins to obey XOFF" {
 
 type Finder = survey | review | strikes | trial | standoff
 
-test "however XON is found unsafe, XOFF is too, and isn't sent after the last XON" {
+test "however XON is found unsafe, XOFF is too, and is in no later packet" {
   (direction, finder) = (each(Direction.all), each(Finder.all))
   (file, channel) = match finder {
     :survey | :review => (all_ten_times(), Channel { swallowed: [0x11] })
@@ -960,7 +960,8 @@ test "however XON is found unsafe, XOFF is too, and isn't sent after the last XO
     },
     (call, _, plan) => {
       sent = if direction is :down { call.down.offered } else { call.up.offered }
-      expect sent.last_where(byte => byte is 0x11 | 0x13) == 0x11
+      last = sent.split('\n').filter(line => line.has(0x11) or line.has(0x13)).last()
+      expect last is some(line) and line.has(0x11)
       expect "{plan.quoting.unsafe}" == "11 13"
     },
   )
@@ -1034,7 +1035,7 @@ test "no escape sequence stops a file unless it's two digits, whether it's damag
   }
 
   file = all_bytes.filter(byte => byte != dislike.absent)
-  quoting = cheapest.choose(unsafe_of(swallowed), cheapest.count(file))
+  quoting = cheapest.choose(unsafe_of(with_xoff(swallowed)), cheapest.count(file))
   pairs = file.map(byte => quoting.fill([byte], 2).wire).filter(wire => wire.size == 2)
   pair = pairs[dislike.which % pairs.size]
   blamed = pair.first_where(byte => not alphabet.is_digit(byte)) else return
@@ -1053,7 +1054,8 @@ test "no escape sequence stops a file unless it's two digits, whether it's damag
       }
     },
     (call, report, plan) => {
-      expect plan.quoting.unsafe == unsafe_of(swallowed + [blamed]) and report.renegotiations == 1
+      expect plan.quoting.unsafe == unsafe_of(with_xoff(swallowed + [blamed]))
+        and report.renegotiations == 1
       expect not sent_since_renegotiating(call, direction).any(one => one.body.has(blamed))
     },
   )
@@ -1286,7 +1288,7 @@ test "a byte that keeps failing while the others pass is quoted, however common 
     call => {
       call.channel(direction) = Channel { swallows_every: period, counts_only: mix.byte }
     },
-    (_, _, plan) => expect plan.quoting.unsafe == unsafe_of([mix.byte]),
+    (_, _, plan) => expect plan.quoting.unsafe == unsafe_of(with_xoff([mix.byte])),
   )
 }
 
@@ -1302,7 +1304,7 @@ test "it's also quoted however many files the same bytes are divided among" (
   pieces = whole.chunks(whole.size.ceil_div(files)).map(piece => copy piece)
   with_server(() => {
     plan = move_pieces(direction, Channel { swallows_every: period, counts_only: mix.byte }, pieces)
-    expect "{plan.quoting.unsafe}" == "{unsafe_of([mix.byte])}"
+    expect "{plan.quoting.unsafe}" == "{unsafe_of(with_xoff([mix.byte]))}"
   })
 }
 

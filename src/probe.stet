@@ -93,6 +93,8 @@ pub fn review(
     covers(result.unsafe, (old lane).unsafe) and result.length <= (old lane).length
   }
 
+  claim if succeeds and (old lane).unsafe.rules_out_a_hang() { result.unsafe.rules_out_a_hang() }
+
   find_unsafe(edit link, edit connection, direction, edit lane.unsafe)
   if not passes(edit link, edit connection, direction, lane.length) {
     lane.length = min(lane.length, find_length(edit link, edit connection, direction))
@@ -145,6 +147,7 @@ fn find_unsafe(
   edit unsafe: Unsafe,
 ) {
   claim unsafe.includes(old unsafe)
+  claim if (old unsafe).rules_out_a_hang() { unsafe.rules_out_a_hang() }
   claim before send(_, _, way, patterns) {
     way == direction and can_be_risked(patterns.bytes, old unsafe)
   }
@@ -155,6 +158,7 @@ fn find_unsafe(
   if not twins.is_empty() and not keeps_top_bit(edit link, edit connection, direction, unsafe) {
     for at, twin in twins {
       invariant unsafe.includes(old unsafe)
+      invariant if (old unsafe).rules_out_a_hang() { unsafe.rules_out_a_hang() }
       invariant every earlier in twins[..at] { unsafe.has(earlier) }
 
       unsafe.add(twin)

@@ -234,7 +234,7 @@ fn Transfer.advance(edit self, edit link: Link, edit connection: Connection) {
   if not blamed.is_empty() {
     var lane = @plan.lane()
     for at, byte in blamed {
-      invariant lane.unsafe.includes(at_first)
+      invariant lane.unsafe.includes(at_first) and lane.unsafe.rules_out_a_hang()
       invariant every earlier in blamed[..at] { lane.unsafe.has(earlier) }
 
       lane.unsafe.add(byte)
@@ -285,6 +285,7 @@ fn Transfer.blame(
   for trial in @suspects.charge(body) {
     // Only a caller that ignores the plan sends such a byte.
     if @plan.quoting.unsafe.has(trial.byte) { continue }
+    if trial.byte == xoff and blamed.has(xon) { continue }  // It's unsafe now too.
     if probe.convicts(edit link, edit connection, @cargo.direction(), trial, length) {
       blamed.push(trial.byte)
     }
@@ -294,6 +295,10 @@ fn Transfer.blame(
 }
 
 fn Transfer.recover(edit self, edit link: Link, edit connection: Connection) {
+  proved require @plan.quoting.unsafe.rules_out_a_hang()
+
+  claim @plan.quoting.unsafe.rules_out_a_hang()
+  claim @plan.quoting.unsafe.includes((old @plan).quoting.unsafe)
   claim if succeeds {
     forgets_nothing(@plan.quoting.unsafe, (old @plan).quoting.unsafe)
   }
@@ -364,7 +369,7 @@ fn Transfer.renegotiate(edit self, edit link: Link, edit connection: Connection,
   // Even if it fails, the data and the place in it stay as they were.
   claim identical(@cargo, old @cargo) and @report.size == (old @report).size
   claim @plan.quoting.unsafe.includes((old @plan).quoting.unsafe)
-  claim if succeeds { identical(@plan.lane(), lane) }
+  claim if succeeds { identical(@plan.lane(), lane) } else { identical(@plan, old @plan) }
   claim before negotiate(_, _, _, cargo, offset) {
     identical(cargo, old @cargo) and offset == (old @report).size
   }
