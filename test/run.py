@@ -68,12 +68,17 @@ def check_crowd():
 
 
 def check_links_and_pipes():
-    Path("secret").write_text("x")
-    os.symlink("../secret", "files/link")
+    contents = bytes(range(256)) * 10
+    Path("files/fw.bin").write_bytes(contents)
+    Path("out.bin").write_text("x")
+    for name, target in ("latest", "fw.bin"), ("out", "../out.bin"), ("gone", "../gone.bin"):
+        os.symlink(target, f"files/{name}")
     os.mkfifo("files/pipe")
-    for name in "link", "pipe":
-        ferry("get", name, "--into", "back", exit_code=1)
+    said = ferry("get", "out", "gone", "pipe", "latest", "--into", "back", exit_code=1)
+    for name in "out", "gone", "pipe":
+        assert f"\"{name}\": there's no such file\n" in said, said
         assert not Path("back", name).exists()
+    assert Path("back/latest").read_bytes() == contents
 
 
 def check_fullest_folder():
