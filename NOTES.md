@@ -14,7 +14,8 @@
 5. I never pay for more quoting than my line and my file need. That holds among plans that can spell
    all 256 values, given the bytes that are held unsafe.
 6. A file arrives whole or not at all, and I'm only told that it's saved once it is.
-7. A caller can't replace a file, or reach one outside the server's folder.
+7. A caller can't replace a file, reach one outside the server's folder, or tell from a refusal
+   whether one exists there.
 8. Every line has to carry `0`-`9`, `A`-`F` and `:`. CR and LF end its lines, and may be dropped or
    translated. None of these is probed, so none is ever found unsafe.
 9. The cheapest quoting is the cheapest in Kermit's style, where a safe byte stands for itself and
@@ -59,6 +60,8 @@
   headers, probing and packets that were sent again.
 - A name is 1 to 255 bytes of UTF-8, has no slash, backslash or control character, and doesn't begin
   with a dot. `put` uses the last part of the file's path.
+- A link also counts as no such file if it leaves the folder by `..` and comes back, or leads into a
+  subfolder that the server may not enter. A file that it may not read is a failure of the disk.
 - Each file counts as at least 4 KiB toward the quota. When the server starts, it removes the hidden
   drafts of any saves that a crash cut short.
 - `get` replaces a local file of the same name, but only once the new one has arrived whole.

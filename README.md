@@ -39,6 +39,8 @@ It prints something like this:
 - The default timeouts are enough down to about 600 baud. For a slower line, raise `--timeout` at both ends.
 - There's no sign-in, so listen only where you trust the callers. One address may take every connection,
   since all the callers behind a gateway share one. Uploads never replace a file.
+- A symbolic link to a file inside the folder is followed. One that leads out gets "there's no such
+  file", whether or not its target exists.
 - A file may be up to 64 MiB, and uploads may fill the folder to 1 GiB (`--quota`). Each upload counts
   the folder's files, which takes seconds once there are 200,000.
 
@@ -134,7 +136,7 @@ simulated gateways, and by test/run.py against real sockets and a real terminal.
 - that the other messages read back, and so that both ends have the same plan, findings and counts
 - reading the options, the packets' framing and line endings, sending again, and the totals in the report
 - that an upload is whole or absent after a crash, that only drafts are cleared away then, and that
-  links don't lead out of the folder
+  links don't lead out of the folder or show what's there
 
 ## Where things are
 

@@ -39,11 +39,21 @@ pub fn Folder.read(self, name: Name) -> List<u8> fails Refusal {
   path = @path_of(name)
   {
     // Reading a pipe or a device might never end.
-    if io.stat(path)?.kind != :file { fail Refusal.missing }
+    if not leads_to_file(path) { fail Refusal.missing }
     io.read(path, max_file_size)
   } catch io.Error(e) {
     fail refusal_for(e)
   }
+}
+
+// Following a link out of the folder is denied, without a look at what's there.
+fn leads_to_file(path: Path) -> Bool {
+  stat = io.stat(path) catch e {
+    if e.reason is :denied and io.stat_no_follow(path)?.kind == :link { return false }
+    fail e
+  }
+
+  stat?.kind == :file
 }
 
 // Fails if such a file couldn't be saved now, which spares the caller sending it.
