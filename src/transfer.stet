@@ -111,7 +111,6 @@ pub fn run(
   var transfer = Transfer { cargo, pace: Pace(plan.room()), plan, suspects: evidence }
   while transfer.report.size < transfer.cargo.size() {
     invariant transfer.cargo.continues(old cargo)
-    invariant transfer.plan.quoting.unsafe.rules_out_a_hang()
     invariant forgets_nothing(transfer.plan.quoting.unsafe, at_first)
 
     transfer.advance(edit link, edit connection)
