@@ -1071,6 +1071,19 @@ test "nor does one that an offset's last digit makes with the byte after it" {
   )
 }
 
+test "nor does one that's in a test pattern too, and takes the caller's answer with it" {
+  direction = each(Direction.all)
+  move_file(
+    direction,
+    all_without([0x01]),
+    call => {
+      call.run_until_data(1)
+      call.channel(direction).lost_pair = (0x01, 0x01)
+    },
+    (_, _, plan) => expect "{plan.quoting.unsafe}" == "01",
+  )
+}
+
 test "the escape is blamed amid noise too, and only in its own direction" {
   (direction, seed) = (each(Direction.all), u64(each(0..4)))
   file = all_without("~")  // It repeats, so a plan for shorter packets would keep the escape.
