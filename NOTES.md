@@ -55,7 +55,8 @@
   that holds one byte of the file, unless that begins a standoff. A dropped upload is discarded, and
   isn't resumed.
 - If a data packet's three tries end in a timeout, the server checks that the caller is there before
-  it tries again. So a gateway that swallows whole data packets isn't taken for a caller that's gone.
+  it tries again. It does so too after five timeouts in asking for patterns, which then count as
+  failed. So a gateway that swallows whole packets isn't taken for a caller that's gone.
 - The reported cost is the bytes that quoting added to the packets that got through. It leaves out
   headers, probing and packets that were sent again.
 - A name is 1 to 255 bytes of UTF-8, has no slash, backslash or control character, and doesn't begin

@@ -33,9 +33,21 @@ spec fn adds_nothing_to(payload: [u8], wire: [u8]) -> Bool {
 pub fn Link.ask(edit self, edit connection: Connection, request: Request) -> Reply {
   claim before Connection.send(_, wire) { adds_nothing_to([], wire) }
 
-  answer = @exchange(edit connection, :request, request.encode(), max_request_tries)
-    else fail Refusal.unreliable
-  reply_in(answer)
+  @try_asking(edit connection, request, max_silences) else fail Refusal.unreliable
+}
+
+// Returns none after `patience` timeouts in a row.
+pub fn Link.try_asking(
+  edit self,
+  edit connection: Connection,
+  request: Request,
+  patience: Size,
+) -> Reply? {
+  claim before Connection.send(_, wire) { adds_nothing_to([], wire) }
+
+  answer = @exchange(edit connection, :request, request.encode(), max_request_tries, patience)
+  if @silences >= patience { return none }
+  reply_in(answer else fail Refusal.unreliable)
 }
 
 // Sends the patterns, and returns the bytes of those that reached the caller.
@@ -50,9 +62,17 @@ pub fn Link.probe_down(edit self, edit connection: Connection, patterns: Pattern
 
 // Has the caller send the patterns, and returns the bytes of those that arrived.
 pub fn Link.probe_up(edit self, edit connection: Connection, patterns: Patterns) -> List<u8> {
-  claim before Link.ask(_, _, request) { request == :send_patterns(patterns) }
+  claim before Link.try_asking(_, _, request, _) {
+    request == :send_patterns(patterns) or request is :tally(_)
+  }
 
-  @tell(edit connection, :send_patterns(patterns))
+  // A pattern may take the answer with it, so the last try is kept to see if the caller is there.
+  reply = @try_asking(edit connection, :send_patterns(patterns), max_silences - 1) else {
+    @break_silence(edit connection)
+    return []
+  }
+
+  if reply is not :ok { fail Refusal.confused }
   @heard
 }
 
@@ -103,6 +123,7 @@ fn Link.exchange(
   kind: Kind,
   body: [u8],
   tries: u8,
+  patience: Size = max_silences,  // It stops trying after this many timeouts in a row.
 ) -> Packet? {
   claim before Connection.send(_, wire) { adds_nothing_to(body, wire) }
 
@@ -137,6 +158,7 @@ fn Link.exchange(
     @failures += 1
     @silences = if has_failed { 0 } else { @silences + 1 }
     if @silences >= max_silences { fail Refusal.unreliable }
+    if @silences >= patience { break }
   }
 
   none

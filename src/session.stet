@@ -85,10 +85,10 @@ fn converse(edit link: Link, edit connection: Connection, folder: Folder) {
   claim never uses Link.probe_down except [probe.send]
   claim never uses Link.probe_up except [probe.send]
   claim never uses Connection.send except [
-    Link.ask,
     Link.fetch_data,
     Link.probe_down,
     Link.send_data,
+    Link.try_asking,
   ]
 
   avoided = greet(edit link, edit connection)
