@@ -87,7 +87,7 @@ That rule has limits:
 - It only covers escape sequences. If a gateway dislikes some other digit followed by a byte, a packet's
   offset and its first byte may make that pair, and end the call. Pass `--avoid` for the byte.
 - The blamed byte is quoted everywhere, though only one pair was at fault.
-- Finding it takes about 100 tries in each call, and each costs a `--timeout` if the gateway swallows
+- Finding it takes over 100 tries in each call, and each costs a `--timeout` if the gateway swallows
   the whole packet. Pass `--avoid` for it next time.
 
 ## What's proved

@@ -1021,6 +1021,11 @@ test "so does one that loses every 700th byte" {
   )
 }
 
+fn sequences_of(file: [u8], unsafe: Unsafe) -> List<List<u8>> {
+  quoting = cheapest.choose(unsafe, cheapest.count(file))
+  file.map(byte => quoting.fill([byte], 2).wire).filter(wire => wire.size == 2)
+}
+
 // A line that swallows these bytes, and a file that has every value but one, which so becomes an
 // escape if it's safe. `which` picks one of the escape sequences that the file is then sent in.
 data Dislike { swallowed: List<Suspect>, is_narrow: Bool, absent: u8, which: u8, is_silent: Bool }
@@ -1035,10 +1040,17 @@ test "no escape sequence stops a file unless it's two digits, whether it's damag
   }
 
   file = all_bytes.filter(byte => byte != dislike.absent)
-  quoting = cheapest.choose(unsafe_of(with_xoff(swallowed)), cheapest.count(file))
-  pairs = file.map(byte => quoting.fill([byte], 2).wire).filter(wire => wire.size == 2)
+  at_first = unsafe_of(with_xoff(swallowed))
+  pairs = sequences_of(file, at_first)
   pair = pairs[dislike.which % pairs.size]
   blamed = pair.first_where(byte => not alphabet.is_digit(byte)) else return
+
+  // Probing comes first. It finds a doubled byte, and gives up any twins that it has no way to
+  // test.
+  var probed = avoided_or_high(with_xoff(swallowed), false)
+  if pair[0] == pair[1] { probed.add_all(unsafe_of(with_xoff([blamed]))) }
+  var at_last = copy probed
+  if sequences_of(file, probed).has(pair) { at_last.add_all(unsafe_of(with_xoff([blamed]))) }
   move_file(
     direction,
     file,
@@ -1054,8 +1066,8 @@ test "no escape sequence stops a file unless it's two digits, whether it's damag
       }
     },
     (call, report, plan) => {
-      expect plan.quoting.unsafe == unsafe_of(with_xoff(swallowed + [blamed]))
-        and report.renegotiations == 1
+      expect plan.quoting.unsafe == at_last
+      expect report.renegotiations == if at_first != probed and probed != at_last { 2 } else { 1 }
       expect not sent_since_renegotiating(call, direction).any(one => one.body.has(blamed))
     },
   )
