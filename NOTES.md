@@ -1,10 +1,7 @@
 # Notes
 
 ## Open questions about the spec
-- **What if a gateway dislikes a digit and the byte after it, and they aren't an escape sequence?** A
-  packet's offset may end in that digit and its data begin with that byte, and then the call ends.
-  Avoiding the byte gets round it. The alternative is to blame any byte that keeps failing in a packet
-  by itself, which goes beyond rule 15.
+None.
 
 ## Rules that must always hold
 1. Every byte value survives the round trip, including the escape characters themselves.
@@ -33,9 +30,17 @@
     sometimes harms its neighbor or its line. Losses that keep in step with a repeating file don't
     count as noise.
 15. My file isn't stopped by one escape sequence that my gateway dislikes, unless both of its bytes
-    are digits. Noise, or a line that has died, gets no byte blamed for that.
+    are digits. Noise, or a line that has died, gets no byte blamed for that. This doesn't cover a
+    pair that isn't an escape sequence, such as an offset's last digit and the byte after it. That
+    may end the call, and I use `--avoid` for it.
 16. Once XON is unsafe in a direction, however that came about, XOFF is unsafe too, and is never sent
     that way.
+17. A resumed file is exactly the one now being moved, whatever a part holds. Until it's whole,
+    nothing under its name appears or changes.
+18. A dropped call never costs me acknowledged data, if its part is kept and matches. A receiver that's
+    stopped or killed, or that still waits on the dead call, may lose the last 64 KiB.
+19. Making room only ever removes parts, and keeping a part never writes outside its folder.
+20. No caller can fetch a part, and failing to keep one never fails a transfer.
 
 ## Other rules that a user would notice
 - A byte is found unsafe if its test pattern fails three times among others, and once alone. If no
@@ -52,13 +57,13 @@
   and probing gets rarer. They double again after 16 clean ones.
 - On a slow line, packets are kept short enough to cross in about half of `--timeout`.
 - The server hangs up after six timeouts in a row, 30 tries of one request, or 15 tries of a packet
-  that holds one byte of the file, unless that begins a standoff. A dropped upload is discarded, and
-  isn't resumed.
+  that holds one byte of the file, unless that begins a standoff.
 - If a data packet's three tries end in a timeout, the server checks that the caller is there before
   it tries again. It does so too after five timeouts in asking for patterns, which then count as
   failed. So a gateway that swallows whole packets isn't taken for a caller that's gone.
 - The reported cost is the bytes that quoting added to the packets that got through. It leaves out
-  headers, probing and packets that were sent again.
+  headers, probing and packets that were sent again. A resumed file's report counts only this call, and
+  its escapes are the cheapest for the bytes still to move.
 - A name is 1 to 255 bytes of UTF-8, has no slash, backslash or control character, and doesn't begin
   with a dot. `put` uses the last part of the file's path.
 - A link also counts as no such file if it leaves the folder by `..` and comes back, or leads into a
@@ -71,3 +76,19 @@
   one that it can't save.
 - `--avoid` may be given more than once, and they add up.
 - A caller gives up once its `--timeout` has passed with no intact packet from the server.
+- The receiver keeps one part for each name. The next `put` or `get` goes on from its end if it's the
+  start of the file by SHA-256, and otherwise discards it. If nothing had arrived, there's no part.
+- Parts aren't synced, so a power cut may cost more than 64 KiB, or restart the file.
+- A part goes once its file is saved, fails its check, or loses its name to another upload. It stays if
+  the save fails in another way. If the disk can't hold both, the part goes just before the save.
+- Live calls that move the same bytes under one name share its part. If their bytes differ, one has it,
+  and another takes it over after receiving 16 KiB in which the part didn't grow.
+- A part counts toward the quota as a file does, and an upload under way at its full size. A name counts
+  once, by the largest of its uploads and what it has on the disk. So a dead call doesn't count again
+  beside the file that another call has finished.
+- To fit an upload, the server removes parts that none of its calls is using, least recently written
+  first, and no more than it must. If that wouldn't help, it removes none. It doesn't know of the calls
+  of another server in the same folder.
+- `--redial N` calls again after 2 seconds, N times at most in all, if files remain and the connection
+  closes or can't be made, the server is busy or silent, or the line loses too many packets. A broken
+  protocol or a file that can't be saved ends the command. No file is tried again once it's moved or refused.
