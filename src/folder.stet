@@ -4,9 +4,8 @@ import io
 import tasks
 import ./inbox { FileSize, max_file_size }
 import ./message { Name, Refusal }
-
-// Even an empty file takes up room on the disk.
-const least_file_cost = 4096
+import ./parts { PartName }
+import ./quota { Reservation, Spare, Uploads, cost_of, least_file_cost }
 
 // The longest name, with room to spare for its place in a list.
 const memory_per_name = 512
@@ -56,32 +55,64 @@ fn leads_to_file(path: Path) -> Bool {
   stat?.kind == :file
 }
 
-// Fails if such a file couldn't be saved now, which spares the caller sending it.
-pub fn Folder.check_can_save(self, name: Name, size: FileSize) fails Refusal {
-  path = @path_of(name)
+// Sets room aside for an upload. Fails if such a file couldn't be saved now, which spares the
+// caller sending it.
+pub fn Folder.admit(self, name: Name, size: FileSize) -> Reservation fails Refusal {
   {
-    if io.exists(path) { fail Refusal.exists }
-    if max(size, least_file_cost) > @quota - @room_used() { fail Refusal.no_room }
+    _lock = io.lock("{@root}/")  // so that two uploads can't both take the last of the quota
+    @make_room(name, size)
+    Uploads.add(name, size)
   } catch io.Error(e) {
     fail refusal_for(e)
   }
 }
 
-// The folder may have a great many files, so this lets other calls go on as it counts.
-fn Folder.room_used(self) -> Int {
-  var used = 0
+// The folder has to be locked, so that no other upload begins to use a part that's being removed.
+fn Folder.make_room(self, name: Name, size: FileSize) {
+  if io.exists(@path_of(name)) {
+    parts.discard(@root, name)  // A crash may have come between a save and this.
+    fail Refusal.exists
+  }
+
+  var uploads = Uploads.largest_by_name()
+  var used = cost_of(max(size, uploads.swap_remove(name) else size))
+
+  // This name's part is no larger than the upload, or else is about to be discarded.
+  var counted = Set<Text>.of([parts.name_for(name)])
+  for other, largest in uploads {
+    part = parts.name_for(other)
+    used += max(cost_of(largest), @cost_of_entry(other) + @cost_of_entry(part))
+    counted.extend([other, part])
+  }
+
+  (rest, spares) = @count_others(counted)
+  for spare in quota.parts_to_remove(spares, used + rest - @quota) else fail Refusal.no_room {
+    parts.remove(@root, spare.name)
+  }
+}
+
+fn Folder.cost_of_entry(self, name: Str) -> Int {
+  if io.stat_no_follow("{@root}/{name}") is some(stat) { cost_of(stat.size) } else { 0 }
+}
+
+// Returns the room that's used by all but these entries, and the parts among the rest. The folder
+// may have a great many files, so this lets other calls go on as it counts.
+fn Folder.count_others(self, counted: Set<Text>) -> (Int, List<Spare>) {
+  var used = 0, spares = List<Spare>()
   for names in io.list_names(@root).chunks(256) {
     for name in names {
-      // It may have gone since it was listed.
-      if io.stat_no_follow("{@root}/{name}") is some(stat) {
-        used += max(stat.size, least_file_cost)
+      if counted.has(name) { continue }
+      stat = io.stat_no_follow("{@root}/{name}") else continue  // It has gone since it was listed.
+      used += cost_of(stat.size)
+      if stat.kind is :file and PartName.of(name) is some(part) {
+        spares.push(Spare { name: part, cost: cost_of(stat.size), written: stat.modified })
       }
     }
 
     if not tasks.yield_now() { fail io.error(@root, :canceled) }
   }
 
-  used
+  (used, spares)
 }
 
 // Once this returns, the whole file is on the disk. It never replaces another.
@@ -95,8 +126,8 @@ pub fn Folder.save(self, name: Name, file: [u8]) fails Refusal {
   }
 
   {
-    _lock = io.lock("{@root}/")  // so that two uploads can't both take the last of the quota
-    @check_can_save(name, file.size)
+    _lock = io.lock("{@root}/")
+    @make_room(name, file.size)  // Other programs may have added files since it was admitted.
     io.save_new(@path_of(name), file)
   } catch io.Error(e) {
     fail refusal_for(e)

@@ -1,7 +1,7 @@
 import file_details
 import system { FakeDisk }
 
-with Fs, Disk, FileInfo, FileControl = FakeDisk.new()
+with Fs, Disk, FileInfo, FileControl = FakeDisk.new(), Uploads = quota.Ledger()
 
 fn a_folder() -> Folder {
   Fs.write_file("files/a", "apple")
@@ -65,4 +65,76 @@ test "so is an error in reading a file, or in following a link to it" {
   }
 
   expect folder.read(each("a", "link0")) fails :disk_failed
+}
+
+// ## The quota
+
+// Leaves a part that was last written at this second.
+fn leave_part(name: Name, size: Size, written: Int) {
+  path: Path = "files/{parts.name_for(name)}"
+  io.save(path, List.filled(size, u8(0)))
+  time = system.FileTime.from_seconds(written)
+  file_details.set_times(path, time, time)
+}
+
+fn with_parts() -> Folder {
+  io.make_folders("files")
+  leave_part("p", 300_000, 2)
+  leave_part("q", 300_000, 1)
+  leave_part("r", 1, 3)
+  Folder { root: "files", quota: 1_000_000 }
+}
+
+fn parts_left() -> Text {
+  names: List<Name> = ["p", "q", "r"]
+  names.filter(name => not parts.load("files", name).is_empty()).join("")
+}
+
+test "parts count as files do, and the least recently written give way first" {
+  (size, left) =
+    each((395_904, "pqr"), (395_905, "pr"), (695_904, "pr"), (695_905, "r"), (995_905, ""))
+  _ = with_parts().admit("x", size)
+  expect parts_left() == left
+}
+
+test "nothing is removed for an upload that's refused" {
+  folder = with_parts()
+  io.save("files/.notes", "x")
+  (name, refusal): (Name, Refusal) = each(("x", Refusal.no_room), (".x", Refusal.bad_name))
+  expect folder.admit(name, 995_905) fails e and e == refusal
+  expect parts_left() == "pqr" and io.exists("files/.notes")
+}
+
+test "a name's part and uploads count once, by the largest, and a part that's in use stays" {
+  folder = with_parts()
+  (size, cost) = each((100_000, 300_000), (395_904, 395_904))
+  _first = folder.admit("q", size)
+  _second = folder.admit("q", 50_000)
+  expect parts_left() == "pqr"
+  expect folder.admit("x", 1_000_001 - cost) fails :no_room
+  _third = folder.admit("x", 1_000_000 - cost)
+  expect parts_left() == "q"
+}
+
+test "an upload counts at its full size until it ends" {
+  folder = with_parts()
+  first = folder.admit("x", 600_000)
+  expect folder.admit("y", 400_001) fails :no_room
+  _ = take first
+  _ = folder.admit("y", 1_000_000)
+}
+
+test "a dead call doesn't count again beside the file that another has saved" {
+  folder = with_parts()
+  _dead = folder.admit("x", 600_000)
+  folder.save("x", List.filled(600_000, u8(0)))
+  expect folder.admit("y", 400_001) fails :no_room
+  _ = folder.admit("y", 400_000)
+}
+
+test "a save is refused if another program has taken its room" {
+  folder = with_parts()
+  _upload = folder.admit("x", 1)
+  io.save("files/large", List.filled(999_000, u8(0)))
+  expect folder.save("x", "x") fails :no_room
 }

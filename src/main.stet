@@ -9,6 +9,7 @@ import ./client { Dial }
 import ./folder { Folder }
 import ./lane { Unsafe }
 import ./message { Name }
+import ./quota { Ledger, Uploads }
 import ./session
 
 type Mebibytes = Int where 0 <= it <= 1 << 30
@@ -47,14 +48,16 @@ fn serve(options: Serve) -> Bool {
   io.make_folders(folder.root)
   folder.remove_drafts() catch e { Log.line("couldn't remove unfinished uploads: {e}") }
   address = options.listen
-  listener.serve(
-    address.host,
-    address.port,
-    session.options(folder),
-    port => Console.line("listening on {address.line_with_port(port)}"),
-    connection => session.run(edit connection, folder, options.timeout),
-    session.send_goodbye,
-  )
+  with Uploads = Ledger() {
+    listener.serve(
+      address.host,
+      address.port,
+      session.options(folder),
+      port => Console.line("listening on {address.line_with_port(port)}"),
+      connection => session.run(edit connection, folder, options.timeout),
+      session.send_goodbye,
+    )
+  }
 }
 
 fn dial(connect: Connect) -> Dial {

@@ -356,21 +356,24 @@ test "a full disk is reported" {
   })
 }
 
-// Each call is brought to where its last packet is about to be sent.
-fn calls_about_to_finish(names: [message.Name]) -> List<Call> {
+// Each call is brought to where its one data packet is about to be sent, or its file announced.
+fn calls_about_to_send(names: [message.Name], is_data: Bool) -> List<Call> {
   tasks.map_index(names.size, i => {
     var call = Call { caller: Caller([:put(names[i], [u8(i)])]), connection: "caller-{i}" }
-    call.run_until_data(1)
+    while call.caller.findings is none { call.step() }
+
+    if is_data { call.run_until_data(1) } else { call.step() }
     call
   })
 }
 
+// A name is won by finishing first, and room by being announced first.
 test "of callers that race for one name or for the last of the quota, just one wins" {
   (second, refusal) = each(("a", message.Refusal.exists), ("b", message.Refusal.no_room))
   names: List<message.Name> = ["a", second]
   with_server(() => {
     write_file("files/large", List.filled((1 << 20) - 5000, u8(0)))
-    var calls = calls_about_to_finish(names)
+    var calls = calls_about_to_send(names, is_data: refusal is :exists)
     simulate(only: [], () => tasks.each(edit calls, (_, call) => call.step()))
 
     outcomes = outcomes_of(edit calls[0]) + outcomes_of(edit calls[1])

@@ -9,6 +9,7 @@ import ./lane { Direction, Lane, Unsafe, can_be_unsafe }
 import ./link { Link }
 import ./message { Name, Refusal, Request }
 import ./packet { Packet }
+import ./parts
 import ./probe
 import ./suspects { Suspects }
 import ./transfer
@@ -29,7 +30,8 @@ pub fn options(folder: Folder) -> listener.Options {
 }
 
 pub fn run(edit connection: Connection, folder: Folder, timeout: Duration) {
-  // A call has one way to read a file, and one to change the folder, which never replaces a file.
+  // Apart from parts, a call has one way to read a file, and one to change the folder, which never
+  // replaces a file.
   claim never uses files except [
     io.exists,
     io.list_names,
@@ -38,6 +40,7 @@ pub fn run(edit connection: Connection, folder: Folder, timeout: Duration) {
     io.save_new,
     io.stat,
     io.stat_no_follow,
+    parts.remove,
   ]
   claim never uses io.read except [Folder.read]
   claim never uses io.save_new except [Folder.save]
@@ -161,7 +164,7 @@ fn upload(
     saved_as == name and inbox.summarize(file) == summary
   }
 
-  folder.check_can_save(name, summary.size) catch refusal { return :refused(refusal) }
+  _reservation = folder.admit(name, summary.size) catch refusal { return :refused(refusal) }
   var finished =
     transfer.run(edit link, edit connection, edit lane, :incoming(Inbox(summary)), edit evidence)
   report = finished.report
