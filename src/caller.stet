@@ -1,7 +1,7 @@
 // The caller's side of the protocol. It only answers, and the server makes every decision. Any
 // request may come twice, since its answer may have been lost.
 import ./cheapest { Counts }
-import ./inbox { FileSize, Inbox, summarize }
+import ./inbox { FileSize, Inbox, prefix_of, summarize }
 import ./lane { Lane, Unsafe }
 import ./message { Name, Page, Receipt, Refusal, Reply, Request }
 import ./packet { Arrival, Packet }
@@ -21,9 +21,13 @@ pub fn Job.name(self) -> Name {
 
 pub type Outcome = received(file: List<u8>, Report, Plan) | sent(Report, Plan) | refused(Refusal)
 
+// Where a file begins if there was a part of it. The offset is 0 if that didn't match.
+pub data Start { offset: FileSize, size: FileSize }
+
 // The job that the server has been told about.
 type Underway {
   job: Job,
+  start: Start? = none,
   plan: Plan? = none,
   inbox: Inbox? = none,
   counted: (FileSize, Counts)? = none,  // from that offset on, kept for the pages that follow
@@ -65,6 +69,8 @@ pub fn Caller.new(take jobs: List<Job> = [], take avoided: Unsafe = Unsafe()) ->
 
 // Returns how the jobs went that have ended since the last call, in the order that they were given.
 pub fn Caller.take_outcomes(edit self) -> List<Outcome> { replace(edit @outcomes, []) }
+
+pub fn Caller.start(self) -> Start? { try @underway?.start }
 
 // Takes what has arrived from the server, and returns what to send back. It fails if the call is
 // over before its time.
@@ -166,6 +172,15 @@ fn Caller.answer_request(edit self, request: Request, number: u8) -> List<Packet
       if underway.inbox is none { underway.inbox = Inbox(summary) }
       :ok
     }
+    :hash(size) => {
+      some(:put(_, file)) = @underway?.job else fail Refusal.confused
+      :prefix(prefix_of(file.slice(0, size) else fail Refusal.confused))
+    }
+    :start(offset) => {
+      edit underway = @underway else fail Refusal.confused
+      underway.begin_at(offset)
+      :ok
+    }
     :plan(plan) => {
       edit underway = @underway else fail Refusal.confused
       if underway.job is :put(_, _) { @unsafe.add_all(plan.quoting.unsafe) }
@@ -208,6 +223,12 @@ fn Caller.next_job(edit self) -> Reply {
     :get(name) => :get(name)
     :put(name, file) => :put(summarize(file), name)
   }
+}
+
+fn Underway.begin_at(edit self, offset: FileSize) {
+  :put(_, file) = @job else fail Refusal.confused
+  if offset > file.size { fail Refusal.confused }
+  @start = Start { offset, size: file.size }
 }
 
 fn Underway.store(edit self, body: [u8]) -> FileSize {

@@ -3,7 +3,7 @@ import io
 import net
 import settings
 import tasks
-import ./caller { Caller, Job, Outcome }
+import ./caller { Caller, Job, Outcome, Start }
 import ./inbox
 import ./lane { Direction, Unsafe }
 import ./message { Name }
@@ -58,12 +58,14 @@ fn run(dial: Dial, take jobs: List<Job>, save: fn(Name, [u8]) fails io.Error) ->
   socket.add(caller.knock.bytes)
   while ended < names.size {
     had_findings = party.findings is not none
+    had_start = party.start() is not none
     answer_next(socket, edit party, dial.patience)
     if not had_findings and party.findings is some((down, up)) {
       Console.print("{Direction.down.title}: {down}")
       Console.print("{Direction.up.title}: {up}")
     }
 
+    if not had_start and party.start() is some(start) { print_start(names[ended], start) }
     for outcome in party.take_outcomes() {
       if settle(names[ended], outcome, save) { moved += 1 }
       ended += 1
@@ -126,6 +128,15 @@ fn settle(name: Name, outcome: Outcome, save: fn(Name, [u8]) fails io.Error) -> 
       Log.line("{name}: {refusal}")
       false
     }
+  }
+}
+
+fn print_start(name: Name, start: Start) {
+  if start.offset == 0 {
+    Console.print("restarting {name}: the part that was kept doesn't match")
+  } else {
+    total = start.size.with_noun("byte", "bytes")
+    Console.print("resuming {name} at {start.offset.with_commas()} of {total}")
   }
 }
 

@@ -4,7 +4,7 @@ import io
 import tasks
 import ./inbox { FileSize, max_file_size }
 import ./message { Name, Refusal }
-import ./parts { PartName }
+import ./parts { Keeper, PartName }
 import ./quota { Reservation, Spare, Uploads, cost_of, least_file_cost }
 
 // The longest name, with room to spare for its place in a list.
@@ -53,6 +53,11 @@ fn leads_to_file(path: Path) -> Bool {
   }
 
   stat?.kind == :file
+}
+
+// An upload can't replace a file, so it keeps no part once it has lost its name to another.
+pub fn Folder.keeper(self, name: Name) -> Keeper fails Refusal {
+  Keeper(@root, name, useless_beside: @path_of(name))
 }
 
 // Sets room aside for an upload. Fails if such a file couldn't be saved now, which spares the
@@ -115,7 +120,7 @@ fn Folder.count_others(self, counted: Set<Text>) -> (Int, List<Spare>) {
   (used, spares)
 }
 
-// Once this returns, the whole file is on the disk. It never replaces another.
+// Once this returns, the whole file is on the disk in place of its part. It never replaces another.
 pub fn Folder.save(self, name: Name, file: [u8]) fails Refusal {
   claim if succeeds { io.save_new returned _ }
   claim before io.save_new(path, contents, _) {
@@ -128,7 +133,8 @@ pub fn Folder.save(self, name: Name, file: [u8]) fails Refusal {
   {
     _lock = io.lock("{@root}/")
     @make_room(name, file.size)  // Other programs may have added files since it was admitted.
-    io.save_new(@path_of(name), file)
+    path = @path_of(name)
+    parts.make_way_for(@root, name, () => io.save_new(path, file))
   } catch io.Error(e) {
     fail refusal_for(e)
   }

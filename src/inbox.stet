@@ -1,6 +1,7 @@
 // The part of a file that has arrived and been acknowledged. It's kept unquoted and by position, so
 // a new quoting or a new packet length doesn't disturb it.
 import crc
+import sha256
 
 pub const max_file_size = 64 << 20
 
@@ -15,12 +16,24 @@ pub fn summarize(file: [u8]) -> Summary {
   Summary { size: file.size, check: crc.crc32(0, file) }
 }
 
+// Stands for the start of a file, to tell whether a part can be resumed. A CRC-32 wouldn't do,
+// since images that carry their own may all have the same.
+pub data Prefix { size: FileSize, digest: [u8; 32] }
+
+pub fn prefix_of(bytes: [u8]) -> Prefix {
+  require bytes.size <= max_file_size
+
+  Prefix { size: bytes.size, digest: sha256.sha256(bytes) }
+}
+
 pub type Inbox { pub readonly expected: Summary, pub readonly bytes: List<u8> }
   claim @bytes.size <= @expected.size
 
-pub fn Inbox.new(expected: Summary) -> Inbox {
-  var bytes = List<u8>()
-  bytes.reserve(expected.size)
+// `bytes` is what an earlier call has moved.
+pub fn Inbox.new(expected: Summary, take bytes: List<u8> = []) -> Inbox {
+  require bytes.size <= expected.size
+
+  bytes.reserve(expected.size - bytes.size)
   Inbox { expected, bytes }
 }
 

@@ -337,7 +337,7 @@ test "an upload can't replace a file, leave the folder or pass the quota" {
   })
 }
 
-test "an upload that's dropped leaves nothing behind" {
+test "an upload that's dropped leaves nothing under its name" {
   with_server(() => {
     var call = Call { caller: Caller([:put("a", random_bytes(5000))]) }
     call.run_until_data(3)

@@ -1,13 +1,13 @@
 // What the server asks and what the caller answers. PROTOCOL.md has the layouts.
 import cursor { Cursor }
 import ./alphabet { all_bytes, bytes_where, from_digits, to_digits }
-import ./inbox { FileSize, Summary }
+import ./inbox { FileSize, Prefix, Summary }
 import ./lane { Lane, Unsafe, can_be_unsafe }
 import ./packet { BodySize, Kind, Length, Packet }
 import ./plan { Plan, Report, Room }
 import ./quoting { Quoting }
 
-pub const version: u8 = 1
+pub const version: u8 = 2
 pub const max_patterns = 16
 
 // The counts of a file's 256 byte values are sent in pages.
@@ -58,7 +58,9 @@ pub type Request =
   | tally(round: u8)  // Which of the patterns with this number arrived?
   | send_patterns(Patterns)
   | findings(down: Lane, up: Lane)
-  | offer(Summary)  // Here comes the file that you asked for.
+  | offer(Summary)           // Here comes the file that you asked for.
+  | hash(size: FileSize)     // What's the prefix of this size?
+  | start(offset: FileSize)  // There was a part. The file goes on from its end, or else from 0.
   | plan(Plan)
   | count(offset: FileSize, Page)  // How often does each value occur from there on?
   | read(offset: FileSize, Room)   // Send the data packet that starts there.
@@ -78,6 +80,7 @@ pub type Reply =
   | put(Summary, Name)
   | counts([u32; page_size])
   | stored(Receipt)
+  | prefix(Prefix)
 
 // The packet was intact, so its sender doesn't speak this protocol.
 pub data Malformed {}
@@ -96,6 +99,8 @@ pub fn Request.encode(self) -> List<u8> {
     :refused(refusal) => concat([[10, refusal.code]])
     :count(offset, page) => concat([[11], u32(offset).be_bytes(), [u8(page)]])
     :read(offset, room) => concat([[12], u32(offset).be_bytes(), u16(room).be_bytes()])
+    :hash(size) => concat([[13], u32(size).be_bytes()])
+    :start(offset) => concat([[14], u32(offset).be_bytes()])
   })
 }
 
@@ -113,6 +118,8 @@ fn read_request(edit input: Cursor) -> Request {
     10 => :refused(read_refusal(edit input))
     11 => :count(read_file_size(edit input), Page.of(input.u8()) else fail Malformed {})
     12 => :read(read_file_size(edit input), Room.of(input.be16()) else fail Malformed {})
+    13 => :hash(read_file_size(edit input))
+    14 => :start(read_file_size(edit input))
     else => fail Malformed {}
   }
 }
@@ -127,6 +134,7 @@ pub fn Reply.encode(self) -> List<u8> {
     :stored(receipt) => concat([[6], receipt_bytes(receipt)])
     :put(summary, name) => concat([[7], summary_bytes(summary), name.bytes])
     :counts(counts) => concat([[8], counts.flat_map(count => copy count.be_bytes()[..])])
+    :prefix(prefix) => concat([[9], u32(prefix.size).be_bytes(), prefix.digest])
   })
 }
 
@@ -150,6 +158,7 @@ fn read_reply(edit input: Cursor) -> Reply {
     6 => :stored(read_receipt(edit input))
     7 => :put(read_summary(edit input), read_name(edit input))
     8 => :counts(read_counts(edit input))
+    9 => :prefix(read_prefix(edit input))
     else => fail Malformed {}
   }
 }
@@ -251,6 +260,14 @@ fn summary_bytes(summary: Summary) -> List<u8> {
 
 fn read_summary(edit input: Cursor) -> Summary {
   Summary { size: read_file_size(edit input), check: input.be32() }
+}
+
+fn read_prefix(edit input: Cursor) -> Prefix {
+  size = read_file_size(edit input)
+  var digest = [u8(0); 32]
+  for edit byte in digest { byte = input.u8() }
+
+  Prefix { size, digest }
 }
 
 fn receipt_bytes(receipt: Receipt) -> List<u8> {

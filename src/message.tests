@@ -23,5 +23,11 @@ test "a plan reads back" (lane: Lane, file: List<u8>) {
 expect Request.read(0x1234, 59).encode() == "0C00001234003B"
 expect Reply.put(Summary { size: 5, check: 0xdeadbeef }, "a").encode() == "0700000005DEADBEEF61"
 
+expect Request.hash(0x1234).encode() == "0D00001234"
+expect Request.start(0x1234).encode() == "0E00001234"
+
+expect Reply.prefix(inbox.prefix_of("abc")).encode()
+  == "0900000003BA7816BF8F01CFEA414140DE5DAE2223B00361A396177A9CB410FF61F20015AD"
+
 expect Reply.hello(1, Unsafe.of([0, 9]) else panic("controls")).encode()
   == "01010102{"00".repeat(30)}"

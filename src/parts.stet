@@ -45,6 +45,17 @@ pub fn discard(root: Path, name: Name) {
   remove(root, name_for(name)) catch e { Log.line("couldn't remove a part: {e}") }
 }
 
+// Saves the whole file by `save`, and then discards its part. If the disk can't hold both, the part
+// goes first, since keeping it mustn't cost the file.
+pub fn make_way_for(root: Path, name: Name, save: fn() fails io.Error) {
+  save() catch io.Error { reason: :full, .. } {
+    discard(root, name)
+    save()
+  }
+
+  discard(root, name)
+}
+
 // Keeps one call's bytes in a name's part. Several calls may be moving that name, so a part only
 // ever grows, by bytes from a call that agrees with all of it, or else is replaced by a new file.
 pub type Keeper {

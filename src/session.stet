@@ -4,7 +4,7 @@ import net
 import tasks
 import server/listener { Connection }
 import ./folder { Folder }
-import ./inbox { Inbox, Summary }
+import ./inbox { FileSize, Inbox, Summary }
 import ./lane { Direction, Lane, Unsafe, can_be_unsafe }
 import ./link { Link }
 import ./message { Name, Refusal, Request }
@@ -40,6 +40,8 @@ pub fn run(edit connection: Connection, folder: Folder, timeout: Duration) {
     io.save_new,
     io.stat,
     io.stat_no_follow,
+    parts.Keeper.keep,
+    parts.load,
     parts.remove,
   ]
   claim never uses io.read except [Folder.read]
@@ -60,7 +62,7 @@ pub fn run(edit connection: Connection, folder: Folder, timeout: Duration) {
 spec fn is_known_unsafe(direction: Direction, byte: u8) -> Bool {
   (any greet returned avoided { avoided.has(byte) })
     or (any probe.survey(_, _, way, _) returned lane { way == direction and lane.unsafe.has(byte) })
-    or (any transfer.run(_, _, _, cargo, _) returned ended {
+    or (any transfer.run(_, _, _, cargo, _, _) returned ended {
       cargo.direction() == direction and ended.plan.quoting.unsafe.has(byte)
     })
 }
@@ -77,7 +79,7 @@ fn converse(edit link: Link, edit connection: Connection, folder: Folder) {
     greet returned _ and has_all_known(unsafe, direction)
   }
 
-  claim before transfer.run(_, _, lane, cargo, _) {
+  claim before transfer.run(_, _, lane, cargo, _, _) {
     probe.survey(direction: cargo.direction()) returned _
       and has_all_known(lane.unsafe, cargo.direction())
   }
@@ -140,7 +142,7 @@ fn download(
   file = folder.read(name) catch refusal { return :refused(refusal) }
   link.tell(edit connection, :offer(inbox.summarize(file)))
   report =
-    transfer.run(edit link, edit connection, edit lane, :outgoing(file), edit evidence).report
+    transfer.run(edit link, edit connection, edit lane, :outgoing(file), 0, edit evidence).report
   Log.line("sent {name}: {report}")
   :finished(report)
 }
@@ -164,15 +166,46 @@ fn upload(
     saved_as == name and inbox.summarize(file) == summary
   }
 
+  keeper = folder.keeper(name) catch refusal { return :refused(refusal) }
   _reservation = folder.admit(name, summary.size) catch refusal { return :refused(refusal) }
-  var finished =
-    transfer.run(edit link, edit connection, edit lane, :incoming(Inbox(summary)), edit evidence)
+  kept = resume_upload(edit link, edit connection, folder, name, summary.size)
+  start = kept.size
+  cargo = transfer.Cargo.incoming(Inbox(summary, kept), keeper)
+  var finished = transfer.run(edit link, edit connection, edit lane, cargo, start, edit evidence)
   report = finished.report
-  :incoming(arrived) = take finished.cargo else panic("a transfer keeps its direction")
-  file = arrived.into_file() else return :refused(:corrupt)
+  arrived = (take finished.cargo).into_inbox() else panic("a transfer keeps its direction")
+  file = arrived.into_file() else {
+    parts.discard(folder.root, name)
+    return :refused(:corrupt)
+  }
+
   folder.save(name, file) catch refusal { return :refused(refusal) }
   Log.line("received {name}: {report}")
   :finished(report)
+}
+
+// Returns the name's part if it's the start of the caller's file, and otherwise no bytes. The
+// part's own digest is never sent, since that would give away a short one.
+fn resume_upload(
+  edit link: Link,
+  edit connection: Connection,
+  folder: Folder,
+  name: Name,
+  size: FileSize,
+) -> List<u8> {
+  kept = parts.load(folder.root, name)
+  if kept.is_empty() { return [] }
+  if kept.size <= size {
+    :prefix(theirs) = link.ask(edit connection, :hash(kept.size)) else fail Refusal.confused
+    if theirs == inbox.prefix_of(kept) {
+      link.tell(edit connection, :start(kept.size))
+      return kept
+    }
+  }
+
+  parts.discard(folder.root, name)
+  link.tell(edit connection, :start(0))
+  []
 }
 
 fn goodbye(refusal: Refusal) -> List<u8> {

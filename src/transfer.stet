@@ -7,17 +7,18 @@ import ./lane { Direction, Lane, Unsafe, xoff, xon }
 import ./link { Link }
 import ./message { Refusal }
 import ./pace { Pace }
+import ./parts { Keeper }
 import ./plan { Chunk, Plan, Report, min_room, offset_digits }
 import ./probe
 import ./standoff { Standoff }
 import ./suspects { Suspects }
 
-pub type Cargo = outgoing(file: List<u8>) | incoming(Inbox)
+pub type Cargo = outgoing(file: List<u8>) | incoming(Inbox, Keeper)
 
 fn Cargo.size(self) -> Size {
   match self {
     :outgoing(file) => file.size
-    :incoming(inbox) => inbox.expected.size
+    :incoming(inbox, _) => inbox.expected.size
   }
 }
 
@@ -25,19 +26,27 @@ pub fn Cargo.direction(self) -> Direction {
   if self is :outgoing(_) { :down } else { :up }
 }
 
+// This closes the part, which would otherwise keep its room on the disk after it's removed.
+pub fn Cargo.into_inbox(take self) -> Inbox? {
+  match take self {
+    :outgoing(_) => none
+    :incoming(inbox, _) => inbox
+  }
+}
+
 // It's the same file, and all that had arrived of it is still there.
 pub spec fn Cargo.continues(self, earlier: Cargo) -> Bool {
   match self {
     :outgoing(file) => earlier is :outgoing(same) and file == same
-    :incoming(inbox) => earlier is :incoming(had)
+    :incoming(inbox, _) => earlier is :incoming(had, _)
       and inbox.expected == had.expected
       and inbox.bytes.starts_with(had.bytes)
   }
 }
 
-// The report's size is how much of the file has been acknowledged so far.
 pub type Transfer {
   pub cargo: Cargo,
+  offset: FileSize,  // how much of the file has been acknowledged, in this call or an earlier one
   pub readonly plan: Plan,
   pace: Pace,
   suspects: Suspects,
@@ -76,6 +85,7 @@ pub fn run(
   edit connection: Connection,
   edit lane: Lane,
   take cargo: Cargo,
+  start: FileSize,  // The receiver already has this much.
   edit evidence: Suspects,
 ) -> Transfer {
   proved require lane.unsafe.rules_out_a_hang()
@@ -102,14 +112,22 @@ pub fn run(
     forgets_nothing(lane.unsafe, at_first) and identical(lane, result.plan.lane())
   }
 
-  // The first plan is for the whole file, on the line as it's known.
+  // The first plan is for all that's still to move, on the line as it's known.
   claim before negotiate(_, _, known, moved, offset) {
-    negotiate called or (identical(known, old lane) and identical(moved, old cargo) and offset == 0)
+    negotiate called
+      or (identical(known, old lane) and identical(moved, old cargo) and offset == start)
   }
 
-  plan = negotiate(edit link, edit connection, lane, cargo, 0)
-  var transfer = Transfer { cargo, pace: Pace(plan.room()), plan, suspects: evidence }
-  while transfer.report.size < transfer.cargo.size() {
+  plan = negotiate(edit link, edit connection, lane, cargo, start)
+  var transfer = Transfer {
+    cargo,
+    offset: start,
+    pace: Pace(plan.room()),
+    plan,
+    suspects: evidence,
+  }
+
+  while transfer.offset < transfer.cargo.size() {
     invariant transfer.cargo.continues(old cargo)
     invariant forgets_nothing(transfer.plan.quoting.unsafe, at_first)
 
@@ -137,14 +155,14 @@ fn negotiate(
 
   claim if succeeds and cargo is :outgoing(file) { is_cheapest(result.quoting, file[offset..]) }
   claim every file: [u8] {
-    if succeeds and cargo is :incoming(_) and offset <= file.size and counts_were_true(file) {
+    if succeeds and cargo is :incoming(_, _) and offset <= file.size and counts_were_true(file) {
       is_cheapest(result.quoting, file[offset..])
     }
   }
 
   counts = match cargo {
     :outgoing(file) => cheapest.count(file[offset..])
-    :incoming(_) => ask_for_counts(edit link, edit connection, offset)
+    :incoming(_, _) => ask_for_counts(edit link, edit connection, offset)
   }
 
   plan = Plan { quoting: cheapest.choose(lane.unsafe, counts), length: lane.length }
@@ -201,7 +219,7 @@ fn Transfer.advance(edit self, edit link: Link, edit connection: Connection) {
 
   claim @plan.quoting.unsafe.rules_out_a_hang()
   claim @plan.quoting.unsafe.includes((old @plan).quoting.unsafe)
-  claim @report.size >= (old @report).size
+  claim @offset >= old @offset
   claim @cargo.continues(old @cargo)
   spec direction = (old @cargo).direction()
   spec at_first = (old @plan).quoting.unsafe
@@ -223,6 +241,7 @@ fn Transfer.advance(edit self, edit link: Link, edit connection: Connection) {
   @report.resent += resent
   @suspects.note_failures(resent)
   Moved { chunk, body, damaged_at } = moved else return @recover(edit link, edit connection)
+  @offset += chunk.bytes.size
   @report.size += chunk.bytes.size
   @report.extra += chunk.extra
   @report.packets += 1
@@ -337,14 +356,14 @@ fn Transfer.blame_sequence(edit self, edit link: Link, edit connection: Connecti
 
 fn Transfer.begin_standoff(self, edit link: Link, edit connection: Connection) -> Standoff {
   byte = @next_byte(edit link, edit connection)
-  sequence = @plan.sequence_at(@report.size, byte) else fail Refusal.unreliable
+  sequence = @plan.sequence_at(@offset, byte) else fail Refusal.unreliable
   Standoff.over(sequence) else fail Refusal.unreliable
 }
 
 // Returns the first byte that hasn't been acknowledged. The caller's counts show which that is in
 // an upload, though it can't get through.
 fn Transfer.next_byte(self, edit link: Link, edit connection: Connection) -> u8 {
-  offset = @report.size
+  offset = @offset
   if @cargo is :outgoing(file) { return file[offset] }
   with_it = ask_for_counts(edit link, edit connection, offset)
   without_it = ask_for_counts(edit link, edit connection, offset + 1)
@@ -356,7 +375,7 @@ fn Transfer.next_byte(self, edit link: Link, edit connection: Connection) -> u8 
 // those from the file's end.
 fn Transfer.digits_pass(self, edit link: Link, edit connection: Connection) -> Bool {
   match @cargo.direction() {
-    :down => link.send_data(edit connection, offset_digits(@report.size)) is not none
+    :down => link.send_data(edit connection, offset_digits(@offset)) is not none
     :up => link.fetch_data(edit connection, @cargo.size(), min_room) is not none
   }
 }
@@ -366,16 +385,16 @@ fn Transfer.renegotiate(edit self, edit link: Link, edit connection: Connection,
   proved require lane.unsafe.includes(@plan.quoting.unsafe)
 
   // Even if it fails, the data and the place in it stay as they were.
-  claim identical(@cargo, old @cargo) and @report.size == (old @report).size
+  claim identical(@cargo, old @cargo) and @offset == old @offset
   claim @plan.quoting.unsafe.includes((old @plan).quoting.unsafe)
   claim if succeeds { identical(@plan.lane(), lane) } else { identical(@plan, old @plan) }
   claim before negotiate(_, _, _, cargo, offset) {
-    identical(cargo, old @cargo) and offset == (old @report).size
+    identical(cargo, old @cargo) and offset == old @offset
   }
 
   claim if succeeds { last negotiate returned plan and identical(@plan, plan) }
 
-  @plan = negotiate(edit link, edit connection, lane, @cargo, @report.size)
+  @plan = negotiate(edit link, edit connection, lane, @cargo, @offset)
   @pace = Pace(@plan.room())
   @report.renegotiations += 1
 }
@@ -388,7 +407,7 @@ fn Transfer.move_chunk(edit self, edit link: Link, edit connection: Connection) 
   claim before Link.send_data(_, _, body) { (old @plan).quoting.unsafe.is_absent_from(body) }
   claim identical(@plan, old @plan) and @cargo.continues(old @cargo)
 
-  offset = @report.size
+  offset = @offset
   room = @pace.room
   match edit @cargo {
     :outgoing(file) => {
@@ -398,11 +417,12 @@ fn Transfer.move_chunk(edit self, edit link: Link, edit connection: Connection) 
       if receipt.damaged_at is some(at) and at >= body.size { fail Refusal.confused }
       Moved { chunk, body, damaged_at: receipt.damaged_at.map(at => Int(at)) }
     }
-    :incoming(inbox) => {
+    :incoming(inbox, keeper) => {
       body = try link.fetch_data(edit connection, offset, room)
       chunk = @plan.unpack(body) else fail Refusal.confused
       is_next = chunk.offset == offset and not chunk.bytes.is_empty()
       if not is_next or not inbox.add(offset, chunk.bytes) { fail Refusal.confused }
+      keeper.keep(inbox.bytes)
       Moved { chunk, damaged_at: suspects.first_difference(body, link.damaged), body }
     }
   }

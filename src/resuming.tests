@@ -1,0 +1,256 @@
+// These tests run the real commands at both ends, through gateways that drop their calls.
+import server/scenarios {
+  HostProcess, close, kill, listen_at, read_file_bytes, run_command, start, start_command, wait,
+  write_bytes, write_file, send_sigterm,
+}
+import ./alphabet { all_bytes }
+import ./gateway { Channel, controls }
+import ./main
+import ./message { Name }
+import ./parts
+import ./inbox
+
+with scenarios
+
+fn with_server(scenario: fn()) {
+  scenarios.run(
+    main.main,
+    settings: ["serve", "--listen", "127.0.0.1:8090", "--root", "files", "--quota", "1"],
+    scenario,
+  )
+}
+
+fn text(size: Size) -> List<u8> { List.filled_by(size, at => 'a' + u8(at % 25)) }
+
+// These two have the same size and CRC-32.
+fn old_image() -> List<u8> {
+  concat(["version 1", [0x98, 0x8e, 0x8e, 0x7a], text(100_000)])
+}
+
+fn new_image() -> List<u8> {
+  concat(["version 2", [0x22, 0xdf, 0x87, 0xe3], text(100_000)])
+}
+
+table Verb | command: Str | done: Str | from: Str | to: Str {
+  put      | "put"        | "sent"    | "."       | "files"
+}
+
+fn Verb.offer(self, name: Name, file: [u8]) { write_file("{@from}/{name}".trim_prefix("./"), file) }
+
+fn Verb.saved(self, name: Name) -> List<u8>? { read_file_bytes("{@to}/{name}") }
+
+fn Verb.part(self, name: Name) -> List<u8>? { read_file_bytes("{@to}/{parts.name_for(name)}") }
+
+fn Verb.has_whole(self, name: Name, file: [u8]) -> Bool {
+  @saved(name) == copy file and @part(name) is none
+}
+
+// Returns what it prints in a call that succeeds.
+fn Verb.run(self, words: Str) -> Text {
+  ended = run_command("{@command} {words} --server 127.0.0.1:8090")
+  expect ended.exit_code == 0
+  ended.stdout
+}
+
+// A command, and the gateway that it calls through.
+type Relay {
+  caller: HostProcess,
+  channel: Channel = Channel {},  // for both ways
+  held: List<u8> = [],            // what has come from one end, and has yet to reach the other
+  is_held_for_server: Bool = false,
+}
+
+fn Verb.relay(self, words: Str) -> Relay {
+  listen_at("near", 9000)
+  Relay { caller: start_command("{@command} {words} --server 127.0.0.1:9000") }
+}
+
+// Passes this many data packets and holds back the next, or stops when either end hangs up.
+fn Relay.pass(edit self, packets: Size) {
+  var passed = 0
+  loop {
+    if @held.starts_with(":3") or @held.starts_with(":C") {
+      if passed == packets { return }
+      passed += 1
+    }
+
+    end = if @is_held_for_server { "far" } else { "near" }
+    reply = write_bytes(end, @channel.carry(@held), 5s)
+    @held = reply.bytes()
+    @is_held_for_server = not @is_held_for_server
+    if reply.is_closed() and @held.is_empty() { return }
+  }
+}
+
+fn Relay.hang_up(edit self) {
+  close("near")
+  close("far")
+  @held.clear()
+  @is_held_for_server = false
+}
+
+// Returns the command's exit code.
+fn Relay.finish(edit self) -> Int? {
+  @pass(1 << 20)
+  @hang_up()
+  @caller.wait_for_exit(1s)
+}
+
+fn Verb.drop_after(self, packets: Size, words: Str) {
+  var relay = @relay(words)
+  relay.pass(packets)
+  relay.hang_up()
+  expect relay.caller.wait_for_exit(1s) == 1
+}
+
+test "a dropped file goes on from where it was, even after a restart" {
+  verb = each(Verb.all)
+  name: Name = each("f", "n".repeat(255))
+  with_server(() => {
+    verb.offer(name, text(100_000))
+    verb.drop_after(40, name)
+    expect verb.saved(name) is none
+    send_sigterm()
+    start([])
+    expect verb.run(name).lines()[2..4] == [
+      "resuming {name} at 40,120 of 100,000 bytes",
+      "{verb.done} {name}: 59,880 bytes in 60 packets, quoting added 0 (0.0%), 0 resent, 0 renegotiations",
+    ]
+    expect verb.has_whole(name, text(100_000))
+  })
+}
+
+test "the next call probes afresh, and its escapes are the cheapest for what's left" {
+  verb = each(Verb.all)
+  file = List.filled(40_120, u8('~')) + List.filled(10, all_bytes.filter(b => b != '~')).join([])
+  with_server(() => {
+    verb.offer("f", file)
+    verb.drop_after(40, "f")
+    var relay = verb.relay("f")
+    relay.channel = Channel { clears_top_bit: true, swallowed: controls() }
+    expect relay.finish() == 0 and verb.has_whole("f", file)
+    said = relay.caller.stdout()
+    expect said.contains("resuming f at 40,120 of 42,670 bytes\n")
+    expect said.contains(" 2,550 bytes in 5 packets, quoting added 1,630 (63.9%)")
+    expect said.contains("escapes: 20 7e;")
+  })
+}
+
+test "a part is only resumed if it's exactly the start of the file, whatever their CRC-32" {
+  expect inbox.summarize(old_image()) == inbox.summarize(new_image())
+  verb = each(Verb.all)
+  restarting = "restarting f: the part that was kept doesn't match"
+  (file, first, moved) = each(
+    (new_image(), restarting, "100,013 bytes in 100 packets"),
+    (copy old_image()[..1000], restarting, "1,000 bytes in 1 packet"),
+    (List<u8>(), restarting, "0 bytes in 0 packets"),
+    (copy old_image()[..40_120], "resuming f at 40,120 of 40,120 bytes", "0 bytes in 0 packets"),
+  )
+
+  with_server(() => {
+    verb.offer("f", old_image())
+    verb.drop_after(40, "f")
+    verb.offer("f", file)
+    said = verb.run("f")
+    expect said.lines()[2] == first and said.lines()[3].starts_with("{verb.done} f: {moved},")
+    expect verb.has_whole("f", file)
+  })
+}
+
+test "whatever a part holds, the file is the one that's being moved" (
+  verb: Verb,
+  common: List<u8>,
+  rest_of_part: List<u8>,
+  rest_of_file: List<u8>,
+) {
+  (kept, file) = (common + rest_of_part, common + rest_of_file)
+  with_server(() => {
+    write_file("{verb.to}/{parts.name_for("f")}", kept)
+    verb.offer("f", file)
+    said = verb.run("f")
+    expect verb.has_whole("f", file)
+    expect said.contains("restarting") == not file.starts_with(kept)
+    expect said.contains("resuming") == (file.starts_with(kept) and not kept.is_empty())
+  })
+}
+
+test "a receiver that's killed has kept all that it acknowledged" {
+  verb = each(Verb.all)
+  with_server(() => {
+    verb.offer("f", text(400_000))
+    var relay = verb.relay("f")
+    relay.pass(300)
+    kill()
+    start([])
+    expect verb.run("f").contains("resuming f at 300,900 of 400,000 bytes\n")
+    expect verb.has_whole("f", text(400_000))
+  })
+}
+
+test "no caller can fetch a part, or write to one by its name" {
+  name = parts.name_for("f")
+  with_server(() => {
+    write_file("files/{name}", "ap")
+    write_file(name, "x")
+    ended = run_command("{each("put", "get --into back")} {name} --server 127.0.0.1:8090")
+    expect ended.exit_code == 1 and ended.stderr.contains("that name isn't allowed")
+    expect Verb.put.part("f") == copy "ap".bytes
+  })
+}
+
+// ## Several uploads of one name
+
+test "an upload resumes while the server still waits on the dead call" {
+  with_server(() => {
+    Verb.put.offer("f", text(400_000))
+    var relay = Verb.put.relay("f")
+    relay.pass(300)
+    expect Verb.put.run("f").contains("resuming f at 300,900 of 400,000 bytes\n")
+    wait(2m)
+    expect Verb.put.has_whole("f", text(400_000))
+  })
+}
+
+test "of two live uploads the first to finish wins, and the other leaves no part however it ends" {
+  with_server(() => {
+    Verb.put.offer("f", old_image())
+    var relay = Verb.put.relay("f")
+    relay.pass(80)
+    Verb.put.offer("f", new_image())
+    _ = Verb.put.run("f")
+    if each(true, false) {
+      expect relay.finish() == 1
+      expect relay.caller.stderr() == "\"f\": the server already has a file of that name\n"
+    } else {
+      relay.pass(19)
+      relay.hang_up()
+    }
+
+    expect Verb.put.has_whole("f", new_image())
+  })
+}
+
+// ## The quota
+
+test "parts give way to an upload, the oldest first, and only if that helps" {
+  put = Verb.put
+  with_server(() => {
+    for name in ["p", "q"] {
+      put.offer(name, text(400_000))
+      put.drop_after(300, name)
+      wait(2s)
+    }
+
+    put.offer("x", text(1_100_000))
+    expect run_command("put x --server 127.0.0.1:8090").stderr
+      == "\"x\": the server has no room for it\n"
+    expect put.part("p") == text(300_900) and put.part("q") == text(300_900)
+
+    put.offer("r", text(600_000))
+    _ = put.run("r")
+    expect put.part("p") is none and put.part("q") == text(300_900)
+    expect put.run("q").contains("resuming q at 300,900 of")
+    expect run_command("put p --server 127.0.0.1:8090").stderr.contains("no room for it")
+    expect put.has_whole("q", text(400_000)) and put.has_whole("r", text(600_000))
+  })
+}
