@@ -1,7 +1,7 @@
 // The caller's side of the protocol. It only answers, and the server makes every decision. Any
 // request may come twice, since its answer may have been lost.
 import ./cheapest { Counts }
-import ./inbox { FileSize, Inbox, prefix_of, summarize }
+import ./inbox { FileSize, Inbox, Summary, prefix_of, summarize }
 import ./lane { Lane, Unsafe }
 import ./message { Name, Page, Receipt, Refusal, Reply, Request }
 import ./packet { Arrival, Packet }
@@ -27,6 +27,8 @@ pub data Start { offset: FileSize, size: FileSize }
 // The job that the server has been told about.
 type Underway {
   job: Job,
+  part: List<u8>,  // what an earlier call received, until the server has judged it
+  offered: Summary? = none,
   start: Start? = none,
   plan: Plan? = none,
   inbox: Inbox? = none,
@@ -38,6 +40,7 @@ type Underway {
 
 pub type Caller {
   waiting: List<Job>,
+  next_part: List<u8> = [],
   underway: Underway? = none,
   outcomes: List<Outcome> = [],
   avoided: Unsafe,
@@ -70,7 +73,17 @@ pub fn Caller.new(take jobs: List<Job> = [], take avoided: Unsafe = Unsafe()) ->
 // Returns how the jobs went that have ended since the last call, in the order that they were given.
 pub fn Caller.take_outcomes(edit self) -> List<Outcome> { replace(edit @outcomes, []) }
 
+pub fn Caller.has_outcomes(self) -> Bool { not @outcomes.is_empty() }
+
+// Gives it what an earlier call received of the next job's file.
+pub fn Caller.set_part(edit self, take part: List<u8>) { @next_part = part }
+
 pub fn Caller.start(self) -> Start? { try @underway?.start }
+
+// Returns what it has of the file that it's receiving.
+pub fn Caller.arrived(self) -> [u8] {
+  if @underway is some(underway) and underway.inbox is some(inbox) { inbox.bytes } else { [] }
+}
 
 // Takes what has arrived from the server, and returns what to send back. It fails if the call is
 // over before its time.
@@ -169,8 +182,7 @@ fn Caller.answer_request(edit self, request: Request, number: u8) -> List<Packet
     :next => @next_job()
     :offer(summary) => {
       edit underway = @underway else fail Refusal.confused
-      if underway.inbox is none { underway.inbox = Inbox(summary) }
-      :ok
+      underway.consider(summary)
     }
     :hash(size) => {
       some(:put(_, file)) = @underway?.job else fail Refusal.confused
@@ -211,7 +223,7 @@ fn Caller.answer_request(edit self, request: Request, number: u8) -> List<Packet
 
 fn Caller.next_job(edit self) -> Reply {
   if @underway is none and not @waiting.is_empty() {
-    @underway = Underway { job: @waiting.remove(0) }
+    @underway = Underway { job: @waiting.remove(0), part: replace(edit @next_part, []) }
   }
 
   underway = @underway else {
@@ -225,10 +237,32 @@ fn Caller.next_job(edit self) -> Reply {
   }
 }
 
+// If there's a part, nothing counts as having arrived until the server says where to start.
+fn Underway.consider(edit self, offered: Summary) -> Reply {
+  @offered = offered
+  if not @part.is_empty() { return :prefix(prefix_of(@part)) }
+  if @inbox is none { @inbox = Inbox(offered) }
+  :ok
+}
+
 fn Underway.begin_at(edit self, offset: FileSize) {
-  :put(_, file) = @job else fail Refusal.confused
-  if offset > file.size { fail Refusal.confused }
-  @start = Start { offset, size: file.size }
+  if @start is not none { return }
+  match @job {
+    :put(_, file) => {
+      if offset > file.size { fail Refusal.confused }
+      @start = Start { offset, size: file.size }
+    }
+    :get(_) => {
+      offered = @offered else fail Refusal.confused
+      if offset == 0 { @part.clear() }
+      if @inbox is not none or offset != @part.size or offset > offered.size {
+        fail Refusal.confused
+      }
+
+      @inbox = Inbox(offered, replace(edit @part, []))
+      @start = Start { offset, size: offered.size }
+    }
+  }
 }
 
 fn Underway.store(edit self, body: [u8]) -> FileSize {

@@ -48,6 +48,28 @@ test "a file that's short or wrong isn't taken, whatever the server says" {
   expect caller.take_outcomes() == [:refused(:corrupt)]
 }
 
+fn offered_with_part(file: [u8], part: [u8]) -> Caller {
+  var caller = Caller([:get("a")])
+  caller.set_part(copy part)
+  _ = caller.hear(:next)
+  offer = Request.offer(inbox.summarize(file))
+  expect caller.hear(offer) == caller.hear(offer) and caller.arrived().is_empty()
+  caller
+}
+
+test "a part only counts once the server has said to go on from it, which it may say twice" {
+  offset = each(0, 2)
+  var caller = offered_with_part("apple", "ap")
+  expect caller.hear(:start(offset)) == caller.hear(:start(offset))
+  expect caller.arrived() == "ap".bytes[..offset] and caller.start() == Start { offset, size: 5 }
+}
+
+test "a start that's not at the part's end, or is past the file's, ends the call" {
+  (part, offset) = each(("ap", 1), ("ap", 3), ("apples", 6), ("", 0))
+  var caller = offered_with_part("apple", part)
+  expect caller.hear(:start(offset)) fails :confused
+}
+
 test "a pattern from before some data isn't reported when its number comes round again" {
   var caller = fetching("apple")
   _ = caller.feed(Packet { kind: :probe_down, number: 7, body: [0xff] }.encode())
@@ -61,8 +83,10 @@ test "no server can make a caller panic" (
   body: List<u8>,
   is_put: Bool,
   unsafe: Unsafe,
+  part: List<u8>,
 ) {
   var caller = Caller([if is_put { :put("a", [1, 2, 3]) } else { :get("a") }])
+  caller.set_part(part)
   for request in [Request.next, :plan(a_plan(unsafe))] + requests {
     _ = caller.hear(request) catch _ {}
     _ = caller.feed(

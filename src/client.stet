@@ -8,6 +8,7 @@ import ./inbox
 import ./lane { Direction, Unsafe }
 import ./message { Name }
 import ./packet
+import ./parts { Keeper }
 import ./plan { Plan, Report }
 
 const knock_interval = 5s
@@ -37,7 +38,7 @@ pub fn put(dial: Dial, paths: [Path]) -> Bool {
     jobs.push(:put(name, io.read(path, inbox.max_file_size)))
   }
 
-  run(dial, jobs, (_, _) => {})
+  run(dial, jobs, none)
 }
 
 // Returns true if every file was saved in the folder.
@@ -45,10 +46,11 @@ pub fn get(dial: Dial, names: [Name], folder: Path) -> Bool {
   claim before run(given, _, _) { identical(given, dial) }
 
   io.make_folders(folder)
-  run(dial, names.map(name => Job.get(name)), (name, file) => io.save("{folder}/{name}", file))
+  run(dial, names.map(name => Job.get(name)), folder)
 }
 
-fn run(dial: Dial, take jobs: List<Job>, save: fn(Name, [u8]) fails io.Error) -> Bool {
+// `into` is the folder for the files that are received.
+fn run(dial: Dial, take jobs: List<Job>, into: Path?) -> Bool {
   claim before net.Conn.add(_, bytes) { dial.avoided.is_absent_from(bytes) }
   claim never uses Net.write except [net.Conn.add]
 
@@ -57,17 +59,9 @@ fn run(dial: Dial, take jobs: List<Job>, save: fn(Name, [u8]) fails io.Error) ->
   var party = Caller(jobs, dial.avoided), ended = 0, moved = 0
   socket.add(caller.knock.bytes)
   while ended < names.size {
-    had_findings = party.findings is not none
-    had_start = party.start() is not none
-    answer_next(socket, edit party, dial.patience)
-    if not had_findings and party.findings is some((down, up)) {
-      Console.print("{Direction.down.title}: {down}")
-      Console.print("{Direction.up.title}: {up}")
-    }
-
-    if not had_start and party.start() is some(start) { print_start(names[ended], start) }
+    await_outcome(socket, edit party, dial.patience, names[ended], into)
     for outcome in party.take_outcomes() {
-      if settle(names[ended], outcome, save) { moved += 1 }
+      if settle(names[ended], outcome, into) { moved += 1 }
       ended += 1
     }
   }
@@ -75,6 +69,37 @@ fn run(dial: Dial, take jobs: List<Job>, save: fn(Name, [u8]) fails io.Error) ->
   // The files are done with, so it doesn't matter if this last exchange is lost.
   answer_next(socket, edit party, min(dial.patience, knock_interval)) catch _ {}
   moved == names.size
+}
+
+// Answers the server until it's done with the next file, and keeps a part of what's received.
+fn await_outcome(
+  socket: net.Conn,
+  edit party: Caller,
+  patience: Duration,
+  name: Name,
+  into: Path?,
+) {
+  claim before net.Conn.add(_, bytes) { (old party).unsafe.is_absent_from(bytes) }
+
+  var keeper = into.map(folder => Keeper(folder, name))
+  if into is some(folder) { party.set_part(parts.load(folder, name)) }
+  while not party.has_outcomes() {
+    invariant party.unsafe.includes((old party).unsafe)
+
+    (had_findings, had_start) = (party.findings is not none, party.start() is not none)
+    answer_next(socket, edit party, patience)
+    if not had_findings and party.findings is some((down, up)) {
+      Console.print("{Direction.down.title}: {down}")
+      Console.print("{Direction.up.title}: {up}")
+    }
+
+    if not had_start and party.start() is some(start) {
+      if start.offset == 0 and into is some(folder) { parts.discard(folder, name) }
+      print_start(name, start)
+    }
+
+    if edit keeper is some(receiving) { receiving.keep(party.arrived()) }
+  }
 }
 
 // Answers what arrives, until the server has been heard. A damaged packet doesn't count for that,
@@ -113,10 +138,11 @@ fn answer_next(socket: net.Conn, edit party: Caller, patience: Duration) {
 }
 
 // Returns true if the file was moved.
-fn settle(name: Name, outcome: Outcome, save: fn(Name, [u8]) fails io.Error) -> Bool {
+fn settle(name: Name, outcome: Outcome, into: Path?) -> Bool {
   match outcome {
     :received(file, report, plan) => {
-      save(name, file)
+      folder = into else panic("only `get` receives files")
+      parts.make_way_for(folder, name, () => io.save("{folder}/{name}", file))
       print_report("received", name, report, plan)
       true
     }
@@ -125,6 +151,7 @@ fn settle(name: Name, outcome: Outcome, save: fn(Name, [u8]) fails io.Error) -> 
       true
     }
     :refused(refusal) => {
+      if refusal is :corrupt and into is some(folder) { parts.discard(folder, name) }
       Log.line("{name}: {refusal}")
       false
     }

@@ -13,6 +13,7 @@ import ./lane { Direction, Unsafe }
 import ./packet { Packet }
 import ./plan { Plan, Report }
 import ./message
+import ./parts
 
 with scenarios
 
@@ -1439,6 +1440,7 @@ test "an upload that doesn't match its check isn't saved" {
     call.run_until_data(1)
     say_instead(edit call, :data_up, "00000000apply")
     expect outcomes_of(edit call) == [:refused(:corrupt)] and read_file_bytes("files/a") is none
+    expect read_file_bytes("files/{parts.name_for("a")}") is none
   })
 }
 

@@ -1,7 +1,7 @@
 // These tests run the real commands at both ends, through gateways that drop their calls.
 import server/scenarios {
-  HostProcess, close, kill, listen_at, read_file_bytes, run_command, start, start_command, wait,
-  write_bytes, write_file, send_sigterm,
+  HostProcess, close, kill, listen_at, main_host, read_file_bytes, run_command, start,
+  start_command, wait, write_bytes, write_file, send_sigterm,
 }
 import ./alphabet { all_bytes }
 import ./gateway { Channel, controls }
@@ -31,11 +31,12 @@ fn new_image() -> List<u8> {
   concat(["version 2", [0x22, 0xdf, 0x87, 0xe3], text(100_000)])
 }
 
-table Verb | command: Str | done: Str | from: Str | to: Str {
-  put      | "put"        | "sent"    | "."       | "files"
+table Verb | command: Str      | done: Str  | from: Str | to: Str {
+  put      | "put"             | "sent"     | ""        | "files"
+  get      | "get --into back" | "received" | "files/"  | "back"
 }
 
-fn Verb.offer(self, name: Name, file: [u8]) { write_file("{@from}/{name}".trim_prefix("./"), file) }
+fn Verb.offer(self, name: Name, file: [u8]) { write_file("{@from}{name}", file) }
 
 fn Verb.saved(self, name: Name) -> List<u8>? { read_file_bytes("{@to}/{name}") }
 
@@ -120,6 +121,59 @@ test "a dropped file goes on from where it was, even after a restart" {
   })
 }
 
+test "an older local file is as it was until the rest has been moved" {
+  with_server(() => {
+    Verb.get.offer("f", text(100_000))
+    write_file("back/f", "older")
+    for _ in 0..2 {
+      Verb.get.drop_after(40, "f")
+      expect Verb.get.saved("f") == copy "older".bytes
+    }
+
+    expect Verb.get.run("f").contains("resuming f at 80,240 of")
+    expect Verb.get.has_whole("f", text(100_000))
+  })
+}
+
+test "each file of a call has its own part, and one that has none begins as it always did" {
+  verb = each(Verb.all)
+  with_server(() => {
+    for name in ["a", "b", "c"] { verb.offer(name, text(5000)) }
+
+    verb.drop_after(1, "a")
+    verb.drop_after(0, "b")
+    verb.drop_after(3, "c")
+    expect verb.run("a b c").lines().filter(line => line.starts_with("res"))
+      == ["resuming a at 1,003 of 5,000 bytes", "resuming c at 3,009 of 5,000 bytes"]
+  })
+}
+
+test "a file that was restarted and dropped goes on from its own part" {
+  verb = each(Verb.all)
+  with_server(() => {
+    verb.offer("f", old_image())
+    verb.drop_after(40, "f")
+    verb.offer("f", new_image())
+    verb.drop_after(2, "f")
+    expect verb.run("f").contains("resuming f at 2,006 of") and verb.has_whole("f", new_image())
+  })
+}
+
+test "a resumed file gets through a line that changes, and an escape sequence that it dislikes" {
+  verb = each(Verb.all)
+  file = text(3009) + List.filled(10, all_bytes.filter(byte => byte != '~')).join([])
+  with_server(() => {
+    verb.offer("f", file)
+    verb.drop_after(3, "f")
+    var relay = verb.relay("f")
+    relay.pass(1)
+    relay.channel = Channel { swallowed: [0x13], swallowed_pair: ('~', 0x01) }
+    expect relay.finish() == 0 and verb.has_whole("f", file)
+    expect relay.caller.stdout().contains("{verb.done} f: 2,550 bytes in ")
+    expect relay.caller.stdout().ends_with("unsafe bytes: 13 7e\n")
+  })
+}
+
 test "the next call probes afresh, and its escapes are the cheapest for what's left" {
   verb = each(Verb.all)
   file = List.filled(40_120, u8('~')) + List.filled(10, all_bytes.filter(b => b != '~')).join([])
@@ -180,10 +234,34 @@ test "a receiver that's killed has kept all that it acknowledged" {
     verb.offer("f", text(400_000))
     var relay = verb.relay("f")
     relay.pass(300)
-    kill()
-    start([])
+    if verb is :put {
+      kill()
+      start([])
+    } else {
+      relay.caller.signal(:kill)
+    }
+
     expect verb.run("f").contains("resuming f at 300,900 of 400,000 bytes\n")
     expect verb.has_whole("f", text(400_000))
+  })
+}
+
+test "a part that can't be kept doesn't fail the transfer" {
+  verb = each(Verb.all)
+  with_server(() => {
+    write_file("{verb.to}/{parts.name_for("f")}/in-the-way", "x")
+    verb.offer("f", text(5000))
+    expect not verb.run("f").contains("restarting") and verb.saved("f") == text(5000)
+  })
+}
+
+test "nor does one that leaves the disk no room for the file" {
+  verb = each(Verb.all)
+  with_server(() => {
+    verb.offer("f", text(100_000))
+    main_host().edit_disk(disk => { disk.free_bytes = 120_000 })
+    _ = verb.run("f")
+    expect verb.has_whole("f", text(100_000))
   })
 }
 
@@ -192,7 +270,7 @@ test "no caller can fetch a part, or write to one by its name" {
   with_server(() => {
     write_file("files/{name}", "ap")
     write_file(name, "x")
-    ended = run_command("{each("put", "get --into back")} {name} --server 127.0.0.1:8090")
+    ended = run_command("{each(Verb.all).command} {name} --server 127.0.0.1:8090")
     expect ended.exit_code == 1 and ended.stderr.contains("that name isn't allowed")
     expect Verb.put.part("f") == copy "ap".bytes
   })

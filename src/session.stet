@@ -140,11 +140,22 @@ fn download(
   proved require lane.unsafe.rules_out_a_hang()
 
   file = folder.read(name) catch refusal { return :refused(refusal) }
-  link.tell(edit connection, :offer(inbox.summarize(file)))
-  report =
-    transfer.run(edit link, edit connection, edit lane, :outgoing(file), 0, edit evidence).report
+  start = offer(edit link, edit connection, file)
+  cargo = transfer.Cargo.outgoing(file)
+  report = transfer.run(edit link, edit connection, edit lane, cargo, start, edit evidence).report
   Log.line("sent {name}: {report}")
   :finished(report)
+}
+
+// Returns the size of the caller's part if that's the start of the file, and otherwise 0.
+fn offer(edit link: Link, edit connection: Connection, file: [u8]) -> FileSize {
+  reply = link.ask(edit connection, :offer(inbox.summarize(file)))
+  if reply is :ok { return 0 }
+  :prefix(theirs) = reply else fail Refusal.confused
+  is_start = theirs == inbox.prefix_of(file.first_items(theirs.size))
+  start = if is_start { theirs.size } else { 0 }
+  link.tell(edit connection, :start(start))
+  start
 }
 
 fn upload(
