@@ -73,6 +73,13 @@ pub fn Caller.new(take jobs: List<Job> = [], take avoided: Unsafe = Unsafe()) ->
 // Returns how the jobs went that have ended since the last call, in the order that they were given.
 pub fn Caller.take_outcomes(edit self) -> List<Outcome> { replace(edit @outcomes, []) }
 
+// Returns the jobs that have had no verdict, for another call.
+pub fn Caller.into_unfinished(take self) -> List<Job> {
+  var jobs = take @waiting
+  if take @underway is some(underway) { jobs.insert(0, take underway.job) }
+  jobs
+}
+
 pub fn Caller.has_outcomes(self) -> Bool { not @outcomes.is_empty() }
 
 // Gives it what an earlier call received of the next job's file.

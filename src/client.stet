@@ -1,4 +1,5 @@
 // The `put` and `get` commands, which connect a Caller to a socket and to this machine's files.
+import error
 import io
 import net
 import settings
@@ -6,14 +7,17 @@ import tasks
 import ./caller { Caller, Job, Outcome, Start }
 import ./inbox
 import ./lane { Direction, Unsafe }
-import ./message { Name }
+import ./message { Name, Refusal }
 import ./packet
 import ./parts { Keeper }
 import ./plan { Plan, Report }
 
 const knock_interval = 5s
+const redial_delay = 2s
 
-pub data Dial { server: settings.Peer, avoided: Unsafe, patience: Duration }
+pub type Redials = Int where 0 <= it <= 1000
+
+pub data Dial { server: settings.Peer, avoided: Unsafe, patience: Duration, redials: Redials }
 
 type CallError = closed | silent | bad_name(Text)
 
@@ -49,26 +53,68 @@ pub fn get(dial: Dial, names: [Name], folder: Path) -> Bool {
   run(dial, names.map(name => Job.get(name)), folder)
 }
 
-// `into` is the folder for the files that are received.
+// How far a command has got with its files, over all of its calls.
+type Progress {
+  names: List<Name>,
+  into: Path?,  // the folder for those that are received
+  ended: Size = 0,
+  moved: Size = 0,
+}
+
+fn Progress.is_done(self) -> Bool { @ended >= @names.size }
+
+fn Progress.settle(edit self, take outcomes: List<Outcome>) {
+  for outcome in outcomes {
+    if settle(@names[@ended], outcome, @into) { @moved += 1 }
+    @ended += 1
+  }
+}
+
 fn run(dial: Dial, take jobs: List<Job>, into: Path?) -> Bool {
   claim before net.Conn.add(_, bytes) { dial.avoided.is_absent_from(bytes) }
   claim never uses Net.write except [net.Conn.add]
 
-  names = jobs.map(job => job.name())
-  socket = net.connect(dial.server.host, dial.server.port)
-  var party = Caller(jobs, dial.avoided), ended = 0, moved = 0
-  socket.add(caller.knock.bytes)
-  while ended < names.size {
-    await_outcome(socket, edit party, dial.patience, names[ended], into)
-    for outcome in party.take_outcomes() {
-      if settle(names[ended], outcome, into) { moved += 1 }
-      ended += 1
+  var progress = Progress { names: jobs.map(job => job.name()), into }, redials = 0
+  while not progress.is_done() {
+    var party = Caller(jobs, dial.avoided)
+    call(dial, edit party, edit progress) catch e {
+      progress.settle(party.take_outcomes())  // A verdict counts, even if it couldn't be answered.
+      if progress.is_done() { break }
+      reason = match e {
+        CallError(failure) => "{failure}"
+        Refusal(refusal) if refusal is :busy | :unreliable => "{refusal}"
+        error.Error(failure) if failure.cause is :gone => "{CallError.closed}"
+        error.Error(failure) => "{failure.detail()}"
+        Refusal(_) | io.Error(_) => fail e
+      }
+
+      if redials == dial.redials { fail e }
+      redials += 1
+      io.print_error("redialing ({redials} of {dial.redials}): {reason}")
+      _ = tasks.sleep(redial_delay)
     }
+
+    jobs = party.into_unfinished()
+  }
+
+  progress.moved == progress.names.size
+}
+
+// Returns once every file has been moved or refused.
+fn call(dial: Dial, edit party: Caller, edit progress: Progress) {
+  claim before net.Conn.add(_, bytes) { (old party).unsafe.is_absent_from(bytes) }
+
+  socket = net.connect(dial.server.host, dial.server.port)
+  socket.add(caller.knock.bytes)
+  while not progress.is_done() {
+    invariant party.unsafe.includes((old party).unsafe)
+
+    await_outcome(socket, edit party, dial.patience, progress.names[progress.ended], progress.into)
+    progress.settle(party.take_outcomes())
   }
 
   // The files are done with, so it doesn't matter if this last exchange is lost.
   answer_next(socket, edit party, min(dial.patience, knock_interval)) catch _ {}
-  moved == names.size
 }
 
 // Answers the server until it's done with the next file, and keeps a part of what's received.

@@ -5,7 +5,7 @@ import net
 import settings
 import system
 import server/listener
-import ./client { Dial }
+import ./client { Dial, Redials }
 import ./folder { Folder }
 import ./lane { Unsafe }
 import ./message { Name }
@@ -23,9 +23,10 @@ data Serve {
 }
 
 data Connect {
-  server: settings.Peer,   // the server, or a gateway that leads to it
-  avoid: List<Unsafe>,     // bytes never to send, even as a test, such as 1d,11-13
+  server: settings.Peer,  // the server, or a gateway that leads to it
+  avoid: List<Unsafe>,  // bytes never to send, even as a test, such as 1d,11-13
   timeout: Timeout = 90s,  // how long to wait for the server before giving up
+  redial: Redials = 0,  // how many times in all to call again, if a call fails with files to move
 }
 
 data Get {
@@ -69,7 +70,7 @@ fn dial(connect: Connect) -> Dial {
   var avoided = Unsafe()
   for given in connect.avoid { avoided.add_all(given) }
 
-  Dial { server: connect.server, avoided, patience: connect.timeout }
+  Dial { server: connect.server, avoided, patience: connect.timeout, redials: connect.redial }
 }
 
 // The exit code is 2 for a bad option, and 1 for any other failure.

@@ -1421,7 +1421,15 @@ test "whatever a gateway says, a caller knocks and gives up as it does in silenc
 }
 
 test "a bad command line is refused" {
-  arguments = each("get --into back", "put", "put a --avoid 41", "put a --timeout 0s")
+  arguments = each(
+    "get --into back",
+    "put",
+    "put a --avoid 41",
+    "put a --timeout 0s",
+    "put a --redial 1001",
+    "get a --into back --redial -1",
+  )
+
   with_server(() => expect run_command("{arguments} --server 127.0.0.1:8090").exit_code == 2)
 }
 
