@@ -68,7 +68,6 @@ pub type Keeper {
 
 type Opened {
   file: io.File,
-  identity: io.Stat,
   agreed: Size = 0,            // So many of its first bytes are known to be this call's too.
   rival: (Int, Size)? = none,  // If it differs, its size, and this call's when it last grew.
 }
@@ -88,23 +87,29 @@ pub fn Keeper.keep(edit self, arrived: [u8]) {
 }
 
 fn Keeper.write(edit self, arrived: [u8]) {
-  stat = io.stat_no_follow("{@root}/{@name}") else return @start_anew(arrived)
-  if @opened?.identity.is_same_file(stat) != true { @opened = @open(stat) }
-  edit opened = @opened else return @start_anew(arrived)
-  if opened.agrees_with(arrived.first_items(stat.size)) {
-    if stat.size < arrived.size { opened.file.write_at(stat.size, arrived[stat.size..]) }
+  size = @size_of_opened() else @reopen() else return @start_anew(arrived)
+  edit opened = @opened else panic("only an open part has a size")
+  if opened.agrees_with(arrived.first_items(size)) {
+    if size < arrived.size { opened.file.write_at(size, arrived[size..]) }
     opened.agreed = arrived.size
-  } else if opened.is_abandoned(stat.size, arrived.size) {
+  } else if opened.is_abandoned(size, arrived.size) {
     @start_anew(arrived)
   }
 }
 
-// Returns none for a link of either kind, since a write to that would change some other file.
-fn Keeper.open(self, stat: io.Stat) -> Opened? {
-  if stat.kind is not :file { return none }
-  file = io.Folder.open_to_edit(@root).open_to_write(@name, create: false)
-  if file_details.metadata_of(file).links > 1 { return none }
-  Opened { identity: file.stat(), file }
+// Returns none if it has been removed, or has a second name, which a write would change too.
+fn Keeper.size_of_opened(self) -> Int? {
+  opened = try @opened
+  details = file_details.metadata_of(opened.file)
+  if details.links == 1 { details.size } else { none }
+}
+
+// Opens the part that's there now, and returns its size. No link is followed.
+fn Keeper.reopen(edit self) -> Int? {
+  folder = io.Folder.open_to_edit(@root)
+  if folder.stat(@name)?.kind != :file { return none }
+  @opened = Opened { file: folder.open_to_write(@name, create: false) }
+  @size_of_opened()
 }
 
 fn Keeper.start_anew(edit self, arrived: [u8]) {
@@ -113,7 +118,7 @@ fn Keeper.start_anew(edit self, arrived: [u8]) {
   remove(@root, @name)
   file = io.Folder.open_to_edit(@root).create_new(@name, replacing: none, mode: 0o600)
   file.write_at(0, arrived)
-  @opened = Opened { identity: file.stat(), file, agreed: arrived.size }
+  @opened = Opened { file, agreed: arrived.size }
 }
 
 // Returns true if the part begins with these bytes.
