@@ -17,7 +17,7 @@ const block_size = 4096
 pub type PartName = Text where is_part_name(it)
 
 fn is_part_name(name: Str) -> Bool {
-  name.size == 76 and name.starts_with(".ferry-") and name.ends_with(".part")
+  name.size == 76 and name.starts_with(".ferry-") and name.ends_with(".part") and not name.has('/')
 }
 
 // A file's own name may be too long to add anything to.
@@ -26,6 +26,14 @@ pub fn name_for(name: Name) -> PartName { ".ferry-{codec.hex(sha256.sha256(name)
 // Returns no bytes if the name has no part that can be read.
 pub fn load(root: Path, name: Name) -> List<u8> {
   claim result.size <= max_file_size
+  claim before io.Folder.open_to_read(folder) { folder == root }
+  claim before io.Folder.open(_, opened) { is_part_name(opened) }
+  claim never uses files except [
+    io.File.read_exact,
+    io.File.size,
+    io.Folder.open,
+    io.Folder.open_to_read,
+  ]
 
   {
     file = io.Folder.open_to_read(root).open(name_for(name))
@@ -37,6 +45,10 @@ pub fn load(root: Path, name: Name) -> List<u8> {
 }
 
 pub fn remove(root: Path, name: PartName) {
+  claim before io.Folder.open_to_edit(folder) { folder == root }
+  claim before io.Folder.remove(_, removed, _) { is_part_name(removed) }
+  claim never uses files except [io.Folder.open_to_edit, io.Folder.remove]
+
   io.Folder.open_to_edit(root).remove(name, durable: false)
 }
 
@@ -79,6 +91,22 @@ pub fn Keeper.new(root: Path, name: Name, useless_beside: Path? = none) -> Keepe
 // Takes all that has arrived so far. It doesn't wait, so no other call of this process comes
 // between its look at the part and its write.
 pub fn Keeper.keep(edit self, arrived: [u8]) {
+  // It opens and removes nothing but a part, directly in its folder.
+  claim before io.Folder.open_to_edit(folder) { folder == old @root }
+  claim before io.Folder.open_to_write(_, name, _, _, _) { is_part_name(name) }
+  claim before io.Folder.create_new(_, name, _, _, _) { is_part_name(name) }
+  claim never uses files except [
+    file_details.metadata_of,
+    io.File.read_exact,
+    io.File.write_at,
+    io.Folder.create_new,
+    io.Folder.open_to_edit,
+    io.Folder.open_to_write,
+    io.Folder.stat,
+    io.exists,
+    remove,
+  ]
+
   if @has_failed or arrived.is_empty() { return }
   @write(arrived) catch e {
     Log.line("couldn't keep a part: {e}")

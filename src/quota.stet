@@ -42,9 +42,20 @@ pub data Spare { name: PartName, cost: Size, written: FileTime }
 
 // Returns the parts that have to go to free `excess` bytes, or none if all of them wouldn't do.
 pub fn parts_to_remove(spares: [Spare], excess: Int) -> List<Spare>? {
+  claim (result is none) == (spares.sum(spare => spare.cost) < excess)
+
+  // They're enough, and wouldn't be without the last.
+  claim if result is some(removed) { removed.sum(spare => spare.cost) >= excess }
+  claim if result is some(removed) and not removed.is_empty() {
+    removed[..removed.size - 1].sum(spare => spare.cost) < excess
+  }
+
   oldest_first = spares.sorted_by(spare => spare.written)
   var left = excess
   for at, spare in oldest_first {
+    invariant left == excess - oldest_first[..at].sum(gone => gone.cost)
+    invariant at == 0 or oldest_first[..at - 1].sum(gone => gone.cost) < excess
+
     if left <= 0 { return copy oldest_first[..at] }
     left -= spare.cost
   }

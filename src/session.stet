@@ -1,10 +1,11 @@
 // The server's side of one call.
 import io
 import net
+import sha256
 import tasks
 import server/listener { Connection }
 import ./folder { Folder }
-import ./inbox { FileSize, Inbox, Summary }
+import ./inbox { FileSize, Inbox, Prefix, Summary }
 import ./lane { Direction, Lane, Unsafe, can_be_unsafe }
 import ./link { Link }
 import ./message { Name, Refusal, Request }
@@ -139,6 +140,13 @@ fn download(
 ) -> Request {
   proved require lane.unsafe.rules_out_a_hang()
 
+  claim before transfer.run(_, _, _, cargo, from, _) {
+    last offer(_, _, offered) returned agreed
+      and cargo is :outgoing(sent)
+      and sent == offered
+      and from == agreed
+  }
+
   file = folder.read(name) catch refusal { return :refused(refusal) }
   start = offer(edit link, edit connection, file)
   cargo = transfer.Cargo.outgoing(file)
@@ -147,8 +155,20 @@ fn download(
   :finished(report)
 }
 
+spec fn is_start_of(prefix: Prefix, file: [u8]) -> Bool {
+  prefix.size <= file.size and prefix.digest == sha256.sha256(file[..prefix.size])
+}
+
 // Returns the size of the caller's part if that's the start of the file, and otherwise 0.
 fn offer(edit link: Link, edit connection: Connection, file: [u8]) -> FileSize {
+  claim if succeeds {
+    any Link.ask(_, _, request) returned reply {
+      request is :offer(_)
+        and result
+          == if reply is :prefix(theirs) and is_start_of(theirs, file) { theirs.size } else { 0 }
+    }
+  }
+
   reply = link.ask(edit connection, :offer(inbox.summarize(file)))
   if reply is :ok { return 0 }
   :prefix(theirs) = reply else fail Refusal.confused
@@ -175,6 +195,13 @@ fn upload(
   // Only a whole file is saved, and only under the name that it was sent with.
   claim before Folder.save(_, saved_as, file) {
     saved_as == name and inbox.summarize(file) == summary
+  }
+
+  claim before transfer.run(_, _, _, cargo, from, _) {
+    last resume_upload returned matched
+      and cargo is :incoming(had, _)
+      and had.bytes == matched
+      and from == matched.size
   }
 
   keeper = folder.keeper(name) catch refusal { return :refused(refusal) }
@@ -204,6 +231,17 @@ fn resume_upload(
   name: Name,
   size: FileSize,
 ) -> List<u8> {
+  claim if succeeds { result.size <= size }
+
+  // It only goes on from bytes that have the size and digest of the start of the caller's file.
+  claim if succeeds and not result.is_empty() {
+    any Link.ask(_, _, request) returned reply {
+      request == :hash(result.size)
+        and reply is :prefix(theirs)
+        and theirs.digest == sha256.sha256(result)
+    }
+  }
+
   kept = parts.load(folder.root, name)
   if kept.is_empty() { return [] }
   if kept.size <= size {

@@ -407,6 +407,11 @@ fn Transfer.move_chunk(edit self, edit link: Link, edit connection: Connection) 
   claim before Link.send_data(_, _, body) { (old @plan).quoting.unsafe.is_absent_from(body) }
   claim identical(@plan, old @plan) and @cargo.continues(old @cargo)
 
+  // An upload's data goes to its part before the request that acknowledges it.
+  claim if succeeds and result is not none and @cargo is :incoming(inbox, _) {
+    last Keeper.keep(_, kept) returned _ and kept == inbox.bytes
+  }
+
   offset = @offset
   room = @pace.room
   match edit @cargo {
