@@ -1,0 +1,133 @@
+#!/usr/bin/env python3
+"""Drops and resumes the built program's calls over real sockets, up to the largest file."""
+import contextlib
+import os
+import random
+import select
+import socket
+import subprocess
+import threading
+from concurrent.futures import ThreadPoolExecutor
+from pathlib import Path
+
+PROGRAM, PORT = os.environ["PROGRAM"], int(os.environ["PORT"])
+MAX_FILE_SIZE = 64 << 20
+# Each command, the folder that its file comes from, and the one that it goes to.
+VERBS = (["put"], ".", "files"), (["get", "--into", "back"], "files", "back")
+
+
+@contextlib.contextmanager
+def running(*arguments):
+    pipe = subprocess.PIPE
+    with subprocess.Popen([PROGRAM, *arguments], stdout=pipe, stderr=pipe, text=True) as process:
+        try:
+            yield process
+        finally:
+            process.kill()
+
+
+@contextlib.contextmanager
+def serving():
+    address = f"127.0.0.1:{PORT}"
+    with running("serve", "--listen", address, "--root", "files", "--quota", "64") as server:
+        assert server.stdout.readline().startswith("listening")
+        yield server
+
+
+def calling(*arguments, port=PORT):
+    return running(*arguments, "--server", f"127.0.0.1:{port}")
+
+
+def ferry(*arguments):
+    with calling(*arguments) as caller:
+        said = caller.communicate(timeout=120)
+        assert caller.returncode == 0, said
+        return said[0]
+
+
+@contextlib.contextmanager
+def relayed(listener, limit):
+    """Takes a call, passes up to `limit` bytes of it, and then holds it until the block ends."""
+    with listener.accept()[0] as near, socket.create_connection(("127.0.0.1", PORT)) as far:
+        while limit > 0:
+            source = select.select([near, far], [], [], 60)[0][0]
+            if not (data := source.recv(min(limit, 65536))):
+                break
+            (far if source is near else near).sendall(data)
+            limit -= len(data)
+        yield
+
+
+def offer(folder, name, size):
+    contents = random.Random(name).randbytes(size)
+    Path(folder, name).write_bytes(contents)
+    return contents
+
+
+def check_whole(folder, name, contents):
+    assert os.listdir(folder) == [name] and Path(folder, name).read_bytes() == contents
+
+
+def check_redialing(listener, command, source, target):
+    contents = offer(source, "long", 1_000_000)
+    with serving(), calling(*command, "long", "--redial", "2", port=PORT + 1) as caller:
+        for _ in range(3):
+            with relayed(listener, 400_000):
+                pass
+        said, complaints = caller.communicate(timeout=60)
+    assert caller.returncode == 0 and said.count("resuming long at") == 2, (said, complaints)
+    assert complaints.splitlines() == [
+        f"redialing ({count} of 2): the connection was closed" for count in (1, 2)
+    ], complaints
+    check_whole(target, "long", contents)
+
+
+def check_largest_after_kills(listener, command, source, target):
+    """The file takes the whole quota, and nearly all of it comes from the part."""
+    contents = offer(source, "largest", MAX_FILE_SIZE)
+    with serving() as server, calling(*command, "largest", port=PORT + 1) as caller:
+        with relayed(listener, MAX_FILE_SIZE):
+            for process in server, caller:
+                process.kill()
+                process.wait()
+    [part] = Path(target).iterdir()
+    kept = part.stat().st_size
+    assert part.name.startswith(".") and kept > 0.9 * MAX_FILE_SIZE
+    with serving():
+        assert f"resuming largest at {kept:,} of 67,108,864 bytes\n" in ferry(*command, "largest")
+    check_whole(target, "largest", contents)
+
+
+def check_race():
+    """Callers send different files under one name, all at once."""
+    files = [random.Random(number).randbytes(2_000_000) for number in range(8)]
+    ready = threading.Barrier(len(files))
+
+    def put(number):
+        os.mkdir(f"racer-{number}")
+        Path(f"racer-{number}/prize").write_bytes(files[number])
+        ready.wait()
+        with calling("put", f"racer-{number}/prize") as caller:
+            return caller.communicate(timeout=120)[1]
+
+    with serving(), ThreadPoolExecutor(len(files)) as pool:
+        complaints = list(pool.map(put, range(len(files))))
+    assert complaints.count('"prize": the server already has a file of that name\n') == 7, complaints
+    check_whole("files", "prize", files[complaints.index("")])
+
+
+def clear():
+    for folder in "files", "back":
+        os.makedirs(folder, exist_ok=True)
+        for path in Path(folder).iterdir():
+            path.unlink()
+
+
+with socket.create_server(("127.0.0.1", PORT + 1)) as gateway:
+    gateway.settimeout(60)
+    for check in check_redialing, check_largest_after_kills:
+        for verb in VERBS:
+            clear()
+            check(gateway, *verb)
+clear()
+check_race()
