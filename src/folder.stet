@@ -93,6 +93,7 @@ fn Folder.make_room(self, name: Name, size: FileSize) {
   (rest, spares) = @count_others(counted)
   for spare in quota.parts_to_remove(spares, used + rest - @quota) else fail Refusal.no_room {
     parts.remove(@root, spare.name)
+    if not tasks.yield_now() { fail io.error(@root, :canceled) }  // There may be thousands.
   }
 }
 
