@@ -76,19 +76,14 @@ None.
   one that it can't save.
 - `--avoid` may be given more than once, and they add up.
 - A caller gives up once its `--timeout` has passed with no intact packet from the server.
-- The receiver keeps one part for each name. The next `put` or `get` goes on from its end if it's the
-  start of the file by SHA-256, and otherwise discards it. If nothing had arrived, there's no part.
-- Parts aren't synced, so a power cut may cost more than 64 KiB, or restart the file.
-- A part goes once its file is saved, fails its check, or loses its name to another upload. It stays if
+- If nothing had arrived, there's no part. One that can't be read, or is a symbolic link, counts as
+  none. If a part can't be written, the receiver says so once on standard error, and goes on without.
+- A part goes once its file is saved or fails its check, or an upload finds its name taken. It stays if
   the save fails in another way. If the disk can't hold both, the part goes just before the save.
 - Live calls that move the same bytes under one name share its part. If their bytes differ, one has it,
   and another takes it over after receiving 16 KiB in which the part didn't grow.
-- A part counts toward the quota as a file does, and an upload under way at its full size. A name counts
-  once, by the largest of its uploads and what it has on the disk. So a dead call doesn't count again
-  beside the file that another call has finished.
-- To fit an upload, the server removes parts that none of its calls is using, least recently written
-  first, and no more than it must. If that wouldn't help, it removes none. It doesn't know of the calls
-  of another server in the same folder.
-- `--redial N` calls again after 2 seconds, N times at most in all, if files remain and the connection
-  closes or can't be made, the server is busy or silent, or the line loses too many packets. A broken
-  protocol or a file that can't be saved ends the command. No file is tried again once it's moved or refused.
+- A dead call doesn't count toward the quota again beside the file that another call has finished. Nor
+  does a part that's longer than the upload that's about to discard it.
+- A server doesn't know of the uploads that another has under way in the same folder, so it checks the
+  quota again as it saves.
+- A broken protocol, or a file that `get` can't save, ends the command with no redial.

@@ -1,4 +1,4 @@
-# The protocol, version 1
+# The protocol, version 2
 
 The caller sends anything, such as `:` CR LF, until it hears from the server. From then on the server
 asks and the caller answers. Only the server keeps time and sends things again, so the caller has to
@@ -30,7 +30,8 @@ share a number, and an answer has the number of what it answers.
 
 The first byte says which message it is. Numbers are big-endian, with their sizes in brackets. A *set*
 is 32 bytes, with one bit for each byte value, lowest first. A *lane* is a set of unsafe bytes and a
-packet length (2). A *summary* is a file's size (4) and CRC-32 (4). A name is UTF-8.
+packet length (2). A *summary* is a file's size (4) and CRC-32 (4). A *prefix* is a size (4) and
+the SHA-256 (32) of that many bytes from a file's start. A name is UTF-8.
 
 | Request | Holds | Answer |
 |-|-|-|
@@ -39,7 +40,9 @@ packet length (2). A *summary* is a file's size (4) and CRC-32 (4). A name is UT
 | 5 send patterns | run length (2), up to 16 bytes | A pattern for each byte, and then 3 ok |
 | 6 findings | the lane to the caller, the lane to the server | 3 ok |
 | 2 next | | 5 get: name. Or 7 put: summary, name. Or 2 done |
-| 7 offer | summary | 3 ok |
+| 7 offer | summary | 3 ok. Or 9 prefix: that of the caller's part, if it has one |
+| 13 hash | size (4) | 9 prefix: that of the caller's file, for this size |
+| 14 start | offset (4), which is the part's size, or 0 if it doesn't match | 3 ok |
 | 11 count | offset (4), page (1) | 8 counts: how often each of the 16 values from 16 × page occurs from the offset on (4 each) |
 | 8 plan | lane, the escapes in ascending order | 3 ok |
 | a data packet | | 6 stored: how much of the file it has (4), and perhaps where in the body an earlier copy was damaged (2) |
@@ -56,6 +59,11 @@ A call is `hello`, probing and `findings`, and then `next` until the caller is d
 `refused`. Probing and a new plan may come between any two data packets, and the data then goes on
 from the first byte that the server hasn't seen acknowledged. A caller forgets which patterns it
 has heard when it gets data, or any request but `tally`.
+
+If the receiver has a part of the file, the server compares prefixes and sends `start`, before any
+`count` or `plan`. In a download that follows `offer`. In an upload it follows `hash`, which is left
+out if the part is longer than the file. The server never sends its own part's digest. Offsets are
+always from the file's start, and `finished` counts only what this call moved.
 
 When a data packet keeps failing, the server may test the line with data packets that hold only an
 offset. In an upload it gets those by a `read` at the file's end, which acknowledges nothing, and learns

@@ -4,7 +4,7 @@ Moves binary files through console gateways that swallow control characters, cle
 long lines, in the style of Kermit. The server probes each direction with test patterns, picks the
 escapes that cost each file least and a packet length that fits, and sends numbered, checked packets.
 If the line changes or failures cluster on a byte, it renegotiates and carries on from where it was.
-At the end it reports what the quoting cost.
+At the end it reports what the quoting cost. If the call drops, the next one resumes the file.
 
 ## Running it
 
@@ -45,6 +45,30 @@ It prints something like this:
   the folder's files, which takes seconds once there are 200,000.
 
 `--help` lists each command's options, and PROTOCOL.md says what goes over the wire.
+
+## If a call drops
+
+The receiver keeps what has arrived as a hidden *part*, in the server's folder or the `--into` folder.
+The next `put` or `get` of that name goes on from the part's end, if SHA-256 shows that it's the start
+of the file. Otherwise the part is discarded, and the whole file is moved. It prints one of these:
+
+    resuming image.bin at 40,120 of 100,000 bytes
+    restarting image.bin: the part that was kept doesn't match
+
+With `--redial N`, up to 1000, the caller waits 2 seconds and calls again by itself, N times at most.
+It does so if files remain and the connection closes or can't be made, the server is busy or doesn't
+answer, or the line loses too many packets. Each call probes afresh, and its report counts only what
+it moved. The exit code is 0 if every file was moved in the end.
+
+- **If a call drops after the server has saved your file but before you're told,** the next is refused
+  with "the server already has a file of that name". To check that it's yours, `get` it and compare.
+- Parts outlast a restart or a kill of either end. They aren't synced, so a power cut may cost more.
+- A part counts toward `--quota` as a file does, and an upload under way at its full size. A name's part
+  and uploads count once, by the largest. To fit an upload, the server removes parts that no call is
+  using, least recently written first. If removing them all wouldn't help, it removes none.
+- Nothing else clears away a part that's never resumed. **To do that by hand,** at any time, run
+  `rm FOLDER/.ferry-*.part`. The `*` is the name's SHA-256, as `printf %s NAME | sha256sum` prints it.
+- Both ends have to be builds that can resume. An older one gets "the other end broke the protocol".
 
 ## A failing byte, or noise?
 
@@ -115,11 +139,19 @@ That rule has limits:
   rest of the file shorter, given the bytes that are held unsafe. For an upload, that's if the caller's
   counts reach the server as it gave them. Both ends count rightly.
 - **Saving.** An upload is only saved if it has the size and CRC-32 that it was announced with, and only
-  gets the verdict "finished" after saving it has succeeded. A call only writes by `io.save_new`, which
-  never replaces a file. The files that it reads and saves are directly in the server's folder, by a
-  name with no slash and no leading dot. Refusing links is left to the standard library. Clearing away
-  drafts at the start only removes hidden files. A download only counts as received if it has the size
-  and CRC-32 that it was offered with.
+  gets the verdict "finished" after saving it has succeeded. Apart from parts, a call only writes by
+  `io.save_new`, which never replaces a file. The files that it serves and saves are directly in the
+  server's folder, by a name with no slash and no leading dot. Refusing links is left to the standard
+  library. Clearing away drafts at the start only removes hidden files. A download only counts as
+  received if it has the size and CRC-32 that it was offered with.
+- **Resuming.** The server only goes on from its own part if the caller has given that part's SHA-256 for
+  as many bytes of its file. It goes on from a caller's part just when the size and SHA-256 that the
+  caller gave are those of the start of the file. The caller's side of both is only tested.
+- **Parts.** Keeping a part only creates, opens or removes a file called `.ferry-*.part`, directly in
+  the folder that it's given. A call on the server removes no other file, even to make room. Each piece
+  of an upload is handed over to be kept before the next is asked for. The parts that are chosen to
+  make room are enough, and wouldn't be without the last. None are chosen if all wouldn't do. Counting
+  the room, and taking the oldest first, are only tested.
 
 Each packet's CRC-32, and each whole file's size and CRC-32, are checked at run time. That catches
 accidents, and not forgery.
@@ -127,7 +159,7 @@ accidents, and not forgery.
 ## What's only tested
 
 The proofs stop at the bodies of packets, and at what the other end reports. The rest is tested against
-simulated gateways, and by test/run.py against real sockets and a real terminal. That includes:
+simulated gateways, and by the scripts in test/ against real sockets and a real terminal. That includes:
 - that a transfer finishes, and that a fair request isn't refused
 - that probing finds the right bytes and length, and that clustered failures are noticed
 - that probing, strikes, trials and standoffs tell a failing byte from noise, and blame the right one
@@ -137,10 +169,14 @@ simulated gateways, and by test/run.py against real sockets and a real terminal.
 - reading the options, the packets' framing and line endings, sending again, and the totals in the report
 - that an upload is whole or absent after a crash, that only drafts are cleared away then, and that
   links don't lead out of the folder or show what's there
+- that a part holds what was acknowledged, even after a kill or beside other calls of its name, that it
+  goes once the file is saved, that no link in its place is written through, and that failing to keep
+  one doesn't fail a transfer
+- when a caller redials, and which files it tries again
 
 ## Where things are
 
 In src/, `session` runs one call, using `probe` and `transfer` over a `link`. `noise`, `pace`,
-`suspects` and `standoff` decide what to do about failures, and `folder` keeps the files. `caller` is the
-other end, and `client` connects it to a socket. Both ends share `quoting`, `cheapest`, `plan`, `inbox`,
-`lane`, `message`, `packet` and `alphabet`.
+`suspects` and `standoff` decide what to do about failures, and `folder` keeps the files, within the
+`quota`. `caller` is the other end, and `client` connects it to a socket, and redials. Both ends share
+`quoting`, `cheapest`, `plan`, `inbox`, `parts`, `lane`, `message`, `packet` and `alphabet`.
