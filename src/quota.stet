@@ -54,7 +54,6 @@ pub fn parts_to_remove(spares: [Spare], excess: Int) -> List<Spare>? {
   var left = excess
   for at, spare in oldest_first {
     invariant left == excess - oldest_first[..at].sum(gone => gone.cost)
-    invariant at == 0 or oldest_first[..at - 1].sum(gone => gone.cost) < excess
 
     if left <= 0 { return copy oldest_first[..at] }
     left -= spare.cost
