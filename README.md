@@ -151,7 +151,7 @@ That rule has limits:
   the folder that it's given. A call on the server removes no other file, even to make room. Each piece
   of an upload is handed over to be kept before the next is asked for. The parts that are chosen to
   make room are enough, and wouldn't be without the last. None are chosen if all wouldn't do. Counting
-  the room, and taking the oldest first, are only tested.
+  the room, sparing the parts in use and taking the oldest first are only tested.
 
 Each packet's CRC-32, and each whole file's size and CRC-32, are checked at run time. That catches
 accidents, and not forgery.
