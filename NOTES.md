@@ -1,7 +1,9 @@
 # Notes
 
 ## Open questions about the spec
-None.
+- Should `get` skip a file whose link leads out of the `--into` folder? The ticket says that a link
+  counts as the file that it leads to, but the program may only read what its command line names, and
+  lifting that would lift it for the server too. So such a file counts as one that can't be read.
 
 ## Rules that must always hold
 1. Every byte value survives the round trip, including the escape characters themselves.
@@ -41,6 +43,9 @@ None.
     stopped or killed, or that still waits on the dead call, may lose the last 64 KiB.
 19. Making room only ever removes parts, and keeping a part never writes outside its folder.
 20. No caller can fetch a part, and failing to keep one never fails a transfer.
+21. A file is only skipped if the receiver has the same bytes under its name. No data packet of it
+    crosses the line.
+22. Skipping leaves the receiver's file untouched, down to the time that it was last written.
 
 ## Other rules that a user would notice
 - A byte is found unsafe if its test pattern fails three times among others, and once alone. If no
@@ -78,8 +83,9 @@ None.
 - A caller gives up once its `--timeout` has passed with no intact packet from the server.
 - If nothing had arrived, there's no part. One that can't be read, or is a symbolic link, counts as
   none. If a part can't be written, the receiver says so once on standard error, and goes on without.
-- A part goes once its file is saved or fails its check, or an upload finds its name taken. It stays if
-  the save fails in another way. If the disk can't hold both, the part goes just before the save.
+- A part goes once its file is saved, is skipped or fails its check, or an upload finds its name taken.
+  It stays if the save fails in another way. If the disk can't hold both, the part goes just before the
+  save.
 - Live calls that move the same bytes under one name share its part. If their bytes differ, one has it,
   and another takes it over after receiving 16 KiB in which the part didn't grow.
 - A dead call doesn't count toward the quota again beside the file that another call has finished. Nor
@@ -87,3 +93,7 @@ None.
 - A server doesn't know of the uploads that another has under way in the same folder, so it checks the
   quota again as it saves.
 - A broken protocol, or a file that `get` can't save, ends the command with no redial.
+- A skipped file counts as moved, for the exit code and for redialing. It needs no room, and removes no
+  other name's part.
+- By rule 7, `put` is refused for a link that leads out of the server's folder, whatever is there.
+- An upload that loses its name in mid-transfer is refused, even to the same bytes.
