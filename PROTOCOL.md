@@ -1,4 +1,4 @@
-# The protocol, version 2
+# The protocol, version 3
 
 The caller sends anything, such as `:` CR LF, until it hears from the server. From then on the server
 asks and the caller answers. Only the server keeps time and sends things again, so the caller has to
@@ -48,6 +48,7 @@ the SHA-256 (32) of that many bytes from a file's start. A name is UTF-8.
 | a data packet | | 6 stored: how much of the file it has (4), and perhaps where in the body an earlier copy was damaged (2) |
 | 12 read | offset (4), the most quoted bytes to send (2) | A data packet |
 | 9 finished | size, bytes added by quoting, packets, resent, renegotiations (8 each) | 3 ok |
+| 15 skipped | | 3 ok |
 | 10 refused | reason (1) | 3 ok |
 | 3 hang up | reason (1) | None |
 
@@ -59,6 +60,10 @@ A call is `hello`, probing and `findings`, and then `next` until the caller is d
 `refused`. Probing and a new plan may come between any two data packets, and the data then goes on
 from the first byte that the server hasn't seen acknowledged. A caller forgets which patterns it
 has heard when it gets data, or any request but `tally`.
+
+A file that the receiver already has ends with `skipped`, before any `start`, `count` or `plan`. If an
+upload's name is taken by a file with the same summary, the server sends `hash` for the whole size, and
+then `skipped` if the prefix is that file's.
 
 If the receiver has a part of the file, the server compares prefixes and sends `start`, before any
 `count` or `plan`. In a download that follows `offer`. In an upload it follows `hash`, which is left

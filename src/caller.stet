@@ -19,7 +19,11 @@ pub fn Job.name(self) -> Name {
   }
 }
 
-pub type Outcome = received(file: List<u8>, Report, Plan) | sent(Report, Plan) | refused(Refusal)
+pub type Outcome =
+  | received(file: List<u8>, Report, Plan)
+  | sent(Report, Plan)
+  | skipped
+  | refused(Refusal)
 
 // Where a file begins if there was a part of it. The offset is 0 if that didn't match.
 pub data Start { offset: FileSize, size: FileSize }
@@ -216,6 +220,11 @@ fn Caller.answer_request(edit self, request: Request, number: u8) -> List<Packet
     }
     :finished(report) => {
       if @underway.take() is some(underway) { @outcomes.push(underway.into_outcome(report)) }
+      :ok
+    }
+    :skipped => {
+      if @underway?.job is some(:get(_)) { fail Refusal.confused }
+      if @underway.take() is not none { @outcomes.push(:skipped) }
       :ok
     }
     :refused(refusal) => {

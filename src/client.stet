@@ -31,7 +31,7 @@ CallError is Shown {
   }
 }
 
-// Returns true if every file was saved by the server.
+// Returns true if every file was saved by the server, or was already there.
 pub fn put(dial: Dial, paths: [Path]) -> Bool {
   claim before run(given, _, _) { identical(given, dial) }
 
@@ -183,7 +183,7 @@ fn answer_next(socket: net.Conn, edit party: Caller, patience: Duration) {
   }
 }
 
-// Returns true if the file was moved.
+// Returns true if the file was moved, or was already there.
 fn settle(name: Name, outcome: Outcome, into: Path?) -> Bool {
   match outcome {
     :received(file, report, plan) => {
@@ -194,6 +194,10 @@ fn settle(name: Name, outcome: Outcome, into: Path?) -> Bool {
     }
     :sent(report, plan) => {
       print_report("sent", name, report, plan)
+      true
+    }
+    :skipped => {
+      Console.print("skipped {name}: it's already there")
       true
     }
     :refused(refusal) => {

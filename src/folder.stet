@@ -45,6 +45,13 @@ pub fn Folder.read(self, name: Name) -> List<u8> fails Refusal {
   }
 }
 
+// Returns none if the name has no file of this size that a caller could fetch.
+pub fn Folder.read_if_sized(self, name: Name, size: FileSize) -> List<u8>? {
+  stat = io.stat(@path_of(name)) catch _ { return none }
+  if stat?.size != size { return none }
+  @read(name) catch _ { none }
+}
+
 // Following a link out of the folder is denied, without a look at what's there.
 fn leads_to_file(path: Path) -> Bool {
   stat = io.stat(path) catch e {

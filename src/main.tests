@@ -429,7 +429,7 @@ test "whatever fails, an upload that just fitted still fits after a restart" {
     start([])
 
     var again = Call { caller: Caller([:put("a", [1, 2, 3])]), connection: "again" }
-    expect outcomes_of(edit again)[..] is [:sent(_, _) | :refused(:exists)]
+    expect outcomes_of(edit again)[..] is [:sent(_, _) | :skipped]
     expect read_file_bytes("files/a") == [1, 2, 3]
   })
 }
@@ -520,7 +520,7 @@ fn move_pieces(direction: Direction, channel: Channel, pieces: [List<u8>]) -> Pl
   call.channel(direction) = channel
   match outcomes_of(edit call)[pieces.size - 1] {
     :received(_, _, plan) | :sent(_, plan) => plan
-    :refused(_) => panic("it was refused")
+    :skipped | :refused(_) => panic("it wasn't moved")
   }
 }
 
@@ -1113,7 +1113,7 @@ test "the escape is blamed amid noise too, and only in its own direction" {
     call.channel(direction).swallowed_pair = ('~', 0x01)
     found = outcomes_of(edit call).map(outcome => match outcome {
       :sent(_, plan) | :received(_, _, plan) => "{plan.quoting.unsafe}"
-      :refused(_) => panic("it was refused")
+      :skipped | :refused(_) => panic("it wasn't moved")
     })
 
     expect found.join(" ") == if direction is :up { "7e none 7e none" } else { "none 7e none 7e" }

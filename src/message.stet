@@ -7,7 +7,7 @@ import ./packet { BodySize, Kind, Length, Packet }
 import ./plan { Plan, Report, Room }
 import ./quoting { Quoting }
 
-pub const version: u8 = 2
+pub const version: u8 = 3
 pub const max_patterns = 16
 
 // The counts of a file's 256 byte values are sent in pages.
@@ -65,6 +65,7 @@ pub type Request =
   | count(offset: FileSize, Page)  // How often does each value occur from there on?
   | read(offset: FileSize, Room)   // Send the data packet that starts there.
   | finished(Report)
+  | skipped  // The receiver already has the same bytes under that name.
   | refused(Refusal)
   | hang_up(Refusal)  // This is the only one that isn't answered.
 
@@ -101,6 +102,7 @@ pub fn Request.encode(self) -> List<u8> {
     :read(offset, room) => concat([[12], u32(offset).be_bytes(), u16(room).be_bytes()])
     :hash(size) => concat([[13], u32(size).be_bytes()])
     :start(offset) => concat([[14], u32(offset).be_bytes()])
+    :skipped => concat([[15]])
   })
 }
 
@@ -120,6 +122,7 @@ fn read_request(edit input: Cursor) -> Request {
     12 => :read(read_file_size(edit input), Room.of(input.be16()) else fail Malformed {})
     13 => :hash(read_file_size(edit input))
     14 => :start(read_file_size(edit input))
+    15 => :skipped
     else => fail Malformed {}
   }
 }

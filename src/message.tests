@@ -25,6 +25,7 @@ expect Reply.put(Summary { size: 5, check: 0xdeadbeef }, "a").encode() == "07000
 
 expect Request.hash(0x1234).encode() == "0D00001234"
 expect Request.start(0x1234).encode() == "0E00001234"
+expect Request.skipped.encode() == "0F"
 
 expect Reply.prefix(inbox.prefix_of("abc")).encode()
   == "0900000003BA7816BF8F01CFEA414140DE5DAE2223B00361A396177A9CB410FF61F20015AD"

@@ -1,4 +1,6 @@
 // These tests run the real commands at both ends, through gateways that drop their calls.
+import file_details
+import io
 import server/scenarios {
   HostProcess, close, kill, listen_at, main_host, read_file_bytes, run_command, start,
   start_command, wait, write_bytes, write_file, send_sigterm,
@@ -468,15 +470,19 @@ test "a verdict counts though the call ends with it" {
   })
 }
 
-test "if the call drops between the save and the verdict, the next is refused" {
+test "if the call drops between the save and the verdict, the next skips the file" {
   with_server(() => {
-    Verb.put.offer("f", "apple")
-    var relay = Verb.put.relay("f --redial 1")
-    relay.pass(0)
+    Verb.put.offer("f", text(100_000))
+    Verb.put.offer("g", text(1000))
+    var relay = Verb.put.relay("f g --redial 1")
+    relay.pass(99)
     _ = write_bytes("far", relay.held, 5s)
     relay.drop_after(0)
-    expect relay.finish() == 1 and relay.caller.stderr().contains("already has a file of that name")
-    expect Verb.put.has_whole("f", "apple")
+    expect relay.finish() == 0
+    expect relay.caller.stderr() == "redialing (1 of 1): the connection was closed\n"
+    expect news_in(relay.caller.stdout())
+      == ["skipped f: it's already there", "sent g: 1,000 bytes in 1 packet"]
+    expect Verb.put.has_whole("f", text(100_000)) and Verb.put.has_whole("g", text(1000))
   })
 }
 
@@ -489,5 +495,169 @@ test "however often its calls drop, no packet is moved twice" (verb: Verb, drops
 
     expect relay.finish() == 0 and verb.has_whole("f", text(13 * 1003))
     expect relay.caller.stdout().contains(" bytes in {13 - counts.sum()} packet")
+  })
+}
+
+// ## Files that are already there
+
+// What a command said of its files, without the findings and the quoting.
+fn news_in(said: Str) -> List<Text> {
+  said.lines()
+    .filter(line => not line.starts_with("to the ") and not line.starts_with("  escapes"))
+    .map(line => copy line.cut_text(", quoting").0)
+}
+
+// Puts a file in the receiver's folder by hand.
+fn Verb.plant(self, name: Name, file: [u8]) { write_file("{@to}/{name}", file) }
+
+fn Verb.folder(self) -> Path {
+  if self is :put { "files" } else { "back" }
+}
+
+fn Verb.link(self, name: Name, target: Path) {
+  main_host().run_function(() => {
+    io.make_folders(@folder())
+    file_details.make_symlink(target, "{@folder()}/{name}")
+  })
+}
+
+fn Verb.stat(self, name: Name) -> io.Stat {
+  main_host().run_function(() => io.stat_no_follow("{@folder()}/{name}")) else panic("it's there")
+}
+
+// The gateway hangs up in place of any data packet.
+fn Verb.expect_skipped(self, name: Name) {
+  before = @stat(name)
+  wait(5s)
+  var relay = @relay(name)
+  relay.drop_after(0)
+  expect relay.caller.wait_for_exit(1s) == 0 and relay.caller.stderr() == ""
+  expect relay.caller.stdout().lines()[2..] == ["skipped {name}: it's already there"]
+  expect @stat(name) == before and @part(name) is none
+}
+
+fn expect_put_refused(name: Name) {
+  ended = run_command("put {name} --server 127.0.0.1:8090")
+  expect ended.exit_code == 1 and news_in(ended.stdout).is_empty()
+  expect ended.stderr == "\"{name}\": the server already has a file of that name\n"
+}
+
+test "a file that's already there is skipped, with no data sent and nothing written" {
+  (verb, file) = (Verb.put, text(each(100_000, 0)))
+  name: Name = each("f", "n".repeat(255))
+  with_server(() => {
+    verb.offer(name, file)
+    _ = verb.run(name)
+    verb.expect_skipped(name)
+  })
+}
+
+test "the same command skips what a dropped call finished, and resumes the rest" {
+  verb = Verb.put
+  names: List<Name> = ["a", "b", "c", "d"]
+  with_server(() => {
+    for name in names { verb.offer(name, text(30_000)) }
+
+    verb.drop_after(100, "a b c d")
+    expect news_in(verb.run("a b c d")) == [
+      "skipped a: it's already there",
+      "skipped b: it's already there",
+      "skipped c: it's already there",
+      "resuming d at 10,030 of 30,000 bytes",
+      "{verb.done} d: 19,970 bytes in 20 packets",
+    ]
+    expect names.all(name => verb.has_whole(name, text(30_000)))
+  })
+}
+
+test "a skipped file's part is removed without a word, whether or not it matches" {
+  verb = Verb.put
+  with_server(() => {
+    verb.offer("f", each(text(100_000), old_image()))
+    verb.drop_after(40, "f")
+    expect verb.part("f")?.size == 40_120
+    verb.offer("f", text(100_000))
+    verb.plant("f", text(100_000))
+    verb.expect_skipped("f")
+  })
+}
+
+test "a link counts as the file that it leads to" {
+  verb = Verb.put
+  target: Path = each("v2", "latest.bin", "old/v2")
+  with_server(() => {
+    verb.offer("f", text(100_000))
+    for name in ["v2", "old/v2"] { verb.plant(name, text(100_000)) }
+
+    verb.link("latest.bin", "v2")
+    verb.link("f", target)
+    verb.expect_skipped("f")
+    expect verb.stat("f").kind == :link
+  })
+}
+
+test "a link out of the server's folder is refused alike, whatever is there" {
+  with_server(() => {
+    Verb.put.offer("f", "secret")
+    if each(true, false) { write_file("out", each("secret", "public")) }
+    Verb.put.link("f", each("../out", "/here/out"))
+    expect_put_refused("f")
+  })
+}
+
+test "a file that differs isn't skipped, even if it has the same size and CRC-32" {
+  (file, had) = each(
+    (text(100_000), text(99_999) + "z".bytes),
+    (text(100_000), text(99_999)),
+    (text(100_000), text(100_001)),
+    (new_image(), old_image()),
+  )
+
+  with_server(() => {
+    Verb.put.offer("f", file)
+    Verb.put.plant("f", had)
+    expect_put_refused("f")
+    expect Verb.put.has_whole("f", had)
+  })
+}
+
+test "nor is one that the server can't read, or a folder, or a link to nothing" {
+  with_server(() => {
+    Verb.put.offer("f", "")
+    match each(0..3) {
+      0 => {
+        Verb.put.plant("f", "")
+        main_host().run_function(() => file_details.chmod("files/f", 0))
+      }
+      1 => Verb.put.plant("f/inner", "")
+      else => Verb.put.link("f", "lost")
+    }
+
+    expect_put_refused("f")
+  })
+}
+
+test "a skip needs no room, and removes no other part" {
+  with_server(() => {
+    Verb.put.offer("p", text(400_000))
+    Verb.put.drop_after(300, "p")
+    file = text(each(1_100_000, 1_000_000))  // The smaller would fit if the part went.
+    Verb.put.offer("x", file)
+    Verb.put.plant("x", file)
+    Verb.put.expect_skipped("x")
+    expect Verb.put.part("p") == text(300_900)
+  })
+}
+
+test "an upload that loses its name in mid-transfer is refused, even to the same bytes" {
+  with_server(() => {
+    Verb.put.offer("f", text(100_000))
+    var relay = Verb.put.relay("f")
+    relay.pass(80)
+    _ = Verb.put.run("f")
+    expect news_in(Verb.put.run("f")) == ["skipped f: it's already there"]
+    expect relay.finish() == 1
+    expect relay.caller.stderr() == "\"f\": the server already has a file of that name\n"
+    expect Verb.put.has_whole("f", text(100_000))
   })
 }

@@ -205,7 +205,13 @@ fn upload(
   }
 
   keeper = folder.keeper(name) catch refusal { return :refused(refusal) }
-  _reservation = folder.admit(name, summary.size) catch refusal { return :refused(refusal) }
+  _reservation = folder.admit(name, summary.size) catch refusal {
+    // Admitting waits for any save that's under way, such as that of a call which has just dropped.
+    is_there =
+      refusal is :exists and has_same_file(edit link, edit connection, folder, name, summary)
+    return if is_there { :skipped } else { :refused(refusal) }
+  }
+
   kept = resume_upload(edit link, edit connection, folder, name, summary.size)
   start = kept.size
   cargo = transfer.Cargo.incoming(Inbox(summary, kept), keeper)
@@ -220,6 +226,20 @@ fn upload(
   folder.save(name, file) catch refusal { return :refused(refusal) }
   Log.line("received {name}: {report}")
   :finished(report)
+}
+
+// Returns true if the folder has the caller's file under this name.
+fn has_same_file(
+  edit link: Link,
+  edit connection: Connection,
+  folder: Folder,
+  name: Name,
+  summary: Summary,
+) -> Bool {
+  file = folder.read_if_sized(name, summary.size) else return false
+  if inbox.summarize(file) != summary { return false }
+  :prefix(theirs) = link.ask(edit connection, :hash(file.size)) else fail Refusal.confused
+  theirs == inbox.prefix_of(file)
 }
 
 // Returns the name's part if it's the start of the caller's file, and otherwise no bytes. The
