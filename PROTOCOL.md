@@ -39,7 +39,7 @@ the SHA-256 (32) of that many bytes from a file's start. A name is UTF-8.
 | 4 tally | a round's number (1) | 4 heard: the bytes whose patterns arrived in that round |
 | 5 send patterns | run length (2), up to 16 bytes | A pattern for each byte, and then 3 ok |
 | 6 findings | the lane to the caller, the lane to the server | 3 ok |
-| 2 next | | 5 get: name. Or 7 put: summary, name. Or 2 done |
+| 2 next | | 5 get: name. Or 10 get: prefix, name. Or 7 put: summary, name. Or 2 done |
 | 7 offer | summary | 3 ok. Or 9 prefix: that of the caller's part, if it has one |
 | 13 hash | size (4) | 9 prefix: that of the caller's file, for this size |
 | 14 start | offset (4), which is the part's size, or 0 if it doesn't match | 3 ok |
@@ -63,7 +63,8 @@ has heard when it gets data, or any request but `tally`.
 
 A file that the receiver already has ends with `skipped`, before any `start`, `count` or `plan`. If an
 upload's name is taken by a file with the same summary, the server sends `hash` for the whole size, and
-then `skipped` if the prefix is that file's.
+then `skipped` if the prefix is that file's. A caller that has a file under a download's name gives the
+prefix for all of it in its `get`. If that's the server's whole file, `skipped` comes in place of `offer`.
 
 If the receiver has a part of the file, the server compares prefixes and sends `start`, before any
 `count` or `plan`. In a download that follows `offer`. In an upload it follows `hash`, which is left

@@ -1,7 +1,7 @@
 // The caller's side of the protocol. It only answers, and the server makes every decision. Any
 // request may come twice, since its answer may have been lost.
 import ./cheapest { Counts }
-import ./inbox { FileSize, Inbox, Summary, prefix_of, summarize }
+import ./inbox { FileSize, Inbox, Prefix, Summary, prefix_of, summarize }
 import ./lane { Lane, Unsafe }
 import ./message { Name, Page, Receipt, Refusal, Reply, Request }
 import ./packet { Arrival, Packet }
@@ -31,7 +31,8 @@ pub data Start { offset: FileSize, size: FileSize }
 // The job that the server has been told about.
 type Underway {
   job: Job,
-  part: List<u8>,  // what an earlier call received, until the server has judged it
+  part: List<u8>,     // what an earlier call received, until the server has judged it
+  existing: Prefix?,  // the file that a download would replace
   offered: Summary? = none,
   start: Start? = none,
   plan: Plan? = none,
@@ -45,6 +46,7 @@ type Underway {
 pub type Caller {
   waiting: List<Job>,
   next_part: List<u8> = [],
+  next_existing: Prefix? = none,
   underway: Underway? = none,
   outcomes: List<Outcome> = [],
   avoided: Unsafe,
@@ -88,6 +90,9 @@ pub fn Caller.has_outcomes(self) -> Bool { not @outcomes.is_empty() }
 
 // Gives it what an earlier call received of the next job's file.
 pub fn Caller.set_part(edit self, take part: List<u8>) { @next_part = part }
+
+// Tells it of the file that's already under the next job's name.
+pub fn Caller.set_existing(edit self, existing: Prefix?) { @next_existing = existing }
 
 pub fn Caller.start(self) -> Start? { try @underway?.start }
 
@@ -223,7 +228,7 @@ fn Caller.answer_request(edit self, request: Request, number: u8) -> List<Packet
       :ok
     }
     :skipped => {
-      if @underway?.job is some(:get(_)) { fail Refusal.confused }
+      if @underway is some(underway) and not underway.can_be_skipped() { fail Refusal.confused }
       if @underway.take() is not none { @outcomes.push(:skipped) }
       :ok
     }
@@ -239,7 +244,11 @@ fn Caller.answer_request(edit self, request: Request, number: u8) -> List<Packet
 
 fn Caller.next_job(edit self) -> Reply {
   if @underway is none and not @waiting.is_empty() {
-    @underway = Underway { job: @waiting.remove(0), part: replace(edit @next_part, []) }
+    @underway = Underway {
+      job: @waiting.remove(0),
+      part: replace(edit @next_part, []),
+      existing: @next_existing.take(),
+    }
   }
 
   underway = @underway else {
@@ -248,9 +257,15 @@ fn Caller.next_job(edit self) -> Reply {
   }
 
   match underway.job {
-    :get(name) => :get(name)
+    :get(name) => :get(name, underway.existing)
     :put(name, file) => :put(summarize(file), name)
   }
+}
+
+// Whatever the server says, a download isn't already here if there's no such file, or once it has
+// begun to arrive.
+fn Underway.can_be_skipped(self) -> Bool {
+  @job is :put(_, _) or (@existing is not none and @inbox is none)
 }
 
 // If there's a part, nothing counts as having arrived until the server says where to start.

@@ -48,6 +48,26 @@ test "a file that's short or wrong isn't taken, whatever the server says" {
   expect caller.take_outcomes() == [:refused(:corrupt)]
 }
 
+fn asking_with_existing(existing: Prefix?) -> Caller {
+  var caller = Caller([:get("a"), :get("b")])
+  caller.set_existing(existing)
+  expect caller.hear(:next) == caller.hear(:next)
+  caller
+}
+
+test "a skip may come twice, and says nothing of the next file" {
+  var caller = asking_with_existing(prefix_of("apple"))
+  expect caller.hear(:skipped) == caller.hear(:skipped) and caller.take_outcomes() == [:skipped]
+  expect caller.next_job() == :get("b", none)
+}
+
+test "a download isn't skipped if there's no such file here, or once it has been accepted" {
+  is_here = each(false, true)
+  var caller = asking_with_existing(if is_here { prefix_of("apple") } else { none })
+  if is_here { _ = caller.hear(:offer(inbox.summarize("apply"))) }
+  expect caller.hear(:skipped) fails :confused
+}
+
 fn offered_with_part(file: [u8], part: [u8]) -> Caller {
   var caller = Caller([:get("a")])
   caller.set_part(copy part)

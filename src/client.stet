@@ -5,7 +5,7 @@ import net
 import settings
 import tasks
 import ./caller { Caller, Job, Outcome, Start }
-import ./inbox
+import ./inbox { Prefix }
 import ./lane { Direction, Unsafe }
 import ./message { Name, Refusal }
 import ./packet
@@ -45,7 +45,7 @@ pub fn put(dial: Dial, paths: [Path]) -> Bool {
   run(dial, jobs, none)
 }
 
-// Returns true if every file was saved in the folder.
+// Returns true if every file was saved in the folder, or was already there.
 pub fn get(dial: Dial, names: [Name], folder: Path) -> Bool {
   claim before run(given, _, _) { identical(given, dial) }
 
@@ -100,12 +100,13 @@ fn run(dial: Dial, take jobs: List<Job>, into: Path?) -> Bool {
   progress.moved == progress.names.size
 }
 
-// Returns once every file has been moved or refused.
+// Returns once every file has been moved, skipped or refused.
 fn call(dial: Dial, edit party: Caller, edit progress: Progress) {
   claim before net.Conn.add(_, bytes) { (old party).unsafe.is_absent_from(bytes) }
 
   socket = net.connect(dial.server.host, dial.server.port)
   socket.add(caller.knock.bytes)
+  await_findings(socket, edit party, dial.patience)
   while not progress.is_done() {
     invariant party.unsafe.includes((old party).unsafe)
 
@@ -115,6 +116,21 @@ fn call(dial: Dial, edit party: Caller, edit progress: Progress) {
 
   // The files are done with, so it doesn't matter if this last exchange is lost.
   answer_next(socket, edit party, min(dial.patience, knock_interval)) catch _ {}
+}
+
+// Probing may take minutes, so the folder isn't looked at for the first file until this returns.
+fn await_findings(socket: net.Conn, edit party: Caller, patience: Duration) {
+  claim before net.Conn.add(_, bytes) { (old party).unsafe.is_absent_from(bytes) }
+
+  loop {
+    invariant party.unsafe.includes((old party).unsafe)
+
+    answer_next(socket, edit party, patience)
+    (down, up) = party.findings else continue
+    Console.print("{Direction.down.title}: {down}")
+    Console.print("{Direction.up.title}: {up}")
+    return
+  }
 }
 
 // Answers the server until it's done with the next file, and keeps a part of what's received.
@@ -128,23 +144,34 @@ fn await_outcome(
   claim before net.Conn.add(_, bytes) { (old party).unsafe.is_absent_from(bytes) }
 
   var keeper = into.map(folder => Keeper(folder, name))
-  if into is some(folder) { party.set_part(parts.load(folder, name)) }
+  if into is some(folder) {
+    party.set_existing(existing_file(folder, name))
+    party.set_part(parts.load(folder, name))
+  }
+
   while not party.has_outcomes() {
     invariant party.unsafe.includes((old party).unsafe)
 
-    (had_findings, had_start) = (party.findings is not none, party.start() is not none)
+    had_start = party.start() is not none
     answer_next(socket, edit party, patience)
-    if not had_findings and party.findings is some((down, up)) {
-      Console.print("{Direction.down.title}: {down}")
-      Console.print("{Direction.up.title}: {up}")
-    }
-
     if not had_start and party.start() is some(start) {
       if start.offset == 0 and into is some(folder) { parts.discard(folder, name) }
       print_start(name, start)
     }
 
     if edit keeper is some(receiving) { receiving.keep(party.arrived()) }
+  }
+}
+
+// Returns none unless the name leads to a file that can be read, and isn't too large to be served.
+fn existing_file(folder: Path, name: Name) -> Prefix? {
+  path: Path = "{folder}/{name}"
+  {
+    // Reading a pipe or a device might never end.
+    if io.stat(path)?.kind != :file { return none }
+    inbox.prefix_of(io.read(path, inbox.max_file_size))
+  } catch _ {
+    none
   }
 }
 
@@ -197,6 +224,7 @@ fn settle(name: Name, outcome: Outcome, into: Path?) -> Bool {
       true
     }
     :skipped => {
+      if into is some(folder) { parts.discard(folder, name) }
       Console.print("skipped {name}: it's already there")
       true
     }

@@ -16,8 +16,8 @@ pub fn summarize(file: [u8]) -> Summary {
   Summary { size: file.size, check: crc.crc32(0, file) }
 }
 
-// Stands for the start of a file, to tell whether a part can be resumed. A CRC-32 wouldn't do,
-// since images that carry their own may all have the same.
+// Stands for the start of a file or all of it, to tell whether it can be resumed or skipped. A
+// CRC-32 wouldn't do, since images that carry their own may all have the same.
 pub data Prefix { size: FileSize, digest: [u8; 32] }
 
 pub fn prefix_of(bytes: [u8]) -> Prefix {

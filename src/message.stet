@@ -77,7 +77,7 @@ pub type Reply =
   | done
   | ok
   | heard(List<u8>)
-  | get(Name)
+  | get(Name, existing: Prefix?)  // All of the file that the caller has under that name, if any.
   | put(Summary, Name)
   | counts([u32; page_size])
   | stored(Receipt)
@@ -133,11 +133,12 @@ pub fn Reply.encode(self) -> List<u8> {
     :done => concat([[2]])
     :ok => concat([[3]])
     :heard(bytes) => concat([[4], bytes])
-    :get(name) => concat([[5], name.bytes])
+    :get(name, none) => concat([[5], name.bytes])
     :stored(receipt) => concat([[6], receipt_bytes(receipt)])
     :put(summary, name) => concat([[7], summary_bytes(summary), name.bytes])
     :counts(counts) => concat([[8], counts.flat_map(count => copy count.be_bytes()[..])])
-    :prefix(prefix) => concat([[9], u32(prefix.size).be_bytes(), prefix.digest])
+    :prefix(prefix) => concat([[9], prefix_bytes(prefix)])
+    :get(name, some(existing)) => concat([[10], prefix_bytes(existing), name.bytes])
   })
 }
 
@@ -157,11 +158,15 @@ fn read_reply(edit input: Cursor) -> Reply {
     2 => :done
     3 => :ok
     4 => :heard(input.bytes(input.remaining()))
-    5 => :get(read_name(edit input))
+    5 => :get(read_name(edit input), none)
     6 => :stored(read_receipt(edit input))
     7 => :put(read_summary(edit input), read_name(edit input))
     8 => :counts(read_counts(edit input))
     9 => :prefix(read_prefix(edit input))
+    10 => {
+      existing = read_prefix(edit input)
+      :get(read_name(edit input), existing)
+    }
     else => fail Malformed {}
   }
 }
@@ -264,6 +269,8 @@ fn summary_bytes(summary: Summary) -> List<u8> {
 fn read_summary(edit input: Cursor) -> Summary {
   Summary { size: read_file_size(edit input), check: input.be32() }
 }
+
+fn prefix_bytes(prefix: Prefix) -> List<u8> { concat([u32(prefix.size).be_bytes(), prefix.digest]) }
 
 fn read_prefix(edit input: Cursor) -> Prefix {
   size = read_file_size(edit input)

@@ -30,5 +30,10 @@ expect Request.skipped.encode() == "0F"
 expect Reply.prefix(inbox.prefix_of("abc")).encode()
   == "0900000003BA7816BF8F01CFEA414140DE5DAE2223B00361A396177A9CB410FF61F20015AD"
 
+expect Reply.get("a", none).encode() == "0561"
+
+expect Reply.get("a", inbox.prefix_of("abc")).encode()
+  == "0A00000003BA7816BF8F01CFEA414140DE5DAE2223B00361A396177A9CB410FF61F20015AD61"
+
 expect Reply.hello(1, Unsafe.of([0, 9]) else panic("controls")).encode()
   == "01010102{"00".repeat(30)}"

@@ -543,7 +543,7 @@ fn expect_put_refused(name: Name) {
 }
 
 test "a file that's already there is skipped, with no data sent and nothing written" {
-  (verb, file) = (Verb.put, text(each(100_000, 0)))
+  (verb, file) = (each(Verb.all), text(each(100_000, 0)))
   name: Name = each("f", "n".repeat(255))
   with_server(() => {
     verb.offer(name, file)
@@ -553,7 +553,7 @@ test "a file that's already there is skipped, with no data sent and nothing writ
 }
 
 test "the same command skips what a dropped call finished, and resumes the rest" {
-  verb = Verb.put
+  verb = each(Verb.all)
   names: List<Name> = ["a", "b", "c", "d"]
   with_server(() => {
     for name in names { verb.offer(name, text(30_000)) }
@@ -571,7 +571,7 @@ test "the same command skips what a dropped call finished, and resumes the rest"
 }
 
 test "a skipped file's part is removed without a word, whether or not it matches" {
-  verb = Verb.put
+  verb = each(Verb.all)
   with_server(() => {
     verb.offer("f", each(text(100_000), old_image()))
     verb.drop_after(40, "f")
@@ -583,7 +583,7 @@ test "a skipped file's part is removed without a word, whether or not it matches
 }
 
 test "a link counts as the file that it leads to" {
-  verb = Verb.put
+  verb = each(Verb.all)
   target: Path = each("v2", "latest.bin", "old/v2")
   with_server(() => {
     verb.offer("f", text(100_000))
@@ -614,14 +614,88 @@ test "a file that differs isn't skipped, even if it has the same size and CRC-32
   )
 
   with_server(() => {
+    for verb in Verb.all { verb.plant("f", had) }
+
     Verb.put.offer("f", file)
-    Verb.put.plant("f", had)
     expect_put_refused("f")
     expect Verb.put.has_whole("f", had)
+
+    Verb.get.offer("f", file)
+    expect news_in(Verb.get.run("f"))
+      == ["received f: {file.size.with_commas()} bytes in 100 packets"]
+    expect Verb.get.has_whole("f", file)
   })
 }
 
-test "nor is one that the server can't read, or a folder, or a link to nothing" {
+test "whatever the receiver has, a file is skipped just if it's the same" (
+  verb: Verb,
+  common: List<u8>,
+  rest_of_had: u8?,
+  rest_of_file: u8?,
+) {
+  var had = copy common, file = copy common
+  if rest_of_had is some(byte) { had.push(byte) }
+  if rest_of_file is some(byte) { file.push(byte) }
+  with_server(() => {
+    verb.plant("f", had)
+    verb.offer("f", file)
+    ended = run_command("{verb.command} f --server 127.0.0.1:8090")
+    expect ended.stdout.contains("skipped") == (had == file)
+    expect (ended.exit_code == 0) == (had == file or verb is :get)
+    expect verb.has_whole("f", if verb is :get { file } else { had })
+  })
+}
+
+test "a file is compared as it begins, and not as the call does" {
+  verb = each(Verb.all)
+  with_server(() => {
+    verb.offer("f", "apple")
+    verb.plant("f", "apple")
+    var relay = verb.relay("f")
+    relay.held = write_bytes("near", "", 5s).bytes()
+    relay.is_held_for_server = true
+    wait(1s)
+    verb.plant("f", "apply")
+    _ = relay.finish()
+    expect not relay.caller.stdout().contains("skipped")
+    expect verb.has_whole("f", if verb is :get { "apple" } else { "apply" })
+  })
+}
+
+test "a file that's named twice is moved once" {
+  verb = each(Verb.all)
+  with_server(() => {
+    verb.offer("f", "apple")
+    expect news_in(verb.run("f f"))
+      == ["{verb.done} f: 5 bytes in 1 packet", "skipped f: it's already there"]
+  })
+}
+
+test "a file that was skipped isn't tried again by a redial" {
+  verb = each(Verb.all)
+  with_server(() => {
+    verb.plant("a", text(1000))
+    var relay = verb.relay_two_files(1)
+    relay.drop_after(40)
+    expect relay.finish() == 0
+      and news_in(relay.caller.stdout()) == [
+        "skipped a: it's already there",
+        "resuming f at 40,120 of 100,000 bytes",
+        "{verb.done} f: 59,880 bytes in 60 packets",
+      ]
+  })
+}
+
+test "get fetches a file that it can't read here" {
+  with_server(() => {
+    Verb.get.offer("f", "apple")
+    Verb.get.plant("f", "apple")
+    main_host().run_function(() => file_details.chmod("back/f", 0o200))
+    expect news_in(Verb.get.run("f")) == ["received f: 5 bytes in 1 packet"]
+  })
+}
+
+test "put is refused for a file that the server can't read, a folder or a link to nothing" {
   with_server(() => {
     Verb.put.offer("f", "")
     match each(0..3) {

@@ -107,8 +107,8 @@ fn converse(edit link: Link, edit connection: Connection, folder: Folder) {
     invariant down.unsafe.rules_out_a_hang() and up.unsafe.rules_out_a_hang()
 
     verdict = match link.ask(edit connection, :next) {
-      :get(name) =>
-        download(edit link, edit connection, edit down, edit down_suspects, folder, name)
+      :get(name, existing) =>
+        download(edit link, edit connection, edit down, edit down_suspects, folder, name, existing)
       :put(summary, name) =>
         upload(edit link, edit connection, edit up, edit up_suspects, folder, name, summary)
       :done => return
@@ -137,6 +137,7 @@ fn download(
   edit evidence: Suspects,
   folder: Folder,
   name: Name,
+  existing: Prefix?,  // what the caller has under that name
 ) -> Request {
   proved require lane.unsafe.rules_out_a_hang()
 
@@ -148,6 +149,7 @@ fn download(
   }
 
   file = folder.read(name) catch refusal { return :refused(refusal) }
+  if existing?.size == file.size and existing == inbox.prefix_of(file) { return :skipped }
   start = offer(edit link, edit connection, file)
   cargo = transfer.Cargo.outgoing(file)
   report = transfer.run(edit link, edit connection, edit lane, cargo, start, edit evidence).report
