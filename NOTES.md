@@ -97,3 +97,5 @@
   other name's part.
 - By rule 7, `put` is refused for a link that leads out of the server's folder, whatever is there.
 - An upload that loses its name in mid-transfer is refused, even to the same bytes.
+- The folder is synced before a skip is reported, in case a save was cut short. If that fails, it's as if
+  saving the file had.

@@ -224,7 +224,11 @@ fn settle(name: Name, outcome: Outcome, into: Path?) -> Bool {
       true
     }
     :skipped => {
-      if into is some(folder) { parts.discard(folder, name) }
+      if into is some(folder) {
+        io.sync_parent("{folder}/{name}")  // An earlier save may have been killed just before this.
+        parts.discard(folder, name)
+      }
+
       Console.print("skipped {name}: it's already there")
       true
     }

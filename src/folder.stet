@@ -148,6 +148,11 @@ pub fn Folder.save(self, name: Name, file: [u8]) fails Refusal {
   }
 }
 
+// A save that was cut short may have left a whole file, whose name a power cut would still undo.
+pub fn Folder.sync_name(self, name: Name) fails Refusal {
+  io.sync_parent(@path_of(name)) catch io.Error(e) { fail refusal_for(e) }
+}
+
 // Removes what crashes have left of uploads, which would count toward the quota for good.
 pub fn Folder.remove_drafts(self) {
   // No caller can name such a file, so it's not one that was saved or could be fetched.

@@ -434,6 +434,21 @@ test "whatever fails, an upload that just fitted still fits after a restart" {
   })
 }
 
+test "whatever cut its save short, a file that's then skipped outlasts a power cut" {
+  with_server(() => {
+    var call = Call { caller: Caller([:put("a", [1, 2, 3])]) }
+    call.run_until_data(1)
+    _ = simulate(() => write_bytes("caller", call.to_server, 5s).bytes())
+    kill()
+    start([])
+
+    var again = Call { caller: Caller([:put("a", [1, 2, 3])]), connection: "again" }
+    expect outcomes_of(edit again)[..] is [:sent(_, _) | :skipped]
+    power_loss()
+    expect read_file_bytes("files/a") == [1, 2, 3]
+  })
+}
+
 // ## Lines that change
 
 // Has `scenario` start on a call that moves the file, and checks that all of it then arrives.

@@ -735,3 +735,18 @@ test "an upload that loses its name in mid-transfer is refused, even to the same
     expect Verb.put.has_whole("f", text(100_000))
   })
 }
+
+test "a skipped file outlasts a power cut, though its save was cut short before the folder's sync" {
+  verb = each(Verb.all)
+  with_server(() => {
+    verb.offer("f", "apple")
+    verb.plant("draft", "apple")
+    main_host().run_function(() => {
+      io.rename("{verb.folder()}/draft", "{verb.folder()}/f", durable: false)
+    })
+
+    verb.expect_skipped("f")
+    main_host().edit_disk(disk => disk.restart(each(0..10)))
+    expect verb.has_whole("f", "apple")
+  })
+}

@@ -41,6 +41,7 @@ pub fn run(edit connection: Connection, folder: Folder, timeout: Duration) {
     io.save_new,
     io.stat,
     io.stat_no_follow,
+    io.sync_parent,
     parts.Keeper.keep,
     parts.load,
     parts.remove,
@@ -208,10 +209,10 @@ fn upload(
 
   keeper = folder.keeper(name) catch refusal { return :refused(refusal) }
   _reservation = folder.admit(name, summary.size) catch refusal {
+    if refusal is not :exists { return :refused(refusal) }
+
     // Admitting waits for any save that's under way, such as that of a call which has just dropped.
-    is_there =
-      refusal is :exists and has_same_file(edit link, edit connection, folder, name, summary)
-    return if is_there { :skipped } else { :refused(refusal) }
+    return skip_if_same(edit link, edit connection, folder, name, summary)
   }
 
   kept = resume_upload(edit link, edit connection, folder, name, summary.size)
@@ -230,18 +231,20 @@ fn upload(
   :finished(report)
 }
 
-// Returns true if the folder has the caller's file under this name.
-fn has_same_file(
+// Returns the verdict on an upload whose name is taken.
+fn skip_if_same(
   edit link: Link,
   edit connection: Connection,
   folder: Folder,
   name: Name,
   summary: Summary,
-) -> Bool {
-  file = folder.read_if_sized(name, summary.size) else return false
-  if inbox.summarize(file) != summary { return false }
+) -> Request {
+  file = folder.read_if_sized(name, summary.size) else return :refused(:exists)
+  if inbox.summarize(file) != summary { return :refused(:exists) }
   :prefix(theirs) = link.ask(edit connection, :hash(file.size)) else fail Refusal.confused
-  theirs == inbox.prefix_of(file)
+  if theirs != inbox.prefix_of(file) { return :refused(:exists) }
+  folder.sync_name(name) catch refusal { return :refused(refusal) }
+  :skipped
 }
 
 // Returns the name's part if it's the start of the caller's file, and otherwise no bytes. The
