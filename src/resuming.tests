@@ -3,7 +3,7 @@ import file_details
 import io
 import server/scenarios {
   HostProcess, close, kill, listen_at, main_host, read_file_bytes, run_command, start,
-  start_command, wait, write_bytes, write_file, send_sigterm,
+  start_command, wait, write_bytes, write_file, send_sigterm, set_disk_fault,
 }
 import ./alphabet { all_bytes }
 import ./gateway { Channel, controls }
@@ -748,5 +748,19 @@ test "a skipped file outlasts a power cut, though its save was cut short before 
     verb.expect_skipped("f")
     main_host().edit_disk(disk => disk.restart(each(0..10)))
     expect verb.has_whole("f", "apple")
+  })
+}
+
+test "a redial that comes while the server is still saving the file skips it" {
+  with_server(() => {
+    Verb.put.offer("f", "apple")
+    var relay = Verb.put.relay("f --redial 1")
+    relay.pass(0)
+    set_disk_fault(:slow(2s))
+    _ = write_bytes("far", relay.held, 1ms)
+    relay.hang_up()
+    listen_at("near", 9000)
+    expect Verb.put.saved("f") is none and relay.finish() == 0
+    expect news_in(relay.caller.stdout()) == ["skipped f: it's already there"]
   })
 }

@@ -38,11 +38,23 @@ def round_trip(name, size, call=ferry):
     return reports
 
 
+def skip_both_ways(name, call=ferry):
+    def stamps():
+        stats = Path("files", name).stat(), Path("back", name).stat()
+        return [(stat.st_ino, stat.st_mtime_ns, stat.st_ctime_ns) for stat in stats]
+
+    before = stamps()
+    for said in call("put", name), call("get", name, "--into", "back"):
+        assert said.splitlines()[2:] == [f"skipped {name}: it's already there"], said
+    assert stamps() == before
+
+
 def check_awkward_gateway():
     flags = "--seven-bit --no-controls --cut 80 --later 7e"
     for report in round_trip("awkward", 100_000, lambda *words: ferry_through(flags, *words)):
         assert "3 resent, 1 renegotiation\n" in report, report
         assert report.endswith("up to 80 bytes, unsafe bytes: 00-09 0b-0c 0e-1f 7e-ff\n"), report
+    skip_both_ways("awkward", lambda *words: ferry_through(flags, *words))
 
 
 def check_real_terminal():
@@ -55,6 +67,7 @@ def check_real_terminal():
 
 def check_largest_file():
     round_trip("largest", MAX_FILE_SIZE)
+    skip_both_ways("largest")
     for path in "largest", "files/largest":
         with open(path, "ab") as file:
             file.write(b"!")
@@ -65,6 +78,7 @@ def check_largest_file():
 def check_crowd():
     with ThreadPoolExecutor(10) as pool:
         list(pool.map(lambda number: round_trip(f"crowd-{number}", 50_000), range(50)))
+        list(pool.map(lambda number: skip_both_ways(f"crowd-{number % 5}"), range(50)))
 
 
 def check_links_and_pipes():
@@ -81,6 +95,27 @@ def check_links_and_pipes():
     assert Path("back/latest").read_bytes() == contents
 
 
+def check_skipping_links_and_pipes():
+    round_trip("v2", 100_000)
+    for folder in ".", "files", "back":
+        Path(folder, "relative").symlink_to("v2")
+        Path(folder, "absolute").symlink_to(Path(folder, "v2").resolve())
+    for name in "relative", "absolute":
+        skip_both_ways(name)
+        assert Path("files", name).is_symlink() and Path("back", name).is_symlink()
+
+    # The link `out` leads to these same bytes, but they're outside the server's folder.
+    for name, contents in ("out", "x"), ("gone", "x"), ("pipe", ""):
+        Path(name).write_text(contents)
+        said = ferry("put", name, exit_code=1)
+        assert said.endswith(f'"{name}": the server already has a file of that name\n'), said
+
+    # Reading a pipe would never end, and saving over one is refused.
+    Path("files/piped").touch()
+    os.mkfifo("back/piped")
+    assert "skipped" not in ferry("get", "piped", "--into", "back", exit_code=1)
+
+
 def check_fullest_folder():
     """The largest file takes the last of the quota, beside as many long names as fit."""
     used = sum(max(entry.lstat().st_size, 4096) for entry in Path("files").iterdir())
@@ -90,6 +125,7 @@ def check_fullest_folder():
         os.link(empty, f"files/{number:0255}")  # Links are quicker to make than files.
     round_trip("last", MAX_FILE_SIZE)
     assert "no room" in ferry("put", "empty-0", exit_code=1)
+    skip_both_ways("last")
 
 
 command = [PROGRAM, "serve", "--listen", f"127.0.0.1:{PORT}", "--root", "files"]
@@ -101,6 +137,7 @@ with subprocess.Popen(command, stdout=subprocess.PIPE) as server:
         check_largest_file()
         check_crowd()
         check_links_and_pipes()
+        check_skipping_links_and_pipes()
         check_fullest_folder()
         server.terminate()
         assert server.wait(10) == 0
