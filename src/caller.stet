@@ -265,7 +265,7 @@ fn Caller.next_job(edit self) -> Reply {
 // Whatever the server says, a download isn't already here if there's no such file, or once it has
 // begun to arrive.
 fn Underway.can_be_skipped(self) -> Bool {
-  @job is :put(_, _) or (@existing is not none and @inbox is none)
+  @inbox is none and (@job is :put(_, _) or @existing is not none)
 }
 
 // If there's a part, nothing counts as having arrived until the server says where to start.

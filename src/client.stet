@@ -165,6 +165,8 @@ fn await_outcome(
 
 // Returns none unless the name leads to a file that can be read, and isn't too large to be served.
 fn existing_file(folder: Path, name: Name) -> Prefix? {
+  claim never uses files except [io.read, io.stat]
+
   path: Path = "{folder}/{name}"
   {
     // Reading a pipe or a device might never end.

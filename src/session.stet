@@ -149,6 +149,16 @@ fn download(
       and from == agreed
   }
 
+  // It's skipped just when the caller's file is the same, and then none of it is sent.
+  claim if succeeds {
+    (result is :skipped)
+      == (any Folder.read(_, asked) returned file {
+        asked == name and existing is some(theirs) and is_all_of(theirs, file)
+      })
+  }
+
+  claim if succeeds and result is :skipped { transfer.run never called }
+
   file = folder.read(name) catch refusal { return :refused(refusal) }
   if existing?.size == file.size and existing == inbox.prefix_of(file) { return :skipped }
   start = offer(edit link, edit connection, file)
@@ -160,6 +170,20 @@ fn download(
 
 spec fn is_start_of(prefix: Prefix, file: [u8]) -> Bool {
   prefix.size <= file.size and prefix.digest == sha256.sha256(file[..prefix.size])
+}
+
+spec fn is_all_of(prefix: Prefix, file: [u8]) -> Bool {
+  prefix.size == file.size and prefix.digest == sha256.sha256(file)
+}
+
+// The caller has given the size and digest of the file that was read under this name.
+spec fn has_shown_same_file(name: Name) -> Bool {
+  any Folder.read(_, asked) returned file {
+    asked == name
+      and any Link.ask(_, _, request) returned reply {
+        request == :hash(file.size) and reply is :prefix(theirs) and is_all_of(theirs, file)
+      }
+  }
 }
 
 // Returns the size of the caller's part if that's the start of the file, and otherwise 0.
@@ -194,6 +218,16 @@ fn upload(
 
   // The caller is only told that its file has arrived once that's on the disk.
   claim if succeeds and result is :finished(_) { Folder.save returned _ }
+
+  // It's only skipped if the folder has the same file for good. Then none of it is asked for,
+  // and nothing is saved.
+  claim if succeeds and result is :skipped {
+    has_shown_same_file(name) and Folder.sync_name(name: name) returned _
+  }
+
+  claim if succeeds and result is :skipped {
+    transfer.run never called and Folder.save never called
+  }
 
   // Only a whole file is saved, and only under the name that it was sent with.
   claim before Folder.save(_, saved_as, file) {
