@@ -4,7 +4,8 @@ Moves binary files through console gateways that swallow control characters, cle
 long lines, in the style of Kermit. The server probes each direction with test patterns, picks the
 escapes that cost each file least and a packet length that fits, and sends numbered, checked packets.
 If the line changes or failures cluster on a byte, it renegotiates and carries on from where it was.
-At the end it reports what the quoting cost. If the call drops, the next one resumes the file.
+At the end it reports what the quoting cost. If the call drops, the next one skips the files that are
+already there, and resumes the one that was cut short.
 
 ## Running it
 
@@ -46,6 +47,21 @@ It prints something like this:
 
 `--help` lists each command's options, and PROTOCOL.md says what goes over the wire.
 
+## A file that's already there
+
+As each file begins, it's skipped if the receiver has the same bytes under that name, by size and SHA-256.
+None of its data is sent, the receiver's file isn't touched, and any part of that name is removed. It
+counts as moved, and needs no room.
+
+    skipped image.bin: it's already there
+
+If the receiver's file differs or can't be read, `put` is refused, and `get` fetches the file.
+
+- A symbolic link counts as the file that it leads to, if that's inside the same folder, which is the
+  server's or `--into`. One that leads out is never read, so it's never skipped.
+- `get` doesn't save through a link. If one isn't skipped, it stops with "access is denied".
+- `get` tells the server the size and SHA-256 of the file that it would replace.
+
 ## If a call drops
 
 The receiver keeps what has arrived as a hidden *part*, in the server's folder or the `--into` folder.
@@ -60,15 +76,16 @@ It does so if files remain and the connection closes or can't be made, the serve
 answer, or the line loses too many packets. Each call probes afresh, and its report counts only what
 it moved. The exit code is 0 if every file was moved in the end.
 
-- **If a call drops after the server has saved your file but before you're told,** the next is refused
-  with "the server already has a file of that name". To check that it's yours, `get` it and compare.
+- **If a call drops after the server has saved your file but before you're told,** just run the command
+  again, or let it redial. The file is skipped. If you get "the server already has a file of that name"
+  instead, that file differs or can't be read, or another upload took the name while yours was under way.
 - Parts outlast a restart or a kill of either end. They aren't synced, so a power cut may cost more.
 - A part counts toward `--quota` as a file does, and an upload under way at its full size. A name's part
   and uploads count once, by the largest. To fit an upload, the server removes parts that no call is
   using, least recently written first. If removing them all wouldn't help, it removes none.
 - Nothing else clears away a part that's never resumed. **To do that by hand,** at any time, run
   `rm FOLDER/.ferry-*.part`. The `*` is the name's SHA-256, as `printf %s NAME | sha256sum` prints it.
-- Both ends have to be builds that can resume. An older one gets "the other end broke the protocol".
+- Both ends have to be builds that can skip. An older one gets "the other end broke the protocol".
 
 ## A failing byte, or noise?
 
@@ -147,6 +164,10 @@ That rule has limits:
 - **Resuming.** The server only goes on from its own part if the caller has given that part's SHA-256 for
   as many bytes of its file. It goes on from a caller's part just when the size and SHA-256 that the
   caller gave are those of the start of the file. The caller's side of both is only tested.
+- **Skipping.** The server only skips an upload if the caller has given the size and SHA-256 of the
+  file that the server read under that name. It then asks for no data and saves nothing. It skips a
+  download just when the size and SHA-256 that the caller gave are those of the file that it read, and
+  then sends no data. The caller's side of both is only tested.
 - **Parts.** Keeping a part only creates, opens or removes a file called `.ferry-*.part`, directly in
   the folder that it's given. A call on the server removes no other file, even to make room. Each piece
   of an upload is handed over to be kept before the next is asked for. The parts that are chosen to
@@ -172,6 +193,8 @@ simulated gateways, and by the scripts in test/ against real sockets and a real 
 - that a part holds what was acknowledged, even after a kill or beside other calls of its name, that it
   goes once the file is saved, that no link in its place is written through, and that failing to keep
   one doesn't fail a transfer
+- that an upload which is already there does get skipped, even over the quota, and that a skip leaves the
+  file untouched, removes its own part and no other, and isn't undone by a power cut after a killed save
 - when a caller redials, and which files it tries again
 
 ## Where things are

@@ -764,3 +764,15 @@ test "a redial that comes while the server is still saving the file skips it" {
     expect news_in(relay.caller.stdout()) == ["skipped f: it's already there"]
   })
 }
+
+test "get doesn't read through a link out of its folder, or save through any link" {
+  with_server(() => {
+    Verb.get.offer("f", "apple")
+    write_file("out", "apple")
+    Verb.get.plant("v2", "apply")
+    Verb.get.link("f", each("../out", "v2"))
+    ended = run_command("get f --into back --server 127.0.0.1:8090")
+    expect ended.exit_code == 1 and ended.stderr.ends_with("\"back/f\": access is denied\n")
+    expect news_in(ended.stdout).is_empty() and Verb.get.saved("v2") == copy "apply".bytes
+  })
+}
