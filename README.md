@@ -133,46 +133,49 @@ That rule has limits:
 
 ## What's proved
 
-- **Round trip, and no split escapes.** Under the same plan, the body of a data packet is always
-  accepted by itself, and gives back exactly the piece of the file that went into it, at the same
-  offset. That holds for any bytes and any quoting. The packet fits the agreed length, and carries at
-  least one byte if any is left. The shortest packets carry just one.
-- **Unsafe bytes, from the server.** Once a byte is avoided, or probing, strikes, a trial or a standoff
-  has found it unsafe in one direction, it's in none of the server's later data or patterns that way,
-  and no later pattern that it asks for. Every later plan quotes it, from one file to the next. All else
-  that the server sends is digits, colons and line endings.
-- **XOFF.** Once XON is unsafe in a direction, in any of those ways, all of that holds for XOFF too.
+Each rule below is proved of one end, or of one step. That the two ends together deliver your file, and
+that the caller prints what the server decided, is only tested. A *plan* is the escapes and packet length
+that are agreed for a file.
+
+- **Round trip, and no split escapes.** Under the same plan, each data packet's body reads back by itself
+  as exactly the piece of the file that went into it, at the same offset. That holds for any bytes and any
+  plan. The packet fits the agreed length, and carries at least one byte if any is left. The shortest
+  packets carry just one.
+- **Unsafe bytes, from the server.** Once a byte is avoided or found unsafe in a direction, every later
+  plan of that call quotes it that way. It's in no data or test pattern that the server sends that way, and
+  in no pattern that it asks for. All else that the server sends is digits, colons and line endings.
+- **XOFF.** Once XON is avoided or found unsafe in a direction, the same holds for XOFF.
 - **Unsafe bytes, from the caller.** `put` and `get` never send a byte that any `--avoid` names, nor one
-  that they've been told is unsafe to the server. That's checked on every request, and they hang up if it
-  asks for one.
-- **Twins.** The server reads back from a caller's hello just the bytes that it avoids, and probing
-  starts from those. It only tries the twin of one, or of any unsafe byte, after some byte has been
-  reported to get through with its top bit set, in that direction and that probing. If none has, the
-  twins are unsafe too. A trial may send a twin that the plan allows.
-- **Acknowledged data.** Renegotiating leaves the server's data and its place in the file as they
-  were, and no step of an upload loses or changes what has arrived. No request changes what the caller
-  has received until the file ends. Pieces of a file add up to the start of that file, however they overlap.
-- **Cost.** Each plan has as few escapes as can spell every value, and no other escapes would make the
-  rest of the file shorter, given the bytes that are held unsafe. For an upload, that's if the caller's
-  counts reach the server as it gave them. Both ends count rightly.
-- **Saving.** An upload is only saved if it has the size and CRC-32 that it was announced with, and only
-  gets the verdict "finished" after saving it has succeeded. Apart from parts, a call only writes by
-  `io.save_new`, which never replaces a file. The files that it serves and saves are directly in the
-  server's folder, by a name with no slash and no leading dot. Refusing links is left to the standard
-  library. Clearing away drafts at the start only removes hidden files. A download only counts as
-  received if it has the size and CRC-32 that it was offered with.
-- **Resuming.** The server only goes on from its own part if the caller has given that part's SHA-256 for
-  as many bytes of its file. It goes on from a caller's part just when the size and SHA-256 that the
-  caller gave are those of the start of the file. The caller's side of both is only tested.
-- **Skipping.** The server only skips an upload if the caller has given the size and SHA-256 of the
-  file that the server read under that name. It then asks for no data and saves nothing. It skips a
-  download just when the size and SHA-256 that the caller gave are those of the file that it read, and
-  then sends no data. The caller's side of both is only tested.
+  that they've been told in that call is unsafe to the server. That's checked on every request, and they
+  hang up if it asks for one.
+- **Twins.** The server learns exactly which bytes you avoid. If a byte is avoided or already unsafe,
+  probing only tries its twin once some byte is reported to have kept its top bit, in that direction and
+  that probing. If none has, the twin is unsafe too. Data and trials may use a twin that the plan allows.
+- **Acknowledged data.** Renegotiating doesn't change the server's data or its place in the file. No step
+  of an upload loses or changes what has arrived, and no request does so to a download before it ends.
+  Pieces of a file add up to the start of that file, however they overlap.
+- **Cost.** Given the bytes that are held unsafe, each plan has as few escapes as can spell every value,
+  and no other escapes would make the rest of the file shorter. For an upload, that's if the caller's
+  counts of its bytes, which are proved right, reach the server unchanged.
+- **Saving an upload.** The server only saves a file that has the size and CRC-32 that the caller
+  announced, and only counts it as finished once it's saved. It never replaces a file, parts aside.
+- **Receiving a download.** The caller only accepts a file that has the size and CRC-32 that it was
+  offered with. Saving it is only tested, and does replace a local file.
+- **The server's folder.** The server only serves and saves names that are directly in its folder, with
+  no slash and no leading dot. That a symbolic link can't lead out is only tested. Clearing away
+  unfinished saves at the start only removes hidden files.
+- **Resuming.** The server only resumes an upload if the caller reports that its file begins with the
+  server's part, by SHA-256. It resumes a download just when the part that the caller reports is the start
+  of the file.
+- **Skipping.** The server only skips an upload if the caller reports the size and SHA-256 of the file that
+  the server read under that name. It skips a download just when the caller reports them. Either way it
+  moves no data, and it saves nothing for a skipped upload.
 - **Parts.** Keeping a part only creates, opens or removes a file called `.ferry-*.part`, directly in
-  the folder that it's given. A call on the server removes no other file, even to make room. Each piece
-  of an upload is handed over to be kept before the next is asked for. The parts that are chosen to
-  make room are enough, and wouldn't be without the last. None are chosen if all wouldn't do. Counting
-  the room, sparing the parts in use and taking the oldest first are only tested.
+  the folder that it's given. A call on the server removes no other file, even to make room. The server
+  tries to keep each piece of an upload before it asks for the next.
+- **Making room.** The parts that are chosen for removal free enough room, and wouldn't without the last.
+  None are chosen if all wouldn't do. Counting the room, sparing the parts in use and taking the oldest
+  first are only tested.
 
 Each packet's CRC-32, and each whole file's size and CRC-32, are checked at run time. That catches
 accidents, and not forgery.
@@ -182,6 +185,8 @@ accidents, and not forgery.
 The proofs stop at the bodies of packets, and at what the other end reports. The rest is tested against
 simulated gateways, and by the scripts in test/ against real sockets and a real terminal. That includes:
 - that a transfer finishes, and that a fair request isn't refused
+- the caller's side of resuming and skipping, such as that it reports the right file's size and SHA-256
+- that a caller holds the data that it acknowledges, and that `get` saves the file that it received
 - that probing finds the right bytes and length, and that clustered failures are noticed
 - that probing, strikes, trials and standoffs tell a failing byte from noise, and blame the right one
 - that probing doesn't leave a gateway paused, and that a caller gives up when no server answers
@@ -190,6 +195,7 @@ simulated gateways, and by the scripts in test/ against real sockets and a real 
 - reading the options, the packets' framing and line endings, sending again, and the totals in the report
 - that an upload is whole or absent after a crash, that only drafts are cleared away then, and that
   links don't lead out of the folder or show what's there
+- that an upload with a matching part does get resumed
 - that a part holds what was acknowledged, even after a kill or beside other calls of its name, that it
   goes once the file is saved, that no link in its place is written through, and that failing to keep
   one doesn't fail a transfer
