@@ -62,7 +62,11 @@ type Relay {
   channel: Channel = Channel {},  // for both ways
   held: List<u8> = [],            // what has come from one end, and has yet to reach the other
   is_held_for_server: Bool = false,
+  passed: Scrollback = Scrollback {},
 }
+
+// What a gateway has passed to each end.
+data Scrollback { to_caller: List<u8> = [], to_server: List<u8> = [] }
 
 fn Verb.relay(self, words: Str) -> Relay {
   listen_at("near", 9000)
@@ -79,7 +83,10 @@ fn Relay.pass(edit self, packets: Size) {
     }
 
     end = if @is_held_for_server { "far" } else { "near" }
-    reply = write_bytes(end, @channel.carry(@held), 5s)
+    carried = @channel.carry(@held)
+    edit record = if @is_held_for_server { @passed.to_server } else { @passed.to_caller }
+    record.extend(carried)
+    reply = write_bytes(end, carried, 5s)
     @held = reply.bytes()
     @is_held_for_server = not @is_held_for_server
     if reply.is_closed() and @held.is_empty() { return }
@@ -774,5 +781,72 @@ test "get doesn't read through a link out of its folder, or save through any lin
     ended = run_command("get f --into back --server 127.0.0.1:8090")
     expect ended.exit_code == 1 and ended.stderr.ends_with("\"back/f\": access is denied\n")
     expect news_in(ended.stdout).is_empty() and Verb.get.saved("v2") == copy "apply".bytes
+  })
+}
+
+// ## Gateways that show earlier calls
+
+const all_lines = 1 << 20
+
+fn last_lines(bytes: [u8], count: Size) -> List<u8> {
+  bytes.split('\n').list().last_items(count + 1).join("\n")
+}
+
+fn Scrollback.last(self, to_caller: Size, to_server: Size = 0) -> Scrollback {
+  Scrollback {
+    to_caller: last_lines(@to_caller, to_caller),
+    to_server: last_lines(@to_server, to_server),
+  }
+}
+
+// Begins the call by showing each end its scrollback.
+fn Relay.show(edit self, shown: Scrollback) {
+  said = write_bytes("near", shown.to_caller, 5s).bytes()
+  @held = write_bytes("far", shown.to_server + said, 5s).bytes()
+}
+
+// Returns the gateway of a command that has succeeded.
+fn Verb.run_after(self, shown: Scrollback, words: Str) -> Relay {
+  var relay = @relay(words)
+  relay.show(shown)
+  expect relay.finish() == 0 and relay.caller.stderr() == ""
+  relay
+}
+
+test "get doesn't take an earlier call's file for its own" {
+  with_server(() => {
+    Verb.get.offer("f", text(500))
+    Verb.get.offer("g", text(700))
+    Verb.get.plant("g", "old")
+    shown = Verb.get.run_after(Scrollback {}, "f").passed.last(each(24, 50, all_lines))
+    said = Verb.get.run_after(shown, "g").caller.stdout()
+    expect news_in(said) == ["received g: 700 bytes in 1 packet"]
+    expect Verb.get.has_whole("g", text(700))
+  })
+}
+
+test "put doesn't take an earlier call's verdict for its own, nor the server an earlier answer" {
+  is_there = each(true, false)
+  (to_caller, to_server) = each((4, 0), (24, 0), (50, 0), (0, all_lines))
+  with_server(() => {
+    Verb.put.offer("f", text(500))
+    Verb.put.offer("g", text(700))
+    if is_there { Verb.put.plant("f", text(500)) }
+    first = Verb.put.run_after(Scrollback {}, "f")
+    expect first.caller.stdout().contains("skipped f: it's already there") == is_there
+    said = Verb.put.run_after(first.passed.last(to_caller, to_server), "g").caller.stdout()
+    expect news_in(said) == ["sent g: 700 bytes in 1 packet"] and Verb.put.has_whole("g", text(700))
+  })
+}
+
+test "a redial resumes though it's shown the end of the call that dropped" {
+  verb = each(Verb.all)
+  with_server(() => {
+    verb.offer("f", text(100_000))
+    var relay = verb.relay("f --redial 1")
+    relay.drop_after(40)
+    relay.show(relay.passed.last(24))
+    expect relay.finish() == 0 and verb.has_whole("f", text(100_000))
+    expect relay.caller.stdout().contains("resuming f at 40,120 of 100,000 bytes\n")
   })
 }
