@@ -850,3 +850,91 @@ test "a redial resumes though it's shown the end of the call that dropped" {
     expect relay.caller.stdout().contains("resuming f at 40,120 of 100,000 bytes\n")
   })
 }
+
+// An earlier call, which drops after this many of its file's 3 data packets unless it's skipped.
+data Earlier { verb: Verb, is_same_name: Bool, is_skipped: Bool, packets: u8 }
+
+// The part of a history that's shown, which may begin and end anywhere, even within a packet.
+data Window { hidden_first: u8, hidden_last: u8 }
+
+fn Window.onto(self, history: [u8]) -> List<u8> {
+  rest = history[history.size * @hidden_first / 255..]
+  copy rest[..rest.size - rest.size * @hidden_last / 255]
+}
+
+test "whatever either end is shown of earlier calls, a call goes just as it does on an empty line" (
+  calls: [Earlier; 2],
+  windows: (Window, Window),
+  verb: Verb,
+  is_there: Bool,
+) {
+  with_server(() => {
+    var history = Scrollback {}
+    for call in calls {
+      name: Name = if call.is_same_name { "g" } else { "f" }
+      call.verb.offer(name, text(3000))
+      if call.is_skipped { call.verb.plant(name, text(3000)) }
+      var relay = call.verb.relay(name)
+      relay.passed = copy history
+      relay.pass(call.packets % 4)
+      relay.hang_up()
+      _ = relay.caller.wait_for_exit(1s)
+      history = copy relay.passed
+    }
+
+    shown = Scrollback {
+      to_caller: windows.0.onto(history.to_caller),
+      to_server: windows.1.onto(history.to_server),
+    }
+
+    said = [Scrollback {}, shown].map(scrollback => {
+      main_host().run_function(() => {
+        io.remove("{verb.folder()}/g")
+        parts.discard(verb.folder(), "g")
+      })
+
+      verb.offer("g", all_bytes)
+      if is_there { verb.plant("g", all_bytes) }
+      relay = verb.run_after(scrollback, "g")
+      expect verb.has_whole("g", all_bytes)
+      relay.caller.stdout()
+    })
+
+    expect said[1] == said[0]
+  })
+}
+
+test "however long the scrollback takes to show, both ends wait for it" {
+  (verb, end) = (each(Verb.all), each("near", "far"))
+  with_server(() => {
+    verb.offer("f", text(30_000))
+    verb.offer("g", text(700))
+    shown = verb.run_after(Scrollback {}, "f").passed
+
+    // What's on its way to that end waits behind the scrollback.
+    (history, other) = if end == "near" {
+      (shown.to_caller, "far")
+    } else {
+      (shown.to_server, "near")
+    }
+
+    var relay = verb.relay("g"), waiting = List<u8>()
+    for piece in history.chunks(history.size / 100) {
+      said = write_bytes(end, piece, 1s).bytes()
+      waiting.extend(write_bytes(other, said, 1s).bytes())
+      wait(2s)
+    }
+
+    relay.held = waiting
+    relay.is_held_for_server = end == "far"
+    expect relay.finish() == 0 and verb.has_whole("g", text(700))
+  })
+}
+
+test "an earlier call's goodbye doesn't end this one" {
+  with_server(() => {
+    Verb.get.offer("f", "apple")
+    _ = Verb.get.run_after(Scrollback { to_caller: on_the_wire(:hang_up(each(Refusal.all))) }, "f")
+    expect Verb.get.has_whole("f", "apple")
+  })
+}
