@@ -46,6 +46,8 @@
 21. A file is only skipped if the receiver has the same bytes under its name. No data packet of it
     crosses the line.
 22. Skipping leaves the receiver's file untouched, down to the time that it was last written.
+23. Nothing that's left on the line from an earlier call is taken for part of this one. However much of
+    it a gateway shows either end as a call begins, the right file is moved, or truly skipped.
 
 ## Other rules that a user would notice
 - A byte is found unsafe if its test pattern fails three times among others, and once alone. If no
@@ -80,7 +82,10 @@
   option. But `put` sends nothing if any of its files is unreadable or too large, and `get` stops at
   one that it can't save.
 - `--avoid` may be given more than once, and they add up.
-- A caller gives up once its `--timeout` has passed with no intact packet from the server.
+- A caller gives up once its `--timeout` has passed with no intact packet from the server. While a
+  gateway is showing either end the packets of earlier calls, neither gives up.
+- A server that's busy, or that never hears the caller, can't show which call its goodbye is for. So that
+  only words the error if the connection then closes. If a gateway keeps it open, the server "doesn't answer".
 - If nothing had arrived, there's no part. One that can't be read, or is a symbolic link, counts as
   none. If a part can't be written, the receiver says so once on standard error, and goes on without.
 - A part goes once its file is saved, is skipped or fails its check, or an upload finds its name taken.

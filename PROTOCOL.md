@@ -1,4 +1,4 @@
-# The protocol, version 3
+# The protocol, version 4
 
 The caller sends anything, such as `:` CR LF, until it hears from the server. From then on the server
 asks and the caller answers. Only the server keeps time and sends things again, so the caller has to
@@ -9,8 +9,9 @@ give the same answer to a request that comes twice.
     :  kind  number  body  check  :  CR LF
 
 A *digit* is `0`-`9` or `A`-`F`. The kind is 1 digit and the number 2. The check is the CRC-32 of the
-kind, number and body as they're sent, in 8 digits. So `:307hello2F4E482B:` has kind 3 and number 7. A packet's
-length runs from colon to colon, and is at most 1,024. Whatever is between packets is ignored.
+kind, number and body as they're sent, XORed with the call's *tag*, in 8 digits. So under the tag FF,
+`:307hello2F4E48D4:` has kind 3 and number 7. A packet's length runs from colon to colon, and is at most
+1,024. Whatever is between packets is ignored.
 
 | From the server | From the caller | Body |
 |-|-|-|
@@ -18,13 +19,28 @@ length runs from colon to colon, and is at most 1,024. Whatever is between packe
 | `2` pattern | `B` pattern | A run of one byte, unquoted |
 | `3` data | `C` data | The offset in the file in 8 digits, and then quoted bytes |
 | | `D` nak | Empty. A request or data packet with this number arrived damaged |
+| `4` greeting | `E` greeting reply | A message, as in `1` and `A`, but checked with no tag. An empty reply is a nak |
 
-Kinds `1`, `A` and `D` are folded with CR LF after every 32 bytes, and their reader drops CR, LF and
+Kinds `1`, `4`, `A`, `D` and `E` are folded with CR LF after every 32 bytes, and their reader drops CR, LF and
 NUL, which a gateway may add to a line ending. In any other packet, a NUL is data, and a line ending
 before the closing colon means that it was cut.
 
-The server numbers each packet that it sends, even a repeat, modulo 256. All the patterns of a round
-share a number, and an answer has the number of what it answers.
+The server numbers each packet that it sends, even a repeat, modulo 256 from a random start. All the
+patterns of a round share a number, and an answer has the number of what it answers.
+
+## The greeting
+
+A gateway may show either end what's left of earlier calls. So for each call the server draws a
+*challenge*, and the caller a tag, both at random and never 0. `hello` and its answer go as kinds `4`
+and `E`. The caller answers every `hello` until it gets a packet with its tag, and the server takes the
+tag from the answer that repeats its challenge. No other call's packet can then pass its check.
+
+Two different packets in a row whose checks fit one other tag are *leftovers*. Until the greeting is
+over, they keep either end from giving up. The caller naks some of those that it's shown, and to the
+server those naks are leftovers too.
+
+A `hang up` before the server has the tag goes as kind `4`. The caller only believes it if the connection
+then closes, and the reason is busy or an unreliable line.
 
 ## Messages
 
@@ -35,7 +51,7 @@ the SHA-256 (32) of that many bytes from a file's start. A name is UTF-8.
 
 | Request | Holds | Answer |
 |-|-|-|
-| 1 hello | | 1 hello: version (1), and the set of bytes never to send |
+| 1 hello | challenge (4) | 1 hello: version (1), the set of bytes never to send, the challenge (4), tag (4) |
 | 4 tally | a round's number (1) | 4 heard: the bytes whose patterns arrived in that round |
 | 5 send patterns | run length (2), up to 16 bytes | A pattern for each byte, and then 3 ok |
 | 6 findings | the lane to the caller, the lane to the server | 3 ok |

@@ -31,6 +31,8 @@ It prints something like this:
 
 - A line has to carry `0`-`9`, `A`-`F` and `:`, in lines of 32 bytes. The rest is probed.
 - A gateway may drop CR and LF, swap them, or add NULs after them.
+- It may begin a call by showing either end any amount of earlier calls. Each call mixes a random 32-bit
+  tag into its packets' checks, so another's don't pass.
 - Probing sends nearly every byte. If one would hang up your gateway, as Ctrl-] may, pass `--avoid 1d`.
   Its twin 9d, which a 7-bit gateway would turn into 1d, is then only sent where the top bit is seen
   to be kept. If your gateway may *start* to clear that bit in mid-call, avoid both.
@@ -85,7 +87,7 @@ it moved. The exit code is 0 if every file was moved in the end.
   using, least recently written first. If removing them all wouldn't help, it removes none.
 - Nothing else clears away a part that's never resumed. **To do that by hand,** at any time, run
   `rm FOLDER/.ferry-*.part`. The `*` is the name's SHA-256, as `printf %s NAME | sha256sum` prints it.
-- Both ends have to be builds that can skip. An older one gets "the other end broke the protocol".
+- Both ends have to be builds that tag their calls. Parts that older builds left still resume.
 
 ## A failing byte, or noise?
 
@@ -187,6 +189,7 @@ simulated gateways, and by the scripts in test/ against real sockets and a real 
 - that a transfer finishes, and that a fair request isn't refused
 - the caller's side of resuming and skipping, such as that it reports the right file's size and SHA-256
 - that a caller holds the data that it acknowledges, and that `get` saves the file that it received
+- that nothing from an earlier call is taken for part of this one, and that both ends wait for scrollback
 - that probing finds the right bytes and length, and that clustered failures are noticed
 - that probing, strikes, trials and standoffs tell a failing byte from noise, and blame the right one
 - that probing doesn't leave a gateway paused, and that a caller gives up when no server answers

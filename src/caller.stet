@@ -3,8 +3,8 @@
 import ./cheapest { Counts }
 import ./inbox { FileSize, Inbox, Prefix, Summary, prefix_of, summarize }
 import ./lane { Lane, Unsafe }
-import ./message { Name, Page, Receipt, Refusal, Reply, Request }
-import ./packet { Arrival, Packet }
+import ./message { Hello, Name, Page, Receipt, Refusal, Reply, Request }
+import ./packet { Arrival, Packet, Tag }
 import ./plan { Plan, Report, Room }
 import ./suspects
 
@@ -51,10 +51,12 @@ pub type Caller {
   outcomes: List<Outcome> = [],
   avoided: Unsafe,
   pub readonly unsafe: Unsafe,  // on the way to the server, with those that are avoided
-  reader: packet.Reader = packet.Reader(),
+  reader: packet.Reader,
   damaged: List<u8> = [],  // the body of the last packet that was asked for again
   tally: Tally = Tally {},
-  pub readonly packets_heard: Size = 0,         // those that came from the server intact
+  pub readonly has_begun: Bool = false,  // The server has sent a packet with this call's tag.
+  pub readonly parting: Refusal? = none,  // a reason for hanging up, which may be an earlier call's
+  pub readonly packets_heard: Size = 0,  // those that came from a server intact
   pub readonly findings: (Lane, Lane)? = none,  // to the caller, and to the server
   pub readonly is_done: Bool = false,
 }
@@ -70,11 +72,18 @@ fn Tally.turn_to(edit self, round: u8) {
   if round != @round { self = Tally { round } }
 }
 
-pub fn Caller.new(take jobs: List<Job> = [], take avoided: Unsafe = Unsafe()) -> Caller {
+// On a real line, each call needs a new tag.
+pub fn Caller.new(
+  take jobs: List<Job> = [],
+  take avoided: Unsafe = Unsafe(),
+  tag: Tag = 1,
+) -> Caller {
   claim identical(result.avoided, old avoided) and identical(result.unsafe, old avoided)
 
-  Caller { waiting: jobs, unsafe: avoided, avoided }
+  Caller { waiting: jobs, unsafe: avoided, avoided, reader: packet.Reader(tag) }
 }
+
+pub fn Caller.tag(self) -> Tag { @reader.tag }
 
 // Returns how the jobs went that have ended since the last call, in the order that they were given.
 pub fn Caller.take_outcomes(edit self) -> List<Outcome> { replace(edit @outcomes, []) }
@@ -106,16 +115,30 @@ pub fn Caller.arrived(self) -> [u8] {
 pub fn Caller.feed(edit self, bytes: [u8]) -> List<u8> fails Refusal {
   claim if succeeds { (old @unsafe).is_absent_from(result) }
 
-  var output = List<u8>()
+  // A few naks keep the server waiting while scrollback is shown. One for each of its packets could
+  // jam a gateway that reads nothing until then.
+  var output = List<u8>(), early_nak = List<u8>()
   for arrival in @reader.feed(bytes) {
-    if arrival.is_intact and arrival.packet.kind is :request | :probe_down | :data_down {
-      @packets_heard += 1
+    @note(arrival)
+    for answer in @answer(arrival) {
+      wire = answer.encode(@reader.tag)
+      if answer.kind is :nak and not @has_begun { early_nak = wire } else { output.append(wire) }
     }
-
-    for answer in @answer(arrival) { output.append(answer.encode()) }
   }
 
-  output
+  early_nak + output
+}
+
+// Until the call has begun, its server may be waiting behind what's left of earlier ones.
+fn Caller.note(edit self, arrival: Arrival) {
+  kind = arrival.packet.kind
+  if kind is not :greeting | :request | :probe_down | :data_down { return }
+  is_current = arrival.is_intact and kind.is_tagged
+  if is_current { @has_begun = true }
+  if is_current or (not @has_begun and (arrival.is_intact or arrival.is_leftover)) {
+    @packets_heard += 1
+    @parting = none
+  }
 }
 
 fn Caller.answer(edit self, arrival: Arrival) -> List<Packet> {
@@ -125,6 +148,7 @@ fn Caller.answer(edit self, arrival: Arrival) -> List<Packet> {
 
   Packet { kind, number, body } = arrival.packet
   match kind {
+    :greeting => if @has_begun { [] } else { @answer_greeting(arrival) }
     :request | :data_down if not arrival.is_intact => {
       @damaged = body
       [Packet { kind: :nak, number, body: [] }]
@@ -150,19 +174,44 @@ fn Caller.answer(edit self, arrival: Arrival) -> List<Packet> {
       @damaged.clear()
       [Packet { kind: :reply, number, body: Reply.stored(Receipt { size, damaged_at }).encode() }]
     }
-    :reply | :probe_up | :data_up | :nak => []  // an echo
+    :reply | :probe_up | :data_up | :nak | :greeting_reply => []  // an echo
   }
+}
+
+// There's no telling whether a greeting is this call's, so none changes what the caller does next.
+fn Caller.answer_greeting(edit self, arrival: Arrival) -> List<Packet> {
+  claim identical(self, Caller { ..old self, parting: @parting })
+
+  // It tells the server which bytes it avoids.
+  claim if arrival.is_intact
+      and message.decode_request(arrival.packet.body) is some(:hello(challenge)) {
+    result is [answer] and answer.body == Reply.hello(@hello(challenge)).encode()
+  }
+
+  Packet { number, body, .. } = arrival.packet
+  if not arrival.is_intact { return [Packet { kind: :greeting_reply, number, body: [] }] }
+  match message.decode_request(body) {
+    some(:hello(challenge)) => [
+      Packet { kind: :greeting_reply, number, body: Reply.hello(@hello(challenge)).encode() },
+    ]
+    some(:hang_up(refusal)) if refusal is :busy | :unreliable => {
+      @parting = refusal
+      []
+    }
+    else => []
+  }
+}
+
+fn Caller.hello(self, challenge: Tag) -> Hello {
+  claim identical(result.avoided, @avoided)
+
+  Hello { version: message.version, avoided: @avoided, challenge, tag: @reader.tag }
 }
 
 fn Caller.answer_request(edit self, request: Request, number: u8) -> List<Packet> {
   // Until a file has ended, no request touches what has arrived of it, not even a new plan.
   claim if (old @underway)?.inbox is some(arrived) and request is not :finished(_) | :refused(_) {
     @underway?.inbox is some(kept) and kept.bytes == arrived.bytes
-  }
-
-  // It tells the server which bytes it avoids.
-  claim if succeeds and request is :hello {
-    result is [answer] and answer.body == Reply.hello(message.version, @avoided).encode()
   }
 
   // It remembers what it's told is unsafe for it to send, and no answer has such a byte.
@@ -180,7 +229,7 @@ fn Caller.answer_request(edit self, request: Request, number: u8) -> List<Packet
 
   var patterns = List<Packet>()
   reply: Reply = match request {
-    :hello => :hello(message.version, @avoided)
+    :hello(_) => fail Refusal.confused
     :tally(round) => {
       @tally.turn_to(round)
       :heard(@tally.heard)

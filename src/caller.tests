@@ -6,11 +6,13 @@ fn a_plan(unsafe: Unsafe = Unsafe()) -> Plan {
 }
 
 fn Caller.hear(edit self, request: Request) -> List<u8> {
-  @feed(Packet { kind: :request, number: 0, body: request.encode() }.encode())
+  @feed(Packet { kind: :request, number: 0, body: request.encode() }.encode(@tag()))
 }
 
 fn Caller.hear_data(edit self, plan: Plan, file: [u8], offset: FileSize, room: Room) {
-  _ = @feed(Packet { kind: :data_down, number: 0, body: plan.pack(file, offset, room).0 }.encode())
+  _ = @feed(
+    Packet { kind: :data_down, number: 0, body: plan.pack(file, offset, room).0 }.encode(@tag())
+  )
 }
 
 fn fetching(file: [u8]) -> Caller {
@@ -92,10 +94,10 @@ test "a start that's not at the part's end, or is past the file's, ends the call
 
 test "a pattern from before some data isn't reported when its number comes round again" {
   var caller = fetching("apple")
-  _ = caller.feed(Packet { kind: :probe_down, number: 7, body: [0xff] }.encode())
+  _ = caller.feed(Packet { kind: :probe_down, number: 7, body: [0xff] }.encode(caller.tag()))
   caller.hear_data(a_plan(), "apple", 0, 50)
   expect caller.hear(:tally(7))
-    == Packet { kind: :reply, number: 0, body: Reply.heard([]).encode() }.encode()
+    == Packet { kind: :reply, number: 0, body: Reply.heard([]).encode() }.encode(caller.tag())
 }
 
 test "no server can make a caller panic" (
@@ -110,7 +112,7 @@ test "no server can make a caller panic" (
   for request in [Request.next, :plan(a_plan(unsafe))] + requests {
     _ = caller.hear(request) catch _ {}
     _ = caller.feed(
-      Packet { kind: :data_down, number: 0, body: "00000000".bytes + body }.encode()
+      Packet { kind: :data_down, number: 0, body: "00000000".bytes + body }.encode(caller.tag())
     ) catch _ {}
   }
 }
@@ -152,4 +154,31 @@ test "what's unsafe on the way to a caller doesn't stop it from sending that byt
   _ = caller.hear(:plan(a_plan(unsafe_of([0x11, 0x13]))))
   sent = caller.hear(:send_patterns(Patterns { run_length: 3, bytes: [0x11, 0x13] }))
   expect sent.has(0x11) and sent.has(0x13)
+}
+
+// ## Scrollback
+
+fn Caller.hear_greeting(edit self, request: Request) -> List<u8> {
+  @feed(Packet { kind: :greeting, number: 0, body: request.encode() }.encode(@tag()))
+}
+
+test "however much of another call it's shown at once, a caller sends one nak and starts no job" (
+  requests: List<Request>,
+) {
+  var caller = Caller([:get("a")], tag: 1), shown = List<u8>()
+  for at, request in [Request.next, :skipped] + requests {
+    shown.append(Packet { kind: :request, number: u8.wrap(at), body: request.encode() }.encode(2))
+  }
+
+  expect caller.feed(shown).count(byte => byte == '\n') == 1
+  expect caller.waiting.size == 1 and not caller.has_outcomes() and not caller.has_begun
+}
+
+test "a goodbye with no tag is forgotten once a server is heard, and ignored after that" {
+  var caller = Caller()
+  expect caller.hear_greeting(:hang_up(:busy)).is_empty() and caller.parting == :busy
+  expect not caller.hear_greeting(:hello(7)).is_empty() and caller.parting is none
+  _ = caller.hear(:tally(0))
+  expect caller.hear_greeting(each(Request.hang_up(:busy), Request.hello(7))).is_empty()
+  expect caller.parting is none
 }

@@ -76,7 +76,7 @@ fn run(dial: Dial, take jobs: List<Job>, into: Path?) -> Bool {
 
   var progress = Progress { names: jobs.map(job => job.name()), into }, redials = 0
   while not progress.is_done() {
-    var party = Caller(jobs, dial.avoided)
+    var party = Caller(jobs, dial.avoided, packet.new_tag())
     call(dial, edit party, edit progress) catch e {
       progress.settle(party.take_outcomes())  // A verdict counts, even if it couldn't be answered.
       if progress.is_done() { break }
@@ -204,10 +204,14 @@ fn answer_next(socket: net.Conn, edit party: Caller, patience: Duration) {
         if party.packets_heard > heard_before { return }
 
         // In mid-call this may be the start of a slow packet, which a knock's echo would spoil.
-        if heard_before > 0 { knock_at = Clock.monotonic() + knock_interval }
+        if party.has_begun { knock_at = Clock.monotonic() + knock_interval }
       }
       :timed_out => {}
-      :closed | :canceled | :malformed => fail CallError.closed
+      :closed | :canceled | :malformed => {
+        // Only the hanging up shows that a reason which came with no tag was meant for this call.
+        if party.parting is some(refusal) { fail refusal }
+        fail CallError.closed
+      }
     }
   }
 }

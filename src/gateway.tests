@@ -125,6 +125,7 @@ pub fn Call.step(edit self) {
   }
 
   if response.bytes().starts_with(":3") or @to_server.starts_with(":C") { @data_packets += 1 }
+  if response.is_closed() and @caller.parting is some(refusal) { fail refusal }
   expect @caller.is_done or not response.is_closed()
 }
 

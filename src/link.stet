@@ -4,8 +4,8 @@ import tasks
 import server/listener { Connection }
 import ./inbox { FileSize }
 import ./lane { can_be_unsafe }
-import ./message { Patterns, Receipt, Refusal, Reply, Request }
-import ./packet { Arrival, Kind, Packet }
+import ./message { Hello, Patterns, Receipt, Refusal, Reply, Request }
+import ./packet { Arrival, Kind, Packet, Tag }
 import ./plan { Room }
 
 const max_request_tries = 30
@@ -15,19 +15,71 @@ const never_woken = tasks.Notify.new()
 
 pub type Link {
   pub readonly timeout: Duration,
-  pub readonly failures: Size = 0,      // tries that were damaged or timed out
+  pub readonly failures: Size = 0,  // tries that were damaged or timed out
   pub readonly damaged: List<u8> = [],  // the last exchange's latest damaged data, if it had any
-  reader: packet.Reader = packet.Reader(),
-  number: u8 = 0,  // of the last packet sent
+  reader: packet.Reader,  // Until the caller has given its tag, this has the challenge.
+  has_tag: Bool = false,
+  number: u8,  // of the last packet sent
   silences: Size = 0,
   heard: List<u8> = [],  // the patterns that arrived during the last exchange
 }
 
-pub fn Link.new(timeout: Duration) -> Link { Link { timeout } }
+// The numbers start anywhere, so that they don't keep step with an earlier call's.
+pub fn Link.new(timeout: Duration) -> Link {
+  Link { timeout, reader: packet.Reader(packet.new_tag()), number: u8(Random.below(256)) }
+}
 
 // Apart from the payload's, it has only bytes that every line has to carry.
 spec fn adds_nothing_to(payload: [u8], wire: [u8]) -> Bool {
   every byte in wire { payload.has(byte) or not can_be_unsafe(byte) }
+}
+
+// Finds the live caller among whatever a gateway shows of earlier calls, and takes on its tag. No
+// try counts while that scrollback is passing, which the caller's naks show too.
+pub fn Link.greet(edit self, edit connection: Connection) -> Hello {
+  claim before Connection.send(_, wire) { adds_nothing_to([], wire) }
+  claim if succeeds {
+    result.challenge == old @reader.tag and @reader.tag == result.tag
+  }
+
+  challenge = @reader.tag
+  var tries = 0
+  while tries < max_request_tries and @silences < max_silences {
+    @send(edit connection, :greeting, Request.hello(challenge).encode())
+    deadline = Clock.monotonic() + @timeout
+    var has_failed = false, is_scrolling = false
+    while not has_failed and @receive(edit connection, deadline) is some(arrivals) {
+      for Arrival { packet: arrived, is_intact, is_leftover } in arrivals {
+        if is_leftover { is_scrolling = true }
+        if arrived.kind is not :greeting_reply { continue }
+        if is_intact and message.decode_reply(arrived.body) is some(:hello(hello)) {
+          if hello.challenge != challenge { continue }
+          @reader.tag = hello.tag
+          @has_tag = true
+          @silences = 0
+          return hello
+        }
+
+        if arrived.number == @number { has_failed = true }
+      }
+    }
+
+    @silences = if has_failed or is_scrolling { 0 } else { @silences + 1 }
+    if not is_scrolling {
+      tries += 1
+      @failures += 1
+    }
+  }
+
+  fail Refusal.unreliable
+}
+
+// Returns the bytes that tell the caller why it's being hung up on.
+pub fn Link.goodbye(self, refusal: Refusal) -> List<u8> {
+  claim adds_nothing_to([], result)
+
+  kind: Kind = if @has_tag { :request } else { :greeting }
+  Packet { kind, number: 0, body: Request.hang_up(refusal).encode() }.encode(@reader.tag)
 }
 
 pub fn Link.ask(edit self, edit connection: Connection, request: Request) -> Reply {
@@ -55,7 +107,9 @@ pub fn Link.probe_down(edit self, edit connection: Connection, patterns: Pattern
   claim before Connection.send(_, wire) { adds_nothing_to(patterns.bytes, wire) }
 
   @number +%= 1
-  connection.send(patterns.packets(:probe_down, @number).flat_map(probe => probe.encode()))
+  connection.send(
+    patterns.packets(:probe_down, @number).flat_map(probe => probe.encode(@reader.tag))
+  )
   :heard(bytes) = @ask(edit connection, :tally(@number)) else fail Refusal.confused
   bytes
 }
@@ -130,12 +184,11 @@ fn Link.exchange(
   @heard.clear()
   @damaged.clear()
   for earlier_tries in 0..tries {
-    @number +%= 1
-    connection.send(Packet { kind, number: @number, body: copy body }.encode())
+    @send(edit connection, kind, body)
     deadline = Clock.monotonic() + @timeout
     var has_failed = false
     while not has_failed and @receive(edit connection, deadline) is some(arrivals) {
-      for Arrival { packet: arrived, is_intact } in arrivals {
+      for Arrival { packet: arrived, is_intact, .. } in arrivals {
         age = @number -% arrived.number
         if age > earlier_tries { continue }
         match arrived.kind {
@@ -151,6 +204,7 @@ fn Link.exchange(
             @heard.push_unique(byte)
           }
           :request | :probe_down | :data_down => {}  // an echo
+          :greeting | :greeting_reply => {}
         }
       }
     }
@@ -162,6 +216,11 @@ fn Link.exchange(
   }
 
   none
+}
+
+fn Link.send(edit self, edit connection: Connection, kind: Kind, body: [u8]) {
+  @number +%= 1
+  connection.send(Packet { kind, number: @number, body: copy body }.encode(@reader.tag))
 }
 
 // Returns none once the deadline has passed, even if the caller is still sending.

@@ -28,7 +28,7 @@ fn with_server(scenario: fn()) {
 test "the server is silent until the caller speaks" {
   with_server(() => {
     expect write_bytes("caller", "", 5s).bytes().is_empty()
-    expect write_bytes("caller", ":\r\n", 1s).bytes().starts_with(":101")
+    expect write_bytes("caller", ":\r\n", 1s).bytes().starts_with(":4")
   })
 }
 
@@ -48,17 +48,36 @@ test "a call gets through noise and echoes" {
   })
 }
 
-test "a damaged request is sent again at once, and a lost one after the timeout" {
+fn last_packet_in(bytes: [u8]) -> Packet {
+  var reader = packet.Reader(Caller().tag())
+  reader.feed(bytes).last()?.packet else panic("the server has spoken")
+}
+
+test "a damaged greeting or request is sent again at once, and a lost one after the timeout" {
   with_server(() => {
-    _ = write_bytes("caller", ":\r\n", 1s)
-    nak = Packet { kind: :nak, number: 1, body: [] }.encode()
-    expect write_bytes("caller", nak, 1s).bytes().starts_with(":102")
+    var caller = Caller(), said = write_bytes("caller", ":\r\n", 1s).bytes()
+    kind = each(packet.Kind.greeting_reply, packet.Kind.nak)
+    if kind is :nak { said = write_bytes("caller", caller.feed(said), 1s).bytes() }
+    first = last_packet_in(said)
+    nak = Packet { kind, number: first.number, body: [] }.encode(caller.tag())
+    again = [u8(1), 2].map(later => Packet { ..first, number: first.number +% later })
+    expect write_bytes("caller", nak, 1s).bytes() == again[0].encode(caller.tag())
     expect write_bytes("caller", nak, 9s).bytes().is_empty()
-    expect write_bytes("caller", "", 2s).bytes().starts_with(":103")
+    expect write_bytes("caller", "", 2s).bytes() == again[1].encode(caller.tag())
   })
 }
 
 test "a caller that goes silent is told why it's dropped" {
+  with_server(() => {
+    var call = Call {}
+    for _ in 0..2 { call.step() }
+
+    wait(61s)
+    expect call.step() fails :unreliable
+  })
+}
+
+test "so is one that never answers the greeting" {
   with_server(() => {
     var call = Call {}
     call.step()
@@ -67,12 +86,23 @@ test "a caller that goes silent is told why it's dropped" {
   })
 }
 
-test "an answer that makes no sense ends the call" {
+test "a caller of another version is told that it breaks the protocol" {
   with_server(() => {
     var call = Call {}
     call.step()
-    call.to_server =
-      Packet { kind: :reply, number: 1, body: copy each("FF", "02", "x").bytes }.encode()
+    var body = last_packet_in(call.to_server).body
+    body[3] = '3'
+    say_instead(edit call, :greeting_reply, body)
+    expect call.step() fails :confused
+  })
+}
+
+test "an answer that makes no sense ends the call" {
+  with_server(() => {
+    var call = Call {}
+    for _ in 0..2 { call.step() }
+
+    say_instead(edit call, :reply, each("FF", "02", "x"))
     expect call.step() fails :confused
   })
 }
@@ -482,7 +512,7 @@ fn move_file(
 
 // What was sent from the last plan on, or for an upload, from the last page of counts before it.
 fn sent_since_renegotiating(call: Call, direction: Direction) -> List<Packet> {
-  var reader = packet.Reader()
+  var reader = packet.Reader(call.caller.tag())
   sent = reader.feed(if direction is :down { call.down.offered } else { call.up.offered })
     .map(arrival => arrival.packet)
   at = sent.find_last_where(one => one.kind is :request | :reply and one.body.starts_with("08"))
@@ -1159,7 +1189,7 @@ test "an escape isn't blamed if its sequence gets through in the end" {
 
 // The different sets of unsafe bytes in the plans that the server has tried to send.
 fn planned_unsafe(call: Call) -> List<Unsafe> {
-  var reader = packet.Reader(), sets = List<Unsafe>()
+  var reader = packet.Reader(call.caller.tag()), sets = List<Unsafe>()
   for arrival in reader.feed(call.down.offered) {
     if arrival.packet.kind is :request
         and message.decode_request(arrival.packet.body) is some(:plan(plan)) {
@@ -1452,9 +1482,9 @@ test "a bad command line is refused" {
 
 // Replaces what the caller is about to say, and keeps its number.
 fn say_instead(edit call: Call, kind: packet.Kind, body: [u8]) {
-  var reader = packet.Reader()
+  var reader = packet.Reader(call.caller.tag())
   number = reader.feed(call.to_server).last()?.packet.number else panic("it has an answer ready")
-  call.to_server = Packet { kind, number, body }.encode()
+  call.to_server = Packet { kind, number, body }.encode(call.caller.tag())
 }
 
 test "an upload that doesn't match its check isn't saved" {
@@ -1503,7 +1533,7 @@ test "an unsafe byte isn't put on trial, even if a caller fills its data with it
       call.step()
     }
 
-    var reader = packet.Reader()
+    var reader = packet.Reader(call.caller.tag())
     asked = reader.feed(call.down.offered).map(one => message.decode_request(one.packet.body))
     expect asked.size == 40 and asked.all(request => request is some(:read(_, _)))
   })

@@ -3,11 +3,11 @@ import cursor { Cursor }
 import ./alphabet { all_bytes, bytes_where, from_digits, to_digits }
 import ./inbox { FileSize, Prefix, Summary }
 import ./lane { Lane, Unsafe, can_be_unsafe }
-import ./packet { BodySize, Kind, Length, Packet }
+import ./packet { BodySize, Kind, Length, Packet, Tag }
 import ./plan { Plan, Report, Room }
 import ./quoting { Quoting }
 
-pub const version: u8 = 3
+pub const version: u8 = 4
 pub const max_patterns = 16
 
 // The counts of a file's 256 byte values are sent in pages.
@@ -53,7 +53,7 @@ pub fn Patterns.packets(self, kind: Kind, number: u8) -> List<Packet> {
 }
 
 pub type Request =
-  | hello
+  | hello(challenge: Tag)
   | next
   | tally(round: u8)  // Which of the patterns with this number arrived?
   | send_patterns(Patterns)
@@ -72,8 +72,15 @@ pub type Request =
 // How much of the file the caller has, and where an earlier copy of this packet was damaged.
 pub data Receipt { size: FileSize, damaged_at: u16? }
 
+pub data Hello {
+  version: u8,
+  avoided: Unsafe,  // The caller knows that these bytes mustn't even be tried.
+  challenge: Tag,   // Repeating the server's shows that this isn't left from an earlier call.
+  tag: Tag,
+}
+
 pub type Reply =
-  | hello(version: u8, avoided: Unsafe)  // The caller knows that these bytes mustn't even be tried.
+  | hello(Hello)
   | done
   | ok
   | heard(List<u8>)
@@ -88,7 +95,7 @@ pub data Malformed {}
 
 pub fn Request.encode(self) -> List<u8> {
   to_digits(match self {
-    :hello => concat([[1]])
+    :hello(challenge) => concat([[1], challenge.be_bytes()])
     :next => concat([[2]])
     :hang_up(refusal) => concat([[3, refusal.code]])
     :tally(round) => concat([[4, round]])
@@ -108,7 +115,7 @@ pub fn Request.encode(self) -> List<u8> {
 
 fn read_request(edit input: Cursor) -> Request {
   match input.u8() {
-    1 => :hello
+    1 => :hello(read_tag(edit input))
     2 => :next
     3 => :hang_up(read_refusal(edit input))
     4 => :tally(input.u8())
@@ -129,7 +136,12 @@ fn read_request(edit input: Cursor) -> Request {
 
 pub fn Reply.encode(self) -> List<u8> {
   to_digits(match self {
-    :hello(spoken, avoided) => concat([[1, spoken], unsafe_bytes(avoided)])
+    :hello(hello) => concat([
+      [1, hello.version],
+      unsafe_bytes(hello.avoided),
+      hello.challenge.be_bytes(),
+      hello.tag.be_bytes(),
+    ])
     :done => concat([[2]])
     :ok => concat([[3]])
     :heard(bytes) => concat([[4], bytes])
@@ -144,17 +156,24 @@ pub fn Reply.encode(self) -> List<u8> {
 
 fn read_reply(edit input: Cursor) -> Reply {
   spec rest = (old input).rest
-  claim if rest.size == 34
+  claim if rest.size == 42
       and rest[0] == 1
-      and every byte: u8 { can_be_unsafe(byte) or not has_bit(rest[2..34], byte) } {
+      and (every byte: u8 { can_be_unsafe(byte) or not has_bit(rest[2..34], byte) })
+      and rest.be32(34) != 0
+      and rest.be32(38) != 0 {
     succeeds
       and input.is_at_end()
-      and result is :hello(_, avoided)
-      and every byte: u8 { avoided.has(byte) == has_bit(rest[2..34], byte) }
+      and result is :hello(hello)
+      and every byte: u8 { hello.avoided.has(byte) == has_bit(rest[2..34], byte) }
   }
 
   match input.u8() {
-    1 => :hello(input.u8(), read_unsafe(edit input))
+    1 => :hello(Hello {
+      version: input.u8(),
+      avoided: read_unsafe(edit input),
+      challenge: read_tag(edit input),
+      tag: read_tag(edit input),
+    })
     2 => :done
     3 => :ok
     4 => :heard(input.bytes(input.remaining()))
@@ -184,6 +203,8 @@ fn decode<T: Owned>(
   message = read_message(edit input) catch _ { return none }
   if input.is_at_end() { message } else { none }
 }
+
+fn read_tag(edit input: Cursor) -> Tag { Tag.of(input.be32()) else fail Malformed {} }
 
 fn read_refusal(edit input: Cursor) -> Refusal {
   code = input.u8()
@@ -228,13 +249,16 @@ fn read_unsafe(edit input: Cursor) -> Unsafe {
 }
 
 // The server is told exactly the bytes that the caller avoids.
-pub proof fn avoided_bytes_read_back(avoided: Unsafe) {
-  claim decode_reply(Reply.hello(version, avoided).encode()) is some(:hello(_, heard))
-    and every byte: u8 { heard.has(byte) == avoided.has(byte) }
+pub proof fn avoided_bytes_read_back(hello: Hello) {
+  claim decode_reply(Reply.hello(hello).encode()) is some(:hello(heard))
+    and every byte: u8 { heard.avoided.has(byte) == hello.avoided.has(byte) }
 
-  bytes = [1, version] + unsafe_bytes(avoided)
-  prove alphabet.spells(Reply.hello(version, avoided).encode(), bytes)
-  prove every byte: u8 { has_bit(bytes[2..34], byte) == avoided.has(byte) }
+  bytes = [1, hello.version]
+    + unsafe_bytes(hello.avoided)
+    + hello.challenge.be_bytes()
+    + hello.tag.be_bytes()
+  prove alphabet.spells(Reply.hello(hello).encode(), bytes)
+  prove every byte: u8 { has_bit(bytes[2..34], byte) == hello.avoided.has(byte) }
 }
 
 fn lane_bytes(lane: Lane) -> List<u8> {

@@ -35,5 +35,11 @@ expect Reply.get("a", none).encode() == "0561"
 expect Reply.get("a", inbox.prefix_of("abc")).encode()
   == "0A00000003BA7816BF8F01CFEA414140DE5DAE2223B00361A396177A9CB410FF61F20015AD61"
 
-expect Reply.hello(1, Unsafe.of([0, 9]) else panic("controls")).encode()
-  == "01010102{"00".repeat(30)}"
+expect Request.hello(0x1234).encode() == "0100001234"
+
+expect Reply.hello(Hello {
+  version: 1,
+  avoided: Unsafe.of([0, 9]) else panic("controls"),
+  challenge: 0x1234,
+  tag: 0x5678,
+}).encode() == "01010102{"00".repeat(30)}0000123400005678"

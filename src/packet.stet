@@ -18,16 +18,29 @@ pub const overhead = 2 + header_size + check_size
 
 pub type BodySize = Int where 1 <= it <= max_length - overhead
 
+// Each call has a tag, which is mixed into its packets' checks, so that no other call's can pass.
+// It's never 0, since that would pass what older builds have left on a line.
+pub type Tag = u32 where it > 0
+
+pub fn new_tag() -> Tag { u32(1 + Random.below(0xffff_ffff)) }
+
 // Each end has kinds of its own, so that it can ignore a terminal's echo. A folded packet is broken
-// into lines of `min_length`, which lets it cross a line that hasn't been measured.
-pub table Kind | digit: u8 | is_folded: Bool {
-  request      | '1'       | true
-  probe_down   | '2'       | false
-  data_down    | '3'       | false
-  reply        | 'A'       | true
-  probe_up     | 'B'       | false
-  data_up      | 'C'       | false
-  nak          | 'D'       | true
+// into lines of `min_length`, which lets it cross a line that hasn't been measured. A greeting is
+// how the server learns the tag, so it has none.
+pub table Kind   | digit: u8 | is_folded: Bool | is_tagged: Bool {
+  request        | '1'       | true            | true
+  probe_down     | '2'       | false           | true
+  data_down      | '3'       | false           | true
+  greeting       | '4'       | true            | false
+  reply          | 'A'       | true            | true
+  probe_up       | 'B'       | false           | true
+  data_up        | 'C'       | false           | true
+  nak            | 'D'       | true            | true
+  greeting_reply | 'E'       | true            | false
+}
+
+fn Kind.mask(self, tag: Tag) -> u32 {
+  if @is_tagged { tag } else { 0 }
 }
 
 fn kind_of(digit: u8) -> Kind? { Kind.all.first_where(kind => kind.digit == digit) }
@@ -35,12 +48,13 @@ fn kind_of(digit: u8) -> Kind? { Kind.all.first_where(kind => kind.digit == digi
 pub data Packet { kind: Kind, number: u8, body: List<u8> }
 
 // Returns the bytes to send.
-pub fn Packet.encode(self) -> List<u8> {
+pub fn Packet.encode(self, tag: Tag) -> List<u8> {
   // Apart from its body, a packet has only bytes that every line has to carry.
   claim every byte in result { is_digit(byte) or is_framing(byte) or @body.has(byte) }
 
   checked = [@kind.digit] + to_digits([@number]) + @body
-  whole = [mark] + checked + to_digits(crc.crc32(0, checked).be_bytes()) + [mark]
+  check = crc.crc32(0, checked) ^ @kind.mask(tag)
+  whole = [mark] + checked + to_digits(check.be_bytes()) + [mark]
   var lines = List<u8>()
   for at, byte in whole {
     if @kind.is_folded and at > 0 and at % min_length == 0 { lines.extend("\r\n") }
@@ -51,25 +65,48 @@ pub fn Packet.encode(self) -> List<u8> {
 }
 
 // A packet as it arrived. If it isn't intact, even its kind and its number are only a guess.
-pub data Arrival { packet: Packet, is_intact: Bool }
-
-// Returns none for text that doesn't begin as a packet does, such as a gateway's banner.
-fn parse(frame: [u8], ends_in_mark: Bool) -> Arrival? {
-  kind = try kind_of(try frame.first())
-  number = (try from_digits(try frame.slice(1, header_size)))[0]
-  end = frame.size - check_size
-  is_intact = ends_in_mark
-    and end >= header_size
-    and from_digits(frame[end..])?.be32(0) == crc.crc32(0, frame[..end])
-  body = frame[header_size..if is_intact { end } else { frame.size }]
-  Arrival { packet: Packet { kind, number, body }, is_intact }
+pub data Arrival {
+  packet: Packet,
+  is_intact: Bool,
+  is_leftover: Bool = false,  // It's known to be from another call, and not just damaged.
 }
 
-// Holds what has arrived since the last mark.
-pub type Reader { frame: List<u8> = [] }
+// A packet's check, and the tag under which that would be right.
+type Seal { check: u32, tag: u32 }
+
+fn seal_of(frame: [u8]) -> Seal? {
+  end = frame.size - check_size
+  if end < header_size { return none }
+  check = try from_digits(frame[end..])?.be32(0)
+  Seal { check, tag: check ^ crc.crc32(0, frame[..end]) }
+}
+
+pub type Reader {
+  pub tag: Tag,
+  frame: List<u8> = [],   // what has arrived since the last mark
+  foreign: Seal? = none,  // of the last packet that didn't have this tag
+}
   claim @frame.size <= max_length
 
-pub fn Reader.new() -> Reader { Reader {} }
+pub fn Reader.new(tag: Tag) -> Reader { Reader { tag } }
+
+// Returns none for text that doesn't begin as a packet does, such as a gateway's banner.
+fn Reader.parse(edit self, ends_in_mark: Bool) -> Arrival? {
+  kind = try kind_of(try @frame.first())
+  number = (try from_digits(try @frame.slice(1, header_size)))[0]
+  seal = if ends_in_mark { seal_of(@frame) } else { none }
+  is_intact = seal?.tag == kind.mask(@tag)
+
+  // Noise doesn't give two different packets the same tag.
+  var is_leftover = false
+  if kind.is_tagged and not is_intact and seal is some(foreign) {
+    is_leftover = @foreign is some(last) and last.tag == foreign.tag and last.check != foreign.check
+    @foreign = foreign
+  }
+
+  body = @frame[header_size..if is_intact { @frame.size - check_size } else { @frame.size }]
+  Arrival { packet: Packet { kind, number, body }, is_intact, is_leftover }
+}
 
 // Returns the packets that end within `bytes`.
 pub fn Reader.feed(edit self, bytes: [u8]) -> List<Arrival> {
@@ -83,7 +120,7 @@ pub fn Reader.feed(edit self, bytes: [u8]) -> List<Arrival> {
       // A packet that's too long loses its tail here, and so fails its check.
       if @frame.size < max_length - 2 { @frame.push(byte) }
     } else if byte == mark or not is_folded(@frame) {
-      if parse(@frame, byte == mark) is some(arrival) { arrivals.push(arrival) }
+      if @parse(byte == mark) is some(arrival) { arrivals.push(arrival) }
       @frame.clear()
     }
   }

@@ -7,6 +7,7 @@ import server/scenarios {
 }
 import ./alphabet { all_bytes }
 import ./gateway { Channel, controls }
+import ./link
 import ./main
 import ./message { Name, Refusal, Request }
 import ./packet { Packet }
@@ -425,15 +426,24 @@ test "it waits 2 seconds before each redial, until its call is taken" {
   })
 }
 
-fn on_the_wire(request: Request) -> List<u8> {
-  Packet { kind: :request, number: 0, body: request.encode() }.encode()
+fn on_the_wire(request: Request, tag: packet.Tag, kind: packet.Kind = :request) -> List<u8> {
+  Packet { kind, number: 0, body: request.encode() }.encode(tag)
+}
+
+// Returns the tag in a caller's answer to a greeting.
+fn tag_in(said: [u8]) -> packet.Tag {
+  var reader = packet.Reader(1)
+  [arrival, ..] = reader.feed(said)[..] else panic("it answers")
+  some(:hello(hello)) = message.decode_reply(arrival.packet.body) else panic("it says hello first")
+  hello.tag
 }
 
 test "of the reasons that a server hangs up with, only busy and a bad line are worth a redial" {
   refusal = each(Refusal.all)
   with_server(() => {
     get = Verb.get.relay("f --redial 1").caller
-    _ = write_bytes("near", on_the_wire(:hang_up(refusal)), 1s)
+    said = write_bytes("near", on_the_wire(:hello(1), 1, :greeting), 1s).bytes()
+    _ = write_bytes("near", on_the_wire(:hang_up(refusal), tag_in(said)), 1s)
     expect get.stderr()
       == if refusal is :busy | :unreliable {
         "redialing (1 of 1): {refusal}\n"
@@ -443,7 +453,17 @@ test "of the reasons that a server hangs up with, only busy and a bad line are w
   })
 }
 
-test "so is a server that doesn't answer" {
+test "a server that's too busy to greet is known to be so once it hangs up" {
+  with_server(() => {
+    get = Verb.get.relay("f --redial 1").caller
+    _ = write_bytes("near", link.Link(1s).goodbye(:busy), 1s)
+    close("near")
+    wait(1s)
+    expect get.stderr() == "redialing (1 of 1): the server is busy\n"
+  })
+}
+
+test "a redial also follows a server that doesn't answer" {
   with_server(() => {
     get = Verb.get.relay("f --redial 1 --timeout 3s").caller
     _ = write_bytes("near", "", 1s)
@@ -472,7 +492,8 @@ test "a verdict counts though the call ends with it" {
       relay.held = write_bytes(end, relay.held, 5s).bytes()
     }
 
-    _ = write_bytes("near", relay.held + on_the_wire(:hang_up(:unreliable)), 1s)
+    goodbye = on_the_wire(:hang_up(:unreliable), tag_in(relay.passed.to_server))
+    _ = write_bytes("near", relay.held + goodbye, 1s)
     expect relay.caller.wait_for_exit(1s) == 0 and verb.has_whole("f", "apple")
   })
 }
@@ -932,9 +953,11 @@ test "however long the scrollback takes to show, both ends wait for it" {
 }
 
 test "an earlier call's goodbye doesn't end this one" {
+  goodbye =
+    on_the_wire(:hang_up(each(Refusal.all)), 1, each(packet.Kind.greeting, packet.Kind.request))
   with_server(() => {
     Verb.get.offer("f", "apple")
-    _ = Verb.get.run_after(Scrollback { to_caller: on_the_wire(:hang_up(each(Refusal.all))) }, "f")
+    _ = Verb.get.run_after(Scrollback { to_caller: goodbye }, "f")
     expect Verb.get.has_whole("f", "apple")
   })
 }

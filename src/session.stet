@@ -6,10 +6,9 @@ import tasks
 import server/listener { Connection }
 import ./folder { Folder }
 import ./inbox { FileSize, Inbox, Prefix, Summary }
-import ./lane { Direction, Lane, Unsafe, can_be_unsafe }
+import ./lane { Direction, Lane, Unsafe }
 import ./link { Link }
 import ./message { Name, Refusal, Request }
-import ./packet { Packet }
 import ./parts
 import ./probe
 import ./suspects { Suspects }
@@ -56,7 +55,7 @@ pub fn run(edit connection: Connection, folder: Folder, timeout: Duration) {
   var link = Link(timeout)
   converse(edit link, edit connection, folder) catch Refusal(refusal) {
     Log.line("ended a call: {refusal}")
-    connection.send(goodbye(refusal))
+    connection.send(link.goodbye(refusal))
   }
 }
 
@@ -93,6 +92,7 @@ fn converse(edit link: Link, edit connection: Connection, folder: Folder) {
   claim never uses Link.probe_up except [probe.send]
   claim never uses Connection.send except [
     Link.fetch_data,
+    Link.greet,
     Link.probe_down,
     Link.send_data,
     Link.try_asking,
@@ -123,12 +123,12 @@ fn converse(edit link: Link, edit connection: Connection, folder: Folder) {
 // Returns the bytes that the caller says to avoid.
 fn greet(edit link: Link, edit connection: Connection) -> Unsafe {
   claim if succeeds {
-    last Link.ask returned reply and reply is :hello(_, avoided) and identical(result, avoided)
+    last Link.greet returned hello and identical(result, hello.avoided)
   }
 
-  :hello(version, avoided) = link.ask(edit connection, :hello) else fail Refusal.confused
-  if version != message.version { fail Refusal.confused }
-  avoided
+  hello = link.greet(edit connection)
+  if hello.version != message.version { fail Refusal.confused }
+  hello.avoided
 }
 
 fn download(
@@ -316,15 +316,9 @@ fn resume_upload(
   []
 }
 
-fn goodbye(refusal: Refusal) -> List<u8> {
-  claim every byte in result { not can_be_unsafe(byte) }
-
-  Packet { kind: :request, number: 0, body: Request.hang_up(refusal).encode() }.encode()
-}
-
 pub fn send_goodbye(socket: net.Conn, reason: listener.EndReason) {
   match reason {
-    :full => _ = Net.write(socket, goodbye(:busy))
+    :full => _ = Net.write(socket, Link(0s).goodbye(:busy))
     :draining | :idle | :too_long | :stopped(_) | :closed | :aborted => {}
   }
 }
