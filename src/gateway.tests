@@ -13,11 +13,12 @@ pub data Channel {
   line_limit: Int? = none,
   cr_becomes: List<u8> = ['\r'],
   lf_becomes: List<u8> = ['\n'],
-  noise: Int? = none,                // It changes one byte in this many.
+  noise: Int? = none,  // It changes one byte in this many.
   swallowed_pair: (u8, u8)? = none,  // It swallows the second if that follows the first.
-  lost_pair: (u8, u8)? = none,       // It drops all that's sent along with these two, side by side.
-  flaky: u8? = none,                 // It swallows one in twenty of these.
-  swallows_every: Int? = none,       // It swallows the last of each so many bytes that it counts.
+  swallowed_before: (u8, u8)? = none,  // It swallows the first if the second follows it.
+  lost_pair: (u8, u8)? = none,  // It drops all that's sent along with these two, side by side.
+  flaky: u8? = none,  // It swallows one in twenty of these.
+  swallows_every: Int? = none,  // It swallows the last of each so many bytes that it counts.
   counts_only: u8? = none,
   counts_each_line: Bool = false,  // It starts its count again at each line ending.
   interrupt: u8? = none,  // This one throws away all that was sent along with it, up to there.
@@ -36,7 +37,11 @@ pub fn Channel.carry(edit self, bytes: [u8]) -> List<u8> {
   if @loses_data and bytes.starts_with(":C") { return [] }
   if @lost_pair is some((first, second)) and bytes.contains([first, second]) { return [] }
   var output = List<u8>()
-  for sent in bytes {
+  for at, sent in bytes {
+    if @swallowed_before is some((first, second)) and bytes[at..].starts_with([first, second]) {
+      continue
+    }
+
     var byte = if @clears_top_bit { sent & 0x7f } else { sent }
     expect not @hangs_up_on.has(byte)
     if @noise is some(odds) and @rng.below(odds) == 0 { byte ^= u8(1 + @rng.below(255)) }

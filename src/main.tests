@@ -1268,6 +1268,24 @@ test "nor for noise that spoils most data packets, however regular it is" (
   })
 }
 
+// ## Bytes that are lost beside a neighbor
+
+fn letters(size: Size) -> List<u8> { List.filled_by(size, at => 'a' + u8(at % 25)) }
+
+test "a byte that's swallowed before a certain neighbor gets quoted" {
+  (start, pair) = each(("\u{1b}[32m", (u8(0x1b), u8('['))), ("cd ~.", (u8('~'), u8('.'))))
+  direction = each(Direction.all)
+  move_file(
+    direction,
+    List.filled(1000, concat([start, letters(94), "\n"])).join([]),
+    call => { call.channel(direction).swallowed_before = pair },
+    (_, report, plan) => {
+      expect report.packets < 2000 and report.renegotiations >= 1
+      expect plan.quoting.unsafe == unsafe_of([pair.0])
+    },
+  )
+}
+
 // ## Bytes that fill a file
 
 fn firmware(padding: u8) -> List<u8> { all_ten_times() + List.filled(100_000, padding) }
