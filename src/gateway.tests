@@ -23,6 +23,7 @@ pub data Channel {
   counts_each_line: Bool = false,  // It starts its count again at each line ending.
   interrupt: u8? = none,  // This one throws away all that was sent along with it, up to there.
   loses_data: Bool = false,  // It drops each data packet on its way to the server.
+  spoils_data_at: Int? = none,  // It swallows this byte of each data packet, counting from 0.
   obeys_xoff: Bool = false,  // From XOFF until XON, nothing goes the other way. It swallows both.
   has_paused: Bool = false,
   previous: u8 = 0,
@@ -38,6 +39,7 @@ pub fn Channel.carry(edit self, bytes: [u8]) -> List<u8> {
   if @lost_pair is some((first, second)) and bytes.contains([first, second]) { return [] }
   var output = List<u8>()
   for at, sent in bytes {
+    if @spoils_data_at == at and (bytes.starts_with(":3") or bytes.starts_with(":C")) { continue }
     if @swallowed_before is some((first, second)) and bytes[at..].starts_with([first, second]) {
       continue
     }
