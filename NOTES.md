@@ -27,14 +27,15 @@
 13. A byte that I avoid never reaches my gateway, even when the gateway clears the top bit. On a line
     that keeps the top bit, the byte's twin with that bit set stays usable. This doesn't cover a
     gateway that only starts to clear the top bit in mid-call. For that, I avoid both bytes.
-14. A byte that keeps failing while the others pass gets quoted, however common it is in my file.
+14. A byte that keeps failing while the others pass gets quoted, however common it is in my file. So
+    does one that keeps being lost beside a certain neighbor.
     Noise that strikes all values alike gets no byte blamed. This needn't catch a rare byte that only
     sometimes harms its neighbor or its line. Losses that keep in step with a repeating file don't
     count as noise.
 15. My file isn't stopped by one escape sequence that my gateway dislikes, unless both of its bytes
     are digits. Noise, or a line that has died, gets no byte blamed for that. This doesn't cover a
-    pair that isn't an escape sequence, such as an offset's last digit and the byte after it. That
-    may end the call, and I use `--avoid` for it.
+    pair that isn't an escape sequence, such as an offset's last digit and the byte after it. Unless
+    rule 14 finds the byte, that may end the call, and I use `--avoid` for it.
 16. Once XON is unsafe in a direction, however that came about, XOFF is unsafe too, and is never sent
     that way.
 17. A resumed file is exactly the one now being moved, whatever a part holds. Until it's whole,
@@ -54,14 +55,14 @@
   high byte passes, those aren't tried alone. If anything in the call has had to be sent again, or a
   pattern passed after failing, it has to fail 3 to 30 more rounds, by how many patterns of digits are
   lost beside it.
-- A byte is also found unsafe by the strikes, the trial or the standoff that README.md describes.
-  Strikes and charges add up from one file of a call to the next.
+- A byte is also found unsafe by the strikes, the trial or the standoffs that README.md describes.
+  Strikes, charges and losses add up from one file of a call to the next.
 - That holds for one direction and the rest of the call. The byte isn't tried again, and nor is a
   longer packet. A new call starts afresh.
 - The twin of a byte that's avoided or already unsafe is only tried once some other byte has got
   through with its top bit set, in that direction and that probing. If none does, it's unsafe too.
 - A data packet that fails three times sets off probing. If that finds nothing, packets are halved,
-  and probing gets rarer. They double again after 16 clean ones.
+  and probing gets rarer. They about double again after 16 clean ones.
 - On a slow line, packets are kept short enough to cross in about half of `--timeout`.
 - The server hangs up after six timeouts in a row, 30 tries of one request, or 15 tries of a packet
   that holds one byte of the file, unless that begins a standoff.

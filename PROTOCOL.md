@@ -63,6 +63,7 @@ the SHA-256 (32) of that many bytes from a file's start. A name is UTF-8.
 | 8 plan | lane, the escapes in ascending order | 3 ok |
 | a data packet | | 6 stored: how much of the file it has (4), and perhaps where in the body an earlier copy was damaged (2) |
 | 12 read | offset (4), the most quoted bytes to send (2) | A data packet |
+| 16 recall | | 11 recalled: up to 32 bytes of the last data packet that it sent, or that arrived damaged, from the body's start |
 | 9 finished | size, bytes added by quoting, packets, resent, renegotiations (8 each) | 3 ok |
 | 15 skipped | | 3 ok |
 | 10 refused | reason (1) | 3 ok |
@@ -90,7 +91,8 @@ always from the file's start, and `finished` counts only what this call moved.
 When a data packet keeps failing, the server may test the line with data packets that hold only an
 offset. In an upload it gets those by a `read` at the file's end, which acknowledges nothing, and learns
 which byte is stuck by `count`s from its offset and the next. After timeouts, it may send a `tally` just
-to see that the caller is there.
+to see that the caller is there. If the packet is short, it sends `recall`, and compares the two ends'
+copies to see which byte was lost.
 
 A byte that's unsafe to the server, by `hello`, `findings` or an upload's `plan`, stays so for the call.
 A caller hangs up if it's asked for a pattern of one, or for data under a plan that leaves one out.

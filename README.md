@@ -128,10 +128,21 @@ That rule has limits:
 - If both bytes are digits, the call ends with "the line loses too many packets". So it may if noise
   also spoils most of the shortest packets.
 - It only covers escape sequences. If a gateway dislikes some other digit followed by a byte, a packet's
-  offset and its first byte may make that pair, and end the call. Pass `--avoid` for the byte.
+  offset and its first byte may make that pair. That ends the call, unless the byte alone is lost, as
+  below. Pass `--avoid` for the byte.
 - The blamed byte is quoted everywhere, though only one pair was at fault.
 - Finding it takes over 100 tries in each call, and each costs a `--timeout` if the gateway swallows
   the whole packet. Pass `--avoid` for it next time.
+
+## A byte that's lost beside a neighbor
+
+A gateway may swallow an ESC only before `[`. When a packet of up to 15 bytes of the file fails all its
+tries, the ends compare their copies to see which byte was lost. The first time, shorter packets just part
+the pair. **If that byte is then lost at a second place, it's quoted,** after a standoff in which most tries
+lose it too. So it is at once if no packet can part the two, and they aren't an escape sequence.
+
+A place doesn't count if halving happens to part the pair sooner, as it does about one time in eight.
+And a gateway that drops the whole packet shows no byte to blame, so each such pair is just parted.
 
 ## What's proved
 
@@ -209,6 +220,6 @@ simulated gateways, and by the scripts in test/ against real sockets and a real 
 ## Where things are
 
 In src/, `session` runs one call, using `probe` and `transfer` over a `link`. `noise`, `pace`,
-`suspects` and `standoff` decide what to do about failures, and `folder` keeps the files, within the
+`suspects`, `loss` and `standoff` decide what to do about failures, and `folder` keeps the files, within the
 `quota`. `caller` is the other end, and `client` connects it to a socket, and redials. Both ends share
 `quoting`, `cheapest`, `plan`, `inbox`, `parts`, `lane`, `message`, `packet` and `alphabet`.

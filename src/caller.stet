@@ -3,6 +3,7 @@
 import ./cheapest { Counts }
 import ./inbox { FileSize, Inbox, Prefix, Summary, prefix_of, summarize }
 import ./lane { Lane, Unsafe }
+import ./loss
 import ./message { Hello, Name, Page, Receipt, Refusal, Reply, Request }
 import ./packet { Arrival, Packet, Tag }
 import ./plan { Plan, Report, Room }
@@ -52,7 +53,8 @@ pub type Caller {
   avoided: Unsafe,
   pub readonly unsafe: Unsafe,  // on the way to the server, with those that are avoided
   reader: packet.Reader,
-  damaged: List<u8> = [],  // the body of the last packet that was asked for again
+  damaged: List<u8> = [],    // the body of the last packet that was asked for again
+  last_data: List<u8> = [],  // the start of the last data that it sent, or that arrived damaged
   tally: Tally = Tally {},
   pub readonly has_begun: Bool = false,  // The server has sent a packet with this call's tag.
   pub readonly parting: Refusal? = none,  // a reason for hanging up, which may be an earlier call's
@@ -150,6 +152,7 @@ fn Caller.answer(edit self, arrival: Arrival) -> List<Packet> {
   match kind {
     :greeting => if @has_begun { [] } else { @answer_greeting(arrival) }
     :request | :data_down if not arrival.is_intact => {
+      if kind is :data_down { @last_data = body.first_items(loss.max_copy_size) }
       @damaged = body
       [Packet { kind: :nak, number, body: [] }]
     }
@@ -270,8 +273,11 @@ fn Caller.answer_request(edit self, request: Request, number: u8) -> List<Packet
     }
     :read(offset, room) => {
       underway = @underway else fail Refusal.confused
-      return [Packet { kind: :data_up, number, body: underway.read(offset, room, @unsafe) }]
+      body = underway.read(offset, room, @unsafe)
+      @last_data = body.first_items(loss.max_copy_size)
+      return [Packet { kind: :data_up, number, body }]
     }
+    :recall => :recalled(@last_data)
     :finished(report) => {
       if @underway.take() is some(underway) { @outcomes.push(underway.into_outcome(report)) }
       :ok

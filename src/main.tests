@@ -1312,13 +1312,26 @@ test "any byte that keeps being lost beside any neighbor is quoted, and no other
   gap: Gap,
   noise: NoisePeriod?,
 ) {
+  // After the first pair, packets hold one byte until 16 are clean, so the file has to outlast
+  // that.
   move_file(
     direction,
-    List.filled(12, grudge.line(gap)).join([]),
+    List.filled(12 + 3000 / (gap + 2), grudge.line(gap)).join([]),
     call => {
       call.channel(direction) = Channel { ..grudge.channel(), noise: noise.map(odds => Int(odds)) }
     },
     (_, _, plan) => expect plan.quoting.unsafe == unsafe_of(with_xoff([grudge.byte])),
+  )
+}
+
+test "so is one whose lines would keep step with packets that halve and double" {
+  (direction, (length, at)) = (each(Direction.all), each((56, 28), (140, 138), (1500, 750)))
+  line = concat([letters(at), "\u{1b}[", letters(length - at - 2)])
+  move_file(
+    direction,
+    List.filled(20, line).join([]),
+    call => { call.channel(direction).swallowed_before = (0x1b, '[') },
+    (_, _, plan) => expect "{plan.quoting.unsafe}" == "1b",
   )
 }
 

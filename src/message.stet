@@ -63,7 +63,8 @@ pub type Request =
   | start(offset: FileSize)  // There was a part. The file goes on from its end, or else from 0.
   | plan(Plan)
   | count(offset: FileSize, Page)  // How often does each value occur from there on?
-  | read(offset: FileSize, Room)   // Send the data packet that starts there.
+  | read(offset: FileSize, Room)  // Send the data packet that starts there.
+  | recall  // What's your copy of the last data packet that you sent, or that arrived damaged?
   | finished(Report)
   | skipped  // The receiver already has the same bytes under that name.
   | refused(Refusal)
@@ -89,6 +90,7 @@ pub type Reply =
   | counts([u32; page_size])
   | stored(Receipt)
   | prefix(Prefix)
+  | recalled(List<u8>)
 
 // The packet was intact, so its sender doesn't speak this protocol.
 pub data Malformed {}
@@ -110,6 +112,7 @@ pub fn Request.encode(self) -> List<u8> {
     :hash(size) => concat([[13], u32(size).be_bytes()])
     :start(offset) => concat([[14], u32(offset).be_bytes()])
     :skipped => concat([[15]])
+    :recall => concat([[16]])
   })
 }
 
@@ -130,6 +133,7 @@ fn read_request(edit input: Cursor) -> Request {
     13 => :hash(read_file_size(edit input))
     14 => :start(read_file_size(edit input))
     15 => :skipped
+    16 => :recall
     else => fail Malformed {}
   }
 }
@@ -151,6 +155,7 @@ pub fn Reply.encode(self) -> List<u8> {
     :counts(counts) => concat([[8], counts.flat_map(count => copy count.be_bytes()[..])])
     :prefix(prefix) => concat([[9], prefix_bytes(prefix)])
     :get(name, some(existing)) => concat([[10], prefix_bytes(existing), name.bytes])
+    :recalled(body) => concat([[11], body])
   })
 }
 
@@ -186,6 +191,7 @@ fn read_reply(edit input: Cursor) -> Reply {
       existing = read_prefix(edit input)
       :get(read_name(edit input), existing)
     }
+    11 => :recalled(input.bytes(input.remaining()))
     else => fail Malformed {}
   }
 }

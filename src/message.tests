@@ -7,7 +7,7 @@ test "a request reads back" (request: Request) {
 test "a reply reads back" (reply: Reply) { expect decode_reply(reply.encode()) == reply }
 
 test "whatever is accepted has only that one spelling" (opcode: u8, rest: List<u8>) {
-  body = to_digits([opcode % 16] + rest)
+  body = to_digits([opcode % 17] + rest)
   if decode_request(body) is some(request) { expect request.encode() == body }
   if decode_reply(body) is some(reply) { expect reply.encode() == body }
 }
@@ -26,6 +26,7 @@ expect Reply.put(Summary { size: 5, check: 0xdeadbeef }, "a").encode() == "07000
 expect Request.hash(0x1234).encode() == "0D00001234"
 expect Request.start(0x1234).encode() == "0E00001234"
 expect Request.skipped.encode() == "0F"
+expect Request.recall.encode() == "10" and Reply.recalled([0x1b]).encode() == "0B1B"
 
 expect Reply.prefix(inbox.prefix_of("abc")).encode()
   == "0900000003BA7816BF8F01CFEA414140DE5DAE2223B00361A396177A9CB410FF61F20015AD"

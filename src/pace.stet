@@ -2,6 +2,7 @@
 //
 // The line may have changed, which probing will show. Or it may be noisy, or dislike some sequence
 // of bytes, and then shorter packets help. They grow again once the trouble has passed.
+import random
 import ./plan { Room, min_room }
 
 const clean_packets_to_grow = 16
@@ -13,6 +14,7 @@ pub type Pace {
   clean_packets: Size = 0,  // in a row, at this room
   stalls: Size = 0,
   stalls_at_min_room: Size = 0,  // since a packet last went through
+  rng: random.Rng = random.new(1),
 }
 
 pub fn Pace.new(room: Room) -> Pace { Pace { full_room: room, room } }
@@ -22,7 +24,10 @@ pub fn Pace.note_packet(edit self, was_resent: Bool) {
   @clean_packets = if was_resent { 0 } else { @clean_packets + 1 }
   if @clean_packets == clean_packets_to_grow {
     @clean_packets = 0
-    @room = min(2 * @room, @full_room)
+
+    // Exact doubling can keep step with a repeating file, so that a pair which the gateway dislikes
+    // is always parted by luck, and never reaches a packet that's short enough to examine.
+    @room = min(2 * @room - @rng.below(@room / 4 + 1), @full_room)
   }
 }
 

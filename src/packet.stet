@@ -11,7 +11,7 @@ pub const max_length = 1024
 pub type Length = Int where min_length <= it <= max_length
 
 pub const header_size = 3
-const check_size = 8
+pub const check_size = 8
 
 // The part of a packet's length that isn't its body.
 pub const overhead = 2 + header_size + check_size

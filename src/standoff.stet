@@ -1,6 +1,6 @@
-// Tells an escape sequence that a gateway dislikes from noise, or from a line that has died.
+// Tells a sequence of bytes that a gateway dislikes from noise, or from a line that has died.
 //
-// A standoff begins when the sequence has failed all its tries in a packet by itself. The packet is
+// A standoff begins when the sequence has failed all its tries in a short packet. The packet is
 // then tried some more, among data packets that are all digits. They go in random order, so that no
 // noise, however regular, can keep to one of the two.
 import random

@@ -5,10 +5,11 @@ import ./cheapest { Counts, are_counts_of, is_cheapest }
 import ./inbox { FileSize, Inbox }
 import ./lane { Direction, Lane, Unsafe, xoff, xon }
 import ./link { Link }
+import ./loss { Loss }
 import ./message { Refusal }
 import ./pace { Pace }
 import ./parts { Keeper }
-import ./plan { Chunk, Plan, Report, min_room, offset_digits }
+import ./plan { Chunk, Plan, Report, Room, min_room, offset_digits }
 import ./probe
 import ./standoff { Standoff }
 import ./suspects { Suspects }
@@ -51,6 +52,7 @@ pub type Transfer {
   pace: Pace,
   suspects: Suspects,
   standoff: Standoff? = none,  // over the packet that's next, if it won't go through
+  loss: Loss? = none,          // the latest, until the transfer gets past it
   pub readonly report: Report = Report {},
 }
 
@@ -58,6 +60,7 @@ pub type Transfer {
 spec fn was_blamed(byte: u8) -> Bool {
   (any probe.review returned lane { lane.unsafe.has(byte) })
     or (any Transfer.blame returned blamed { blamed.has(byte) })
+    or (any Transfer.blame_loss returned blamed { blamed == byte })
     or (any Transfer.blame_sequence returned blamed { blamed == byte })
 }
 
@@ -247,6 +250,10 @@ fn Transfer.advance(edit self, edit link: Link, edit connection: Connection) {
   @report.packets += 1
   @pace.note_packet(was_resent: resent > 0)
   @standoff = none
+  if @loss is some(last) and last.offset < @offset {
+    @suspects.parted.add(last.victim)
+    @loss = none
+  }
 
   blamed = @blame(edit link, edit connection, body, damaged_at)
   if not blamed.is_empty() {
@@ -321,12 +328,17 @@ fn Transfer.recover(edit self, edit link: Link, edit connection: Connection) {
     forgets_nothing(@plan.quoting.unsafe, (old @plan).quoting.unsafe)
   }
 
-  match @pace.note_stall() {
+  room = @pace.room
+  remedy = @pace.note_stall()
+  is_last_chance = remedy is :last_resort and @standoff is none
+  if @blame_loss(edit link, edit connection, room, is_last_chance) is some(byte) {
+    return @quote(edit link, edit connection, byte)
+  }
+
+  match remedy {
     :carry_on => {}
     :last_resort => if @blame_sequence(edit link, edit connection) is some(byte) {
-      var lane = @plan.lane()
-      lane.unsafe.add(byte)
-      @renegotiate(edit link, edit connection, lane)
+      @quote(edit link, edit connection, byte)
     }
     :probe => {
       found = probe.review(edit link, edit connection, @cargo.direction(), @plan.lane())
@@ -335,6 +347,64 @@ fn Transfer.recover(edit self, edit link: Link, edit connection: Connection) {
   }
 
   link.break_silence(edit connection)
+}
+
+fn Transfer.quote(edit self, edit link: Link, edit connection: Connection, byte: u8) {
+  var lane = @plan.lane()
+  lane.unsafe.add(byte)
+  @renegotiate(edit link, edit connection, lane)
+}
+
+// For a packet of this room that has just failed all its tries. Returns the byte that it keeps
+// losing, if that has held the call up before, or if the call would otherwise end.
+fn Transfer.blame_loss(
+  edit self,
+  edit link: Link,
+  edit connection: Connection,
+  room: Room,
+  is_last_chance: Bool,
+) -> u8? {
+  if room > loss.max_room { return none }
+  lost = try @find_loss(edit link, edit connection, room)
+  @loss = lost
+
+  // If a whole escape sequence is at fault, it's the escape that gets the blame.
+  is_stuck = is_last_chance and lost.victim.escape is none
+  if not is_stuck and not @suspects.parted.has(lost.victim) { return none }
+
+  // Noise may have picked the byte, even in a packet that can't get through, so most tries have to
+  // agree on it.
+  var standoff = try Standoff.over([lost.victim.byte]), lead = 0
+  loop {
+    match standoff.next_move() {
+      :try_digits => standoff.note_digits(@digits_pass(edit link, edit connection))
+      :try_sequence => {
+        if @next_passes(edit link, edit connection, room) { return none }
+        lead += if @find_loss(edit link, edit connection, room) == lost { 1 } else { -1 }
+      }
+      :convict => return if lead > 0 { standoff.suspect } else { none }
+      :give_up => return none
+    }
+  }
+}
+
+// Compares the two ends' copies of the packet that has just failed.
+fn Transfer.find_loss(self, edit link: Link, edit connection: Connection, room: Room) -> Loss? {
+  damaged = link.damaged
+  :recalled(theirs) = link.ask(edit connection, :recall) else fail Refusal.confused
+  match @cargo {
+    :outgoing(file) => loss.find(@plan, @plan.pack(file, @offset, room).0, theirs)
+    :incoming(_, _) => loss.find(@plan, theirs, damaged)
+  }
+}
+
+// Tries the packet that's next, only to see if it gets through.
+fn Transfer.next_passes(self, edit link: Link, edit connection: Connection, room: Room) -> Bool {
+  match @cargo {
+    :outgoing(file) =>
+      link.send_data(edit connection, @plan.pack(file, @offset, room).0) is not none
+    :incoming(_, _) => link.fetch_data(edit connection, @offset, room) is not none
+  }
 }
 
 // For a packet that keeps failing, and can't be made shorter. Returns the byte that's to blame, or
