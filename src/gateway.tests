@@ -25,6 +25,7 @@ pub data Channel {
   loses_data: Bool = false,  // It drops each data packet on its way to the server.
   spoils_data_at: Int? = none,  // It swallows this byte of each data packet, counting from 0.
   obeys_xoff: Bool = false,  // From XOFF until XON, nothing goes the other way. It swallows both.
+  passes_flow_control: Bool = false,  // It passes them on as well.
   has_paused: Bool = false,
   previous: u8 = 0,
   column: Int = 0,
@@ -56,7 +57,7 @@ pub fn Channel.carry(edit self, bytes: [u8]) -> List<u8> {
 
     if @obeys_xoff and byte is 0x11 | 0x13 and not @swallowed.has(byte) {
       @has_paused = byte == 0x13
-      continue
+      if not @passes_flow_control { continue }
     }
 
     if @interrupt == byte {

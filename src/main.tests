@@ -986,6 +986,34 @@ test "such a line isn't left paused when it begins to obey XOFF" {
   )
 }
 
+fn all_400_times() -> List<u8> { List.filled(400, copy all_bytes).join([]) }
+
+test "a gateway that begins to obey XOFF in mid-file gets XOFF and XON quoted" {
+  direction = each(Direction.all)
+  move_file(
+    direction,
+    all_400_times(),
+    call => {
+      while call.channel(direction).offered.size < 40_000 { call.step() }
+
+      call.channel(direction).obeys_xoff = true
+    },
+    (_, _, plan) => expect "{plan.quoting.unsafe}" == "11 13",
+  )
+}
+
+test "neither is quoted on a line that passes them on, whether or not it obeys them" {
+  (direction, obeys_xoff) = (each(Direction.all), each(true, false))
+  move_file(
+    direction,
+    all_400_times(),
+    call => {
+      call.channel(direction) = Channel { obeys_xoff, passes_flow_control: true }
+    },
+    (_, report, plan) => expect "{plan.quoting.unsafe}" == "none" and report.resent == 0,
+  )
+}
+
 type Finder = survey | review | strikes | trial | standoff
 
 test "however XON is found unsafe, XOFF is too, and is in no later packet" {
