@@ -26,7 +26,9 @@ pub data Channel {
   spoils_data_at: Int? = none,  // It swallows this byte of each data packet, counting from 0.
   obeys_xoff: Bool = false,  // From XOFF until XON, nothing goes the other way. It swallows both.
   passes_flow_control: Bool = false,  // It passes them on as well.
+  ignores_xons: Size = 0,  // Noise spoils this many of the XONs that would restart it.
   has_paused: Bool = false,
+  times_left_paused: Size = 0,
   previous: u8 = 0,
   column: Int = 0,
   counted: Int = 0,
@@ -55,6 +57,11 @@ pub fn Channel.carry(edit self, bytes: [u8]) -> List<u8> {
       if @counted % period == 0 { continue }
     }
 
+    if byte == 0x11 and @has_paused and @ignores_xons > 0 {
+      @ignores_xons -= 1
+      continue
+    }
+
     if @obeys_xoff and byte is 0x11 | 0x13 and not @swallowed.has(byte) {
       @has_paused = byte == 0x13
       if not @passes_flow_control { continue }
@@ -76,6 +83,7 @@ pub fn Channel.carry(edit self, bytes: [u8]) -> List<u8> {
     }
   }
 
+  if @has_paused { @times_left_paused += 1 }
   output
 }
 

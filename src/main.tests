@@ -1014,6 +1014,61 @@ test "neither is quoted on a line that passes them on, whether or not it obeys t
   )
 }
 
+table Flow  | byte: u8 {
+  xon       | 0x11
+  xoff      | 0x13
+  xon_twin  | 0x91
+  xoff_twin | 0x93
+  letter    | 'x'
+}
+
+// What else the gateway starts to do, when it starts to obey XOFF. A flaky byte sets off trials.
+data Onset {
+  after: u8,
+  passes_flow_control: Bool,
+  clears_top_bit: Bool,
+  flaky: Flow?,
+  length: packet.Length?,
+}
+
+test "whatever either end sends, and whenever a gateway starts to obey XOFF, it's never left paused" (
+  direction: Direction,
+  cycle: [Flow; 3],
+  onset: Onset,
+) {
+  (xoff, flaky) = (each(Flow.xoff, Flow.xoff_twin).byte, onset.flaky?.byte)
+  if flaky is some(byte) and byte % 0x80 == 0x11 { return }  // It has to obey XON.
+  move_file(
+    direction,
+    List.filled_by(12_000, at => if at % 4 == 0 { xoff } else { cycle[at % 4 - 1].byte }),
+    call => {
+      call.run_until_data(onset.after % 4)
+      call.channel(direction) = Channel {
+        obeys_xoff: true,
+        passes_flow_control: onset.passes_flow_control,
+        clears_top_bit: onset.clears_top_bit,
+        swallows_every: if flaky is none { none } else { 200 },
+        counts_only: flaky,
+        line_limit: onset.length.map(length => Int(length)),
+      }
+    },
+    (call, _, _) => expect call.down.times_left_paused + call.up.times_left_paused == 0,
+  )
+}
+
+test "the server's XON is sent again if it's lost, after patterns or after data" {
+  is_probing = each(true, false)
+  move_file(
+    :down,
+    all_without([0x11]),
+    call => {
+      if not is_probing { call.run_until_data(1) }
+      call.down = Channel { obeys_xoff: true, passes_flow_control: true, ignores_xons: 3 }
+    },
+    (call, _, plan) => expect call.down.ignores_xons == 0 and "{plan.quoting.unsafe}" == "none",
+  )
+}
+
 type Finder = survey | review | strikes | trial | standoff
 
 test "however XON is found unsafe, XOFF is too, and is in no later packet" {

@@ -287,6 +287,16 @@ test "no caller can fetch a part, or write to one by its name" {
   })
 }
 
+test "a caller that hears nothing after an XOFF sends XON again, and otherwise only knocks" {
+  byte = each(u8(0x13), u8('x'))
+  with_server(() => {
+    Verb.put.offer("f", [byte])
+    var relay = Verb.put.relay("f")
+    relay.pass(0)
+    expect write_bytes("near", "", 6s).bytes().has(0x11) == (byte == 0x13)
+  })
+}
+
 // ## Several uploads of one name
 
 test "an upload resumes while the server still waits on the dead call" {
