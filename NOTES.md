@@ -49,6 +49,8 @@
 22. Skipping leaves the receiver's file untouched, down to the time that it was last written.
 23. Nothing that's left on the line from an earlier call is taken for part of this one. However much of
     it a gateway shows either end as a call begins, the right file is moved, or truly skipped.
+24. An XOFF that either end sends never leaves a gateway paused, if that gateway obeys XON. On a line that
+    leaves both alone, neither is quoted.
 
 ## Other rules that a user would notice
 - A byte is found unsafe if its test pattern fails three times among others, and once alone. If no
@@ -63,6 +65,8 @@
   through with its top bit set, in that direction and that probing. If none does, it's unsafe too.
 - A data packet that fails three times sets off probing. If that finds nothing, packets are halved,
   and probing gets rarer. They about double again after 16 clean ones.
+- XON also follows 93, in case the top bit is cleared. By rule 2, an XON that's unsafe isn't sent, so 91 is,
+  unless that's unsafe too. These don't count as quoting.
 - On a slow line, packets are kept short enough to cross in about half of `--timeout`.
 - The server hangs up after six timeouts in a row, 30 tries of one request, or 15 tries of a packet
   that holds one byte of the file, unless that begins a standoff.

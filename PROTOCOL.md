@@ -28,6 +28,10 @@ before the closing colon means that it was cut.
 The server numbers each packet that it sends, even a repeat, modulo 256 from a random start. All the
 patterns of a round share a number, and an answer has the number of what it answers.
 
+A packet that holds XOFF (13) or its twin (93) is followed by XON (11) on a line of its own, unless a later
+pattern of the same round does that job. If XON is unsafe its twin (91) goes instead, and if both are, nothing
+does. That line is sent again after each of the server's timeouts, or with each of the caller's knocks.
+
 ## The greeting
 
 A gateway may show either end what's left of earlier calls. So for each call the server draws a

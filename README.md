@@ -36,9 +36,11 @@ It prints something like this:
 - Probing sends nearly every byte. If one would hang up your gateway, as Ctrl-] may, pass `--avoid 1d`.
   Its twin 9d, which a 7-bit gateway would turn into 1d, is then only sent where the top bit is seen
   to be kept. If your gateway may *start* to clear that bit in mid-call, avoid both.
-- Once XON (11) is avoided or found unsafe in a direction, XOFF (13) is unsafe that way too, since nothing
-  could then restart a gateway that it paused. Until then both are sent, so pass `--avoid 11` if your
-  gateway already obeys XOFF when it begins to ignore XON.
+- XON (11) follows each packet that holds XOFF (13), so a gateway may obey them, or start to at any time.
+  If it swallows them they're quoted, and if it passes them on they needn't be.
+- Once XON is avoided or found unsafe in a direction, XOFF is unsafe that way too, since nothing could then
+  restart a gateway that it paused. Until then both are sent, so pass `--avoid 11` if your gateway obeys
+  XOFF but ignores XON.
 - The default timeouts are enough down to about 600 baud. For a slower line, raise `--timeout` at both ends.
 - There's no sign-in, so listen only where you trust the callers. One address may take every connection,
   since all the callers behind a gateway share one. Uploads never replace a file.
@@ -156,8 +158,10 @@ that are agreed for a file.
   packets carry just one.
 - **Unsafe bytes, from the server.** Once a byte is avoided or found unsafe in a direction, every later
   plan of that call quotes it that way. It's in no data or test pattern that the server sends that way, and
-  in no pattern that it asks for. All else that the server sends is digits, colons and line endings.
-- **XOFF.** Once XON is avoided or found unsafe in a direction, the same holds for XOFF.
+  in no pattern that it asks for. All else that the server sends is digits, colons and line endings, and
+  XON or its twin while that isn't unsafe.
+- **XOFF.** Once XON is avoided or found unsafe in a direction, the same holds for XOFF. Until then, each
+  XOFF that either end sends has an XON after it in the same write.
 - **Unsafe bytes, from the caller.** `put` and `get` never send a byte that any `--avoid` names, nor one
   that they've been told in that call is unsafe to the server. That's checked on every request, and they
   hang up if it asks for one.
@@ -203,7 +207,7 @@ simulated gateways, and by the scripts in test/ against real sockets and a real 
 - that nothing from an earlier call is taken for part of this one, and that both ends wait for scrollback
 - that probing finds the right bytes and length, and that clustered failures are noticed
 - that probing, strikes, trials and standoffs tell a failing byte from noise, and blame the right one
-- that probing doesn't leave a gateway paused, and that a caller gives up when no server answers
+- that XON follows XOFF's twin, that a lost XON is sent again, and that a caller gives up when no server answers
 - that a pattern is only reported to get through if it arrived intact
 - that the other messages read back, and so that both ends have the same plan, findings and counts
 - reading the options, the packets' framing and line endings, sending again, and the totals in the report
@@ -222,4 +226,4 @@ simulated gateways, and by the scripts in test/ against real sockets and a real 
 In src/, `session` runs one call, using `probe` and `transfer` over a `link`. `noise`, `pace`,
 `suspects`, `loss` and `standoff` decide what to do about failures, and `folder` keeps the files, within the
 `quota`. `caller` is the other end, and `client` connects it to a socket, and redials. Both ends share
-`quoting`, `cheapest`, `plan`, `inbox`, `parts`, `lane`, `message`, `packet` and `alphabet`.
+`quoting`, `cheapest`, `plan`, `inbox`, `parts`, `lane`, `message`, `flow`, `packet` and `alphabet`.

@@ -1,6 +1,7 @@
 // The caller's side of the protocol. It only answers, and the server makes every decision. Any
 // request may come twice, since its answer may have been lost.
 import ./cheapest { Counts }
+import ./flow
 import ./inbox { FileSize, Inbox, Prefix, Summary, prefix_of, summarize }
 import ./lane { Lane, Unsafe }
 import ./loss
@@ -53,8 +54,9 @@ pub type Caller {
   avoided: Unsafe,
   pub readonly unsafe: Unsafe,  // on the way to the server, with those that are avoided
   reader: packet.Reader,
-  damaged: List<u8> = [],    // the body of the last packet that was asked for again
+  damaged: List<u8> = [],  // the body of the last packet that was asked for again
   last_data: List<u8> = [],  // the start of the last data that it sent, or that arrived damaged
+  may_have_paused: Bool = false,  // Its last answer had an XOFF.
   tally: Tally = Tally {},
   pub readonly has_begun: Bool = false,  // The server has sent a packet with this call's tag.
   pub readonly parting: Refusal? = none,  // a reason for hanging up, which may be an earlier call's
@@ -116,19 +118,29 @@ pub fn Caller.arrived(self) -> [u8] {
 // over before its time.
 pub fn Caller.feed(edit self, bytes: [u8]) -> List<u8> fails Refusal {
   claim if succeeds { (old @unsafe).is_absent_from(result) }
+  claim if succeeds { @unsafe.has(lane.xon) or not flow.leaves_paused(result) }
 
   // A few naks keep the server waiting while scrollback is shown. One for each of its packets could
   // jam a gateway that reads nothing until then.
   var output = List<u8>(), early_nak = List<u8>()
   for arrival in @reader.feed(bytes) {
     @note(arrival)
-    for answer in @answer(arrival) {
-      wire = answer.encode(@reader.tag)
-      if answer.kind is :nak and not @has_begun { early_nak = wire } else { output.append(wire) }
-    }
+    answers = @answer(arrival)
+    if answers.is_empty() { continue }
+    wire = flow.encode(answers, @reader.tag, flow.restart(@unsafe))
+    is_nak = answers[0].kind is :nak
+    if not is_nak { @may_have_paused = flow.can_pause(wire) }
+    if is_nak and not @has_begun { early_nak = wire } else { output.append(wire) }
   }
 
   early_nak + output
+}
+
+// Returns what to send when the server is silent, which may be because an XON was lost.
+pub fn Caller.nudge(self) -> List<u8> {
+  claim @unsafe.is_absent_from(result)
+
+  knock.bytes + if @may_have_paused { flow.restart(@unsafe) } else { List<u8>() }
 }
 
 // Until the call has begun, its server may be waiting behind what's left of earlier ones.

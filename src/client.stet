@@ -191,7 +191,7 @@ fn answer_next(socket: net.Conn, edit party: Caller, patience: Duration) {
     now = Clock.monotonic()
     if now >= deadline { fail CallError.silent }
     if now >= knock_at {
-      socket.add(caller.knock.bytes)
+      socket.add(party.nudge())
       knock_at = now + knock_interval
     }
 

@@ -2,8 +2,9 @@
 // answers. So the caller needs no timer, and only has to make its answers safe to repeat.
 import tasks
 import server/listener { Connection }
+import ./flow
 import ./inbox { FileSize }
-import ./lane { can_be_unsafe }
+import ./lane { Unsafe, can_be_unsafe, xoff, xon }
 import ./message { Hello, Patterns, Receipt, Refusal, Reply, Request }
 import ./packet { Arrival, Kind, Packet, Tag }
 import ./plan { Room }
@@ -32,6 +33,15 @@ pub fn Link.new(timeout: Duration) -> Link {
 // Apart from the payload's, it has only bytes that every line has to carry.
 spec fn adds_nothing_to(payload: [u8], wire: [u8]) -> Bool {
   every byte in wire { payload.has(byte) or not can_be_unsafe(byte) }
+}
+
+// Apart from the payload's, it has no unsafe byte.
+spec fn adds_nothing_unsafe(payload: [u8], unsafe: Unsafe, wire: [u8]) -> Bool {
+  every byte in wire { payload.has(byte) or not unsafe.has(byte) }
+}
+
+fn restart_after(payload: [u8], unsafe: Unsafe) -> List<u8> {
+  if flow.can_pause(payload) { flow.restart(unsafe) } else { [] }
 }
 
 // Finds the live caller among whatever a gateway shows of earlier calls, and takes on its tag. No
@@ -103,14 +113,21 @@ pub fn Link.try_asking(
 }
 
 // Sends the patterns, and returns the bytes of those that reached the caller.
-pub fn Link.probe_down(edit self, edit connection: Connection, patterns: Patterns) -> List<u8> {
-  claim before Connection.send(_, wire) { adds_nothing_to(patterns.bytes, wire) }
+pub fn Link.probe_down(
+  edit self,
+  edit connection: Connection,
+  patterns: Patterns,
+  unsafe: Unsafe,
+) -> List<u8> {
+  claim before Connection.send(_, wire) { adds_nothing_unsafe(patterns.bytes, unsafe, wire) }
+  claim before Connection.send(_, wire) { unsafe.has(xon) or not flow.leaves_paused(wire) }
 
   @number +%= 1
-  connection.send(
-    patterns.packets(:probe_down, @number).flat_map(probe => probe.encode(@reader.tag))
-  )
-  :heard(bytes) = @ask(edit connection, :tally(@number)) else fail Refusal.confused
+  restart = restart_after(patterns.bytes, unsafe)
+  connection.send(flow.encode(patterns.packets(:probe_down, @number), @reader.tag, restart))
+  tally = Request.tally(@number).encode()
+  answer = @exchange(edit connection, :request, tally, max_request_tries, restart: restart)
+  :heard(bytes) = reply_in(answer else fail Refusal.unreliable) else fail Refusal.confused
   bytes
 }
 
@@ -141,10 +158,17 @@ pub fn Link.break_silence(edit self, edit connection: Connection) {
 }
 
 // Returns none if the packet won't go through.
-pub fn Link.send_data(edit self, edit connection: Connection, body: [u8]) -> Receipt? {
-  claim before Connection.send(_, wire) { adds_nothing_to(body, wire) }
+pub fn Link.send_data(
+  edit self,
+  edit connection: Connection,
+  body: [u8],
+  unsafe: Unsafe,
+) -> Receipt? {
+  claim before Connection.send(_, wire) { adds_nothing_unsafe(body, unsafe, wire) }
+  claim before Connection.send(_, wire) { unsafe.has(xon) or not flow.leaves_paused(wire) }
 
-  answer = try @exchange(edit connection, :data_down, body, max_data_tries)
+  restart = restart_after(body, unsafe)
+  answer = try @exchange(edit connection, :data_down, body, max_data_tries, restart: restart)
   :stored(receipt) = reply_in(answer) else fail Refusal.confused
   receipt
 }
@@ -178,13 +202,17 @@ fn Link.exchange(
   body: [u8],
   tries: u8,
   patience: Size = max_silences,  // It stops trying after this many timeouts in a row.
+  restart: [u8] = [],  // for a gateway that this packet, or the patterns before it, may pause
 ) -> Packet? {
-  claim before Connection.send(_, wire) { adds_nothing_to(body, wire) }
+  claim before Connection.send(_, wire) { adds_nothing_to(body + restart, wire) }
+  claim before Connection.send(_, wire) {
+    if restart.has(xon) and not restart.has(xoff) { not flow.leaves_paused(wire) }
+  }
 
   @heard.clear()
   @damaged.clear()
   for earlier_tries in 0..tries {
-    @send(edit connection, kind, body)
+    @send(edit connection, kind, body, restart)
     deadline = Clock.monotonic() + @timeout
     var has_failed = false
     while not has_failed and @receive(edit connection, deadline) is some(arrivals) {
@@ -209,6 +237,8 @@ fn Link.exchange(
       }
     }
 
+    // It may have been lost.
+    if not has_failed and not restart.is_empty() { connection.send(restart) }
     @failures += 1
     @silences = if has_failed { 0 } else { @silences + 1 }
     if @silences >= max_silences { fail Refusal.unreliable }
@@ -218,9 +248,10 @@ fn Link.exchange(
   none
 }
 
-fn Link.send(edit self, edit connection: Connection, kind: Kind, body: [u8]) {
+fn Link.send(edit self, edit connection: Connection, kind: Kind, body: [u8], restart: [u8] = []) {
   @number +%= 1
-  connection.send(Packet { kind, number: @number, body: copy body }.encode(@reader.tag))
+  sent = Packet { kind, number: @number, body: copy body }
+  connection.send(flow.encode([sent], @reader.tag, restart))
 }
 
 // Returns none once the deadline has passed, even if the caller is still sending.

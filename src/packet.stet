@@ -51,12 +51,16 @@ pub data Packet { kind: Kind, number: u8, body: List<u8> }
 pub fn Packet.encode(self, tag: Tag) -> List<u8> {
   // Apart from its body, a packet has only bytes that every line has to carry.
   claim every byte in result { is_digit(byte) or is_framing(byte) or @body.has(byte) }
+  claim every byte in @body { result.has(byte) }
 
   checked = [@kind.digit] + to_digits([@number]) + @body
   check = crc.crc32(0, checked) ^ @kind.mask(tag)
   whole = [mark] + checked + to_digits(check.be_bytes()) + [mark]
+  prove every byte in @body { whole.has(byte) }
   var lines = List<u8>()
   for at, byte in whole {
+    invariant every earlier in whole[..at] { lines.has(earlier) }
+
     if @kind.is_folded and at > 0 and at % min_length == 0 { lines.extend("\r\n") }
     lines.push(byte)
   }

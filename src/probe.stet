@@ -3,6 +3,7 @@
 import random
 import server/listener { Connection }
 import ./alphabet
+import ./flow
 import ./lane { Direction, Lane, Unsafe, can_be_unsafe, xoff, xon }
 import ./link { Link }
 import ./message { Patterns }
@@ -49,9 +50,13 @@ spec fn covers(found: Unsafe, known: Unsafe) -> Bool {
     })
 }
 
-// They're of the wanted bytes, apart from an XON that isn't unsafe.
-spec fn keeps_to(patterns: Patterns, wanted: [u8], unsafe: Unsafe) -> Bool {
-  every byte in patterns.bytes { wanted.has(byte) or (byte == xon and not unsafe.has(xon)) }
+// Nor is a risk taken with the XON, or its twin, that goes after these patterns.
+spec fn can_restart(patterns: Patterns, known: Unsafe, at_first: Unsafe) -> Bool {
+  not flow.can_pause(patterns.bytes) or can_be_risked(flow.restart(known), at_first)
+}
+
+spec fn keeps_to(patterns: Patterns, wanted: [u8]) -> Bool {
+  every byte in patterns.bytes { wanted.has(byte) }
 }
 
 pub fn survey(
@@ -60,14 +65,15 @@ pub fn survey(
   direction: Direction,
   take avoided: Unsafe,
 ) -> Lane {
-  claim before send(_, _, way, patterns) {
-    way == direction and can_be_risked(patterns.bytes, old avoided)
+  claim before send(_, _, way, patterns, known) {
+    way == direction and can_be_risked(patterns.bytes, old avoided) and known.includes(old avoided)
   }
 
   claim if succeeds {
     covers(result.unsafe, old avoided) and result.unsafe.rules_out_a_hang()
   }
 
+  claim before send(_, _, _, patterns, known) { can_restart(patterns, known, old avoided) }
   claim before send(_, _, _, patterns) { not ((old avoided).has(xon) and patterns.bytes.has(xoff)) }
 
   // XOFF may pause the line, so it can't be tried without XON.
@@ -75,7 +81,7 @@ pub fn survey(
   if unsafe.has(xon) { unsafe.add(xoff) }
 
   find_unsafe(edit link, edit connection, direction, edit unsafe)
-  Lane { unsafe, length: find_length(edit link, edit connection, direction) }
+  Lane { length: find_length(edit link, edit connection, direction, unsafe), unsafe }
 }
 
 // Looks again at a line that has begun to fail. The line never earns back trust that it has lost.
@@ -85,8 +91,14 @@ pub fn review(
   direction: Direction,
   take lane: Lane,
 ) -> Lane {
-  claim before send(_, _, way, patterns) {
-    way == direction and can_be_risked(patterns.bytes, (old lane).unsafe)
+  claim before send(_, _, way, patterns, known) {
+    way == direction
+      and can_be_risked(patterns.bytes, (old lane).unsafe)
+      and known.includes((old lane).unsafe)
+  }
+
+  claim before send(_, _, _, patterns, known) {
+    if (old lane).unsafe.rules_out_a_hang() { can_restart(patterns, known, (old lane).unsafe) }
   }
 
   claim if succeeds {
@@ -96,8 +108,8 @@ pub fn review(
   claim if succeeds and (old lane).unsafe.rules_out_a_hang() { result.unsafe.rules_out_a_hang() }
 
   find_unsafe(edit link, edit connection, direction, edit lane.unsafe)
-  if not passes(edit link, edit connection, direction, lane.length) {
-    lane.length = min(lane.length, find_length(edit link, edit connection, direction))
+  if not passes(edit link, edit connection, direction, lane.length, lane.unsafe) {
+    lane.length = min(lane.length, find_length(edit link, edit connection, direction, lane.unsafe))
   }
 
   lane
@@ -111,9 +123,12 @@ pub fn convicts(
   direction: Direction,
   trial: Trial,
   length: BodySize,
+  unsafe: Unsafe,
 ) -> Bool {
-  claim before send(_, _, way, patterns) {
-    way == direction and every byte in patterns.bytes { byte == trial.byte or byte == '0' }
+  claim before send(_, _, way, patterns, known) {
+    way == direction
+      and identical(known, unsafe)
+      and every byte in patterns.bytes { byte == trial.byte or byte == '0' }
   }
 
   // The more that a byte has cost, the longer it's worth waiting for it to fail again.
@@ -124,7 +139,7 @@ pub fn convicts(
   while digit_failures < failures_to_acquit and clean_runs < clean_runs_to_acquit {
     byte: u8 = if rng.below(2) == 0 { trial.byte } else { '0' }
     patterns = Patterns { run_length: length, bytes: [byte] }
-    has_passed = send(edit link, edit connection, direction, patterns).has(byte)
+    has_passed = send(edit link, edit connection, direction, patterns, unsafe).has(byte)
     if byte != trial.byte {
       if not has_passed { digit_failures += 1 }
     } else if has_passed {
@@ -148,8 +163,8 @@ fn find_unsafe(
 ) {
   claim unsafe.includes(old unsafe)
   claim if (old unsafe).rules_out_a_hang() { unsafe.rules_out_a_hang() }
-  claim before send(_, _, way, patterns) {
-    way == direction and can_be_risked(patterns.bytes, old unsafe)
+  claim before send(_, _, way, patterns, known) {
+    way == direction and can_be_risked(patterns.bytes, old unsafe) and known.includes(old unsafe)
   }
 
   claim if succeeds { covers(unsafe, old unsafe) }
@@ -179,10 +194,10 @@ fn always_failing(
   bytes: [u8],
   unsafe: Unsafe,
 ) -> List<u8> {
-  claim before send(_, _, way, patterns) {
-    way == direction and every byte in patterns.bytes {
-      bytes.has(byte) or (byte < top_bit and not unsafe.has(byte))
-    }
+  claim before send(_, _, way, patterns, known) {
+    way == direction
+      and identical(known, unsafe)
+      and every byte in patterns.bytes { bytes.has(byte) or alphabet.is_digit(byte) }
   }
 
   claim if succeeds {
@@ -201,6 +216,7 @@ fn always_failing(
   if suspects.size == failed_at_first and link.failures == 0 { return suspects }
 
   digits = alphabet.bytes_where(alphabet.is_digit)
+  prove every byte in digits { alphabet.is_digit(byte) }
   var noise = Noise()
   while not suspects.is_empty() and noise.is_an_excuse() {
     noise.note_round(
@@ -222,7 +238,9 @@ fn failing_in_batches(
   bytes: [u8],
   unsafe: Unsafe,
 ) -> List<u8> {
-  claim before send(_, _, way, patterns) { way == direction and keeps_to(patterns, bytes, unsafe) }
+  claim before send(_, _, way, patterns, known) {
+    way == direction and keeps_to(patterns, bytes) and identical(known, unsafe)
+  }
 
   claim if succeeds {
     every byte in result { bytes.has(byte) }
@@ -230,28 +248,20 @@ fn failing_in_batches(
 
   var failed = List<u8>()
   for batch in alphabet.all_bytes.chunks(message.max_patterns) {
-    patterns = patterns_for(batch, bytes, unsafe)
+    patterns = patterns_for(batch, bytes)
     if patterns.bytes.is_empty() { continue }
-    heard = send(edit link, edit connection, direction, patterns)
+    heard = send(edit link, edit connection, direction, patterns, unsafe)
     failed.append(batch.filter(byte => bytes.has(byte) and not heard.has(byte)))
   }
 
   failed
 }
 
-// From high to low, so that XON follows XOFF, and restarts a gateway that XOFF has paused.
-// XON goes along for that even if it isn't wanted.
-fn patterns_for(batch: [u8], wanted: [u8], unsafe: Unsafe) -> Patterns {
-  claim keeps_to(result, wanted, unsafe)
+// From high to low, so that XON's pattern follows XOFF's, and a batch needs no XON of its own.
+fn patterns_for(batch: [u8], wanted: [u8]) -> Patterns {
+  claim keeps_to(result, wanted)
 
-  var bytes = batch.reversed().filter(byte => wanted.has(byte))
-  if lacks_xon(bytes) and not unsafe.has(xon) { bytes.push(xon) }
-  Patterns { run_length, bytes }
-}
-
-// Where the top bit is cleared, the twins of XOFF and XON act as they do.
-fn lacks_xon(bytes: [u8]) -> Bool {
-  [u8(0), top_bit].any(top => bytes.has(top | xoff) and not bytes.has(top | xon))
+  Patterns { run_length, bytes: batch.reversed().filter(byte => wanted.has(byte)) }
 }
 
 // Returns the bytes, less those that pass a try alone. Ctrl-C and its kind flush a terminal's
@@ -263,7 +273,9 @@ fn failing_alone(
   bytes: [u8],
   unsafe: Unsafe,
 ) -> List<u8> {
-  claim before send(_, _, way, patterns) { way == direction and keeps_to(patterns, bytes, unsafe) }
+  claim before send(_, _, way, patterns, known) {
+    way == direction and keeps_to(patterns, bytes) and identical(known, unsafe)
+  }
 
   claim if succeeds {
     every byte in result { bytes.has(byte) }
@@ -275,7 +287,7 @@ fn failing_alone(
   var failed = List<u8>()
   for byte in bytes {
     if byte < top_bit or not is_seven_bit {
-      heard = send(edit link, edit connection, direction, patterns_for([byte], bytes, unsafe))
+      heard = send(edit link, edit connection, direction, patterns_for([byte], bytes), unsafe)
       if heard.has(byte) { continue }
     }
 
@@ -295,8 +307,9 @@ fn keeps_top_bit(
   direction: Direction,
   unsafe: Unsafe,
 ) -> Bool {
-  claim before send(_, _, way, patterns) {
+  claim before send(_, _, way, patterns, known) {
     way == direction
+      and identical(known, unsafe)
       and every byte in patterns.bytes { not unsafe.has(byte) and not unsafe.has(byte % 128) }
   }
 
@@ -308,9 +321,9 @@ fn keeps_top_bit(
   if harmless.is_empty() { return false }
   for _ in 0..min_top_bit_patterns.ceil_div(harmless.size) {
     for batch in alphabet.all_bytes.chunks(message.max_patterns) {
-      patterns = patterns_for(batch, harmless, unsafe)
+      patterns = patterns_for(batch, harmless)
       if patterns.bytes.is_empty() { continue }
-      heard = send(edit link, edit connection, direction, patterns)
+      heard = send(edit link, edit connection, direction, patterns, unsafe)
       if patterns.bytes.any(byte => byte >= top_bit and heard.has(byte)) { return true }
     }
   }
@@ -319,12 +332,17 @@ fn keeps_top_bit(
 }
 
 // Doubles the length until a packet doesn't pass, and then closes in on the limit.
-fn find_length(edit link: Link, edit connection: Connection, direction: Direction) -> Length {
+fn find_length(
+  edit link: Link,
+  edit connection: Connection,
+  direction: Direction,
+  unsafe: Unsafe,
+) -> Length {
   var passed = min_length, failed = max_length + 1
   while passed + 1 < failed {
     length = if failed > max_length { min(2 * passed, max_length) } else { (passed + failed) / 2 }
     (began, earlier_failures) = (Clock.monotonic(), link.failures)
-    if not passes(edit link, edit connection, direction, length) {
+    if not passes(edit link, edit connection, direction, length, unsafe) {
       failed = length
       continue
     }
@@ -343,10 +361,11 @@ fn passes(
   edit connection: Connection,
   direction: Direction,
   length: Length,
+  unsafe: Unsafe,
 ) -> Bool {
   patterns = Patterns { run_length: length - packet.overhead, bytes: ['0'] }
   for _ in 0..tries {
-    if send(edit link, edit connection, direction, patterns).has('0') { return true }
+    if send(edit link, edit connection, direction, patterns, unsafe).has('0') { return true }
   }
 
   false
@@ -358,15 +377,19 @@ fn send(
   edit connection: Connection,
   direction: Direction,
   patterns: Patterns,
+  unsafe: Unsafe,
 ) -> List<u8> {
-  claim before Link.probe_down(_, _, sent) { direction is :down and sent == patterns }
+  claim before Link.probe_down(_, _, sent, known) {
+    direction is :down and sent == patterns and identical(known, unsafe)
+  }
+
   claim before Link.probe_up(_, _, sent) { direction is :up and sent == patterns }
   claim if succeeds {
     Link.probe_down returned result or Link.probe_up returned result
   }
 
   match direction {
-    :down => link.probe_down(edit connection, patterns)
+    :down => link.probe_down(edit connection, patterns, unsafe)
     :up => link.probe_up(edit connection, patterns)
   }
 }

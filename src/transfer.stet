@@ -101,9 +101,14 @@ pub fn run(
   // starts from it.
   spec direction = (old cargo).direction()
   spec at_first = (old lane).unsafe
-  claim before Link.send_data(_, _, body) { direction is :down and are_still_safe(body, at_first) }
-  claim before probe.send(_, _, way, patterns) {
-    way == direction and are_still_safe(patterns.bytes, at_first)
+  claim before Link.send_data(_, _, body, known) {
+    direction is :down and are_still_safe(body, at_first) and forgets_nothing(known, at_first)
+  }
+
+  claim before probe.send(_, _, way, patterns, known) {
+    way == direction
+      and are_still_safe(patterns.bytes, at_first)
+      and forgets_nothing(known, at_first)
   }
 
   claim before probe.review(_, _, way, known) {
@@ -226,9 +231,14 @@ fn Transfer.advance(edit self, edit link: Link, edit connection: Connection) {
   claim @cargo.continues(old @cargo)
   spec direction = (old @cargo).direction()
   spec at_first = (old @plan).quoting.unsafe
-  claim before Link.send_data(_, _, body) { direction is :down and are_still_safe(body, at_first) }
-  claim before probe.send(_, _, way, patterns) {
-    way == direction and are_still_safe(patterns.bytes, at_first)
+  claim before Link.send_data(_, _, body, known) {
+    direction is :down and are_still_safe(body, at_first) and forgets_nothing(known, at_first)
+  }
+
+  claim before probe.send(_, _, way, patterns, known) {
+    way == direction
+      and are_still_safe(patterns.bytes, at_first)
+      and forgets_nothing(known, at_first)
   }
 
   claim before probe.review(_, _, way, known) {
@@ -277,18 +287,20 @@ fn Transfer.blame(
   body: [u8],
   damaged_at: Size?,
 ) -> List<u8> {
-  claim before probe.send(_, _, way, patterns) {
-    way == (old @cargo).direction() and (old @plan).quoting.unsafe.is_absent_from(patterns.bytes)
+  claim before probe.send(_, _, way, patterns, known) {
+    way == (old @cargo).direction()
+      and identical(known, (old @plan).quoting.unsafe)
+      and (old @plan).quoting.unsafe.is_absent_from(patterns.bytes)
   }
 
   claim before probe.convicts(_, _, _, trial, _) {
     every probe.convicts(_, _, _, earlier, _) returned _ { earlier.byte != trial.byte }
   }
 
-  // Once a trial has convicted XON, XOFF doesn't get one.
+  // Once a trial has convicted XON or its twin, no byte gets one that would need them after it.
   claim before probe.convicts(_, _, _, trial, _) {
     every probe.convicts(_, _, _, earlier, _) returned is_guilty {
-      not (is_guilty and earlier.byte == xon and trial.byte == xoff)
+      not (is_guilty and earlier.byte % 128 == xon and trial.byte % 128 == xoff)
     }
   }
 
@@ -310,8 +322,15 @@ fn Transfer.blame(
   for trial in @suspects.charge(body) {
     // Only a caller that ignores the plan sends such a byte.
     if @plan.quoting.unsafe.has(trial.byte) { continue }
-    if trial.byte == xoff and blamed.has(xon) { continue }  // It's unsafe now too.
-    if probe.convicts(edit link, edit connection, @cargo.direction(), trial, length) {
+    if trial.byte % 128 == xoff and blamed.any(byte => byte % 128 == xon) { continue }
+    if probe.convicts(
+      edit link,
+      edit connection,
+      @cargo.direction(),
+      trial,
+      length,
+      @plan.quoting.unsafe,
+    ) {
       blamed.push(trial.byte)
     }
   }
@@ -401,8 +420,11 @@ fn Transfer.find_loss(self, edit link: Link, edit connection: Connection, room: 
 // Tries the packet that's next, only to see if it gets through.
 fn Transfer.next_passes(self, edit link: Link, edit connection: Connection, room: Room) -> Bool {
   match @cargo {
-    :outgoing(file) =>
-      link.send_data(edit connection, @plan.pack(file, @offset, room).0) is not none
+    :outgoing(file) => link.send_data(
+      edit connection,
+      @plan.pack(file, @offset, room).0,
+      @plan.quoting.unsafe,
+    ) is not none
     :incoming(_, _) => link.fetch_data(edit connection, @offset, room) is not none
   }
 }
@@ -445,7 +467,8 @@ fn Transfer.next_byte(self, edit link: Link, edit connection: Connection) -> u8 
 // those from the file's end.
 fn Transfer.digits_pass(self, edit link: Link, edit connection: Connection) -> Bool {
   match @cargo.direction() {
-    :down => link.send_data(edit connection, offset_digits(@offset)) is not none
+    :down =>
+      link.send_data(edit connection, offset_digits(@offset), @plan.quoting.unsafe) is not none
     :up => link.fetch_data(edit connection, @cargo.size(), min_room) is not none
   }
 }
@@ -474,7 +497,10 @@ type Moved { chunk: Chunk, body: List<u8>, damaged_at: Size? }
 
 // Returns none if the packet won't go through.
 fn Transfer.move_chunk(edit self, edit link: Link, edit connection: Connection) -> Moved? {
-  claim before Link.send_data(_, _, body) { (old @plan).quoting.unsafe.is_absent_from(body) }
+  claim before Link.send_data(_, _, body, known) {
+    identical(known, (old @plan).quoting.unsafe) and known.is_absent_from(body)
+  }
+
   claim identical(@plan, old @plan) and @cargo.continues(old @cargo)
 
   // An upload's data goes to its part before the request that acknowledges it.
@@ -487,7 +513,7 @@ fn Transfer.move_chunk(edit self, edit link: Link, edit connection: Connection) 
   match edit @cargo {
     :outgoing(file) => {
       (body, chunk) = @plan.pack(file, offset, room)
-      receipt = try link.send_data(edit connection, body)
+      receipt = try link.send_data(edit connection, body, @plan.quoting.unsafe)
       if receipt.size < offset + chunk.bytes.size { fail Refusal.confused }
       if receipt.damaged_at is some(at) and at >= body.size { fail Refusal.confused }
       Moved { chunk, body, damaged_at: receipt.damaged_at.map(at => Int(at)) }
