@@ -63,6 +63,7 @@ type Relay {
   channel: Channel = Channel {},  // for both ways
   held: List<u8> = [],            // what has come from one end, and has yet to reach the other
   is_held_for_server: Bool = false,
+  far: Text = "far",  // the connection to the server
   passed: Scrollback = Scrollback {},
 }
 
@@ -83,7 +84,7 @@ fn Relay.pass(edit self, packets: Size) {
       passed += 1
     }
 
-    end = if @is_held_for_server { "far" } else { "near" }
+    end = if @is_held_for_server { @far } else { "near" }
     carried = @channel.carry(@held)
     edit record = if @is_held_for_server { @passed.to_server } else { @passed.to_caller }
     record.extend(carried)
@@ -96,7 +97,7 @@ fn Relay.pass(edit self, packets: Size) {
 
 fn Relay.hang_up(edit self) {
   close("near")
-  close("far")
+  close(@far)
   @held.clear()
   @is_held_for_server = false
 }
@@ -270,7 +271,7 @@ test "nor does one that leaves the disk no room for the file" {
   verb = each(Verb.all)
   with_server(() => {
     verb.offer("f", text(100_000))
-    main_host().edit_disk(disk => { disk.free_bytes = 120_000 })
+    leave_room(120_000)
     _ = verb.run("f")
     expect verb.has_whole("f", text(100_000))
   })
@@ -326,6 +327,27 @@ test "of two live uploads the first to finish wins, and the other leaves no part
     }
 
     expect Verb.put.has_whole("f", new_image())
+  })
+}
+
+// ## A disk that's nearly full
+
+fn leave_room(bytes: Size) {
+  main_host().edit_disk(disk => { disk.free_bytes = bytes })
+}
+
+test "a redial's upload is saved if it fits, while the server still waits on the dead call" {
+  with_server(() => {
+    Verb.put.offer("f", text(100_000))
+    leave_room(150_000)
+    var relay = Verb.put.relay("f --redial 1")
+    relay.pass(90)
+    close("near")
+    listen_at("near", 9000)
+    var again = Relay { caller: relay.caller, far: "again" }
+    expect again.finish() == 0 and Verb.put.has_whole("f", text(100_000))
+    expect news_in(again.caller.stdout())
+      == ["resuming f at 90,270 of 100,000 bytes", "sent f: 9,730 bytes in 10 packets"]
   })
 }
 
@@ -833,7 +855,7 @@ fn Scrollback.last(self, to_caller: Size, to_server: Size = 0) -> Scrollback {
 // Begins the call by showing each end its scrollback.
 fn Relay.show(edit self, shown: Scrollback) {
   said = write_bytes("near", shown.to_caller, 5s).bytes()
-  @held = write_bytes("far", shown.to_server + said, 5s).bytes()
+  @held = write_bytes(@far, shown.to_server + said, 5s).bytes()
 }
 
 // Returns the gateway of a command that has succeeded.
