@@ -351,6 +351,66 @@ test "a redial's upload is saved if it fits, while the server still waits on the
   })
 }
 
+type FewPackets = Int where 1 <= it <= 4
+
+// What an earlier call received of a file.
+data Leftover { is_same_name: Bool, is_same_file: Bool, packets: FewPackets }
+
+fn Leftover.name(self) -> Name {
+  if @is_same_name { "f" } else { "g" }
+}
+
+// Returns the call's gateway, which is holding everything back.
+fn Leftover.leave(self, verb: Verb) -> Relay {
+  verb.offer(@name(), if @is_same_file { text(10_000) } else { copy old_image()[..10_000] })
+  var relay = verb.relay(@name())
+  relay.pass(@packets)
+  relay
+}
+
+test "whatever parts there are and whoever is using them, a file that fits without them is saved" (
+  verb: Verb,
+  dropped: Leftover,
+  held: Leftover,
+  is_removed_by_hand: Bool,
+  slack: u8,
+) {
+  with_server(() => {
+    var relay = dropped.leave(verb)
+    relay.hang_up()
+    _ = relay.caller.wait_for_exit(1s)
+    _ = held.leave(verb)
+    verb.offer("f", text(10_000))
+    leave_room(10_000 + slack - (verb.part("f")?.size else 0) - (verb.part("g")?.size else 0))
+    if is_removed_by_hand {
+      main_host().run_function(() => parts.discard(verb.folder(), held.name()))
+    }
+
+    _ = verb.run("f")
+    expect verb.has_whole("f", text(10_000))
+  })
+}
+
+test "other names' parts give way to a save, the oldest first, and only if that helps" {
+  verb = each(Verb.all)
+  (room, left) =
+    each((10_000, "pq"), (9999, "q"), (6991, "q"), (6990, ""), (3982, ""), (3981, "pq"))
+  names: List<Name> = ["p", "q"]
+  with_server(() => {
+    for name in names {
+      verb.offer(name, text(5000))
+      verb.drop_after(3, name)
+      wait(2s)
+    }
+
+    verb.offer("f", text(10_000))
+    leave_room(room)
+    ended = run_command("{verb.command} f --server 127.0.0.1:8090")
+    expect (ended.exit_code == 0) == (room + 2 * 3009 >= 10_000)
+    expect names.filter(name => verb.part(name) is not none).join("") == left
+  })
+}
+
 // ## The quota
 
 test "parts give way to an upload, the oldest first, and only if that helps" {
