@@ -51,6 +51,7 @@
     it a gateway shows either end as a call begins, the right file is moved, or truly skipped.
 24. An XOFF that either end sends never leaves a gateway paused, if that gateway obeys XON. On a line that
     leaves both alone, neither is quoted.
+25. A part never costs me a save that would fit without it.
 
 ## Other rules that a user would notice
 - A byte is found unsafe if its test pattern fails three times among others, and once alone. If no
@@ -95,7 +96,7 @@
   none. If a part can't be written, the receiver says so once on standard error, and goes on without.
 - A part goes once its file is saved, is skipped or fails its check, or an upload finds its name taken.
   It stays if the save fails in another way. If the disk can't hold both, the part goes just before the
-  save.
+  save, even if the save then fails.
 - Live calls that move the same bytes under one name share its part. If their bytes differ, one has it,
   and another takes it over after receiving 16 KiB in which the part didn't grow.
 - A dead call doesn't count toward the quota again beside the file that another call has finished. Nor

@@ -87,6 +87,9 @@ it moved. The exit code is 0 if every file was moved in the end.
 - A part counts toward `--quota` as a file does, and an upload under way at its full size. A name's part
   and uploads count once, by the largest. To fit an upload, the server removes parts that no call is
   using, least recently written first. If removing them all wouldn't help, it removes none.
+- If the disk itself is too full for a save, at either end, the file's own part goes first. Then other names'
+  parts do, least recently written first, even if a call is using them. They stay if the disk's free space
+  shows that removing them all wouldn't help.
 - Nothing else clears away a part that's never resumed. **To do that by hand,** at any time, run
   `rm FOLDER/.ferry-*.part`. The `*` is the name's SHA-256, as `printf %s NAME | sha256sum` prints it.
 - Both ends have to be builds that tag their calls. Parts that older builds left still resume.
@@ -217,6 +220,7 @@ simulated gateways, and by the scripts in test/ against real sockets and a real 
 - that a part holds what was acknowledged, even after a kill or beside other calls of its name, that it
   goes once the file is saved, that no link in its place is written through, and that failing to keep
   one doesn't fail a transfer
+- that no part, even one that a dead call was writing, costs a save that would fit without it
 - that an upload which is already there does get skipped, even over the quota, and that a skip leaves the
   file untouched, removes its own part and no other, and isn't undone by a power cut after a killed save
 - when a caller redials, and which files it tries again

@@ -221,7 +221,7 @@ fn settle(name: Name, outcome: Outcome, into: Path?) -> Bool {
   match outcome {
     :received(file, report, plan) => {
       folder = into else panic("only `get` receives files")
-      parts.make_way_for(folder, name, () => io.save("{folder}/{name}", file))
+      parts.make_way_for(folder, name, file.size, () => io.save("{folder}/{name}", file))
       print_report("received", name, report, plan)
       true
     }

@@ -142,7 +142,7 @@ pub fn Folder.save(self, name: Name, file: [u8]) fails Refusal {
     _lock = io.lock("{@root}/")
     @make_room(name, file.size)  // Other programs may have added files since it was admitted.
     path = @path_of(name)
-    parts.make_way_for(@root, name, () => io.save_new(path, file))
+    parts.make_way_for(@root, name, file.size, () => io.save_new(path, file))
   } catch io.Error(e) {
     fail refusal_for(e)
   }

@@ -4,8 +4,10 @@ import codec
 import file_details
 import io
 import sha256
+import system { FileTime }
 import ./inbox { max_file_size }
 import ./message { Name }
+import ./quota { Spare }
 
 // A call takes over a part that holds other bytes once it has received this many while the part
 // stood still. That's well within the 64 KiB that a dead call may cost.
@@ -57,29 +59,66 @@ pub fn discard(root: Path, name: Name) {
   remove(root, name_for(name)) catch e { Log.line("couldn't remove a part: {e}") }
 }
 
-// Saves the whole file by `save`, and then discards its part. If the disk can't hold both, the part
-// goes first, since keeping it mustn't cost the file.
-pub fn make_way_for(root: Path, name: Name, save: fn() fails io.Error) {
-  save() catch io.Error { reason: :full, .. } {
-    discard(root, name)
-    save()
-  }
+// Saves a whole file of this size by `save`, and then discards its part. No part may cost the file,
+// so if the disk is full its own goes first, and then others.
+pub fn make_way_for(root: Path, name: Name, size: Size, save: fn() fails io.Error) {
+  var has_own_part = true
+  loop {
+    save() catch io.Error(e) {
+      if e.reason is not :full { fail e }
+      if has_own_part { discard(root, name) } else if not clear_room(root, size) { fail e }
+      has_own_part = false
+      continue
+    }
 
-  discard(root, name)
+    return discard(root, name)
+  }
+}
+
+// Removes the least recently written parts, in use or not, to make room for a file that didn't fit.
+// Returns false if that can't be done.
+fn clear_room(root: Path, size: Size) -> Bool {
+  {
+    folder = io.Folder.open_to_read(root)
+    var spares = List<Spare>()
+    for entry in folder.list_names() {
+      name = PartName.of(entry) else continue
+      if folder.stat(name) is some(stat) and stat.kind is :file {
+        spares.push(Spare { name, cost: stat.size.round_up(block_size), written: stat.modified })
+      }
+    }
+
+    // Whatever the disk says is free, the save has shown that it's not enough.
+    lacking = if Disk.free_space(folder.handle) is :ok(free) { max(size - free, 1) } else { 1 }
+    for spare in quota.parts_to_remove(spares, lacking) else return false {
+      remove(root, spare.name)
+    }
+
+    true
+  } catch e {
+    Log.line("couldn't remove a part: {e}")
+    false
+  }
 }
 
 // Keeps one call's bytes in a name's part. Several calls may be moving that name, so a part only
 // ever grows, by bytes from a call that agrees with all of it, or else is replaced by a new file.
+//
+// It never holds the part open between writes. Its call may die unnoticed, and a removed file keeps
+// its room on the disk until it's closed.
 pub type Keeper {
   root: Path,
   name: PartName,
   useless_beside: Path?,  // Once there's a file here, there's nothing to resume.
-  opened: Opened? = none,
+  folder: io.Folder? = none,
+  seen: Seen? = none,
   has_failed: Bool = false,
 }
 
-type Opened {
-  file: io.File,
+// The part as this call last saw it.
+type Seen {
+  stat: io.Stat,
+  folder_written: FileTime?,   // when the folder had last changed
   agreed: Size = 0,            // So many of its first bytes are known to be this call's too.
   rival: (Int, Size)? = none,  // If it differs, its size, and this call's when it last grew.
 }
@@ -98,6 +137,7 @@ pub fn Keeper.keep(edit self, arrived: [u8]) {
   claim never uses files except [
     file_details.metadata_of,
     io.File.read_exact,
+    io.File.stat,
     io.File.write_at,
     io.Folder.create_new,
     io.Folder.open_to_edit,
@@ -115,52 +155,66 @@ pub fn Keeper.keep(edit self, arrived: [u8]) {
 }
 
 fn Keeper.write(edit self, arrived: [u8]) {
-  size = @size_of_opened() else @reopen() else return @start_anew(arrived)
-  edit opened = @opened else panic("only an open part has a size")
-  if opened.agrees_with(arrived.first_items(size)) {
-    if size < arrived.size { opened.file.write_at(size, arrived[size..]) }
-    opened.agreed = arrived.size
-  } else if opened.is_abandoned(size, arrived.size) {
-    @start_anew(arrived)
-  }
-}
-
-// Returns none if it has been removed, or has a second name, which a write would change too.
-fn Keeper.size_of_opened(self) -> Int? {
-  opened = try @opened
-  details = file_details.metadata_of(opened.file)
-  if details.links == 1 { details.size } else { none }
-}
-
-// Opens the part that's there now, and returns its size. No link is followed.
-fn Keeper.reopen(edit self) -> Int? {
-  folder = io.Folder.open_to_edit(@root)
-  if folder.stat(@name)?.kind != :file { return none }
-  @opened = Opened { file: folder.open_to_write(@name, create: false) }
-  @size_of_opened()
-}
-
-fn Keeper.start_anew(edit self, arrived: [u8]) {
-  @opened = none
+  if @folder is none { @folder = io.Folder.open_to_edit(@root) }
+  if @folder is some(folder) and extend(folder, @name, edit @seen, arrived) { return }
+  @folder = none  // It may have gone along with the part.
   if @useless_beside is some(path) and io.exists(path) { return }
   remove(@root, @name)
-  file = io.Folder.open_to_edit(@root).create_new(@name, replacing: none, mode: 0o600)
+  folder = io.Folder.open_to_edit(@root)
+  file = folder.create_new(@name, replacing: none, mode: 0o600)
   file.write_at(0, arrived)
-  @opened = Opened { file, agreed: arrived.size }
+  @seen = Seen { stat: file.stat(), folder_written: folder.stat()?.modified, agreed: arrived.size }
+}
+
+// Adds to the part that's there, if it agrees. Returns false if it has to be made anew, as it does
+// if it's a link or has a second name, which a write would change too.
+fn extend(folder: io.Folder, name: PartName, edit last: Seen?, arrived: [u8]) -> Bool {
+  file = folder.open_to_write(name, create: false) catch e {
+    if e.reason is :missing | :link | :not_file | :is_folder { return false }
+    fail e
+  }
+
+  details = file_details.metadata_of(file)
+  if details.kind != :file or details.links != 1 { return false }
+
+  var seen = recognize(last, folder, file.stat())
+  size = seen.stat.size
+  var is_usable = true
+  if not seen.agrees_with(file, arrived.first_items(size)) {
+    is_usable = not seen.is_abandoned(size, arrived.size)
+  } else if size < arrived.size {
+    file.write_at(size, arrived[size..])
+    seen = Seen { ..seen, stat: file.stat(), agreed: arrived.size }
+  }
+
+  last = seen
+  is_usable
+}
+
+// Returns what's still known of the part. A new one may get the old one's inode, so if another call
+// has written to it, only an unchanged folder shows that it hasn't been replaced.
+fn recognize(last: Seen?, folder: io.Folder, stat: io.Stat) -> Seen {
+  if last is some(seen) and seen.stat == stat { return seen }
+  folder_written = folder.stat()?.modified
+  if last is some(seen) and seen.stat.is_same_file(stat) and seen.folder_written == folder_written {
+    return Seen { ..seen, stat }
+  }
+
+  Seen { stat, folder_written }
 }
 
 // Returns true if the part begins with these bytes.
-fn Opened.agrees_with(edit self, bytes: [u8]) -> Bool {
+fn Seen.agrees_with(edit self, part: io.File, bytes: [u8]) -> Bool {
   while @agreed < bytes.size {
     block = bytes[@agreed..].first_items(block_size)
-    if @file.read_exact(@agreed, block.size) is not some(kept) or kept != block { return false }
+    if part.read_exact(@agreed, block.size) is not some(kept) or kept != block { return false }
     @agreed += block.size
   }
 
   true
 }
 
-fn Opened.is_abandoned(edit self, size: Int, arrived: Size) -> Bool {
+fn Seen.is_abandoned(edit self, size: Int, arrived: Size) -> Bool {
   if @rival is some((seen, since)) and seen == size { return arrived - since >= patience }
   @rival = (size, arrived)
   false

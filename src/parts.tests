@@ -1,4 +1,5 @@
 import system { FakeDisk }
+import tasks
 
 with Fs, Disk, FileInfo, FileControl = FakeDisk.new()
 
@@ -61,6 +62,17 @@ test "a part that holds other bytes is left alone while it grows, and taken over
   fast.keep(twos[..50_000 + patience])
   slow.keep(ones[..6])
   expect load("files", "f") == twos[..50_000 + patience]
+}
+
+test "a new part isn't taken for the old one, though a disk may give it the same inode" {
+  var keeper = a_keeper()
+  keeper.keep("app")
+  _ = tasks.sleep(1s)
+  io.rename(path_of_part(), "files/aside")
+  io.open_to_write("files/aside").write_at(0, "pipl")
+  io.rename("files/aside", path_of_part())
+  keeper.keep("apple pie")
+  expect load("files", "f") == "pipl"
 }
 
 test "a part that's removed in mid-file is made again, unless the file has been saved" {

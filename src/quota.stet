@@ -37,7 +37,7 @@ pub fn Ledger.largest_by_name(self) -> Map<Name, FileSize> {
   sizes
 }
 
-// A part that no call is using.
+// A part that may be removed.
 pub data Spare { name: PartName, cost: Size, written: FileTime }
 
 // Returns the parts that have to go to free `excess` bytes, or none if all of them wouldn't do.

@@ -393,8 +393,10 @@ test "whatever parts there are and whoever is using them, a file that fits witho
 
 test "other names' parts give way to a save, the oldest first, and only if that helps" {
   verb = each(Verb.all)
+
+  // Each has 3,009 bytes, and so may take up a block of 4,096.
   (room, left) =
-    each((10_000, "pq"), (9999, "q"), (6991, "q"), (6990, ""), (3982, ""), (3981, "pq"))
+    each((10_000, "pq"), (9999, "q"), (6991, "q"), (6990, ""), (3982, ""), (1807, "pq"))
   names: List<Name> = ["p", "q"]
   with_server(() => {
     for name in names {

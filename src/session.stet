@@ -33,6 +33,10 @@ pub fn run(edit connection: Connection, folder: Folder, timeout: Duration) {
   // Apart from parts, a call has one way to read a file, and one to change the folder, which never
   // replaces a file.
   claim never uses files except [
+    Disk.free_space,
+    io.Folder.list_names,
+    io.Folder.open_to_read,
+    io.Folder.stat,
     io.exists,
     io.list_names,
     io.lock,

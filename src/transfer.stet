@@ -27,7 +27,6 @@ pub fn Cargo.direction(self) -> Direction {
   if self is :outgoing(_) { :down } else { :up }
 }
 
-// This closes the part, which would otherwise keep its room on the disk after it's removed.
 pub fn Cargo.into_inbox(take self) -> Inbox? {
   match take self {
     :outgoing(_) => none
