@@ -887,15 +887,26 @@ test "a redial that comes while the server is still saving the file skips it" {
   })
 }
 
-test "get doesn't read through a link out of its folder, or save through any link" {
+fn link_refusal(name: Name) -> Text {
+  "\"{name}\": it's a symbolic link, which get doesn't replace\n"
+}
+
+test "get passes over a link that isn't skipped, moves none of its data and keeps no part" {
+  target: Path = each("v1", "lost", "../out")
   with_server(() => {
-    Verb.get.offer("f", "apple")
-    write_file("out", "apple")
-    Verb.get.plant("v2", "apply")
-    Verb.get.link("f", each("../out", "v2"))
-    ended = run_command("get f --into back --server 127.0.0.1:8090")
-    expect ended.exit_code == 1 and ended.stderr.ends_with("\"back/f\": access is denied\n")
-    expect news_in(ended.stdout).is_empty() and Verb.get.saved("v2") == copy "apply".bytes
+    Verb.get.offer("latest.bin", text(100_000))
+    Verb.get.offer("g", text(700))
+    write_file("out", text(100_000))
+    Verb.get.plant("v1", "old")
+    Verb.get.link("latest.bin", target)
+    before = Verb.get.stat("latest.bin")
+    var relay = Verb.get.relay("latest.bin g")
+    relay.drop_after(1)
+    expect relay.caller.wait_for_exit(1s) == 1
+      and relay.caller.stderr() == link_refusal("latest.bin")
+    expect news_in(relay.caller.stdout()) == ["received g: 700 bytes in 1 packet"]
+    expect Verb.get.stat("latest.bin") == before and Verb.get.part("latest.bin") is none
+    expect Verb.get.saved("v1") == copy "old".bytes and read_file_bytes("out") == text(100_000)
   })
 }
 
