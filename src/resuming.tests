@@ -1,6 +1,7 @@
 // These tests run the real commands at both ends, through gateways that drop their calls.
 import file_details
 import io
+import system
 import server/scenarios {
   HostProcess, close, kill, listen_at, main_host, read_file_bytes, run_command, start,
   start_command, wait, write_bytes, write_file, send_sigterm, set_disk_fault,
@@ -907,6 +908,65 @@ test "get passes over a link that isn't skipped, moves none of its data and keep
     expect news_in(relay.caller.stdout()) == ["received g: 700 bytes in 1 packet"]
     expect Verb.get.stat("latest.bin") == before and Verb.get.part("latest.bin") is none
     expect Verb.get.saved("v1") == copy "old".bytes and read_file_bytes("out") == text(100_000)
+  })
+}
+
+table Step | text: Str {
+  same     | "same"
+  other    | "other"
+  next     | "next"  // a second link
+  itself   | "f"
+  sub      | "sub"
+  back     | "back"
+  lost     | "lost"
+  here     | "."
+  up       | ".."
+}
+
+type Steps = List<Step> where 1 <= it.size <= 3
+
+data Target { steps: Steps, is_absolute: Bool }
+
+fn Target.path(self) -> Path {
+  system.any_path(
+    "{if @is_absolute { "/here/back/" } else { "" }}{@steps.map(step => step.text).join("/")}"
+  )
+}
+
+test "wherever a link leads, get skips it if it can be read as the same file, or else passes over it" (
+  first: Target,
+  second: Target,
+) {
+  with_server(() => {
+    for name in ["f", "g"] { Verb.get.offer(name, "apple") }
+    for path in ["same", "back/same", "back/sub/same"] { write_file(path, "apple") }
+
+    Verb.get.plant("other", "apply")
+    Verb.get.link("f", first.path())
+    Verb.get.link("next", second.path())
+    name: Name = "f"
+    is_same = main_host().run_function(() => (io.read("back/{name}") == "apple") catch _ { false })
+    ended = run_command("get f g --into back --server 127.0.0.1:8090")
+    expect ended.stdout.contains("skipped f") == is_same and (ended.exit_code == 0) == is_same
+    expect ended.stderr == if is_same { "" } else { link_refusal("f") }
+    expect Verb.get.stat("f").kind == :link and Verb.get.part("f") is none
+    expect Verb.get.saved("other") == copy "apply".bytes and Verb.get.has_whole("g", "apple")
+  })
+}
+
+test "a link that's passed over isn't tried again, and one that the server lacks is no such file" {
+  with_server(() => {
+    for name in ["a", "f"] { Verb.get.offer(name, text(5000)) }
+    for name in ["a", "lost"] { Verb.get.link(name, "../out") }
+
+    var relay = Verb.get.relay("a lost f --redial 1")
+    relay.drop_after(1)
+    expect relay.finish() == 1 and Verb.get.has_whole("f", text(5000))
+    expect relay.caller.stderr() == link_refusal("a") + """
+      "lost": there's no such file
+      redialing (1 of 1): the connection was closed
+
+      """
   })
 }
 

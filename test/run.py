@@ -116,6 +116,33 @@ def check_skipping_links_and_pipes():
     assert "skipped" not in ferry("get", "piped", "--into", "back", exit_code=1)
 
 
+def check_links_in_the_way():
+    """Only the real runtime prints advice of its own when a link leads out of a folder."""
+    here = Path.cwd().resolve()
+    for path in "copy", "linked/same", "elsewhere/linked/same":
+        Path(path).parent.mkdir(parents=True, exist_ok=True)
+        Path(path).write_text("apple")
+    Path("linked/sub").mkdir()
+    Path("linked/old").write_text("old")
+    for path, target in ("alias", "linked"), ("linked/up", ".."), ("linked/next", "../copy"):
+        os.symlink(target, path)
+    inside = ["same", "sub/../same", f"{here}/linked/same", f"{here}//linked/sub/.././same"]
+    others = ["old", "lost", "sub", "l", "../copy", "../lost", "../linked/same", "next", "up/copy", "/"]
+    others += [f"{here}/copy", f"{here}/elsewhere/linked/same", f"{here}/linked/../linked/same"]
+    Path("files/l").write_text("apple")
+    for folder in "linked", "alias", "./alias/", f"{here}/alias":
+        for target in inside + others + [f"{here}/alias/same"]:
+            os.symlink(target, "linked/l")
+            is_skipped = target in inside or (target not in others and folder != "linked")
+            said = ferry("get", "l", "--into", folder, exit_code=0 if is_skipped else 1)
+            assert said.splitlines()[2:] == [
+                "skipped l: it's already there"
+                if is_skipped
+                else "\"l\": it's a symbolic link, which get doesn't replace"
+            ], (folder, target, said)
+            os.unlink("linked/l")
+
+
 def check_fullest_folder():
     """The largest file takes the last of the quota, beside as many long names as fit."""
     used = sum(max(entry.lstat().st_size, 4096) for entry in Path("files").iterdir())
@@ -138,6 +165,7 @@ with subprocess.Popen(command, stdout=subprocess.PIPE) as server:
         check_crowd()
         check_links_and_pipes()
         check_skipping_links_and_pipes()
+        check_links_in_the_way()
         check_fullest_folder()
         server.terminate()
         assert server.wait(10) == 0
