@@ -1,9 +1,7 @@
 # Notes
 
 ## Open questions about the spec
-- Should `get` skip a file whose link leads out of the `--into` folder? The ticket says that a link
-  counts as the file that it leads to, but the program may only read what its command line names, and
-  lifting that would lift it for the server too. So such a file counts as one that can't be read.
+None.
 
 ## Rules that must always hold
 1. Every byte value survives the round trip, including the escape characters themselves.
@@ -107,6 +105,8 @@
 - A skipped file counts as moved, for the exit code and for redialing. It needs no room, and removes no
   other name's part.
 - By rule 7, `put` is refused for a link that leads out of the server's folder, whatever is there.
+- A link in `--into` that leaves the folder and comes back counts as leading out. A part that a link's name
+  already had stays. A link that appears in mid-file is a file that `get` can't save.
 - An upload that loses its name in mid-transfer is refused, even to the same bytes.
 - The folder is synced before a skip is reported, in case a save was cut short. If that fails, it's as if
   saving the file had.

@@ -60,7 +60,7 @@ the SHA-256 (32) of that many bytes from a file's start. A name is UTF-8.
 | 5 send patterns | run length (2), up to 16 bytes | A pattern for each byte, and then 3 ok |
 | 6 findings | the lane to the caller, the lane to the server | 3 ok |
 | 2 next | | 5 get: name. Or 10 get: prefix, name. Or 7 put: summary, name. Or 2 done |
-| 7 offer | summary | 3 ok. Or 9 prefix: that of the caller's part, if it has one |
+| 7 offer | summary | 3 ok. Or 9 prefix: that of the caller's part, if it has one. Or 12 link |
 | 13 hash | size (4) | 9 prefix: that of the caller's file, for this size |
 | 14 start | offset (4), which is the part's size, or 0 if it doesn't match | 3 ok |
 | 11 count | offset (4), page (1) | 8 counts: how often each of the 16 values from 16 × page occurs from the offset on (4 each) |
@@ -74,7 +74,8 @@ the SHA-256 (32) of that many bytes from a file's start. A name is UTF-8.
 | 3 hang up | reason (1) | None |
 
 The reasons are 1 busy, 2 unreliable line, 3 broken protocol, 4 bad name, 5 missing, 6 too large,
-7 disk failed, 8 wrong check, 9 exists and 10 no room.
+7 disk failed, 8 wrong check, 9 exists, 10 no room and 11 link. A caller answers `link` if the download's
+name is a symbolic link at its end, and the server then refuses the file for that reason.
 
 A call is `hello`, probing and `findings`, and then `next` until the caller is done. A download is
 `offer`, `plan` and data. An upload is 16 `count`s, `plan` and `read`s. Each ends with `finished` or

@@ -63,7 +63,8 @@ If the receiver's file differs or can't be read, `put` is refused, and `get` fet
 
 - A symbolic link counts as the file that it leads to, if that's inside the same folder, which is the
   server's or `--into`. One that leads out is never read, so it's never skipped.
-- `get` doesn't save through a link. If one isn't skipped, it stops with "access is denied".
+- If the server has the file and its name in `--into` is a link that isn't skipped, `get` says "it's a
+  symbolic link, which get doesn't replace". It moves none of that file, goes on to the rest, and exits with 1.
 - `get` tells the server the size and SHA-256 of the file that it would replace.
 
 ## If a call drops
@@ -223,11 +224,12 @@ simulated gateways, and by the scripts in test/ against real sockets and a real 
 - that no part, even one that a dead call was writing, costs a save that would fit without it
 - that an upload which is already there does get skipped, even over the quota, and that a skip leaves the
   file untouched, removes its own part and no other, and isn't undone by a power cut after a killed save
+- that `get` passes over a link that isn't skipped
 - when a caller redials, and which files it tries again
 
 ## Where things are
 
 In src/, `session` runs one call, using `probe` and `transfer` over a `link`. `noise`, `pace`,
 `suspects`, `loss` and `standoff` decide what to do about failures, and `folder` keeps the files, within the
-`quota`. `caller` is the other end, and `client` connects it to a socket, and redials. Both ends share
+`quota`. `caller` is the other end, and `client` connects it to a socket, redials, and checks `links`. Both ends share
 `quoting`, `cheapest`, `plan`, `inbox`, `parts`, `lane`, `message`, `flow`, `packet` and `alphabet`.

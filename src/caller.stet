@@ -35,6 +35,7 @@ type Underway {
   job: Job,
   part: List<u8>,     // what an earlier call received, until the server has judged it
   existing: Prefix?,  // the file that a download would replace
+  is_link: Bool,
   offered: Summary? = none,
   start: Start? = none,
   plan: Plan? = none,
@@ -49,6 +50,7 @@ pub type Caller {
   waiting: List<Job>,
   next_part: List<u8> = [],
   next_existing: Prefix? = none,
+  next_is_link: Bool = false,
   underway: Underway? = none,
   outcomes: List<Outcome> = [],
   avoided: Unsafe,
@@ -104,8 +106,11 @@ pub fn Caller.has_outcomes(self) -> Bool { not @outcomes.is_empty() }
 // Gives it what an earlier call received of the next job's file.
 pub fn Caller.set_part(edit self, take part: List<u8>) { @next_part = part }
 
-// Tells it of the file that's already under the next job's name.
-pub fn Caller.set_existing(edit self, existing: Prefix?) { @next_existing = existing }
+// Tells it of the file that's already under the next job's name, and whether that name is a link.
+pub fn Caller.set_existing(edit self, existing: Prefix?, is_link: Bool = false) {
+  @next_existing = existing
+  @next_is_link = is_link
+}
 
 pub fn Caller.start(self) -> Start? { try @underway?.start }
 
@@ -315,6 +320,7 @@ fn Caller.next_job(edit self) -> Reply {
       job: @waiting.remove(0),
       part: replace(edit @next_part, []),
       existing: @next_existing.take(),
+      is_link: replace(edit @next_is_link, false),
     }
   }
 
@@ -337,6 +343,7 @@ fn Underway.can_be_skipped(self) -> Bool {
 
 // If there's a part, nothing counts as having arrived until the server says where to start.
 fn Underway.consider(edit self, offered: Summary) -> Reply {
+  if @is_link { return :is_link }
   @offered = offered
   if not @part.is_empty() { return :prefix(prefix_of(@part)) }
   if @inbox is none { @inbox = Inbox(offered) }

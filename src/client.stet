@@ -1,5 +1,6 @@
 // The `put` and `get` commands, which connect a Caller to a socket and to this machine's files.
 import error
+import file_details
 import io
 import net
 import settings
@@ -7,6 +8,7 @@ import tasks
 import ./caller { Caller, Job, Outcome, Start }
 import ./inbox { Prefix }
 import ./lane { Direction, Unsafe }
+import ./links
 import ./message { Name, Refusal }
 import ./packet
 import ./parts { Keeper }
@@ -145,7 +147,7 @@ fn await_outcome(
 
   var keeper = into.map(folder => Keeper(folder, name))
   if into is some(folder) {
-    party.set_existing(existing_file(folder, name))
+    party.set_existing(existing_file(folder, name), links.is_link(folder, name))
     party.set_part(parts.load(folder, name))
   }
 
@@ -165,10 +167,18 @@ fn await_outcome(
 
 // Returns none unless the name leads to a file that can be read, and isn't too large to be served.
 fn existing_file(folder: Path, name: Name) -> Prefix? {
-  claim never uses files except [io.read, io.stat]
+  claim never uses files except [
+    file_details.link_target,
+    io.read,
+    io.real_path,
+    io.stat,
+    io.stat_no_follow,
+  ]
 
   path: Path = "{folder}/{name}"
   {
+    if links.is_link(folder, name) and links.leads_out(folder, name) { return none }
+
     // Reading a pipe or a device might never end.
     if io.stat(path)?.kind != :file { return none }
     inbox.prefix_of(io.read(path, inbox.max_file_size))

@@ -37,6 +37,7 @@ pub table Refusal | code: u8 | message: Literal {
   corrupt         | 8        | "the file doesn't match its check"
   exists          | 9        | "the server already has a file of that name"
   no_room         | 10       | "the server has no room for it"
+  is_link         | 11       | "it's a symbolic link, which get doesn't replace"
 }
 
 pub Refusal is Shown {
@@ -91,6 +92,7 @@ pub type Reply =
   | stored(Receipt)
   | prefix(Prefix)
   | recalled(List<u8>)
+  | is_link  // The caller won't take the file that's offered.
 
 // The packet was intact, so its sender doesn't speak this protocol.
 pub data Malformed {}
@@ -156,6 +158,7 @@ pub fn Reply.encode(self) -> List<u8> {
     :prefix(prefix) => concat([[9], prefix_bytes(prefix)])
     :get(name, some(existing)) => concat([[10], prefix_bytes(existing), name.bytes])
     :recalled(body) => concat([[11], body])
+    :is_link => concat([[12]])
   })
 }
 
@@ -192,6 +195,7 @@ fn read_reply(edit input: Cursor) -> Reply {
       :get(read_name(edit input), existing)
     }
     11 => :recalled(input.bytes(input.remaining()))
+    12 => :is_link
     else => fail Malformed {}
   }
 }

@@ -27,6 +27,7 @@ expect Request.hash(0x1234).encode() == "0D00001234"
 expect Request.start(0x1234).encode() == "0E00001234"
 expect Request.skipped.encode() == "0F"
 expect Request.recall.encode() == "10" and Reply.recalled([0x1b]).encode() == "0B1B"
+expect Reply.is_link.encode() == "0C"
 
 expect Reply.prefix(inbox.prefix_of("abc")).encode()
   == "0900000003BA7816BF8F01CFEA414140DE5DAE2223B00361A396177A9CB410FF61F20015AD"

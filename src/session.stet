@@ -165,7 +165,7 @@ fn download(
 
   file = folder.read(name) catch refusal { return :refused(refusal) }
   if existing?.size == file.size and existing == inbox.prefix_of(file) { return :skipped }
-  start = offer(edit link, edit connection, file)
+  start = offer(edit link, edit connection, file) else return :refused(:is_link)
   cargo = transfer.Cargo.outgoing(file)
   report = transfer.run(edit link, edit connection, edit lane, cargo, start, edit evidence).report
   Log.line("sent {name}: {report}")
@@ -190,17 +190,23 @@ spec fn has_shown_same_file(name: Name) -> Bool {
   }
 }
 
-// Returns the size of the caller's part if that's the start of the file, and otherwise 0.
-fn offer(edit link: Link, edit connection: Connection, file: [u8]) -> FileSize {
+// Returns the size of the caller's part if that's the start of the file, and otherwise 0. Returns
+// none if the caller won't take it.
+fn offer(edit link: Link, edit connection: Connection, file: [u8]) -> FileSize? {
   claim if succeeds {
     any Link.ask(_, _, request) returned reply {
       request is :offer(_)
-        and result
-          == if reply is :prefix(theirs) and is_start_of(theirs, file) { theirs.size } else { 0 }
+        and if reply is :is_link {
+          result is none
+        } else {
+          result
+            == if reply is :prefix(theirs) and is_start_of(theirs, file) { theirs.size } else { 0 }
+        }
     }
   }
 
   reply = link.ask(edit connection, :offer(inbox.summarize(file)))
+  if reply is :is_link { return none }
   if reply is :ok { return 0 }
   :prefix(theirs) = reply else fail Refusal.confused
   is_start = theirs == inbox.prefix_of(file.first_items(theirs.size))
