@@ -46,14 +46,22 @@ def ferry(*arguments):
 
 
 @contextlib.contextmanager
-def relayed(listener, limit):
-    """Takes a call, passes up to `limit` bytes of it, and then holds it until the block ends."""
+def relayed(listener, limit, scrollback=None):
+    """Takes a call, passes up to `limit` bytes of it, and then holds it until the block ends.
+
+    Before it reads anything, it shows each end its `scrollback`, and it adds to that what it passes.
+    """
     with listener.accept()[0] as near, socket.create_connection(("127.0.0.1", PORT)) as far:
+        shown = dict(zip((near, far), scrollback or (bytearray(), bytearray())))
+        for end, earlier in shown.items():
+            end.sendall(earlier)
         while limit > 0:
             source = select.select([near, far], [], [], 60)[0][0]
             if not (data := source.recv(min(limit, 65536))):
                 break
-            (far if source is near else near).sendall(data)
+            sink = far if source is near else near
+            sink.sendall(data)
+            shown[sink] += data
             limit -= len(data)
         yield
 
@@ -98,6 +106,20 @@ def check_largest_after_kills(listener, command, source, target):
     check_whole(target, "largest", contents)
 
 
+def check_longest_scrollback(listener, command, source, target):
+    """Both ends of a redial are shown all of the call that dropped, which was nearly 64 MiB."""
+    contents = offer(source, "shown", MAX_FILE_SIZE)
+    scrollback = bytearray(), bytearray()
+    with serving(), calling(*command, "shown", "--redial", "1", port=PORT + 1) as caller:
+        for _ in range(2):
+            with relayed(listener, MAX_FILE_SIZE, scrollback):
+                pass
+        said, complaints = caller.communicate(timeout=60)
+    assert caller.returncode == 0 and "resuming shown at" in said, (said, complaints)
+    assert " 0 resent" in said, said
+    check_whole(target, "shown", contents)
+
+
 def check_race():
     """Callers send different files under one name, all at once."""
     files = [random.Random(number).randbytes(2_000_000) for number in range(8)]
@@ -125,7 +147,7 @@ def clear():
 
 with socket.create_server(("127.0.0.1", PORT + 1)) as gateway:
     gateway.settimeout(60)
-    for check in check_redialing, check_largest_after_kills:
+    for check in check_redialing, check_largest_after_kills, check_longest_scrollback:
         for verb in VERBS:
             clear()
             check(gateway, *verb)
