@@ -67,7 +67,7 @@ the SHA-256 (32) of that many bytes from a file's start. A name is UTF-8.
 | 8 plan | lane, the escapes in ascending order | 3 ok |
 | a data packet | | 6 stored: how much of the file it has (4), and perhaps where in the body an earlier copy was damaged (2) |
 | 12 read | offset (4), the most quoted bytes to send (2) | A data packet |
-| 16 recall | | 11 recalled: up to 32 bytes of the last data packet that it sent, or that arrived damaged, from the body's start |
+| 16 recall | | 11 recalled: up to 32 bytes of the last data packet that it sent, or that arrived damaged, from the body's start. Any other request clears it |
 | 9 finished | size, bytes added by quoting, packets, resent, renegotiations (8 each) | 3 ok |
 | 15 skipped | | 3 ok |
 | 10 refused | reason (1) | 3 ok |

@@ -246,6 +246,7 @@ fn Caller.answer_request(edit self, request: Request, number: u8) -> List<Packet
 
   // Numbers come round again, so a tally mustn't outlive its probing.
   if request is not :tally(_) { @tally.heard.clear() }
+  if request is not :recall { @last_data.clear() }
 
   var patterns = List<Packet>()
   reply: Reply = match request {

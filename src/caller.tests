@@ -174,6 +174,14 @@ test "however much of another call it's shown at once, a caller sends one nak an
   expect caller.waiting.size == 1 and not caller.has_outcomes() and not caller.has_begun
 }
 
+test "nor does it recall that call's data as its own" {
+  var caller = Caller(tag: 1)
+  _ = caller.feed(Packet { kind: :data_down, number: 0, body: copy "00000000a".bytes }.encode(2))
+  _ = caller.hear(:tally(0))
+  expect caller.hear(:recall)
+    == Packet { kind: :reply, number: 0, body: Reply.recalled([]).encode() }.encode(1)
+}
+
 test "a goodbye with no tag is forgotten once a server is heard, and ignored after that" {
   var caller = Caller()
   expect caller.hear_greeting(:hang_up(:busy)).is_empty() and caller.parting == :busy
