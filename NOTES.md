@@ -88,6 +88,8 @@ None.
 - `--avoid` may be given more than once, and they add up.
 - A caller gives up once its `--timeout` has passed with no intact packet from the server. While a
   gateway is showing either end the packets of earlier calls, neither gives up.
+- The server hangs up on a connection whose first bytes are those of HTTP, TLS or STUN. That's so even if
+  they're scrollback that was cut in mid-packet.
 - A server that's busy, or that never hears the caller, can't show which call its goodbye is for. So that
   only words the error if the connection then closes. If a gateway keeps it open, the server "doesn't answer".
 - If nothing had arrived, there's no part. One that can't be read, or is a symbolic link, counts as

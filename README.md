@@ -47,7 +47,11 @@ It prints something like this:
 - A symbolic link to a file inside the folder is followed. One that leads out gets "there's no such
   file", whether or not its target exists.
 - A file may be up to 64 MiB, and uploads may fill the folder to 1 GiB (`--quota`). Each upload counts
-  the folder's files, which takes seconds once there are 200,000.
+  the folder's files, which takes seconds once there are 200,000. So uploading thousands of files is
+  slow: 8,000 small ones take minutes, and twice as many take four times as long.
+- New files have mode 600 and new folders 700, at both ends, however lax the umask.
+- `--root` can't end in `/.`. The server would start, but refuse every upload.
+- A gateway whose buffer overflows makes probing slow, so that it may take minutes.
 
 `--help` lists each command's options, and PROTOCOL.md says what goes over the wire.
 
@@ -79,7 +83,8 @@ of the file. Otherwise the part is discarded, and the whole file is moved. It pr
 With `--redial N`, up to 1000, the caller waits 2 seconds and calls again by itself, N times at most.
 It does so if files remain and the connection closes or can't be made, the server is busy or doesn't
 answer, or the line loses too many packets. Each call probes afresh, and its report counts only what
-it moved. The exit code is 0 if every file was moved in the end.
+it moved. The exit code is 0 if every file was moved in the end. `--redial` needs a gateway that makes a
+new connection to the server for each call.
 
 - **If a call drops after the server has saved your file but before you're told,** just run the command
   again, or let it redial. The file is skipped. If you get "the server already has a file of that name"
