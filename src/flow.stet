@@ -4,8 +4,8 @@ import ./lane { Unsafe, can_be_unsafe, xoff, xon }
 import ./packet { Packet, Tag }
 
 // Where the top bit is cleared, these act as XON and XOFF do.
-pub const xon_twin: u8 = 0x91
-pub const xoff_twin: u8 = 0x93
+const xon_twin: u8 = 0x91
+const xoff_twin: u8 = 0x93
 
 pub fn can_pause(bytes: [u8]) -> Bool { bytes.has(xoff) or bytes.has(xoff_twin) }
 
@@ -35,13 +35,10 @@ pub fn encode(packets: [Packet], tag: Tag, restart: [u8]) -> List<u8> {
       packets[at..].any(next => next.body.has(xon))
     }
 
-    line = packet.encode(tag)
-    proof pauses_join(wire, line)
-    wire.extend(line)
+    wire.append(packet.encode(tag))
     later = packets[at + 1..]
     if (packet.body.has(xoff) and not later.any(next => next.body.has(xon)))
         or (packet.body.has(xoff_twin) and not later.any(next => next.body.has(xon_twin))) {
-      proof pauses_join(wire, restart)
       wire.extend(restart)
     }
   }
@@ -52,10 +49,4 @@ pub fn encode(packets: [Packet], tag: Tag, restart: [u8]) -> List<u8> {
 // They have an XOFF with no XON after it.
 pub spec fn leaves_paused(wire: [u8]) -> Bool {
   any at, byte in wire { byte == xoff and not wire[at..].has(xon) }
-}
-
-proof fn pauses_join(front: [u8], back: [u8]) {
-  claim if leaves_paused(front + back) {
-    leaves_paused(back) or (leaves_paused(front) and not back.has(xon))
-  }
 }

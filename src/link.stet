@@ -6,7 +6,7 @@ import ./flow
 import ./inbox { FileSize }
 import ./lane { Unsafe, can_be_unsafe, xoff, xon }
 import ./message { Hello, Patterns, Receipt, Refusal, Reply, Request }
-import ./packet { Arrival, Kind, Packet, Tag }
+import ./packet { Arrival, Kind, Packet }
 import ./plan { Room }
 
 const max_request_tries = 30
@@ -237,8 +237,9 @@ fn Link.exchange(
       }
     }
 
-    // It may have been lost.
+    // Silence may mean that the XON was lost.
     if not has_failed and not restart.is_empty() { connection.send(restart) }
+
     @failures += 1
     @silences = if has_failed { 0 } else { @silences + 1 }
     if @silences >= max_silences { fail Refusal.unreliable }

@@ -195,9 +195,9 @@ fn always_failing(
   unsafe: Unsafe,
 ) -> List<u8> {
   claim before send(_, _, way, patterns, known) {
-    way == direction
-      and identical(known, unsafe)
-      and every byte in patterns.bytes { bytes.has(byte) or alphabet.is_digit(byte) }
+    way == direction and identical(known, unsafe) and every byte in patterns.bytes {
+      bytes.has(byte) or (byte < top_bit and not unsafe.has(byte))
+    }
   }
 
   claim if succeeds {
@@ -216,7 +216,6 @@ fn always_failing(
   if suspects.size == failed_at_first and link.failures == 0 { return suspects }
 
   digits = alphabet.bytes_where(alphabet.is_digit)
-  prove every byte in digits { alphabet.is_digit(byte) }
   var noise = Noise()
   while not suspects.is_empty() and noise.is_an_excuse() {
     noise.note_round(
