@@ -155,25 +155,38 @@ pub fn Keeper.keep(edit self, arrived: [u8]) {
 }
 
 fn Keeper.write(edit self, arrived: [u8]) {
-  if @folder is none { @folder = io.Folder.open_to_edit(@root) }
-  if @folder is some(folder) and extend(folder, @name, edit @seen, arrived) { return }
-  @folder = none  // It may have gone along with the part.
+  folder = @folder.take() else io.Folder.open_to_edit(@root)
+  part = open_if_file(folder, @name)
+  if part is some(file) and extend(folder, file, edit @seen, arrived) {
+    @folder = folder
+  } else {
+    @start_anew(part, arrived)
+  }
+}
+
+fn Keeper.start_anew(edit self, take replaced: io.File?, arrived: [u8]) {
   if @useless_beside is some(path) and io.exists(path) { return }
   remove(@root, @name)
   folder = io.Folder.open_to_edit(@root)
   file = folder.create_new(@name, replacing: none, mode: 0o600)
+
+  // Until now that has kept its inode from the new part, so other calls can tell the two apart.
+  _ = take replaced
   file.write_at(0, arrived)
   @seen = Seen { stat: file.stat(), folder_written: folder.stat()?.modified, agreed: arrived.size }
 }
 
-// Adds to the part that's there, if it agrees. Returns false if it has to be made anew, as it does
-// if it's a link or has a second name, which a write would change too.
-fn extend(folder: io.Folder, name: PartName, edit last: Seen?, arrived: [u8]) -> Bool {
-  file = folder.open_to_write(name, create: false) catch e {
-    if e.reason is :missing | :link | :not_file | :is_folder { return false }
+// No link is followed.
+fn open_if_file(folder: io.Folder, name: PartName) -> io.File? {
+  folder.open_to_write(name, create: false) catch e {
+    if e.reason is :missing | :link | :not_file | :is_folder { return none }
     fail e
   }
+}
 
+// Adds to the part, if it agrees. Returns false if it has to be made anew, as it does if it has a
+// second name, which a write would change too.
+fn extend(folder: io.Folder, file: io.File, edit last: Seen?, arrived: [u8]) -> Bool {
   details = file_details.metadata_of(file)
   if details.kind != :file or details.links != 1 { return false }
 
@@ -191,8 +204,9 @@ fn extend(folder: io.Folder, name: PartName, edit last: Seen?, arrived: [u8]) ->
   is_usable
 }
 
-// Returns what's still known of the part. A new one may get the old one's inode, so if another call
-// has written to it, only an unchanged folder shows that it hasn't been replaced.
+// Returns what's still known of the part. One that's made after a discard may get the old one's
+// inode, so if another call has written to it, only an unchanged folder shows that it hasn't been
+// replaced.
 fn recognize(last: Seen?, folder: io.Folder, stat: io.Stat) -> Seen {
   if last is some(seen) and seen.stat == stat { return seen }
   folder_written = folder.stat()?.modified

@@ -64,6 +64,16 @@ test "a part that holds other bytes is left alone while it grows, and taken over
   expect load("files", "f") == twos[..50_000 + patience]
 }
 
+test "a part that has just been taken over isn't added to by the call that lost it" {
+  (ones, twos) = (List.filled(patience + 2, u8(1)), List.filled(patience + 1, u8(2)))
+  var loser = a_keeper(), winner = a_keeper()
+  loser.keep(ones)
+  for size in [1, twos.size] { winner.keep(twos[..size]) }
+
+  loser.keep(ones)
+  expect load("files", "f") == twos
+}
+
 test "a new part isn't taken for the old one, though a disk may give it the same inode" {
   var keeper = a_keeper()
   keeper.keep("app")
