@@ -150,7 +150,7 @@ That rule has limits:
 A gateway may swallow an ESC only before `[`. When a packet of up to 15 bytes of the file fails all its
 tries, the ends compare their copies to see which byte was lost. The first time, shorter packets just part
 the pair. **If that byte is then lost at a second place, it's quoted,** after a standoff in which most tries
-lose it too. So it is at once if no packet can part the two, and they aren't an escape sequence.
+lose it too. If no packet can part the two, and they aren't an escape sequence, one place is enough.
 
 A place doesn't count if halving happens to part the pair sooner, as it does about one time in eight.
 And a gateway that drops the whole packet shows no byte to blame, so each such pair is just parted.
@@ -167,8 +167,8 @@ that are agreed for a file.
   packets carry just one.
 - **Unsafe bytes, from the server.** Once a byte is avoided or found unsafe in a direction, every later
   plan of that call quotes it that way. It's in no data or test pattern that the server sends that way, and
-  in no pattern that it asks for. All else that the server sends is digits, colons and line endings, and
-  XON or its twin while that isn't unsafe.
+  in no pattern that it asks for. Nor is it in anything else that the server sends, such as the XON that
+  follows an XOFF.
 - **XOFF.** Once XON is avoided or found unsafe in a direction, the same holds for XOFF. Until then, each
   XOFF that either end sends has an XON after it in the same write.
 - **Unsafe bytes, from the caller.** `put` and `get` never send a byte that any `--avoid` names, nor one
@@ -236,5 +236,6 @@ simulated gateways, and by the scripts in test/ against real sockets and a real 
 
 In src/, `session` runs one call, using `probe` and `transfer` over a `link`. `noise`, `pace`,
 `suspects`, `loss` and `standoff` decide what to do about failures, and `folder` keeps the files, within the
-`quota`. `caller` is the other end, and `client` connects it to a socket, redials, and checks `links`. Both ends share
-`quoting`, `cheapest`, `plan`, `inbox`, `parts`, `lane`, `message`, `flow`, `packet` and `alphabet`.
+`quota`. `caller` is the other end, and `client` connects it to a socket, redials, and checks `links`.
+Both ends share `quoting`, `cheapest`, `plan`, `inbox`, `parts`, `lane`, `message`, `flow`, `packet` and
+`alphabet`.
