@@ -1,5 +1,6 @@
 import ./cheapest
 import ./message { Patterns }
+import ./testing/samples { unsafe_of }
 
 fn a_plan(unsafe: Unsafe = Unsafe()) -> Plan {
   Plan { quoting: cheapest.choose(unsafe, cheapest.count("")), length: 80 }
@@ -116,8 +117,6 @@ test "no server can make a caller panic" (
     ) catch _ {}
   }
 }
-
-fn unsafe_of(bytes: [u8]) -> Unsafe { Unsafe.of(bytes) else panic("those can be unsafe") }
 
 // It avoids 1d, was told after probing that 11 is unsafe, and by its last file's plan that 13 is.
 fn well_warned() -> Caller {

@@ -8,7 +8,16 @@ import server/scenarios {
 import ./alphabet { all_bytes }
 import ./caller { Caller, Job, Outcome }
 import ./cheapest
-import ./gateway { Call, Channel, Ending, controls, random_bytes, translating }
+import ./testing/calls {
+  Call, expect_no_blame, expect_received, expect_sent, findings_of, move_file, move_pieces,
+  outcomes_of, planned_unsafe, say_instead, sent_since_renegotiating,
+}
+import ./testing/gateway { Channel, Ending, Flaw, NoisePeriod, awkward, digits_only, translating }
+import ./testing/samples {
+  Suspect, all_ten_times, all_without, avoided_or_high, bytes_from, controls, letters, random_bytes,
+  unsafe_of, with_xoff,
+}
+import ./testing/server { with_server }
 import ./lane { Direction, Unsafe }
 import ./packet { Packet }
 import ./plan { Plan, Report }
@@ -16,14 +25,6 @@ import ./message
 import ./parts
 
 with scenarios
-
-fn with_server(scenario: fn()) {
-  scenarios.run(
-    main,
-    settings: ["serve", "--listen", "127.0.0.1:8090", "--root", "files", "--quota", "1"],
-    scenario,
-  )
-}
 
 test "the server is silent until the caller speaks" {
   with_server(() => {
@@ -109,12 +110,6 @@ test "an answer that makes no sense ends the call" {
 
 // ## Probing
 
-fn findings_of(take call: Call) -> (Text, Text) {
-  call.finish()
-  (down, up) = call.caller.findings else panic("the server reports its findings")
-  ("{down}", "{up}")
-}
-
 test "a clean line has no unsafe bytes" {
   with_server(() => {
     clean = "packets of up to 1024 bytes, unsafe bytes: none"
@@ -178,23 +173,6 @@ test "noise isn't mistaken for an unsafe byte" {
 // Any noisier, and the longer requests seldom get through.
 type NoiseOdds = Int where 150 <= it <= 1000
 
-// An interrupt makes the patterns that it flushes depend on their tries alone.
-table Flaw | unsafe: Str {
-  flawless | "none"
-  awkward  | "00-09 0b-0c 0e-1f 7f-ff"
-  flushes  | "03"
-}
-
-fn Flaw.channel(self, noise: Int, seed: u64) -> Channel {
-  flawed = match self {
-    :flawless => Channel {}
-    :awkward => awkward()
-    :flushes => Channel { interrupt: 0x03 }
-  }
-
-  Channel { ..flawed, noise, rng: random.new(seed) }
-}
-
 fn expect_exact_findings(flaw: Flaw, noise: Int, seed: u64) {
   with_server(() => {
     (down, up) =
@@ -243,25 +221,6 @@ test "a line that can't carry the protocol's own digits is given up on" {
 
 // ## Moving files
 
-fn outcomes_of(edit call: Call) -> List<Outcome> {
-  call.finish()
-  call.caller.take_outcomes()
-}
-
-fn expect_received(edit call: Call, file: [u8]) -> Report {
-  [:received(arrived, report, _)] = outcomes_of(edit call)[..] else panic("it was refused")
-  expect arrived == file
-  report
-}
-
-fn awkward() -> Channel {
-  Channel { swallowed: controls(), clears_top_bit: true, line_limit: 72 }
-}
-
-fn digits_only() -> Channel {
-  Channel { swallowed: all_bytes.filter(lane.can_be_unsafe), line_limit: 32 }
-}
-
 test "every byte value reaches the caller" {
   file = all_bytes + all_bytes.reversed()
   down = each(Channel {}, awkward(), digits_only(), Channel { swallowed: ['\r', '\n'] })
@@ -300,12 +259,6 @@ test "nothing outside the folder can be fetched" {
     var call = Call { caller: Caller([:get(name), :get("sub")]) }
     expect outcomes_of(edit call) == [:refused(:bad_name), :refused(:missing)]
   })
-}
-
-fn expect_sent(edit call: Call, name: Str, file: [u8]) -> Report {
-  [:sent(report, _)] = outcomes_of(edit call)[..] else panic("it was refused")
-  expect read_file_bytes("files/{name}") == copy file
-  report
 }
 
 test "every byte value reaches the server" {
@@ -481,44 +434,6 @@ test "whatever cut its save short, a file that's then skipped outlasts a power c
 
 // ## Lines that change
 
-// Has `scenario` start on a call that moves the file, and checks that all of it then arrives.
-fn move_file(
-  direction: Direction,
-  file: [u8],
-  scenario: fn(edit Call),
-  check: fn(Call, Report, Plan),
-  avoided: Unsafe = Unsafe(),
-) {
-  with_server(() => {
-    if direction is :down { write_file("files/a", file) }
-    var call = Call {
-      caller: Caller([if direction is :down { :get("a") } else { :put("a", file) }], avoided),
-    }
-
-    scenario(edit call)
-    match outcomes_of(edit call)[..] {
-      [:received(arrived, report, plan)] => {
-        expect arrived == file
-        check(call, report, plan)
-      }
-      [:sent(report, plan)] => {
-        expect read_file_bytes("files/a") == copy file
-        check(call, report, plan)
-      }
-      else => panic("it was refused")
-    }
-  })
-}
-
-// What was sent from the last plan on, or for an upload, from the last page of counts before it.
-fn sent_since_renegotiating(call: Call, direction: Direction) -> List<Packet> {
-  var reader = packet.Reader(call.caller.tag())
-  sent = reader.feed(if direction is :down { call.down.offered } else { call.up.offered })
-    .map(arrival => arrival.packet)
-  at = sent.find_last_where(one => one.kind is :request | :reply and one.body.starts_with("08"))
-  sent[(at else panic("there's always a plan"))..]
-}
-
 test "a byte that stops passing is quoted from then on, and no data is moved twice" {
   (direction, file) = (each(Direction.all), random_bytes(20_000))
   move_file(
@@ -550,23 +465,6 @@ test "failures that cluster on a byte get it quoted, though it passes its test p
       expect not sent_since_renegotiating(call, direction).any(one => one.body.has(0xa7))
     },
   )
-}
-
-// Moves the pieces in one call, each as a file, and returns the last plan and the tries that
-// failed.
-fn move_pieces(direction: Direction, channel: Channel, pieces: [List<u8>]) -> Plan {
-  var jobs = List<Job>()
-  for at, piece in pieces {
-    if direction is :down { write_file("files/{at}", piece) }
-    jobs.push(if direction is :down { :get("{at}") } else { :put("{at}", piece) })
-  }
-
-  var call = Call { caller: Caller(jobs) }
-  call.channel(direction) = channel
-  match outcomes_of(edit call)[pieces.size - 1] {
-    :received(_, _, plan) | :sent(_, plan) => plan
-    :skipped | :refused(_) => panic("it wasn't moved")
-  }
 }
 
 test "such a byte is found though no one file has enough of its failures" {
@@ -762,10 +660,6 @@ test "a file survives any run of changes to the line" (direction: Direction, ups
 
 // ## Line endings
 
-fn all_ten_times() -> List<u8> { List.filled_by(2560, at => u8(at % 256)) }
-
-fn all_without(bytes: [u8]) -> List<u8> { all_ten_times().filter(byte => not bytes.has(byte)) }
-
 test "a gateway that turns CR into CR NUL is as good as a clean line" {
   (telnet, clean) = (Channel { cr_becomes: ['\r', 0] }, Channel {})
   (down, up) = each((telnet, telnet), (telnet, clean), (clean, telnet))
@@ -816,8 +710,6 @@ test "whatever becomes of line endings, a call goes just as it does on a clean l
 
 // ## Bytes to avoid
 
-fn unsafe_of(bytes: [u8]) -> Unsafe { Unsafe.of(bytes) else panic("they can all be unsafe") }
-
 test "avoiding Ctrl-] is enough whether or not the gateway clears the top bit" {
   (clears_top_bit, unsafe, cost) =
     each((true, "1d 80-ff", "1,340 (52.3%)"), (false, "1d", "50 (2.0%)"))
@@ -834,19 +726,6 @@ test "avoiding Ctrl-] is enough whether or not the gateway clears the top bit" {
     (down, up) = findings_of(call)
     expect down.ends_with("unsafe bytes: {unsafe}") and up == down
   })
-}
-
-// What a line should be found to need, if it does nothing else. If each high byte is avoided or a
-// twin, there's no harmless way to learn that the top bit is kept.
-fn avoided_or_high(avoided: [u8], clears_top_bit: Bool) -> Unsafe {
-  may_clear =
-    clears_top_bit or all_bytes[..0x80].all(low => avoided.has(low) or avoided.has(low + 0x80))
-  unsafe_of(all_bytes.filter(byte => avoided.has(byte) or (may_clear and byte >= 0x80)))
-}
-
-// XOFF is unsafe wherever XON is.
-fn with_xoff(avoided: [u8]) -> List<u8> {
-  if avoided.has(0x11) { avoided + [0x13] } else { avoided }
 }
 
 test "a gateway never sees an avoided byte, and avoiding it costs no other but XOFF" (
@@ -899,7 +778,7 @@ test "nor does it see one when a line that has changed is probed again" (
 }
 
 test "a twin isn't risked when no other byte is left to show that the top bit is kept" {
-  avoided = [u8(0x1d)] + gateway.bytes_from(0x80, 0xff).filter(byte => byte != 0x9d)
+  avoided = [u8(0x1d)] + bytes_from(0x80, 0xff).filter(byte => byte != 0x9d)
   with_server(() => {
     (down, up) = findings_of(Call { caller: Caller([], unsafe_of(avoided)) })
     expect down.ends_with("unsafe bytes: 1d 80-ff") and up == down
@@ -907,7 +786,7 @@ test "a twin isn't risked when no other byte is left to show that the top bit is
 }
 
 test "noise doesn't cost a twin its try when just one other byte can show that the top bit is kept" {
-  avoided = unsafe_of([u8(0x1d)] + gateway.bytes_from(0x81, 0xff).filter(byte => byte != 0x9d))
+  avoided = unsafe_of([u8(0x1d)] + bytes_from(0x81, 0xff).filter(byte => byte != 0x9d))
   seed = u64(each(0..10))
   with_server(() => {
     (down, up) = findings_of(Call {
@@ -1167,9 +1046,7 @@ test "no escape sequence stops a file unless it's two digits, whether it's damag
   dislike: Dislike,
 ) {
   var swallowed = dislike.swallowed.map(byte => u8(byte))
-  if dislike.is_narrow {
-    swallowed.append(controls() + gateway.bytes_from(0x80, 0xff))
-  }
+  if dislike.is_narrow { swallowed.append(controls() + bytes_from(0x80, 0xff)) }
 
   file = all_bytes.filter(byte => byte != dislike.absent)
   at_first = unsafe_of(with_xoff(swallowed))
@@ -1270,34 +1147,6 @@ test "an escape isn't blamed if its sequence gets through in the end" {
   )
 }
 
-// The different sets of unsafe bytes in the plans that the server has tried to send.
-fn planned_unsafe(call: Call) -> List<Unsafe> {
-  var reader = packet.Reader(call.caller.tag()), sets = List<Unsafe>()
-  for arrival in reader.feed(call.down.offered) {
-    if arrival.packet.kind is :request
-        and message.decode_request(arrival.packet.body) is some(:plan(plan)) {
-      sets.push_unique(plan.quoting.unsafe)
-    }
-  }
-
-  sets
-}
-
-// Has `scenario` start on a call that moves the file, and checks that it's then given up on, with
-// no attempt at a plan that has another byte unsafe.
-fn expect_no_blame(direction: Direction, file: [u8], scenario: fn(edit Call)) {
-  with_server(() => {
-    write_file("files/a", file)
-    var call = Call {
-      caller: Caller([if direction is :down { :get("a") } else { :put("b", file) }]),
-    }
-
-    scenario(edit call)
-    expect call.finish() fails :unreliable
-    expect planned_unsafe(call).size == 1
-  })
-}
-
 test "a sequence of two digits ends the call" {
   direction = each(Direction.all)
   expect_no_blame(direction, [0xe7], call => {
@@ -1352,8 +1201,6 @@ test "nor for noise that spoils most data packets, however regular it is" (
 }
 
 // ## Bytes that are lost beside a neighbor
-
-fn letters(size: Size) -> List<u8> { List.filled_by(size, at => 'a' + u8(at % 25)) }
 
 test "a byte that's swallowed before a certain neighbor gets quoted" {
   (start, pair) = each(("\u{1b}[32m", (u8(0x1b), u8('['))), ("cd ~.", (u8('~'), u8('.'))))
@@ -1527,10 +1374,8 @@ test "trials add little to a transfer that only suffers from noise, in either di
   )
 }
 
-type Suspect = u8 where lane.can_be_unsafe(it)
 type Percent = Int where 2 <= it <= 100
 type FaultPeriod = Int where 2 <= it <= 100
-type NoisePeriod = Int where 300 <= it <= 3000
 
 // The byte makes up about this share of the file, and is scattered through it or all at its end.
 data Mix { byte: Suspect, percent: Percent, is_scattered: Bool }
@@ -1672,13 +1517,6 @@ test "a bad command line is refused" {
 }
 
 // ## Callers that misbehave
-
-// Replaces what the caller is about to say, and keeps its number.
-fn say_instead(edit call: Call, kind: packet.Kind, body: [u8]) {
-  var reader = packet.Reader(call.caller.tag())
-  number = reader.feed(call.to_server).last()?.packet.number else panic("it has an answer ready")
-  call.to_server = Packet { kind, number, body }.encode(call.caller.tag())
-}
 
 test "an upload that doesn't match its check isn't saved" {
   with_server(() => {

@@ -7,9 +7,13 @@ import server/scenarios {
   start_command, wait, write_bytes, write_file, send_sigterm, set_disk_fault,
 }
 import ./alphabet { all_bytes }
-import ./gateway { Channel, controls }
+import ./testing/commands {
+  Relay, Scrollback, Verb, expect_put_refused, leave_room, news_in, on_the_wire, tag_in,
+}
+import ./testing/gateway { Channel }
+import ./testing/samples { controls, letters, new_image, old_image }
+import ./testing/server { with_server }
 import ./link
-import ./main
 import ./message { Name, Refusal, Request }
 import ./packet { Packet }
 import ./parts
@@ -17,111 +21,11 @@ import ./inbox
 
 with scenarios
 
-fn with_server(scenario: fn()) {
-  scenarios.run(
-    main.main,
-    settings: ["serve", "--listen", "127.0.0.1:8090", "--root", "files", "--quota", "1"],
-    scenario,
-  )
-}
-
-fn text(size: Size) -> List<u8> { List.filled_by(size, at => 'a' + u8(at % 25)) }
-
-// These two have the same size and CRC-32.
-fn old_image() -> List<u8> {
-  concat(["version 1", [0x98, 0x8e, 0x8e, 0x7a], text(100_000)])
-}
-
-fn new_image() -> List<u8> {
-  concat(["version 2", [0x22, 0xdf, 0x87, 0xe3], text(100_000)])
-}
-
-table Verb | command: Str      | done: Str  | from: Str | to: Str {
-  put      | "put"             | "sent"     | ""        | "files"
-  get      | "get --into back" | "received" | "files/"  | "back"
-}
-
-fn Verb.offer(self, name: Name, file: [u8]) { write_file("{@from}{name}", file) }
-
-fn Verb.saved(self, name: Name) -> List<u8>? { read_file_bytes("{@to}/{name}") }
-
-fn Verb.part(self, name: Name) -> List<u8>? { read_file_bytes("{@to}/{parts.name_for(name)}") }
-
-fn Verb.has_whole(self, name: Name, file: [u8]) -> Bool {
-  @saved(name) == copy file and @part(name) is none
-}
-
-// Returns what it prints in a call that succeeds.
-fn Verb.run(self, words: Str) -> Text {
-  ended = run_command("{@command} {words} --server 127.0.0.1:8090")
-  expect ended.exit_code == 0
-  ended.stdout
-}
-
-// A command, and the gateway that it calls through.
-type Relay {
-  caller: HostProcess,
-  channel: Channel = Channel {},  // for both ways
-  held: List<u8> = [],            // what has come from one end, and has yet to reach the other
-  is_held_for_server: Bool = false,
-  far: Text = "far",  // the connection to the server
-  passed: Scrollback = Scrollback {},
-}
-
-// What a gateway has passed to each end.
-data Scrollback { to_caller: List<u8> = [], to_server: List<u8> = [] }
-
-fn Verb.relay(self, words: Str) -> Relay {
-  listen_at("near", 9000)
-  Relay { caller: start_command("{@command} {words} --server 127.0.0.1:9000") }
-}
-
-// Passes this many data packets and holds back the next, or stops when either end hangs up.
-fn Relay.pass(edit self, packets: Size) {
-  var passed = 0
-  loop {
-    if @held.starts_with(":3") or @held.starts_with(":C") {
-      if passed == packets { return }
-      passed += 1
-    }
-
-    end = if @is_held_for_server { @far } else { "near" }
-    carried = @channel.carry(@held)
-    edit record = if @is_held_for_server { @passed.to_server } else { @passed.to_caller }
-    record.extend(carried)
-    reply = write_bytes(end, carried, 5s)
-    @held = reply.bytes()
-    @is_held_for_server = not @is_held_for_server
-    if reply.is_closed() and @held.is_empty() { return }
-  }
-}
-
-fn Relay.hang_up(edit self) {
-  close("near")
-  close(@far)
-  @held.clear()
-  @is_held_for_server = false
-}
-
-// Returns the command's exit code.
-fn Relay.finish(edit self) -> Int? {
-  @pass(1 << 20)
-  @hang_up()
-  @caller.wait_for_exit(1s)
-}
-
-fn Verb.drop_after(self, packets: Size, words: Str) {
-  var relay = @relay(words)
-  relay.pass(packets)
-  relay.hang_up()
-  expect relay.caller.wait_for_exit(1s) == 1
-}
-
 test "a dropped file goes on from where it was, even after a restart" {
   verb = each(Verb.all)
   name: Name = each("f", "n".repeat(255))
   with_server(() => {
-    verb.offer(name, text(100_000))
+    verb.offer(name, letters(100_000))
     verb.drop_after(40, name)
     expect verb.saved(name) is none
     send_sigterm()
@@ -130,13 +34,13 @@ test "a dropped file goes on from where it was, even after a restart" {
       "resuming {name} at 40,120 of 100,000 bytes",
       "{verb.done} {name}: 59,880 bytes in 60 packets, quoting added 0 (0.0%), 0 resent, 0 renegotiations",
     ]
-    expect verb.has_whole(name, text(100_000))
+    expect verb.has_whole(name, letters(100_000))
   })
 }
 
 test "an older local file is as it was until the rest has been moved" {
   with_server(() => {
-    Verb.get.offer("f", text(100_000))
+    Verb.get.offer("f", letters(100_000))
     write_file("back/f", "older")
     for _ in 0..2 {
       Verb.get.drop_after(40, "f")
@@ -144,14 +48,14 @@ test "an older local file is as it was until the rest has been moved" {
     }
 
     expect Verb.get.run("f").contains("resuming f at 80,240 of")
-    expect Verb.get.has_whole("f", text(100_000))
+    expect Verb.get.has_whole("f", letters(100_000))
   })
 }
 
 test "each file of a call has its own part, and one that has none begins as it always did" {
   verb = each(Verb.all)
   with_server(() => {
-    for name in ["a", "b", "c"] { verb.offer(name, text(5000)) }
+    for name in ["a", "b", "c"] { verb.offer(name, letters(5000)) }
 
     verb.drop_after(1, "a")
     verb.drop_after(0, "b")
@@ -174,7 +78,7 @@ test "a file that was restarted and dropped goes on from its own part" {
 
 test "a resumed file gets through a line that changes, and an escape sequence that it dislikes" {
   verb = each(Verb.all)
-  file = text(3009) + List.filled(10, all_bytes.filter(byte => byte != '~')).join([])
+  file = letters(3009) + List.filled(10, all_bytes.filter(byte => byte != '~')).join([])
   with_server(() => {
     verb.offer("f", file)
     verb.drop_after(3, "f")
@@ -244,7 +148,7 @@ test "whatever a part holds, the file is the one that's being moved" (
 test "a receiver that's killed has kept all that it acknowledged" {
   verb = each(Verb.all)
   with_server(() => {
-    verb.offer("f", text(400_000))
+    verb.offer("f", letters(400_000))
     var relay = verb.relay("f")
     relay.pass(300)
     if verb is :put {
@@ -255,7 +159,7 @@ test "a receiver that's killed has kept all that it acknowledged" {
     }
 
     expect verb.run("f").contains("resuming f at 300,900 of 400,000 bytes\n")
-    expect verb.has_whole("f", text(400_000))
+    expect verb.has_whole("f", letters(400_000))
   })
 }
 
@@ -263,18 +167,18 @@ test "a part that can't be kept doesn't fail the transfer" {
   verb = each(Verb.all)
   with_server(() => {
     write_file("{verb.to}/{parts.name_for("f")}/in-the-way", "x")
-    verb.offer("f", text(5000))
-    expect not verb.run("f").contains("restarting") and verb.saved("f") == text(5000)
+    verb.offer("f", letters(5000))
+    expect not verb.run("f").contains("restarting") and verb.saved("f") == letters(5000)
   })
 }
 
 test "nor does one that leaves the disk no room for the file" {
   verb = each(Verb.all)
   with_server(() => {
-    verb.offer("f", text(100_000))
+    verb.offer("f", letters(100_000))
     leave_room(120_000)
     _ = verb.run("f")
-    expect verb.has_whole("f", text(100_000))
+    expect verb.has_whole("f", letters(100_000))
   })
 }
 
@@ -303,12 +207,12 @@ test "a caller that hears nothing after an XOFF sends XON again, and otherwise o
 
 test "an upload resumes while the server still waits on the dead call" {
   with_server(() => {
-    Verb.put.offer("f", text(400_000))
+    Verb.put.offer("f", letters(400_000))
     var relay = Verb.put.relay("f")
     relay.pass(300)
     expect Verb.put.run("f").contains("resuming f at 300,900 of 400,000 bytes\n")
     wait(2m)
-    expect Verb.put.has_whole("f", text(400_000))
+    expect Verb.put.has_whole("f", letters(400_000))
   })
 }
 
@@ -333,20 +237,16 @@ test "of two live uploads the first to finish wins, and the other leaves no part
 
 // ## A disk that's nearly full
 
-fn leave_room(bytes: Size) {
-  main_host().edit_disk(disk => { disk.free_bytes = bytes })
-}
-
 test "a redial's upload is saved if it fits, while the server still waits on the dead call" {
   with_server(() => {
-    Verb.put.offer("f", text(100_000))
+    Verb.put.offer("f", letters(100_000))
     leave_room(150_000)
     var relay = Verb.put.relay("f --redial 1")
     relay.pass(90)
     close("near")
     listen_at("near", 9000)
     var again = Relay { caller: relay.caller, far: "again" }
-    expect again.finish() == 0 and Verb.put.has_whole("f", text(100_000))
+    expect again.finish() == 0 and Verb.put.has_whole("f", letters(100_000))
     expect news_in(again.caller.stdout())
       == ["resuming f at 90,270 of 100,000 bytes", "sent f: 9,730 bytes in 10 packets"]
   })
@@ -363,7 +263,7 @@ fn Leftover.name(self) -> Name {
 
 // Returns the call's gateway, which is holding everything back.
 fn Leftover.leave(self, verb: Verb) -> Relay {
-  verb.offer(@name(), if @is_same_file { text(10_000) } else { copy old_image()[..10_000] })
+  verb.offer(@name(), if @is_same_file { letters(10_000) } else { copy old_image()[..10_000] })
   var relay = verb.relay(@name())
   relay.pass(@packets)
   relay
@@ -381,14 +281,14 @@ test "whatever parts there are and whoever is using them, a file that fits witho
     relay.hang_up()
     _ = relay.caller.wait_for_exit(1s)
     _ = held.leave(verb)
-    verb.offer("f", text(10_000))
+    verb.offer("f", letters(10_000))
     leave_room(10_000 + slack - (verb.part("f")?.size else 0) - (verb.part("g")?.size else 0))
     if is_removed_by_hand {
       main_host().run_function(() => parts.discard(verb.folder(), held.name()))
     }
 
     _ = verb.run("f")
-    expect verb.has_whole("f", text(10_000))
+    expect verb.has_whole("f", letters(10_000))
   })
 }
 
@@ -401,12 +301,12 @@ test "other names' parts give way to a save, the oldest first, and only if that 
   names: List<Name> = ["p", "q"]
   with_server(() => {
     for name in names {
-      verb.offer(name, text(5000))
+      verb.offer(name, letters(5000))
       verb.drop_after(3, name)
       wait(2s)
     }
 
-    verb.offer("f", text(10_000))
+    verb.offer("f", letters(10_000))
     leave_room(room)
     ended = run_command("{verb.command} f --server 127.0.0.1:8090")
     expect (ended.exit_code == 0) == (room + 2 * 3009 >= 10_000)
@@ -420,41 +320,26 @@ test "parts give way to an upload, the oldest first, and only if that helps" {
   put = Verb.put
   with_server(() => {
     for name in ["p", "q"] {
-      put.offer(name, text(400_000))
+      put.offer(name, letters(400_000))
       put.drop_after(300, name)
       wait(2s)
     }
 
-    put.offer("x", text(1_100_000))
+    put.offer("x", letters(1_100_000))
     expect run_command("put x --server 127.0.0.1:8090").stderr
       == "\"x\": the server has no room for it\n"
-    expect put.part("p") == text(300_900) and put.part("q") == text(300_900)
+    expect put.part("p") == letters(300_900) and put.part("q") == letters(300_900)
 
-    put.offer("r", text(600_000))
+    put.offer("r", letters(600_000))
     _ = put.run("r")
-    expect put.part("p") is none and put.part("q") == text(300_900)
+    expect put.part("p") is none and put.part("q") == letters(300_900)
     expect put.run("q").contains("resuming q at 300,900 of")
     expect run_command("put p --server 127.0.0.1:8090").stderr.contains("no room for it")
-    expect put.has_whole("q", text(400_000)) and put.has_whole("r", text(600_000))
+    expect put.has_whole("q", letters(400_000)) and put.has_whole("r", letters(600_000))
   })
 }
 
 // ## Redialing
-
-// Hangs up, and takes the next call.
-fn Relay.drop_after(edit self, packets: Size) {
-  @pass(packets)
-  @hang_up()
-  listen_at("near", 9000)
-}
-
-fn Verb.relay_two_files(self, redials: Size) -> Relay {
-  @offer("a", text(1000))
-  @offer("f", text(100_000))
-  var relay = @relay("a f --redial {redials} --avoid 1d")
-  relay.channel.hangs_up_on = [0x1d]
-  relay
-}
 
 test "a caller redials, and goes on with the same options from where it was" {
   verb = each(Verb.all)
@@ -479,7 +364,7 @@ test "a caller redials, and goes on with the same options from where it was" {
         "resuming f at 79,237 of 100,000 bytes",
         "{verb.done} f: 20,763 bytes in 21 packets",
       ]
-    expect verb.has_whole("a", text(1000)) and verb.has_whole("f", text(100_000))
+    expect verb.has_whole("a", letters(1000)) and verb.has_whole("f", letters(100_000))
   })
 }
 
@@ -501,11 +386,11 @@ test "when the redials run out it fails, and a later command resumes" {
 
 test "a file that was refused isn't tried again, and still sets the exit code" {
   with_server(() => {
-    Verb.get.offer("f", text(5000))
+    Verb.get.offer("f", letters(5000))
     var relay = Verb.get.relay("lost f --redial 5")
     relay.drop_after(1)
     expect relay.finish() == 1 and relay.caller.stderr().count("there's no such file") == 1
-    expect Verb.get.has_whole("f", text(5000))
+    expect Verb.get.has_whole("f", letters(5000))
   })
 }
 
@@ -519,18 +404,6 @@ test "it waits 2 seconds before each redial, until its call is taken" {
     expect relay.finish() == 0 and get.stderr().lines().size == 3
     expect get.stderr().ends_with("redialing (3 of 1000): \"127.0.0.1:9000\": refused\n")
   })
-}
-
-fn on_the_wire(request: Request, tag: packet.Tag, kind: packet.Kind = :request) -> List<u8> {
-  Packet { kind, number: 0, body: request.encode() }.encode(tag)
-}
-
-// Returns the tag in a caller's answer to a greeting.
-fn tag_in(said: [u8]) -> packet.Tag {
-  var reader = packet.Reader(1)
-  [arrival, ..] = reader.feed(said)[..] else panic("it answers")
-  some(:hello(hello)) = message.decode_reply(arrival.packet.body) else panic("it says hello first")
-  hello.tag
 }
 
 test "of the reasons that a server hangs up with, only busy and a bad line are worth a redial" {
@@ -595,8 +468,8 @@ test "a verdict counts though the call ends with it" {
 
 test "if the call drops between the save and the verdict, the next skips the file" {
   with_server(() => {
-    Verb.put.offer("f", text(100_000))
-    Verb.put.offer("g", text(1000))
+    Verb.put.offer("f", letters(100_000))
+    Verb.put.offer("g", letters(1000))
     var relay = Verb.put.relay("f g --redial 1")
     relay.pass(99)
     _ = write_bytes("far", relay.held, 5s)
@@ -605,68 +478,26 @@ test "if the call drops between the save and the verdict, the next skips the fil
     expect relay.caller.stderr() == "redialing (1 of 1): the connection was closed\n"
     expect news_in(relay.caller.stdout())
       == ["skipped f: it's already there", "sent g: 1,000 bytes in 1 packet"]
-    expect Verb.put.has_whole("f", text(100_000)) and Verb.put.has_whole("g", text(1000))
+    expect Verb.put.has_whole("f", letters(100_000)) and Verb.put.has_whole("g", letters(1000))
   })
 }
 
 test "however often its calls drop, no packet is moved twice" (verb: Verb, drops: [u8; 4]) {
   counts = drops[..].map(drop => Int(drop % 4))
   with_server(() => {
-    verb.offer("f", text(13 * 1003))
+    verb.offer("f", letters(13 * 1003))
     var relay = verb.relay("f --redial 4")
     for count in counts { relay.drop_after(count) }
 
-    expect relay.finish() == 0 and verb.has_whole("f", text(13 * 1003))
+    expect relay.finish() == 0 and verb.has_whole("f", letters(13 * 1003))
     expect relay.caller.stdout().contains(" bytes in {13 - counts.sum()} packet")
   })
 }
 
 // ## Files that are already there
 
-// What a command said of its files, without the findings and the quoting.
-fn news_in(said: Str) -> List<Text> {
-  said.lines()
-    .filter(line => not line.starts_with("to the ") and not line.starts_with("  escapes"))
-    .map(line => copy line.cut_text(", quoting").0)
-}
-
-// Puts a file in the receiver's folder by hand.
-fn Verb.plant(self, name: Name, file: [u8]) { write_file("{@to}/{name}", file) }
-
-fn Verb.folder(self) -> Path {
-  if self is :put { "files" } else { "back" }
-}
-
-fn Verb.link(self, name: Name, target: Path) {
-  main_host().run_function(() => {
-    io.make_folders(@folder())
-    file_details.make_symlink(target, "{@folder()}/{name}")
-  })
-}
-
-fn Verb.stat(self, name: Name) -> io.Stat {
-  main_host().run_function(() => io.stat_no_follow("{@folder()}/{name}")) else panic("it's there")
-}
-
-// The gateway hangs up in place of any data packet.
-fn Verb.expect_skipped(self, name: Name) {
-  before = @stat(name)
-  wait(5s)
-  var relay = @relay(name)
-  relay.drop_after(0)
-  expect relay.caller.wait_for_exit(1s) == 0 and relay.caller.stderr() == ""
-  expect relay.caller.stdout().lines()[2..] == ["skipped {name}: it's already there"]
-  expect @stat(name) == before and @part(name) is none
-}
-
-fn expect_put_refused(name: Name) {
-  ended = run_command("put {name} --server 127.0.0.1:8090")
-  expect ended.exit_code == 1 and news_in(ended.stdout).is_empty()
-  expect ended.stderr == "\"{name}\": the server already has a file of that name\n"
-}
-
 test "a file that's already there is skipped, with no data sent and nothing written" {
-  (verb, file) = (each(Verb.all), text(each(100_000, 0)))
+  (verb, file) = (each(Verb.all), letters(each(100_000, 0)))
   name: Name = each("f", "n".repeat(255))
   with_server(() => {
     verb.offer(name, file)
@@ -679,7 +510,7 @@ test "the same command skips what a dropped call finished, and resumes the rest"
   verb = each(Verb.all)
   names: List<Name> = ["a", "b", "c", "d"]
   with_server(() => {
-    for name in names { verb.offer(name, text(30_000)) }
+    for name in names { verb.offer(name, letters(30_000)) }
 
     verb.drop_after(100, "a b c d")
     expect news_in(verb.run("a b c d")) == [
@@ -689,18 +520,18 @@ test "the same command skips what a dropped call finished, and resumes the rest"
       "resuming d at 10,030 of 30,000 bytes",
       "{verb.done} d: 19,970 bytes in 20 packets",
     ]
-    expect names.all(name => verb.has_whole(name, text(30_000)))
+    expect names.all(name => verb.has_whole(name, letters(30_000)))
   })
 }
 
 test "a skipped file's part is removed without a word, whether or not it matches" {
   verb = each(Verb.all)
   with_server(() => {
-    verb.offer("f", each(text(100_000), old_image()))
+    verb.offer("f", each(letters(100_000), old_image()))
     verb.drop_after(40, "f")
     expect verb.part("f")?.size == 40_120
-    verb.offer("f", text(100_000))
-    verb.plant("f", text(100_000))
+    verb.offer("f", letters(100_000))
+    verb.plant("f", letters(100_000))
     verb.expect_skipped("f")
   })
 }
@@ -709,8 +540,8 @@ test "a link counts as the file that it leads to" {
   verb = each(Verb.all)
   target: Path = each("v2", "latest.bin", "old/v2")
   with_server(() => {
-    verb.offer("f", text(100_000))
-    for name in ["v2", "old/v2"] { verb.plant(name, text(100_000)) }
+    verb.offer("f", letters(100_000))
+    for name in ["v2", "old/v2"] { verb.plant(name, letters(100_000)) }
 
     verb.link("latest.bin", "v2")
     verb.link("f", target)
@@ -730,9 +561,9 @@ test "a link out of the server's folder is refused alike, whatever is there" {
 
 test "a file that differs isn't skipped, even if it has the same size and CRC-32" {
   (file, had) = each(
-    (text(100_000), text(99_999) + "z".bytes),
-    (text(100_000), text(99_999)),
-    (text(100_000), text(100_001)),
+    (letters(100_000), letters(99_999) + "z".bytes),
+    (letters(100_000), letters(99_999)),
+    (letters(100_000), letters(100_001)),
     (new_image(), old_image()),
   )
 
@@ -797,7 +628,7 @@ test "a file that's named twice is moved once" {
 test "a file that was skipped isn't tried again by a redial" {
   verb = each(Verb.all)
   with_server(() => {
-    verb.plant("a", text(1000))
+    verb.plant("a", letters(1000))
     var relay = verb.relay_two_files(1)
     relay.drop_after(40)
     expect relay.finish() == 0
@@ -836,26 +667,26 @@ test "put is refused for a file that the server can't read, a folder or a link t
 
 test "a skip needs no room, and removes no other part" {
   with_server(() => {
-    Verb.put.offer("p", text(400_000))
+    Verb.put.offer("p", letters(400_000))
     Verb.put.drop_after(300, "p")
-    file = text(each(1_100_000, 1_000_000))  // The smaller would fit if the part went.
+    file = letters(each(1_100_000, 1_000_000))  // The smaller would fit if the part went.
     Verb.put.offer("x", file)
     Verb.put.plant("x", file)
     Verb.put.expect_skipped("x")
-    expect Verb.put.part("p") == text(300_900)
+    expect Verb.put.part("p") == letters(300_900)
   })
 }
 
 test "an upload that loses its name in mid-transfer is refused, even to the same bytes" {
   with_server(() => {
-    Verb.put.offer("f", text(100_000))
+    Verb.put.offer("f", letters(100_000))
     var relay = Verb.put.relay("f")
     relay.pass(80)
     _ = Verb.put.run("f")
     expect news_in(Verb.put.run("f")) == ["skipped f: it's already there"]
     expect relay.finish() == 1
     expect relay.caller.stderr() == "\"f\": the server already has a file of that name\n"
-    expect Verb.put.has_whole("f", text(100_000))
+    expect Verb.put.has_whole("f", letters(100_000))
   })
 }
 
@@ -895,9 +726,9 @@ fn link_refusal(name: Name) -> Text {
 test "get passes over a link that isn't skipped, moves none of its data and keeps no part" {
   target: Path = each("v1", "lost", "../out")
   with_server(() => {
-    Verb.get.offer("latest.bin", text(100_000))
-    Verb.get.offer("g", text(700))
-    write_file("out", text(100_000))
+    Verb.get.offer("latest.bin", letters(100_000))
+    Verb.get.offer("g", letters(700))
+    write_file("out", letters(100_000))
     Verb.get.plant("v1", "old")
     Verb.get.link("latest.bin", target)
     before = Verb.get.stat("latest.bin")
@@ -907,7 +738,7 @@ test "get passes over a link that isn't skipped, moves none of its data and keep
       and relay.caller.stderr() == link_refusal("latest.bin")
     expect news_in(relay.caller.stdout()) == ["received g: 700 bytes in 1 packet"]
     expect Verb.get.stat("latest.bin") == before and Verb.get.part("latest.bin") is none
-    expect Verb.get.saved("v1") == copy "old".bytes and read_file_bytes("out") == text(100_000)
+    expect Verb.get.saved("v1") == copy "old".bytes and read_file_bytes("out") == letters(100_000)
   })
 }
 
@@ -956,12 +787,12 @@ test "wherever a link leads, get skips it if it can be read as the same file, or
 
 test "a link that's passed over isn't tried again, and one that the server lacks is no such file" {
   with_server(() => {
-    for name in ["a", "f"] { Verb.get.offer(name, text(5000)) }
+    for name in ["a", "f"] { Verb.get.offer(name, letters(5000)) }
     for name in ["a", "lost"] { Verb.get.link(name, "../out") }
 
     var relay = Verb.get.relay("a lost f --redial 1")
     relay.drop_after(1)
-    expect relay.finish() == 1 and Verb.get.has_whole("f", text(5000))
+    expect relay.finish() == 1 and Verb.get.has_whole("f", letters(5000))
     expect relay.caller.stderr() == link_refusal("a") + """
       "lost": there's no such file
       redialing (1 of 1): the connection was closed
@@ -1001,13 +832,13 @@ fn Verb.run_after(self, shown: Scrollback, words: Str) -> Relay {
 
 test "get doesn't take an earlier call's file for its own" {
   with_server(() => {
-    Verb.get.offer("f", text(500))
-    Verb.get.offer("g", text(700))
+    Verb.get.offer("f", letters(500))
+    Verb.get.offer("g", letters(700))
     Verb.get.plant("g", "old")
     shown = Verb.get.run_after(Scrollback {}, "f").passed.last(each(24, 50, all_lines))
     said = Verb.get.run_after(shown, "g").caller.stdout()
     expect news_in(said) == ["received g: 700 bytes in 1 packet"]
-    expect Verb.get.has_whole("g", text(700))
+    expect Verb.get.has_whole("g", letters(700))
   })
 }
 
@@ -1015,24 +846,25 @@ test "put doesn't take an earlier call's verdict for its own, nor the server an 
   is_there = each(true, false)
   (to_caller, to_server) = each((4, 0), (24, 0), (50, 0), (0, all_lines))
   with_server(() => {
-    Verb.put.offer("f", text(500))
-    Verb.put.offer("g", text(700))
-    if is_there { Verb.put.plant("f", text(500)) }
+    Verb.put.offer("f", letters(500))
+    Verb.put.offer("g", letters(700))
+    if is_there { Verb.put.plant("f", letters(500)) }
     first = Verb.put.run_after(Scrollback {}, "f")
     expect first.caller.stdout().contains("skipped f: it's already there") == is_there
     said = Verb.put.run_after(first.passed.last(to_caller, to_server), "g").caller.stdout()
-    expect news_in(said) == ["sent g: 700 bytes in 1 packet"] and Verb.put.has_whole("g", text(700))
+    expect news_in(said) == ["sent g: 700 bytes in 1 packet"]
+      and Verb.put.has_whole("g", letters(700))
   })
 }
 
 test "a redial resumes though it's shown the end of the call that dropped" {
   verb = each(Verb.all)
   with_server(() => {
-    verb.offer("f", text(100_000))
+    verb.offer("f", letters(100_000))
     var relay = verb.relay("f --redial 1")
     relay.drop_after(40)
     relay.show(relay.passed.last(24))
-    expect relay.finish() == 0 and verb.has_whole("f", text(100_000))
+    expect relay.finish() == 0 and verb.has_whole("f", letters(100_000))
     expect relay.caller.stdout().contains("resuming f at 40,120 of 100,000 bytes\n")
   })
 }
@@ -1058,8 +890,8 @@ test "whatever either end is shown of earlier calls, a call goes just as it does
     var history = Scrollback {}
     for call in calls {
       name: Name = if call.is_same_name { "g" } else { "f" }
-      call.verb.offer(name, text(3000))
-      if call.is_skipped { call.verb.plant(name, text(3000)) }
+      call.verb.offer(name, letters(3000))
+      if call.is_skipped { call.verb.plant(name, letters(3000)) }
       var relay = call.verb.relay(name)
       relay.passed = copy history
       relay.pass(call.packets % 4)
@@ -1093,8 +925,8 @@ test "whatever either end is shown of earlier calls, a call goes just as it does
 test "however long the scrollback takes to show, both ends wait for it" {
   (verb, end) = (each(Verb.all), each("near", "far"))
   with_server(() => {
-    verb.offer("f", text(30_000))
-    verb.offer("g", text(700))
+    verb.offer("f", letters(30_000))
+    verb.offer("g", letters(700))
     shown = verb.run_after(Scrollback {}, "f").passed
 
     // What's on its way to that end waits behind the scrollback.
@@ -1113,7 +945,7 @@ test "however long the scrollback takes to show, both ends wait for it" {
 
     relay.held = waiting
     relay.is_held_for_server = end == "far"
-    expect relay.finish() == 0 and verb.has_whole("g", text(700))
+    expect relay.finish() == 0 and verb.has_whole("g", letters(700))
   })
 }
 

@@ -1,9 +1,8 @@
-// A console gateway for the tests, which stands between a Caller and the simulated server.
+// A console gateway for the tests, which stands between a caller and the simulated server.
 import random
-import server/scenarios { wait, write_bytes }
-import ./alphabet
-import ./caller { Caller }
-import ./lane { Direction }
+import ../alphabet { all_bytes }
+import ../lane
+import ./samples { controls }
 
 // What the gateway does to the bytes that go one way.
 pub data Channel {
@@ -101,59 +100,29 @@ pub fn translating(cr: Ending, lf: Ending) -> Channel {
   Channel { cr_becomes: cr.map(part => part.byte), lf_becomes: lf.map(part => part.byte) }
 }
 
-pub fn bytes_from(first: u8, last: u8) -> List<u8> {
-  alphabet.bytes_where(byte => first <= byte <= last)
+pub type NoisePeriod = Int where 300 <= it <= 3000
+
+pub fn awkward() -> Channel {
+  Channel { swallowed: controls(), clears_top_bit: true, line_limit: 72 }
 }
 
-// Every control character but the line endings.
-pub fn controls() -> List<u8> {
-  bytes_from(0, 0x1f).filter(byte => byte is not '\r' | '\n') + [0x7f]
+pub fn digits_only() -> Channel {
+  Channel { swallowed: all_bytes.filter(lane.can_be_unsafe), line_limit: 32 }
 }
 
-pub fn random_bytes(size: Size, seed: u64 = 1) -> List<u8> {
-  var rng = random.new(seed), bytes = List<u8>()
-  for _ in 0..size { bytes.push(u8(rng.below(256))) }
-
-  bytes
+// An interrupt makes the patterns that it flushes depend on their tries alone.
+pub table Flaw | unsafe: Str {
+  flawless     | "none"
+  awkward      | "00-09 0b-0c 0e-1f 7f-ff"
+  flushes      | "03"
 }
 
-pub data Call {
-  caller: Caller = Caller(),
-  down: Channel = Channel {},  // to the caller
-  up: Channel = Channel {},    // to the server
-  echoes: Bool = false,
-  time_per_byte: Duration = 0s,
-  connection: Text = "caller",
-  data_packets: Size = 0,  // sent by either end, including those sent again
-  to_server: List<u8> = copy caller.knock.bytes,
-}
-
-// Sends what the caller has to say, and gives it whatever comes back.
-pub fn Call.step(edit self) {
-  if @down.has_paused { @to_server.clear() }
-  said = replace(edit @to_server, [])
-  wait(@time_per_byte * said.size)
-  response = write_bytes(@connection, @up.carry(said), 30s)
-  wait(@time_per_byte * response.bytes().size)
-  if @echoes { @to_server = response.bytes() + @caller.feed(said) }
-  if not @up.has_paused {
-    @to_server.append(@caller.feed(@down.carry(response.bytes())))
+pub fn Flaw.channel(self, noise: Int, seed: u64) -> Channel {
+  flawed = match self {
+    :flawless => Channel {}
+    :awkward => awkward()
+    :flushes => Channel { interrupt: 0x03 }
   }
 
-  if response.bytes().starts_with(":3") or @to_server.starts_with(":C") { @data_packets += 1 }
-  if response.is_closed() and @caller.parting is some(refusal) { fail refusal }
-  expect @caller.is_done or not response.is_closed()
-}
-
-pub fn Call.finish(edit self) {
-  while not @caller.is_done { @step() }
-}
-
-// Stops when the server's data packet has reached the caller, or the caller's is about to be sent.
-pub fn Call.run_until_data(edit self, packets: Size) {
-  while @data_packets < packets { @step() }
-}
-
-pub fn Call.channel(edit self, direction: Direction) -> edit Channel {
-  if direction is :down { @down } else { @up }
+  Channel { ..flawed, noise, rng: random.new(seed) }
 }

@@ -1,0 +1,11 @@
+// Runs the real main as a server, on a simulated network, disk and clock.
+import server/scenarios
+import ../main
+
+pub fn with_server(scenario: fn()) {
+  scenarios.run(
+    main.main,
+    settings: ["serve", "--listen", "127.0.0.1:8090", "--root", "files", "--quota", "1"],
+    scenario,
+  )
+}
