@@ -1,10 +1,11 @@
 // Gateways that XOFF pauses until they get XON.
-import server/scenarios
+import server/scenarios { write_bytes }
 import ../alphabet { all_bytes }
 import ../caller { Caller }
 import ../lane { Direction }
 import ../packet
 import ../testing/calls { Call, findings_of, move_file }
+import ../testing/commands { Verb }
 import ../testing/gateway { Channel }
 import ../testing/samples { all_ten_times, all_without, avoided_or_high, random_bytes, unsafe_of }
 import ../testing/server { with_server }
@@ -156,6 +157,16 @@ test "the server's XON is sent again if it's lost, after patterns or after data"
     },
     (call, _, plan) => expect call.down.ignores_xons == 0 and "{plan.quoting.unsafe}" == "none",
   )
+}
+
+test "a caller that hears nothing after an XOFF sends XON again, and otherwise only knocks" {
+  byte = each(u8(0x13), u8('x'))
+  with_server(() => {
+    Verb.put.offer("f", [byte])
+    var relay = Verb.put.relay("f")
+    relay.pass(0)
+    expect write_bytes("near", "", 6s).bytes().has(0x11) == (byte == 0x13)
+  })
 }
 
 type Finder = survey | review | strikes | trial | standoff
