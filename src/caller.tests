@@ -173,7 +173,7 @@ test "however much of another call it's shown at once, a caller sends one nak an
   expect caller.waiting.size == 1 and not caller.has_outcomes() and not caller.has_begun
 }
 
-test "nor does it recall that call's data as its own" {
+test "a caller doesn't recall another call's data as its own" {
   var caller = Caller(tag: 1)
   _ = caller.feed(Packet { kind: :data_down, number: 0, body: copy "00000000a".bytes }.encode(2))
   _ = caller.hear(:tally(0))

@@ -55,7 +55,7 @@ test "a file or a folder that the server may not read is still a failure of the 
   expect folder.read(each("a", "link0")) fails :disk_failed
 }
 
-test "so is an error in reading a file, or in following a link to it" {
+test "an error in reading a file, or in following a link to it, is a failure of the disk" {
   folder = a_folder()
   link_to("a", 0)
   if each(true, false) {

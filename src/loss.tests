@@ -18,7 +18,10 @@ test "no byte is to blame for a lost digit, a cut line, a damaged check or an ad
   expect found_in(payload) is none
 }
 
-test "no copies that a caller gives make it panic" (sent: List<u8>, at: u8) {
+test "no copies that a caller gives make the search for a lost byte panic" (
+  sent: List<u8>,
+  at: u8,
+) {
   plan = Plan { quoting: cheapest.choose(Unsafe(), cheapest.count("")), length: 80 }
   body = each("", "00000000").bytes + sent
   _ = find(plan, body, body.first_items(at) + [0xff])

@@ -74,7 +74,7 @@ test "a packet is only intact under its own tag, unless it's a greeting" (kind: 
     == [other == tag or kind is :greeting | :greeting_reply]
 }
 
-test "nor is one from a build that had no tags" (any_tag: Tag) {
+test "a packet from a build that had no tags is never intact" (any_tag: Tag) {
   var reader = Reader(any_tag)
   expect reader.feed(":307hello2F4E482B:\r\n").map(arrival => arrival.is_intact) == [false]
 }

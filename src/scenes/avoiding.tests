@@ -49,7 +49,7 @@ test "a gateway never sees an avoided byte, and avoiding it costs no other but X
   })
 }
 
-test "nor does it see one when a line that has changed is probed again" (
+test "a gateway never sees an avoided byte when a line that has changed is probed again" (
   bytes: List<u8>,
   direction: Direction,
   clears_top_bit: Bool,

@@ -44,7 +44,7 @@ test "failures that cluster on a byte get it quoted, though it passes its test p
   )
 }
 
-test "such a byte is found though no one file has enough of its failures" {
+test "a flaky byte is found though no one file has enough of its failures" {
   pieces = List.filled_by(60, seed => random_bytes(1000, u64(seed)))
   with_server(() => {
     plan = move_pieces(each(Direction.all), Channel { flaky: 0xa7 }, pieces)
@@ -52,7 +52,7 @@ test "such a byte is found though no one file has enough of its failures" {
   })
 }
 
-test "such a byte is also found amid noise that causes most of the failures" {
+test "a flaky byte is found amid noise that causes most of the failures" {
   direction = each(Direction.all)
   move_file(
     direction,
@@ -123,7 +123,7 @@ test "noise is ridden out without blaming a byte" {
   )
 }
 
-test "nor is a byte blamed when noise sets off probing again and again" {
+test "no byte is blamed when noise sets off probing again and again" {
   (direction, seed) = (each(Direction.all), u64(each(0..3)))
   move_file(
     direction,
@@ -163,7 +163,7 @@ test "a sequence that no pattern shows is split up by shorter packets" {
   )
 }
 
-test "it's split up even when it's all that the shortest packet holds" {
+test "a disliked pair is split up even when it's all that the shortest packet holds" {
   direction = each(Direction.all)
   move_file(
     direction,

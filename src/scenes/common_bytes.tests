@@ -106,7 +106,7 @@ test "a byte that keeps failing while the others pass is quoted, however common 
 
 type FileCount = Int where 10 <= it <= 60
 
-test "it's also quoted however many files the same bytes are divided among" (
+test "a byte that keeps failing is quoted, however many files the same bytes are divided among" (
   direction: Direction,
   mix: Mix,
   period: FaultPeriod,

@@ -33,7 +33,7 @@ test "a file with no ~ gets past a gateway that swallows the dot of ~." {
   )
 }
 
-test "if the escape is a digit, the second byte is blamed" {
+test "if a disliked sequence's escape is a digit, its second byte is blamed" {
   move_file(
     :up,
     all_without("A"),
@@ -57,7 +57,7 @@ test "a gateway that dislikes no pair keeps its cheapest escapes" {
   )
 }
 
-test "so does one that loses every 700th byte" {
+test "a gateway that loses every 700th byte keeps its cheapest escapes" {
   move_file(
     :down,
     List.filled(10, all_without("~")).join([]),
@@ -119,7 +119,7 @@ test "no escape sequence stops a file unless it's two digits, whether it's damag
   )
 }
 
-test "nor does one that an offset's last digit makes with the byte after it" {
+test "a file isn't stopped by an escape sequence of an offset's last digit and the byte after it" {
   direction = each(Direction.all)
   move_file(
     direction,
@@ -129,7 +129,7 @@ test "nor does one that an offset's last digit makes with the byte after it" {
   )
 }
 
-test "nor does one that's in a test pattern too, and takes the caller's answer with it" {
+test "a file isn't stopped by a sequence that's in a test pattern too, and takes the answer with it" {
   direction = each(Direction.all)
   move_file(
     direction,
@@ -142,7 +142,7 @@ test "nor does one that's in a test pattern too, and takes the caller's answer w
   )
 }
 
-test "the escape is blamed amid noise too, and only in its own direction" {
+test "a disliked sequence's escape is blamed amid noise, and only in its own direction" {
   (direction, seed) = (each(Direction.all), u64(each(0..4)))
   file = all_without("~")  // It repeats, so a plan for shorter packets would keep the escape.
   with_server(() => {
@@ -198,7 +198,7 @@ test "no escape is blamed on a line that has stopped carrying data" {
   expect_no_blame(:up, line_feeds(), call => { call.up.loses_data = true })
 }
 
-test "nor on one that dies before or during a standoff" {
+test "no escape is blamed on a line that dies before or during a standoff" {
   (direction, tries) = (each(Direction.all), tries_before_standoff + each(-20, -1, 0, 1, 20))
   expect_no_blame(direction, line_feeds(), call => {
     call.channel(direction).swallowed_pair = (0x00, 0x01)
@@ -210,7 +210,7 @@ test "nor on one that dies before or during a standoff" {
 type CycleLength = Int where 2 <= it <= 12
 
 // The noise spoils every data packet until a standoff is due, and then all but one in each cycle.
-test "nor for noise that spoils most data packets, however regular it is" (
+test "no escape is blamed for noise that spoils most data packets, however regular it is" (
   direction: Direction,
   cycle: CycleLength,
   seed: u64,

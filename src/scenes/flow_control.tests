@@ -60,7 +60,7 @@ test "a line that swallows XON has XOFF quoted too, in that direction" {
   )
 }
 
-test "such a line isn't left paused when it begins to obey XOFF" {
+test "a line that swallows XON isn't left paused when it begins to obey XOFF" {
   move_file(
     :down,
     List.filled(40, all_without([0x00, 0x13])).join([]),
@@ -92,7 +92,7 @@ test "a gateway that begins to obey XOFF in mid-file gets XOFF and XON quoted" {
   )
 }
 
-test "neither is quoted on a line that passes them on, whether or not it obeys them" {
+test "XON and XOFF aren't quoted on a line that passes them on, whether or not it obeys them" {
   (direction, obeys_xoff) = (each(Direction.all), each(true, false))
   move_file(
     direction,

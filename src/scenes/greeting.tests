@@ -60,7 +60,7 @@ test "a caller that goes silent is told why it's dropped" {
   })
 }
 
-test "so is one that never answers the greeting" {
+test "a caller that never answers the greeting is told why it's dropped" {
   with_server(() => {
     var call = Call {}
     call.step()

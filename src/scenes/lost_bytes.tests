@@ -61,7 +61,7 @@ test "any byte that keeps being lost beside any neighbor is quoted, and no other
   )
 }
 
-test "so is one whose lines would keep step with packets that halve and double" {
+test "a lost byte is quoted even if its lines would keep step with packets that halve and double" {
   (direction, (length, at)) = (each(Direction.all), each((56, 28), (140, 138), (1500, 750)))
   line = concat([letters(at), "\u{1b}[", letters(length - at - 2)])
   move_file(
@@ -72,7 +72,7 @@ test "so is one whose lines would keep step with packets that halve and double" 
   )
 }
 
-test "so is one that's lost just once in each file of a call" (
+test "a byte that's lost just once in each file of a call is quoted" (
   direction: Direction,
   grudge: Grudge,
 ) {
@@ -82,7 +82,7 @@ test "so is one that's lost just once in each file of a call" (
   })
 }
 
-test "so is the second byte of an escape sequence, if it's lost to the byte after it" {
+test "the second byte of an escape sequence is quoted if it's lost to the byte after it" {
   direction = each(Direction.all)
   move_file(
     direction,
@@ -92,7 +92,7 @@ test "so is the second byte of an escape sequence, if it's lost to the byte afte
   )
 }
 
-test "so is one that's lost after an offset's last digit, where no packet can part the two" {
+test "a byte that's lost after an offset's last digit is quoted, since no packet can part the two" {
   direction = each(Direction.all)
   move_file(
     direction,

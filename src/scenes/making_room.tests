@@ -8,7 +8,7 @@ import ../testing/server { with_server }
 
 with scenarios
 
-test "nor does one that leaves the disk no room for the file" {
+test "a part that leaves the disk no room for its file doesn't fail the transfer" {
   verb = each(Verb.all)
   with_server(() => {
     verb.offer("f", letters(100_000))

@@ -38,7 +38,7 @@ test "an interrupt character doesn't get the patterns that it flushes blamed" {
   })
 }
 
-test "nor does one that isn't a control character" {
+test "a printable interrupt character doesn't get the patterns that it flushes blamed" {
   with_server(() => {
     (_, up) = findings_of(Call { up: Channel { interrupt: '@' } })
     expect up == "packets of up to 1024 bytes, unsafe bytes: 40"

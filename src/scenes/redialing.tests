@@ -63,7 +63,7 @@ test "a file that was refused isn't tried again, and still sets the exit code" {
   })
 }
 
-test "it waits 2 seconds before each redial, until its call is taken" {
+test "a caller waits 2 seconds before each redial, until its call is taken" {
   with_server(() => {
     Verb.get.offer("f", "apple")
     get = start_command("get f --into back --server 127.0.0.1:9000 --redial 1000")
@@ -100,7 +100,7 @@ test "a server that's too busy to greet is known to be so once it hangs up" {
   })
 }
 
-test "a redial also follows a server that doesn't answer" {
+test "a caller redials if the server doesn't answer" {
   with_server(() => {
     get = Verb.get.relay("f --redial 1 --timeout 3s").caller
     _ = write_bytes("near", "", 1s)
@@ -109,7 +109,7 @@ test "a redial also follows a server that doesn't answer" {
   })
 }
 
-test "a file that can't be saved isn't, and its part stays" {
+test "a file that get can't save isn't redialed for, and its part stays" {
   with_server(() => {
     Verb.get.offer("f", "apple")
     write_file("back/f/in-the-way", "x")

@@ -28,7 +28,7 @@ test "a dropped file goes on from where it was, even after a restart" {
   })
 }
 
-test "an older local file is as it was until the rest has been moved" {
+test "an older local file is as it was until all of the new one has been moved" {
   with_server(() => {
     Verb.get.offer("f", letters(100_000))
     write_file("back/f", "older")
@@ -42,7 +42,7 @@ test "an older local file is as it was until the rest has been moved" {
   })
 }
 
-test "each file of a call has its own part, and one that has none begins as it always did" {
+test "each file of a call has its own part, and one that has none begins without a word" {
   verb = each(Verb.all)
   with_server(() => {
     for name in ["a", "b", "c"] { verb.offer(name, letters(5000)) }
@@ -81,7 +81,7 @@ test "a resumed file gets through a line that changes, and an escape sequence th
   })
 }
 
-test "the next call probes afresh, and its escapes are the cheapest for what's left" {
+test "a call that resumes probes afresh, and its escapes are the cheapest for what's left" {
   verb = each(Verb.all)
   file = List.filled(40_120, u8('~')) + List.filled(10, all_bytes.filter(b => b != '~')).join([])
   with_server(() => {

@@ -106,7 +106,7 @@ test "what a crash left of an upload doesn't use up the quota" {
   })
 }
 
-test "a restart removes nothing else" {
+test "a restart removes nothing but the drafts of uploads" {
   path = each("files/.notes", "files/a.00541119134fd259.saving~", "files/.partial-tree-of-a/b")
   with_server(() => {
     kill()
