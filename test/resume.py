@@ -5,44 +5,15 @@ import os
 import random
 import select
 import socket
-import subprocess
 import threading
 from concurrent.futures import ThreadPoolExecutor
 from pathlib import Path
 
-PROGRAM, PORT = os.environ["PROGRAM"], int(os.environ["PORT"])
-MAX_FILE_SIZE = 64 << 20
+from harness import GATEWAY_PORT, MAX_FILE_SIZE, PORT, calling, ferry, offer, serving
+
+QUOTA = "--quota", "64"  # The largest file takes all of it.
 # Each command, the folder that its file comes from, and the one that it goes to.
 VERBS = (["put"], ".", "files"), (["get", "--into", "back"], "files", "back")
-
-
-@contextlib.contextmanager
-def running(*arguments):
-    pipe = subprocess.PIPE
-    with subprocess.Popen([PROGRAM, *arguments], stdout=pipe, stderr=pipe, text=True) as process:
-        try:
-            yield process
-        finally:
-            process.kill()
-
-
-@contextlib.contextmanager
-def serving():
-    address = f"127.0.0.1:{PORT}"
-    with running("serve", "--listen", address, "--root", "files", "--quota", "64") as server:
-        assert server.stdout.readline().startswith("listening")
-        yield server
-
-
-def calling(*arguments, port=PORT):
-    return running(*arguments, "--server", f"127.0.0.1:{port}")
-
-
-def ferry(*arguments):
-    with calling(*arguments) as caller:
-        said = caller.communicate(timeout=120)
-        assert caller.returncode == 0, said
-        return said[0]
 
 
 @contextlib.contextmanager
@@ -66,19 +37,13 @@ def relayed(listener, limit, scrollback=None):
         yield
 
 
-def offer(folder, name, size):
-    contents = random.Random(name).randbytes(size)
-    Path(folder, name).write_bytes(contents)
-    return contents
-
-
 def check_whole(folder, name, contents):
     assert os.listdir(folder) == [name] and Path(folder, name).read_bytes() == contents
 
 
 def check_redialing(listener, command, source, target):
     contents = offer(source, "long", 1_000_000)
-    with serving(), calling(*command, "long", "--redial", "2", port=PORT + 1) as caller:
+    with serving(*QUOTA), calling(*command, "long", "--redial", "2", port=GATEWAY_PORT) as caller:
         for _ in range(3):
             with relayed(listener, 400_000):
                 pass
@@ -93,7 +58,7 @@ def check_redialing(listener, command, source, target):
 def check_largest_after_kills(listener, command, source, target):
     """The file takes the whole quota, and nearly all of it comes from the part."""
     contents = offer(source, "largest", MAX_FILE_SIZE)
-    with serving() as server, calling(*command, "largest", port=PORT + 1) as caller:
+    with serving(*QUOTA) as server, calling(*command, "largest", port=GATEWAY_PORT) as caller:
         with relayed(listener, MAX_FILE_SIZE):
             for process in server, caller:
                 process.kill()
@@ -101,7 +66,7 @@ def check_largest_after_kills(listener, command, source, target):
     [part] = Path(target).iterdir()
     kept = part.stat().st_size
     assert part.name.startswith(".") and kept > 0.9 * MAX_FILE_SIZE
-    with serving():
+    with serving(*QUOTA):
         assert f"resuming largest at {kept:,} of 67,108,864 bytes\n" in ferry(*command, "largest")
     check_whole(target, "largest", contents)
 
@@ -110,7 +75,7 @@ def check_longest_scrollback(listener, command, source, target):
     """Both ends of a redial are shown all of the call that dropped, which was nearly 64 MiB."""
     contents = offer(source, "shown", MAX_FILE_SIZE)
     scrollback = bytearray(), bytearray()
-    with serving(), calling(*command, "shown", "--redial", "1", port=PORT + 1) as caller:
+    with serving(*QUOTA), calling(*command, "shown", "--redial", "1", port=GATEWAY_PORT) as caller:
         for _ in range(2):
             with relayed(listener, MAX_FILE_SIZE, scrollback):
                 pass
@@ -132,7 +97,7 @@ def check_race():
         with calling("put", f"racer-{number}/prize") as caller:
             return caller.communicate(timeout=120)[1]
 
-    with serving(), ThreadPoolExecutor(len(files)) as pool:
+    with serving(*QUOTA), ThreadPoolExecutor(len(files)) as pool:
         complaints = list(pool.map(put, range(len(files))))
     assert complaints.count('"prize": the server already has a file of that name\n') == 7, complaints
     check_whole("files", "prize", files[complaints.index("")])
@@ -145,7 +110,7 @@ def clear():
             path.unlink()
 
 
-with socket.create_server(("127.0.0.1", PORT + 1)) as gateway:
+with socket.create_server(("127.0.0.1", GATEWAY_PORT)) as gateway:
     gateway.settimeout(60)
     for check in check_redialing, check_largest_after_kills, check_longest_scrollback:
         for verb in VERBS:

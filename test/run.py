@@ -1,38 +1,25 @@
 #!/usr/bin/env python3
 """Runs the built program over real sockets: through gateways, at its largest, and with a crowd."""
 import os
-import random
 import re
-import subprocess
 import sys
 from concurrent.futures import ThreadPoolExecutor
 from pathlib import Path
 
-PROGRAM, PORT = os.environ["PROGRAM"], int(os.environ["PORT"])
-GATEWAY = Path(__file__).resolve().parent.parent / "demo" / "gateway.py"
-MAX_FILE_SIZE, QUOTA = 64 << 20, 1 << 30
+from harness import GATEWAY_PORT, MAX_FILE_SIZE, PORT, PROJECT, ferry, offer, running, serving
 
-
-def ferry(*arguments, port=PORT, exit_code=0):
-    command = [PROGRAM, *arguments, "--server", f"127.0.0.1:{port}"]
-    ended = subprocess.run(command, capture_output=True, text=True, timeout=120)
-    assert ended.returncode == exit_code, ended
-    return ended.stdout + ended.stderr
+QUOTA = 1 << 30
 
 
 def ferry_through(flags, *arguments):
-    command = [sys.executable, GATEWAY, str(PORT + 1), str(PORT), *flags.split()]
-    with subprocess.Popen(command, stdout=subprocess.PIPE) as gateway:
-        try:
-            assert gateway.stdout.readline() == b"ready\n"
-            return ferry(*arguments, port=PORT + 1)
-        finally:
-            gateway.kill()
+    command = sys.executable, PROJECT / "demo" / "gateway.py", str(GATEWAY_PORT), str(PORT)
+    with running(*command, *flags.split()) as gateway:
+        assert gateway.stdout.readline() == "ready\n"
+        return ferry(*arguments, port=GATEWAY_PORT)
 
 
 def round_trip(name, size, call=ferry):
-    contents = random.Random(name).randbytes(size)
-    Path(name).write_bytes(contents)
+    contents = offer(".", name, size)
     reports = call("put", name), call("get", name, "--into", "back")
     assert Path("files", name).read_bytes() == contents == Path("back", name).read_bytes()
     return reports
@@ -155,19 +142,14 @@ def check_fullest_folder():
     skip_both_ways("last")
 
 
-command = [PROGRAM, "serve", "--listen", f"127.0.0.1:{PORT}", "--root", "files"]
-with subprocess.Popen(command, stdout=subprocess.PIPE) as server:
-    try:
-        assert server.stdout.readline().startswith(b"listening")
-        check_awkward_gateway()
-        check_real_terminal()
-        check_largest_file()
-        check_crowd()
-        check_links_and_pipes()
-        check_skipping_links_and_pipes()
-        check_links_in_the_way()
-        check_fullest_folder()
-        server.terminate()
-        assert server.wait(10) == 0
-    finally:
-        server.kill()
+with serving() as server:
+    check_awkward_gateway()
+    check_real_terminal()
+    check_largest_file()
+    check_crowd()
+    check_links_and_pipes()
+    check_skipping_links_and_pipes()
+    check_links_in_the_way()
+    check_fullest_folder()
+    server.terminate()
+    assert server.wait(10) == 0
