@@ -36,6 +36,22 @@ def skip_both_ways(name, call=ferry):
     assert stamps() == before
 
 
+def check_modes():
+    """Neither folder is there until ferry makes it, and the umask is 0 at both ends."""
+    def mode(path):
+        return Path(path).stat().st_mode & 0o7777
+
+    round_trip("private", 500, lambda *words: ferry(*words, umask=0))
+    assert mode("files") == mode("back") == 0o700
+    assert mode("files/private") == mode("back/private") == 0o600
+
+    fetched = Path("back/private")
+    fetched.write_text("old")
+    fetched.chmod(0o755)
+    ferry("get", "private", "--into", "back", umask=0)
+    assert fetched.read_bytes() == Path("private").read_bytes() and mode(fetched) == 0o755
+
+
 def check_awkward_gateway():
     flags = "--seven-bit --no-controls --cut 80 --later 7e"
     for report in round_trip("awkward", 100_000, lambda *words: ferry_through(flags, *words)):
@@ -142,7 +158,8 @@ def check_fullest_folder():
     skip_both_ways("last")
 
 
-with serving() as server:
+with serving(umask=0) as server:
+    check_modes()
     check_awkward_gateway()
     check_real_terminal()
     check_largest_file()

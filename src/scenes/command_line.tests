@@ -1,10 +1,15 @@
 // What `put` and `get` accept and print, and how long they wait for a server.
+import io
 import server/scenarios {
-  checkpoint, listen_at, read_file_bytes, run_command, start_command, wait, write_bytes, write_file,
+  checkpoint, listen_at, main_host, read_file_bytes, run_command, start_command, wait, write_bytes,
+  write_file,
 }
 import ../alphabet { all_bytes }
 import ../caller
+import ../message { Name }
 import ../packet
+import ../testing/commands { Verb, news_in }
+import ../testing/samples { letters }
 import ../testing/server { with_server }
 
 with scenarios
@@ -32,6 +37,40 @@ test "each --avoid counts" {
     write_file("a", all_bytes)
     put = run_command("put a --server 127.0.0.1:8090 --avoid 1d --avoid 00,1e")
     expect put.exit_code == 0 and put.stdout.count("unsafe bytes: 00 1d-1e\n") == 3
+  })
+}
+
+test "put makes no connection if one of its files can't be read" {
+  with_server(() => {
+    Verb.put.offer("a", letters(500))
+    put = Verb.put.relay("a lost --redial 1").caller
+    expect write_bytes("near", "", 5s).bytes().is_empty() and put.exit_code() == 1
+    expect put.stdout() == "" and put.stderr().lines().size == 1 and put.stderr().contains("lost")
+    expect Verb.put.saved("a") is none
+  })
+}
+
+test "put names a file by the last part of its path, and goes on past a name that isn't allowed" {
+  with_server(() => {
+    for path in [`a\b`, "sub/é x"] { write_file(path, letters(500)) }
+
+    put = run_command(`put 'a\b' 'sub/é x' --server 127.0.0.1:8090`)
+    expect put.exit_code == 1 and put.stderr == `"a\x5cb": that name isn't allowed` + "\n"
+    expect news_in(put.stdout) == ["sent é x: 500 bytes in 1 packet"]
+    expect Verb.put.entries() == ["é x"] and Verb.put.has_whole("é x", letters(500))
+  })
+}
+
+test "get stops at a file that it can't save, and keeps its part" {
+  names: List<Name> = ["e", "f", "g"]
+  with_server(() => {
+    for name in names { Verb.get.offer(name, letters(500)) }
+
+    main_host().run_function(() => io.make_folders("back/f"))
+    get = run_command("get e f g --into back --server 127.0.0.1:8090")
+    expect get.exit_code == 1 and get.stderr.ends_with("it's a folder\n")
+    expect Verb.get.has_whole("e", letters(500)) and Verb.get.part("f") == letters(500)
+    expect Verb.get.saved("g") is none and Verb.get.part("g") is none
   })
 }
 

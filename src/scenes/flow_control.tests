@@ -146,6 +146,26 @@ test "whatever either end sends, and whenever a gateway starts to obey XOFF, it'
   )
 }
 
+test "XOFF's twin is followed by XON, or else by XON's twin, and neither counts as quoting" {
+  verb = each(Verb.all)
+  (flags, restart) = each(
+    ("", concat([[0x11], "\r\n"])),
+    ("--avoid 11", concat([[0x91], "\r\n"])),
+    ("--avoid 11,91", List<u8>()),
+  )
+
+  with_server(() => {
+    verb.offer("f", [0x93])
+    var relay = verb.relay("f {flags}")
+    expect relay.finish() == 0 and verb.has_whole("f", [0x93])
+    expect relay.caller.stdout().contains("{verb.done} f: 1 byte in 1 packet, quoting added 0 ")
+
+    sent = if verb is :put { relay.passed.to_server } else { relay.passed.to_caller }
+    from_data = sent.cut_bytes(concat(["00000000", [0x93]])).1 else panic("its data was sent")
+    expect from_data[packet.check_size..].starts_with(concat([":\r\n", restart, ":"]))
+  })
+}
+
 test "the server's XON is sent again if it's lost, after patterns or after data" {
   is_probing = each(true, false)
   move_file(

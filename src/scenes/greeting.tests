@@ -3,7 +3,9 @@ import server/scenarios { checkpoint, send_sigterm, wait, write_bytes }
 import ../caller { Caller }
 import ../packet { Packet }
 import ../testing/calls { Call, say_instead }
+import ../testing/commands { Verb }
 import ../testing/gateway { Channel }
+import ../testing/samples { letters }
 import ../testing/server { with_server }
 
 with scenarios
@@ -21,6 +23,15 @@ test "a shutdown doesn't wait for a caller that hasn't spoken" {
     since = checkpoint()
     send_sigterm()
     expect since.exit_codes() == [0] and checkpoint().at - since.at < 1000
+  })
+}
+
+test "the server hangs up on HTTP without a word, and takes the next call" {
+  with_server(() => {
+    reply = write_bytes("browser", "GET / HTTP/1.1\r\nHost: x\r\n\r\n", 5s)
+    expect reply.is_closed() and reply.bytes().is_empty()
+    Verb.put.offer("f", letters(500))
+    _ = Verb.put.run("f")
   })
 }
 

@@ -4,7 +4,7 @@ import ../message { Name }
 import ../parts
 import ../testing/commands { Relay, Verb, leave_room, news_in }
 import ../testing/samples { letters, old_image }
-import ../testing/server { with_server }
+import ../testing/server { with_quota, with_server }
 
 with scenarios
 
@@ -115,5 +115,17 @@ test "parts give way to an upload, the oldest first, and only if that helps" {
     expect put.run("q").contains("resuming q at 300,900 of")
     expect run_command("put p --server 127.0.0.1:8090").stderr.contains("no room for it")
     expect put.has_whole("q", letters(400_000)) and put.has_whole("r", letters(600_000))
+  })
+}
+
+test "a quota of 0 refuses even an empty upload, and downloads go on" {
+  with_quota(0, () => {
+    Verb.get.offer("g", letters(700))
+    Verb.put.offer("e", "")
+    put = run_command("put e --server 127.0.0.1:8090")
+    expect put.exit_code == 1 and put.stderr == "\"e\": the server has no room for it\n"
+    expect Verb.put.entries() == ["g"]
+    _ = Verb.get.run("g")
+    expect Verb.get.has_whole("g", letters(700))
   })
 }

@@ -113,3 +113,27 @@ test "a link that's passed over isn't tried again, and one that the server lacks
       """
   })
 }
+
+test "a link that appears in mid-file ends get, and the whole part waits until the link has gone" {
+  get = Verb.get
+  with_server(() => {
+    get.offer("f", letters(100_000))
+    get.plant("v1", "old")
+    var relay = get.relay("f --redial 1")
+    relay.pass(40)
+    get.link("f", "v1")
+    before = [get.stat("f"), get.stat("v1")]
+    expect relay.finish() == 1 and not relay.caller.stderr().contains("redialing")
+    expect [get.stat("f"), get.stat("v1")] == before and get.saved("v1") == copy "old".bytes
+    expect get.part("f") == letters(100_000)
+
+    second = run_command("get f --into back --server 127.0.0.1:8090")
+    expect second.exit_code == 1 and second.stderr == link_refusal("f")
+    expect get.part("f") == letters(100_000)
+
+    main_host().run_function(() => io.remove("back/f"))
+    expect news_in(get.run("f"))
+      == ["resuming f at 100,000 of 100,000 bytes", "received f: 0 bytes in 0 packets"]
+    expect get.has_whole("f", letters(100_000))
+  })
+}

@@ -40,6 +40,9 @@ pub fn Verb.stat(self, name: Name) -> io.Stat {
   main_host().run_function(() => io.stat_no_follow("{@folder()}/{name}")) else panic("it's there")
 }
 
+// The names in the receiver's folder, including hidden ones.
+pub fn Verb.entries(self) -> List<Text> { main_host().run_function(() => io.list_names(@folder())) }
+
 pub fn Verb.has_whole(self, name: Name, file: [u8]) -> Bool {
   @saved(name) == copy file and @part(name) is none
 }
