@@ -4,6 +4,7 @@ import net
 import sha256
 import tasks
 import server/listener { Connection }
+import ./cargo { Cargo }
 import ./folder { Folder }
 import ./inbox { FileSize, Inbox, Prefix, Summary }
 import ./lane { Direction, Lane, Unsafe }
@@ -166,7 +167,7 @@ fn download(
   file = folder.read(name) catch refusal { return :refused(refusal) }
   if existing?.size == file.size and existing == inbox.prefix_of(file) { return :skipped }
   start = offer(edit link, edit connection, file) else return :refused(:is_link)
-  cargo = transfer.Cargo.outgoing(file)
+  cargo = Cargo.outgoing(file)
   report = transfer.run(edit link, edit connection, edit lane, cargo, start, edit evidence).report
   Log.line("sent {name}: {report}")
   :finished(report)
@@ -261,7 +262,7 @@ fn upload(
 
   kept = resume_upload(edit link, edit connection, folder, name, summary.size)
   start = kept.size
-  cargo = transfer.Cargo.incoming(Inbox(summary, kept), keeper)
+  cargo = Cargo.incoming(Inbox(summary, kept), keeper)
   var finished = transfer.run(edit link, edit connection, edit lane, cargo, start, edit evidence)
   report = finished.report
   arrived = (take finished.cargo).into_inbox() else panic("a transfer keeps its direction")
