@@ -18,6 +18,29 @@ pub data Victim { byte: u8, escape: u8? }
 
 pub data Loss { victim: Victim, offset: Size }  // in the file
 
+// The losses of one call, in one direction.
+pub type Losses {
+  latest: Loss? = none,         // until the transfer gets past it
+  parted: Set<Victim> = Set(),  // These were lost until shorter packets got them through.
+}
+
+pub fn Losses.new() -> Losses { Losses {} }
+
+// An offset only means something in its own file.
+pub fn Losses.begin_file(edit self) { @latest = none }
+
+pub fn Losses.note(edit self, loss: Loss) { @latest = loss }
+
+// The file has been acknowledged up to this offset.
+pub fn Losses.note_progress(edit self, offset: Size) {
+  if @latest is some(loss) and loss.offset < offset {
+    @parted.add(loss.victim)
+    @latest = none
+  }
+}
+
+pub fn Losses.was_parted(self, victim: Victim) -> Bool { @parted.has(victim) }
+
 // Returns the first byte of a data packet's body that isn't in the damaged copy, if quoting could
 // save it. The byte after something that a gateway adds isn't to blame.
 pub fn find(plan: Plan, sent: [u8], damaged: [u8]) -> Loss? {

@@ -26,3 +26,13 @@ test "no copies that a caller gives make the search for a lost byte panic" (
   body = each("", "00000000").bytes + sent
   _ = find(plan, body, body.first_items(at) + [0xff])
 }
+
+test "a lost byte counts as parted once its own file has got past it" {
+  victim = Victim { byte: 0x1b, escape: none }
+  (is_same_file, offset) = (each(true, false), each(16, 17))
+  var losses = Losses()
+  losses.note(Loss { victim, offset: 16 })
+  if not is_same_file { losses.begin_file() }
+  losses.note_progress(offset)
+  expect losses.was_parted(victim) == (is_same_file and offset == 17)
+}

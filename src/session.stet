@@ -4,6 +4,7 @@ import net
 import sha256
 import tasks
 import server/listener { Connection }
+import ./blame { Evidence }
 import ./cargo { Cargo }
 import ./folder { Folder }
 import ./inbox { FileSize, Inbox, Prefix, Summary }
@@ -12,7 +13,6 @@ import ./link { Link }
 import ./message { Name, Refusal, Request }
 import ./parts
 import ./probe
-import ./suspects { Suspects }
 import ./transfer
 
 // A call holds one whole file in memory.
@@ -107,16 +107,16 @@ fn converse(edit link: Link, edit connection: Connection, folder: Folder) {
   var down = probe.survey(edit link, edit connection, :down, avoided)
   var up = probe.survey(edit link, edit connection, :up, avoided)
   link.tell(edit connection, :findings(down, up))
-  var down_suspects = Suspects(), up_suspects = Suspects()
+  var down_evidence = Evidence(), up_evidence = Evidence()
   loop {
     invariant has_all_known(down.unsafe, :down) and has_all_known(up.unsafe, :up)
     invariant down.unsafe.rules_out_a_hang() and up.unsafe.rules_out_a_hang()
 
     verdict = match link.ask(edit connection, :next) {
       :get(name, existing) =>
-        download(edit link, edit connection, edit down, edit down_suspects, folder, name, existing)
+        download(edit link, edit connection, edit down, edit down_evidence, folder, name, existing)
       :put(summary, name) =>
-        upload(edit link, edit connection, edit up, edit up_suspects, folder, name, summary)
+        upload(edit link, edit connection, edit up, edit up_evidence, folder, name, summary)
       :done => return
       else => fail Refusal.confused
     }
@@ -140,7 +140,7 @@ fn download(
   edit link: Link,
   edit connection: Connection,
   edit lane: Lane,
-  edit evidence: Suspects,
+  edit evidence: Evidence,
   folder: Folder,
   name: Name,
   existing: Prefix?,  // what the caller has under that name
@@ -220,7 +220,7 @@ fn upload(
   edit link: Link,
   edit connection: Connection,
   edit lane: Lane,
-  edit evidence: Suspects,
+  edit evidence: Evidence,
   folder: Folder,
   name: Name,
   summary: Summary,

@@ -24,12 +24,13 @@ pub fn Standoff.over(sequence: [u8]) -> Standoff? {
   Standoff { suspect: try sequence.first_where(can_be_unsafe) }
 }
 
-pub type Move = try_sequence | try_digits | convict | give_up
+pub type Move = try_sequence | convict | give_up
 
-pub fn Standoff.next_move(edit self) -> Move {
+// Returns none if a packet of digits has to be tried first.
+pub fn Standoff.next_move(edit self) -> Move? {
   if @passes == passes_to_convict { return :convict }
   if @failures == failures_to_give_up { return :give_up }
-  if @rng.below(2) == 0 { :try_sequence } else { :try_digits }
+  if @rng.below(2) == 0 { :try_sequence } else { none }
 }
 
 pub fn Standoff.note_digits(edit self, have_passed: Bool) {

@@ -9,7 +9,6 @@
 import ./alphabet
 import ./cheapest
 import ./lane { can_be_unsafe }
-import ./loss { Victim }
 
 // Noise strikes common bytes most often. So a byte is only blamed for a few strikes if the odds
 // against noise giving it all of them are this long. Noise would beat any odds in the end, so these
@@ -47,7 +46,6 @@ type Charges { failures: Size = 0, due_at: Size = failures_for_first_trial }
 pub data Trial { byte: u8, failures: Size }
 
 pub type Suspects {
-  pub parted: Set<Victim> = Set(),  // These were lost until shorter packets got them through.
   first_strikes: List<Strike> = [],
   points: [F64; 256] = [0.0; 256],
   charges: Map<u8, Charges> = Map(),
