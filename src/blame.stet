@@ -5,8 +5,8 @@
 import server/listener { Connection }
 import ./alphabet
 import ./cargo { Cargo }
+import ./flow { xoff, xon }
 import ./inbox { FileSize }
-import ./lane { xoff, xon }
 import ./link { Link }
 import ./loss { Loss, Losses }
 import ./message { Refusal }
@@ -88,7 +88,9 @@ pub fn Evidence.blame_by_trials(
   for trial in @suspects.charge(body) {
     // Only a caller that ignores the plan sends such a byte.
     if unsafe.has(trial.byte) { continue }
-    if trial.byte % 128 == xoff and convicted.any(byte => byte % 128 == xon) { continue }
+
+    // Its runs would be followed by a byte that has just been convicted.
+    if flow.can_pause([trial.byte]) and flow.can_restart(convicted) { continue }
     if probe.convicts(edit link, edit connection, direction, trial, length, unsafe) {
       convicted.push(trial.byte)
     }

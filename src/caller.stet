@@ -123,7 +123,7 @@ pub fn Caller.arrived(self) -> [u8] {
 // over before its time.
 pub fn Caller.feed(edit self, bytes: [u8]) -> List<u8> fails Refusal {
   claim if succeeds { (old @unsafe).is_absent_from(result) }
-  claim if succeeds { @unsafe.has(lane.xon) or not flow.leaves_paused(result) }
+  claim if succeeds { @unsafe.has(flow.xon) or not flow.leaves_paused(result) }
 
   // A few naks keep the server waiting while scrollback is shown. One for each of its packets could
   // jam a gateway that reads nothing until then.
@@ -132,7 +132,7 @@ pub fn Caller.feed(edit self, bytes: [u8]) -> List<u8> fails Refusal {
     @note(arrival)
     answers = @answer(arrival)
     if answers.is_empty() { continue }
-    wire = flow.encode(answers, @reader.tag, flow.restart(@unsafe))
+    wire = flow.encode(answers, @reader.tag, @unsafe)
     is_nak = answers[0].kind is :nak
     if not is_nak { @may_have_paused = flow.can_pause(wire) }
     if is_nak and not @has_begun { early_nak = wire } else { output.append(wire) }

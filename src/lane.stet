@@ -7,10 +7,6 @@ pub table Direction | title: Str {
   up                | "to the server"
 }
 
-// XOFF may pause a gateway until it gets XON.
-pub const xon: u8 = 0x11
-pub const xoff: u8 = 0x13
-
 // The protocol can't do without the other bytes, so it's no use finding fault with them.
 pub fn can_be_unsafe(byte: u8) -> Bool {
   not alphabet.is_digit(byte) and not alphabet.is_framing(byte)
@@ -53,19 +49,14 @@ pub spec fn Unsafe.is_absent_from(self, bytes: [u8]) -> Bool {
   every byte in bytes { not @has(byte) }
 }
 
-// XOFF isn't allowed where XON couldn't follow it.
-pub spec fn Unsafe.rules_out_a_hang(self) -> Bool { not @has(xon) or @has(xoff) }
-
-// XON takes XOFF with it.
+// What a line is found to need goes through `flow.rule_out`, since one byte may take another with
+// it.
 pub fn Unsafe.add(edit self, byte: u8) {
   require can_be_unsafe(byte)
 
-  claim every other: u8 {
-    @has(other) == (other == byte or (other == xoff and byte == xon) or (old self).has(other))
-  }
+  claim every other: u8 { @has(other) == (other == byte or (old self).has(other)) }
 
   @bytes.add(byte)
-  if byte == xon { @bytes.add(xoff) }
 }
 
 pub fn Unsafe.add_all(edit self, more: Unsafe) {

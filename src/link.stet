@@ -2,9 +2,9 @@
 // answers. So the caller needs no timer, and only has to make its answers safe to repeat.
 import tasks
 import server/listener { Connection }
-import ./flow
+import ./flow { restart_allowed, xon }
 import ./inbox { FileSize }
-import ./lane { Unsafe, can_be_unsafe, xoff, xon }
+import ./lane { Unsafe, can_be_unsafe }
 import ./message { Hello, Patterns, Receipt, Refusal, Reply, Request }
 import ./packet { Arrival, Kind, Packet }
 import ./plan { Room }
@@ -30,18 +30,9 @@ pub fn Link.new(timeout: Duration) -> Link {
   Link { timeout, reader: packet.Reader(packet.new_tag()), number: u8(Random.below(256)) }
 }
 
-// Apart from the payload's, it has only bytes that every line has to carry.
-spec fn adds_nothing_to(payload: [u8], wire: [u8]) -> Bool {
-  every byte in wire { payload.has(byte) or not can_be_unsafe(byte) }
-}
-
-// Apart from the payload's, it has no unsafe byte.
-spec fn adds_nothing_unsafe(payload: [u8], unsafe: Unsafe, wire: [u8]) -> Bool {
-  every byte in wire { payload.has(byte) or not unsafe.has(byte) }
-}
-
-fn restart_after(payload: [u8], unsafe: Unsafe) -> List<u8> {
-  if flow.can_pause(payload) { flow.restart(unsafe) } else { [] }
+// Apart from the allowed bytes, it has only digits and framing.
+spec fn adds_nothing_to(allowed: [u8], wire: [u8]) -> Bool {
+  every byte in wire { allowed.has(byte) or not can_be_unsafe(byte) }
 }
 
 // Finds the live caller among whatever a gateway shows of earlier calls, and takes on its tag. No
@@ -55,7 +46,7 @@ pub fn Link.greet(edit self, edit connection: Connection) -> Hello {
   challenge = @reader.tag
   var tries = 0
   while tries < max_request_tries and @silences < max_silences {
-    @send(edit connection, :greeting, Request.hello(challenge).encode())
+    @send(edit connection, :greeting, Request.hello(challenge).encode(), Unsafe())
     deadline = Clock.monotonic() + @timeout
     var has_failed = false, is_scrolling = false
     while not has_failed and @receive(edit connection, deadline) is some(arrivals) {
@@ -119,14 +110,23 @@ pub fn Link.probe_down(
   patterns: Patterns,
   unsafe: Unsafe,
 ) -> List<u8> {
-  claim before Connection.send(_, wire) { adds_nothing_unsafe(patterns.bytes, unsafe, wire) }
+  claim before Connection.send(_, wire) {
+    adds_nothing_to(patterns.bytes + restart_allowed(patterns.bytes, unsafe), wire)
+  }
+
   claim before Connection.send(_, wire) { unsafe.has(xon) or not flow.leaves_paused(wire) }
 
   @number +%= 1
-  restart = restart_after(patterns.bytes, unsafe)
-  connection.send(flow.encode(patterns.packets(:probe_down, @number), @reader.tag, restart))
+  connection.send(flow.encode(patterns.packets(:probe_down, @number), @reader.tag, unsafe))
   tally = Request.tally(@number).encode()
-  answer = @exchange(edit connection, :request, tally, max_request_tries, restart: restart)
+  answer = @exchange(
+    edit connection,
+    :request,
+    tally,
+    max_request_tries,
+    unsafe: unsafe,
+    probed: patterns.bytes,
+  )
   :heard(bytes) = reply_in(answer else fail Refusal.unreliable) else fail Refusal.confused
   bytes
 }
@@ -164,11 +164,13 @@ pub fn Link.send_data(
   body: [u8],
   unsafe: Unsafe,
 ) -> Receipt? {
-  claim before Connection.send(_, wire) { adds_nothing_unsafe(body, unsafe, wire) }
+  claim before Connection.send(_, wire) {
+    adds_nothing_to(body + restart_allowed(body, unsafe), wire)
+  }
+
   claim before Connection.send(_, wire) { unsafe.has(xon) or not flow.leaves_paused(wire) }
 
-  restart = restart_after(body, unsafe)
-  answer = try @exchange(edit connection, :data_down, body, max_data_tries, restart: restart)
+  answer = try @exchange(edit connection, :data_down, body, max_data_tries, unsafe: unsafe)
   :stored(receipt) = reply_in(answer) else fail Refusal.confused
   receipt
 }
@@ -202,17 +204,19 @@ fn Link.exchange(
   body: [u8],
   tries: u8,
   patience: Size = max_silences,  // It stops trying after this many timeouts in a row.
-  restart: [u8] = [],  // for a gateway that this packet, or the patterns before it, may pause
+  unsafe: Unsafe = Unsafe(),      // This only matters if more than digits are sent.
+  probed: [u8] = [],              // the bytes of any patterns that were sent just before
 ) -> Packet? {
-  claim before Connection.send(_, wire) { adds_nothing_to(body + restart, wire) }
   claim before Connection.send(_, wire) {
-    if restart.has(xon) and not restart.has(xoff) { not flow.leaves_paused(wire) }
+    adds_nothing_to(body + restart_allowed(body + probed, unsafe), wire)
   }
+
+  claim before Connection.send(_, wire) { unsafe.has(xon) or not flow.leaves_paused(wire) }
 
   @heard.clear()
   @damaged.clear()
   for earlier_tries in 0..tries {
-    @send(edit connection, kind, body, restart)
+    @send(edit connection, kind, body, unsafe)
     deadline = Clock.monotonic() + @timeout
     var has_failed = false
     while not has_failed and @receive(edit connection, deadline) is some(arrivals) {
@@ -238,7 +242,10 @@ fn Link.exchange(
     }
 
     // Silence may mean that the XON was lost.
-    if not has_failed and not restart.is_empty() { connection.send(restart) }
+    if not has_failed and flow.can_pause(body + probed) {
+      restart = flow.restart(unsafe)
+      if not restart.is_empty() { connection.send(restart) }
+    }
 
     @failures += 1
     @silences = if has_failed { 0 } else { @silences + 1 }
@@ -249,10 +256,10 @@ fn Link.exchange(
   none
 }
 
-fn Link.send(edit self, edit connection: Connection, kind: Kind, body: [u8], restart: [u8] = []) {
+fn Link.send(edit self, edit connection: Connection, kind: Kind, body: [u8], unsafe: Unsafe) {
   @number +%= 1
   sent = Packet { kind, number: @number, body: copy body }
-  connection.send(flow.encode([sent], @reader.tag, restart))
+  connection.send(flow.encode([sent], @reader.tag, unsafe))
 }
 
 // Returns none once the deadline has passed, even if the caller is still sending.

@@ -3,8 +3,8 @@
 import random
 import server/listener { Connection }
 import ./alphabet
-import ./flow
-import ./lane { Direction, Lane, Unsafe, can_be_unsafe, xoff, xon }
+import ./flow { rules_out_a_hang, xoff, xon }
+import ./lane { Direction, Lane, Unsafe, can_be_unsafe }
 import ./link { Link }
 import ./message { Patterns }
 import ./noise { Noise }
@@ -51,7 +51,7 @@ spec fn covers(found: Unsafe, known: Unsafe) -> Bool {
 }
 
 // Nor is a risk taken with the XON, or its twin, that goes after these patterns.
-spec fn can_restart(patterns: Patterns, known: Unsafe, at_first: Unsafe) -> Bool {
+spec fn can_risk_restart(patterns: Patterns, known: Unsafe, at_first: Unsafe) -> Bool {
   not flow.can_pause(patterns.bytes) or can_be_risked(flow.restart(known), at_first)
 }
 
@@ -70,16 +70,13 @@ pub fn survey(
   }
 
   claim if succeeds {
-    covers(result.unsafe, old avoided) and result.unsafe.rules_out_a_hang()
+    covers(result.unsafe, old avoided) and rules_out_a_hang(result.unsafe)
   }
 
-  claim before send(_, _, _, patterns, known) { can_restart(patterns, known, old avoided) }
+  claim before send(_, _, _, patterns, known) { can_risk_restart(patterns, known, old avoided) }
   claim before send(_, _, _, patterns) { not ((old avoided).has(xon) and patterns.bytes.has(xoff)) }
 
-  // XOFF may pause the line, so it can't be tried without XON.
-  var unsafe = avoided
-  if unsafe.has(xon) { unsafe.add(xoff) }
-
+  var unsafe = flow.rule_out(avoided)
   find_unsafe(edit link, edit connection, direction, edit unsafe)
   Lane { length: find_length(edit link, edit connection, direction, unsafe), unsafe }
 }
@@ -98,14 +95,14 @@ pub fn review(
   }
 
   claim before send(_, _, _, patterns, known) {
-    if (old lane).unsafe.rules_out_a_hang() { can_restart(patterns, known, (old lane).unsafe) }
+    if rules_out_a_hang((old lane).unsafe) { can_risk_restart(patterns, known, (old lane).unsafe) }
   }
 
   claim if succeeds {
     covers(result.unsafe, (old lane).unsafe) and result.length <= (old lane).length
   }
 
-  claim if succeeds and (old lane).unsafe.rules_out_a_hang() { result.unsafe.rules_out_a_hang() }
+  claim if succeeds and rules_out_a_hang((old lane).unsafe) { rules_out_a_hang(result.unsafe) }
 
   find_unsafe(edit link, edit connection, direction, edit lane.unsafe)
   if not passes(edit link, edit connection, direction, lane.length, lane.unsafe) {
@@ -162,7 +159,7 @@ fn find_unsafe(
   edit unsafe: Unsafe,
 ) {
   claim unsafe.includes(old unsafe)
-  claim if (old unsafe).rules_out_a_hang() { unsafe.rules_out_a_hang() }
+  claim if rules_out_a_hang(old unsafe) { rules_out_a_hang(unsafe) }
   claim before send(_, _, way, patterns, known) {
     way == direction and can_be_risked(patterns.bytes, old unsafe) and known.includes(old unsafe)
   }
@@ -171,19 +168,12 @@ fn find_unsafe(
 
   twins = alphabet.bytes_where(byte => is_twin(unsafe, byte) and not unsafe.has(byte))
   if not twins.is_empty() and not keeps_top_bit(edit link, edit connection, direction, unsafe) {
-    for at, twin in twins {
-      invariant unsafe.includes(old unsafe)
-      invariant if (old unsafe).rules_out_a_hang() { unsafe.rules_out_a_hang() }
-      invariant every earlier in twins[..at] { unsafe.has(earlier) }
-
-      unsafe.add(twin)
-    }
+    unsafe = flow.rule_out(unsafe, twins)
   }
 
   left = alphabet.bytes_where(byte => can_be_unsafe(byte) and not unsafe.has(byte))
-  for byte in always_failing(edit link, edit connection, direction, left, unsafe) {
-    unsafe.add(byte)
-  }
+  failing = always_failing(edit link, edit connection, direction, left, unsafe)
+  unsafe = flow.rule_out(unsafe, failing)
 }
 
 // Returns those of the bytes that fail every try, in enough tries to rule out noise.

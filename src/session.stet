@@ -6,6 +6,7 @@ import tasks
 import server/listener { Connection }
 import ./blame { Evidence }
 import ./cargo { Cargo }
+import ./flow { rules_out_a_hang }
 import ./folder { Folder }
 import ./inbox { FileSize, Inbox, Prefix, Summary }
 import ./lane { Direction, Lane, Unsafe }
@@ -110,7 +111,7 @@ fn converse(edit link: Link, edit connection: Connection, folder: Folder) {
   var down_evidence = Evidence(), up_evidence = Evidence()
   loop {
     invariant has_all_known(down.unsafe, :down) and has_all_known(up.unsafe, :up)
-    invariant down.unsafe.rules_out_a_hang() and up.unsafe.rules_out_a_hang()
+    invariant rules_out_a_hang(down.unsafe) and rules_out_a_hang(up.unsafe)
 
     verdict = match link.ask(edit connection, :next) {
       :get(name, existing) =>
@@ -145,7 +146,7 @@ fn download(
   name: Name,
   existing: Prefix?,  // what the caller has under that name
 ) -> Request {
-  proved require lane.unsafe.rules_out_a_hang()
+  proved require rules_out_a_hang(lane.unsafe)
 
   claim before transfer.run(_, _, _, cargo, from, _) {
     last offer(_, _, offered) returned agreed
@@ -225,7 +226,7 @@ fn upload(
   name: Name,
   summary: Summary,
 ) -> Request {
-  proved require lane.unsafe.rules_out_a_hang()
+  proved require rules_out_a_hang(lane.unsafe)
 
   // The caller is only told that its file has arrived once that's on the disk.
   claim if succeeds and result is :finished(_) { Folder.save returned _ }

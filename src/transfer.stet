@@ -2,8 +2,9 @@
 import server/listener { Connection }
 import ./blame { Evidence, Position }
 import ./cargo { Cargo }
+import ./flow { rules_out_a_hang, xoff, xon }
 import ./inbox { FileSize }
-import ./lane { Lane, Unsafe, xoff, xon }
+import ./lane { Lane, Unsafe }
 import ./link { Link }
 import ./message { Refusal }
 import ./negotiation { negotiate }
@@ -59,9 +60,9 @@ pub fn run(
   start: FileSize,  // The receiver already has this much.
   edit evidence: Evidence,
 ) -> Transfer {
-  proved require lane.unsafe.rules_out_a_hang()
+  proved require rules_out_a_hang(lane.unsafe)
 
-  claim lane.unsafe.rules_out_a_hang()
+  claim rules_out_a_hang(lane.unsafe)
   claim lane.unsafe.includes((old lane).unsafe)
   claim if succeeds { result.cargo.continues(old cargo) }
 
@@ -114,9 +115,9 @@ fn Transfer.advance(
   edit connection: Connection,
   edit evidence: Evidence,
 ) {
-  proved require @plan.quoting.unsafe.rules_out_a_hang()
+  proved require rules_out_a_hang(@plan.quoting.unsafe)
 
-  claim @plan.quoting.unsafe.rules_out_a_hang()
+  claim rules_out_a_hang(@plan.quoting.unsafe)
   claim @plan.quoting.unsafe.includes((old @plan).quoting.unsafe)
   claim @offset >= old @offset
   claim @cargo.continues(old @cargo)
@@ -168,9 +169,9 @@ fn Transfer.recover(
   edit connection: Connection,
   edit evidence: Evidence,
 ) {
-  proved require @plan.quoting.unsafe.rules_out_a_hang()
+  proved require rules_out_a_hang(@plan.quoting.unsafe)
 
-  claim @plan.quoting.unsafe.rules_out_a_hang()
+  claim rules_out_a_hang(@plan.quoting.unsafe)
   claim @plan.quoting.unsafe.includes((old @plan).quoting.unsafe)
   claim if succeeds {
     forgets_nothing(@plan.quoting.unsafe, (old @plan).quoting.unsafe)
@@ -199,9 +200,7 @@ fn Transfer.recover(
 
 // Goes on under a plan in which these bytes are unsafe too.
 fn Transfer.quote(edit self, edit link: Link, edit connection: Connection, bytes: [u8]) {
-  var lane = @plan.lane()
-  for byte in bytes { lane.unsafe.add(byte) }
-
+  lane = Lane { unsafe: flow.rule_out(@plan.quoting.unsafe, bytes), length: @plan.length }
   @renegotiate(edit link, edit connection, lane)
 }
 
