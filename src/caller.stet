@@ -55,7 +55,8 @@ pub type Caller {
   outcomes: List<Outcome> = [],
   avoided: Unsafe,
   pub readonly unsafe: Unsafe,  // on the way to the server, with those that are avoided
-  reader: packet.Reader,
+  pub readonly tag: Tag,
+  reader: packet.Reader = packet.Reader(),
   damaged: List<u8> = [],  // the body of the last packet that was asked for again
   last_data: List<u8> = [],  // the start of the last data that it sent, or that arrived damaged
   may_have_paused: Bool = false,  // Its last answer had an XOFF.
@@ -86,10 +87,8 @@ pub fn Caller.new(
 ) -> Caller {
   claim identical(result.avoided, old avoided) and identical(result.unsafe, old avoided)
 
-  Caller { waiting: jobs, unsafe: avoided, avoided, reader: packet.Reader(tag) }
+  Caller { waiting: jobs, unsafe: avoided, avoided, tag }
 }
-
-pub fn Caller.tag(self) -> Tag { @reader.tag }
 
 // Returns how the jobs went that have ended since the last call, in the order that they were given.
 pub fn Caller.take_outcomes(edit self) -> List<Outcome> { replace(edit @outcomes, []) }
@@ -128,11 +127,11 @@ pub fn Caller.feed(edit self, bytes: [u8]) -> List<u8> fails Refusal {
   // A few naks keep the server waiting while scrollback is shown. One for each of its packets could
   // jam a gateway that reads nothing until then.
   var output = List<u8>(), early_nak = List<u8>()
-  for arrival in @reader.feed(bytes) {
+  for arrival in @reader.feed(bytes, @tag) {
     @note(arrival)
     answers = @answer(arrival)
     if answers.is_empty() { continue }
-    wire = flow.encode(answers, @reader.tag, @unsafe)
+    wire = flow.encode(answers, @tag, @unsafe)
     is_nak = answers[0].kind is :nak
     if not is_nak { @may_have_paused = flow.can_pause(wire) }
     if is_nak and not @has_begun { early_nak = wire } else { output.append(wire) }
@@ -225,7 +224,7 @@ fn Caller.answer_greeting(edit self, arrival: Arrival) -> List<Packet> {
 fn Caller.hello(self, challenge: Tag) -> Hello {
   claim identical(result.avoided, @avoided)
 
-  Hello { version: message.version, avoided: @avoided, challenge, tag: @reader.tag }
+  Hello { version: message.version, avoided: @avoided, challenge, tag: @tag }
 }
 
 fn Caller.answer_request(edit self, request: Request, number: u8) -> List<Packet> {

@@ -7,12 +7,12 @@ fn a_plan(unsafe: Unsafe = Unsafe()) -> Plan {
 }
 
 fn Caller.hear(edit self, request: Request) -> List<u8> {
-  @feed(Packet { kind: :request, number: 0, body: request.encode() }.encode(@tag()))
+  @feed(Packet { kind: :request, number: 0, body: request.encode() }.encode(@tag))
 }
 
 fn Caller.hear_data(edit self, plan: Plan, file: [u8], offset: FileSize, room: Room) {
   _ = @feed(
-    Packet { kind: :data_down, number: 0, body: plan.pack(file, offset, room).0 }.encode(@tag())
+    Packet { kind: :data_down, number: 0, body: plan.pack(file, offset, room).0 }.encode(@tag)
   )
 }
 
@@ -95,10 +95,10 @@ test "a start that's not at the part's end, or is past the file's, ends the call
 
 test "a pattern from before some data isn't reported when its number comes round again" {
   var caller = fetching("apple")
-  _ = caller.feed(Packet { kind: :probe_down, number: 7, body: [0xff] }.encode(caller.tag()))
+  _ = caller.feed(Packet { kind: :probe_down, number: 7, body: [0xff] }.encode(caller.tag))
   caller.hear_data(a_plan(), "apple", 0, 50)
   expect caller.hear(:tally(7))
-    == Packet { kind: :reply, number: 0, body: Reply.heard([]).encode() }.encode(caller.tag())
+    == Packet { kind: :reply, number: 0, body: Reply.heard([]).encode() }.encode(caller.tag)
 }
 
 test "no server can make a caller panic" (
@@ -113,7 +113,7 @@ test "no server can make a caller panic" (
   for request in [Request.next, :plan(a_plan(unsafe))] + requests {
     _ = caller.hear(request) catch _ {}
     _ = caller.feed(
-      Packet { kind: :data_down, number: 0, body: "00000000".bytes + body }.encode(caller.tag())
+      Packet { kind: :data_down, number: 0, body: "00000000".bytes + body }.encode(caller.tag)
     ) catch _ {}
   }
 }
@@ -158,7 +158,7 @@ test "what's unsafe on the way to a caller doesn't stop it from sending that byt
 // ## Scrollback
 
 fn Caller.hear_greeting(edit self, request: Request) -> List<u8> {
-  @feed(Packet { kind: :greeting, number: 0, body: request.encode() }.encode(@tag()))
+  @feed(Packet { kind: :greeting, number: 0, body: request.encode() }.encode(@tag))
 }
 
 test "however much of another call it's shown at once, a caller sends one nak and starts no job" (

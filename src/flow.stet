@@ -52,7 +52,7 @@ pub spec fn restart_allowed(payload: [u8], unsafe: Unsafe) -> [u8] {
 
 // Returns the bytes to send, with a restart after each XOFF that no later packet undoes. An XON in
 // the same packet won't do, since its line may be cut in between.
-pub fn encode(packets: [Packet], tag: Tag, unsafe: Unsafe) -> List<u8> {
+pub fn encode(packets: [Packet], tag: Tag?, unsafe: Unsafe) -> List<u8> {
   claim every byte in result {
     not can_be_unsafe(byte)
       or packets.any(

@@ -6,7 +6,7 @@ import ./flow { restart_allowed, xon }
 import ./inbox { FileSize }
 import ./lane { Unsafe, can_be_unsafe }
 import ./message { Hello, Patterns, Receipt, Refusal, Reply, Request }
-import ./packet { Arrival, Kind, Packet }
+import ./packet { Arrival, Kind, Packet, Tag }
 import ./plan { Room }
 
 const max_request_tries = 30
@@ -18,8 +18,9 @@ pub type Link {
   pub readonly timeout: Duration,
   pub readonly failures: Size = 0,  // tries that were damaged or timed out
   pub readonly damaged: List<u8> = [],  // the last exchange's latest damaged data, if it had any
-  reader: packet.Reader,  // Until the caller has given its tag, this has the challenge.
-  has_tag: Bool = false,
+  pub readonly tag: Tag? = none,  // The caller gives it in the greeting.
+  challenge: Tag,  // The caller repeats it, to show that its answer isn't an earlier call's.
+  reader: packet.Reader = packet.Reader(),
   number: u8,  // of the last packet sent
   silences: Size = 0,
   heard: List<u8> = [],  // the patterns that arrived during the last exchange
@@ -27,7 +28,7 @@ pub type Link {
 
 // The numbers start anywhere, so that they don't keep step with an earlier call's.
 pub fn Link.new(timeout: Duration) -> Link {
-  Link { timeout, reader: packet.Reader(packet.new_tag()), number: u8(Random.below(256)) }
+  Link { timeout, challenge: packet.new_tag(), number: u8(Random.below(256)) }
 }
 
 // Apart from the allowed bytes, it has only digits and framing.
@@ -39,11 +40,9 @@ spec fn adds_nothing_to(allowed: [u8], wire: [u8]) -> Bool {
 // try counts while that scrollback is passing, which the caller's naks show too.
 pub fn Link.greet(edit self, edit connection: Connection) -> Hello {
   claim before Connection.send(_, wire) { adds_nothing_to([], wire) }
-  claim if succeeds {
-    result.challenge == old @reader.tag and @reader.tag == result.tag
-  }
+  claim if succeeds { result.challenge == old @challenge and @tag == result.tag }
 
-  challenge = @reader.tag
+  challenge = @challenge
   var tries = 0
   while tries < max_request_tries and @silences < max_silences {
     @send(edit connection, :greeting, Request.hello(challenge).encode(), Unsafe())
@@ -55,8 +54,7 @@ pub fn Link.greet(edit self, edit connection: Connection) -> Hello {
         if arrived.kind is not :greeting_reply { continue }
         if is_intact and message.decode_reply(arrived.body) is some(:hello(hello)) {
           if hello.challenge != challenge { continue }
-          @reader.tag = hello.tag
-          @has_tag = true
+          @tag = hello.tag
           @silences = 0
           return hello
         }
@@ -76,11 +74,11 @@ pub fn Link.greet(edit self, edit connection: Connection) -> Hello {
 }
 
 // Returns the bytes that tell the caller why it's being hung up on.
-pub fn Link.goodbye(self, refusal: Refusal) -> List<u8> {
+pub fn goodbye(refusal: Refusal, tag: Tag?) -> List<u8> {
   claim adds_nothing_to([], result)
 
-  kind: Kind = if @has_tag { :request } else { :greeting }
-  Packet { kind, number: 0, body: Request.hang_up(refusal).encode() }.encode(@reader.tag)
+  kind: Kind = if tag is none { :greeting } else { :request }
+  Packet { kind, number: 0, body: Request.hang_up(refusal).encode() }.encode(tag)
 }
 
 pub fn Link.ask(edit self, edit connection: Connection, request: Request) -> Reply {
@@ -117,7 +115,7 @@ pub fn Link.probe_down(
   claim before Connection.send(_, wire) { unsafe.has(xon) or not flow.leaves_paused(wire) }
 
   @number +%= 1
-  connection.send(flow.encode(patterns.packets(:probe_down, @number), @reader.tag, unsafe))
+  connection.send(flow.encode(patterns.packets(:probe_down, @number), @tag, unsafe))
   tally = Request.tally(@number).encode()
   answer = @exchange(
     edit connection,
@@ -259,7 +257,7 @@ fn Link.exchange(
 fn Link.send(edit self, edit connection: Connection, kind: Kind, body: [u8], unsafe: Unsafe) {
   @number +%= 1
   sent = Packet { kind, number: @number, body: copy body }
-  connection.send(flow.encode([sent], @reader.tag, unsafe))
+  connection.send(flow.encode([sent], @tag, unsafe))
 }
 
 // Returns none once the deadline has passed, even if the caller is still sending.
@@ -269,5 +267,5 @@ fn Link.receive(edit self, edit connection: Connection, deadline: MonotonicTime)
     return none
   }
 
-  @reader.feed(connection.read_some(4 * packet.max_length))
+  @reader.feed(connection.read_some(4 * packet.max_length), @tag)
 }

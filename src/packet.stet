@@ -39,8 +39,9 @@ pub table Kind   | digit: u8 | is_folded: Bool | is_tagged: Bool {
   greeting_reply | 'E'       | true            | false
 }
 
-fn Kind.mask(self, tag: Tag) -> u32 {
-  if @is_tagged { tag } else { 0 }
+// What's mixed into its check. Returns none if that's the call's tag, and it isn't known yet.
+fn Kind.mask(self, tag: Tag?) -> u32? {
+  if @is_tagged { u32(try tag) } else { 0 }
 }
 
 fn kind_of(digit: u8) -> Kind? { Kind.all.first_where(kind => kind.digit == digit) }
@@ -48,13 +49,14 @@ fn kind_of(digit: u8) -> Kind? { Kind.all.first_where(kind => kind.digit == digi
 pub data Packet { kind: Kind, number: u8, body: List<u8> }
 
 // Returns the bytes to send.
-pub fn Packet.encode(self, tag: Tag) -> List<u8> {
+pub fn Packet.encode(self, tag: Tag?) -> List<u8> {
   // Apart from its body, a packet has only bytes that every line has to carry.
   claim every byte in result { is_digit(byte) or is_framing(byte) or @body.has(byte) }
   claim every byte in @body { result.has(byte) }
 
   checked = [@kind.digit] + to_digits([@number]) + @body
-  check = crc.crc32(0, checked) ^ @kind.mask(tag)
+  mask = @kind.mask(tag) else panic("only a greeting is sent before the tag is known")
+  check = crc.crc32(0, checked) ^ mask
   whole = [mark] + checked + to_digits(check.be_bytes()) + [mark]
   prove every byte in @body { whole.has(byte) }
   var lines = List<u8>()
@@ -86,20 +88,19 @@ fn seal_of(frame: [u8]) -> Seal? {
 }
 
 pub type Reader {
-  pub tag: Tag,
   frame: List<u8> = [],   // what has arrived since the last mark
-  foreign: Seal? = none,  // of the last packet that didn't have this tag
+  foreign: Seal? = none,  // of the last packet that didn't have the call's tag
 }
   claim @frame.size <= max_length
 
-pub fn Reader.new(tag: Tag) -> Reader { Reader { tag } }
+pub fn Reader.new() -> Reader { Reader {} }
 
 // Returns none for text that doesn't begin as a packet does, such as a gateway's banner.
-fn Reader.parse(edit self, ends_in_mark: Bool) -> Arrival? {
+fn Reader.parse(edit self, tag: Tag?, ends_in_mark: Bool) -> Arrival? {
   kind = try kind_of(try @frame.first())
   number = (try from_digits(try @frame.slice(1, header_size)))[0]
   seal = if ends_in_mark { seal_of(@frame) } else { none }
-  is_intact = seal?.tag == kind.mask(@tag)
+  is_intact = kind.mask(tag) is some(mask) and seal?.tag == mask
 
   // Noise doesn't give two different packets the same tag.
   var is_leftover = false
@@ -112,8 +113,8 @@ fn Reader.parse(edit self, ends_in_mark: Bool) -> Arrival? {
   Arrival { packet: Packet { kind, number, body }, is_intact, is_leftover }
 }
 
-// Returns the packets that end within `bytes`.
-pub fn Reader.feed(edit self, bytes: [u8]) -> List<Arrival> {
+// Returns the packets that end within `bytes`. With no tag, only a greeting can be intact.
+pub fn Reader.feed(edit self, bytes: [u8], tag: Tag?) -> List<Arrival> {
   var arrivals = List<Arrival>()
   for byte in bytes {
     // A gateway may pad a line ending with NULs, and the next may drop the ending and leave them.
@@ -124,7 +125,7 @@ pub fn Reader.feed(edit self, bytes: [u8]) -> List<Arrival> {
       // A packet that's too long loses its tail here, and so fails its check.
       if @frame.size < max_length - 2 { @frame.push(byte) }
     } else if byte == mark or not is_folded(@frame) {
-      if @parse(byte == mark) is some(arrival) { arrivals.push(arrival) }
+      if @parse(tag, byte == mark) is some(arrival) { arrivals.push(arrival) }
       @frame.clear()
     }
   }

@@ -1,8 +1,8 @@
 const tag: Tag = 0xff
 
 fn read_all(bytes: [u8]) -> List<Arrival> {
-  var reader = Reader(tag)
-  reader.feed(bytes)
+  var reader = Reader()
+  reader.feed(bytes, tag)
 }
 
 fn intact(packet: Packet) -> Arrival { Arrival { packet, is_intact: true } }
@@ -14,8 +14,10 @@ expect sample.encode(tag) == ":307hello2F4E48D4:\r\n"
 test "a packet reads back, however the line splits it" (kind: Kind, number: u8, bytes: List<u8>) {
   body = bytes.filter(byte => not is_framing(byte) and not (kind.is_folded and byte == 0))
   packet = Packet { kind, number, body }
-  var reader = Reader(tag), arrivals = List<Arrival>()
-  for piece in packet.encode(tag).chunks(each(1, 5, 2000)) { arrivals.append(reader.feed(piece)) }
+  var reader = Reader(), arrivals = List<Arrival>()
+  for piece in packet.encode(tag).chunks(each(1, 5, 2000)) {
+    arrivals.append(reader.feed(piece, tag))
+  }
 
   if packet.body.size + overhead <= max_length {
     expect arrivals == [intact(packet)]
@@ -74,9 +76,16 @@ test "a packet is only intact under its own tag, unless it's a greeting" (kind: 
     == [other == tag or kind is :greeting | :greeting_reply]
 }
 
+test "until the tag is known, only a greeting is intact" (kind: Kind, other: Tag) {
+  var reader = Reader()
+  lines = Packet { ..sample, kind }.encode(other) + ":307hello:\r\n".bytes
+  expect reader.feed(lines, none).map(arrival => arrival.is_intact)
+    == [kind is :greeting | :greeting_reply, false]
+}
+
 test "a packet from a build that had no tags is never intact" (any_tag: Tag) {
-  var reader = Reader(any_tag)
-  expect reader.feed(":307hello2F4E482B:\r\n").map(arrival => arrival.is_intact) == [false]
+  var reader = Reader()
+  expect reader.feed(":307hello2F4E482B:\r\n", any_tag).map(arrival => arrival.is_intact) == [false]
 }
 
 test "two different packets with another tag are leftovers, unlike damaged or repeated ones" {

@@ -10,7 +10,7 @@ import ./flow { rules_out_a_hang }
 import ./folder { Folder }
 import ./inbox { FileSize, Inbox, Prefix, Summary }
 import ./lane { Direction, Lane, Unsafe }
-import ./link { Link }
+import ./link { Link, goodbye }
 import ./message { Name, Refusal, Request }
 import ./parts
 import ./probe
@@ -61,7 +61,7 @@ pub fn run(edit connection: Connection, folder: Folder, timeout: Duration) {
   var link = Link(timeout)
   converse(edit link, edit connection, folder) catch Refusal(refusal) {
     Log.line("ended a call: {refusal}")
-    connection.send(link.goodbye(refusal))
+    connection.send(goodbye(refusal, link.tag))
   }
 }
 
@@ -330,7 +330,7 @@ fn resume_upload(
 
 pub fn send_goodbye(socket: net.Conn, reason: listener.EndReason) {
   match reason {
-    :full => _ = Net.write(socket, Link(0s).goodbye(:busy))
+    :full => _ = Net.write(socket, goodbye(:busy, tag: none))
     :draining | :idle | :too_long | :stopped(_) | :closed | :aborted => {}
   }
 }

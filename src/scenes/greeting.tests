@@ -2,7 +2,7 @@
 import server/scenarios { checkpoint, send_sigterm, wait, write_bytes }
 import ../caller { Caller }
 import ../packet { Packet }
-import ../testing/calls { Call, say_instead }
+import ../testing/calls { Call, packets_in, say_instead }
 import ../testing/commands { Verb }
 import ../testing/gateway { Channel }
 import ../testing/samples { letters }
@@ -43,8 +43,7 @@ test "a call gets through noise and echoes" {
 }
 
 fn last_packet_in(bytes: [u8]) -> Packet {
-  var reader = packet.Reader(Caller().tag())
-  reader.feed(bytes).last()?.packet else panic("the server has spoken")
+  packets_in(bytes, Caller().tag).last() else panic("the server has spoken")
 }
 
 test "a damaged greeting or request is sent again at once, and a lost one after the timeout" {
@@ -53,11 +52,11 @@ test "a damaged greeting or request is sent again at once, and a lost one after 
     kind = each(packet.Kind.greeting_reply, packet.Kind.nak)
     if kind is :nak { said = write_bytes("caller", caller.feed(said), 1s).bytes() }
     first = last_packet_in(said)
-    nak = Packet { kind, number: first.number, body: [] }.encode(caller.tag())
+    nak = Packet { kind, number: first.number, body: [] }.encode(caller.tag)
     again = [u8(1), 2].map(later => Packet { ..first, number: first.number +% later })
-    expect write_bytes("caller", nak, 1s).bytes() == again[0].encode(caller.tag())
+    expect write_bytes("caller", nak, 1s).bytes() == again[0].encode(caller.tag)
     expect write_bytes("caller", nak, 9s).bytes().is_empty()
-    expect write_bytes("caller", "", 2s).bytes() == again[1].encode(caller.tag())
+    expect write_bytes("caller", "", 2s).bytes() == again[1].encode(caller.tag)
   })
 }
 

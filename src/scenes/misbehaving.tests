@@ -3,9 +3,8 @@ import server/scenarios { read_file_bytes, write_file }
 import ../alphabet
 import ../caller { Caller }
 import ../message
-import ../packet
 import ../parts
-import ../testing/calls { Call, outcomes_of, say_instead }
+import ../testing/calls { Call, outcomes_of, packets_in, say_instead }
 import ../testing/samples { unsafe_of }
 import ../testing/server { with_server }
 
@@ -57,8 +56,8 @@ test "an unsafe byte isn't put on trial, even if a caller fills its data with it
       call.step()
     }
 
-    var reader = packet.Reader(call.caller.tag())
-    asked = reader.feed(call.down.offered).map(one => message.decode_request(one.packet.body))
+    asked =
+      packets_in(call.down.offered, call.caller.tag).map(one => message.decode_request(one.body))
     expect asked.size == 40 and asked.all(request => request is some(:read(_, _)))
   })
 }

@@ -93,7 +93,7 @@ test "of the reasons that a server hangs up with, only busy and a bad line are w
 test "a server that's too busy to greet is known to be so once it hangs up" {
   with_server(() => {
     get = Verb.get.relay("f --redial 1").caller
-    _ = write_bytes("near", link.Link(1s).goodbye(:busy), 1s)
+    _ = write_bytes("near", link.goodbye(:busy, tag: none), 1s)
     close("near")
     wait(1s)
     expect get.stderr() == "redialing (1 of 1): the server is busy\n"

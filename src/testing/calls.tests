@@ -3,7 +3,7 @@ import server/scenarios { read_file_bytes, wait, write_bytes, write_file }
 import ../caller { Caller, Job, Outcome }
 import ../lane { Direction, Unsafe }
 import ../message
-import ../packet { Packet }
+import ../packet { Packet, Tag }
 import ../plan { Plan, Report }
 import ./gateway { Channel }
 import ./server { with_server }
@@ -49,11 +49,17 @@ pub fn Call.channel(edit self, direction: Direction) -> edit Channel {
   if direction is :down { @down } else { @up }
 }
 
+// Reads what either end of a call with this tag has sent.
+pub fn packets_in(bytes: [u8], tag: Tag?) -> List<Packet> {
+  var reader = packet.Reader()
+  reader.feed(bytes, tag).map(arrival => arrival.packet)
+}
+
 // Replaces what the caller is about to say, and keeps its number.
 pub fn say_instead(edit call: Call, kind: packet.Kind, body: [u8]) {
-  var reader = packet.Reader(call.caller.tag())
-  number = reader.feed(call.to_server).last()?.packet.number else panic("it has an answer ready")
-  call.to_server = Packet { kind, number, body }.encode(call.caller.tag())
+  number =
+    packets_in(call.to_server, call.caller.tag).last()?.number else panic("it has an answer ready")
+  call.to_server = Packet { kind, number, body }.encode(call.caller.tag)
 }
 
 pub fn findings_of(take call: Call) -> (Text, Text) {
@@ -126,19 +132,17 @@ pub fn move_pieces(direction: Direction, channel: Channel, pieces: [List<u8>]) -
 
 // What was sent from the last plan on, or for an upload, from the last page of counts before it.
 pub fn sent_since_renegotiating(call: Call, direction: Direction) -> List<Packet> {
-  var reader = packet.Reader(call.caller.tag())
-  sent = reader.feed(if direction is :down { call.down.offered } else { call.up.offered })
-    .map(arrival => arrival.packet)
+  wire = if direction is :down { call.down.offered } else { call.up.offered }
+  sent = packets_in(wire, call.caller.tag)
   at = sent.find_last_where(one => one.kind is :request | :reply and one.body.starts_with("08"))
   sent[(at else panic("there's always a plan"))..]
 }
 
 // The different sets of unsafe bytes in the plans that the server has tried to send.
 pub fn planned_unsafe(call: Call) -> List<Unsafe> {
-  var reader = packet.Reader(call.caller.tag()), sets = List<Unsafe>()
-  for arrival in reader.feed(call.down.offered) {
-    if arrival.packet.kind is :request
-        and message.decode_request(arrival.packet.body) is some(:plan(plan)) {
+  var sets = List<Unsafe>()
+  for sent in packets_in(call.down.offered, call.caller.tag) {
+    if sent.kind is :request and message.decode_request(sent.body) is some(:plan(plan)) {
       sets.push_unique(plan.quoting.unsafe)
     }
   }

@@ -8,6 +8,7 @@ import server/scenarios {
 import ../message { Name, Request }
 import ../packet { Packet }
 import ../parts
+import ./calls { packets_in }
 import ./gateway { Channel }
 import ./samples { letters }
 
@@ -162,8 +163,7 @@ pub fn on_the_wire(request: Request, tag: packet.Tag, kind: packet.Kind = :reque
 
 // Returns the tag in a caller's answer to a greeting.
 pub fn tag_in(said: [u8]) -> packet.Tag {
-  var reader = packet.Reader(1)
-  [arrival, ..] = reader.feed(said)[..] else panic("it answers")
-  some(:hello(hello)) = message.decode_reply(arrival.packet.body) else panic("it says hello first")
+  answer = packets_in(said, none).first() else panic("it answers")
+  some(:hello(hello)) = message.decode_reply(answer.body) else panic("it says hello first")
   hello.tag
 }
