@@ -36,41 +36,17 @@ spec fn adds_nothing_to(allowed: [u8], wire: [u8]) -> Bool {
   every byte in wire { allowed.has(byte) or not can_be_unsafe(byte) }
 }
 
-// Finds the live caller among whatever a gateway shows of earlier calls, and takes on its tag. No
-// try counts while that scrollback is passing, which the caller's naks show too.
+// Finds the live caller among whatever a gateway shows of earlier calls, and takes on its tag.
 pub fn Link.greet(edit self, edit connection: Connection) -> Hello {
   claim before Connection.send(_, wire) { adds_nothing_to([], wire) }
   claim if succeeds { result.challenge == old @challenge and @tag == result.tag }
 
-  challenge = @challenge
-  var tries = 0
-  while tries < max_request_tries and @silences < max_silences {
-    @send(edit connection, :greeting, Request.hello(challenge).encode(), Unsafe())
-    deadline = Clock.monotonic() + @timeout
-    var has_failed = false, is_scrolling = false
-    while not has_failed and @receive(edit connection, deadline) is some(arrivals) {
-      for Arrival { packet: arrived, is_intact, is_leftover } in arrivals {
-        if is_leftover { is_scrolling = true }
-        if arrived.kind is not :greeting_reply { continue }
-        if is_intact and message.decode_reply(arrived.body) is some(:hello(hello)) {
-          if hello.challenge != challenge { continue }
-          @tag = hello.tag
-          @silences = 0
-          return hello
-        }
-
-        if arrived.number == @number { has_failed = true }
-      }
-    }
-
-    @silences = if has_failed or is_scrolling { 0 } else { @silences + 1 }
-    if not is_scrolling {
-      tries += 1
-      @failures += 1
-    }
-  }
-
-  fail Refusal.unreliable
+  greeting = Request.hello(@challenge).encode()
+  answer = @exchange(edit connection, :greeting, greeting, max_request_tries)
+  hello =
+    hello_in(answer else fail Refusal.unreliable) else panic("only a hello answers a greeting")
+  @tag = hello.tag
+  hello
 }
 
 // Returns the bytes that tell the caller why it's being hung up on.
@@ -193,6 +169,49 @@ fn reply_in(answer: Packet) -> Reply {
   message.decode_reply(answer.body) else fail Refusal.confused
 }
 
+fn hello_in(answer: Packet) -> Hello? {
+  if message.decode_reply(answer.body) is some(:hello(hello)) { hello } else { none }
+}
+
+// What an arrival shows of the try that's under way.
+type Sign =
+  | answer
+  | damage
+  | scrollback  // The try may be waiting behind what a gateway shows of earlier calls.
+  | nothing
+
+// The caller's naks of the scrollback that it's shown are leftovers too.
+fn Link.sign_in_greeting(self, arrival: Arrival) -> Sign {
+  arrived = arrival.packet
+  if arrival.is_leftover { return :scrollback }
+  if arrived.kind is not :greeting_reply { return :nothing }
+  if arrival.is_intact and hello_in(arrived) is some(hello) {
+    return if hello.challenge == @challenge { :answer } else { :nothing }
+  }
+
+  if arrived.number == @number { :damage } else { :nothing }
+}
+
+// This also notes the caller's patterns, and its damaged data.
+fn Link.sign_in_call(edit self, arrival: Arrival, earlier_tries: u8) -> Sign {
+  arrived = arrival.packet
+  age = @number -% arrived.number
+  if age > earlier_tries { return :nothing }
+  match arrived.kind {
+    :reply | :data_up if arrival.is_intact => :answer
+    :reply | :data_up | :nak => {
+      if arrived.kind is :data_up { @damaged = copy arrived.body }
+      if age == 0 { :damage } else { :nothing }
+    }
+    :probe_up => {
+      if arrival.is_intact and arrived.body.first() is some(byte) { @heard.push_unique(byte) }
+      :nothing
+    }
+    :request | :probe_down | :data_down => :nothing  // an echo
+    :greeting | :greeting_reply => :nothing
+  }
+}
+
 // Returns the caller's answer, or none if every try failed. Each try has a new number, so that news
 // of an earlier failure can't set off another try, but a late answer to any of them will do.
 fn Link.exchange(
@@ -211,30 +230,33 @@ fn Link.exchange(
 
   claim before Connection.send(_, wire) { unsafe.has(xon) or not flow.leaves_paused(wire) }
 
+  claim if succeeds and kind is :greeting and result is some(answer) {
+    hello_in(answer)?.challenge == old @challenge
+  }
+
   @heard.clear()
   @damaged.clear()
-  for earlier_tries in 0..tries {
+  var failed_tries: u8 = 0
+  while failed_tries < tries {
     @send(edit connection, kind, body, unsafe)
     deadline = Clock.monotonic() + @timeout
-    var has_failed = false
+    var has_failed = false, is_scrolling = false
     while not has_failed and @receive(edit connection, deadline) is some(arrivals) {
-      for Arrival { packet: arrived, is_intact, .. } in arrivals {
-        age = @number -% arrived.number
-        if age > earlier_tries { continue }
-        match arrived.kind {
-          :reply | :data_up if is_intact => {
+      for arrival in arrivals {
+        sign = if kind is :greeting {
+          @sign_in_greeting(arrival)
+        } else {
+          @sign_in_call(arrival, failed_tries)
+        }
+
+        match sign {
+          :answer => {
             @silences = 0
-            return arrived
+            return arrival.packet
           }
-          :reply | :data_up | :nak => {
-            if arrived.kind is :data_up { @damaged = copy arrived.body }
-            if age == 0 { has_failed = true }
-          }
-          :probe_up => if is_intact and arrived.body.first() is some(byte) {
-            @heard.push_unique(byte)
-          }
-          :request | :probe_down | :data_down => {}  // an echo
-          :greeting | :greeting_reply => {}
+          :damage => has_failed = true
+          :scrollback => is_scrolling = true
+          :nothing => {}
         }
       }
     }
@@ -245,8 +267,10 @@ fn Link.exchange(
       if not restart.is_empty() { connection.send(restart) }
     }
 
+    @silences = if has_failed or is_scrolling { 0 } else { @silences + 1 }
+    if is_scrolling { continue }  // Such a try doesn't count.
+    failed_tries += 1
     @failures += 1
-    @silences = if has_failed { 0 } else { @silences + 1 }
     if @silences >= max_silences { fail Refusal.unreliable }
     if @silences >= patience { break }
   }
