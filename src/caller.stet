@@ -79,12 +79,8 @@ fn Tally.turn_to(edit self, round: u8) {
   if round != @round { self = Tally { round } }
 }
 
-// On a real line, each call needs a new tag.
-pub fn Caller.new(
-  take jobs: List<Job> = [],
-  take avoided: Unsafe = Unsafe(),
-  tag: Tag = 1,
-) -> Caller {
+// Each call needs a new tag, or an earlier call's packets could pass for its own.
+pub fn Caller.new(take jobs: List<Job>, take avoided: Unsafe, tag: Tag) -> Caller {
   claim identical(result.avoided, old avoided) and identical(result.unsafe, old avoided)
 
   Caller { waiting: jobs, unsafe: avoided, avoided, tag }

@@ -1,5 +1,6 @@
 import ./cheapest
 import ./message { Patterns }
+import ./testing/calls { a_caller }
 import ./testing/samples { unsafe_of }
 
 fn a_plan(unsafe: Unsafe = Unsafe()) -> Plan {
@@ -17,7 +18,7 @@ fn Caller.hear_data(edit self, plan: Plan, file: [u8], offset: FileSize, room: R
 }
 
 fn fetching(file: [u8]) -> Caller {
-  var caller = Caller([:get("a"), :get("b")])
+  var caller = a_caller([:get("a"), :get("b")])
   for request in [Request.next, :offer(inbox.summarize(file)), :plan(a_plan())] {
     _ = caller.hear(request)
   }
@@ -52,7 +53,7 @@ test "a file that's short or wrong isn't taken, whatever the server says" {
 }
 
 fn asking_with_existing(existing: Prefix?) -> Caller {
-  var caller = Caller([:get("a"), :get("b")])
+  var caller = a_caller([:get("a"), :get("b")])
   caller.set_existing(existing)
   expect caller.hear(:next) == caller.hear(:next)
   caller
@@ -72,7 +73,7 @@ test "a download isn't skipped if there's no such file here, or once it has been
 }
 
 fn offered_with_part(file: [u8], part: [u8]) -> Caller {
-  var caller = Caller([:get("a")])
+  var caller = a_caller([:get("a")])
   caller.set_part(copy part)
   _ = caller.hear(:next)
   offer = Request.offer(inbox.summarize(file))
@@ -108,7 +109,7 @@ test "no server can make a caller panic" (
   unsafe: Unsafe,
   part: List<u8>,
 ) {
-  var caller = Caller([if is_put { :put("a", [1, 2, 3]) } else { :get("a") }])
+  var caller = a_caller([if is_put { :put("a", [1, 2, 3]) } else { :get("a") }])
   caller.set_part(part)
   for request in [Request.next, :plan(a_plan(unsafe))] + requests {
     _ = caller.hear(request) catch _ {}
@@ -120,7 +121,7 @@ test "no server can make a caller panic" (
 
 // It avoids 1d, was told after probing that 11 is unsafe, and by its last file's plan that 13 is.
 fn well_warned() -> Caller {
-  var caller = Caller([:put("a", []), :put("b", [0x11, 0x13, 0x1d])], unsafe_of([0x1d]))
+  var caller = a_caller([:put("a", []), :put("b", [0x11, 0x13, 0x1d])], unsafe_of([0x1d]))
   for request in [
     Request.findings(
       Lane { unsafe: Unsafe(), length: 80 },
@@ -164,7 +165,7 @@ fn Caller.hear_greeting(edit self, request: Request) -> List<u8> {
 test "however much of another call it's shown at once, a caller sends one nak and starts no job" (
   requests: List<Request>,
 ) {
-  var caller = Caller([:get("a")], tag: 1), shown = List<u8>()
+  var caller = Caller([:get("a")], Unsafe(), tag: 1), shown = List<u8>()
   for at, request in [Request.next, :skipped] + requests {
     shown.append(Packet { kind: :request, number: u8.wrap(at), body: request.encode() }.encode(2))
   }
@@ -174,7 +175,7 @@ test "however much of another call it's shown at once, a caller sends one nak an
 }
 
 test "a caller doesn't recall another call's data as its own" {
-  var caller = Caller(tag: 1)
+  var caller = Caller([], Unsafe(), tag: 1)
   _ = caller.feed(Packet { kind: :data_down, number: 0, body: copy "00000000a".bytes }.encode(2))
   _ = caller.hear(:tally(0))
   expect caller.hear(:recall)
@@ -182,7 +183,7 @@ test "a caller doesn't recall another call's data as its own" {
 }
 
 test "a goodbye with no tag is forgotten once a server is heard, and ignored after that" {
-  var caller = Caller()
+  var caller = a_caller()
   expect caller.hear_greeting(:hang_up(:busy)).is_empty() and caller.parting == :busy
   expect not caller.hear_greeting(:hello(7)).is_empty() and caller.parting is none
   _ = caller.hear(:tally(0))

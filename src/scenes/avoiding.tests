@@ -1,9 +1,8 @@
 // Bytes that the caller says never to send.
 import server/scenarios
 import ../alphabet { all_bytes }
-import ../caller { Caller }
 import ../lane { Direction }
-import ../testing/calls { Call, expect_sent, findings_of, move_file, outcomes_of }
+import ../testing/calls { Call, a_caller, expect_sent, findings_of, move_file, outcomes_of }
 import ../testing/gateway { Channel, Flaw }
 import ../testing/samples { all_ten_times, avoided_or_high, bytes_from, unsafe_of, with_xoff }
 import ../testing/server { with_server }
@@ -16,7 +15,7 @@ test "avoiding Ctrl-] is enough whether or not the gateway clears the top bit" {
   channel = Channel { clears_top_bit, hangs_up_on: [0x1d] }
   with_server(() => {
     var call = Call {
-      caller: Caller([:put("a", all_ten_times())], unsafe_of([0x1d])),
+      caller: a_caller([:put("a", all_ten_times())], unsafe_of([0x1d])),
       down: channel,
       up: channel,
     }
@@ -36,7 +35,7 @@ test "a gateway never sees an avoided byte, and avoiding it costs no other but X
   avoided = bytes.filter(lane.can_be_unsafe)
   with_server(() => {
     var call = Call {
-      caller: Caller([:put("a", all_bytes), :get("a")], unsafe_of(avoided)),
+      caller: a_caller([:put("a", all_bytes), :get("a")], unsafe_of(avoided)),
       down: Channel { clears_top_bit: clears_down, hangs_up_on: avoided },
       up: Channel { clears_top_bit: clears_up, hangs_up_on: avoided },
     }
@@ -80,7 +79,7 @@ test "a gateway never sees an avoided byte when a line that has changed is probe
 test "a twin isn't risked when no other byte is left to show that the top bit is kept" {
   avoided = [u8(0x1d)] + bytes_from(0x80, 0xff).filter(byte => byte != 0x9d)
   with_server(() => {
-    (down, up) = findings_of(Call { caller: Caller([], unsafe_of(avoided)) })
+    (down, up) = findings_of(Call { caller: a_caller([], unsafe_of(avoided)) })
     expect down.ends_with("unsafe bytes: 1d 80-ff") and up == down
   })
 }
@@ -90,7 +89,7 @@ test "noise doesn't cost a twin its try when just one other byte can show that t
   seed = u64(each(0..10))
   with_server(() => {
     (down, up) = findings_of(Call {
-      caller: Caller([], avoided),
+      caller: a_caller([], avoided),
       down: Flaw.flawless.channel(150, seed),
       up: Flaw.flawless.channel(150, ~seed),
     })

@@ -1,10 +1,11 @@
 // Lines that change or fail in the middle of a file.
 import random
 import server/scenarios { write_file }
-import ../caller { Caller }
 import ../lane { Direction }
 import ../packet
-import ../testing/calls { Call, expect_received, move_file, move_pieces, sent_since_renegotiating }
+import ../testing/calls {
+  Call, a_caller, expect_received, move_file, move_pieces, sent_since_renegotiating,
+}
 import ../testing/gateway { Channel, Flaw }
 import ../testing/samples { Suspect, controls, random_bytes }
 import ../testing/server { with_server }
@@ -193,7 +194,7 @@ test "what one file found unsafe is never sent again, even if the line recovers"
   file = random_bytes(3000)
   with_server(() => {
     write_file("files/a", file)
-    var call = Call { caller: Caller([:get("a"), :get("a")]) }
+    var call = Call { caller: a_caller([:get("a"), :get("a")]) }
     call.run_until_data(1)
     call.down.swallowed = [0x13]
     while call.caller.take_outcomes().is_empty() { call.step() }
@@ -238,7 +239,7 @@ test "a file survives any run of changes to the line" (direction: Direction, ups
 test "a line that carries requests but no data is given up on" {
   with_server(() => {
     var call = Call {
-      caller: Caller([:put("a", random_bytes(5000))]),
+      caller: a_caller([:put("a", random_bytes(5000))]),
       up: Channel { loses_data: true },
     }
 

@@ -2,11 +2,10 @@
 import random
 import server/scenarios { write_file }
 import ../alphabet { all_bytes }
-import ../caller { Caller }
 import ../cheapest
 import ../lane { Direction, Unsafe }
 import ../testing/calls {
-  Call, expect_no_blame, move_file, outcomes_of, planned_unsafe, say_instead,
+  Call, a_caller, expect_no_blame, move_file, outcomes_of, planned_unsafe, say_instead,
   sent_since_renegotiating,
 }
 import ../testing/gateway { Channel, Flaw, digits_only }
@@ -147,7 +146,7 @@ test "a disliked sequence's escape is blamed amid noise, and only in its own dir
   file = all_without("~")  // It repeats, so a plan for shorter packets would keep the escape.
   with_server(() => {
     var call = Call {
-      caller: Caller([:put("a", file), :get("a"), :put("b", file), :get("b")]),
+      caller: a_caller([:put("a", file), :get("a"), :put("b", file), :get("b")]),
       down: Flaw.flawless.channel(200, seed),
       up: Flaw.flawless.channel(200, ~seed),
     }
@@ -219,7 +218,7 @@ test "no escape is blamed for noise that spoils most data packets, however regul
   with_server(() => {
     write_file("files/a", "\n")
     var call = Call {
-      caller: Caller([if direction is :down { :get("a") } else { :put("b", ['\n']) }]),
+      caller: a_caller([if direction is :down { :get("a") } else { :put("b", ['\n']) }]),
     }
 
     var rng = random.new(seed), phase = rng.below(cycle)

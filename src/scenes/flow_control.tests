@@ -1,10 +1,9 @@
 // Gateways that XOFF pauses until they get XON.
 import server/scenarios { write_bytes }
 import ../alphabet { all_bytes }
-import ../caller { Caller }
 import ../lane { Direction }
 import ../packet
-import ../testing/calls { Call, findings_of, move_file }
+import ../testing/calls { Call, a_caller, findings_of, move_file }
 import ../testing/commands { Verb }
 import ../testing/gateway { Channel }
 import ../testing/samples { all_ten_times, all_without, avoided_or_high, random_bytes, unsafe_of }
@@ -14,8 +13,11 @@ with scenarios
 
 test "avoiding XON doesn't leave a gateway paused by XOFF" {
   with_server(() => {
-    (_, up) =
-      findings_of(Call { caller: Caller([], unsafe_of([0x11])), up: Channel { obeys_xoff: true } })
+    (_, up) = findings_of(Call {
+      caller: a_caller([], unsafe_of([0x11])),
+      up: Channel { obeys_xoff: true },
+    })
+
     expect up.ends_with("unsafe bytes: 11 13")
   })
 }
@@ -42,7 +44,7 @@ test "a file gets through flow control, whichever of XON, XOFF and their twins a
 test "on a line with no flow control, avoiding XON costs XOFF, and avoiding its twin costs nothing" {
   (avoided, unsafe) = each((u8(0x11), "11 13"), (u8(0x91), "91"))
   with_server(() => {
-    (down, up) = findings_of(Call { caller: Caller([], unsafe_of([avoided])) })
+    (down, up) = findings_of(Call { caller: a_caller([], unsafe_of([avoided])) })
     expect down.ends_with("unsafe bytes: {unsafe}") and up == down
   })
 }

@@ -1,8 +1,7 @@
 // How the server begins a call, asks again and hangs up.
 import server/scenarios { checkpoint, send_sigterm, wait, write_bytes }
-import ../caller { Caller }
 import ../packet { Packet }
-import ../testing/calls { Call, packets_in, say_instead }
+import ../testing/calls { Call, a_caller, packets_in, say_instead }
 import ../testing/commands { Verb }
 import ../testing/gateway { Channel }
 import ../testing/samples { letters }
@@ -43,12 +42,12 @@ test "a call gets through noise and echoes" {
 }
 
 fn last_packet_in(bytes: [u8]) -> Packet {
-  packets_in(bytes, Caller().tag).last() else panic("the server has spoken")
+  packets_in(bytes, a_caller().tag).last() else panic("the server has spoken")
 }
 
 test "a damaged greeting or request is sent again at once, and a lost one after the timeout" {
   with_server(() => {
-    var caller = Caller(), said = write_bytes("caller", ":\r\n", 1s).bytes()
+    var caller = a_caller(), said = write_bytes("caller", ":\r\n", 1s).bytes()
     kind = each(packet.Kind.greeting_reply, packet.Kind.nak)
     if kind is :nak { said = write_bytes("caller", caller.feed(said), 1s).bytes() }
     first = last_packet_in(said)

@@ -1,8 +1,7 @@
 // Gateways that drop, swap or pad line endings.
 import server/scenarios { write_file }
 import ../alphabet { all_bytes }
-import ../caller { Caller }
-import ../testing/calls { Call, expect_received, findings_of, outcomes_of }
+import ../testing/calls { Call, a_caller, expect_received, findings_of, outcomes_of }
 import ../testing/gateway { Channel, Ending, translating }
 import ../testing/samples { all_ten_times }
 import ../testing/server { with_server }
@@ -14,7 +13,7 @@ test "a gateway that turns CR into CR NUL is as good as a clean line" {
   (down, up) = each((telnet, telnet), (telnet, clean), (clean, telnet))
   file = all_ten_times()
   with_server(() => {
-    var call = Call { caller: Caller([:put("a", file), :get("a")]), down, up }
+    var call = Call { caller: a_caller([:put("a", file), :get("a")]), down, up }
     [:sent(sent, _), :received(back, received, _)] =
       outcomes_of(edit call)[..] else panic("it was refused")
     expect back == file and received == sent
@@ -28,7 +27,7 @@ test "a 7-bit terminal may pad each LF with NULs" {
   padded = Channel { clears_top_bit: true, lf_becomes: ['\n', 0, 0] }
   with_server(() => {
     write_file("files/a", all_ten_times())
-    var call = Call { caller: Caller([:get("a")]), down: padded, up: padded }
+    var call = Call { caller: a_caller([:get("a")]), down: padded, up: padded }
     report = expect_received(edit call, all_ten_times())
     expect "{report}".ends_with("quoting added 1,330 (52.0%), 0 resent, 0 renegotiations")
     (down, up) = findings_of(call)
@@ -43,9 +42,9 @@ test "whatever becomes of line endings, a call goes just as it does on a clean l
 ) {
   file = concat(["\r\0\n\0\0", more, all_bytes])
   with_server(() => {
-    var clean = Call { caller: Caller([:put("a", file), :get("a")]) }
+    var clean = Call { caller: a_caller([:put("a", file), :get("a")]) }
     var call = Call {
-      caller: Caller([:put("b", file), :get("b")]),
+      caller: a_caller([:put("b", file), :get("b")]),
       down: translating(down.0, down.1),
       up: translating(up.0, up.1),
       connection: "translated",

@@ -1,10 +1,9 @@
 // What the server finds out about a line before any file is moved.
 import server/scenarios
 import ../alphabet { all_bytes }
-import ../caller { Caller }
 import ../lane { Unsafe }
 import ../message
-import ../testing/calls { Call, findings_of }
+import ../testing/calls { Call, a_caller, findings_of }
 import ../testing/gateway { Channel, Flaw, awkward }
 import ../testing/samples { controls }
 import ../testing/server { with_server }
@@ -107,7 +106,10 @@ test "a slow line gets packets that cross it well within the timeout" {
 
 test "a byte that the caller avoids isn't even probed" {
   with_server(() => {
-    var call = Call { caller: Caller([], Unsafe.of([0x1d]) else panic("it's a control character")) }
+    var call = Call {
+      caller: a_caller([], Unsafe.of([0x1d]) else panic("it's a control character")),
+    }
+
     call.finish()
     expect not call.down.offered.has(0x1d) and not call.up.offered.has(0x1d)
   })

@@ -4,9 +4,8 @@ import server/scenarios {
   checkpoint, close, kill, power_loss, read_file_bytes, send_sigterm, set_disk_fault, start, wait,
   write_bytes, write_file,
 }
-import ../caller { Caller }
 import ../message
-import ../testing/calls { Call, expect_sent, findings_of, outcomes_of }
+import ../testing/calls { Call, a_caller, expect_sent, findings_of, outcomes_of }
 import ../testing/samples { random_bytes }
 import ../testing/server { with_server }
 
@@ -16,7 +15,7 @@ test "an upload can't replace a file, leave the folder or pass the quota" {
   with_server(() => {
     write_file("files/a", List.filled((1 << 20) - 5000, u8(0)))
     var call = Call {
-      caller: Caller([
+      caller: a_caller([
         :put("a", [1]),
         :put("../b", [1]),
         :put("b", random_bytes(5001)),
@@ -38,7 +37,7 @@ test "an upload can't replace a file, leave the folder or pass the quota" {
 
 test "an upload that's dropped leaves nothing under its name" {
   with_server(() => {
-    var call = Call { caller: Caller([:put("a", random_bytes(5000))]) }
+    var call = Call { caller: a_caller([:put("a", random_bytes(5000))]) }
     call.run_until_data(3)
     close("caller")
     wait(1m)
@@ -49,7 +48,7 @@ test "an upload that's dropped leaves nothing under its name" {
 test "a full disk is reported" {
   with_server(() => {
     set_disk_fault(:full)
-    var call = Call { caller: Caller([:put("a", [1, 2, 3])]) }
+    var call = Call { caller: a_caller([:put("a", [1, 2, 3])]) }
     expect outcomes_of(edit call) == [:refused(:no_room)]
     expect read_file_bytes("files/a") is none
   })
@@ -58,7 +57,7 @@ test "a full disk is reported" {
 // Each call is brought to where its one data packet is about to be sent, or its file announced.
 fn calls_about_to_send(names: [message.Name], is_data: Bool) -> List<Call> {
   tasks.map_index(names.size, i => {
-    var call = Call { caller: Caller([:put(names[i], [u8(i)])]), connection: "caller-{i}" }
+    var call = Call { caller: a_caller([:put(names[i], [u8(i)])]), connection: "caller-{i}" }
     while call.caller.findings is none { call.step() }
 
     if is_data { call.run_until_data(1) } else { call.step() }
@@ -84,7 +83,7 @@ test "of callers that race for one name or for the last of the quota, just one w
 
 test "whatever fails, an upload is whole or absent, and it's there if the caller was told so" {
   with_server(() => {
-    var call = Call { caller: Caller([:put("a", [1, 2, 3])]) }
+    var call = Call { caller: a_caller([:put("a", [1, 2, 3])]) }
     call.run_until_data(1)
     verdict = simulate(() => write_bytes("caller", call.to_server, 5s).bytes())
     _ = call.caller.feed(verdict)
@@ -101,7 +100,7 @@ test "what a crash left of an upload doesn't use up the quota" {
     kill()
     write_file("files/.a.00541119134fd259.saving~", List.filled(1 << 20, u8(0)))
     start([])
-    var call = Call { caller: Caller([:put("a", [1, 2, 3])]) }
+    var call = Call { caller: a_caller([:put("a", [1, 2, 3])]) }
     _ = expect_sent(edit call, "a", [1, 2, 3])
   })
 }
@@ -120,13 +119,13 @@ test "a restart removes nothing but the drafts of uploads" {
 test "whatever fails, an upload that just fitted still fits after a restart" {
   with_server(() => {
     write_file("files/large", List.filled((1 << 20) - 5000, u8(0)))
-    var call = Call { caller: Caller([:put("a", [1, 2, 3])]) }
+    var call = Call { caller: a_caller([:put("a", [1, 2, 3])]) }
     call.run_until_data(1)
     _ = simulate(() => write_bytes("caller", call.to_server, 5s).bytes())
     kill()
     start([])
 
-    var again = Call { caller: Caller([:put("a", [1, 2, 3])]), connection: "again" }
+    var again = Call { caller: a_caller([:put("a", [1, 2, 3])]), connection: "again" }
     expect outcomes_of(edit again)[..] is [:sent(_, _) | :skipped]
     expect read_file_bytes("files/a") == [1, 2, 3]
   })
@@ -134,13 +133,13 @@ test "whatever fails, an upload that just fitted still fits after a restart" {
 
 test "whatever cut its save short, a file that's then skipped outlasts a power cut" {
   with_server(() => {
-    var call = Call { caller: Caller([:put("a", [1, 2, 3])]) }
+    var call = Call { caller: a_caller([:put("a", [1, 2, 3])]) }
     call.run_until_data(1)
     _ = simulate(() => write_bytes("caller", call.to_server, 5s).bytes())
     kill()
     start([])
 
-    var again = Call { caller: Caller([:put("a", [1, 2, 3])]), connection: "again" }
+    var again = Call { caller: a_caller([:put("a", [1, 2, 3])]), connection: "again" }
     expect outcomes_of(edit again)[..] is [:sent(_, _) | :skipped]
     power_loss()
     expect read_file_bytes("files/a") == [1, 2, 3]
@@ -149,7 +148,7 @@ test "whatever cut its save short, a file that's then skipped outlasts a power c
 
 test "a shutdown in the middle of an upload saves none of it" {
   with_server(() => {
-    var call = Call { caller: Caller([:put("a", random_bytes(5000))]) }
+    var call = Call { caller: a_caller([:put("a", random_bytes(5000))]) }
     call.run_until_data(3)
     since = checkpoint()
     send_sigterm()

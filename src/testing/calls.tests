@@ -8,8 +8,13 @@ import ../plan { Plan, Report }
 import ./gateway { Channel }
 import ./server { with_server }
 
+// Every one has the same tag, so this won't do for calls that are shown each other's packets.
+pub fn a_caller(take jobs: List<Job> = [], take avoided: Unsafe = Unsafe()) -> Caller {
+  Caller(jobs, avoided, tag: 1)
+}
+
 pub data Call {
-  caller: Caller = Caller(),
+  caller: Caller = a_caller(),
   down: Channel = Channel {},  // to the caller
   up: Channel = Channel {},    // to the server
   echoes: Bool = false,
@@ -96,7 +101,7 @@ pub fn move_file(
   with_server(() => {
     if direction is :down { write_file("files/a", file) }
     var call = Call {
-      caller: Caller([if direction is :down { :get("a") } else { :put("a", file) }], avoided),
+      caller: a_caller([if direction is :down { :get("a") } else { :put("a", file) }], avoided),
     }
 
     scenario(edit call)
@@ -122,7 +127,7 @@ pub fn move_pieces(direction: Direction, channel: Channel, pieces: [List<u8>]) -
     jobs.push(if direction is :down { :get("{at}") } else { :put("{at}", piece) })
   }
 
-  var call = Call { caller: Caller(jobs) }
+  var call = Call { caller: a_caller(jobs) }
   call.channel(direction) = channel
   match outcomes_of(edit call)[pieces.size - 1] {
     :received(_, _, plan) | :sent(_, plan) => plan
@@ -156,7 +161,7 @@ pub fn expect_no_blame(direction: Direction, file: [u8], scenario: fn(edit Call)
   with_server(() => {
     write_file("files/a", file)
     var call = Call {
-      caller: Caller([if direction is :down { :get("a") } else { :put("b", file) }]),
+      caller: a_caller([if direction is :down { :get("a") } else { :put("b", file) }]),
     }
 
     scenario(edit call)
