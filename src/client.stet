@@ -8,7 +8,7 @@ import tasks
 import ./caller { Caller, Job, Outcome, Start }
 import ./inbox { Prefix }
 import ./lane { Direction, Unsafe }
-import ./links
+import ./symlinks
 import ./message { Name, Refusal }
 import ./packet
 import ./parts { Keeper }
@@ -147,7 +147,7 @@ fn await_outcome(
 
   var keeper = into.map(folder => Keeper(folder, name))
   if into is some(folder) {
-    party.set_existing(existing_file(folder, name), links.is_link(folder, name))
+    party.set_existing(existing_file(folder, name), symlinks.is_link(folder, name))
     party.set_part(parts.load(folder, name))
   }
 
@@ -177,7 +177,7 @@ fn existing_file(folder: Path, name: Name) -> Prefix? {
 
   path: Path = "{folder}/{name}"
   {
-    if links.is_link(folder, name) and links.leads_out(folder, name) { return none }
+    if symlinks.is_link(folder, name) and symlinks.leads_out(folder, name) { return none }
 
     // Reading a pipe or a device might never end.
     if io.stat(path)?.kind != :file { return none }

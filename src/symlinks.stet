@@ -43,15 +43,22 @@ fn steps_in(path: Str) -> List<Text> {
   path.split('/').filter(step => step != "" and step != ".").map(step => copy step)
 }
 
-// Returns the rest of an absolute path that begins with the folder's real one, or with the one that
-// it was named by. The working folder can't be read, so any start will do for the latter.
-fn steps_below(folder: Path, steps: [Text]) -> List<Text>? {
+// Takes the steps of a link's absolute target, and returns those that come after the folder.
+// Returns none if it isn't a path into the folder.
+fn steps_below(folder: Path, target: [Text]) -> List<Text>? {
   real = steps_in(io.real_path(folder))
-  if steps.first_items(real.size) == real { return copy steps[real.size..] }
+  if target.first_items(real.size) == real { return copy target[real.size..] }
+
+  // The folder has a second absolute path only if the user named it through a link. With
+  // `--into alias`, where `alias` leads to `/data`, `/home/me/alias/f` is in it as `/data/f` is.
   named = steps_in(folder.display()).filter(step => step != "..")
-  if real.last_items(named.size) == named { return none }
-  for at in 0..steps.size {
-    if steps[at..].first_items(named.size) == named { return copy steps[at + named.size..] }
+  is_named_through_link = real.last_items(named.size) != named
+  if not is_named_through_link { return none }
+
+  // The program can't learn its working folder, `/home/me`, so `alias` may be anywhere in the
+  // target.
+  for at in 0..target.size {
+    if target[at..].first_items(named.size) == named { return copy target[at + named.size..] }
   }
 
   none
