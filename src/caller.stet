@@ -30,12 +30,17 @@ pub type Outcome =
 // Where a file begins if there was a part of it. The offset is 0 if that didn't match.
 pub data Start { offset: FileSize, size: FileSize }
 
+// What a download finds under its name before it begins.
+pub data Found {
+  file: Prefix? = none,   // all of the file that it would replace, if that can be read
+  is_link: Bool = false,  // The name is a symbolic link.
+  part: List<u8> = [],    // what an earlier call received
+}
+
 // The job that the server has been told about.
 type Underway {
   job: Job,
-  part: List<u8>,     // what an earlier call received, until the server has judged it
-  existing: Prefix?,  // the file that a download would replace
-  is_link: Bool,
+  found: Found,  // Its part is only kept until the server has judged it.
   offered: Summary? = none,
   start: Start? = none,
   plan: Plan? = none,
@@ -48,9 +53,7 @@ type Underway {
 
 pub type Caller {
   waiting: List<Job>,
-  next_part: List<u8> = [],
-  next_existing: Prefix? = none,
-  next_is_link: Bool = false,
+  next_found: Found = Found {},
   underway: Underway? = none,
   outcomes: List<Outcome> = [],
   avoided: Unsafe,
@@ -98,14 +101,8 @@ pub fn Caller.into_unfinished(take self) -> List<Job> {
 
 pub fn Caller.has_outcomes(self) -> Bool { not @outcomes.is_empty() }
 
-// Gives it what an earlier call received of the next job's file.
-pub fn Caller.set_part(edit self, take part: List<u8>) { @next_part = part }
-
-// Tells it of the file that's already under the next job's name, and whether that name is a link.
-pub fn Caller.set_existing(edit self, existing: Prefix?, is_link: Bool = false) {
-  @next_existing = existing
-  @next_is_link = is_link
-}
+// Tells it what's under the next job's name.
+pub fn Caller.set_found(edit self, take found: Found) { @next_found = found }
 
 pub fn Caller.start(self) -> Start? { try @underway?.start }
 
@@ -312,12 +309,7 @@ fn Caller.answer_request(edit self, request: Request, number: u8) -> List<Packet
 
 fn Caller.next_job(edit self) -> Reply {
   if @underway is none and not @waiting.is_empty() {
-    @underway = Underway {
-      job: @waiting.remove(0),
-      part: replace(edit @next_part, []),
-      existing: @next_existing.take(),
-      is_link: replace(edit @next_is_link, false),
-    }
+    @underway = Underway { job: @waiting.remove(0), found: replace(edit @next_found, Found {}) }
   }
 
   underway = @underway else {
@@ -326,7 +318,7 @@ fn Caller.next_job(edit self) -> Reply {
   }
 
   match underway.job {
-    :get(name) => :get(name, underway.existing)
+    :get(name) => :get(name, underway.found.file)
     :put(name, file) => :put(summarize(file), name)
   }
 }
@@ -334,14 +326,14 @@ fn Caller.next_job(edit self) -> Reply {
 // Whatever the server says, a download isn't already here if there's no such file, or once it has
 // begun to arrive.
 fn Underway.can_be_skipped(self) -> Bool {
-  @inbox is none and (@job is :put(_, _) or @existing is not none)
+  @inbox is none and (@job is :put(_, _) or @found.file is not none)
 }
 
 // If there's a part, nothing counts as having arrived until the server says where to start.
 fn Underway.consider(edit self, offered: Summary) -> Reply {
-  if @is_link { return :is_link }
+  if @found.is_link { return :is_link }
   @offered = offered
-  if not @part.is_empty() { return :prefix(prefix_of(@part)) }
+  if not @found.part.is_empty() { return :prefix(prefix_of(@found.part)) }
   if @inbox is none { @inbox = Inbox(offered) }
   :ok
 }
@@ -355,12 +347,12 @@ fn Underway.begin_at(edit self, offset: FileSize) {
     }
     :get(_) => {
       offered = @offered else fail Refusal.confused
-      if offset == 0 { @part.clear() }
-      if @inbox is not none or offset != @part.size or offset > offered.size {
+      if offset == 0 { @found.part.clear() }
+      if @inbox is not none or offset != @found.part.size or offset > offered.size {
         fail Refusal.confused
       }
 
-      @inbox = Inbox(offered, replace(edit @part, []))
+      @inbox = Inbox(offered, replace(edit @found.part, []))
       @start = Start { offset, size: offered.size }
     }
   }

@@ -54,7 +54,7 @@ test "a file that's short or wrong isn't taken, whatever the server says" {
 
 fn asking_with_existing(existing: Prefix?) -> Caller {
   var caller = a_caller([:get("a"), :get("b")])
-  caller.set_existing(existing)
+  caller.set_found(Found { file: existing })
   expect caller.hear(:next) == caller.hear(:next)
   caller
 }
@@ -74,7 +74,7 @@ test "a download isn't skipped if there's no such file here, or once it has been
 
 fn offered_with_part(file: [u8], part: [u8]) -> Caller {
   var caller = a_caller([:get("a")])
-  caller.set_part(copy part)
+  caller.set_found(Found { part: copy part })
   _ = caller.hear(:next)
   offer = Request.offer(inbox.summarize(file))
   expect caller.hear(offer) == caller.hear(offer) and caller.arrived().is_empty()
@@ -110,7 +110,7 @@ test "no server can make a caller panic" (
   part: List<u8>,
 ) {
   var caller = a_caller([if is_put { :put("a", [1, 2, 3]) } else { :get("a") }])
-  caller.set_part(part)
+  caller.set_found(Found { part })
   for request in [Request.next, :plan(a_plan(unsafe))] + requests {
     _ = caller.hear(request) catch _ {}
     _ = caller.feed(

@@ -1,17 +1,15 @@
 // The `put` and `get` commands, which connect a Caller to a socket and to this machine's files.
 import error
-import file_details
 import io
 import net
 import settings
 import tasks
 import ./caller { Caller, Job, Outcome, Start }
-import ./inbox { Prefix }
+import ./destination { Destination }
+import ./inbox
 import ./lane { Direction, Unsafe }
-import ./symlinks
 import ./message { Name, Refusal }
 import ./packet
-import ./parts { Keeper }
 import ./plan { Plan, Report }
 
 const knock_interval = 5s
@@ -44,7 +42,7 @@ pub fn put(dial: Dial, paths: [Path]) -> Bool {
     jobs.push(:put(name, io.read(path, inbox.max_file_size)))
   }
 
-  run(dial, jobs, none)
+  run(dial, jobs, :put)
 }
 
 // Returns true if every file was saved in the folder, or was already there.
@@ -52,31 +50,31 @@ pub fn get(dial: Dial, names: [Name], folder: Path) -> Bool {
   claim before run(given, _, _) { identical(given, dial) }
 
   io.make_folders(folder)
-  run(dial, names.map(name => Job.get(name)), folder)
+  run(dial, names.map(name => Job.get(name)), :get(Destination { folder }))
 }
 
+type Command = put | get(Destination)
+
 // How far a command has got with its files, over all of its calls.
-type Progress {
-  names: List<Name>,
-  into: Path?,  // the folder for those that are received
-  ended: Size = 0,
-  moved: Size = 0,
-}
+type Progress { command: Command, names: List<Name>, ended: Size = 0, moved: Size = 0 }
 
 fn Progress.is_done(self) -> Bool { @ended >= @names.size }
 
 fn Progress.settle(edit self, take outcomes: List<Outcome>) {
   for outcome in outcomes {
-    if settle(@names[@ended], outcome, @into) { @moved += 1 }
+    name = @names[@ended]
+    if @command is :get(into) { into.settle(name, outcome) }
+    print_outcome(name, outcome)
+    if outcome is not :refused(_) { @moved += 1 }
     @ended += 1
   }
 }
 
-fn run(dial: Dial, take jobs: List<Job>, into: Path?) -> Bool {
+fn run(dial: Dial, take jobs: List<Job>, command: Command) -> Bool {
   claim before net.Conn.add(_, bytes) { dial.avoided.is_absent_from(bytes) }
   claim never uses Net.write except [net.Conn.add]
 
-  var progress = Progress { names: jobs.map(job => job.name()), into }, redials = 0
+  var progress = Progress { command, names: jobs.map(job => job.name()) }, redials = 0
   while not progress.is_done() {
     var party = Caller(jobs, dial.avoided, packet.new_tag())
     call(dial, edit party, edit progress) catch e {
@@ -112,7 +110,12 @@ fn call(dial: Dial, edit party: Caller, edit progress: Progress) {
   while not progress.is_done() {
     invariant party.unsafe.includes((old party).unsafe)
 
-    await_outcome(socket, edit party, dial.patience, progress.names[progress.ended], progress.into)
+    name = progress.names[progress.ended]
+    match progress.command {
+      :put => await_upload(socket, edit party, dial.patience, name)
+      :get(into) => await_download(socket, edit party, dial.patience, name, into)
+    }
+
     progress.settle(party.take_outcomes())
   }
 
@@ -135,56 +138,46 @@ fn await_findings(socket: net.Conn, edit party: Caller, patience: Duration) {
   }
 }
 
-// Answers the server until it's done with the next file, and keeps a part of what's received.
-fn await_outcome(
-  socket: net.Conn,
-  edit party: Caller,
-  patience: Duration,
-  name: Name,
-  into: Path?,
-) {
+// Answers the server until it's done with the next file.
+fn await_upload(socket: net.Conn, edit party: Caller, patience: Duration, name: Name) {
   claim before net.Conn.add(_, bytes) { (old party).unsafe.is_absent_from(bytes) }
-
-  var keeper = into.map(folder => Keeper(folder, name))
-  if into is some(folder) {
-    party.set_existing(existing_file(folder, name), symlinks.is_link(folder, name))
-    party.set_part(parts.load(folder, name))
-  }
 
   while not party.has_outcomes() {
     invariant party.unsafe.includes((old party).unsafe)
 
-    had_start = party.start() is not none
-    answer_next(socket, edit party, patience)
-    if not had_start and party.start() is some(start) {
-      if start.offset == 0 and into is some(folder) { parts.discard(folder, name) }
-      print_start(name, start)
-    }
-
-    if edit keeper is some(receiving) { receiving.keep(party.arrived()) }
+    if answer_for_start(socket, edit party, patience) is some(start) { print_start(name, start) }
   }
 }
 
-// Returns none unless the name leads to a file that can be read, and isn't too large to be served.
-fn existing_file(folder: Path, name: Name) -> Prefix? {
-  claim never uses files except [
-    file_details.link_target,
-    io.read,
-    io.real_path,
-    io.stat,
-    io.stat_no_follow,
-  ]
+// Answers the server until it's done with the next file, and keeps a part of what's received.
+fn await_download(
+  socket: net.Conn,
+  edit party: Caller,
+  patience: Duration,
+  name: Name,
+  into: Destination,
+) {
+  claim before net.Conn.add(_, bytes) { (old party).unsafe.is_absent_from(bytes) }
 
-  path: Path = "{folder}/{name}"
-  {
-    if symlinks.is_link(folder, name) and symlinks.leads_out(folder, name) { return none }
+  party.set_found(into.look_under(name))
+  var keeper = into.keeper(name)
+  while not party.has_outcomes() {
+    invariant party.unsafe.includes((old party).unsafe)
 
-    // Reading a pipe or a device might never end.
-    if io.stat(path)?.kind != :file { return none }
-    inbox.prefix_of(io.read(path, inbox.max_file_size))
-  } catch _ {
-    none
+    if answer_for_start(socket, edit party, patience) is some(start) {
+      if start.offset == 0 { into.discard_part(name) }
+      print_start(name, start)
+    }
+
+    keeper.keep(party.arrived())
   }
+}
+
+// Answers as `answer_next` does. Returns where the file begins, if the server has only now said so.
+fn answer_for_start(socket: net.Conn, edit party: Caller, patience: Duration) -> Start? {
+  had_start = party.start() is not none
+  answer_next(socket, edit party, patience)
+  if had_start { none } else { party.start() }
 }
 
 // Answers what arrives, until the server has been heard. A damaged packet doesn't count for that,
@@ -226,33 +219,12 @@ fn answer_next(socket: net.Conn, edit party: Caller, patience: Duration) {
   }
 }
 
-// Returns true if the file was moved, or was already there.
-fn settle(name: Name, outcome: Outcome, into: Path?) -> Bool {
+fn print_outcome(name: Name, outcome: Outcome) {
   match outcome {
-    :received(file, report, plan) => {
-      folder = into else panic("only `get` receives files")
-      parts.make_way_for(folder, name, file.size, () => io.save("{folder}/{name}", file))
-      print_report("received", name, report, plan)
-      true
-    }
-    :sent(report, plan) => {
-      print_report("sent", name, report, plan)
-      true
-    }
-    :skipped => {
-      if into is some(folder) {
-        io.sync_parent("{folder}/{name}")  // An earlier save may have been killed just before this.
-        parts.discard(folder, name)
-      }
-
-      Console.print("skipped {name}: it's already there")
-      true
-    }
-    :refused(refusal) => {
-      if refusal is :corrupt and into is some(folder) { parts.discard(folder, name) }
-      Log.line("{name}: {refusal}")
-      false
-    }
+    :received(_, report, plan) => print_report("received", name, report, plan)
+    :sent(report, plan) => print_report("sent", name, report, plan)
+    :skipped => Console.print("skipped {name}: it's already there")
+    :refused(refusal) => Log.line("{name}: {refusal}")
   }
 }
 
