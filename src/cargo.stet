@@ -1,7 +1,7 @@
 // The file that the server is moving, and which way it's going.
 import ./inbox { Inbox }
+import ./keeper { Keeper }
 import ./lane { Direction }
-import ./parts { Keeper }
 
 pub type Cargo = outgoing(file: List<u8>) | incoming(Inbox, Keeper)
 

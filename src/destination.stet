@@ -3,8 +3,9 @@ import file_details
 import io
 import ./caller { Found, Outcome }
 import ./inbox { Prefix }
+import ./keeper { Keeper }
 import ./message { Name }
-import ./parts { Keeper }
+import ./parts
 import ./symlinks
 
 pub data Destination { folder: Path }

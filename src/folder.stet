@@ -3,8 +3,9 @@ import file_trees
 import io
 import tasks
 import ./inbox { FileSize, max_file_size }
+import ./keeper { Keeper }
 import ./message { Name, Refusal }
-import ./parts { Keeper, PartName }
+import ./parts { PartName }
 import ./quota { Reservation, Spare, Uploads, cost_of, least_file_cost }
 
 // The longest name, with room to spare for its place in a list.

@@ -9,6 +9,7 @@ import ./cargo { Cargo }
 import ./flow { rules_out_a_hang }
 import ./folder { Folder }
 import ./inbox { FileSize, Inbox, Prefix, Summary }
+import ./keeper { Keeper }
 import ./lane { Direction, Lane, Unsafe }
 import ./link { Link, goodbye }
 import ./message { Name, Refusal, Request }
@@ -47,7 +48,7 @@ pub fn run(edit connection: Connection, folder: Folder, timeout: Duration) {
     io.stat,
     io.stat_no_follow,
     io.sync_parent,
-    parts.Keeper.keep,
+    Keeper.keep,
     parts.load,
     parts.remove,
   ]

@@ -4,12 +4,12 @@ import ./blame { Evidence, Position }
 import ./cargo { Cargo }
 import ./flow { rules_out_a_hang, xoff, xon }
 import ./inbox { FileSize }
+import ./keeper { Keeper }
 import ./lane { Lane, Unsafe }
 import ./link { Link }
 import ./message { Refusal }
 import ./negotiation { negotiate }
 import ./pace { Pace }
-import ./parts { Keeper }
 import ./plan { Chunk, Plan, Report }
 import ./probe
 import ./suspects

@@ -1,5 +1,6 @@
 import system { FakeDisk }
 import tasks
+import ./parts { discard, load, name_for }
 
 with Fs, Disk, FileInfo, FileControl = FakeDisk.new()
 
@@ -57,15 +58,16 @@ test "a part that holds other bytes is left alone while it grows, and taken over
     expect load("files", "f") == ones[..turn]
   }
 
-  fast.keep(twos[..50_000 + patience - 1])
+  fast.keep(twos[..50_000 + bytes_to_take_over - 1])
   expect load("files", "f") == ones[..5]
-  fast.keep(twos[..50_000 + patience])
+  fast.keep(twos[..50_000 + bytes_to_take_over])
   slow.keep(ones[..6])
-  expect load("files", "f") == twos[..50_000 + patience]
+  expect load("files", "f") == twos[..50_000 + bytes_to_take_over]
 }
 
 test "a part that has just been taken over isn't added to by the call that lost it" {
-  (ones, twos) = (List.filled(patience + 2, u8(1)), List.filled(patience + 1, u8(2)))
+  (ones, twos) =
+    (List.filled(bytes_to_take_over + 2, u8(1)), List.filled(bytes_to_take_over + 1, u8(2)))
   var loser = a_keeper(), winner = a_keeper()
   loser.keep(ones)
   for size in [1, twos.size] { winner.keep(twos[..size]) }
