@@ -6,6 +6,7 @@ import ./inbox { Prefix }
 import ./keeper { Keeper }
 import ./message { Name }
 import ./parts
+import ./saving
 import ./symlinks
 
 pub data Destination { folder: Path }
@@ -45,7 +46,7 @@ pub fn Destination.discard_part(self, name: Name) { parts.discard(@folder, name)
 pub fn Destination.settle(self, name: Name, outcome: Outcome) {
   path: Path = "{@folder}/{name}"
   match outcome {
-    :received(file, _, _) => parts.make_way_for(@folder, name, file.size, () => io.save(path, file))
+    :received(file, _, _) => saving.save(@folder, name, file.size, () => io.save(path, file))
     :skipped => {
       io.sync_parent(path)  // An earlier save may have been killed just before this.
       @discard_part(name)

@@ -5,8 +5,10 @@ import tasks
 import ./inbox { FileSize, max_file_size }
 import ./keeper { Keeper }
 import ./message { Name, Refusal }
-import ./parts { PartName }
-import ./quota { Reservation, Spare, Uploads, cost_of, least_file_cost }
+import ./parts
+import ./quota { Reservation, Uploads, cost_of, least_file_cost }
+import ./room { Usage }
+import ./saving
 
 // The longest name, with room to spare for its place in a list.
 const memory_per_name = 512
@@ -98,8 +100,9 @@ fn Folder.make_room(self, name: Name, size: FileSize) {
     counted.extend([other, part])
   }
 
-  (rest, spares) = @count_others(counted)
-  for spare in quota.parts_to_remove(spares, used + rest - @quota) else fail Refusal.no_room {
+  others = @count_others(counted)
+  excess = used + others.used - @quota
+  for spare in room.parts_to_remove(others.spares, excess) else fail Refusal.no_room {
     parts.remove(@root, spare.name)
     if not tasks.yield_now() { fail io.error(@root, :canceled) }  // There may be thousands.
   }
@@ -109,24 +112,17 @@ fn Folder.cost_of_entry(self, name: Str) -> Int {
   if io.stat_no_follow("{@root}/{name}") is some(stat) { cost_of(stat.size) } else { 0 }
 }
 
-// Returns the room that's used by all but these entries, and the parts among the rest. The folder
-// may have a great many files, so this lets other calls go on as it counts.
-fn Folder.count_others(self, counted: Set<Text>) -> (Int, List<Spare>) {
-  var used = 0, spares = List<Spare>()
-  for names in io.list_names(@root).chunks(256) {
-    for name in names {
-      if counted.has(name) { continue }
-      stat = io.stat_no_follow("{@root}/{name}") else continue  // It has gone since it was listed.
-      used += cost_of(stat.size)
-      if stat.kind is :file and PartName.of(name) is some(part) {
-        spares.push(Spare { name: part, cost: cost_of(stat.size), written: stat.modified })
-      }
-    }
-
+// Counts all but these entries. The folder may have a great many files, so this lets other calls go
+// on as it counts.
+fn Folder.count_others(self, counted: Set<Text>) -> Usage {
+  var others = io.list_names(@root), usage = Usage {}
+  others.retain(name => not counted.has(name))
+  for names in others.chunks(256) {
+    usage.count(@root, names, cost_of)
     if not tasks.yield_now() { fail io.error(@root, :canceled) }
   }
 
-  (used, spares)
+  usage
 }
 
 // Once this returns, the whole file is on the disk in place of its part. It never replaces another.
@@ -143,7 +139,7 @@ pub fn Folder.save(self, name: Name, file: [u8]) fails Refusal {
     _lock = io.lock("{@root}/")
     @make_room(name, file.size)  // Other programs may have added files since it was admitted.
     path = @path_of(name)
-    parts.make_way_for(@root, name, file.size, () => io.save_new(path, file))
+    saving.save(@root, name, file.size, () => io.save_new(path, file))
   } catch io.Error(e) {
     fail refusal_for(e)
   }

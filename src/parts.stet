@@ -5,9 +5,6 @@ import io
 import sha256
 import ./inbox { max_file_size }
 import ./message { Name }
-import ./quota { Spare }
-
-const block_size = 4096
 
 // It's hidden, so no caller can name it.
 pub type PartName = Text where is_part_name(it)
@@ -51,46 +48,4 @@ pub fn remove(root: Path, name: PartName) {
 // Removes the name's part, if it has one and the disk allows it.
 pub fn discard(root: Path, name: Name) {
   remove(root, name_for(name)) catch e { Log.line("couldn't remove a part: {e}") }
-}
-
-// Saves a whole file of this size by `save`, and then discards its part. No part may cost the file,
-// so if the disk is full its own goes first, and then others.
-pub fn make_way_for(root: Path, name: Name, size: Size, save: fn() fails io.Error) {
-  var has_own_part = true
-  loop {
-    save() catch io.Error(e) {
-      if e.reason is not :full { fail e }
-      if has_own_part { discard(root, name) } else if not clear_room(root, size) { fail e }
-      has_own_part = false
-      continue
-    }
-
-    return discard(root, name)
-  }
-}
-
-// Removes the least recently written parts, in use or not, to make room for a file that didn't fit.
-// Returns false if that can't be done.
-fn clear_room(root: Path, size: Size) -> Bool {
-  {
-    folder = io.Folder.open_to_read(root)
-    var spares = List<Spare>()
-    for entry in folder.list_names() {
-      name = PartName.of(entry) else continue
-      if folder.stat(name) is some(stat) and stat.kind is :file {
-        spares.push(Spare { name, cost: stat.size.round_up(block_size), written: stat.modified })
-      }
-    }
-
-    // Whatever the disk says is free, the save has shown that it's not enough.
-    lacking = if Disk.free_space(folder.handle) is :ok(free) { max(size - free, 1) } else { 1 }
-    for spare in quota.parts_to_remove(spares, lacking) else return false {
-      remove(root, spare.name)
-    }
-
-    true
-  } catch e {
-    Log.line("couldn't remove a part: {e}")
-    false
-  }
 }

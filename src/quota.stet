@@ -1,8 +1,6 @@
-// What counts toward the quota, and which parts give way to an upload.
-import system { FileTime }
+// What counts toward the quota.
 import ./inbox { FileSize }
 import ./message { Name }
-import ./parts { PartName }
 
 // Even an empty file takes up room on the disk.
 pub const least_file_cost = 4096
@@ -35,29 +33,4 @@ pub fn Ledger.largest_by_name(self) -> Map<Name, FileSize> {
   }
 
   sizes
-}
-
-// A part that may be removed.
-pub data Spare { name: PartName, cost: Size, written: FileTime }
-
-// Returns the parts that have to go to free `excess` bytes, or none if all of them wouldn't do.
-pub fn parts_to_remove(spares: [Spare], excess: Int) -> List<Spare>? {
-  claim (result is none) == (spares.sum(spare => spare.cost) < excess)
-
-  // They're enough, and wouldn't be without the last.
-  claim if result is some(removed) { removed.sum(spare => spare.cost) >= excess }
-  claim if result is some(removed) and not removed.is_empty() {
-    removed[..removed.size - 1].sum(spare => spare.cost) < excess
-  }
-
-  oldest_first = spares.sorted_by(spare => spare.written)
-  var left = excess
-  for at, spare in oldest_first {
-    invariant left == excess - oldest_first[..at].sum(gone => gone.cost)
-
-    if left <= 0 { return copy oldest_first[..at] }
-    left -= spare.cost
-  }
-
-  if left <= 0 { oldest_first } else { none }
 }

@@ -39,7 +39,6 @@ pub fn run(edit connection: Connection, folder: Folder, timeout: Duration) {
     Disk.free_space,
     io.Folder.list_names,
     io.Folder.open_to_read,
-    io.Folder.stat,
     io.exists,
     io.list_names,
     io.lock,
