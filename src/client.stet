@@ -17,7 +17,7 @@ const redial_delay = 2s
 
 pub type Redials = Int where 0 <= it <= 1000
 
-pub data Dial { server: settings.Peer, avoided: Unsafe, patience: Duration, redials: Redials }
+pub data Dial { server: settings.Peer, avoided: Unsafe, timeout: Duration, redials: Redials }
 
 type CallError = closed | silent | bad_name(Text)
 
@@ -106,31 +106,31 @@ fn call(dial: Dial, edit party: Caller, edit progress: Progress) {
 
   socket = net.connect(dial.server.host, dial.server.port)
   socket.add(caller.knock.bytes)
-  await_findings(socket, edit party, dial.patience)
+  await_findings(socket, edit party, dial.timeout)
   while not progress.is_done() {
     invariant party.unsafe.includes((old party).unsafe)
 
     name = progress.names[progress.ended]
     match progress.command {
-      :put => await_upload(socket, edit party, dial.patience, name)
-      :get(into) => await_download(socket, edit party, dial.patience, name, into)
+      :put => await_upload(socket, edit party, dial.timeout, name)
+      :get(into) => await_download(socket, edit party, dial.timeout, name, into)
     }
 
     progress.settle(party.take_outcomes())
   }
 
   // The files are done with, so it doesn't matter if this last exchange is lost.
-  answer_next(socket, edit party, min(dial.patience, knock_interval)) catch _ {}
+  answer_next(socket, edit party, min(dial.timeout, knock_interval)) catch _ {}
 }
 
 // Probing may take minutes, so the folder isn't looked at for the first file until this returns.
-fn await_findings(socket: net.Conn, edit party: Caller, patience: Duration) {
+fn await_findings(socket: net.Conn, edit party: Caller, timeout: Duration) {
   claim before net.Conn.add(_, bytes) { (old party).unsafe.is_absent_from(bytes) }
 
   loop {
     invariant party.unsafe.includes((old party).unsafe)
 
-    answer_next(socket, edit party, patience)
+    answer_next(socket, edit party, timeout)
     (down, up) = party.findings else continue
     Console.print("{Direction.down.title}: {down}")
     Console.print("{Direction.up.title}: {up}")
@@ -139,13 +139,13 @@ fn await_findings(socket: net.Conn, edit party: Caller, patience: Duration) {
 }
 
 // Answers the server until it's done with the next file.
-fn await_upload(socket: net.Conn, edit party: Caller, patience: Duration, name: Name) {
+fn await_upload(socket: net.Conn, edit party: Caller, timeout: Duration, name: Name) {
   claim before net.Conn.add(_, bytes) { (old party).unsafe.is_absent_from(bytes) }
 
   while not party.has_outcomes() {
     invariant party.unsafe.includes((old party).unsafe)
 
-    if answer_for_start(socket, edit party, patience) is some(start) { print_start(name, start) }
+    if answer_for_start(socket, edit party, timeout) is some(start) { print_start(name, start) }
   }
 }
 
@@ -153,7 +153,7 @@ fn await_upload(socket: net.Conn, edit party: Caller, patience: Duration, name: 
 fn await_download(
   socket: net.Conn,
   edit party: Caller,
-  patience: Duration,
+  timeout: Duration,
   name: Name,
   into: Destination,
 ) {
@@ -164,7 +164,7 @@ fn await_download(
   while not party.has_outcomes() {
     invariant party.unsafe.includes((old party).unsafe)
 
-    if answer_for_start(socket, edit party, patience) is some(start) {
+    if answer_for_start(socket, edit party, timeout) is some(start) {
       if start.offset == 0 { into.discard_part(name) }
       print_start(name, start)
     }
@@ -174,18 +174,18 @@ fn await_download(
 }
 
 // Answers as `answer_next` does. Returns where the file begins, if the server has only now said so.
-fn answer_for_start(socket: net.Conn, edit party: Caller, patience: Duration) -> Start? {
+fn answer_for_start(socket: net.Conn, edit party: Caller, timeout: Duration) -> Start? {
   had_start = party.start() is not none
-  answer_next(socket, edit party, patience)
+  answer_next(socket, edit party, timeout)
   if had_start { none } else { party.start() }
 }
 
 // Answers what arrives, until the server has been heard. A damaged packet doesn't count for that,
 // since a gateway's own messages can look like one.
-fn answer_next(socket: net.Conn, edit party: Caller, patience: Duration) {
+fn answer_next(socket: net.Conn, edit party: Caller, timeout: Duration) {
   claim before net.Conn.add(_, bytes) { (old party).unsafe.is_absent_from(bytes) }
 
-  deadline = Clock.monotonic() + patience
+  deadline = Clock.monotonic() + timeout
   heard_before = party.packets_heard
   var knock_at = Clock.monotonic() + knock_interval
   loop {

@@ -63,17 +63,17 @@ pub fn Link.ask(edit self, edit connection: Connection, request: Request) -> Rep
   @try_asking(edit connection, request, max_silences) else fail Refusal.unreliable
 }
 
-// Returns none after `patience` timeouts in a row.
+// Returns none after `silence_limit` timeouts in a row.
 pub fn Link.try_asking(
   edit self,
   edit connection: Connection,
   request: Request,
-  patience: Size,
+  silence_limit: Size,
 ) -> Reply? {
   claim before Connection.send(_, wire) { adds_nothing_to([], wire) }
 
-  answer = @exchange(edit connection, :request, request.encode(), max_request_tries, patience)
-  if @silences >= patience { return none }
+  answer = @exchange(edit connection, :request, request.encode(), max_request_tries, silence_limit)
+  if @silences >= silence_limit { return none }
   reply_in(answer else fail Refusal.unreliable)
 }
 
@@ -220,9 +220,9 @@ fn Link.exchange(
   kind: Kind,
   body: [u8],
   tries: u8,
-  patience: Size = max_silences,  // It stops trying after this many timeouts in a row.
-  unsafe: Unsafe = Unsafe(),      // This only matters if more than digits are sent.
-  probed: [u8] = [],              // the bytes of any patterns that were sent just before
+  silence_limit: Size = max_silences,  // It stops trying after this many timeouts in a row.
+  unsafe: Unsafe = Unsafe(),           // This only matters if more than digits are sent.
+  probed: [u8] = [],                   // the bytes of any patterns that were sent just before
 ) -> Packet? {
   claim before Connection.send(_, wire) {
     adds_nothing_to(body + restart_allowed(body + probed, unsafe), wire)
@@ -272,7 +272,7 @@ fn Link.exchange(
     failed_tries += 1
     @failures += 1
     if @silences >= max_silences { fail Refusal.unreliable }
-    if @silences >= patience { break }
+    if @silences >= silence_limit { break }
   }
 
   none

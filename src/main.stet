@@ -70,7 +70,7 @@ fn dial(connect: Connect) -> Dial {
   var avoided = Unsafe()
   for given in connect.avoid { avoided.add_all(given) }
 
-  Dial { server: connect.server, avoided, patience: connect.timeout, redials: connect.redial }
+  Dial { server: connect.server, avoided, timeout: connect.timeout, redials: connect.redial }
 }
 
 // The exit code is 2 for a bad option, and 1 for any other failure.
