@@ -49,8 +49,7 @@ pub spec fn Unsafe.is_absent_from(self, bytes: [u8]) -> Bool {
   every byte in bytes { not @has(byte) }
 }
 
-// What a line is found to need goes through `flow.rule_out`, since one byte may take another with
-// it.
+// To add what a line is found to need, use `flow.rule_out`.
 pub fn Unsafe.add(edit self, byte: u8) {
   require can_be_unsafe(byte)
 

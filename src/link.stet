@@ -42,9 +42,9 @@ pub fn Link.greet(edit self, edit connection: Connection) -> Hello {
   claim if succeeds { result.challenge == old @challenge and @tag == result.tag }
 
   greeting = Request.hello(@challenge).encode()
-  answer = @exchange(edit connection, :greeting, greeting, max_request_tries)
-  hello =
-    hello_in(answer else fail Refusal.unreliable) else panic("only a hello answers a greeting")
+  answer =
+    @exchange(edit connection, :greeting, greeting, max_request_tries) else fail Refusal.unreliable
+  hello = hello_in(answer) else panic("only a hello answers a greeting")
   @tag = hello.tag
   hello
 }
@@ -181,7 +181,7 @@ type Sign =
   | nothing
 
 // The caller's naks of the scrollback that it's shown are leftovers too.
-fn Link.sign_in_greeting(self, arrival: Arrival) -> Sign {
+fn Link.judge_in_greeting(self, arrival: Arrival) -> Sign {
   arrived = arrival.packet
   if arrival.is_leftover { return :scrollback }
   if arrived.kind is not :greeting_reply { return :nothing }
@@ -193,7 +193,7 @@ fn Link.sign_in_greeting(self, arrival: Arrival) -> Sign {
 }
 
 // This also notes the caller's patterns, and its damaged data.
-fn Link.sign_in_call(edit self, arrival: Arrival, earlier_tries: u8) -> Sign {
+fn Link.judge_in_call(edit self, arrival: Arrival, earlier_tries: u8) -> Sign {
   arrived = arrival.packet
   age = @number -% arrived.number
   if age > earlier_tries { return :nothing }
@@ -244,9 +244,9 @@ fn Link.exchange(
     while not has_failed and @receive(edit connection, deadline) is some(arrivals) {
       for arrival in arrivals {
         sign = if kind is :greeting {
-          @sign_in_greeting(arrival)
+          @judge_in_greeting(arrival)
         } else {
-          @sign_in_call(arrival, failed_tries)
+          @judge_in_call(arrival, failed_tries)
         }
 
         match sign {

@@ -55,8 +55,7 @@ fn steps_below(folder: Path, target: [Text]) -> List<Text>? {
   is_named_through_link = real.last_items(named.size) != named
   if not is_named_through_link { return none }
 
-  // The program can't learn its working folder, `/home/me`, so `alias` may be anywhere in the
-  // target.
+  // The working folder, `/home/me`, can't be read, so `alias` may be anywhere in the target.
   for at in 0..target.size {
     if target[at..].first_items(named.size) == named { return copy target[at + named.size..] }
   }
