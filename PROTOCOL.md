@@ -112,3 +112,61 @@ for just 2 bytes holds a single value, so as to part any two that a line dislike
 
 One escape does for a line that swallows control characters, and two for a 7-bit line. If only the
 digits pass, all 16 are escapes, and the file is in effect sent in hex.
+
+## How a byte gets blamed
+
+The server finds a byte unsafe by probing, or in one of the four ways below. Strikes, charges and losses
+add up from one file of a call to the next. README.md says what these ways can miss.
+
+### Probing
+
+A byte is unsafe if its pattern fails three times among others, and once alone. If no high byte passes,
+those aren't tried alone. Noise can spoil a pattern that often. So if anything in the call has had to be
+sent again, or a pattern passed after failing, the byte has to fail 3 to 30 more rounds, by how many
+patterns of digits are lost beside it. By calculation, noise then gets a byte blamed in a few probings of
+100,000 at worst.
+
+A byte's *twin* is the same byte with its top bit set. The twin of one that's avoided or already unsafe is
+only tried once some other byte has kept its top bit, in that direction and that probing. If none does,
+the twin is unsafe too.
+
+A data packet that fails three times sets off probing again. If that finds nothing, packets are halved,
+and probing gets rarer. They about double again after 16 clean ones.
+
+### Strikes
+
+When a packet has to be sent again, the byte where it was damaged gets a strike. About four strikes get
+a byte quoted, if they're among the call's first and no more than four fell elsewhere. Otherwise it
+needs 12 more than three times its share, which noise gives it less than once in a billion strikes.
+
+### Trials
+
+In packets that are mostly ff, noise strikes ff too. So a byte that's an eighth or more of a packet is
+charged with that packet's failed tries. At 8 charges in one call it's put on trial, and again each time
+that they double. The server tries runs of it and equal runs of `0`, in random order. The byte is quoted
+if 24 of its runs fail before 3 of the others do. The trial is dropped once 16 of its runs pass in a row,
+plus one for every 4 charges.
+
+So a byte goes unblamed while noise fails more than about an eighth as many runs as the byte does, and one
+that spoils fewer than about one packet in 16 is only caught in a long call. Noise alone gets a byte quoted
+in about five trials of a million.
+
+### A disliked escape sequence
+
+A gateway may pass two bytes apart but not side by side, as with `~.`. Shorter packets part two bytes of
+a file, but never an escape sequence. Once a packet of just that sequence has failed 15 times, a *standoff*
+begins. The server goes on trying it, in random order among data packets that are all digits.
+
+If 20 of those get through before the sequence does, its escape is blamed, or its second byte if the escape
+is a digit. If 10 of them fail first, the call ends with no byte blamed, as it does on a line that has died.
+By calculation, noise alone gets a byte blamed in about one standoff of a million at worst.
+
+### A byte that's lost beside a neighbor
+
+A gateway may swallow an ESC only before `[`. When a packet of up to 15 bytes of the file fails all its
+tries, the ends compare their copies to see which byte was lost. The first time, shorter packets just part
+the pair. If that byte is then lost at a second place, it's quoted, after a standoff in which most tries
+lose it too. If no packet can part the two, and they aren't an escape sequence, one place is enough.
+
+A place doesn't count if halving happens to part the pair sooner, as it does about one time in eight.
+And a gateway that drops the whole packet shows no byte to blame, so each such pair is just parted.
